@@ -1,0 +1,16 @@
+# Notes
+
+## Open questions
+- **Which file format?** SPEC.md names none. The library reads UFO's `.glif` files.
+- **Is a start point wrong if the sequence of on-curve and off-curve points already matches?** A rectangle or an O has the same sequence from every corner, and twists if two masters start at different ones. So the answer here is yes, when another start brings the points strictly closer to the reference's. Two look-alike contours that have changed places are found in the same way. A shape that's meant to turn between masters, or two that are meant to cross, is reported too, and there's no way to waive that.
+- **Should more be compared?** SPEC.md lists contours, point counts and start points. The library adds components, and open against closed, since a glyph that differs in those can't be interpolated at all. It doesn't compare a contour's direction, cubic against quadratic curves, or anchors.
+- **Should `contents.plist` decide which files count?** SPEC.md says that all the files are read, so it doesn't. A stale `.glif` file counts as a glyph.
+
+## Rules that must always hold
+1. If I rotate a contour by the amount suggested, its on-curve and off-curve points come in the same sequence as the reference master's.
+2. If a rotation would fix a contour, I'm offered one.
+3. I'm never offered a rotation for a contour whose point count is different.
+4. Two masters get the same verdict whichever I name first.
+5. Every glyph in every master is in the report, once.
+6. A glyph that's called compatible is in every master, with the same contours and the same sequence of points in each.
+7. A file that can't be read never passes silently, and my files are never changed.
