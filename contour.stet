@@ -1,0 +1,100 @@
+// Finds where a contour should start, so that its points pair up with those of a reference.
+
+pub const max_coordinate = 1_000_000_000
+
+// A position in whole font units. The range lets the square of any distance fit in an Int.
+pub type Coordinate = i32 where -max_coordinate <= it <= max_coordinate
+
+pub data Point { x: Coordinate, y: Coordinate, is_on_curve: Bool }
+
+// An open contour has two ends, so its start point can't be moved.
+pub data Contour { points: List<Point>, is_open: Bool = false }
+
+// A start point for a contour, and how far its points then are from the reference's.
+pub data Alignment { rotation: Size, distance: i128 }
+
+// The points after the first `rotation` of them have been moved to the end.
+pub spec fn rotated(points: [Point], rotation: Int) -> [Point] {
+  if 0 <= rotation <= points.size { points[rotation..] + points[..rotation] } else { points }
+}
+
+pub spec fn same_sequence(a: [Point], b: [Point]) -> Bool {
+  a.size == b.size and every i in 0..a.size { a[i].is_on_curve == b[i].is_on_curve }
+}
+
+// True if the contour can be given this rotation, and then has the reference's sequence.
+pub spec fn fits(reference: Contour, contour: Contour, rotation: Int) -> Bool {
+  reference.is_open == contour.is_open
+    and (rotation == 0 or (not contour.is_open and 0 < rotation < contour.points.size))
+    and same_sequence(reference.points, rotated(contour.points, rotation))
+}
+
+// The sum of the squared distances between the points that are paired. Moving or enlarging a whole
+// contour doesn't change which of its rotations has the least.
+pub spec fn distance(a: [Point], b: [Point]) -> Int {
+  claim result >= 0
+
+  p = a.last() else return 0
+  q = b.last() else return 0
+  dx = Int(p.x) - Int(q.x)
+  dy = Int(p.y) - Int(q.y)
+  distance(a[..a.size - 1], b[..b.size - 1]) + dx * dx + dy * dy
+}
+
+pub spec fn distance_at(reference: Contour, contour: Contour, rotation: Int) -> Int {
+  distance(reference.points, rotated(contour.points, rotation))
+}
+
+// Returns the rotation that gives the contour the reference's sequence of on-curve and off-curve
+// points, or none if there isn't one. If several do, as for a rectangle, it's the one that brings
+// the points closest to the reference's, and the smallest of those that tie.
+pub fn align(reference: Contour, contour: Contour) -> Alignment? {
+  claim if result is some(best) {
+    fits(reference, contour, best.rotation)
+      and best.distance == distance_at(reference, contour, best.rotation)
+  }
+
+  claim every other in 0..contour.points.size + 1 {
+    if fits(reference, contour, other) {
+      result is some(best)
+        and best.distance <= distance_at(reference, contour, other)
+        and (best.rotation <= other or best.distance < distance_at(reference, contour, other))
+    }
+  }
+
+  size = contour.points.size
+  if size != reference.points.size or contour.is_open != reference.is_open { return none }
+
+  var best: Alignment? = none
+  for rotation in 0..(if contour.is_open or size == 0 { 1 } else { size }) {
+    found = measure_rotated(reference.points, contour.points, rotation) else continue
+    if best is some(so_far) and so_far.distance <= found { continue }
+    best = Alignment { rotation, distance: found }
+  }
+
+  best
+}
+
+// Returns the distance from the reference to the rotated points, or none if their sequences differ.
+fn measure_rotated(reference: [Point], points: [Point], rotation: Size) -> i128? {
+  require reference.size == points.size, rotation <= points.size
+
+  claim (result is not none) == same_sequence(reference, rotated(points, rotation))
+  claim if result is some(total) { total == distance(reference, rotated(points, rotation)) }
+
+  var total: i128 = 0
+  for i, p in reference {
+    invariant same_sequence(reference[..i], rotated(points, rotation)[..i])
+    invariant total == distance(reference[..i], rotated(points, rotation)[..i])
+
+    at = i + rotation
+    q = points[if at < points.size { at } else { at - points.size }]
+    if p.is_on_curve != q.is_on_curve { return none }
+
+    dx = Int(p.x) - Int(q.x)
+    dy = Int(p.y) - Int(q.y)
+    total += i128(dx * dx + dy * dy)
+  }
+
+  total
+}
