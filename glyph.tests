@@ -1,0 +1,51 @@
+import ./shapes { circle, opened, rectangle, sequence, started_at }
+
+fn mismatches(reference: [Contour], contours: [Contour]) -> List<Mismatch> {
+  compare(Outline { contours: reference }, Outline { contours })
+}
+
+test "outlines that differ only in weight match" {
+  expect mismatches([circle(300), circle(280)], [circle(340), circle(180)]).is_empty()
+  expect mismatches([], []).is_empty()
+}
+
+test "contours aren't compared if one is missing" {
+  expect mismatches([circle(300), circle(280)], [sequence("xxx")])
+    == [:contour_count(expected: 2, found: 1)]
+}
+
+test "each contour's mismatch is reported" {
+  reference = [sequence("xxx"), sequence("xxooxx"), sequence("xx"), sequence("xxoo"), circle(9)]
+  contours = [
+    sequence("xxxxx"),
+    sequence("xoxoxx"),
+    opened(sequence("xx")),
+    sequence("oxxo"),
+    circle(5),
+  ]
+  expect mismatches(reference, contours) == [
+    :point_count(contour: 0, expected: 3, found: 5),
+    :point_sequence(contour: 1),
+    :open_or_closed(contour: 2, is_open: true),
+    :start_point(contour: 3, rotation: 1),
+  ]
+}
+
+test "a contour that repeats the reference's sequence twice gets no rotation" {
+  expect mismatches([sequence("xoo")], [sequence("oxooxo")])
+    == [:point_count(contour: 0, expected: 3, found: 6)]
+}
+
+test "a stem that starts at another corner is a mismatch" {
+  expect mismatches([rectangle(0, 0, 20, 700)], [started_at(rectangle(0, 0, 140, 700), 3)])
+    == [:start_point(contour: 0, rotation: 1)]
+}
+
+test "components have to be the same, in the same order" {
+  reference = Outline { contours: [], components: ["a", "acute"] }
+  expect compare(reference, reference).is_empty()
+
+  found = each<List<Text>>(["acute", "a"], ["a"], ["a", "grave"])
+  expect compare(reference, Outline { contours: [], components: found })
+    == [:components(expected: ["a", "acute"], found)]
+}
