@@ -32,7 +32,7 @@ pub spec fn fits(reference: Contour, contour: Contour, rotation: Int) -> Bool {
 // The sum of the squared distances between the points that are paired. Moving or enlarging a whole
 // contour doesn't change which of its rotations has the least.
 pub spec fn distance(a: [Point], b: [Point]) -> Int {
-  claim result >= 0
+  claim 0 <= result <= a.size * 8 * max_coordinate * max_coordinate
 
   p = a.last() else return 0
   q = b.last() else return 0

@@ -27,7 +27,7 @@ test "each contour's mismatch is reported" {
     :point_count(contour: 0, expected: 3, found: 5),
     :point_sequence(contour: 1),
     :open_or_closed(contour: 2, is_open: true),
-    :start_point(contour: 3, rotation: 1),
+    :start_point(contour: 3, reference_contour: 3, rotation: 1),
   ]
 }
 
@@ -38,7 +38,7 @@ test "a contour that repeats the reference's sequence twice gets no rotation" {
 
 test "a stem that starts at another corner is a mismatch" {
   expect mismatches([rectangle(0, 0, 20, 700)], [started_at(rectangle(0, 0, 140, 700), 3)])
-    == [:start_point(contour: 0, rotation: 1)]
+    == [:start_point(contour: 0, reference_contour: 0, rotation: 1)]
 }
 
 test "components have to be the same, in the same order" {
@@ -48,4 +48,19 @@ test "components have to be the same, in the same order" {
   found = each<List<Text>>(["acute", "a"], ["a"], ["a", "grave"])
   expect compare(reference, Outline { contours: [], components: found })
     == [:components(expected: ["a", "acute"], found)]
+}
+
+test "contours that are out of order still get their rotations" {
+  reference = [circle(100), rectangle(0, 0, 20, 700)]
+  contours = [rectangle(0, 0, 140, 700), started_at(circle(150), 3)]
+  expect mismatches(reference, contours)
+    == [:contour_order([1, 0]), :start_point(contour: 1, reference_contour: 0, rotation: 9)]
+}
+
+test "a contour that has gained a point isn't rotated to match its neighbor" {
+  reference = [sequence("xxoo"), sequence("xxxoo")]
+  expect mismatches(reference, [sequence("xxoox"), sequence("xxxxoo")]) == [
+    :point_count(contour: 0, expected: 4, found: 5),
+    :point_count(contour: 1, expected: 5, found: 6),
+  ]
 }

@@ -1,0 +1,28 @@
+import ./shapes { circle, rectangle, sequence, started_at }
+
+test "contours with different sequences are paired by them" {
+  reference = [sequence("xxx"), sequence("xxoo"), sequence("xoxo")]
+  expect pair_up(reference, [sequence("oxxo"), sequence("oxox"), sequence("xxx")]) == [2, 0, 1]
+}
+
+test "the inside and outside of an O are told apart by their size" {
+  light = [circle(300), circle(280)]
+  expect pair_up(light, [circle(340), circle(180)]) == [0, 1]
+  expect pair_up(light, [started_at(circle(180), 6), circle(340)]) == [1, 0]
+}
+
+test "the dots of an ellipsis are told apart by their place, however wide the master" {
+  dot = [rectangle(0, 0, 20, 20), rectangle(100, 0, 120, 20), rectangle(200, 0, 220, 20)]
+  wide = [rectangle(300, 0, 400, 99), rectangle(600, 0, 700, 99), rectangle(900, 0, 1000, 99)]
+  expect pair_up(dot, wide) == [0, 1, 2]
+  expect pair_up(dot, [wide[1], wide[2], wide[0]]) == [2, 0, 1]
+  expect pair_up(dot, wide.reversed()) == [2, 1, 0]
+}
+
+test "contours that are the same stay where they are" {
+  expect pair_up([circle(9), circle(9)], [circle(5), circle(5)]) == [0, 1]
+}
+
+test "nothing moves unless every contour then fits" {
+  expect pair_up([circle(9), sequence("xxx")], [sequence("xx"), circle(9)]) == [0, 1]
+}
