@@ -45,6 +45,15 @@ pub spec fn distance_at(reference: Contour, contour: Contour, rotation: Int) -> 
   distance(reference.points, rotated(contour.points, rotation))
 }
 
+// True if the contour has the reference's sequence as it stands, and no other start that has it
+// too would bring the points closer.
+pub spec fn starts_right(reference: Contour, contour: Contour) -> Bool {
+  fits(reference, contour, 0) and every other in 0..contour.points.size {
+    not fits(reference, contour, other)
+      or distance_at(reference, contour, 0) <= distance_at(reference, contour, other)
+  }
+}
+
 // Returns the rotation that gives the contour the reference's sequence of on-curve and off-curve
 // points, or none if there isn't one. If several do, as for a rectangle, it's the one that brings
 // the points closest to the reference's, and the smallest of those that tie.

@@ -1,7 +1,7 @@
 // Compares one glyph's outline in two masters.
 
-import ./contour { Contour, align, fits }
-import ./order { is_unmoved, pair_up }
+import ./contour { Contour, align, fits, starts_right }
+import ./order { is_in_order, is_unmoved, pair_up }
 
 // `components` are the names of the other glyphs that are drawn as part of this one.
 pub data Outline { contours: List<Contour>, components: List<Text> = [] }
@@ -27,9 +27,39 @@ pub type Mismatch =
   // matches, which is in the same position unless the contours are also out of order.
   | start_point(contour: Size, reference_contour: Size, rotation: Size)
 
+// True if the two have the same components, and the same contours in the same order, each with the
+// same sequence of points from the same start.
+pub spec fn interpolates(reference: Outline, outline: Outline) -> Bool {
+  reference.components == outline.components
+    and contours_match(reference.contours, outline.contours)
+}
+
+pub spec fn contours_match(reference: [Contour], contours: [Contour]) -> Bool {
+  is_in_order(reference, contours)
+    and every i in 0..contours.size { starts_right(reference[i], contours[i]) }
+}
+
+// True unless the mismatch suggests a rotation that doesn't give the contour its partner's
+// sequence.
+pub spec fn is_good_advice(reference: [Contour], contours: [Contour], mismatch: Mismatch) -> Bool {
+  :start_point(at, partner, rotation) = mismatch else return true
+  at < contours.size
+    and partner < reference.size
+    and rotation > 0
+    and fits(reference[partner], contours[at], rotation)
+}
+
 // Returns every way in which the outline differs from the reference. If there are none, the two can
 // be interpolated.
 pub fn compare(reference: Outline, outline: Outline) -> List<Mismatch> {
+  claim result.is_empty() == interpolates(reference, outline)
+  claim every mismatch in result {
+    is_good_advice(reference.contours, outline.contours, mismatch)
+  }
+
+  // No mismatch of the contours is left out.
+  claim compare_contours(reference.contours, outline.contours).is_prefix_of(result)
+
   var mismatches = compare_contours(reference.contours, outline.contours)
   if outline.components != reference.components {
     mismatches.push(:components(expected: reference.components, found: outline.components))
@@ -39,6 +69,25 @@ pub fn compare(reference: Outline, outline: Outline) -> List<Mismatch> {
 }
 
 fn compare_contours(reference: [Contour], contours: [Contour]) -> List<Mismatch> {
+  claim result.is_empty() == contours_match(reference, contours)
+  claim every mismatch in result { is_good_advice(reference, contours, mismatch) }
+
+  // A rotation is for the contour in the same position, unless the new order is reported too.
+  claim every mismatch in result {
+    if mismatch is :start_point(at, partner, _) and at != partner {
+      result.first() is some(:contour_order(order)) and order.get(partner) == at
+    }
+  }
+
+  // Each contour that a rotation would fix is offered one.
+  claim if contours.size == reference.size {
+    every partner, at in pair_up(reference, contours) {
+      if align(reference[partner], contours[at]) is some(best) and best.rotation > 0 {
+        result.has(:start_point(contour: at, reference_contour: partner, rotation: best.rotation))
+      }
+    }
+  }
+
   if contours.size != reference.size {
     return [:contour_count(expected: reference.size, found: contours.size)]
   }
@@ -48,6 +97,10 @@ fn compare_contours(reference: [Contour], contours: [Contour]) -> List<Mismatch>
   if not is_unmoved(order) { mismatches.push(:contour_order(order)) }
 
   for reference_at, at in order {
+    invariant mismatches.is_empty()
+      == (is_unmoved(order)
+        and every i in 0..reference_at { starts_right(reference[i], contours[i]) })
+
     mismatch =
       compare_contour(reference[reference_at], contours[at], reference_at, at) else continue
     mismatches.push(mismatch)
@@ -62,7 +115,11 @@ fn compare_contour(
   reference_at: Size,
   at: Size,
 ) -> Mismatch? {
-  claim if result is none { fits(reference, contour, 0) }
+  claim (result is none) == starts_right(reference, contour)
+
+  claim if align(reference, contour) is some(best) and best.rotation > 0 {
+    result == :start_point(contour: at, reference_contour: reference_at, rotation: best.rotation)
+  }
 
   claim if result is some(:start_point(named, partner, rotation)) {
     named == at and partner == reference_at and rotation > 0 and fits(reference, contour, rotation)
