@@ -1,0 +1,94 @@
+// The rules that compare one call with another.
+
+import ./contour {
+  Contour, Point, align, distance, distance_at, fits, rotated, same_sequence, starts_right,
+}
+import ./glyph { Outline, compare, contours_match }
+import ./order { is_crossed, pair_cost }
+
+pub proof fn verdict_is_the_same_in_either_order(a: Outline, b: Outline) {
+  claim compare(a, b).is_empty() == compare(b, a).is_empty()
+
+  contours_match_in_reverse(a.contours, b.contours)
+  contours_match_in_reverse(b.contours, a.contours)
+}
+
+proof fn contours_match_in_reverse(a: [Contour], b: [Contour]) {
+  claim if contours_match(a, b) { contours_match(b, a) }
+
+  if not contours_match(a, b) { return }
+  prove every i in 0..a.size { starts_right(b[i], a[i]) } by { starts_right_in_reverse(a[i], b[i]) }
+  prove every j in 0..a.size {
+    every i in 0..j { not is_crossed(b[i], b[j], a[i], a[j]) }
+  } by {
+    cost_is_symmetric(a[i], b[i])
+    cost_is_symmetric(a[i], b[j])
+    cost_is_symmetric(a[j], b[i])
+    cost_is_symmetric(a[j], b[j])
+  }
+}
+
+proof fn starts_right_in_reverse(a: Contour, b: Contour) {
+  require starts_right(a, b)
+  claim starts_right(b, a)
+
+  opposite_rotation_fits(a, b, 0)
+  prove every rotation in 0..a.points.size {
+    not fits(b, a, rotation) or distance_at(b, a, 0) <= distance_at(b, a, rotation)
+  } by {
+    opposite_rotation_fits(b, a, rotation)
+  }
+}
+
+proof fn cost_is_symmetric(a: Contour, b: Contour) {
+  claim pair_cost(a, b) == pair_cost(b, a)
+
+  if align(a, b) is some(best) { opposite_rotation_fits(a, b, best.rotation) }
+  if align(b, a) is some(best) { opposite_rotation_fits(b, a, best.rotation) }
+}
+
+// Rotating one contour forward pairs the same points as rotating the other one back.
+proof fn opposite_rotation_fits(a: Contour, b: Contour, rotation: Int) {
+  spec back = if rotation == 0 { 0 } else { a.points.size - rotation }
+
+  claim if fits(a, b, rotation) {
+    fits(b, a, back) and distance_at(b, a, back) == distance_at(a, b, rotation)
+  }
+
+  if not fits(a, b, rotation) { return }
+  if rotation == 0 {
+    prove rotated(a.points, 0) == a.points and rotated(b.points, 0) == b.points
+    distance_is_symmetric(a.points, b.points)
+  } else {
+    halves_can_swap(a.points[..back], a.points[back..], b.points[rotation..], b.points[..rotation])
+    prove a.points[..back] + a.points[back..] == a.points
+    prove b.points[..rotation] + b.points[rotation..] == b.points
+  }
+}
+
+proof fn halves_can_swap(a: [Point], b: [Point], c: [Point], d: [Point]) {
+  require a.size == c.size, b.size == d.size, same_sequence(a + b, c + d)
+  claim same_sequence(d + c, b + a)
+  claim distance(d + c, b + a) == distance(a + b, c + d)
+
+  prove every i in 0..a.size { (a + b)[i] == a[i] and (c + d)[i] == c[i] }
+  prove every i in 0..b.size { (a + b)[a.size + i] == b[i] and (c + d)[a.size + i] == d[i] }
+
+  distance_adds_up(a, b, c, d)
+  distance_adds_up(d, c, b, a)
+  distance_is_symmetric(a, c)
+  distance_is_symmetric(b, d)
+}
+
+proof fn distance_adds_up(a: [Point], b: [Point], c: [Point], d: [Point]) {
+  require a.size == c.size, b.size == d.size
+  claim distance(a + b, c + d) == distance(a, c) + distance(b, d)
+
+  if b.size > 0 { distance_adds_up(a, b[..b.size - 1], c, d[..d.size - 1]) }
+}
+
+proof fn distance_is_symmetric(a: [Point], b: [Point]) {
+  claim distance(a, b) == distance(b, a)
+
+  if a.size > 0 and b.size > 0 { distance_is_symmetric(a[..a.size - 1], b[..b.size - 1]) }
+}
