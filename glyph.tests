@@ -1,3 +1,4 @@
+import ./contour { Point }
 import ./shapes { circle, opened, rectangle, sequence, started_at }
 
 fn mismatches(reference: [Contour], contours: [Contour]) -> List<Mismatch> {
@@ -63,4 +64,36 @@ test "a contour that has gained a point isn't rotated to match its neighbor" {
     :point_count(contour: 0, expected: 4, found: 5),
     :point_count(contour: 1, expected: 5, found: 6),
   ]
+}
+
+// Small coordinates and short contours make ties and look-alike contours common.
+type Small = i32 where 0 <= it <= 3
+data PointInBoth { is_on_curve: Bool, light: (Small, Small), bold: (Small, Small) }
+
+data ContourInBoth { points: List<PointInBoth>, bold_start: u8, bold_place: u8 }
+  where points.size <= 6
+
+test "following the suggestions fixes any outline that was only shuffled" (
+  drawn: List<ContourInBoth>,
+) {
+  light = drawn.map(both => Contour {
+    points: both.points.map(p => Point { x: p.light.0, y: p.light.1, is_on_curve: p.is_on_curve }),
+  })
+
+  var bold = drawn.sorted_by(both => both.bold_place).map(both => {
+    points = both.points.map(p => Point { x: p.bold.0, y: p.bold.1, is_on_curve: p.is_on_curve })
+    started_at(Contour { points }, Int(both.bold_start) % (points.size + 1))
+  })
+
+  var order = List.filled_by(bold.size, at => at)
+  for mismatch in mismatches(light, copy bold) {
+    match mismatch {
+      :contour_order(suggested) => order = suggested.map(at => Int(at))
+      :start_point(at, _, rotation) => bold[at] = started_at(bold[at], rotation)
+      else => panic("a shuffle can't cause this mismatch")
+    }
+  }
+
+  fixed = order.map(at => bold[at])
+  expect mismatches(light, fixed).is_empty() and mismatches(fixed, light).is_empty()
 }
