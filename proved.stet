@@ -5,6 +5,16 @@ import ./contour {
 }
 import ./glyph { Outline, compare, contours_match }
 import ./order { is_crossed, pair_cost }
+import ./report { Master, compare_masters }
+
+pub proof fn masters_agree_in_either_order(a: Master, b: Master, name: Text) {
+  claim compare_masters([a, b]).compatible.has(name) == compare_masters([b, a]).compatible.has(name)
+
+  if a.get(name) is some(first) and b.get(name) is some(second) {
+    contours_match_in_reverse(first.contours, second.contours)
+    contours_match_in_reverse(second.contours, first.contours)
+  }
+}
 
 pub proof fn verdict_is_the_same_in_either_order(a: Outline, b: Outline) {
   claim compare(a, b).is_empty() == compare(b, a).is_empty()

@@ -1,0 +1,51 @@
+import ./shapes { sequence }
+
+// A master whose glyphs each have one contour, with the given sequence of points.
+fn master(glyphs: [(Str, Str)]) -> Master {
+  Map.of(glyphs, ((name, points)) => (Text(name), Outline { contours: [sequence(points)] }))
+}
+
+test "compatible glyphs are listed by name" {
+  light = master([("b", "xxx"), ("a", "xoo"), ("B", "xx")])
+  bold = master([("B", "xx"), ("a", "xoo"), ("b", "xxx")])
+  expect compare_masters([light, bold]) == Report { compatible: ["B", "a", "b"], incompatible: [] }
+}
+
+test "a glyph is reported once, with each master that differs from the first" {
+  report = compare_masters(["xoo", "oxo", "xoo", "xo"].map(points => master([("a", points)])))
+  expect report.compatible.is_empty()
+  expect report.incompatible == [
+    IncompatibleGlyph {
+      name: "a",
+      reference: 0,
+      masters: [
+        MasterMismatches {
+          master: 1,
+          mismatches: [:start_point(contour: 0, reference_contour: 0, rotation: 1)],
+        },
+        MasterMismatches {
+          master: 3,
+          mismatches: [:point_count(contour: 0, expected: 3, found: 2)],
+        },
+      ],
+    },
+  ]
+}
+
+test "a glyph that the first master lacks is still compared among the others" {
+  report = compare_masters([master([]), master([("a", "xoo")]), master([("a", "xxo")])])
+  expect report.incompatible == [
+    IncompatibleGlyph {
+      name: "a",
+      reference: 1,
+      masters: [
+        MasterMismatches { master: 0, mismatches: [:missing] },
+        MasterMismatches { master: 2, mismatches: [:point_sequence(contour: 0)] },
+      ],
+    },
+  ]
+}
+
+test "one master has nothing to differ from" {
+  expect compare_masters([master([("a", "xoo")])]) == Report { compatible: ["a"], incompatible: [] }
+}
