@@ -1,0 +1,96 @@
+import ./shapes { off, on }
+
+fn with_outline(elements: Str, format: Int = 2) -> Text {
+  "<glyph name='a' format='{format}'>\n<outline>\n{elements}\n</outline>\n</glyph>"
+}
+
+fn with_points(points: Str) -> Text { with_outline("<contour>\n{points}\n</contour>") }
+
+test "a glyph with every part of the format is read" {
+  source = """
+    \u{feff}<?xml version="1.0" encoding="UTF-8"?>
+    <glyph name="a&amp;é" format="2">
+      <advance width="500"/>
+      <unicode hex="00E9"/>
+      <anchor x="250" y="700" name="top"/>
+      <outline>
+        <contour identifier="one">
+          <point x="10" y="-20" type="line" name="start"/>
+          <!-- <point x="1" y="1"/> -->
+          <point x="30.4" y="40.6"/>
+          <point y="6e1" x="50" type="offcurve"></point>
+          <point x="70" y="80" type="curve" smooth="yes"/>
+        </contour>
+        <component base="acute" xOffset="120"/>
+        <contour>
+          <point x="0" y="0" type="move"/>
+          <point x="1" y="2"/>
+          <point x="3" y="4" type="qcurve"/>
+        </contour>
+      </outline>
+      <lib><dict><key>old</key><outline><contour/></outline></dict></lib>
+    </glyph>
+    """
+
+  contours = [
+    Contour { points: [on(10, -20), off(30, 41), off(50, 60), on(70, 80)] },
+    Contour { points: [on(0, 0), off(1, 2), on(3, 4)], is_open: true },
+  ]
+
+  expect parse(source)
+    == Glyph { name: "a&é", outline: Outline { contours, components: ["acute"] } }
+}
+
+test "a space has no contours" {
+  source = each("<glyph name='space'/>", "<glyph name='space' format='2'><outline/></glyph>")
+  expect parse(source) == Glyph { name: "space", outline: Outline { contours: [] } }
+}
+
+test "an anchor of format 1 isn't a contour" {
+  anchor = "<contour><point x='1' y='2' type='move' name='top'/></contour>"
+  expect parse(with_outline(anchor, format: 1)).outline.contours.size == 0
+  expect parse(with_outline(anchor, format: 2)).outline.contours.size == 1
+  expect parse(with_outline(anchor.replace(" name='top'", ""), format: 1)).outline.contours.size
+    == 1
+}
+
+test "any points that are written are read back" (points: List<Point>) {
+  written = points.map(
+    p => "<point x='{p.x}' y='{p.y}' {if p.is_on_curve { "type='qcurve'" } else { "" }}/>"
+  )
+  expect parse(with_points(written.join("\n"))).outline.contours == [Contour { points }]
+}
+
+fn refusal(source: Str) -> Text {
+  _ = parse(source) catch e { return "{e.line}: {e.reason}" }
+  "accepted"
+}
+
+test "a file that isn't one whole glyph is refused" {
+  expect refusal("") == "1: the document ends too soon"
+  expect refusal("<glyph name='a'>\n<outline>") == "2: the document ends too soon"
+  expect refusal("<plist/>") == "1: the root element isn't <glyph>"
+  expect refusal(each("<glyph/>", "<glyph name=''/>")) == "1: <glyph> has no name"
+  expect refusal(with_outline("", format: 3)) == "1: the format isn't 1 or 2"
+  expect refusal(with_outline("</outline><outline>")) == "3: the glyph has a second <outline>"
+  expect refusal("<glyph name='a'/>\n<glyph name='b'/>")
+    == "2: more than one root element, or text outside the root element"
+}
+
+test "an outline that would have to be guessed at is refused" {
+  expect refusal(with_outline("<path/>")) == "3: <path> doesn't belong here"
+  expect refusal(with_outline("<component/>")) == "3: <component> has no base"
+  expect refusal(with_points("<pont x='0' y='0'/>")) == "4: <pont> doesn't belong here"
+  expect refusal(with_points("<point x='0'/>")) == "4: a point has no number for y"
+  expect refusal(with_points("<point x='1,5' y='0'/>")) == "4: a point has no number for x"
+  expect refusal(with_points("<point x='1e10' y='0'/>"))
+    == "4: a point's x isn't within 1000000000 units of the origin"
+  expect refusal(with_points("<point x='0' y='0' type='arc'/>"))
+    == "4: a point's type isn't move, line, offcurve, curve or qcurve"
+  expect refusal(with_points("<point x='0' y='0'/>\n<point x='0' y='0' type='move'/>"))
+    == "5: a move isn't its contour's first point"
+  expect parse(with_points("<point x='{each("NaN", "inf", "1e999")}' y='0'/>")) fails InvalidGlif {
+    line: 4,
+    ..,
+  }
+}
