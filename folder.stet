@@ -1,0 +1,85 @@
+// Reads a master from a folder of .glif files.
+
+import io
+import system
+import tasks
+import ./glif
+import ./report { Master }
+
+// Why the masters couldn't be checked. A report that left a file out could pass a broken font, so
+// any of these ends the whole check.
+pub type ReadError =
+  | no_masters
+  // The folder has no .glif files, so it's probably the wrong one.
+  | no_glyphs(folder: Text)
+  | unreadable(path: Text, reason: Text)
+  | invalid_glyph(path: Text, line: Int, reason: Text)
+  // Two files of one master hold a glyph of this name, and either could be the right one.
+  | duplicate_glyph(name: Text, first_path: Text, second_path: Text)
+  | canceled
+
+pub ReadError is Shown {
+  fn text(self) -> Text {
+    match self {
+      :no_masters => "no masters were given"
+      :no_glyphs(folder) => "{folder}: the folder has no .glif files"
+      :unreadable(path, reason) => "{path}: {reason}"
+      :invalid_glyph(path, line, reason) => "{path}:{line}: {reason}"
+      :duplicate_glyph(name, first, second) => "{first} and {second} both hold the glyph {name}"
+      :canceled => "the check was canceled"
+    }
+  }
+}
+
+// `folder` either has the .glif files itself, or is a UFO, whose default layer is then read.
+pub fn read_master(folder: Str) -> Master fails ReadError {
+  file_names = list(folder)
+  if not file_names.has("metainfo.plist") { return read_glyphs(folder, file_names) }
+
+  layer = inside(folder, "glyphs")
+  read_glyphs(layer, list(layer))
+}
+
+fn read_glyphs(folder: Str, file_names: [Text]) -> Master {
+  var master = Master(), path_of = Map<Text, Text>()
+  for file_name in file_names {
+    if not is_glyph_file(file_name) { continue }
+
+    // Reads block the caller's thread, so its executor gets a turn between them.
+    if not tasks.yield_now() { fail ReadError.canceled }
+
+    path = inside(folder, file_name)
+    glyph = read_glyph(path)
+    if path_of.get(glyph.name) is some(first_path) {
+      fail ReadError.duplicate_glyph(name: glyph.name, first_path, second_path: path)
+    }
+
+    path_of[glyph.name] = path
+    master[glyph.name] = glyph.outline
+  }
+
+  if master.is_empty() { fail ReadError.no_glyphs(folder) }
+  master
+}
+
+// On some disks and in archives, macOS keeps a.glif's attributes in a file named ._a.glif.
+fn is_glyph_file(file_name: Str) -> Bool {
+  file_name.lower_ascii().ends_with(".glif") and not file_name.starts_with("._")
+}
+
+fn read_glyph(path: Str) -> glif.Glyph {
+  source = io.read_text(system.any_path(path)) catch e { fail unreadable(path, e) }
+  glif.parse(source) catch e {
+    fail ReadError.invalid_glyph(path, line: e.line, reason: e.reason)
+  }
+}
+
+fn list(folder: Str) -> List<Text> {
+  io.list_names(system.any_path(folder)) catch e { fail unreadable(folder, e) }
+}
+
+fn inside(folder: Str, name: Str) -> Text { "{folder.trim_suffix("/")}/{name}" }
+
+fn unreadable(path: Str, error: io.Error) -> ReadError {
+  if error.reason is :canceled { :canceled } else { :unreadable(path, reason: "{error.reason}") }
+}

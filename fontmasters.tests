@@ -1,0 +1,79 @@
+import system { FakeDisk }
+
+with Fs, Disk, FileInfo, FileControl = FakeDisk.new()
+
+// Saves a glyph with one contour, which has an on-curve point for each x and an off-curve one for
+// each o.
+fn save(path: Str, name: Str, sequence: Str = "xoo") {
+  points = sequence.bytes.map(letter => {
+    "<point x='0' y='0' type='{if letter == 'x' { "curve" } else { "offcurve" }}'/>"
+  })
+
+  glif = "<glyph name='{name}'><outline><contour>{points.join("")}</contour></outline></glyph>"
+  Fs.write_file(path, glif)
+}
+
+test "glyphs are matched by their names, whatever their files are called" {
+  save("light/A_.glif", "A")
+  save("light/b.glif", "b")
+  save("bold/capital-a.GLIF", "A")
+  save("bold/b.glif", "b", "oxo")
+
+  report = check_masters(["light", "bold/"])
+  expect report.compatible == ["A"]
+  expect report.incompatible.map(glyph => glyph.name) == ["b"]
+  expect report.incompatible[0].masters[0].mismatches
+    == [:start_point(contour: 0, reference_contour: 0, rotation: 1)]
+}
+
+test "only the glyph files of a UFO's default layer are read" {
+  save("Light.ufo/glyphs/a.glif", "a")
+  save("Light.ufo/glyphs.background/b.glif", "b")
+  for name in ["metainfo.plist", "glyphs/contents.plist", "glyphs/._a.glif", "glyphs/a.glif~"] {
+    Fs.write_file("Light.ufo/{name}", "not a glyph")
+  }
+
+  expect check_masters(["Light.ufo", "Light.ufo/glyphs"])
+    == Report { compatible: ["a"], incompatible: [] }
+}
+
+fn refusal(folders: [Text]) -> Text {
+  _ = check_masters(folders) catch e { return "{e}" }
+  "accepted"
+}
+
+test "a wrong folder doesn't pass as a font with nothing to fix" {
+  save("fonts/light/a.glif", "a")
+  expect refusal([]) == "no masters were given"
+  expect refusal(["fonts"]) == "fonts: the folder has no .glif files"
+  expect refusal(["fonts/light", "fonts/blod"]) == "fonts/blod: no such file or folder"
+  expect check_masters([each<Text>("", "fonts/light/a.glif")]) fails :unreadable(_, _)
+}
+
+test "a damaged file is named" {
+  save("light/a.glif", "a")
+  Fs.write_file("light/b.glif", "<glyph name='b'>\n<outline>")
+  expect refusal(["light"]) == "light/b.glif:2: the document ends too soon"
+
+  Fs.write_file("light/b.glif", [0xff, 0xfe])
+  expect check_masters(["light"]) fails :unreadable("light/b.glif", _)
+}
+
+test "two files for one glyph are refused" {
+  save("light/a.glif", "a")
+  save("light/a copy.glif", "a")
+  expect refusal(["light"]) == "light/a copy.glif and light/a.glif both hold the glyph a"
+}
+
+test "a failing disk gives the whole report or none" {
+  for name in ["a", "b", "c"] {
+    save("light/{name}.glif", name)
+    save("bold/{name}.glif", name, if name == "b" { "xxoo" } else { "xoo" })
+  }
+
+  whole = check_masters(["light", "bold"])
+  simulate(() => {
+    report = check_masters(["light", "bold"]) catch :unreadable(_, _) { return }
+    expect report == whole
+  })
+}
