@@ -27,6 +27,25 @@ pub type Mismatch =
   // matches, which is in the same position unless the contours are also out of order.
   | start_point(contour: Size, reference_contour: Size, rotation: Size)
 
+pub Mismatch is Shown {
+  fn text(self) -> Text {
+    match self {
+      :missing => "the glyph is missing"
+      :components(expected, found) =>
+        "the components are [{found.join(", ")}], not [{expected.join(", ")}]"
+      :contour_count(expected, found) =>
+        "the glyph has {found.with_noun("contour", "contours")}, not {expected}"
+      :contour_order(order) => "the contours should come in the order {order}"
+      :point_count(at, expected, found) =>
+        "contour {at} has {found.with_noun("point", "points")}, not {expected}"
+      :open_or_closed(at, true) => "contour {at} is open, not closed"
+      :open_or_closed(at, false) => "contour {at} is closed, not open"
+      :point_sequence(at) => "contour {at} has another sequence of on-curve and off-curve points"
+      :start_point(at, _, rotation) => "contour {at} should start at its point {rotation}"
+    }
+  }
+}
+
 // True if the two have the same components, and the same contours in the same order, each with the
 // same sequence of points from the same start.
 pub spec fn interpolates(reference: Outline, outline: Outline) -> Bool {

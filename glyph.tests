@@ -66,6 +66,20 @@ test "a contour that has gained a point isn't rotated to match its neighbor" {
   ]
 }
 
+fn words(mismatch: Mismatch) -> Text { "{mismatch}" }
+
+test words {
+  :missing                           => "the glyph is missing"
+  :components(["a", "acute"], ["a"]) => "the components are [a], not [a, acute]"
+  :contour_count(2, 1)               => "the glyph has 1 contour, not 2"
+  :contour_order([1, 0])             => "the contours should come in the order [1, 0]"
+  :point_count(1, 4, 5)              => "contour 1 has 5 points, not 4"
+  :open_or_closed(1, true)           => "contour 1 is open, not closed"
+  :open_or_closed(1, false)          => "contour 1 is closed, not open"
+  :point_sequence(1)                 => "contour 1 has another sequence of on-curve and off-curve points"
+  :start_point(1, 0, 3)              => "contour 1 should start at its point 3"
+}
+
 // Small coordinates and short contours make ties and look-alike contours common.
 type Small = i32 where 0 <= it <= 3
 data PointInBoth { is_on_curve: Bool, light: (Small, Small), bold: (Small, Small) }
