@@ -1,0 +1,202 @@
+//! Calls the crate as a build tool would, on real folders.
+
+use std::fs;
+use std::future::Future;
+use std::os::unix::fs::symlink;
+use std::path::Path;
+use std::sync::Arc;
+use std::task::{Context, Wake, Waker};
+use stet_fontmasters::{check_masters, stet, Mismatch, ReadError, Report};
+
+/// x, y, and whether the point is on the curve.
+type Point = (f64, f64, bool);
+
+/// The folders of a light and a bold master, which are removed when this is dropped.
+struct Font([String; 2]);
+
+impl Font {
+    fn new(test: &str) -> Font {
+        let root = env!("CARGO_TARGET_TMPDIR");
+        Font(["light", "bold"].map(|master| {
+            let folder = format!("{root}/{test}-{master}-{}", std::process::id());
+            fs::create_dir(&folder).unwrap();
+            folder
+        }))
+    }
+
+    fn path(&self, master: usize, glyph: &str) -> String {
+        format!("{}/{glyph}.glif", self.0[master])
+    }
+
+    fn save(&self, master: usize, glyph: &str, contours: &[Vec<Point>]) {
+        let mut glif = format!("<glyph name='{glyph}' format='2'><outline>\n");
+        for contour in contours {
+            glif += "<contour>\n";
+            for &(x, y, is_on_curve) in contour {
+                let kind = if is_on_curve { "qcurve" } else { "offcurve" };
+                glif += &format!("<point x='{x:.1}' y='{y:.1}' type='{kind}'/>\n");
+            }
+            glif += "</contour>\n";
+        }
+        fs::write(self.path(master, glyph), glif + "</outline></glyph>\n").unwrap();
+    }
+
+    fn check(&self) -> Result<Report, stet::Error<ReadError>> {
+        stet::block_on(check_masters(&self.0))
+    }
+}
+
+impl Drop for Font {
+    fn drop(&mut self) {
+        for folder in &self.0 {
+            fs::remove_dir_all(folder).unwrap();
+        }
+    }
+}
+
+/// A circle of `count` points, of which every `step`th is on the curve.
+fn ring(center: f64, radius: f64, count: usize, step: usize) -> Vec<Point> {
+    let point = |at: usize| {
+        let (sin, cos) = (std::f64::consts::TAU * at as f64 / count as f64).sin_cos();
+        (center + radius * cos, radius * sin, at % step == 0)
+    };
+    (0..count).map(point).collect()
+}
+
+fn started_at(mut contour: Vec<Point>, start: usize) -> Vec<Point> {
+    contour.rotate_left(start);
+    contour
+}
+
+#[test]
+fn following_the_report_restores_the_glyph() {
+    let font = Font::new("follow");
+    let drawn = [
+        ring(0.0, 340.0, 12, 3),
+        ring(0.0, 180.0, 12, 3),
+        ring(600.0, 90.0, 8, 2),
+    ];
+    let mut bold = [(2, 5), (0, 4), (1, 0)].map(|(at, start)| started_at(drawn[at].clone(), start));
+    font.save(
+        0,
+        "o",
+        &[
+            ring(0.0, 300.0, 12, 3),
+            ring(0.0, 280.0, 12, 3),
+            ring(450.0, 20.0, 8, 2),
+        ],
+    );
+    font.save(1, "o", &bold);
+
+    let mut new_order = vec![0, 1, 2];
+    for mismatch in &font.check().unwrap().incompatible[0].masters[0].mismatches {
+        match mismatch {
+            Mismatch::StartPoint {
+                contour, rotation, ..
+            } => bold[*contour].rotate_left(*rotation),
+            Mismatch::ContourOrder { order } => new_order = order.clone(),
+            other => panic!("{other}"),
+        }
+    }
+
+    let fixed: Vec<_> = new_order.iter().map(|&at| bold[at].clone()).collect();
+    assert_eq!(fixed, drawn);
+    font.save(1, "o", &fixed);
+    assert_eq!(font.check().unwrap().compatible, ["o"]);
+}
+
+#[test]
+fn a_link_is_followed_and_a_broken_one_is_an_error() {
+    let font = Font::new("link");
+    font.save(0, "é", &[ring(0.0, 300.0, 12, 3)]);
+    symlink(font.path(0, "é"), font.path(1, "é")).unwrap();
+    assert_eq!(font.check().unwrap().compatible, ["é"]);
+
+    symlink(font.path(0, "gone"), font.path(1, "gone")).unwrap();
+    let Err(stet::Error::Failed(ReadError::Unreadable { path, .. })) = font.check() else {
+        panic!("the broken link wasn't reported");
+    };
+    assert_eq!(Path::new(&path), Path::new(&font.path(1, "gone")));
+}
+
+fn save_many_glyphs(font: &Font, count: usize) {
+    for number in 0..count {
+        let name = format!("glyph{number}");
+        let start = if number % 10 == 0 { 3 } else { 0 };
+        font.save(
+            0,
+            &name,
+            &[ring(0.0, 300.0, 24, 3), ring(0.0, 280.0, 24, 3)],
+        );
+        font.save(
+            1,
+            &name,
+            &[
+                ring(0.0, 340.0, 24, 3),
+                started_at(ring(0.0, 180.0, 24, 3), start),
+            ],
+        );
+    }
+}
+
+#[test]
+fn checks_can_run_at_the_same_time() {
+    let font = Font::new("threads");
+    save_many_glyphs(&font, 300);
+    let alone = font.check().unwrap();
+    std::thread::scope(|scope| {
+        for _ in 0..4 {
+            scope.spawn(|| assert_eq!(font.check().unwrap(), alone));
+        }
+    });
+}
+
+#[test]
+fn a_check_lets_the_executor_run_and_can_be_dropped() {
+    struct Ignore;
+    impl Wake for Ignore {
+        fn wake(self: Arc<Self>) {}
+    }
+
+    let font = Font::new("drop");
+    save_many_glyphs(&font, 2000);
+    let waker = Waker::from(Arc::new(Ignore));
+    let mut check = Box::pin(check_masters(&font.0));
+    assert!(check
+        .as_mut()
+        .poll(&mut Context::from_waker(&waker))
+        .is_pending());
+
+    drop(check);
+    assert_eq!(font.check().unwrap().compatible.len(), 1800);
+}
+
+#[test]
+fn a_font_with_as_many_glyphs_as_opentype_allows() {
+    let font = Font::new("many-glyphs");
+    save_many_glyphs(&font, 65_535);
+    let report = font.check().unwrap();
+    assert_eq!(
+        (report.compatible.len(), report.incompatible.len()),
+        (58_981, 6_554)
+    );
+}
+
+#[test]
+fn a_traced_contour_where_any_point_could_be_the_start() {
+    let font = Font::new("many-points");
+    font.save(0, "logo", &[ring(0.0, 20_000.0, 10_000, 1)]);
+    font.save(
+        1,
+        "logo",
+        &[started_at(ring(0.0, 30_000.0, 10_000, 1), 2_500)],
+    );
+    assert_eq!(
+        font.check().unwrap().incompatible[0].masters[0].mismatches,
+        [Mismatch::StartPoint {
+            contour: 0,
+            reference_contour: 0,
+            rotation: 7_500
+        }]
+    );
+}
