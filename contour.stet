@@ -46,12 +46,55 @@ pub spec fn distance_at(reference: Contour, contour: Contour, rotation: Int) -> 
 }
 
 // True if the contour has the reference's sequence as it stands, and no other start that has it
-// too would bring the points closer.
+// too would bring the points much closer.
 pub spec fn starts_right(reference: Contour, contour: Contour) -> Bool {
   fits(reference, contour, 0) and every other in 0..contour.points.size {
     not fits(reference, contour, other)
-      or distance_at(reference, contour, 0) <= distance_at(reference, contour, other)
+      or distance_at(reference, contour, 0)
+        <= distance_at(reference, contour, other) + tolerance(reference, contour)
   }
+}
+
+// Returns 0 if the contour starts in the right place, and otherwise the rotation that fixes it, or
+// none if there isn't one.
+pub fn needed_rotation(reference: Contour, contour: Contour) -> Size? {
+  claim (result == 0) == starts_right(reference, contour)
+  claim if result is some(rotation) { fits(reference, contour, rotation) }
+  claim every rotation in 0..contour.points.size + 1 {
+    result is not none or not fits(reference, contour, rotation)
+  }
+
+  best = try align(reference, contour)
+  if best.rotation == 0 { return 0 }
+
+  now = measure_rotated(reference.points, contour.points, 0) else return best.rotation
+  if now - best.distance <= tolerance(reference, contour) { 0 } else { best.rotation }
+}
+
+// How much closer another start has to be for the present one to count as wrong. Slanting a shape
+// also turns it a little, which mustn't be taken for a wrong start where points are close
+// together. This allows two circles of one size to be turned 20 degrees from each other.
+pub fn tolerance(reference: Contour, contour: Contour) -> i128 {
+  claim result >= 0
+
+  min(spread(reference.points), spread(contour.points)) / 8
+}
+
+// The sum of the squared distances from the points to their center.
+fn spread(points: [Point]) -> i128 {
+  claim result >= 0
+
+  if points.is_empty() { return 0 }
+  center_x = points.sum(p => Int(p.x)) / points.size
+  center_y = points.sum(p => Int(p.y)) / points.size
+
+  var total: i128 = 0
+  for p in points {
+    (dx, dy) = (p.x - center_x, p.y - center_y)
+    total += i128(dx * dx + dy * dy)
+  }
+
+  total
 }
 
 // Returns the rotation that gives the contour the reference's sequence of on-curve and off-curve

@@ -1,6 +1,6 @@
 // Compares one glyph's outline in two masters.
 
-import ./contour { Contour, align, fits, starts_right }
+import ./contour { Contour, fits, needed_rotation, starts_right }
 import ./order { is_in_order, is_unmoved, pair_up }
 
 // `components` are the names of the other glyphs that are drawn as part of this one.
@@ -101,8 +101,8 @@ fn compare_contours(reference: [Contour], contours: [Contour]) -> List<Mismatch>
   // Each contour that a rotation would fix is offered one.
   claim if contours.size == reference.size {
     every partner, at in pair_up(reference, contours) {
-      if align(reference[partner], contours[at]) is some(best) and best.rotation > 0 {
-        result.has(:start_point(contour: at, reference_contour: partner, rotation: best.rotation))
+      if needed_rotation(reference[partner], contours[at]) is some(rotation) and rotation > 0 {
+        result.has(:start_point(contour: at, reference_contour: partner, rotation))
       }
     }
   }
@@ -136,8 +136,8 @@ fn compare_contour(
 ) -> Mismatch? {
   claim (result is none) == starts_right(reference, contour)
 
-  claim if align(reference, contour) is some(best) and best.rotation > 0 {
-    result == :start_point(contour: at, reference_contour: reference_at, rotation: best.rotation)
+  claim if needed_rotation(reference, contour) is some(rotation) and rotation > 0 {
+    result == :start_point(contour: at, reference_contour: reference_at, rotation)
   }
 
   claim if result is some(:start_point(named, partner, rotation)) {
@@ -150,7 +150,7 @@ fn compare_contour(
     return :open_or_closed(contour: at, is_open: contour.is_open)
   }
 
-  best = align(reference, contour) else return :point_sequence(contour: at)
-  if best.rotation == 0 { return none }
-  :start_point(contour: at, reference_contour: reference_at, rotation: best.rotation)
+  rotation = needed_rotation(reference, contour) else return :point_sequence(contour: at)
+  if rotation == 0 { return none }
+  :start_point(contour: at, reference_contour: reference_at, rotation)
 }

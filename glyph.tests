@@ -1,5 +1,6 @@
-import ./contour { Point }
-import ./shapes { circle, opened, rectangle, sequence, started_at }
+import math { tau }
+import ./contour { Coordinate, Point }
+import ./shapes { circle, on, opened, rectangle, sequence, started_at }
 
 fn mismatches(reference: [Contour], contours: [Contour]) -> List<Mismatch> {
   compare(Outline { contours: reference }, Outline { contours })
@@ -40,6 +41,31 @@ test "a contour that repeats the reference's sequence twice gets no rotation" {
 test "a stem that starts at another corner is a mismatch" {
   expect mismatches([rectangle(0, 0, 20, 700)], [started_at(rectangle(0, 0, 140, 700), 3)])
     == [:start_point(contour: 0, reference_contour: 0, rotation: 1)]
+}
+
+// A round contour of straight lines, leaning to the right by `slant` units for each one of height.
+fn polygon(corners: Size, slant: F64) -> Contour {
+  points = List.filled_by(corners, at => {
+    angle = tau * F64(at) / F64(corners)
+    (x, y) = (300.0 * angle.cos(), 300.0 * angle.sin())
+    on(
+      Coordinate((x + slant * y).round().to_int_clamped(-999, 999)),
+      Coordinate(y.round().to_int_clamped(-999, 999)),
+    )
+  })
+
+  Contour { points }
+}
+
+test "a slanted master keeps its start, however many points it has" {
+  corners = each(4, 16, 60, 200)
+  expect mismatches([polygon(corners, 0.0)], [polygon(corners, each(0.2, 0.5))]).is_empty()
+}
+
+test "a start that's out by a sixteenth of a turn is a mismatch" {
+  step = each(1, 10)
+  expect mismatches([polygon(16 * step, 0.0)], [started_at(polygon(16 * step, 0.0), step)])
+    == [:start_point(contour: 0, reference_contour: 0, rotation: 15 * step)]
 }
 
 test "components have to be the same, in the same order" {

@@ -2,6 +2,7 @@
 
 import ./contour {
   Contour, Point, align, distance, distance_at, fits, rotated, same_sequence, starts_right,
+  tolerance,
 }
 import ./glyph { Outline, compare, contours_match }
 import ./order { is_crossed, pair_cost }
@@ -44,7 +45,8 @@ proof fn starts_right_in_reverse(a: Contour, b: Contour) {
 
   opposite_rotation_fits(a, b, 0)
   prove every rotation in 0..a.points.size {
-    not fits(b, a, rotation) or distance_at(b, a, 0) <= distance_at(b, a, rotation)
+    not fits(b, a, rotation)
+      or distance_at(b, a, 0) <= distance_at(b, a, rotation) + tolerance(b, a)
   } by {
     opposite_rotation_fits(b, a, rotation)
   }
