@@ -1,5 +1,6 @@
 // Works out which of a glyph's contours stands for each of the reference's.
 
+import ./assignment
 import ./contour { Contour, align }
 
 // This is more than any two distances add up to, so fitting always counts before being close.
@@ -19,7 +20,8 @@ pub spec fn is_crossed(first: Contour, second: Contour, a: Contour, b: Contour) 
   pair_cost(first, b) + pair_cost(second, a) < pair_cost(first, a) + pair_cost(second, b)
 }
 
-// True if no two contours would be better off in each other's places.
+// True if no two contours would be better off in each other's places. This asks less than being in
+// the cheapest order of all, which a slanted grid of dots isn't.
 pub spec fn is_in_order(reference: [Contour], contours: [Contour]) -> Bool {
   reference.size == contours.size and every j in 0..contours.size {
     every i in 0..j {
@@ -43,69 +45,32 @@ pub fn pair_up(reference: [Contour], contours: [Contour]) -> List<Size> {
   }
 
   unmoved = positions(contours.size)
-  var order = unmoved
-  while uncross(reference, contours, edit order) {
-    invariant order.size == contours.size and every at in order { at < contours.size }
-    invariant is_permutation(order, unmoved)
-    invariant if is_in_order(reference, contours) { order == unmoved }
-    invariant if all_fit(reference, contours, unmoved) { all_fit(reference, contours, order) }
-  }
+  if not has_crossed_pair(reference, contours) { return unmoved }
 
-  for i, at in order {
-    if pair_cost(reference[i], contours[at]) == cost_of_no_fit { return unmoved }
+  // Swapping crossed pairs isn't enough, since on a grid that can come to rest in a wrong order.
+  costs = reference.map(partner => contours.map(contour => align(partner, contour)?.distance))
+  order = assignment.cheapest(costs) else unmoved
+
+  // The solver isn't proved. It has to move something if everything fits, since a pair is crossed.
+  if order.sorted() != unmoved or is_unmoved(order) == all_fit(reference, contours, order) {
+    panic("the cheapest assignment is wrong")
   }
 
   order
 }
 
-// Goes through the pairs of contours once, and swaps those that are crossed. Returns whether any
-// were. Each swap lowers the total cost, so this can't keep returning true.
-fn uncross(reference: [Contour], contours: [Contour], edit order: List<Size>) -> Bool {
-  require reference.size == order.size, every at in order { at < contours.size }
+fn has_crossed_pair(reference: [Contour], contours: [Contour]) -> Bool {
+  require reference.size == contours.size
 
-  claim order.size == reference.size and every at in order { at < contours.size }
-  claim is_permutation(order, old order)
-  claim result == not is_uncrossed(reference, contours, old order, order.size)
-  claim result or order == old order
-  claim if all_fit(reference, contours, old order) { all_fit(reference, contours, order) }
+  claim result == not is_in_order(reference, contours)
 
-  var has_swapped = false
-  for j in 0..order.size {
-    invariant has_swapped == not is_uncrossed(reference, contours, old order, j)
-    invariant has_swapped or order == old order
-    invariant if all_fit(reference, contours, old order) { all_fit(reference, contours, order) }
-
+  for j in 0..contours.size {
     for i in 0..j {
-      invariant has_swapped or order == old order
-      invariant has_swapped
-        != (is_uncrossed(reference, contours, old order, j) and every k in 0..i {
-          not is_crossed(
-            reference[k],
-            reference[j],
-            contours[(old order)[k]],
-            contours[(old order)[j]],
-          )
-        })
-
-      invariant if all_fit(reference, contours, old order) { all_fit(reference, contours, order) }
-
-      if should_swap(reference[i], reference[j], contours[order[i]], contours[order[j]]) {
-        order.swap(i, j)
-        has_swapped = true
-      }
+      if should_swap(reference[i], reference[j], contours[i], contours[j]) { return true }
     }
   }
 
-  has_swapped
-}
-
-// True if none of the first `count` contours in this order are crossed.
-spec fn is_uncrossed(reference: [Contour], contours: [Contour], order: [Size], count: Int) -> Bool {
-  every j in 0..count {
-    every i in 0..j {
-      not is_crossed(reference[i], reference[j], contours[order[i]], contours[order[j]])
-    }
-  }
+  false
 }
 
 fn should_swap(first: Contour, second: Contour, a: Contour, b: Contour) -> Bool {
@@ -119,8 +84,17 @@ fn should_swap(first: Contour, second: Contour, a: Contour, b: Contour) -> Bool 
 }
 
 // True if each contour, in this order, has the sequence of its partner once it's rotated.
-pub spec fn all_fit(reference: [Contour], contours: [Contour], order: [Size]) -> Bool {
-  every i in 0..order.size { pair_cost(reference[i], contours[order[i]]) < cost_of_no_fit }
+pub fn all_fit(reference: [Contour], contours: [Contour], order: [Size]) -> Bool {
+  require order.size == reference.size, every at in order { at < contours.size }
+
+  claim result
+    == every i in 0..order.size { pair_cost(reference[i], contours[order[i]]) < cost_of_no_fit }
+
+  for i, at in order {
+    if pair_cost(reference[i], contours[at]) == cost_of_no_fit { return false }
+  }
+
+  true
 }
 
 pub fn is_unmoved(order: [Size]) -> Bool {

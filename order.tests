@@ -1,3 +1,5 @@
+import random
+import ./contour { Coordinate, Point }
 import ./shapes { circle, rectangle, sequence, started_at }
 
 test "contours with different sequences are paired by them" {
@@ -25,4 +27,24 @@ test "contours that are the same stay where they are" {
 
 test "nothing moves unless every contour then fits" {
   expect pair_up([circle(9), sequence("xxx")], [sequence("xx"), circle(9)]) == [0, 1]
+}
+
+// The square pixels of a glyph that's 5 wide and 7 high, row by row.
+fn pixels(width: Coordinate) -> List<Contour> {
+  List.filled_by(35, at => {
+    (x, y) = (Coordinate(at % 5 * 100), Coordinate(at / 5 * 100))
+    rectangle(x, y, x + width, y + width)
+  })
+}
+
+test "shuffled pixels are each put back" (seed: u64) {
+  var bold = pixels(90), rng = random.new(seed)
+  rng.shuffle(edit bold)
+  expect pair_up(pixels(30), bold).map(at => bold[at]) == pixels(90)
+}
+
+test "slanted pixels are in order" {
+  slanted = pixels(30)
+    .map(pixel => Contour { points: pixel.points.map(p => Point { ..p, x: p.x + p.y / 2 }) })
+  expect is_unmoved(pair_up(pixels(30), slanted))
 }

@@ -200,3 +200,27 @@ fn a_traced_contour_where_any_point_could_be_the_start() {
         }]
     );
 }
+
+#[test]
+fn a_shuffled_row_of_dots_that_all_look_alike() {
+    let font = Font::new("many-contours");
+    let dot = |place: usize, radius| ring(100.0 * place as f64, radius, 12, 3);
+    let places: Vec<usize> = (0..1000).map(|at| at * 387 % 1000).collect();
+    font.save(
+        0,
+        "dots",
+        &places
+            .iter()
+            .map(|&place| dot(place, 20.0))
+            .collect::<Vec<_>>(),
+    );
+    font.save(
+        1,
+        "dots",
+        &(0..1000).map(|place| dot(place, 45.0)).collect::<Vec<_>>(),
+    );
+    assert_eq!(
+        font.check().unwrap().incompatible[0].masters[0].mismatches,
+        [Mismatch::ContourOrder { order: places }]
+    );
+}
