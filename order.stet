@@ -11,6 +11,7 @@ pub fn pair_cost(reference: Contour, contour: Contour) -> i128 {
   claim never panics
   claim result == cost_of_no_fit or 0 <= result < cost_of_no_fit / 2
   claim (result == cost_of_no_fit) == (align(reference, contour) is none)
+  claim if align(reference, contour) is some(best) { result == best.distance }
 
   align(reference, contour)?.distance else cost_of_no_fit
 }

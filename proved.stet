@@ -1,4 +1,4 @@
-// The rules that compare one call with another.
+// The rules that a designer relies on, stated of whole reports.
 
 import ./contour {
   Contour, Point, align, distance, distance_at, fits, rotated, same_sequence, starts_right,
@@ -7,6 +7,50 @@ import ./contour {
 import ./glyph { Outline, compare, contours_match }
 import ./order { is_crossed, pair_cost }
 import ./report { Master, compare_masters }
+
+pub proof fn reported_rotations_give_the_reference_sequence(masters: [Master]) {
+  claim if compare_masters(masters) returns report {
+    every glyph in report.incompatible {
+      every listed in glyph.masters {
+        every mismatch in listed.mismatches {
+          if mismatch is :start_point(at, partner, rotation) {
+            masters[glyph.reference].get(glyph.name) is some(reference)
+              and masters[listed.master].get(glyph.name) is some(outline)
+              and is_fixed_by(reference.contours[partner], outline.contours[at], rotation)
+          }
+        }
+      }
+    }
+  }
+}
+
+// This doesn't use `fits` or `rotated`, so that a slip in those would show here.
+spec fn is_fixed_by(reference: Contour, contour: Contour, rotation: Int) -> Bool {
+  size = reference.points.size
+  contour.points.size == size
+    and not contour.is_open
+    and 0 < rotation < size
+    and every i in 0..size {
+      contour.points[(i + rotation) % size].is_on_curve == reference.points[i].is_on_curve
+    }
+}
+
+pub proof fn compatible_glyphs_have_the_same_points(masters: [Master]) {
+  claim if compare_masters(masters) returns report {
+    every name in report.compatible {
+      every master in masters {
+        master.get(name) is some(outline)
+          and masters[0].get(name) is some(reference)
+          and outline.components == reference.components
+          and outline.contours.size == reference.contours.size
+          and every i, contour in outline.contours {
+            contour.is_open == reference.contours[i].is_open
+              and same_sequence(contour.points, reference.contours[i].points)
+          }
+      }
+    }
+  }
+}
 
 pub proof fn masters_agree_in_either_order(a: Master, b: Master, name: Text) {
   claim if compare_masters([a, b]) returns forward and compare_masters([b, a]) returns backward {

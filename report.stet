@@ -114,6 +114,12 @@ fn mismatches_in(master: Master, name: Text, reference: Outline) -> List<Mismatc
   claim result.is_empty()
     == (master.get(name) is some(outline) and interpolates(reference, outline))
 
+  claim if master.get(name) is some(outline) {
+    result == compare(reference, outline)
+  } else {
+    result == [:missing]
+  }
+
   outline = master.get(name) else return [:missing]
   compare(reference, outline)
 }
