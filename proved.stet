@@ -69,7 +69,6 @@ pub proof fn verdict_is_the_same_in_either_order(a: Outline, b: Outline) {
   }
 
   contours_match_in_reverse(a.contours, b.contours)
-  contours_match_in_reverse(b.contours, a.contours)
 }
 
 proof fn contours_match_in_reverse(a: [Contour], b: [Contour]) {
@@ -81,9 +80,6 @@ proof fn contours_match_in_reverse(a: [Contour], b: [Contour]) {
     every i in 0..j { not is_crossed(b[i], b[j], a[i], a[j]) }
   } by {
     cost_is_symmetric(a[i], b[i])
-    cost_is_symmetric(a[i], b[j])
-    cost_is_symmetric(a[j], b[i])
-    cost_is_symmetric(a[j], b[j])
   }
 }
 
@@ -117,12 +113,9 @@ proof fn opposite_rotation_fits(a: Contour, b: Contour, rotation: Int) {
 
   if not fits(a, b, rotation) { return }
   if rotation == 0 {
-    prove rotated(a.points, 0) == a.points and rotated(b.points, 0) == b.points
     distance_is_symmetric(a.points, b.points)
   } else {
     halves_can_swap(a.points[..back], a.points[back..], b.points[rotation..], b.points[..rotation])
-    prove a.points[..back] + a.points[back..] == a.points
-    prove b.points[..rotation] + b.points[rotation..] == b.points
   }
 }
 
@@ -131,11 +124,7 @@ proof fn halves_can_swap(a: [Point], b: [Point], c: [Point], d: [Point]) {
   claim same_sequence(d + c, b + a)
   claim distance(d + c, b + a) == distance(a + b, c + d)
 
-  prove every i in 0..a.size { (a + b)[i] == a[i] and (c + d)[i] == c[i] }
-  prove every i in 0..b.size { (a + b)[a.size + i] == b[i] and (c + d)[a.size + i] == d[i] }
-
   distance_adds_up(a, b, c, d)
-  distance_adds_up(d, c, b, a)
   distance_is_symmetric(a, c)
   distance_is_symmetric(b, d)
 }
