@@ -1,0 +1,177 @@
+// Reads the elements of an XML document in order, with their attributes. Text isn't kept, and
+// namespaces aren't resolved, since a glyph's outline has neither.
+
+import scan
+
+pub data Invalid { line: Int, reason: Text }
+
+pub type Reader {
+  scanner: scan.Scanner,
+  // The names of the elements that have begun and not ended, from the root down.
+  open: List<Str> = [],
+  has_root: Bool = false,
+  // These four are about the latest start tag. The attributes' values are as they're written.
+  pub readonly name: Str = "",
+  attributes: Map<Str, Str> = Map(),
+  tag_offset: Size = 0,
+  is_self_closing: Bool = false,
+}
+
+const spaces = ascii_set(" \t\r\n")
+const name_ends = ascii_set(" \t\r\n<>/=\"'&")
+
+pub fn Reader.new(source: Str) -> Reader {
+  Reader { scanner: scan.new(source.trim_prefix("\u{feff}")) }
+}
+
+// Moves to the next child of the open element at `depth`, past whatever is left of the child
+// before. Returns false once that element has ended. The root is at depth 1, and is the child of 0.
+pub fn Reader.next_child(edit self, depth: Size) -> Bool fails Invalid {
+  if replace(edit @is_self_closing, false) { _ = @open.pop() }
+
+  while @open.size >= depth {
+    @skip_text(is_allowed: @open.size > depth)
+    if @scanner.is_at_end() {
+      if @has_root and @open.is_empty() { return false }
+      fail @syntax_error("the document ends too soon")
+    }
+
+    if @scanner.eat("<!--") {
+      _ = @read_until("-->")
+    } else if @scanner.eat("<?") {
+      _ = @read_until("?>")
+    } else if @open.size > depth and @scanner.eat("<![CDATA[") {
+      _ = @read_until("]]>")
+    } else if not @has_root and @scanner.eat("<!DOCTYPE") {
+      // Its own declarations could add attributes or elements, which would be missed here.
+      if @read_until(">").has('[') { fail @syntax_error("the DOCTYPE has declarations") }
+    } else if @scanner.eat("</") {
+      @read_end_tag()
+    } else {
+      @read_start_tag()
+      if @open.size == depth + 1 { return true }
+      if replace(edit @is_self_closing, false) { _ = @open.pop() }
+    }
+  }
+
+  false
+}
+
+// Returns the value of one of the latest start tag's attributes.
+pub fn Reader.attribute(self, name: Str) -> Text? fails Invalid {
+  (start, references) = (try @attributes.get(name)).cut('&')
+  var value: Text = start
+  for piece in (references else return value).split('&') {
+    (reference, rest) = piece.cut(';')
+    (some(char), some(text)) = (character(reference), rest)
+      else fail @error("the attribute {name} has an & that doesn't stand for a character")
+
+    value.push_char(char)
+    value.add(text)
+  }
+
+  value
+}
+
+// Returns a failure that's about the latest start tag.
+pub fn Reader.error(self, reason: Str) -> Invalid {
+  Invalid { line: scan.position(@scanner.text, @tag_offset).line, reason }
+}
+
+fn Reader.syntax_error(self, reason: Str) -> Invalid {
+  Invalid { line: scan.position(@scanner.text, @scanner.offset()).line, reason }
+}
+
+// Text among the children that are being read is refused, since it may be a tag that lost its <.
+fn Reader.skip_text(edit self, is_allowed: Bool) {
+  if is_allowed { _ = @scanner.eat_until('<') } else { @scanner.skip_while(spaces) }
+  if @scanner.peek_byte() is some(byte) and byte != '<' {
+    fail @syntax_error("text doesn't belong here")
+  }
+}
+
+fn Reader.read_start_tag(edit self) {
+  if @has_root and @open.is_empty() {
+    fail @syntax_error("more than one root element, or text outside the root element")
+  }
+
+  @tag_offset = @scanner.offset()
+  @require_next("<")
+  @name = @read_name()
+  @open.push(@name)
+  @has_root = true
+  @attributes.clear()
+  loop {
+    if @scanner.eat_token(">") { return }
+    if @scanner.eat("/") { break }
+
+    name = @read_name()
+    @require_next("=")
+    quote = if @scanner.eat_token("'") {
+      "'"
+    } else {
+      @require_next("\"")
+      "\""
+    }
+
+    value = @read_until(quote)
+
+    // A value that has lost its closing quote would otherwise swallow the next tag.
+    if value.has('<') { fail @error("the attribute {name} has a < in it") }
+    if @attributes.has(name) { fail @error("the attribute {name} is repeated") }
+    @attributes[name] = value
+  }
+
+  @require_next(">")
+  @is_self_closing = true
+}
+
+fn Reader.read_end_tag(edit self) {
+  name = @read_name()
+  @require_next(">")
+  if @open.pop() != name {
+    fail @syntax_error("</{name}> doesn't end the element that's open")
+  }
+}
+
+fn Reader.read_name(edit self) -> Str {
+  name = @scanner.eat_until_one_of(name_ends)
+  if name.is_empty() { fail @expected("a name") }
+  name
+}
+
+// Returns what comes before `end`, and moves past both.
+fn Reader.read_until(edit self, end: Str) -> Str {
+  text = @scanner.eat_until_text(end)
+  @require_next(end)
+  text
+}
+
+fn Reader.require_next(edit self, token: Str) {
+  if not @scanner.eat_token(token) { fail @expected(token) }
+}
+
+fn Reader.expected(self, what: Str) -> Invalid {
+  @syntax_error(if @scanner.is_at_end() { "the document ends too soon" } else { "expected {what}" })
+}
+
+// Returns the character that `&reference;` stands for.
+fn character(reference: Str) -> Char? {
+  match reference {
+    "amp" => '&'
+    "lt" => '<'
+    "gt" => '>'
+    "quot" => '"'
+    "apos" => '\''
+    else => {
+      number = try reference.strip_prefix("#")
+      code = if number.strip_prefix("x") is some(hex) {
+        hex.parse_digits(16)
+      } else {
+        number.parse_digits(10)
+      }
+
+      Char.of(try u32.of(try code))
+    }
+  }
+}
