@@ -89,7 +89,7 @@ test "an outline that would have to be guessed at is refused" {
     == "4: a point's type isn't move, line, offcurve, curve or qcurve"
   expect refusal(with_points("<point x='0' y='0'/>\n<point x='0' y='0' type='move'/>"))
     == "5: a move isn't its contour's first point"
-  expect parse(with_points("<point x='{each("NaN", "inf", "1e999")}' y='0'/>")) fails InvalidGlif {
+  expect parse(with_points("<point x='{each("NaN", "inf", "1e999")}' y='0'/>")) fails Invalid {
     line: 4,
     ..,
   }
