@@ -14,3 +14,15 @@
 5. Every glyph in every master is in the report, once.
 6. A glyph that's called compatible is in every master, with the same contours and the same sequence of points in each.
 7. A file that can't be read never passes silently, and my files are never changed.
+
+## Other rules
+- A glyph is known by the name inside its file, letter for letter. Two files of one master with the same glyph name are an error.
+- A glyph that any master lacks is incompatible, so a sparse master is reported. If the first master lacks it, the first that has it is its reference.
+- Each master is compared only with the reference. One master alone passes, but no masters, or a folder with no `.glif` files, is an error.
+- If the numbers of contours differ, no contour is compared, and none is offered a rotation.
+- Contours are out of order if two would be closer to the reference's in each other's places. A new order is only suggested if every contour then fits. Otherwise they're compared where they stand.
+- An open contour is never offered a rotation.
+- A glyph's components are compared by name alone. A mismatch in a component's own outline is reported only under that glyph.
+- A folder that has `metainfo.plist` is a UFO, and only its `glyphs` layer is read. Links are followed. Subfolders aren't searched, and files that begin with `._` are skipped.
+- Files are UTF-8, in GLIF format 1 or 2. Format 1's anchors don't count as contours. An unknown element or stray text in an outline is an error.
+- Coordinates are rounded to whole units, and one that's over a billion units from the origin is an error.
