@@ -104,4 +104,8 @@ pub fn is_unmoved(order: [Size]) -> Bool {
   order == positions(order.size)
 }
 
-fn positions(count: Size) -> List<Size> { List.filled_by(count, at => at) }
+fn positions(count: Size) -> List<Size> {
+  claim result.size == count and every i, at in result { at == i }
+
+  List.filled_by(count, at => at)
+}
