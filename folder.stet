@@ -68,10 +68,16 @@ fn is_glyph_file(file_name: Str) -> Bool {
 }
 
 fn read_glyph(path: Str) -> glif.Glyph {
-  source = io.read_text(system.any_path(path)) catch e { fail unreadable(path, e) }
+  source = read_file(system.any_path(path)) catch e { fail unreadable(path, e) }
   glif.parse(source) catch e {
     fail ReadError.invalid_glyph(path, line: e.line, reason: e.reason)
   }
+}
+
+// Reading a pipe or a device, which a link could lead to, might never end.
+fn read_file(path: Path) -> Text {
+  if io.stat(path) is some(found) and found.kind is not :file { fail io.error(path, :not_file) }
+  io.read_text(path)
 }
 
 fn list(folder: Str) -> List<Text> {

@@ -3,7 +3,7 @@
 use std::fs;
 use std::future::Future;
 use std::os::unix::fs::symlink;
-use std::path::Path;
+use std::process::Command;
 use std::sync::Arc;
 use std::task::{Context, Wake, Waker};
 use stet_fontmasters::{check_masters, stet, Mismatch, ReadError, Report};
@@ -116,7 +116,21 @@ fn a_link_is_followed_and_a_broken_one_is_an_error() {
     let Err(stet::Error::Failed(ReadError::Unreadable { path, .. })) = font.check() else {
         panic!("the broken link wasn't reported");
     };
-    assert_eq!(Path::new(&path), Path::new(&font.path(1, "gone")));
+    assert_eq!(path, font.path(1, "gone"));
+}
+
+#[test]
+fn a_pipe_is_an_error_and_is_not_waited_for() {
+    let font = Font::new("pipe");
+    assert!(Command::new("mkfifo")
+        .arg(font.path(0, "a"))
+        .status()
+        .unwrap()
+        .success());
+    assert!(matches!(
+        font.check(),
+        Err(stet::Error::Failed(ReadError::Unreadable { .. }))
+    ));
 }
 
 fn save_many_glyphs(font: &Font, count: usize) {
