@@ -42,7 +42,10 @@ fn read_outline(edit reader: Reader, has_anchor_contours: Bool) -> Outline {
       "contour" => if read_contour(edit reader, has_anchor_contours) is some(contour) {
         outline.contours.push(contour)
       }
-      "component" => outline.components.push(required(reader, "base"))
+      "component" => {
+        outline.components.push(required(reader, "base"))
+        require_empty(edit reader, depth: 3)
+      }
       else => fail unexpected(reader)
     }
   }
@@ -76,6 +79,8 @@ fn read_contour(edit reader: Reader, may_be_anchor: Bool) -> Contour? {
       y: coordinate(reader, "y"),
       is_on_curve,
     })
+
+    require_empty(edit reader, depth: 4)
   }
 
   if may_be_anchor and starts_with_named_move and contour.points.size == 1 { none } else { contour }
@@ -94,6 +99,11 @@ fn coordinate(reader: Reader, axis: Str) -> Coordinate {
 fn required(reader: Reader, attribute: Str) -> Text {
   if reader.attribute(attribute) is some(value) and not value.is_empty() { return value }
   fail reader.error("<{reader.name}> has no {attribute}")
+}
+
+// The reader would otherwise pass over whatever is inside a point or a component.
+fn require_empty(edit reader: Reader, depth: Size) {
+  if reader.next_child(depth) { fail unexpected(reader) }
 }
 
 // Skipping an unknown element of an outline could lose a point or a contour without a word.

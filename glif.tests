@@ -94,3 +94,33 @@ test "an outline that would have to be guessed at is refused" {
     ..,
   }
 }
+
+// Returns a glyph that has `content` on its own line, inside one of the outline's elements.
+fn with_inside(element: Str, content: Str) -> Text {
+  match element {
+    "outline" => with_outline("\n{content}")
+    "component" => with_outline("<component base='b'>\n{content}</component>")
+    "contour" => with_points(content)
+    "point" => with_outline("<contour><point x='0' y='0' type='line'>\n{content}</point></contour>")
+    else => {
+      anchor = "<point x='0' y='0' type='move' name='top'>\n{content}</point>"
+      with_outline("<contour>{anchor}</contour>", format: 1)
+    }
+  }
+}
+
+test "an unknown element or stray text is refused at every depth of an outline" {
+  element = each("outline", "component", "contour", "point", "anchor")
+  expect refusal(with_inside(element, "<foo/>stray")) == "4: <foo> doesn't belong here"
+  expect refusal(with_inside(element, "<!-- -->stray")) == "4: text doesn't belong here"
+  expect refusal(with_inside(element, "<![CDATA[stray]]>")) != "accepted"
+  expect parse(with_inside(element, " <!-- <foo/> -->\t")) == parse(with_inside(element, ""))
+}
+
+test "a point, a contour or a component can't hide inside a point or a component" {
+  element = each("component", "point", "anchor")
+  expect refusal(with_inside(element, "<point x='1' y='1'/>")) == "4: <point> doesn't belong here"
+  expect refusal(with_inside(element, "<contour/>")) == "4: <contour> doesn't belong here"
+  expect refusal(with_inside(element, "<component base='c'/>"))
+    == "4: <component> doesn't belong here"
+}
