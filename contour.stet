@@ -29,6 +29,11 @@ pub spec fn fits(reference: Contour, contour: Contour, rotation: Int) -> Bool {
     and same_sequence(reference.points, rotated(contour.points, rotation))
 }
 
+// True if some start gives the contour the reference's sequence. An empty one has just the start 0.
+pub spec fn can_fit(reference: Contour, contour: Contour) -> Bool {
+  any rotation in 0..contour.points.size + 1 { fits(reference, contour, rotation) }
+}
+
 // The sum of the squared distances between the points that are paired. Moving or enlarging a whole
 // contour doesn't change which of its rotations has the least.
 pub spec fn distance(a: [Point], b: [Point]) -> Int {
@@ -43,6 +48,14 @@ pub spec fn distance(a: [Point], b: [Point]) -> Int {
 
 pub spec fn distance_at(reference: Contour, contour: Contour, rotation: Int) -> Int {
   distance(reference.points, rotated(contour.points, rotation))
+}
+
+// True if the rotation gives the reference's sequence, and no other that does is closer.
+pub spec fn is_closest_start(reference: Contour, contour: Contour, rotation: Int) -> Bool {
+  fits(reference, contour, rotation) and every other in 0..contour.points.size {
+    not fits(reference, contour, other)
+      or distance_at(reference, contour, rotation) <= distance_at(reference, contour, other)
+  }
 }
 
 // True if the contour has the reference's sequence as it stands, and no other start that has it
@@ -60,6 +73,10 @@ pub spec fn starts_right(reference: Contour, contour: Contour) -> Bool {
 pub fn needed_rotation(reference: Contour, contour: Contour) -> Size? {
   claim (result == 0) == starts_right(reference, contour)
   claim if result is some(rotation) { fits(reference, contour, rotation) }
+  claim if result is some(rotation) and rotation > 0 {
+    is_closest_start(reference, contour, rotation)
+  }
+
   claim every rotation in 0..contour.points.size + 1 {
     result is not none or not fits(reference, contour, rotation)
   }

@@ -1,7 +1,7 @@
 // Compares one glyph's outline in two masters.
 
-import ./contour { Contour, fits, needed_rotation, starts_right }
-import ./order { is_in_order, is_unmoved, pair_up }
+import ./contour { Contour, can_fit, fits, is_closest_start, needed_rotation, starts_right }
+import ./order { is_fitting_order, is_in_order, is_unmoved, pair_up }
 
 // `components` are the names of the other glyphs that are drawn as part of this one.
 pub data Outline { contours: List<Contour>, components: List<Text> = [] }
@@ -68,6 +68,57 @@ pub spec fn is_good_advice(reference: [Contour], contours: [Contour], mismatch: 
     and fits(reference[partner], contours[at], rotation)
 }
 
+// True if the mismatch is really there, and its numbers and names are those of the two outlines.
+pub spec fn is_true_of(reference: Outline, outline: Outline, mismatch: Mismatch) -> Bool {
+  if mismatch is :components(expected, found) {
+    expected == reference.components and found == outline.components and found != expected
+  } else {
+    is_true_of_contours(reference.contours, outline.contours, mismatch)
+  }
+}
+
+spec fn is_true_of_contours(reference: [Contour], contours: [Contour], mismatch: Mismatch) -> Bool {
+  if contours.size != reference.size {
+    return mismatch is :contour_count(expected, found)
+      and expected == reference.size
+      and found == contours.size
+  }
+
+  match mismatch {
+    :missing | :components(_, _) | :contour_count(_, _) => false
+    :contour_order(order) =>
+      not is_in_order(reference, contours) and is_fitting_order(reference, contours, order)
+    :point_count(at, _, _) | :open_or_closed(at, _) | :point_sequence(at) =>
+      at < contours.size and is_true_of_pair(reference[at], contours[at], mismatch)
+    :start_point(at, partner, _) => at < contours.size
+      and partner < reference.size
+      and is_true_of_pair(reference[partner], contours[at], mismatch)
+  }
+}
+
+spec fn is_true_of_pair(reference: Contour, contour: Contour, mismatch: Mismatch) -> Bool {
+  match mismatch {
+    :missing | :components(_, _) | :contour_count(_, _) | :contour_order(_) => false
+    :point_count(_, expected, found) =>
+      expected == reference.points.size and found == contour.points.size and found != expected
+    :open_or_closed(_, is_open) => is_open == contour.is_open and is_open != reference.is_open
+    :point_sequence(_) => contour.points.size == reference.points.size
+      and contour.is_open == reference.is_open
+      and not can_fit(reference, contour)
+    :start_point(_, _, rotation) =>
+      not starts_right(reference, contour) and is_closest_start(reference, contour, rotation)
+  }
+}
+
+// The position of the one contour that the mismatch is about, if there is one.
+pub spec fn contour_of(mismatch: Mismatch) -> Size? {
+  match mismatch {
+    :missing | :components(_, _) | :contour_count(_, _) | :contour_order(_) => none
+    :point_count(at, _, _) | :open_or_closed(at, _) | :point_sequence(at) => at
+    :start_point(at, _, _) => at
+  }
+}
+
 // Returns every way in which the outline differs from the reference. If there are none, the two can
 // be interpolated.
 pub fn compare(reference: Outline, outline: Outline) -> List<Mismatch> {
@@ -75,6 +126,8 @@ pub fn compare(reference: Outline, outline: Outline) -> List<Mismatch> {
   claim every mismatch in result {
     is_good_advice(reference.contours, outline.contours, mismatch)
   }
+
+  claim every mismatch in result { is_true_of(reference, outline, mismatch) }
 
   // No mismatch of the contours is left out.
   claim compare_contours(reference.contours, outline.contours).is_prefix_of(result)
@@ -90,6 +143,7 @@ pub fn compare(reference: Outline, outline: Outline) -> List<Mismatch> {
 fn compare_contours(reference: [Contour], contours: [Contour]) -> List<Mismatch> {
   claim result.is_empty() == contours_match(reference, contours)
   claim every mismatch in result { is_good_advice(reference, contours, mismatch) }
+  claim every mismatch in result { is_true_of_contours(reference, contours, mismatch) }
 
   // A rotation is for the contour in the same position, unless the new order is reported too.
   claim every mismatch in result {
@@ -135,6 +189,9 @@ fn compare_contour(
   at: Size,
 ) -> Mismatch? {
   claim (result is none) == starts_right(reference, contour)
+  claim if result is some(mismatch) {
+    contour_of(mismatch) == at and is_true_of_pair(reference, contour, mismatch)
+  }
 
   claim if needed_rotation(reference, contour) is some(rotation) and rotation > 0 {
     result == :start_point(contour: at, reference_contour: reference_at, rotation)

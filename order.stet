@@ -1,7 +1,7 @@
 // Works out which of a glyph's contours stands for each of the reference's.
 
 import ./assignment
-import ./contour { Contour, align }
+import ./contour { Contour, align, can_fit }
 
 // This is more than any two distances add up to, so fitting always counts before being close.
 pub const cost_of_no_fit: i128 = 1 << 124
@@ -11,6 +11,7 @@ pub fn pair_cost(reference: Contour, contour: Contour) -> i128 {
   claim never panics
   claim result == cost_of_no_fit or 0 <= result < cost_of_no_fit / 2
   claim (result == cost_of_no_fit) == (align(reference, contour) is none)
+  claim (result < cost_of_no_fit) == can_fit(reference, contour)
   claim if align(reference, contour) is some(best) { result == best.distance }
 
   align(reference, contour)?.distance else cost_of_no_fit
@@ -31,6 +32,14 @@ pub spec fn is_in_order(reference: [Contour], contours: [Contour]) -> Bool {
   }
 }
 
+// True if the order names each contour once, and each then has a start that fits its partner.
+pub spec fn is_fitting_order(reference: [Contour], contours: [Contour], order: [Size]) -> Bool {
+  order.size == reference.size
+    and order.size == contours.size
+    and order.all_distinct(at => at)
+    and every i, at in order { at < contours.size and can_fit(reference[i], contours[at]) }
+}
+
 // Returns the position of the contour to pair with each of the reference's. Contours only move if
 // that lets all of them fit. Otherwise one that has gained a point could be mistaken for a
 // neighbor with that many, and be offered a rotation.
@@ -40,6 +49,7 @@ pub fn pair_up(reference: [Contour], contours: [Contour]) -> List<Size> {
   claim is_permutation(result, positions(contours.size))
   claim result.size == contours.size and every at in result { at < contours.size }
   claim is_unmoved(result) or all_fit(reference, contours, result)
+  claim is_unmoved(result) or is_fitting_order(reference, contours, result)
   claim if is_in_order(reference, contours) { is_unmoved(result) }
   claim if is_unmoved(result) and all_fit(reference, contours, result) {
     is_in_order(reference, contours)

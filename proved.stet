@@ -4,7 +4,7 @@ import ./contour {
   Contour, Point, align, distance, distance_at, fits, rotated, same_sequence, starts_right,
   tolerance,
 }
-import ./glyph { Outline, compare, contours_match }
+import ./glyph { Outline, compare, contours_match, is_true_of }
 import ./order { is_crossed, pair_cost }
 import ./report { Master, compare_masters }
 
@@ -33,6 +33,21 @@ spec fn is_fixed_by(reference: Contour, contour: Contour, rotation: Int) -> Bool
     and every i in 0..size {
       contour.points[(i + rotation) % size].is_on_curve == reference.points[i].is_on_curve
     }
+}
+
+pub proof fn reported_mismatches_are_true(masters: [Master]) {
+  claim if compare_masters(masters) returns report {
+    every glyph in report.incompatible {
+      masters[glyph.reference].get(glyph.name) is some(reference)
+        and every listed in glyph.masters {
+          if masters[listed.master].get(glyph.name) is some(outline) {
+            every mismatch in listed.mismatches { is_true_of(reference, outline, mismatch) }
+          } else {
+            listed.mismatches == [:missing]
+          }
+        }
+    }
+  }
 }
 
 pub proof fn compatible_glyphs_have_the_same_points(masters: [Master]) {
