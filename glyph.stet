@@ -119,6 +119,45 @@ pub spec fn contour_of(mismatch: Mismatch) -> Size? {
   }
 }
 
+// The position of the contour that's paired with the reference's at `partner`, going by the
+// mismatches alone.
+pub spec fn paired_with(mismatches: [Mismatch], partner: Int) -> Int {
+  if mismatches.first() is some(:contour_order(order)) and order.get(partner) is some(at) {
+    at
+  } else {
+    partner
+  }
+}
+
+// True if each contour either matches its partner as it stands, or is the subject of a mismatch.
+pub spec fn covers_each_contour(
+  reference: [Contour],
+  contours: [Contour],
+  mismatches: [Mismatch],
+) -> Bool {
+  every partner in 0..reference.size {
+    contours.get(paired_with(mismatches, partner)) is some(contour)
+      and (starts_right(reference[partner], contour)
+        or has_mismatch(mismatches, paired_with(mismatches, partner)))
+  }
+}
+
+spec fn has_mismatch(mismatches: [Mismatch], contour: Int) -> Bool {
+  any mismatch in mismatches { contour_of(mismatch) is some(at) and at == contour }
+}
+
+// True if nothing is said twice, and no contour has two mismatches. A tool that applied two
+// rotations to one contour would turn it too far.
+pub spec fn has_no_repeats(mismatches: [Mismatch]) -> Bool {
+  every j in 0..mismatches.size {
+    every i in 0..j {
+      mismatches[i] != mismatches[j]
+        and (contour_of(mismatches[i]) is none
+          or contour_of(mismatches[i]) != contour_of(mismatches[j]))
+    }
+  }
+}
+
 // Returns every way in which the outline differs from the reference. If there are none, the two can
 // be interpolated.
 pub fn compare(reference: Outline, outline: Outline) -> List<Mismatch> {
@@ -128,6 +167,16 @@ pub fn compare(reference: Outline, outline: Outline) -> List<Mismatch> {
   }
 
   claim every mismatch in result { is_true_of(reference, outline, mismatch) }
+  claim has_no_repeats(result)
+  claim if outline.components != reference.components {
+    result.has(:components(expected: reference.components, found: outline.components))
+  }
+
+  claim if outline.contours.size == reference.contours.size {
+    covers_each_contour(reference.contours, outline.contours, result)
+  } else {
+    result.has(:contour_count(expected: reference.contours.size, found: outline.contours.size))
+  }
 
   // No mismatch of the contours is left out.
   claim compare_contours(reference.contours, outline.contours).is_prefix_of(result)
@@ -144,6 +193,8 @@ fn compare_contours(reference: [Contour], contours: [Contour]) -> List<Mismatch>
   claim result.is_empty() == contours_match(reference, contours)
   claim every mismatch in result { is_good_advice(reference, contours, mismatch) }
   claim every mismatch in result { is_true_of_contours(reference, contours, mismatch) }
+  claim has_no_repeats(result)
+  claim if contours.size == reference.size { covers_each_contour(reference, contours, result) }
 
   // A rotation is for the contour in the same position, unless the new order is reported too.
   claim every mismatch in result {
@@ -173,12 +224,27 @@ fn compare_contours(reference: [Contour], contours: [Contour]) -> List<Mismatch>
     invariant mismatches.is_empty()
       == (is_unmoved(order)
         and every i in 0..reference_at { starts_right(reference[i], contours[i]) })
+    invariant has_no_repeats(mismatches)
+    invariant every mismatch in mismatches {
+      every later in reference_at..order.size { contour_of(mismatch) != order[later] }
+    }
+
+    invariant every i in 0..reference_at {
+      starts_right(reference[i], contours[order[i]]) or has_mismatch(mismatches, order[i])
+    }
+
+    invariant every i in 0..reference_at {
+      if needed_rotation(reference[i], contours[order[i]]) is some(rotation) and rotation > 0 {
+        mismatches.has(:start_point(contour: order[i], reference_contour: i, rotation))
+      }
+    }
 
     mismatch =
       compare_contour(reference[reference_at], contours[at], reference_at, at) else continue
     mismatches.push(mismatch)
   }
 
+  prove every partner, at in order { paired_with(mismatches, partner) == at }
   mismatches
 }
 
