@@ -13,7 +13,7 @@ pub data IncompatibleGlyph {
   name: Text,
   // The master that the others were compared with, which is the first that has the glyph.
   reference: Size,
-  // The masters that differ from it.
+  // The masters that differ from it, in the order that they were given.
   masters: List<MasterMismatches>,
 }
 
@@ -30,14 +30,22 @@ pub spec fn is_compatible(masters: [Master], name: Text) -> Bool {
   }
 }
 
-// True if the glyph lists each master that differs from its reference, with just that master's
-// mismatches. It carries the claims of `compare` over to the report.
+// True if the glyph's reference is the first master that has it, and it lists each master that
+// differs from that one once, in order, with just that master's mismatches. It carries the claims
+// of `compare` over to the report.
 spec fn is_accurate(masters: [Master], glyph: IncompatibleGlyph) -> Bool {
   reference = masters.get(glyph.reference)?.get(glyph.name) else return false
-  (every listed in glyph.masters {
-    listed.master < masters.size
-      and listed.mismatches == mismatches_in(masters[listed.master], glyph.name, reference)
-  })
+  (every at in 0..glyph.reference { not masters[at].has(glyph.name) })
+    and not glyph.masters.is_empty()
+    and (every j in 0..glyph.masters.size {
+      every i in 0..j { glyph.masters[i].master < glyph.masters[j].master }
+    })
+    and (every listed in glyph.masters {
+      listed.master < masters.size
+        and listed.master != glyph.reference
+        and not listed.mismatches.is_empty()
+        and listed.mismatches == mismatches_in(masters[listed.master], glyph.name, reference)
+    })
     and every at in 0..masters.size {
       at == glyph.reference
         or mismatches_in(masters[at], glyph.name, reference).is_empty()
@@ -54,6 +62,10 @@ pub fn compare_masters(masters: [Master]) -> Report {
   claim every name in result.compatible { is_compatible(masters, name) }
   claim every glyph in result.incompatible { not is_compatible(masters, glyph.name) }
   claim every glyph in result.incompatible { is_accurate(masters, glyph) }
+  claim result.compatible.is_sorted()
+  claim every i in 1..result.incompatible.size {
+    result.incompatible[i - 1].name <= result.incompatible[i].name
+  }
 
   names = glyph_names(masters)
   var compatible = List<Text>(), incompatible = List<IncompatibleGlyph>()
@@ -62,6 +74,9 @@ pub fn compare_masters(masters: [Master]) -> Report {
       compatible.count_of(other) + incompatible.count(glyph => glyph.name == other)
         == names[..at].count_of(other)
     }
+
+    invariant if compatible.last() is some(last) { at > 0 and last <= names[at - 1] }
+    invariant if incompatible.last() is some(last) { at > 0 and last.name <= names[at - 1] }
 
     if check_glyph(masters, name) is some(glyph) {
       incompatible.push(glyph)
@@ -76,6 +91,7 @@ pub fn compare_masters(masters: [Master]) -> Report {
 fn glyph_names(masters: [Master]) -> List<Text> {
   claim every name: Text { result.has(name) == is_in_any(masters, name) }
   claim every name: Text { result.count_of(name) <= 1 }
+  claim result.is_sorted()
 
   var names = Set<Text>()
   for at, master in masters {

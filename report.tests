@@ -11,6 +11,12 @@ test "compatible glyphs are listed by name" {
   expect compare_masters([light, bold]) == Report { compatible: ["B", "a", "b"], incompatible: [] }
 }
 
+test "incompatible glyphs are listed by name, whichever master has them" {
+  report = compare_masters([master([("é", "x"), ("b", "x")]), master([("z", "x"), ("B", "x")])])
+  expect report.incompatible.map(glyph => (glyph.name, glyph.reference))
+    == [("B", 1), ("b", 0), ("z", 1), ("é", 0)]
+}
+
 test "a glyph is reported once, with each master that differs from the first" {
   report = compare_masters(["xoo", "oxo", "xoo", "xo"].map(points => master([("a", points)])))
   expect report.compatible.is_empty()
