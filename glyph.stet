@@ -146,6 +146,18 @@ spec fn has_mismatch(mismatches: [Mismatch], contour: Int) -> Bool {
   any mismatch in mismatches { contour_of(mismatch) is some(at) and at == contour }
 }
 
+// True if each rotation is for the contour's partner in the order that's reported, and no order is
+// reported beside a contour that can't be fixed.
+pub spec fn agrees_with_order(mismatches: [Mismatch]) -> Bool {
+  every mismatch in mismatches {
+    match mismatch {
+      :start_point(at, partner, _) => paired_with(mismatches, partner) == at
+      :contour_order(_) => mismatches[0] == mismatch
+      else => contour_of(mismatch) is none or mismatches[0] is not :contour_order(_)
+    }
+  }
+}
+
 // True if nothing is said twice, and no contour has two mismatches. A tool that applied two
 // rotations to one contour would turn it too far.
 pub spec fn has_no_repeats(mismatches: [Mismatch]) -> Bool {
@@ -168,6 +180,7 @@ pub fn compare(reference: Outline, outline: Outline) -> List<Mismatch> {
 
   claim every mismatch in result { is_true_of(reference, outline, mismatch) }
   claim has_no_repeats(result)
+  claim agrees_with_order(result)
   claim if outline.components != reference.components {
     result.has(:components(expected: reference.components, found: outline.components))
   }
@@ -194,6 +207,7 @@ fn compare_contours(reference: [Contour], contours: [Contour]) -> List<Mismatch>
   claim every mismatch in result { is_good_advice(reference, contours, mismatch) }
   claim every mismatch in result { is_true_of_contours(reference, contours, mismatch) }
   claim has_no_repeats(result)
+  claim agrees_with_order(result)
   claim if contours.size == reference.size { covers_each_contour(reference, contours, result) }
 
   // A rotation is for the contour in the same position, unless the new order is reported too.

@@ -1,10 +1,10 @@
 // The rules that a designer relies on, stated of whole reports.
 
 import ./contour {
-  Contour, Point, align, distance, distance_at, fits, rotated, same_sequence, starts_right,
+  Contour, Point, align, can_fit, distance, distance_at, fits, rotated, same_sequence, starts_right,
   tolerance,
 }
-import ./glyph { Outline, compare, contours_match, is_true_of }
+import ./glyph { Outline, compare, contour_of, contours_match, is_true_of, paired_with }
 import ./order { is_crossed, pair_cost }
 import ./report { Master, compare_masters }
 
@@ -20,6 +20,41 @@ pub proof fn reported_rotations_give_the_reference_sequence(masters: [Master]) {
           }
         }
       }
+    }
+  }
+}
+
+pub proof fn contours_that_a_rotation_would_fix_are_offered_one(
+  reference: Outline,
+  outline: Outline,
+  partner: Size,
+  rotation: Int,
+) {
+  require partner < reference.contours.size, outline.contours.size == reference.contours.size
+
+  claim if compare(reference, outline) returns mismatches {
+    outline.contours.get(paired_with(mismatches, partner)) is some(contour)
+      and (reference.contours[partner].is_open
+        or same_sequence(reference.contours[partner].points, contour.points)
+        or not is_fixed_by(reference.contours[partner], contour, rotation)
+        or any mismatch in mismatches {
+          mismatch is :start_point(at, _, _) and at == paired_with(mismatches, partner)
+        })
+  }
+
+  mismatches = compare(reference, outline)
+  contour = outline.contours.get(paired_with(mismatches, partner)) else return
+  if reference.contours[partner].is_open { return }
+  if not is_fixed_by(reference.contours[partner], contour, rotation) { return }
+  prove fits(reference.contours[partner], contour, rotation)
+  prove can_fit(reference.contours[partner], contour)
+  prove if fits(reference.contours[partner], contour, 0) {
+    same_sequence(reference.contours[partner].points, contour.points)
+  }
+
+  prove every mismatch in mismatches {
+    if contour_of(mismatch) is some(at) and at == paired_with(mismatches, partner) {
+      mismatch is :start_point(_, _, _)
     }
   }
 }
