@@ -58,13 +58,32 @@ pub spec fn is_closest_start(reference: Contour, contour: Contour, rotation: Int
   }
 }
 
+// How much closer another start has to be for the present one to count as wrong. Slanting a shape
+// also turns it a little, which mustn't be taken for a wrong start where points are close
+// together. Turning a circle by an angle adds 2 (1 - cos angle) times its spread to the distance,
+// so an eighth allows two circles of one size to be turned 20 degrees from each other.
+pub spec fn exact_tolerance(reference: Contour, contour: Contour) -> Int {
+  min(exact_spread(reference.points), exact_spread(contour.points)) / 8
+}
+
+// The sum of the squared distances from the points to their center, which is their mean in whole
+// units.
+pub spec fn exact_spread(points: [Point]) -> Int {
+  claim result >= 0
+
+  if points.is_empty() { return 0 }
+  x = points.sum(p => Int(p.x)) / points.size
+  y = points.sum(p => Int(p.y)) / points.size
+  points.sum(p => (p.x - x) * (p.x - x) + (p.y - y) * (p.y - y))
+}
+
 // True if the contour has the reference's sequence as it stands, and no other start that has it
 // too would bring the points much closer.
 pub spec fn starts_right(reference: Contour, contour: Contour) -> Bool {
   fits(reference, contour, 0) and every other in 0..contour.points.size {
     not fits(reference, contour, other)
       or distance_at(reference, contour, 0)
-        <= distance_at(reference, contour, other) + tolerance(reference, contour)
+        <= distance_at(reference, contour, other) + exact_tolerance(reference, contour)
   }
 }
 
@@ -88,18 +107,16 @@ pub fn needed_rotation(reference: Contour, contour: Contour) -> Size? {
   if now - best.distance <= tolerance(reference, contour) { 0 } else { best.rotation }
 }
 
-// How much closer another start has to be for the present one to count as wrong. Slanting a shape
-// also turns it a little, which mustn't be taken for a wrong start where points are close
-// together. This allows two circles of one size to be turned 20 degrees from each other.
-pub fn tolerance(reference: Contour, contour: Contour) -> i128 {
+fn tolerance(reference: Contour, contour: Contour) -> i128 {
   claim result >= 0
+  claim result == exact_tolerance(reference, contour)
 
   min(spread(reference.points), spread(contour.points)) / 8
 }
 
-// The sum of the squared distances from the points to their center.
 fn spread(points: [Point]) -> i128 {
   claim result >= 0
+  claim result == exact_spread(points)
 
   if points.is_empty() { return 0 }
   center_x = points.sum(p => Int(p.x)) / points.size

@@ -68,6 +68,39 @@ test "a start that's out by a sixteenth of a turn is a mismatch" {
     == [:start_point(contour: 0, reference_contour: 0, rotation: 15 * step)]
 }
 
+// A circle with a point at each degree.
+fn dial(radius: F64, center: Coordinate) -> Contour {
+  whole = List.filled_by(360, at => {
+    angle = F64(at).to_radians()
+    [angle.cos(), angle.sin()].map(
+      part => Coordinate(center + (radius * part).round().to_int_clamped(-999_999, 999_999))
+    )
+  })
+
+  Contour { points: whole.map(xy => on(xy[0], xy[1])) }
+}
+
+test "a turn of 20 degrees passes and one of 21 doesn't, at any size and in any place" {
+  radius = each(300.0, 900_000.0)
+  (reference, moved) = (dial(radius, 0), dial(radius, each<Coordinate>(0, -900_000_000)))
+  expect mismatches([reference], [started_at(moved, each(20, 340))]).is_empty()
+
+  start = each(21, 339)
+  expect mismatches([reference], [started_at(moved, start)])
+    == [:start_point(contour: 0, reference_contour: 0, rotation: 360 - start)]
+}
+
+test "a circle that's twice as wide may only be turned by 14 degrees" {
+  expect mismatches([dial(300.0, 0)], [started_at(dial(600.0, 0), 14)]).is_empty()
+  expect mismatches([dial(300.0, 0)], [started_at(dial(600.0, 0), 15)]) == [:start_point(0, 0, 345)]
+}
+
+test "a much larger master doesn't hide a turn" {
+  (small, large) = (dial(100.0, 0), started_at(dial(10_000.0, 0), 21))
+  expect mismatches([small], [large]) == [:start_point(0, 0, 339)]
+  expect mismatches([large], [small]) == [:start_point(0, 0, 21)]
+}
+
 test "components have to be the same, in the same order" {
   reference = Outline { contours: [], components: ["a", "acute"] }
   expect compare(reference, reference).is_empty()

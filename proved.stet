@@ -1,8 +1,8 @@
 // The rules that a designer relies on, stated of whole reports.
 
 import ./contour {
-  Contour, Point, align, can_fit, distance, distance_at, fits, rotated, same_sequence, starts_right,
-  tolerance,
+  Contour, Point, align, can_fit, distance, distance_at, exact_spread, exact_tolerance, fits,
+  needed_rotation, rotated, same_sequence, starts_right,
 }
 import ./glyph { Outline, compare, contour_of, contours_match, is_true_of, paired_with }
 import ./order { is_crossed, pair_cost }
@@ -102,6 +102,48 @@ pub proof fn compatible_glyphs_have_the_same_points(masters: [Master]) {
   }
 }
 
+// The tolerance is never so strict that a glyph differs from its own copy.
+pub proof fn a_copy_is_compatible(outline: Outline) {
+  claim if compare(outline, outline) returns mismatches { mismatches.is_empty() }
+
+  contours_match_themselves(outline.contours)
+}
+
+// Nor is it so loose that a stem may twist: one that starts at another corner is reported, wherever
+// it is, if it's at least as wide and as tall as the reference's.
+pub proof fn a_stem_from_another_corner_is_reported(light: Contour, bold: Contour, start: Size) {
+  require is_rectangle(light.points), bold.points.size == 4, 0 < start < 4
+  require is_rectangle(rotated(bold.points, start))
+  require not light.is_open, not bold.is_open
+
+  spec (a, b) = (light.points, rotated(bold.points, start))
+  claim if b[2].x - b[0].x >= a[2].x - a[0].x and b[2].y - b[0].y >= a[2].y - a[0].y {
+    needed_rotation(light, bold) == start
+  }
+
+  if b[2].x - b[0].x < a[2].x - a[0].x or b[2].y - b[0].y < a[2].y - a[0].y { return }
+  prove fits(light, bold, start)
+  prove every other in 0..4 {
+    other == start
+      or distance_at(light, bold, other) > distance(a, b) + exact_tolerance(light, bold)
+  } by {
+    prove rotated(bold.points, other) == rotated(b, (other + 4 - start) % 4)
+    turned_rectangle_is_further(a, b, (other + 4 - start) % 4)
+  }
+}
+
+// True if the points go counterclockwise around a rectangle, from its bottom left corner.
+spec fn is_rectangle(points: [Point]) -> Bool {
+  points.size == 4
+    and (every point in points { point.is_on_curve })
+    and points[0].x == points[3].x
+    and points[1].x == points[2].x
+    and points[0].x < points[1].x
+    and points[0].y == points[1].y
+    and points[2].y == points[3].y
+    and points[0].y < points[3].y
+}
+
 pub proof fn masters_agree_in_either_order(a: Master, b: Master, name: Text) {
   claim if compare_masters([a, b]) returns forward and compare_masters([b, a]) returns backward {
     forward.compatible.has(name) == backward.compatible.has(name)
@@ -140,7 +182,7 @@ proof fn starts_right_in_reverse(a: Contour, b: Contour) {
   opposite_rotation_fits(a, b, 0)
   prove every rotation in 0..a.points.size {
     not fits(b, a, rotation)
-      or distance_at(b, a, 0) <= distance_at(b, a, rotation) + tolerance(b, a)
+      or distance_at(b, a, 0) <= distance_at(b, a, rotation) + exact_tolerance(b, a)
   } by {
     opposite_rotation_fits(b, a, rotation)
   }
@@ -190,4 +232,66 @@ proof fn distance_is_symmetric(a: [Point], b: [Point]) {
   claim distance(a, b) == distance(b, a)
 
   if a.size > 0 and b.size > 0 { distance_is_symmetric(a[..a.size - 1], b[..b.size - 1]) }
+}
+
+proof fn distance_to_itself_is_zero(points: [Point]) {
+  claim distance(points, points) == 0
+
+  if points.size > 0 { distance_to_itself_is_zero(points[..points.size - 1]) }
+}
+
+proof fn contours_match_themselves(contours: [Contour]) {
+  claim contours_match(contours, contours)
+
+  prove every contour in contours {
+    starts_right(contour, contour) and pair_cost(contour, contour) == 0
+  } by {
+    distance_to_itself_is_zero(contour.points)
+    prove fits(contour, contour, 0)
+  }
+}
+
+proof fn turned_rectangle_is_further(a: [Point], b: [Point], turn: Int) {
+  require is_rectangle(a), is_rectangle(b)
+  require b[2].x - b[0].x >= a[2].x - a[0].x, b[2].y - b[0].y >= a[2].y - a[0].y
+  claim if 0 < turn < 4 {
+    distance(a, rotated(b, turn)) > distance(a, b) + exact_spread(a) / 8
+  }
+
+  if not (0 < turn < 4) { return }
+  (width, height) = (a[2].x - a[0].x, a[2].y - a[0].y)
+  (bold_width, bold_height) = (b[2].x - b[0].x, b[2].y - b[0].y)
+  distance_of_four(a, b)
+  distance_of_four(a, rotated(b, turn))
+  prove width * bold_width >= width * width >= 1 and height * bold_height >= height * height >= 1
+  prove distance(a, rotated(b, turn)) - distance(a, b)
+      >= 2 * (width * bold_width + height * bold_height) by {
+    cases turn
+  }
+
+  spread_of_rectangle(a)
+}
+
+proof fn distance_of_four(a: [Point], b: [Point]) {
+  require a.size == 4, b.size == 4
+  claim distance(a, b) == gap(a[0], b[0]) + gap(a[1], b[1]) + gap(a[2], b[2]) + gap(a[3], b[3]) by {
+    unfold distance(a, b) 5
+  }
+}
+
+spec fn gap(p: Point, q: Point) -> Int { (p.x - q.x) * (p.x - q.x) + (p.y - q.y) * (p.y - q.y) }
+
+proof fn spread_of_rectangle(a: [Point]) {
+  require is_rectangle(a)
+
+  spec (width, height) = (a[2].x - a[0].x, a[2].y - a[0].y)
+  claim exact_spread(a) <= width * width + height * height + 2
+
+  prove a == [a[0], a[1], a[2], a[3]]
+  x = a.sum(p => Int(p.x)) / a.size
+  y = a.sum(p => Int(p.y)) / a.size
+  (off_x, off_y) = (a[0].x + a[2].x - 2 * x, a[0].y + a[2].y - 2 * y)
+  prove -1 <= off_x <= 1 and -1 <= off_y <= 1
+  prove off_x * off_x <= 1 and off_y * off_y <= 1
+  prove exact_spread(a) == width * width + height * height + off_x * off_x + off_y * off_y
 }
