@@ -25,4 +25,4 @@
 - A glyph's components are compared by name alone. A mismatch in a component's own outline is reported only under that glyph.
 - A folder that has `metainfo.plist` is a UFO, and only its `glyphs` layer is read. Links are followed. Subfolders aren't searched, and files that begin with `._` are skipped.
 - Files are UTF-8, in GLIF format 1 or 2. Format 1's anchors don't count as contours. An unknown element or stray text in an outline is an error.
-- Coordinates are rounded to whole units, and one that's over a billion units from the origin is an error.
+- Coordinates are rounded to whole units, and one that's over a billion units from the origin is an error. So are over a billion points in a contour, or contours in a glyph.

@@ -2,13 +2,16 @@
 
 pub const max_coordinate = 1_000_000_000
 
+// The most points in a contour, and contours in a glyph. It lets any sum of distances fit an i128.
+pub const max_count = 1_000_000_000
+
 // A position in whole font units. The range lets the square of any distance fit in an Int.
 pub type Coordinate = i32 where -max_coordinate <= it <= max_coordinate
 
 pub data Point { x: Coordinate, y: Coordinate, is_on_curve: Bool }
 
 // An open contour has two ends, so its start point can't be moved.
-pub data Contour { points: List<Point>, is_open: Bool = false }
+pub data Contour { points: List<Point>, is_open: Bool = false } where points.size <= max_count
 
 // A start point for a contour, and how far its points then are from the reference's.
 pub data Alignment { rotation: Size, distance: i128 }
@@ -90,6 +93,8 @@ pub spec fn starts_right(reference: Contour, contour: Contour) -> Bool {
 // Returns 0 if the contour starts in the right place, and otherwise the rotation that fixes it, or
 // none if there isn't one.
 pub fn needed_rotation(reference: Contour, contour: Contour) -> Size? {
+  claim never panics
+  claim terminates
   claim (result == 0) == starts_right(reference, contour)
   claim if result is some(rotation) { fits(reference, contour, rotation) }
   claim if result is some(rotation) and rotation > 0 {
@@ -101,6 +106,8 @@ pub fn needed_rotation(reference: Contour, contour: Contour) -> Size? {
   }
 
   best = try align(reference, contour)
+  prove fits(reference, contour, best.rotation)
+  prove reference.points.size == contour.points.size
   if best.rotation == 0 { return 0 }
 
   now = measure_rotated(reference.points, contour.points, 0) else return best.rotation
@@ -115,20 +122,29 @@ fn tolerance(reference: Contour, contour: Contour) -> i128 {
 }
 
 fn spread(points: [Point]) -> i128 {
+  require points.size <= max_count
+
   claim result >= 0
   claim result == exact_spread(points)
 
   if points.is_empty() { return 0 }
-  center_x = points.sum(p => Int(p.x)) / points.size
-  center_y = points.sum(p => Int(p.y)) / points.size
+  center_x = mean(points.sum(p => Int(p.x)), points.size)
+  center_y = mean(points.sum(p => Int(p.y)), points.size)
 
   var total: i128 = 0
   for p in points {
-    (dx, dy) = (p.x - center_x, p.y - center_y)
+    (dx, dy) = (Int(p.x) - center_x, Int(p.y) - center_y)
     total += i128(dx * dx + dy * dy)
   }
 
   total
+}
+
+fn mean(total: Int, count: Size) -> Coordinate {
+  proved require count > 0 and -max_coordinate * count <= total <= max_coordinate * count
+  claim result == total / count
+
+  Coordinate(total / count)
 }
 
 // Returns the rotation that gives the contour the reference's sequence of on-curve and off-curve

@@ -1,6 +1,6 @@
 // Reads a glyph's name and outline from GLIF, the XML that a UFO keeps each glyph in.
 
-import ./contour { Contour, Coordinate, Point, max_coordinate }
+import ./contour { Contour, Coordinate, Point, max_coordinate, max_count }
 import ./elements { Invalid, Reader }
 import ./glyph { Outline }
 
@@ -40,6 +40,10 @@ fn read_outline(edit reader: Reader, has_anchor_contours: Bool) -> Outline {
   while reader.next_child(2) {
     match reader.name {
       "contour" => if read_contour(edit reader, has_anchor_contours) is some(contour) {
+        if outline.contours.size == max_count {
+          fail reader.error("the glyph has too many contours")
+        }
+
         outline.contours.push(contour)
       }
       "component" => {
@@ -74,6 +78,7 @@ fn read_contour(edit reader: Reader, may_be_anchor: Bool) -> Contour? {
       else => fail reader.error("a point's type isn't move, line, offcurve, curve or qcurve")
     }
 
+    if contour.points.size == max_count { fail reader.error("the contour has too many points") }
     contour.points.push(Point {
       x: coordinate(reader, "x"),
       y: coordinate(reader, "y"),

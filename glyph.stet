@@ -1,10 +1,13 @@
 // Compares one glyph's outline in two masters.
 
-import ./contour { Contour, can_fit, fits, is_closest_start, needed_rotation, starts_right }
+import ./contour {
+  Contour, can_fit, fits, is_closest_start, max_count, needed_rotation, starts_right,
+}
 import ./order { is_fitting_order, is_in_order, is_unmoved, pair_up }
 
 // `components` are the names of the other glyphs that are drawn as part of this one.
 pub data Outline { contours: List<Contour>, components: List<Text> = [] }
+  where contours.size <= max_count
 
 // One way in which a master's glyph differs from the reference master's. `expected` is what the
 // reference has, and `contour` is a position in the master's own glyph, counting from 0.
