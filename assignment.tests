@@ -29,9 +29,9 @@ test "the total is the least that trying every assignment finds" (seed: u64) {
     (range, gaps) = (2 + rng.below(50), rng.below(7))
     var costs = Costs()
     for _ in 0..size {
-      var row = List<i128?>()
+      var row = List<Cost?>()
       for _ in 0..size {
-        row.push(if rng.below(10) < gaps { none } else { i128(rng.below(range)) })
+        row.push(if rng.below(10) < gaps { none } else { Cost(rng.below(range)) })
       }
 
       costs.push(row)

@@ -206,6 +206,8 @@ pub fn compare(reference: Outline, outline: Outline) -> List<Mismatch> {
 }
 
 fn compare_contours(reference: [Contour], contours: [Contour]) -> List<Mismatch> {
+  require contours.size <= max_count
+
   claim result.is_empty() == contours_match(reference, contours)
   claim every mismatch in result { is_good_advice(reference, contours, mismatch) }
   claim every mismatch in result { is_true_of_contours(reference, contours, mismatch) }

@@ -1,7 +1,7 @@
 // Works out which of a glyph's contours stands for each of the reference's.
 
-import ./assignment
-import ./contour { Contour, align, can_fit }
+import ./assignment { Cost }
+import ./contour { Contour, align, can_fit, max_count }
 
 // This is more than any two distances add up to, so fitting always counts before being close.
 pub const cost_of_no_fit: i128 = 1 << 124
@@ -44,7 +44,7 @@ pub spec fn is_fitting_order(reference: [Contour], contours: [Contour], order: [
 // that lets all of them fit. Otherwise one that has gained a point could be mistaken for a
 // neighbor with that many, and be offered a rotation.
 pub fn pair_up(reference: [Contour], contours: [Contour]) -> List<Size> {
-  require reference.size == contours.size
+  require reference.size == contours.size, contours.size <= max_count
 
   claim is_permutation(result, positions(contours.size))
   claim result.size == contours.size and every at in result { at < contours.size }
@@ -59,7 +59,7 @@ pub fn pair_up(reference: [Contour], contours: [Contour]) -> List<Size> {
   if not has_crossed_pair(reference, contours) { return unmoved }
 
   // Swapping crossed pairs isn't enough, since on a grid that can come to rest in a wrong order.
-  costs = reference.map(partner => contours.map(contour => align(partner, contour)?.distance))
+  costs = reference.map(partner => contours.map(contour => cost_if_fits(partner, contour)))
   order = assignment.cheapest(costs) else unmoved
 
   // The solver isn't proved. It has to move something if everything fits, since a pair is crossed.
@@ -68,6 +68,15 @@ pub fn pair_up(reference: [Contour], contours: [Contour]) -> List<Size> {
   }
 
   order
+}
+
+fn cost_if_fits(reference: Contour, contour: Contour) -> Cost? {
+  claim never panics
+  claim terminates
+  claim (result is not none) == can_fit(reference, contour)
+  claim if result is some(cost) { cost == pair_cost(reference, contour) }
+
+  Cost((try align(reference, contour)).distance)
 }
 
 fn has_crossed_pair(reference: [Contour], contours: [Contour]) -> Bool {
