@@ -36,13 +36,37 @@ pub spec fn is_assignment(costs: Costs, columns: [Size]) -> Bool {
     and every row, column in columns { is_allowed(costs, row, column) }
 }
 
+pub spec fn total_cost(costs: Costs, columns: [Size]) -> Int {
+  range_list(0, columns.size).sum(row => cost_of(costs, row, columns[row]))
+}
+
+// True if two rows would cost less with each other's columns.
+pub spec fn has_better_swap(costs: Costs, columns: [Size]) -> Bool {
+  any a in 0..columns.size {
+    any b in 0..a {
+      is_allowed(costs, a, columns[b])
+        and is_allowed(costs, b, columns[a])
+        and cost_of(costs, a, columns[b]) + cost_of(costs, b, columns[a])
+          < cost_of(costs, a, columns[a]) + cost_of(costs, b, columns[b])
+    }
+  }
+}
+
 // Returns a different column for each row, at the least total cost, or none if that can't be done.
 pub fn cheapest(costs: Costs) -> List<Size>? {
   proved require is_square(costs)
 
   claim never panics
   claim terminates
-  claim if result is some(columns) { is_assignment(costs, columns) }
+  claim if result is some(columns) {
+    is_assignment(costs, columns) and not has_better_swap(costs, columns)
+  }
+
+  claim every other: List<Size> {
+    if is_assignment(costs, other) {
+      result is some(columns) and total_cost(costs, columns) <= total_cost(costs, other)
+    }
+  }
 
   var seating = Seating {
     column_of: [],
@@ -54,6 +78,14 @@ pub fn cheapest(costs: Costs) -> List<Size>? {
     invariant seating.is_sound(costs) and seating.column_of.size == row
 
     if not seating.add_row(costs) { return none }
+  }
+
+  prove every other: List<Size> {
+    if is_assignment(costs, other) {
+      total_cost(costs, seating.column_of) <= total_cost(costs, other)
+    }
+  } by {
+    full_seating_is_cheapest(seating, costs, other)
   }
 
   seating.column_of
@@ -80,6 +112,8 @@ fn Seating.add_row(edit self, costs: Costs) -> Bool {
     @is_sound(costs) and @column_of.size == old @column_of.size + 1
   }
 
+  claim result or every columns: List<Size> { not is_assignment(costs, columns) }
+
   var search = Search {
     chains: List<Chain?>.filled(costs.size, none),
     is_settled: List.filled(costs.size, false),
@@ -98,7 +132,14 @@ fn Seating.add_row(edit self, costs: Costs) -> Bool {
     nearest = search.extend(stem, costs[stem.row], @prices)
     proof extending_is_sound(before, search, self, costs, level, stem)
 
-    (column, chain) = nearest else return false
+    (column, chain) = nearest else {
+      prove every columns: List<Size> { not is_assignment(costs, columns) } by {
+        stuck_search_has_too_few_columns(search, self, costs, level, columns)
+      }
+
+      return false
+    }
+
     row = @row_of[column] else {
       spec unraised = self
       @raise_prices(search, chain.cost)

@@ -289,3 +289,81 @@ proof fn raising_is_sound(
 
   claim seating.can_move_to(search, costs, free_column)
 }
+
+// The displaced rows outnumber the columns that they're allowed, since the new one doesn't hold
+// any.
+proof fn stuck_search_has_too_few_columns(
+  search: Search,
+  seating: Seating,
+  costs: Costs,
+  level: Int,
+  columns: [Size],
+) {
+  require seating.is_sound(costs), seating.column_of.size < costs.size
+  require search.is_sound(seating, costs, level), search.has_tried_all_but(seating, costs, -1)
+  require search.is_stuck(costs.size)
+
+  claim not is_assignment(costs, columns)
+
+  if not is_assignment(costs, columns) { return }
+  new_row = seating.column_of.size
+  seated = range_list(0, new_row).filter(row => search.displaces(seating, row))
+  displaced = seated + [new_row]
+  prove displaced.all_distinct(row => row)
+  prove every row in displaced {
+    0 <= row < costs.size and search.displaces(seating, row) and search.has_settled(columns[row])
+  }
+
+  prove every row in 0..new_row {
+    if search.displaces(seating, row) { seated.has(row) }
+  }
+
+  prove every row in displaced { seated.has(seating.holder(columns[row])) } by {
+    prove 0 <= seating.holder(columns[row]) < new_row
+      and search.displaces(seating, seating.holder(columns[row]))
+  }
+
+  pigeonhole(displaced, row => seating.holder(columns.get(row) else 0), seated)
+}
+
+spec fn Seating.holder(self, column: Int) -> Int {
+  if 0 <= column < @row_of.size and @row_of[column] is some(row) { row } else { -1 }
+}
+
+// No row pays less in the other assignment if prices count, and both pay each price once.
+proof fn full_seating_is_cheapest(seating: Seating, costs: Costs, other: [Size]) {
+  require seating.is_sound(costs), seating.column_of.size == costs.size
+  require is_assignment(costs, other)
+
+  claim total_cost(costs, seating.column_of) <= total_cost(costs, other)
+
+  columns = seating.column_of
+  rows = range_list(0, costs.size)
+  prove every row in rows {
+    cost_of(costs, row, columns[row]) + seating.price(columns[row])
+      <= cost_of(costs, row, other[row]) + seating.price(other[row])
+  }
+
+  assignments_are_permutations(columns, other)
+  permutation_sum(columns, other, column => seating.price(column))
+  prove rows.sum(row => seating.price(columns[row])) == rows.sum(row => seating.price(other[row]))
+  prove rows.sum(row => cost_of(costs, row, columns[row]) + seating.price(columns[row]))
+    <= rows.sum(row => cost_of(costs, row, other[row]) + seating.price(other[row]))
+  prove rows.sum(row => cost_of(costs, row, columns[row]) + seating.price(columns[row]))
+    == total_cost(costs, columns) + rows.sum(row => seating.price(columns[row]))
+  prove rows.sum(row => cost_of(costs, row, other[row]) + seating.price(other[row]))
+    == total_cost(costs, other) + rows.sum(row => seating.price(other[row]))
+}
+
+pub proof fn assignments_are_permutations(a: [Size], b: [Size]) {
+  require a.size == b.size
+  require a.all_distinct(column => column), every column in a { column < a.size }
+  require b.all_distinct(column => column), every column in b { column < b.size }
+
+  claim is_permutation(a, b)
+
+  pigeonhole_in_range(a, column => column, 0, a.size)
+  pigeonhole_in_range(b, column => column, 0, b.size)
+  prove every column in a + b { a.has(column) and b.has(column) }
+  prove every column in a + b { a.count_of(column) == 1 and b.count_of(column) == 1 }
+}
