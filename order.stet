@@ -1,7 +1,9 @@
 // Works out which of a glyph's contours stands for each of the reference's.
 
-import ./assignment { Cost }
-import ./contour { Contour, align, can_fit, max_count }
+part proofs/order
+
+import ./assignment { Cost, Costs }
+import ./contour { Contour, align, can_fit, fits, max_count, rotated }
 
 // This is more than any two distances add up to, so fitting always counts before being close.
 pub const cost_of_no_fit: i128 = 1 << 124
@@ -40,12 +42,24 @@ pub spec fn is_fitting_order(reference: [Contour], contours: [Contour], order: [
     and every i, at in order { at < contours.size and can_fit(reference[i], contours[at]) }
 }
 
+pub spec fn order_cost(reference: [Contour], contours: [Contour], order: [Size]) -> Int {
+  range_list(0, order.size).sum(i => {
+    if reference.get(i) is some(partner) and contours.get(order[i]) is some(contour) {
+      pair_cost(partner, contour)
+    } else {
+      0
+    }
+  })
+}
+
 // Returns the position of the contour to pair with each of the reference's. Contours only move if
 // that lets all of them fit. Otherwise one that has gained a point could be mistaken for a
 // neighbor with that many, and be offered a rotation.
 pub fn pair_up(reference: [Contour], contours: [Contour]) -> List<Size> {
   require reference.size == contours.size, contours.size <= max_count
 
+  claim never panics
+  claim terminates
   claim is_permutation(result, positions(contours.size))
   claim result.size == contours.size and every at in result { at < contours.size }
   claim is_unmoved(result) or all_fit(reference, contours, result)
@@ -55,19 +69,54 @@ pub fn pair_up(reference: [Contour], contours: [Contour]) -> List<Size> {
     is_in_order(reference, contours)
   }
 
-  unmoved = positions(contours.size)
-  if not has_crossed_pair(reference, contours) { return unmoved }
-
-  // Swapping crossed pairs isn't enough, since on a grid that can come to rest in a wrong order.
-  costs = reference.map(partner => contours.map(contour => cost_if_fits(partner, contour)))
-  order = assignment.cheapest(costs) else unmoved
-
-  // The solver isn't proved. It has to move something if everything fits, since a pair is crossed.
-  if order.sorted() != unmoved or is_unmoved(order) == all_fit(reference, contours, order) {
-    panic("the cheapest assignment is wrong")
+  // An order that fits is found whenever there is one, and one that moves anything is the closest.
+  claim every other: List<Size> {
+    if is_fitting_order(reference, contours, other) {
+      is_fitting_order(reference, contours, result)
+        and (is_unmoved(result)
+          or order_cost(reference, contours, result) <= order_cost(reference, contours, other))
+    }
   }
 
+  unmoved = positions(contours.size)
+  if not has_crossed_pair(reference, contours) {
+    prove every other: List<Size> {
+      if is_fitting_order(reference, contours, other) {
+        is_fitting_order(reference, contours, unmoved)
+      }
+    } by {
+      prove every i in 0..contours.size { can_fit(reference[i], contours[i]) } by {
+        uncrossed_contour_fits(reference, contours, other, i)
+      }
+    }
+
+    return unmoved
+  }
+
+  // Swapping crossed pairs isn't enough, since on a grid that can come to rest in a wrong order.
+  costs = cost_table(reference, contours)
+  prove every other: List<Size> {
+    is_fitting_order(reference, contours, other) == assignment.is_assignment(costs, other)
+      and (not is_fitting_order(reference, contours, other)
+        or order_cost(reference, contours, other) == assignment.total_cost(costs, other))
+  } by {
+    orders_are_assignments(reference, contours, costs, other)
+  }
+
+  order = assignment.cheapest(costs) else return unmoved
+  proof assignment.assignments_are_permutations(order, unmoved)
+  proof cheapest_order_moves_something(reference, contours, costs, order)
   order
+}
+
+fn cost_table(reference: [Contour], contours: [Contour]) -> Costs {
+  proved require reference.size == contours.size and contours.size <= max_count
+
+  claim never panics
+  claim terminates
+  claim is_cost_table(reference, contours, result)
+
+  reference.map(partner => contours.map(contour => cost_if_fits(partner, contour)))
 }
 
 fn cost_if_fits(reference: Contour, contour: Contour) -> Cost? {
@@ -104,17 +153,10 @@ fn should_swap(first: Contour, second: Contour, a: Contour, b: Contour) -> Bool 
 }
 
 // True if each contour, in this order, has the sequence of its partner once it's rotated.
-pub fn all_fit(reference: [Contour], contours: [Contour], order: [Size]) -> Bool {
-  require order.size == reference.size, every at in order { at < contours.size }
-
-  claim result
-    == every i in 0..order.size { pair_cost(reference[i], contours[order[i]]) < cost_of_no_fit }
-
-  for i, at in order {
-    if pair_cost(reference[i], contours[at]) == cost_of_no_fit { return false }
+pub spec fn all_fit(reference: [Contour], contours: [Contour], order: [Size]) -> Bool {
+  order.size == reference.size and every i, at in order {
+    at < contours.size and pair_cost(reference[i], contours[at]) < cost_of_no_fit
   }
-
-  true
 }
 
 pub fn is_unmoved(order: [Size]) -> Bool {
