@@ -1,6 +1,7 @@
 // Checks that the glyphs of a font's masters can be interpolated.
 
 must be proved
+must not panic
 
 import ./folder { ReadError, read_master }
 import ./report { Report, compare_masters }

@@ -176,6 +176,8 @@ pub spec fn has_no_repeats(mismatches: [Mismatch]) -> Bool {
 // Returns every way in which the outline differs from the reference. If there are none, the two can
 // be interpolated.
 pub fn compare(reference: Outline, outline: Outline) -> List<Mismatch> {
+  claim never panics
+  claim terminates
   claim result.is_empty() == interpolates(reference, outline)
   claim every mismatch in result {
     is_good_advice(reference.contours, outline.contours, mismatch)

@@ -145,9 +145,7 @@ spec fn is_rectangle(points: [Point]) -> Bool {
 }
 
 pub proof fn masters_agree_in_either_order(a: Master, b: Master, name: Text) {
-  claim if compare_masters([a, b]) returns forward and compare_masters([b, a]) returns backward {
-    forward.compatible.has(name) == backward.compatible.has(name)
-  }
+  claim compare_masters([a, b]).compatible.has(name) == compare_masters([b, a]).compatible.has(name)
 
   if a.get(name) is some(first) and b.get(name) is some(second) {
     contours_match_in_reverse(first.contours, second.contours)
@@ -156,9 +154,7 @@ pub proof fn masters_agree_in_either_order(a: Master, b: Master, name: Text) {
 }
 
 pub proof fn verdict_is_the_same_in_either_order(a: Outline, b: Outline) {
-  claim if compare(a, b) returns forward and compare(b, a) returns backward {
-    forward.is_empty() == backward.is_empty()
-  }
+  claim compare(a, b).is_empty() == compare(b, a).is_empty()
 
   contours_match_in_reverse(a.contours, b.contours)
 }

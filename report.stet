@@ -54,6 +54,8 @@ spec fn is_accurate(masters: [Master], glyph: IncompatibleGlyph) -> Bool {
 }
 
 pub fn compare_masters(masters: [Master]) -> Report {
+  claim never panics
+  claim terminates
   claim every name: Text {
     result.compatible.count_of(name) + result.incompatible.count(glyph => glyph.name == name)
       == if is_in_any(masters, name) { 1 } else { 0 }
@@ -105,6 +107,8 @@ fn glyph_names(masters: [Master]) -> List<Text> {
 
 // Returns none if the glyph is compatible.
 fn check_glyph(masters: [Master], name: Text) -> IncompatibleGlyph? {
+  proved require is_in_any(masters, name)
+
   claim (result is none) == is_compatible(masters, name)
   claim if result is some(glyph) { glyph.name == name and is_accurate(masters, glyph) }
 
