@@ -24,12 +24,23 @@ pub fn Reader.new(source: Str) -> Reader {
   Reader { scanner: scan.new(source.trim_prefix("\u{feff}")) }
 }
 
+// The number of bytes that haven't been read.
+pub spec fn Reader.remaining(self) -> Int { @scanner.rest.size }
+
 // Moves to the next child of the open element at `depth`, past whatever is left of the child
 // before. Returns false once that element has ended. The root is at depth 1, and is the child of 0.
 pub fn Reader.next_child(edit self, depth: Size) -> Bool fails Invalid {
+  claim terminates
+  claim if succeeds {
+    @remaining() <= old @remaining() - if result { 1 } else { 0 }
+  }
+
   if replace(edit @is_self_closing, false) { _ = @open.pop() }
 
   while @open.size >= depth {
+    invariant @remaining() <= old @remaining()
+    decreases @remaining()
+
     @skip_text(is_allowed: @open.size > depth)
     if @scanner.is_at_end() {
       if @has_root and @open.is_empty() { return false }
@@ -91,6 +102,9 @@ fn Reader.skip_text(edit self, is_allowed: Bool) {
 }
 
 fn Reader.read_start_tag(edit self) {
+  claim terminates
+  claim if succeeds { @remaining() < old @remaining() }
+
   if @has_root and @open.is_empty() {
     fail @syntax_error("more than one root element, or text outside the root element")
   }
@@ -102,6 +116,9 @@ fn Reader.read_start_tag(edit self) {
   @has_root = true
   @attributes.clear()
   loop {
+    invariant @remaining() < old @remaining()
+    decreases @remaining()
+
     if @scanner.eat_token(">") { return }
     if @scanner.eat("/") { break }
 

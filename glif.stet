@@ -7,6 +7,8 @@ import ./glyph { Outline }
 pub data Glyph { name: Text, outline: Outline }
 
 pub fn parse(source: Str) -> Glyph fails Invalid {
+  claim terminates
+
   var reader = Reader.new(source)
   if not reader.next_child(0) or reader.name != "glyph" {
     fail reader.error("the root element isn't <glyph>")
@@ -22,6 +24,8 @@ pub fn parse(source: Str) -> Glyph fails Invalid {
 
   var outline: Outline? = none
   while reader.next_child(1) {
+    decreases reader.remaining()
+
     if reader.name != "outline" { continue }
     if outline is not none { fail reader.error("the glyph has a second <outline>") }
 
@@ -36,8 +40,12 @@ pub fn parse(source: Str) -> Glyph fails Invalid {
 
 // In format 1, an anchor is written as a contour whose only point is a named move.
 fn read_outline(edit reader: Reader, has_anchor_contours: Bool) -> Outline {
+  claim if succeeds { reader.remaining() <= old reader.remaining() }
+
   var outline = Outline { contours: [] }
   while reader.next_child(2) {
+    decreases reader.remaining()
+
     match reader.name {
       "contour" => if read_contour(edit reader, has_anchor_contours) is some(contour) {
         if outline.contours.size == max_count {
@@ -59,8 +67,12 @@ fn read_outline(edit reader: Reader, has_anchor_contours: Bool) -> Outline {
 
 // Returns none if the contour is really an anchor.
 fn read_contour(edit reader: Reader, may_be_anchor: Bool) -> Contour? {
+  claim if succeeds { reader.remaining() <= old reader.remaining() }
+
   var contour = Contour { points: [] }, starts_with_named_move = false
   while reader.next_child(3) {
+    decreases reader.remaining()
+
     if reader.name != "point" { fail unexpected(reader) }
 
     is_on_curve = match reader.attribute("type") else "offcurve" {
