@@ -33,6 +33,17 @@ pub ReadError is Shown {
 
 // `folder` either has the .glif files itself, or is a UFO, whose default layer is then read.
 pub fn read_master(folder: Str) -> Master fails ReadError {
+  // The master is what's in the glyph files of one listing, which is of the right folder.
+  claim if succeeds {
+    last read_glyphs(layer, names) returned master
+      and identical(master, result)
+      and (any list(listed) returned found { listed == layer and found == names })
+      and any list(listed) returned found {
+        listed == folder
+          and layer == if found.has("metainfo.plist") { inside(folder, "glyphs") } else { folder }
+      }
+  }
+
   file_names = list(folder)
   if not file_names.has("metainfo.plist") { return read_glyphs(folder, file_names) }
 
@@ -41,8 +52,35 @@ pub fn read_master(folder: Str) -> Master fails ReadError {
 }
 
 fn read_glyphs(folder: Str, file_names: [Text]) -> Master {
+  // Each glyph file is read, and its outline is kept under its glyph's name.
+  claim if succeeds {
+    every file_name in file_names { is_kept(result, folder, file_name) }
+  }
+
+  // There's nothing else in the master.
+  claim if succeeds {
+    every name, outline in result {
+      any read_glyph(_) returned glyph { glyph.name == name and glyph.outline == outline }
+    }
+  }
+
+  claim before read_glyph(path) {
+    any file_name in file_names {
+      is_glyph_file(file_name) and path == inside(folder, file_name)
+    }
+  }
+
+  // No file is lost by failing or by sharing a name with another.
+  claim if succeeds {
+    result.size == file_names.count(is_glyph_file) and result.size > 0
+  }
+
   var master = Master(), path_of = Map<Text, Text>()
-  for file_name in file_names {
+  for at, file_name in file_names {
+    invariant every i in 0..at { is_kept(master, folder, file_names[i]) }
+    invariant every name: Text { master.has(name) == path_of.has(name) }
+    invariant master.size == file_names[..at].count(is_glyph_file)
+
     if not is_glyph_file(file_name) { continue }
 
     // Reads block the caller's thread, so its executor gets a turn between them.
@@ -62,12 +100,25 @@ fn read_glyphs(folder: Str, file_names: [Text]) -> Master {
   master
 }
 
+// True unless it's a glyph file whose outline the master doesn't have under that glyph's name.
+spec fn is_kept(master: Master, folder: Str, file_name: Text) -> Bool {
+  not is_glyph_file(file_name) or any read_glyph(path) returned glyph {
+    path == inside(folder, file_name) and master.get(glyph.name) == glyph.outline
+  }
+}
+
 // On some disks and in archives, macOS keeps a.glif's attributes in a file named ._a.glif.
 fn is_glyph_file(file_name: Str) -> Bool {
   file_name.lower_ascii().ends_with(".glif") and not file_name.starts_with("._")
 }
 
 fn read_glyph(path: Str) -> glif.Glyph {
+  claim if succeeds {
+    any io.read_text(from, _) returned source {
+      from == system.any_path(path) and glif.parse(source) returns glyph and glyph == result
+    }
+  }
+
   source = read_file(system.any_path(path)) catch e { fail unreadable(path, e) }
   glif.parse(source) catch e {
     fail ReadError.invalid_glyph(path, line: e.line, reason: e.reason)
@@ -81,6 +132,10 @@ fn read_file(path: Path) -> Text {
 }
 
 fn list(folder: Str) -> List<Text> {
+  claim if succeeds {
+    any io.list_names(from) returned names { from == system.any_path(folder) and names == result }
+  }
+
   io.list_names(system.any_path(folder)) catch e { fail unreadable(folder, e) }
 }
 
