@@ -1,4 +1,5 @@
 import system { FakeDisk }
+import ./written { Name, Part, glif_of, outline_of }
 
 with Fs, Disk, FileInfo, FileControl = FakeDisk.new()
 
@@ -24,6 +25,45 @@ test "glyphs are matched by their names, whatever their files are called" {
   expect report.incompatible.map(glyph => glyph.name) == ["b"]
   expect report.incompatible[0].masters[0].mismatches
     == [:start_point(contour: 0, reference_contour: 0, rotation: 1)]
+}
+
+data WrittenGlyph { name: Name, parts: List<Part> } where parts.size <= 4
+
+// `own` are the glyphs that differ from the family's, and `lacks` one that the master leaves out.
+data WrittenMaster { own: List<WrittenGlyph>, lacks: Name?, is_ufo: Bool } where own.size <= 2
+
+data WrittenFamily { glyphs: List<WrittenGlyph>, masters: List<WrittenMaster> }
+  where glyphs.size <= 5 and 1 <= masters.size <= 4
+
+test "what's compared is what the files hold, in the order that the folders were given" (
+  family: WrittenFamily,
+) {
+  var folders = List<Text>(), masters = List<Master>()
+  for at, written in family.masters {
+    // Neither the folders nor the files are in the order of their names.
+    folder = "master{9 - at}"
+    layer = if written.is_ufo { "{folder}/glyphs" } else { folder }
+    if written.is_ufo { Fs.write_file("{folder}/metainfo.plist", "") }
+    Fs.write_file("{layer}/contents.plist", "")
+
+    var master = Master()
+    for glyph in family.glyphs + written.own {
+      if written.lacks == glyph.name { continue }
+      Fs.write_file("{layer}/{glyph.name.name}.glif", glif_of(glyph.name, glyph.parts))
+      master[glyph.name.text] = outline_of(glyph.parts)
+    }
+
+    folders.push(folder)
+    if master.is_empty() {
+      expect check_masters(folders) fails :no_glyphs(_)
+      return
+    }
+
+    expect read_master(folder) == master
+    masters.push(master)
+  }
+
+  expect check_masters(folders) == compare_masters(masters)
 }
 
 test "only the glyph files of a UFO's default layer are read" {
@@ -57,6 +97,30 @@ test "a damaged file is named" {
 
   Fs.write_file("light/b.glif", [0xff, 0xfe])
   expect check_masters(["light"]) fails :unreadable("light/b.glif", _)
+}
+
+test "a damaged file ends the check wherever it is, even in a glyph that no other master has" {
+  folders: List<Text> = ["light", "regular", "bold"]
+  for folder in folders {
+    for name in ["b", "d"] { save("{folder}/{name}.glif", name) }
+  }
+
+  path = "{folders[each(0..3)]}/{each("a", "b", "c", "d", "e")}.glif"
+  stray = "<point x='0' y='0' type='line'><foo/>stray</point>"
+  Fs.write_file(path, "<glyph name='x'><outline><contour>{stray}</contour></outline></glyph>")
+  expect refusal(folders) == "{path}:1: <foo> doesn't belong here"
+}
+
+test "a glyph file that's really a folder isn't passed over" {
+  save("light/a.glif", "a")
+  save("light/b.glif/b.glif", "b")
+  expect check_masters(["light"]) fails :unreadable("light/b.glif", _)
+}
+
+test "a UFO without its default layer is refused, even if it has glyph files elsewhere" {
+  save("Light.ufo/a.glif", "a")
+  Fs.write_file("Light.ufo/metainfo.plist", "")
+  expect refusal(["Light.ufo"]) == "Light.ufo/glyphs: no such file or folder"
 }
 
 test "two files for one glyph are refused" {

@@ -1,4 +1,5 @@
 import ./shapes { off, on }
+import ./written { Name, Part, glif_of, outline_of }
 
 fn with_outline(elements: Str, format: Int = 2) -> Text {
   "<glyph name='a' format='{format}'>\n<outline>\n{elements}\n</outline>\n</glyph>"
@@ -59,6 +60,33 @@ test "any points that are written are read back" (points: List<Point>) {
     p => "<point x='{p.x}' y='{p.y}' {if p.is_on_curve { "type='qcurve'" } else { "" }}/>"
   )
   expect parse(with_points(written.join("\n"))).outline.contours == [Contour { points }]
+}
+
+test "any glyph that's written is read back, with each part in its place" (
+  name: Name,
+  parts: List<Part>,
+) {
+  expect parse(glif_of(name, parts, format: each(1, 2)))
+    == Glyph { name: name.text, outline: outline_of(parts) }
+}
+
+test "only a lone named move is an anchor of format 1" {
+  points = each(
+    "<point x='1' y='2' type='move' name='top'/><point x='3' y='4' type='line'/>",
+    "<point x='1' y='2' type='line' name='top'/>",
+  )
+  expect parse(with_outline("<contour>{points}</contour>", format: 1)).outline.contours.size == 1
+}
+
+test "a lost byte never loses a point, a contour or a component without a word" {
+  whole = with_outline(
+    "<contour><point x='1' y='2'></point><point x='3' y='4'/></contour><component base='b'/><contour/>"
+  )
+
+  at = each(0..whole.size)
+  outline = (parse(whole[..at] + whole[at + 1..]) catch _ { return }).outline
+  expect outline.contours.map(contour => contour.points.size) == [2, 0]
+  expect outline.components.size == 1
 }
 
 fn refusal(source: Str) -> Text {

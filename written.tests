@@ -1,0 +1,83 @@
+// Generated glyphs for the other tests, as both the text of a file and the outline that it holds.
+
+import ./contour { Contour, Coordinate, Point }
+import ./glyph { Outline }
+
+pub type Kind = untyped | offcurve | line | curve | qcurve
+
+// Ways to write an element that all mean the same.
+pub type Spelling = plain | double_quotes | end_tag | after_comment | extra_attributes
+
+pub data WrittenPoint { x: Coordinate, y: Coordinate, kind: Kind, spelling: Spelling }
+
+pub type Part =
+  | closed(List<WrittenPoint>)
+  | open(x: Coordinate, y: Coordinate, rest: List<WrittenPoint>)
+  | component(base: Name, spelling: Spelling)
+
+// With so few names, masters often share a glyph. Some differ only by case or by how é is encoded.
+pub table Name | text: Str  | escaped: Str {
+  lower        | "a"        | "a"
+  upper        | "A"        | "&#65;"
+  composed     | "é"        | "é"
+  decomposed   | "e\u{301}" | "e&#x301;"
+  markup       | "<&>"      | "&lt;&amp;>"
+}
+
+pub fn outline_of(parts: [Part]) -> Outline {
+  var contours = List<Contour>(), components = List<Text>()
+  for part in parts {
+    match part {
+      :closed(points) => contours.push(Contour { points: points.map(point_of) })
+      :open(x, y, rest) => {
+        start: List<Point> = [Point { x, y, is_on_curve: true }]
+        contours.push(Contour { points: start + rest.map(point_of), is_open: true })
+      }
+      :component(base, _) => components.push(base.text)
+    }
+  }
+
+  Outline { contours, components }
+}
+
+fn point_of(point: WrittenPoint) -> Point {
+  Point { x: point.x, y: point.y, is_on_curve: point.kind is :line | :curve | :qcurve }
+}
+
+// The outline is between decoys, which aren't part of it.
+pub fn glif_of(name: Name, parts: [Part], format: Int = 2) -> Text {
+  decoy = "<contour><point x='1' y='1'/></contour><component base='decoy'/>"
+  """
+    <?xml version='1.0'?>
+    <glyph name='{name.escaped}' format='{format}'>
+      <note><![CDATA[</note><outline>{decoy}</outline>]]></note>
+      <outline>{parts.map(part_text).join("\r\n")}</outline>
+      <lib><outline>{decoy}</outline></lib>
+    </glyph>
+    """
+}
+
+fn part_text(part: Part) -> Text {
+  match part {
+    :closed([]) => "<contour/>"
+    :closed(points) => "<contour>{points.map(point_text).join("")}</contour>"
+    :open(x, y, rest) =>
+      "<contour><point x='{x}' y='{y}' type='move'/>{rest.map(point_text).join("\n")}</contour>"
+    :component(base, spelling) => element("component", "base='{base.escaped}'", spelling)
+  }
+}
+
+fn point_text(point: WrittenPoint) -> Text {
+  kind = if point.kind is :untyped { "" } else { "type='{point.kind.name}' " }
+  element("point", "{kind}y='{point.y}' x='{point.x}'", point.spelling)
+}
+
+fn element(name: Str, attributes: Str, spelling: Spelling) -> Text {
+  match spelling {
+    :plain => "<{name} {attributes}/>"
+    :double_quotes => "<{name}\n\t{attributes.replace("'", "\"").replace("=", " = ")} />"
+    :end_tag => "<{name} {attributes}> <!-- --> </{name}>"
+    :after_comment => "<!-- <{name} {attributes}/> --><{name} {attributes}/>"
+    :extra_attributes => "<{name} name='x=\"9\"/>' {attributes} identifier='type'/>"
+  }
+}
