@@ -132,7 +132,7 @@ fn Seating.add_row(edit self, costs: Costs) -> Bool {
     nearest = search.extend(stem, costs[stem.row], @prices)
     proof extending_is_sound(before, search, self, costs, level, stem)
 
-    (column, chain) = nearest else {
+    column = nearest else {
       prove every columns: List<Size> { not is_assignment(costs, columns) } by {
         stuck_search_has_too_few_columns(search, self, costs, level, columns)
       }
@@ -140,6 +140,7 @@ fn Seating.add_row(edit self, costs: Costs) -> Bool {
       return false
     }
 
+    chain = search.chains[column] else panic("the nearest column has been reached")
     row = @row_of[column] else {
       spec unraised = self
       @raise_prices(search, chain.cost)
@@ -159,7 +160,7 @@ fn Seating.add_row(edit self, costs: Costs) -> Bool {
 
 // Tries the stem's row in each column that isn't settled. Returns the one of those columns that
 // then has the cheapest chain, or none if no chain reaches any.
-fn Search.extend(edit self, stem: Chain, row_costs: [Cost?], prices: [i128]) -> (Size, Chain)? {
+fn Search.extend(edit self, stem: Chain, row_costs: [Cost?], prices: [i128]) -> Size? {
   proved require @chains.size == row_costs.size,
     @is_settled.size == row_costs.size,
     prices.size == row_costs.size
@@ -169,17 +170,17 @@ fn Search.extend(edit self, stem: Chain, row_costs: [Cost?], prices: [i128]) -> 
   claim never panics
   claim terminates
   claim @is_extension_of(old self, stem, row_costs, prices, row_costs.size)
-  claim if result is some((column, chain)) {
-    @is_nearest(column, row_costs.size) and @chains[column] == chain
+  claim if result is some(column) {
+    @is_nearest(column, row_costs.size)
   } else {
     @is_stuck(row_costs.size)
   }
 
-  var nearest: (Size, Chain)? = none
+  var nearest: (Size, i128)? = none
   for column, entry in row_costs {
     invariant @is_extension_of(old self, stem, row_costs, prices, column)
-    invariant if nearest is some((at, chain)) {
-      @is_nearest(at, column) and @chains[at] == chain
+    invariant if nearest is some((at, least)) {
+      @is_nearest(at, column) and @cost(at) == least
     } else {
       @is_stuck(column)
     }
@@ -194,10 +195,10 @@ fn Search.extend(edit self, stem: Chain, row_costs: [Cost?], prices: [i128]) -> 
     }
 
     chain = @chains[column] else continue
-    if not (nearest is some((_, least)) and least.cost <= chain.cost) { nearest = (column, chain) }
+    if not (nearest is some((_, least)) and least <= chain.cost) { nearest = (column, chain.cost) }
   }
 
-  nearest
+  nearest.map(((column, _)) => column)
 }
 
 // Makes the columns that were fought over dearer, so that no row wants to move back.
