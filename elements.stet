@@ -48,7 +48,10 @@ pub fn Reader.next_child(edit self, depth: Size) -> Bool fails Invalid {
     }
 
     if @scanner.eat("<!--") {
-      _ = @read_until("-->")
+      // A comment that has lost its end would otherwise swallow all the tags up to the next one.
+      if @read_until("-->").contains("<!--") {
+        fail @syntax_error("a comment isn't closed before the next one")
+      }
     } else if @scanner.eat("<?") {
       _ = @read_until("?>")
     } else if @open.size > depth and @scanner.eat("<![CDATA[") {

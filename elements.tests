@@ -36,6 +36,12 @@ test "a document that's cut short anywhere is refused" {
   expect children(whole[..each(0..whole.size)]) == "1: the document ends too soon"
 }
 
+test "a comment that isn't closed doesn't hide the elements after it" {
+  expect children("<r><!-- one {each("", "->", "-- >")}<b/>\n<!-- two --><c/></r>")
+    == "2: a comment isn't closed before the next one"
+  expect children("<r><!-- one -- two --><b/><!-- three --></r>") == "b"
+}
+
 test "damaged markup is refused" {
   expect children("<r>\n<b><c></b></r>") == "2: </b> doesn't end the element that's open"
   expect children("<r/></r>") == "1: </r> doesn't end the element that's open"
