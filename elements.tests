@@ -52,5 +52,6 @@ test "damaged markup is refused" {
   expect children("<r><b a=1/></r>") == "1: expected \""
   expect children("<r><b a='1/><b a='2'/></r>") == "1: the attribute a has a < in it"
   expect children("<r><b a='1' a='2'/></r>") == "1: the attribute a is repeated"
+  expect children("<r><!DOCTYPE r><b/></r>") == "1: expected ="
   expect children("<!DOCTYPE r [<!ENTITY b '<b/>'>]><r/>") == "1: the DOCTYPE has declarations"
 }

@@ -1,4 +1,5 @@
 import system { FakeDisk }
+import tasks
 import ./written { Name, Part, glif_of, outline_of }
 
 with Fs, Disk, FileInfo, FileControl = FakeDisk.new()
@@ -140,4 +141,9 @@ test "a failing disk gives the whole report or none" {
     report = check_masters(["light", "bold"]) catch :unreadable(_, _) { return }
     expect report == whole
   })
+}
+
+test "a canceled check gives no report" {
+  save("light/a.glif", "a")
+  expect tasks.cancel_when(() => refusal(["light"]), () => {}) == "the check was canceled"
 }

@@ -55,6 +55,33 @@ test "an anchor of format 1 isn't a contour" {
     == 1
 }
 
+test "a glyph that doesn't give its format is read as format 2" {
+  anchor = "<contour><point x='1' y='2' type='move' name='top'/></contour>"
+  expect parse("<glyph name='a'><outline>{anchor}</outline></glyph>").outline.contours.size == 1
+}
+
+test "names are kept letter for letter" {
+  glyph = parse("<glyph name=' A '><outline><component base=' B '/></outline></glyph>")
+  expect glyph.name == " A " and glyph.outline.components == [" B "]
+}
+
+fn read_x(written: Str) -> Int? {
+  glyph = parse(with_points("<point x='{written}' y='0'/>")) catch _ { return none }
+  Int(glyph.outline.contours[0].points[0].x)
+}
+
+test read_x {
+  " 7 "         => some(7)
+  "2.5"         => some(3)
+  "-2.5"        => some(-3)
+  "-2.4"        => some(-2)
+  "1000000000"  => some(1_000_000_000)
+  "-1000000000" => some(-1_000_000_000)
+  "1000000001"  => none
+  "-1000000001" => none
+  ""            => none
+}
+
 test "any points that are written are read back" (points: List<Point>) {
   written = points.map(
     p => "<point x='{p.x}' y='{p.y}' {if p.is_on_curve { "type='qcurve'" } else { "" }}/>"
