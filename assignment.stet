@@ -95,7 +95,8 @@ pub fn cheapest(costs: Costs) -> List<Size>? {
 // none of those rows would be better off with another column.
 type Seating { column_of: List<Size>, row_of: List<Size?>, prices: List<i128> }
 
-// The cheapest chain of moves so far that ends with `row` taking some column.
+// The cheapest chain of moves so far that ends with `row` taking some column. Counting its moves
+// lets the proof limit its cost, and show that it leads back to the new row.
 type Chain { cost: i128, row: Size, moves: Size }
 
 // A chain for each column that has been reached. A column is settled once no chain can be cheaper.
@@ -119,13 +120,14 @@ fn Seating.add_row(edit self, costs: Costs) -> Bool {
     is_settled: List.filled(costs.size, false),
   }
 
-  // This is the chain so far, which has left its row without a column.
+  // This is the chain so far, which has left its row without a column. The row is tried next.
   var stem = Chain { cost: 0, row: @column_of.size, moves: 0 }
+
+  // This is the cost of the dearest chain that's settled.
   spec var level = 0
   loop {
-    invariant identical(self, old self)
-    invariant search.is_sound(self, costs, level)
-    invariant search.is_next(self, costs, level, stem)
+    // Every chain is real, and every displaced row but the stem's has been tried in each column.
+    invariant search.is_sound(self, costs, level) and search.is_next(self, costs, level, stem)
     decreases costs.size - search.settled_count()
 
     spec before = search
@@ -178,7 +180,6 @@ fn Search.extend(edit self, stem: Chain, row_costs: [Cost?], prices: [i128]) -> 
 
   var nearest: (Size, i128)? = none
   for column, entry in row_costs {
-    invariant @is_extension_of(old self, stem, row_costs, prices, column)
     invariant if nearest is some((at, least)) {
       @is_nearest(at, column) and @cost(at) == least
     } else {
@@ -214,8 +215,6 @@ fn Seating.raise_prices(edit self, search: Search, final_cost: i128) {
   claim @is_raised_from(old self, search, final_cost, @prices.size)
 
   for column, entry in search.chains {
-    invariant @is_raised_from(old self, search, final_cost, column)
-
     if search.is_settled[column] and entry is some(chain) {
       @prices[column] += final_cost - chain.cost
     }

@@ -79,7 +79,6 @@ fn read_glyphs(folder: Str, file_names: [Text]) -> Master {
   for at, file_name in file_names {
     invariant every i in 0..at { is_kept(master, folder, file_names[i]) }
     invariant every name: Text { master.has(name) == path_of.has(name) }
-    invariant master.size == file_names[..at].count(is_glyph_file)
 
     if not is_glyph_file(file_name) { continue }
 

@@ -245,7 +245,6 @@ fn compare_contours(reference: [Contour], contours: [Contour]) -> List<Mismatch>
     invariant mismatches.is_empty()
       == (is_unmoved(order)
         and every i in 0..reference_at { starts_right(reference[i], contours[i]) })
-    invariant has_no_repeats(mismatches)
     invariant every mismatch in mismatches {
       every later in reference_at..order.size { contour_of(mismatch) != order[later] }
     }
@@ -265,7 +264,6 @@ fn compare_contours(reference: [Contour], contours: [Contour]) -> List<Mismatch>
     mismatches.push(mismatch)
   }
 
-  prove every partner, at in order { paired_with(mismatches, partner) == at }
   mismatches
 }
 

@@ -47,16 +47,6 @@ pub proof fn contours_that_a_rotation_would_fix_are_offered_one(
   if reference.contours[partner].is_open { return }
   if not is_fixed_by(reference.contours[partner], contour, rotation) { return }
   prove fits(reference.contours[partner], contour, rotation)
-  prove can_fit(reference.contours[partner], contour)
-  prove if fits(reference.contours[partner], contour, 0) {
-    same_sequence(reference.contours[partner].points, contour.points)
-  }
-
-  prove every mismatch in mismatches {
-    if contour_of(mismatch) is some(at) and at == paired_with(mismatches, partner) {
-      mismatch is :start_point(_, _, _)
-    }
-  }
 }
 
 // This doesn't use `fits` or `rotated`, so that a slip in those would show here.
@@ -122,7 +112,6 @@ pub proof fn a_stem_from_another_corner_is_reported(light: Contour, bold: Contou
   }
 
   if b[2].x - b[0].x < a[2].x - a[0].x or b[2].y - b[0].y < a[2].y - a[0].y { return }
-  prove fits(light, bold, start)
   prove every other in 0..4 {
     other == start
       or distance_at(light, bold, other) > distance(a, b) + exact_tolerance(light, bold)
@@ -163,6 +152,8 @@ proof fn contours_match_in_reverse(a: [Contour], b: [Contour]) {
   claim if contours_match(a, b) { contours_match(b, a) }
 
   if not contours_match(a, b) { return }
+
+  // A closer start for one contour would be a closer one for the other, by the opposite rotation.
   prove every i in 0..a.size { starts_right(b[i], a[i]) } by { starts_right_in_reverse(a[i], b[i]) }
   prove every j in 0..a.size {
     every i in 0..j { not is_crossed(b[i], b[j], a[i], a[j]) }
@@ -214,7 +205,6 @@ proof fn halves_can_swap(a: [Point], b: [Point], c: [Point], d: [Point]) {
 
   distance_adds_up(a, b, c, d)
   distance_is_symmetric(a, c)
-  distance_is_symmetric(b, d)
 }
 
 proof fn distance_adds_up(a: [Point], b: [Point], c: [Point], d: [Point]) {
@@ -243,7 +233,6 @@ proof fn contours_match_themselves(contours: [Contour]) {
     starts_right(contour, contour) and pair_cost(contour, contour) == 0
   } by {
     distance_to_itself_is_zero(contour.points)
-    prove fits(contour, contour, 0)
   }
 }
 
@@ -270,9 +259,7 @@ proof fn turned_rectangle_is_further(a: [Point], b: [Point], turn: Int) {
 
 proof fn distance_of_four(a: [Point], b: [Point]) {
   require a.size == 4, b.size == 4
-  claim distance(a, b) == gap(a[0], b[0]) + gap(a[1], b[1]) + gap(a[2], b[2]) + gap(a[3], b[3]) by {
-    unfold distance(a, b) 5
-  }
+  claim distance(a, b) == gap(a[0], b[0]) + gap(a[1], b[1]) + gap(a[2], b[2]) + gap(a[3], b[3])
 }
 
 spec fn gap(p: Point, q: Point) -> Int { (p.x - q.x) * (p.x - q.x) + (p.y - q.y) * (p.y - q.y) }
@@ -288,6 +275,5 @@ proof fn spread_of_rectangle(a: [Point]) {
   y = a.sum(p => Int(p.y)) / a.size
   (off_x, off_y) = (a[0].x + a[2].x - 2 * x, a[0].y + a[2].y - 2 * y)
   prove -1 <= off_x <= 1 and -1 <= off_y <= 1
-  prove off_x * off_x <= 1 and off_y * off_y <= 1
   prove exact_spread(a) == width * width + height * height + off_x * off_x + off_y * off_y
 }

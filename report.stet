@@ -117,10 +117,6 @@ fn check_glyph(masters: [Master], name: Text) -> IncompatibleGlyph? {
 
   var differing = List<MasterMismatches>()
   for at, master in masters {
-    invariant differing.is_empty() == every i in 0..at {
-      i == reference or mismatches_in(masters[i], name, outline).is_empty()
-    }
-
     if at == reference { continue }
     mismatches = mismatches_in(master, name, outline)
     if not mismatches.is_empty() { differing.push(MasterMismatches { master: at, mismatches }) }

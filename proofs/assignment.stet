@@ -243,13 +243,6 @@ proof fn extending_is_sound(
 
   claim search.is_sound(seating, costs, level)
   claim search.has_tried_all_but(seating, costs, -1)
-
-  prove every row in 0..costs.size {
-    if search.displaces(seating, row) {
-      search.stem_cost(seating, costs, row) == before.stem_cost(seating, costs, row)
-        and search.stem_moves(seating, row) == before.stem_moves(seating, row)
-    }
-  }
 }
 
 proof fn settling_is_sound(
@@ -309,7 +302,6 @@ proof fn stuck_search_has_too_few_columns(
   new_row = seating.column_of.size
   seated = range_list(0, new_row).filter(row => search.displaces(seating, row))
   displaced = seated + [new_row]
-  prove displaced.all_distinct(row => row)
   prove every row in displaced {
     0 <= row < costs.size and search.displaces(seating, row) and search.has_settled(columns[row])
   }
@@ -318,10 +310,7 @@ proof fn stuck_search_has_too_few_columns(
     if search.displaces(seating, row) { seated.has(row) }
   }
 
-  prove every row in displaced { seated.has(seating.holder(columns[row])) } by {
-    prove 0 <= seating.holder(columns[row]) < new_row
-      and search.displaces(seating, seating.holder(columns[row]))
-  }
+  prove every row in displaced { seated.has(seating.holder(columns[row])) }
 
   pigeonhole(displaced, row => seating.holder(columns.get(row) else 0), seated)
 }
@@ -339,20 +328,11 @@ proof fn full_seating_is_cheapest(seating: Seating, costs: Costs, other: [Size])
 
   columns = seating.column_of
   rows = range_list(0, costs.size)
-  prove every row in rows {
-    cost_of(costs, row, columns[row]) + seating.price(columns[row])
-      <= cost_of(costs, row, other[row]) + seating.price(other[row])
-  }
 
   assignments_are_permutations(columns, other)
   permutation_sum(columns, other, column => seating.price(column))
-  prove rows.sum(row => seating.price(columns[row])) == rows.sum(row => seating.price(other[row]))
   prove rows.sum(row => cost_of(costs, row, columns[row]) + seating.price(columns[row]))
     <= rows.sum(row => cost_of(costs, row, other[row]) + seating.price(other[row]))
-  prove rows.sum(row => cost_of(costs, row, columns[row]) + seating.price(columns[row]))
-    == total_cost(costs, columns) + rows.sum(row => seating.price(columns[row]))
-  prove rows.sum(row => cost_of(costs, row, other[row]) + seating.price(other[row]))
-    == total_cost(costs, other) + rows.sum(row => seating.price(other[row]))
 }
 
 pub proof fn assignments_are_permutations(a: [Size], b: [Size]) {
@@ -364,6 +344,4 @@ pub proof fn assignments_are_permutations(a: [Size], b: [Size]) {
 
   pigeonhole_in_range(a, column => column, 0, a.size)
   pigeonhole_in_range(b, column => column, 0, b.size)
-  prove every column in a + b { a.has(column) and b.has(column) }
-  prove every column in a + b { a.count_of(column) == 1 and b.count_of(column) == 1 }
 }

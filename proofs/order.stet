@@ -75,10 +75,7 @@ proof fn fitting_carries_over(a: Contour, common: Contour, b: Contour, other: Co
   to_a = align(a, common)?.rotation else return
   to_b = align(b, common)?.rotation else return
   from_b = align(b, other)?.rotation else return
-  if size == 0 or a.is_open {
-    prove fits(a, other, 0)
-    return
-  }
+  if size == 0 or a.is_open { return }
 
   step = wrapped(to_a + size - to_b, size)
   rotation = wrapped(step + from_b, size)
@@ -86,14 +83,8 @@ proof fn fitting_carries_over(a: Contour, common: Contour, b: Contour, other: Co
     a.points[i].is_on_curve == rotated(other.points, rotation)[i].is_on_curve
   } by {
     j = wrapped(i + step, size)
-    prove a.points[i].is_on_curve == rotated(common.points, to_a)[i].is_on_curve
     prove rotated(common.points, to_a)[i] == rotated(common.points, to_b)[j]
-    prove b.points[j].is_on_curve == rotated(common.points, to_b)[j].is_on_curve
-    prove b.points[j].is_on_curve == rotated(other.points, from_b)[j].is_on_curve
-    prove rotated(other.points, from_b)[j] == rotated(other.points, rotation)[i]
   }
-
-  prove fits(a, other, rotation)
 }
 
 spec fn wrapped(position: Int, size: Int) -> Int {
