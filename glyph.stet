@@ -3,7 +3,7 @@
 import ./contour {
   Contour, can_fit, fits, is_closest_start, max_count, needed_rotation, starts_right,
 }
-import ./order { is_fitting_order, is_in_order, is_unmoved, pair_up }
+import ./order { is_fitting_order, is_in_order, is_unmoved, order_cost, pair_up }
 
 // `components` are the names of the other glyphs that are drawn as part of this one.
 pub data Outline { contours: List<Contour>, components: List<Text> = [] }
@@ -161,6 +161,23 @@ pub spec fn agrees_with_order(mismatches: [Mismatch]) -> Bool {
   }
 }
 
+// True if no contour is called unfixable, and any order that's suggested is as close as `other`.
+spec fn does_as_well_as(
+  reference: [Contour],
+  contours: [Contour],
+  mismatches: [Mismatch],
+  other: [Size],
+) -> Bool {
+  every mismatch in mismatches {
+    match mismatch {
+      :contour_order(order) =>
+        order_cost(reference, contours, order) <= order_cost(reference, contours, other)
+      :start_point(_, _, _) | :components(_, _) => true
+      else => false
+    }
+  }
+}
+
 // True if nothing is said twice, and no contour has two mismatches. A tool that applied two
 // rotations to one contour would turn it too far.
 pub spec fn has_no_repeats(mismatches: [Mismatch]) -> Bool {
@@ -196,6 +213,13 @@ pub fn compare(reference: Outline, outline: Outline) -> List<Mismatch> {
     result.has(:contour_count(expected: reference.contours.size, found: outline.contours.size))
   }
 
+  // If some order would make every contour fit, the mismatches say how to fix them all.
+  claim every other: List<Size> {
+    if is_fitting_order(reference.contours, outline.contours, other) {
+      does_as_well_as(reference.contours, outline.contours, result, other)
+    }
+  }
+
   // No mismatch of the contours is left out.
   claim compare_contours(reference.contours, outline.contours).is_prefix_of(result)
 
@@ -216,6 +240,12 @@ fn compare_contours(reference: [Contour], contours: [Contour]) -> List<Mismatch>
   claim has_no_repeats(result)
   claim agrees_with_order(result)
   claim if contours.size == reference.size { covers_each_contour(reference, contours, result) }
+
+  claim every other: List<Size> {
+    if is_fitting_order(reference, contours, other) {
+      does_as_well_as(reference, contours, result, other)
+    }
+  }
 
   // A rotation is for the contour in the same position, unless the new order is reported too.
   claim every mismatch in result {

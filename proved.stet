@@ -1,10 +1,10 @@
 // The rules that a designer relies on, stated of whole reports.
 
 import ./contour {
-  Contour, Point, align, can_fit, distance, distance_at, exact_spread, exact_tolerance, fits,
+  Contour, Point, align, distance, distance_at, exact_spread, exact_tolerance, fits,
   needed_rotation, rotated, same_sequence, starts_right,
 }
-import ./glyph { Outline, compare, contour_of, contours_match, is_true_of, paired_with }
+import ./glyph { Outline, compare, contours_match, is_true_of, paired_with }
 import ./order { is_crossed, pair_cost }
 import ./report { Master, compare_masters }
 
