@@ -37,7 +37,7 @@ fn main() -> Result<(), Box<dyn std::error::Error>> {
 }
 ```
 
-Each folder is a UFO, or a folder of `.glif` files. The first is the reference. Masters, contours and points count from 0.
+Each folder is a UFO, or a folder of `.glif` files. The first is the reference. Masters, contours and points count from 0. Both of the report's lists are sorted by the bytes of the glyphs' names.
 
 | `Mismatch` | What it means |
 |-|-|
@@ -52,16 +52,28 @@ Each folder is a UFO, or a folder of `.glif` files. The first is the reference. 
 A folder or a file that can't be read ends the call with a `ReadError` that names it. The work is done on the calling thread. The executor gets turns while the files are read, but not while the glyphs are compared.
 
 ## What's proved
-These hold for any outlines, once they've been read:
-- Rotating a contour by the suggested amount gives it the sequence of on-curve and off-curve points of the reference's contour that it's paired with. The two have the same point count, or no rotation is offered.
-- If a glyph has the reference's number of contours, each one whose sequence differs from its partner's is offered a rotation, if any would fix it.
+**The comparison,** for any outlines:
+- Rotating a contour by the suggested amount gives it the sequence of on-curve and off-curve points of the reference's contour that it's paired with, and no other such start is closer. The two have the same point count, or no rotation is offered.
+- If a glyph has the reference's number of contours, each one whose sequence differs from its partner's is offered a rotation, if any would fix it. If some order would make them all fit, none is called unfixable.
+- A suggested order names each contour once, and is the closest of those in which they all fit. It's only suggested if two contours would be better off swapped.
+- Each mismatch is true of the glyph, with the right numbers. None is given twice, no contour has two, and a contour that has none matches its partner, unless the numbers of contours differ. That, and a difference in components, is always reported.
 - Two masters get the same verdict on each glyph in either order.
-- Every glyph in every master is in the report once, and nothing else is.
-- A compatible glyph is in every master, with the same components, the same number of contours, and the same sequence of points in each.
+- Every glyph in every master is in the report once, nothing else is, and both lists are sorted.
+- A compatible glyph is in every master, with the same components, the same number of contours, and the same sequence of points in each. An outline is compatible with its own copy.
+- An incompatible glyph's reference is the first master that has it. It lists just the masters that differ from that one, once each and in order.
+- A start that gives the right sequence is wrong just when another is closer by more than the tolerance. Closeness is the sum of the squared distances between paired points. The tolerance is an eighth of the smaller contour's spread, which is the same sum taken to its center. So an upright rectangle that starts at another corner is always offered the rotation back, if both run counterclockwise and it's at least as wide and as tall as its partner.
 
-The compiler also checks that no file is ever changed.
+**The reading,** up to the parser:
+- The report is the comparison of the given folders' masters, in the order given. Each master holds what the parser made of each glyph file in its folder's listing, and nothing else.
+- There's no report if one of those files can't be read or parsed, or if two in one master have the same glyph name.
+- No file is ever changed.
 
-## What's checked as it runs, or only tested
-- A suggested order is checked on every call: it names each contour once, and each then has a rotation that gives it its partner's sequence. If that check failed, the call would abort with no report. That an order is found whenever one exists, and is the closest, is only tested.
-- Finding and parsing the files, and the wording of messages, are only tested. So is the tolerance that tells a wrong start from a slanted master.
-- The tests include two masters of 65,535 glyphs, a contour of 10,000 points and a glyph of 1,000 contours. The outlines in them are made up, and none came from a font editor.
+**The whole library** never panics, whatever the files hold, and parsing a file and comparing the masters both come to an end. That doesn't cover running out of memory, a disk that never answers, or the generated Rust crate. Nor does it limit the time: a glyph whose contours are out of order takes memory that grows with the square of their number, and time with up to the cube.
+
+## What's only tested
+- That the parser's outline is the one that the file describes, and that it refuses a damaged file. Generated glyphs and families are written out in several spellings, and have to be read back with each point, contour and component in its place.
+- Which file names count as glyph files, how their paths are put together, and the wording of messages.
+- What the tolerance comes to in degrees, and that slanted masters pass.
+- Calls from Rust, including several at once and one that's dropped. They include two masters of 65,535 glyphs, a contour of 10,000 points and a glyph of 1,000 contours.
+
+The outlines in the tests are made up, and none came from a font editor.
