@@ -170,3 +170,10 @@ test "following the suggestions fixes any outline that was only shuffled" (
   fixed = order.map(at => bold[at])
   expect mismatches(light, fixed).is_empty() and mismatches(fixed, light).is_empty()
 }
+
+test "four dots that have each moved to the next corner are out of order" {
+  corners: List<(Coordinate, Coordinate)> = [(0, 0), (300, 0), (300, 300), (0, 300)]
+  light = corners.map(((x, y)) => rectangle(x, y, x + 40, y + 40))
+  bold = corners.map(((x, y)) => rectangle(x, y, x + 140, y + 140))
+  expect mismatches(light, bold[1..] + bold[..1]) == [:contour_order([3, 0, 1, 2])]
+}
