@@ -177,3 +177,55 @@ test "four dots that have each moved to the next corner are out of order" {
   bold = corners.map(((x, y)) => rectangle(x, y, x + 140, y + 140))
   expect mismatches(light, bold[1..] + bold[..1]) == [:contour_order([3, 0, 1, 2])]
 }
+
+// Look-alike contours that are spaced evenly around the origin. Bars go through it.
+type Ornament = dots | spokes | bars
+
+fn ornament(kind: Ornament, count: Size, weight: Coordinate) -> List<Contour> {
+  List.filled_by(count, at => {
+    angle = tau * F64(at) / F64(count)
+    match kind {
+      :dots => {
+        center = turned(on(900, 0), angle)
+        rectangle(center.x - weight, center.y - weight, center.x + weight, center.y + weight)
+      }
+      :spokes => Contour {
+        points: rectangle(300, -weight, 900, weight).points.map(p => turned(p, angle)),
+      }
+      :bars => Contour {
+        points: rectangle(-900, -weight, 900, weight).points.map(p => turned(p, angle / 2.0)),
+      }
+    }
+  })
+}
+
+fn turned(point: Point, angle: F64) -> Point {
+  (x, y) = (F64(point.x), F64(point.y))
+  on(nearest(x * angle.cos() - y * angle.sin()), nearest(x * angle.sin() + y * angle.cos()))
+}
+
+fn nearest(number: F64) -> Coordinate { Coordinate(number.round().to_int_clamped(-9999, 9999)) }
+
+type Count = Int where 2 <= it <= 24
+
+test "look-alike contours pass in the order they were drawn in, and any other is put right" (
+  kind: Ornament,
+  count: Count,
+  shift: u8,
+  swaps: List<(u8, u8)>,
+) {
+  (light, bold) = (ornament(kind, count, 10), ornament(kind, count, each<Coordinate>(10, 50)))
+
+  // A shuffle nearly always crosses two contours, so they're also tried with just a shift.
+  var order = List<Size>.filled_by(count, at => (at + shift) % count)
+  if each(false, true) {
+    for (a, b) in swaps { order.swap(Int(a) % count, Int(b) % count) }
+  }
+
+  var shuffled = copy bold
+  for place, at in order { shuffled[at] = bold[place] }
+
+  expected: List<Mismatch> = if shuffled == bold { [] } else { [:contour_order(order)] }
+  expect mismatches(light, shuffled) == expected
+    and mismatches(shuffled, light).size == expected.size
+}
