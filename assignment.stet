@@ -40,6 +40,21 @@ pub spec fn total_cost(costs: Costs, columns: [Size]) -> Int {
   range_list(0, columns.size).sum(row => cost_of(costs, row, columns[row]))
 }
 
+pub fn add_up(costs: Costs, columns: [Size]) -> i128 {
+  proved require is_square(costs) and is_assignment(costs, columns)
+
+  claim result == total_cost(costs, columns)
+
+  var total: i128 = 0
+  for row, column in columns {
+    invariant total == total_cost(costs, columns[..row]) and 0 <= total <= row * max_cost
+
+    total += costs[row][column] else panic("a row only holds a column that it's allowed")
+  }
+
+  total
+}
+
 // True if two rows would cost less with each other's columns.
 pub spec fn has_better_swap(costs: Costs, columns: [Size]) -> Bool {
   any a in 0..columns.size {

@@ -16,6 +16,14 @@ pub data Contour { points: List<Point>, is_open: Bool = false } where points.siz
 // A start point for a contour, and how far its points then are from the reference's.
 pub data Alignment { rotation: Size, distance: i128 }
 
+// The contour with only the heights of its points, which slanting it doesn't change.
+pub fn flattened(contour: Contour) -> Contour {
+  claim never panics
+  claim terminates
+
+  Contour { ..contour, points: contour.points.map(point => Point { ..point, x: 0 }) }
+}
+
 // The points after the first `rotation` of them have been moved to the end.
 pub spec fn rotated(points: [Point], rotation: Int) -> [Point] {
   if 0 <= rotation <= points.size { points[rotation..] + points[..rotation] } else { points }

@@ -3,7 +3,7 @@
 part proofs/order
 
 import ./assignment { Cost, Costs }
-import ./contour { Contour, align, can_fit, fits, max_count, rotated }
+import ./contour { Contour, align, can_fit, fits, flattened, max_count, rotated }
 
 // This is more than any two distances add up to, so fitting always counts before being close.
 pub const cost_of_no_fit: i128 = 1 << 124
@@ -24,13 +24,29 @@ pub spec fn is_crossed(first: Contour, second: Contour, a: Contour, b: Contour) 
   pair_cost(first, b) + pair_cost(second, a) < pair_cost(first, a) + pair_cost(second, b)
 }
 
-// True if no two contours would be better off in each other's places. This asks less than being in
-// the cheapest order of all, which a slanted grid of dots isn't.
-pub spec fn is_in_order(reference: [Contour], contours: [Contour]) -> Bool {
+// True if no two contours would be better off in each other's places.
+pub spec fn is_uncrossed(reference: [Contour], contours: [Contour]) -> Bool {
   reference.size == contours.size and every j in 0..contours.size {
     every i in 0..j {
       not is_crossed(reference[i], reference[j], contours[i], contours[j])
     }
+  }
+}
+
+// Being uncrossed isn't enough, since a ring of dots that have each moved one place is. Being in
+// the closest order of all is too much to ask, since a slanted grid of dots isn't. But a slant only
+// moves points sideways, so a closer order is let pass if the heights are uncrossed too.
+pub spec fn is_in_order(reference: [Contour], contours: [Contour]) -> Bool {
+  is_uncrossed(reference, contours)
+    and (is_uncrossed(reference.map(flattened), contours.map(flattened))
+      or no_order_is_closer(reference, contours))
+}
+
+pub spec fn no_order_is_closer(reference: [Contour], contours: [Contour]) -> Bool {
+  every other: List<Size> {
+    not is_fitting_order(reference, contours, other)
+      or order_cost(reference, contours, positions(other.size))
+        <= order_cost(reference, contours, other)
   }
 }
 
@@ -43,13 +59,14 @@ pub spec fn is_fitting_order(reference: [Contour], contours: [Contour], order: [
 }
 
 pub spec fn order_cost(reference: [Contour], contours: [Contour], order: [Size]) -> Int {
-  range_list(0, order.size).sum(i => {
-    if reference.get(i) is some(partner) and contours.get(order[i]) is some(contour) {
-      pair_cost(partner, contour)
-    } else {
-      0
-    }
-  })
+  range_list(0, order.size).sum(i => cost_at(reference, contours, order, i))
+}
+
+pub spec fn cost_at(reference: [Contour], contours: [Contour], order: [Size], i: Int) -> Int {
+  partner = reference.get(i) else return 0
+  at = order.get(i) else return 0
+  contour = contours.get(at) else return 0
+  pair_cost(partner, contour)
 }
 
 // Returns the position of the contour to pair with each of the reference's. Contours only move if
@@ -79,17 +96,19 @@ pub fn pair_up(reference: [Contour], contours: [Contour]) -> List<Size> {
   }
 
   unmoved = positions(contours.size)
-  if not has_crossed_pair(reference, contours) {
-    prove every other: List<Size> {
-      if is_fitting_order(reference, contours, other) {
-        is_fitting_order(reference, contours, unmoved)
-      }
-    } by {
-      prove every i in 0..contours.size { can_fit(reference[i], contours[i]) } by {
-        uncrossed_contour_fits(reference, contours, other, i)
-      }
+  is_any_crossed = has_crossed_pair(reference, contours)
+  prove every other: List<Size> {
+    if not is_any_crossed and is_fitting_order(reference, contours, other) {
+      is_fitting_order(reference, contours, unmoved)
     }
+  } by {
+    prove every i in 0..contours.size { can_fit(reference[i], contours[i]) } by {
+      uncrossed_contour_fits(reference, contours, other, i)
+    }
+  }
 
+  if not is_any_crossed
+      and not has_crossed_pair(reference.map(flattened), contours.map(flattened)) {
     return unmoved
   }
 
@@ -104,6 +123,10 @@ pub fn pair_up(reference: [Contour], contours: [Contour]) -> List<Size> {
   }
 
   order = assignment.cheapest(costs) else return unmoved
+  if not is_any_crossed and assignment.add_up(costs, order) == assignment.add_up(costs, unmoved) {
+    return unmoved
+  }
+
   proof assignment.assignments_are_permutations(order, unmoved)
   proof cheapest_order_moves_something(reference, contours, costs, order)
   order
@@ -131,7 +154,7 @@ fn cost_if_fits(reference: Contour, contour: Contour) -> Cost? {
 fn has_crossed_pair(reference: [Contour], contours: [Contour]) -> Bool {
   require reference.size == contours.size
 
-  claim result == not is_in_order(reference, contours)
+  claim result == not is_uncrossed(reference, contours)
 
   for j in 0..contours.size {
     for i in 0..j {
@@ -165,7 +188,9 @@ pub fn is_unmoved(order: [Size]) -> Bool {
   order == positions(order.size)
 }
 
-fn positions(count: Size) -> List<Size> {
+pub fn positions(count: Size) -> List<Size> {
+  claim never panics
+  claim terminates
   claim result.size == count and every i, at in result { at == i }
 
   List.filled_by(count, at => at)

@@ -1,11 +1,15 @@
 // The rules that a designer relies on, stated of whole reports.
 
+import ./assignment
 import ./contour {
-  Contour, Point, align, distance, distance_at, exact_spread, exact_tolerance, fits,
-  needed_rotation, rotated, same_sequence, starts_right,
+  Contour, Point, align, distance, distance_at, exact_spread, exact_tolerance, fits, flattened,
+  max_count, needed_rotation, rotated, same_sequence, starts_right,
 }
 import ./glyph { Outline, compare, contours_match, is_true_of, paired_with }
-import ./order { is_crossed, pair_cost }
+import ./order {
+  cost_at, is_crossed, is_fitting_order, is_uncrossed, no_order_is_closer, order_cost, pair_cost,
+  positions,
+}
 import ./report { Master, compare_masters }
 
 pub proof fn reported_rotations_give_the_reference_sequence(masters: [Master]) {
@@ -149,17 +153,76 @@ pub proof fn verdict_is_the_same_in_either_order(a: Outline, b: Outline) {
 }
 
 proof fn contours_match_in_reverse(a: [Contour], b: [Contour]) {
+  require a.size <= max_count
   claim if contours_match(a, b) { contours_match(b, a) }
 
   if not contours_match(a, b) { return }
 
   // A closer start for one contour would be a closer one for the other, by the opposite rotation.
   prove every i in 0..a.size { starts_right(b[i], a[i]) } by { starts_right_in_reverse(a[i], b[i]) }
+  uncrossed_in_reverse(a, b)
+  uncrossed_in_reverse(a.map(flattened), b.map(flattened))
+  if no_order_is_closer(a, b) { no_order_is_closer_in_reverse(a, b) }
+}
+
+proof fn uncrossed_in_reverse(a: [Contour], b: [Contour]) {
+  claim if is_uncrossed(a, b) { is_uncrossed(b, a) }
+
+  if not is_uncrossed(a, b) { return }
   prove every j in 0..a.size {
     every i in 0..j { not is_crossed(b[i], b[j], a[i], a[j]) }
   } by {
     cost_is_symmetric(a[i], b[i])
   }
+}
+
+proof fn no_order_is_closer_in_reverse(a: [Contour], b: [Contour]) {
+  require no_order_is_closer(a, b), a.size <= max_count
+  claim no_order_is_closer(b, a)
+
+  prove every other: List<Size> {
+    if is_fitting_order(b, a, other) {
+      order_cost(b, a, positions(other.size)) <= order_cost(b, a, other)
+    }
+  } by {
+    unmoved = positions(other.size)
+    back = unmoved.map(at => other.find(at) else 0)
+    assignment.assignments_are_permutations(other, unmoved)
+    prove every at in 0..other.size { other.has(unmoved[at]) and other[back[at]] == at }
+    opposite_order_fits(a, b, other, back)
+    opposite_order_fits(a, b, unmoved, unmoved)
+  }
+}
+
+// Putting one glyph's contours in an order pairs the same ones as putting the other's in `back`.
+proof fn opposite_order_fits(a: [Contour], b: [Contour], order: [Size], back: [Size]) {
+  require a.size <= max_count, a.size == b.size, order.size == a.size, back.size == a.size
+  require order.all_distinct(at => at), every at in order { at < a.size }
+  require every at in 0..back.size { back[at] < order.size and order[back[at]] == at }
+
+  claim order_cost(a, b, back) == order_cost(b, a, order)
+  claim if is_fitting_order(b, a, order) { is_fitting_order(a, b, back) }
+
+  rows = range_list(0, order.size)
+  prove every at in rows {
+    pair_cost(a[at], b[back[at]]) == pair_cost(b[back[at]], a[at])
+  } by {
+    cost_is_symmetric(a[at], b[back[at]])
+  }
+
+  prove back.all_distinct(at => at)
+  back_rows = rows.map(at => Int(back[at]))
+  prove back_rows.all_distinct(at => at) and rows.all_distinct(at => at)
+  pigeonhole_in_range(rows, at => at, 0, order.size)
+  pigeonhole_in_range(back_rows, at => at, 0, order.size)
+  prove every i in rows {
+    back_rows.has(i) and back_rows.count_of(i) == 1 and rows.count_of(i) == 1
+  }
+
+  prove is_permutation(back_rows, rows)
+  permutation_sum(back_rows, rows, i => cost_at(b, a, order, i))
+  sum_same(rows, at => cost_at(a, b, back, at), at => cost_at(b, a, order, back[at]))
+  prove order_cost(a, b, back) == back_rows.sum(i => cost_at(b, a, order, i))
 }
 
 proof fn starts_right_in_reverse(a: Contour, b: Contour) {

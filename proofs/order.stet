@@ -35,16 +35,16 @@ proof fn cheapest_order_moves_something(
   costs: Costs,
   order: [Size],
 ) {
-  require is_cost_table(reference, contours, costs), not is_in_order(reference, contours)
+  require is_cost_table(reference, contours, costs)
   require assignment.is_assignment(costs, order), not assignment.has_better_swap(costs, order)
 
-  claim any i in 0..order.size { order[i] != i }
+  claim is_uncrossed(reference, contours) or any i in 0..order.size { order[i] != i }
 }
 
 // If this contour didn't fit, each contour that fits its partner would have to fit where it stands,
 // or the two would be crossed. So there would be too few of those for `order` to give out.
 proof fn uncrossed_contour_fits(reference: [Contour], contours: [Contour], order: [Size], i: Int) {
-  require is_in_order(reference, contours), is_fitting_order(reference, contours, order)
+  require is_uncrossed(reference, contours), is_fitting_order(reference, contours, order)
   require 0 <= i < contours.size
 
   claim can_fit(reference[i], contours[i])
