@@ -229,3 +229,14 @@ test "look-alike contours pass in the order they were drawn in, and any other is
   expect mismatches(light, shuffled) == expected
     and mismatches(shuffled, light).size == expected.size
 }
+
+// A line that goes up and down 14 times on its way to the right.
+fn zigzag(weight: Coordinate) -> Contour {
+  edge = List.filled_by(15, at => on(Coordinate(60 * at), Coordinate(at % 2 * 60)))
+  Contour { points: edge + edge.reversed().map(p => on(p.x, p.y + weight)) }
+}
+
+test "a zigzag that starts at its next corner is a mismatch" {
+  expect mismatches([zigzag(20)], [started_at(zigzag(each<Coordinate>(20, 60)), 1)])
+    == [:start_point(contour: 0, reference_contour: 0, rotation: 29)]
+}
