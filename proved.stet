@@ -103,7 +103,18 @@ pub proof fn a_copy_is_compatible(outline: Outline) {
   contours_match_themselves(outline.contours)
 }
 
-// Nor is it so loose that a stem may twist: one that starts at another corner is reported, wherever
+// Nor is it so loose that a contour passes against its own copy from another start, however many
+// points it has, unless each point is then where it was.
+pub proof fn a_copy_from_another_start_is_reported(drawn: Contour, moved: Contour, start: Size) {
+  require not drawn.is_open, not moved.is_open, start < moved.points.size
+  require rotated(moved.points, start) == drawn.points
+
+  claim if moved.points != drawn.points {
+    needed_rotation(drawn, moved) is some(rotation) and rotation > 0
+  }
+}
+
+// And a stem may never twist: one that starts at another corner is reported, wherever
 // it is, if it's at least as wide and as tall as the reference's.
 pub proof fn a_stem_from_another_corner_is_reported(light: Contour, bold: Contour, start: Size) {
   require is_rectangle(light.points), bold.points.size == 4, 0 < start < 4
