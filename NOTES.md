@@ -2,7 +2,7 @@
 
 ## Open questions
 - **Which file format?** SPEC.md names none. The library reads UFO's `.glif` files.
-- **Is a start point wrong if the sequence of on-curve and off-curve points already matches?** A rectangle or an O has the same sequence from every corner, and twists if two masters start at different ones. So the answer here is yes, when another start brings the points much closer to the reference's. A small turn, as slanting gives, is let pass: up to 20 degrees between two circles of one size, and less the more their sizes differ (14 if one is twice as wide). Two look-alike contours that have changed places are found in the same way. A shape that's meant to turn between masters, or two that are meant to cross, is reported too, and there's no way to waive that.
+- **Is a start point wrong if the sequence of on-curve and off-curve points already matches?** A rectangle or an O has the same sequence from every corner, and twists if two masters start at different ones. So the answer here is yes, when another start brings the points closer to the reference's. A slant is let pass, and is known by leaving the points' heights best matched as they stand. On a contour with very many points it may be up to 35 degrees, and less the more the two sizes differ (26 if one is twice as large). Two look-alike contours that have changed places are found in the same way. A shape that's meant to turn between masters, or two that are meant to cross, is reported too, and there's no way to waive that.
 - **Should more be compared?** SPEC.md lists contours, point counts and start points. The library adds components, and open against closed, since a glyph that differs in those can't be interpolated at all. It doesn't compare a contour's direction, cubic against quadratic curves, or anchors.
 - **Should `contents.plist` decide which files count?** SPEC.md says that all the files are read, so it doesn't. A stale `.glif` file counts as a glyph.
 - **Should an unknown attribute, or an unknown element outside the outline, be an error?** Both are passed over, so that an editor's own data does no harm. But a point whose `type` is misspelled as `tpye` is then off-curve, and a contour outside `<outline>` isn't compared.

@@ -61,7 +61,7 @@ A folder or a file that can't be read ends the call with a `ReadError` that name
 - Every glyph in every master is in the report once, nothing else is, and both lists are sorted.
 - A compatible glyph is in every master, with the same components, the same number of contours, and the same sequence of points in each. An outline is compatible with its own copy.
 - An incompatible glyph's reference is the first master that has it. It lists just the masters that differ from that one, once each and in order.
-- A start that gives the right sequence is wrong just when another is closer by more than the tolerance. Closeness is the sum of the squared distances between paired points. The tolerance is an eighth of the smaller contour's spread, which is the same sum taken to its center. So an upright rectangle that starts at another corner is always offered the rotation back, if both run counterclockwise and it's at least as wide and as tall as its partner.
+- A start that gives the right sequence is wrong just when another is closer, and either matches the points' heights as well or gains more than the tolerance. Closeness is the sum of the squared distances between paired points. The tolerance is an eighth of the smaller contour's spread, which is the same sum taken to its center. So a contour is always reported against its own copy from another start. And an upright rectangle that starts at another corner is always offered the rotation back, if both run counterclockwise and it's at least as wide and as tall as its partner.
 
 **The reading,** up to the parser:
 - The report is the comparison of the given folders' masters, in the order given. Each master holds what the parser made of each glyph file in its folder's listing, and nothing else.

@@ -45,6 +45,11 @@ pub spec fn can_fit(reference: Contour, contour: Contour) -> Bool {
   any rotation in 0..contour.points.size + 1 { fits(reference, contour, rotation) }
 }
 
+pub proof fn flattening_keeps_fit(reference: Contour, contour: Contour, rotation: Int) {
+  claim fits(flattened(reference), flattened(contour), rotation)
+    == fits(reference, contour, rotation)
+}
+
 // The sum of the squared distances between the points that are paired. Moving or enlarging a whole
 // contour doesn't change which of its rotations has the least.
 pub spec fn distance(a: [Point], b: [Point]) -> Int {
@@ -69,10 +74,9 @@ pub spec fn is_closest_start(reference: Contour, contour: Contour, rotation: Int
   }
 }
 
-// How much closer another start has to be for the present one to count as wrong. Slanting a shape
-// also turns it a little, which mustn't be taken for a wrong start where points are close
-// together. Turning a circle by an angle adds 2 (1 - cos angle) times its spread to the distance,
-// so an eighth allows two circles of one size to be turned 20 degrees from each other.
+// The most that a slant may bring another start closer by. Slanting a shape also turns it a little,
+// which mustn't be taken for a wrong start where points are close together. An eighth allows a
+// circle to be slanted by 35 degrees.
 pub spec fn exact_tolerance(reference: Contour, contour: Contour) -> Int {
   min(exact_spread(reference.points), exact_spread(contour.points)) / 8
 }
@@ -88,14 +92,26 @@ pub spec fn exact_spread(points: [Point]) -> Int {
   points.sum(p => (p.x - x) * (p.x - x) + (p.y - y) * (p.y - y))
 }
 
-// True if the contour has the reference's sequence as it stands, and no other start that has it
-// too would bring the points much closer.
+// True if the contour has the reference's sequence as it stands, and no other start that has it too
+// is better.
 pub spec fn starts_right(reference: Contour, contour: Contour) -> Bool {
   fits(reference, contour, 0) and every other in 0..contour.points.size {
     not fits(reference, contour, other)
-      or distance_at(reference, contour, 0)
-        <= distance_at(reference, contour, other) + exact_tolerance(reference, contour)
+      or (gain(reference, contour, other) <= exact_tolerance(reference, contour)
+        and not is_closer_without_slant(reference, contour, other))
   }
+}
+
+// How much closer the rotation brings the points.
+pub spec fn gain(reference: Contour, contour: Contour, rotation: Int) -> Int {
+  distance_at(reference, contour, 0) - distance_at(reference, contour, rotation)
+}
+
+// True if the rotation brings the points closer, and a slant isn't why. A slant only moves points
+// sideways, so it leaves their heights best matched as they stand.
+pub spec fn is_closer_without_slant(reference: Contour, contour: Contour, rotation: Int) -> Bool {
+  gain(reference, contour, rotation) > 0
+    and gain(flattened(reference), flattened(contour), rotation) >= 0
 }
 
 // Returns 0 if the contour starts in the right place, and otherwise the rotation that fixes it, or
@@ -118,7 +134,41 @@ pub fn needed_rotation(reference: Contour, contour: Contour) -> Size? {
   if best.rotation == 0 { return 0 }
 
   now = measure_rotated(reference.points, contour.points, 0) else return best.rotation
-  if now - best.distance <= tolerance(reference, contour) { 0 } else { best.rotation }
+  is_slant = now - best.distance <= tolerance(reference, contour)
+    and not has_closer_start_without_slant(reference, contour)
+  if is_slant { 0 } else { best.rotation }
+}
+
+fn has_closer_start_without_slant(reference: Contour, contour: Contour) -> Bool {
+  proved require fits(reference, contour, 0) and not contour.is_open
+
+  claim result == any other in 0..contour.points.size {
+    fits(reference, contour, other) and is_closer_without_slant(reference, contour, other)
+  }
+
+  (flat_reference, flat) = (flattened(reference), flattened(contour))
+  for rotation in 1..contour.points.size {
+    if gain_of(reference, contour, rotation) is some(whole)
+        and whole > 0
+        and gain_of(flat_reference, flat, rotation) is some(in_height)
+        and in_height >= 0 {
+      return true
+    }
+  }
+
+  false
+}
+
+fn gain_of(reference: Contour, contour: Contour, rotation: Size) -> i128? {
+  proved require fits(reference, contour, 0)
+    and not contour.is_open
+    and rotation < contour.points.size
+
+  claim (result is not none) == fits(reference, contour, rotation)
+  claim if result is some(found) { found == gain(reference, contour, rotation) }
+
+  after = try measure_rotated(reference.points, contour.points, rotation)
+  (try measure_rotated(reference.points, contour.points, 0)) - after
 }
 
 fn tolerance(reference: Contour, contour: Contour) -> i128 {

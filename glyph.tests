@@ -68,31 +68,35 @@ test "a start that's out by a sixteenth of a turn is a mismatch" {
     == [:start_point(contour: 0, reference_contour: 0, rotation: 15 * step)]
 }
 
-// A circle with a point at each degree.
-fn dial(radius: F64, center: Coordinate) -> Contour {
+// A circle with a point at each degree, leaning to the right by `slant` degrees.
+fn dial(radius: F64, center: Coordinate, slant: F64 = 0.0) -> Contour {
   whole = List.filled_by(360, at => {
     angle = F64(at).to_radians()
-    [angle.cos(), angle.sin()].map(
-      part => Coordinate(center + (radius * part).round().to_int_clamped(-999_999, 999_999))
+    [angle.cos() + slant.to_radians().tan() * angle.sin(), angle.sin()].map(
+      part => Coordinate(center + (radius * part).round().to_int_clamped(-9_999_999, 9_999_999))
     )
   })
 
   Contour { points: whole.map(xy => on(xy[0], xy[1])) }
 }
 
-test "a turn of 20 degrees passes and one of 21 doesn't, at any size and in any place" {
+test "a start that's moved by any amount is a mismatch, at any size and in any place" {
   radius = each(300.0, 900_000.0)
-  (reference, moved) = (dial(radius, 0), dial(radius, each<Coordinate>(0, -900_000_000)))
-  expect mismatches([reference], [started_at(moved, each(20, 340))]).is_empty()
-
-  start = each(21, 339)
-  expect mismatches([reference], [started_at(moved, start)])
+  moved = dial(radius * each(1.0, 2.0), each<Coordinate>(0, -900_000_000))
+  start = each(1, 14, 15, 20, 21, 339, 340, 359)
+  expect mismatches([dial(radius, 0)], [started_at(moved, start)])
     == [:start_point(contour: 0, reference_contour: 0, rotation: 360 - start)]
 }
 
-test "a circle that's twice as wide may only be turned by 14 degrees" {
-  expect mismatches([dial(300.0, 0)], [started_at(dial(600.0, 0), 14)]).is_empty()
-  expect mismatches([dial(300.0, 0)], [started_at(dial(600.0, 0), 15)]) == [:start_point(0, 0, 345)]
+test "a slant of 35 degrees passes and one of 36 doesn't, at any size and in any place" {
+  (radius, center) = (each(300.0, 900_000.0), each<Coordinate>(0, -900_000_000))
+  expect mismatches([dial(radius, 0)], [dial(radius, center, each(35.0, -35.0))]).is_empty()
+  expect mismatches([dial(radius, 0)], [dial(radius, center, 36.0)]) == [:start_point(0, 0, 20)]
+}
+
+test "a circle that's twice as wide may only be slanted by 26 degrees" {
+  expect mismatches([dial(300.0, 0)], [dial(600.0, 0, 26.0)]).is_empty()
+  expect mismatches([dial(300.0, 0)], [dial(600.0, 0, 27.0)]) == [:start_point(0, 0, 14)]
 }
 
 test "a much larger master doesn't hide a turn" {

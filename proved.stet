@@ -3,7 +3,8 @@
 import ./assignment
 import ./contour {
   Contour, Point, align, distance, distance_at, exact_spread, exact_tolerance, fits, flattened,
-  max_count, needed_rotation, rotated, same_sequence, starts_right,
+  flattening_keeps_fit, gain, is_closer_without_slant, max_count, needed_rotation, rotated,
+  same_sequence, starts_right,
 }
 import ./glyph { Outline, compare, contours_match, is_true_of, paired_with }
 import ./order {
@@ -112,6 +113,12 @@ pub proof fn a_copy_from_another_start_is_reported(drawn: Contour, moved: Contou
   claim if moved.points != drawn.points {
     needed_rotation(drawn, moved) is some(rotation) and rotation > 0
   }
+
+  distance_to_itself_is_zero(drawn.points)
+  distance_to_itself_is_zero(flattened(drawn).points)
+  only_a_copy_has_no_distance(drawn.points, moved.points)
+  prove rotated(flattened(moved).points, start) == flattened(drawn).points
+  prove fits(drawn, moved, start)
 }
 
 // And a stem may never twist: one that starts at another corner is reported, wherever
@@ -241,11 +248,16 @@ proof fn starts_right_in_reverse(a: Contour, b: Contour) {
   claim starts_right(b, a)
 
   opposite_rotation_fits(a, b, 0)
+  flattening_keeps_fit(a, b, 0)
+  opposite_rotation_fits(flattened(a), flattened(b), 0)
   prove every rotation in 0..a.points.size {
     not fits(b, a, rotation)
-      or distance_at(b, a, 0) <= distance_at(b, a, rotation) + exact_tolerance(b, a)
+      or (gain(b, a, rotation) <= exact_tolerance(b, a)
+        and not is_closer_without_slant(b, a, rotation))
   } by {
     opposite_rotation_fits(b, a, rotation)
+    flattening_keeps_fit(b, a, rotation)
+    opposite_rotation_fits(flattened(b), flattened(a), rotation)
   }
 }
 
@@ -298,6 +310,17 @@ proof fn distance_to_itself_is_zero(points: [Point]) {
   claim distance(points, points) == 0
 
   if points.size > 0 { distance_to_itself_is_zero(points[..points.size - 1]) }
+}
+
+proof fn only_a_copy_has_no_distance(a: [Point], b: [Point]) {
+  require a.size == b.size
+  claim if distance(a, b) == 0 {
+    every i in 0..a.size { a[i].x == b[i].x and a[i].y == b[i].y }
+  }
+
+  if a.size > 0 {
+    only_a_copy_has_no_distance(a[..a.size - 1], b[..b.size - 1])
+  }
 }
 
 proof fn contours_match_themselves(contours: [Contour]) {
