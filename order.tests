@@ -48,3 +48,10 @@ test "slanted pixels are in order" {
     .map(pixel => Contour { points: pixel.points.map(p => Point { ..p, x: p.x + p.y / 2 }) })
   expect is_unmoved(pair_up(pixels(30), slanted))
 }
+
+test "two slanted pixels that have changed places are the only ones moved" {
+  var slanted = pixels(30)
+    .map(pixel => Contour { points: pixel.points.map(p => Point { ..p, x: p.x + p.y / 2 }) })
+  slanted.swap(0, 1)
+  expect pair_up(pixels(30), slanted) == [1, 0] + positions(35)[2..]
+}
