@@ -55,3 +55,41 @@ test "two slanted pixels that have changed places are the only ones moved" {
   slanted.swap(0, 1)
   expect pair_up(pixels(30), slanted) == [1, 0] + positions(35)[2..]
 }
+
+type Side = Int where 1 <= it <= 12
+type Percent = Int where -60 <= it <= 60
+
+// A dot of a pixel font is either solid or a ring, and each row may be pushed aside by a slant.
+fn dot_matrix(
+  width: Side,
+  height: Side,
+  radius: Coordinate,
+  is_ring: Bool,
+  slant: Percent,
+) -> List<Contour> {
+  dot: List<Contour> = if is_ring { [circle(radius), circle(radius / 2)] } else { [circle(radius)] }
+  List.filled_by(width * height * dot.size, at => {
+    place = at / dot.size
+    points = dot[at % dot.size].points.map(p => {
+      y = p.y + place / width * 100
+      Point { ..p, x: Coordinate(p.x + place % width * 100 + y * slant / 100), y: Coordinate(y) }
+    })
+
+    Contour { points }
+  })
+}
+
+test "shuffled dots are put back as they were drawn, whatever the slant" (
+  width: Side,
+  height: Side,
+  is_ring: Bool,
+  slant: Percent,
+  swaps: List<(u16, u16)>,
+) {
+  drawn = dot_matrix(width, height, 44, is_ring, slant)
+  var bold = copy drawn
+  for (a, b) in swaps { bold.swap(Int(a) % bold.size, Int(b) % bold.size) }
+
+  moves = pair_up(dot_matrix(width, height, 20, is_ring, 0), bold)
+  expect moves.map(at => bold[at]) == drawn
+}
