@@ -55,7 +55,7 @@ A folder or a file that can't be read ends the call with a `ReadError` that name
 **The comparison,** for any outlines:
 - Rotating a contour by the suggested amount gives it the sequence of on-curve and off-curve points of the reference's contour that it's paired with, and no other such start is closer. The two have the same point count, or no rotation is offered.
 - If a glyph has the reference's number of contours, each one whose sequence differs from its partner's is offered a rotation, if any would fix it. If some order would make them all fit, none is called unfixable.
-- A suggested order names each contour once, and is the closest of those in which they all fit. It's only suggested if the contours are out of order, as NOTES.md defines that.
+- A suggested order names each contour once, and they all fit in it. Either it's the closest such order, or it leaves no two contours better off swapped, even by height alone. It's only suggested if the contours are out of order, as NOTES.md defines that.
 - Each mismatch is true of the glyph, with the right numbers. None is given twice, no contour has two, and a contour that has none matches its partner, unless the numbers of contours differ. That, and a difference in components, is always reported.
 - Two masters get the same verdict on each glyph in either order.
 - Every glyph in every master is in the report once, nothing else is, and both lists are sorted.

@@ -20,6 +20,8 @@ pub data Alignment { rotation: Size, distance: i128 }
 pub fn flattened(contour: Contour) -> Contour {
   claim never panics
   claim terminates
+  claim result.is_open == contour.is_open and result.points.size == contour.points.size
+  claim every i, point in contour.points { result.points[i] == Point { ..point, x: 0 } }
 
   Contour { ..contour, points: contour.points.map(point => Point { ..point, x: 0 }) }
 }

@@ -3,7 +3,7 @@
 import ./contour {
   Contour, can_fit, fits, is_closest_start, max_count, needed_rotation, starts_right,
 }
-import ./order { is_fitting_order, is_in_order, is_unmoved, order_cost, pair_up }
+import ./order { is_as_good_as, is_fitting_order, is_in_order, is_unmoved, pair_up }
 
 // `components` are the names of the other glyphs that are drawn as part of this one.
 pub data Outline { contours: List<Contour>, components: List<Text> = [] }
@@ -161,7 +161,7 @@ pub spec fn agrees_with_order(mismatches: [Mismatch]) -> Bool {
   }
 }
 
-// True if no contour is called unfixable, and any order that's suggested is as close as `other`.
+// True if no contour is called unfixable, and any order that's suggested is as good as `other`.
 spec fn does_as_well_as(
   reference: [Contour],
   contours: [Contour],
@@ -170,8 +170,7 @@ spec fn does_as_well_as(
 ) -> Bool {
   every mismatch in mismatches {
     match mismatch {
-      :contour_order(order) =>
-        order_cost(reference, contours, order) <= order_cost(reference, contours, other)
+      :contour_order(order) => is_as_good_as(reference, contours, order, other)
       :start_point(_, _, _) | :components(_, _) => true
       else => false
     }

@@ -33,13 +33,18 @@ pub spec fn is_uncrossed(reference: [Contour], contours: [Contour]) -> Bool {
   }
 }
 
-// Being uncrossed isn't enough, since a ring of dots that have each moved one place is. Being in
-// the closest order of all is too much to ask, since a slanted grid of dots isn't. But a slant only
-// moves points sideways, so a closer order is let pass if the heights are uncrossed too.
-pub spec fn is_in_order(reference: [Contour], contours: [Contour]) -> Bool {
+// True if the contours are uncrossed, and so are their heights. A slant only moves points sideways,
+// so it leaves them so.
+pub spec fn keeps_rows(reference: [Contour], contours: [Contour]) -> Bool {
   is_uncrossed(reference, contours)
-    and (is_uncrossed(reference.map(flattened), contours.map(flattened))
-      or no_order_is_closer(reference, contours))
+    and is_uncrossed(reference.map(flattened), contours.map(flattened))
+}
+
+// Being uncrossed isn't enough, since a ring of dots that have each moved one place is. Being in
+// the closest order of all is too much to ask, since a slanted grid of dots isn't.
+pub spec fn is_in_order(reference: [Contour], contours: [Contour]) -> Bool {
+  keeps_rows(reference, contours)
+    or (is_uncrossed(reference, contours) and no_order_is_closer(reference, contours))
 }
 
 pub spec fn no_order_is_closer(reference: [Contour], contours: [Contour]) -> Bool {
@@ -56,6 +61,18 @@ pub spec fn is_fitting_order(reference: [Contour], contours: [Contour], order: [
     and order.size == contours.size
     and order.all_distinct(at => at)
     and every i, at in order { at < contours.size and can_fit(reference[i], contours[at]) }
+}
+
+// True if the order either keeps the rows, or is at least as close as `other`.
+pub spec fn is_as_good_as(
+  reference: [Contour],
+  contours: [Contour],
+  order: [Size],
+  other: [Size],
+) -> Bool {
+  order_cost(reference, contours, order) <= order_cost(reference, contours, other)
+    or ((every at in order { at < contours.size })
+      and keeps_rows(reference, order.map(at => contours[at])))
 }
 
 pub spec fn order_cost(reference: [Contour], contours: [Contour], order: [Size]) -> Int {
@@ -86,12 +103,11 @@ pub fn pair_up(reference: [Contour], contours: [Contour]) -> List<Size> {
     is_in_order(reference, contours)
   }
 
-  // An order that fits is found whenever there is one, and one that moves anything is the closest.
+  // An order that fits is found whenever there is one.
   claim every other: List<Size> {
     if is_fitting_order(reference, contours, other) {
       is_fitting_order(reference, contours, result)
-        and (is_unmoved(result)
-          or order_cost(reference, contours, result) <= order_cost(reference, contours, other))
+        and (is_unmoved(result) or is_as_good_as(reference, contours, result, other))
     }
   }
 
@@ -107,10 +123,7 @@ pub fn pair_up(reference: [Contour], contours: [Contour]) -> List<Size> {
     }
   }
 
-  if not is_any_crossed
-      and not has_crossed_pair(reference.map(flattened), contours.map(flattened)) {
-    return unmoved
-  }
+  if not is_any_crossed and not has_crossed_heights(reference, contours) { return unmoved }
 
   // Swapping crossed pairs isn't enough, since on a grid that can come to rest in a wrong order.
   costs = cost_table(reference, contours)
@@ -129,7 +142,54 @@ pub fn pair_up(reference: [Contour], contours: [Contour]) -> List<Size> {
 
   proof assignment.assignments_are_permutations(order, unmoved)
   proof cheapest_order_moves_something(reference, contours, costs, order)
+
+  // On a slanted grid, the closest order would move dots that are where they were drawn.
+  order_by_rows(reference, contours) else order
+}
+
+// Pairs the contours row by row. Returns none unless they then fit, and keep their rows.
+fn order_by_rows(reference: [Contour], contours: [Contour]) -> List<Size>? {
+  proved require reference.size == contours.size and contours.size <= max_count
+
+  claim never panics
+  claim terminates
+  claim if result is some(order) {
+    is_permutation(order, positions(contours.size))
+      and is_fitting_order(reference, contours, order)
+      and keeps_rows(reference, order.map(at => contours[at]))
+  }
+
+  (partners, sorted) = (sort_by_rows(reference), sort_by_rows(contours))
+  pairs = List.filled_by(contours.size, rank => (partners[rank], sorted[rank]))
+  proof permutation_map(pairs.sorted(), pairs, ((_, at)) => at)
+  prove pairs.map(((_, at)) => at) == sorted
+  order = pairs.sorted().map(((_, at)) => at)
+  proof permutation_distinct(order, positions(contours.size), at => at)
+
+  for i, at in order {
+    if align(reference[i], contours[at]) is none { return none }
+  }
+
+  moved = order.map(at => contours[at])
+  if has_crossed_pair(reference, moved) or has_crossed_heights(reference, moved) { return none }
   order
+}
+
+// Returns the contours' positions, sorted by point count, then by top edge, then from left to
+// right.
+fn sort_by_rows(contours: [Contour]) -> List<Size> {
+  claim never panics
+  claim terminates
+  claim is_permutation(result, positions(contours.size))
+
+  keys = positions(contours.size).map(at => {
+    points = contours[at].points
+    (points.size, points.map(p => p.y).max() else 0, points.sum(p => Int(p.x)), at)
+  })
+
+  proof permutation_map(keys.sorted(), keys, ((_, _, _, at)) => at)
+  prove keys.map(((_, _, _, at)) => at) == positions(contours.size)
+  keys.sorted().map(((_, _, _, at)) => at)
 }
 
 fn cost_table(reference: [Contour], contours: [Contour]) -> Costs {
@@ -163,6 +223,14 @@ fn has_crossed_pair(reference: [Contour], contours: [Contour]) -> Bool {
   }
 
   false
+}
+
+fn has_crossed_heights(reference: [Contour], contours: [Contour]) -> Bool {
+  require reference.size == contours.size
+
+  claim result == not is_uncrossed(reference.map(flattened), contours.map(flattened))
+
+  has_crossed_pair(reference.map(flattened), contours.map(flattened))
 }
 
 fn should_swap(first: Contour, second: Contour, a: Contour, b: Contour) -> Bool {
