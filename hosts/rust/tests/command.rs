@@ -1,9 +1,11 @@
 //! Runs the built command on the sample masters.
 
+use std::ffi::OsStr;
+use std::os::unix::ffi::OsStrExt;
 use std::process::Command;
 
 /// Returns the exit code, the standard output and the standard error.
-fn run(folders: &[&str]) -> (i32, String, String) {
+fn run(folders: &[impl AsRef<OsStr>]) -> (i32, String, String) {
     let output = Command::new(env!("CARGO_BIN_EXE_check-masters"))
         .current_dir(concat!(env!("CARGO_MANIFEST_DIR"), "/../.."))
         .args(folders)
@@ -48,6 +50,15 @@ fn a_wrong_folder_is_an_error() {
     let error = "samples/Black: no such file or folder\n";
     assert_eq!(
         run(&["samples/Light", "samples/Black"]),
+        (2, "".into(), error.into())
+    );
+}
+
+#[test]
+fn a_folder_whose_name_is_not_utf8_is_an_error() {
+    let error = "Caf\u{fffd}: the name isn't UTF-8\n";
+    assert_eq!(
+        run(&[OsStr::new("samples/Light"), OsStr::from_bytes(b"Caf\xe9")]),
         (2, "".into(), error.into())
     );
 }
