@@ -1,11 +1,20 @@
 //! A build step that stops the build unless a font's masters can be interpolated.
 //! It exits with 0 if every glyph can be, 1 if some can't, and 2 if the masters can't be read.
 
+use std::ffi::OsString;
 use std::process::ExitCode;
 use stet_fontmasters::{check_masters, stet, Report};
 
 fn main() -> ExitCode {
-    let folders: Vec<String> = std::env::args().skip(1).collect();
+    let arguments = std::env::args_os().skip(1).map(OsString::into_string);
+    let folders: Vec<String> = match arguments.collect() {
+        Ok(folders) => folders,
+        Err(name) => {
+            eprintln!("{}: the name isn't UTF-8", name.to_string_lossy());
+            return ExitCode::from(2);
+        }
+    };
+
     if folders.is_empty() {
         eprintln!("usage: check-masters REFERENCE_FOLDER OTHER_FOLDER...");
         return ExitCode::from(2);
