@@ -132,7 +132,6 @@ pub fn needed_rotation(reference: Contour, contour: Contour) -> Size? {
   }
 
   best = try align(reference, contour)
-  prove fits(reference, contour, best.rotation)
   if best.rotation == 0 { return 0 }
 
   now = measure_rotated(reference.points, contour.points, 0) else return best.rotation

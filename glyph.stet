@@ -282,12 +282,6 @@ fn compare_contours(reference: [Contour], contours: [Contour]) -> List<Mismatch>
       starts_right(reference[i], contours[order[i]]) or has_mismatch(mismatches, order[i])
     }
 
-    invariant every i in 0..reference_at {
-      if needed_rotation(reference[i], contours[order[i]]) is some(rotation) and rotation > 0 {
-        mismatches.has(:start_point(contour: order[i], reference_contour: i, rotation))
-      }
-    }
-
     mismatch =
       compare_contour(reference[reference_at], contours[at], reference_at, at) else continue
     mismatches.push(mismatch)

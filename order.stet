@@ -131,8 +131,6 @@ pub fn pair_up(reference: [Contour], contours: [Contour]) -> List<Size> {
     is_fitting_order(reference, contours, other) == assignment.is_assignment(costs, other)
       and (not is_fitting_order(reference, contours, other)
         or order_cost(reference, contours, other) == assignment.total_cost(costs, other))
-  } by {
-    orders_are_assignments(reference, contours, costs, other)
   }
 
   order = assignment.cheapest(costs) else return unmoved

@@ -179,6 +179,8 @@ proof fn contours_match_in_reverse(a: [Contour], b: [Contour]) {
   // A closer start for one contour would be a closer one for the other, by the opposite rotation.
   prove every i in 0..a.size { starts_right(b[i], a[i]) } by { starts_right_in_reverse(a[i], b[i]) }
   uncrossed_in_reverse(a, b)
+
+  // Each of the two ways of being in order also holds in reverse.
   uncrossed_in_reverse(a.map(flattened), b.map(flattened))
   if no_order_is_closer(a, b) { no_order_is_closer_in_reverse(a, b) }
 }
@@ -206,7 +208,6 @@ proof fn no_order_is_closer_in_reverse(a: [Contour], b: [Contour]) {
     unmoved = positions(other.size)
     back = unmoved.map(at => other.find(at) else 0)
     assignment.assignments_are_permutations(other, unmoved)
-    prove every at in 0..other.size { other.has(unmoved[at]) and other[back[at]] == at }
     opposite_order_fits(a, b, other, back)
     opposite_order_fits(a, b, unmoved, unmoved)
   }
@@ -230,7 +231,6 @@ proof fn opposite_order_fits(a: [Contour], b: [Contour], order: [Size], back: [S
 
   prove back.all_distinct(at => at)
   back_rows = rows.map(at => Int(back[at]))
-  prove back_rows.all_distinct(at => at) and rows.all_distinct(at => at)
   pigeonhole_in_range(rows, at => at, 0, order.size)
   pigeonhole_in_range(back_rows, at => at, 0, order.size)
   prove every i in rows {
@@ -240,7 +240,6 @@ proof fn opposite_order_fits(a: [Contour], b: [Contour], order: [Size], back: [S
   prove is_permutation(back_rows, rows)
   permutation_sum(back_rows, rows, i => cost_at(b, a, order, i))
   sum_same(rows, at => cost_at(a, b, back, at), at => cost_at(b, a, order, back[at]))
-  prove order_cost(a, b, back) == back_rows.sum(i => cost_at(b, a, order, i))
 }
 
 proof fn starts_right_in_reverse(a: Contour, b: Contour) {

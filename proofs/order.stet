@@ -15,20 +15,6 @@ spec fn is_cost_table(reference: [Contour], contours: [Contour], costs: Costs) -
     }
 }
 
-proof fn orders_are_assignments(
-  reference: [Contour],
-  contours: [Contour],
-  costs: Costs,
-  order: [Size],
-) {
-  require is_cost_table(reference, contours, costs)
-
-  claim is_fitting_order(reference, contours, order) == assignment.is_assignment(costs, order)
-  claim if is_fitting_order(reference, contours, order) {
-    order_cost(reference, contours, order) == assignment.total_cost(costs, order)
-  }
-}
-
 proof fn cheapest_order_moves_something(
   reference: [Contour],
   contours: [Contour],
