@@ -21,7 +21,7 @@
 - A glyph that any master lacks is incompatible, so a sparse master is reported. If the first master lacks it, the first that has it is its reference.
 - Each master is compared only with the reference. One master alone passes, but no masters, or a folder with no `.glif` files, is an error.
 - If the numbers of contours differ, no contour is compared, and none is offered a rotation.
-- Contours are out of order if two would be closer to the reference's in each other's places. So they are if some other order is closer, as for a ring of dots that have each moved one place, unless no two would be closer in height if swapped, as after a slant. A new order is only suggested if every contour then fits. Otherwise they're compared where they stand. The order that's suggested pairs them row by row if that leaves no two to swap, which undoes a shuffle of a slanted grid, and is otherwise the closest.
+- Contours are out of order if two would be closer to the reference's in each other's places. So they are if some other order is closer, as for a ring of dots that have each moved one place, unless no two would be closer in height if swapped, as after a slant. For that, contours within 10 units of each other's height count as level. A new order is only suggested if every contour then fits. Otherwise they're compared where they stand. The order that's suggested pairs them row by row if that leaves no two to swap, which undoes a shuffle of a slanted grid, and is otherwise the closest.
 - An open contour is never offered a rotation.
 - A glyph's components are compared by name alone. A mismatch in a component's own outline is reported only under that glyph.
 - A folder that has `metainfo.plist` is a UFO, and only its `glyphs` layer is read. Links are followed. Subfolders aren't searched, and files that begin with `._` are skipped.

@@ -19,16 +19,30 @@ pub fn pair_cost(reference: Contour, contour: Contour) -> i128 {
   align(reference, contour)?.distance else cost_of_no_fit
 }
 
+// A row that was drawn by hand is a little uneven. This is what each point gains by a swap, if one
+// contour is 10 units above another in one master, and as far below it in the other.
+pub const uneven_row = 2 * 10 * 10
+
+// How much a swap may gain for each point, and still not count.
+pub type Margin = Int where 0 <= it <= uneven_row
+
 // True if `a` and `b`, which are paired with `first` and `second`, would be better off swapped.
-pub spec fn is_crossed(first: Contour, second: Contour, a: Contour, b: Contour) -> Bool {
-  pair_cost(first, b) + pair_cost(second, a) < pair_cost(first, a) + pair_cost(second, b)
+pub spec fn is_crossed(
+  first: Contour,
+  second: Contour,
+  a: Contour,
+  b: Contour,
+  margin: Margin,
+) -> Bool {
+  pair_cost(first, b) + pair_cost(second, a) + margin * min(first.points.size, a.points.size)
+    < pair_cost(first, a) + pair_cost(second, b)
 }
 
 // True if no two contours would be better off in each other's places.
-pub spec fn is_uncrossed(reference: [Contour], contours: [Contour]) -> Bool {
+pub spec fn is_uncrossed(reference: [Contour], contours: [Contour], margin: Margin) -> Bool {
   reference.size == contours.size and every j in 0..contours.size {
     every i in 0..j {
-      not is_crossed(reference[i], reference[j], contours[i], contours[j])
+      not is_crossed(reference[i], reference[j], contours[i], contours[j], margin)
     }
   }
 }
@@ -36,15 +50,15 @@ pub spec fn is_uncrossed(reference: [Contour], contours: [Contour]) -> Bool {
 // True if the contours are uncrossed, and so are their heights. A slant only moves points sideways,
 // so it leaves them so.
 pub spec fn keeps_rows(reference: [Contour], contours: [Contour]) -> Bool {
-  is_uncrossed(reference, contours)
-    and is_uncrossed(reference.map(flattened), contours.map(flattened))
+  is_uncrossed(reference, contours, 0)
+    and is_uncrossed(reference.map(flattened), contours.map(flattened), uneven_row)
 }
 
 // Being uncrossed isn't enough, since a ring of dots that have each moved one place is. Being in
 // the closest order of all is too much to ask, since a slanted grid of dots isn't.
 pub spec fn is_in_order(reference: [Contour], contours: [Contour]) -> Bool {
   keeps_rows(reference, contours)
-    or (is_uncrossed(reference, contours) and no_order_is_closer(reference, contours))
+    or (is_uncrossed(reference, contours, 0) and no_order_is_closer(reference, contours))
 }
 
 pub spec fn no_order_is_closer(reference: [Contour], contours: [Contour]) -> Bool {
@@ -112,7 +126,7 @@ pub fn pair_up(reference: [Contour], contours: [Contour]) -> List<Size> {
   }
 
   unmoved = positions(contours.size)
-  is_any_crossed = has_crossed_pair(reference, contours)
+  is_any_crossed = has_crossed_pair(reference, contours, 0)
   prove every other: List<Size> {
     if not is_any_crossed and is_fitting_order(reference, contours, other) {
       is_fitting_order(reference, contours, unmoved)
@@ -169,7 +183,7 @@ fn order_by_rows(reference: [Contour], contours: [Contour]) -> List<Size>? {
   }
 
   moved = order.map(at => contours[at])
-  if has_crossed_pair(reference, moved) or has_crossed_heights(reference, moved) { return none }
+  if has_crossed_pair(reference, moved, 0) or has_crossed_heights(reference, moved) { return none }
   order
 }
 
@@ -209,14 +223,14 @@ fn cost_if_fits(reference: Contour, contour: Contour) -> Cost? {
   Cost((try align(reference, contour)).distance)
 }
 
-fn has_crossed_pair(reference: [Contour], contours: [Contour]) -> Bool {
+fn has_crossed_pair(reference: [Contour], contours: [Contour], margin: Margin) -> Bool {
   require reference.size == contours.size
 
-  claim result == not is_uncrossed(reference, contours)
+  claim result == not is_uncrossed(reference, contours, margin)
 
   for j in 0..contours.size {
     for i in 0..j {
-      if should_swap(reference[i], reference[j], contours[i], contours[j]) { return true }
+      if should_swap(reference[i], reference[j], contours[i], contours[j], margin) { return true }
     }
   }
 
@@ -226,19 +240,20 @@ fn has_crossed_pair(reference: [Contour], contours: [Contour]) -> Bool {
 fn has_crossed_heights(reference: [Contour], contours: [Contour]) -> Bool {
   require reference.size == contours.size
 
-  claim result == not is_uncrossed(reference.map(flattened), contours.map(flattened))
+  claim result == not is_uncrossed(reference.map(flattened), contours.map(flattened), uneven_row)
 
-  has_crossed_pair(reference.map(flattened), contours.map(flattened))
+  has_crossed_pair(reference.map(flattened), contours.map(flattened), uneven_row)
 }
 
-fn should_swap(first: Contour, second: Contour, a: Contour, b: Contour) -> Bool {
-  claim result == is_crossed(first, second, a, b)
+fn should_swap(first: Contour, second: Contour, a: Contour, b: Contour, margin: Margin) -> Bool {
+  claim result == is_crossed(first, second, a, b, margin)
 
   swapped = pair_cost(first, b) + pair_cost(second, a)
 
   // This saves measuring a long contour again for each short one beside it.
   if swapped == 2 * cost_of_no_fit { return false }
-  swapped < pair_cost(first, a) + pair_cost(second, b)
+  swapped + i128(margin * min(first.points.size, a.points.size))
+    < pair_cost(first, a) + pair_cost(second, b)
 }
 
 // True if each contour, in this order, has the sequence of its partner once it's rotated.

@@ -93,3 +93,17 @@ test "shuffled dots are put back as they were drawn, whatever the slant" (
   moves = pair_up(dot_matrix(width, height, 20, is_ring, 0), bold)
   expect moves.map(at => bold[at]) == drawn
 }
+
+test "slanted dots are in order, even if their rows are a little uneven in both masters" (
+  slant: Percent,
+  seed: u64,
+) {
+  var rng = random.new(seed)
+  light = dot_matrix(12, 12, 20, false, 0).map(dot => raised(dot, rng.below(11)))
+  bold = dot_matrix(12, 12, 44, false, slant).map(dot => raised(dot, rng.below(11)))
+  expect is_unmoved(pair_up(light, bold))
+}
+
+fn raised(contour: Contour, units: Int) -> Contour {
+  Contour { points: contour.points.map(p => Point { ..p, y: Coordinate(p.y + units) }) }
+}

@@ -8,8 +8,8 @@ import ./contour {
 }
 import ./glyph { Outline, compare, contours_match, is_true_of, paired_with }
 import ./order {
-  cost_at, is_crossed, is_fitting_order, is_uncrossed, no_order_is_closer, order_cost, pair_cost,
-  positions,
+  Margin, cost_at, is_crossed, is_fitting_order, is_uncrossed, no_order_is_closer, order_cost,
+  pair_cost, positions, uneven_row,
 }
 import ./report { Master, compare_masters }
 
@@ -178,19 +178,19 @@ proof fn contours_match_in_reverse(a: [Contour], b: [Contour]) {
 
   // A closer start for one contour would be a closer one for the other, by the opposite rotation.
   prove every i in 0..a.size { starts_right(b[i], a[i]) } by { starts_right_in_reverse(a[i], b[i]) }
-  uncrossed_in_reverse(a, b)
+  uncrossed_in_reverse(a, b, 0)
 
   // Each of the two ways of being in order also holds in reverse.
-  uncrossed_in_reverse(a.map(flattened), b.map(flattened))
+  uncrossed_in_reverse(a.map(flattened), b.map(flattened), uneven_row)
   if no_order_is_closer(a, b) { no_order_is_closer_in_reverse(a, b) }
 }
 
-proof fn uncrossed_in_reverse(a: [Contour], b: [Contour]) {
-  claim if is_uncrossed(a, b) { is_uncrossed(b, a) }
+proof fn uncrossed_in_reverse(a: [Contour], b: [Contour], margin: Margin) {
+  claim if is_uncrossed(a, b, margin) { is_uncrossed(b, a, margin) }
 
-  if not is_uncrossed(a, b) { return }
+  if not is_uncrossed(a, b, margin) { return }
   prove every j in 0..a.size {
-    every i in 0..j { not is_crossed(b[i], b[j], a[i], a[j]) }
+    every i in 0..j { not is_crossed(b[i], b[j], a[i], a[j], margin) }
   } by {
     cost_is_symmetric(a[i], b[i])
   }

@@ -24,13 +24,13 @@ proof fn cheapest_order_moves_something(
   require is_cost_table(reference, contours, costs)
   require assignment.is_assignment(costs, order), not assignment.has_better_swap(costs, order)
 
-  claim is_uncrossed(reference, contours) or any i in 0..order.size { order[i] != i }
+  claim is_uncrossed(reference, contours, 0) or any i in 0..order.size { order[i] != i }
 }
 
 // If this contour didn't fit, each contour that fits its partner would have to fit where it stands,
 // or the two would be crossed. So there would be too few of those for `order` to give out.
 proof fn uncrossed_contour_fits(reference: [Contour], contours: [Contour], order: [Size], i: Int) {
-  require is_uncrossed(reference, contours), is_fitting_order(reference, contours, order)
+  require is_uncrossed(reference, contours, 0), is_fitting_order(reference, contours, order)
   require 0 <= i < contours.size
 
   claim can_fit(reference[i], contours[i])
@@ -42,7 +42,7 @@ proof fn uncrossed_contour_fits(reference: [Contour], contours: [Contour], order
     0 <= at < contours.size and can_fit(reference[i], contours[order[at]])
   } by {
     prove 0 <= at < contours.size and at != i
-    prove not is_crossed(reference[i], reference[at], contours[i], contours[at])
+    prove not is_crossed(reference[i], reference[at], contours[i], contours[at], 0)
     prove can_fit(reference[at], contours[at])
     fitting_carries_over(reference[i], contours[at], reference[at], contours[order[at]])
   }
