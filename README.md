@@ -1,5 +1,5 @@
 # fontmasters
-A library for Rust build tools, which checks that the glyphs of a font's masters can be interpolated. It reads each master's `.glif` files, and compares every glyph's contours: their number, order, point counts and start points. It returns the glyphs that will interpolate and, for the others, the mismatches, with a rotation for each contour that one would fix.
+A library for Rust build tools, which checks that the glyphs of a font's masters can be interpolated. It reads each master's `.glif` files, and compares every glyph's contours: their number, order, point counts and start points. It returns the glyphs that will interpolate and, for the others, the mismatches, with a rotation for each contour that one would fix. It doesn't compare the direction that a contour is drawn in, or look inside a component.
 
 ## Try it
 Build the crate, and run the command in hosts/rust on the two sample masters:
@@ -55,25 +55,27 @@ A folder or a file that can't be read ends the call with a `ReadError` that name
 **The comparison,** for any outlines:
 - Rotating a contour by the suggested amount gives it the sequence of on-curve and off-curve points of the reference's contour that it's paired with, and no other such start is closer. The two have the same point count, or no rotation is offered.
 - If a glyph has the reference's number of contours, each one whose sequence differs from its partner's is offered a rotation, if any would fix it. If some order would make them all fit, none is called unfixable.
-- A suggested order names each contour once, and they all fit in it. Either it's the closest such order, or it leaves no two contours better off swapped, even by height alone. It's only suggested if the contours are out of order, as NOTES.md defines that.
+- Contours that are out of order, as NOTES.md defines that, never pass, and no others are given a new order. A suggested order names each contour once, and they all fit in it. It's either the closest such order, or leaves no two that would be better off swapped.
 - Each mismatch is true of the glyph, with the right numbers. None is given twice, no contour has two, and a contour that has none matches its partner, unless the numbers of contours differ. That, and a difference in components, is always reported.
 - Two masters get the same verdict on each glyph in either order.
 - Every glyph in every master is in the report once, nothing else is, and both lists are sorted.
 - A compatible glyph is in every master, with the same components, the same number of contours, and the same sequence of points in each. An outline is compatible with its own copy.
 - An incompatible glyph's reference is the first master that has it. It lists just the masters that differ from that one, once each and in order.
-- A start that gives the right sequence is wrong just when another is closer, and either matches the points' heights as well or gains more than the tolerance. Closeness is the sum of the squared distances between paired points. The tolerance is an eighth of the smaller contour's spread, which is the same sum taken to its center. So a contour is always reported against its own copy from another start. And an upright rectangle that starts at another corner is always offered the rotation back, if both run counterclockwise and it's at least as wide and as tall as its partner.
+- A start that gives the right sequence is wrong just when another is closer, and either matches the points' heights as well or gains more than the tolerance. Closeness is the sum of the squared distances between paired points. The tolerance is an eighth of the smaller contour's spread, which is the same sum taken to its center.
+- A closed contour never passes against its own copy from another start, unless that leaves every point where it was. An upright rectangle that starts at another corner is always offered the rotation back, if both run counterclockwise and it's at least as wide and as tall as its partner.
 
 **The reading,** up to the parser:
 - The report is the comparison of the given folders' masters, in the order given. Each master holds what the parser made of each glyph file in its folder's listing, and nothing else.
 - There's no report if one of those files can't be read or parsed, or if two in one master have the same glyph name.
 - No file is ever changed.
 
-**The whole library** never panics, whatever the files hold, and parsing a file and comparing the masters both come to an end. That doesn't cover running out of memory, a disk that never answers, or the generated Rust crate. Nor does it limit the time: a glyph whose contours are out of order takes memory that grows with the square of their number, and time with up to the cube.
+**The whole library** never panics, whatever the files hold, and parsing a file and comparing the masters both come to an end. That doesn't cover running out of memory, a disk that never answers, or the generated Rust crate. Nor does it limit the time: a glyph whose contours are out of order, or have changed places in height, takes memory that grows with the square of their number, and time with up to the cube.
 
 ## What's only tested
-- That the parser's outline is the one that the file describes, and that it refuses a damaged file. Generated glyphs and families are written out in several spellings, and have to be read back with each point, contour and component in its place.
+- That the parser's outline is the one that the file describes, and that it accepts a good file and refuses a damaged one. Generated glyphs and families are written out in several spellings, and have to be read back with each point, contour and component in its place.
 - Which file names count as glyph files, how their paths are put together, and the wording of messages.
 - What the tolerance comes to in degrees, and that slanted masters pass.
+- That shuffled contours are noticed and put back as they were drawn, and that a glyph passes once the report has been followed. The tests use rings of dots, spokes and bars, and slanted grids.
 - Calls from Rust, including several at once and one that's dropped. They include two masters of 65,535 glyphs, a contour of 10,000 points and a glyph of 1,000 contours.
 
 The outlines in the tests are made up, and none came from a font editor.
