@@ -30,4 +30,4 @@
 - An open contour is never offered a rotation.
 - A folder that has `metainfo.plist` is a UFO, and only its `glyphs` layer is read. Links are followed. Subfolders aren't searched, and files that begin with `._` are skipped.
 - Files are UTF-8, in GLIF format 1 or 2. Format 1's anchors don't count as contours. An unknown element or stray text anywhere in an outline is an error, and a point or a component can't hold either. So is a comment that isn't closed before the next one.
-- Coordinates are rounded to whole units, so a shape that's under a unit across has no wrong start or place. One that's over a billion units from the origin is an error. So are over a billion points in a contour, or contours in a glyph.
+- Coordinates are rounded to whole units, so a wrong start may go unnoticed on a shape that's under a unit across. One that's over a billion units from the origin is an error. So are over a billion points in a contour, or contours in a glyph.
