@@ -244,3 +244,46 @@ test "a zigzag that starts at its next corner is a mismatch" {
   expect mismatches([zigzag(20)], [started_at(zigzag(each<Coordinate>(20, 60)), 1)])
     == [:start_point(contour: 0, reference_contour: 0, rotation: 29)]
 }
+
+// A closed contour of straight lines.
+fn through(corners: [(Coordinate, Coordinate)]) -> Contour {
+  Contour { points: corners.map(((x, y)) => on(x, y)) }
+}
+
+fn advice(reference: [Contour], contours: [Contour]) -> List<Text> {
+  mismatches(reference, contours).map(words)
+}
+
+test "a stem that runs the other way is a mismatch from any start, and gets no rotation" {
+  light = rectangle(0, 0, 80, 700)
+  bold = started_at(through([(160, 0), (0, 0), (0, 700), (160, 700)]), each(0..4))
+  expect advice([light], [bold]) == ["contour 0 runs the other way"]
+  expect advice([bold], [light]) == ["contour 0 runs the other way"]
+}
+
+fn light_o() -> List<Contour> {
+  [rectangle(0, 0, 500, 500), through([(100, 100), (100, 400), (400, 400), (400, 100)])]
+}
+
+test "an o that runs the other way isn't told to swap its outside with its counter" {
+  bold = [through([(0, 0), (0, 500), (500, 500), (500, 0)]), rectangle(150, 150, 350, 350)]
+  expect advice(light_o(), bold) == ["contour 0 runs the other way", "contour 1 runs the other way"]
+}
+
+test "a contour that runs the other way is still put in order, and named where it is now" {
+  expect advice(light_o(), [rectangle(150, 150, 350, 350), rectangle(0, 0, 500, 500)])
+    == ["the contours should come in the order [1, 0]", "contour 0 runs the other way"]
+}
+
+fn bowtie(top: Coordinate) -> Contour { through([(0, 0), (100, 100), (100, 0), (0, top)]) }
+
+test "a contour whose area is zero has no direction" {
+  expect mismatches([bowtie(100)], [bowtie(each<Coordinate>(110, 90))]).is_empty()
+  expect advice([bowtie(110)], [bowtie(90)]) == ["contour 0 runs the other way"]
+}
+
+test "directions aren't compared if the point counts differ" {
+  bold = through([(160, 0), (0, 0), (0, 700), (160, 700), (160, 350)])
+  expect mismatches([rectangle(0, 0, 80, 700)], [bold])
+    == [:point_count(contour: 0, expected: 4, found: 5)]
+}
