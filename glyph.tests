@@ -150,18 +150,22 @@ data PointInBoth { is_on_curve: Bool, light: (Small, Small), bold: (Small, Small
 data ContourInBoth { points: List<PointInBoth>, bold_start: u8, bold_place: u8 }
   where points.size <= 6
 
+fn in_light(both: ContourInBoth) -> Contour {
+  Contour {
+    points: both.points.map(p => Point { x: p.light.0, y: p.light.1, is_on_curve: p.is_on_curve }),
+  }
+}
+
+fn in_bold(both: ContourInBoth) -> Contour {
+  points = both.points.map(p => Point { x: p.bold.0, y: p.bold.1, is_on_curve: p.is_on_curve })
+  started_at(Contour { points }, Int(both.bold_start) % (points.size + 1))
+}
+
 test "following the suggestions fixes any outline that was only shuffled" (
   drawn: List<ContourInBoth>,
 ) {
-  light = drawn.map(both => Contour {
-    points: both.points.map(p => Point { x: p.light.0, y: p.light.1, is_on_curve: p.is_on_curve }),
-  })
-
-  var bold = drawn.sorted_by(both => both.bold_place).map(both => {
-    points = both.points.map(p => Point { x: p.bold.0, y: p.bold.1, is_on_curve: p.is_on_curve })
-    started_at(Contour { points }, Int(both.bold_start) % (points.size + 1))
-  })
-
+  light = drawn.map(in_light)
+  var bold = drawn.sorted_by(both => both.bold_place).map(in_bold)
   var order = List.filled_by(bold.size, at => at)
   for mismatch in mismatches(light, copy bold) {
     match mismatch {
@@ -286,4 +290,59 @@ test "directions aren't compared if the point counts differ" {
   bold = through([(160, 0), (0, 0), (0, 700), (160, 700), (160, 350)])
   expect mismatches([rectangle(0, 0, 80, 700)], [bold])
     == [:point_count(contour: 0, expected: 4, found: 5)]
+}
+
+fn backward(contour: Contour) -> Contour {
+  Contour { ..contour, points: contour.points.reversed() }
+}
+
+// This adds up the trapezoids under the edges, which isn't how the library finds an area.
+fn area_sign(contour: Contour) -> Int {
+  var total: i128 = 0
+  for at, p in contour.points {
+    q = contour.points[(at + 1) % contour.points.size]
+    total += (i128(p.x) - q.x) * (i128(p.y) + q.y)
+  }
+
+  if total > 0 { 1 } else if total < 0 { -1 } else { 0 }
+}
+
+test "any closed contour with an area is told from its reversed copy, from any start" (
+  points: List<Point>,
+  start: u8,
+) {
+  drawn = Contour { points }
+  other = started_at(backward(drawn), Int(start) % (points.size + 1))
+  expected = "contour 0 runs the other way"
+  if area_sign(drawn) == 0 {
+    expect not advice([drawn], [other]).has(expected)
+  } else {
+    expect advice([drawn], [other]) == [expected]
+  }
+
+  expect not advice([opened(drawn)], [opened(other)]).has(expected)
+}
+
+test "reversing some contours changes neither the order nor what's said of the others" (
+  drawn: List<ContourInBoth>,
+  flips: u64,
+) {
+  var light = List<Contour>(), bold = List<Contour>()
+  for both in drawn.sorted_by(both => both.bold_place) {
+    if area_sign(in_light(both)) == 0 or area_sign(in_bold(both)) == 0 { continue }
+    light.insert(Int(both.bold_start) % (light.size + 1), in_light(both))
+    bold.push(in_bold(both))
+  }
+
+  flipped = List.filled_by(bold.size, at => {
+    if (flips >> (at % 64)) % 2 == 1 { backward(bold[at]) } else { bold[at] }
+  })
+
+  (before, after) = (mismatches(light, bold), mismatches(light, flipped))
+  expect after.filter(m => m is :contour_order(_)) == before.filter(m => m is :contour_order(_))
+  for at in 0..bold.size {
+    if flipped[at] != bold[at] { continue }
+    expect after.map(words).filter(said => said.starts_with("contour {at} "))
+      == before.map(words).filter(said => said.starts_with("contour {at} "))
+  }
 }

@@ -6,6 +6,7 @@ import ./contour {
   flattening_keeps_fit, gain, is_closer_without_slant, max_count, needed_rotation, rotated,
   same_sequence, starts_right,
 }
+import ./direction { exact_area }
 import ./glyph { Outline, compare, contours_match, is_true_of, paired_with }
 import ./order {
   Margin, cost_at, is_crossed, is_fitting_order, is_uncrossed, no_order_is_closer, order_cost,
@@ -95,6 +96,27 @@ pub proof fn compatible_glyphs_have_the_same_points(masters: [Master]) {
       }
     }
   }
+}
+
+// A contour whose area changes its sign collapses somewhere between the masters.
+pub proof fn compatible_glyphs_never_turn_inside_out(masters: [Master]) {
+  claim if compare_masters(masters) returns report {
+    every name in report.compatible {
+      every master in masters {
+        master.get(name) is some(outline)
+          and masters[0].get(name) is some(reference)
+          and outline.contours.size == reference.contours.size
+          and every i, contour in outline.contours {
+            not turns_inside_out(reference.contours[i], contour)
+          }
+      }
+    }
+  }
+}
+
+spec fn turns_inside_out(a: Contour, b: Contour) -> Bool {
+  (first, second) = (exact_area(a.points), exact_area(b.points))
+  not (a.is_open and b.is_open) and (first < 0 < second or second < 0 < first)
 }
 
 // The tolerance is never so strict that a glyph differs from its own copy.
