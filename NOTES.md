@@ -1,7 +1,6 @@
 # Notes
 
 ## Open questions
-- **Should a contour that's drawn in the other direction be a mismatch?** SPEC.md doesn't list direction, so it isn't compared, but this is the gap that can hurt most. A reversed contour collapses halfway between the masters. It either passes, or is offered a rotation and passes after that. The alternative is a new `Mismatch`, with no rotation, which callers that match on them all would have to handle.
 - **Should a glyph be incompatible if one of its components is?** Components are compared by name alone. So é is listed as compatible when e isn't, or when no master has e at all. The build still stops in the first case, but not in the second.
 - **Which file format?** SPEC.md names none. The library reads UFO's `.glif` files.
 - **Is a start point wrong if the sequence of on-curve and off-curve points already matches?** A rectangle or an O has the same sequence from every corner, and twists if two masters start at different ones. So the answer here is yes, when another start brings the points closer to the reference's. A slant is let pass, and is known by leaving the points' heights best matched as they stand. On a contour with very many points it may be up to 35 degrees, and less the more the two sizes differ (26 if one is twice as large). Two look-alike contours that have changed places are found in the same way. A shape that's meant to turn between masters, or two that are meant to cross, is reported too, and there's no way to waive that.
@@ -12,12 +11,13 @@
 
 ## Rules that must always hold
 1. If I rotate a contour by the amount suggested, its on-curve and off-curve points come in the same sequence as the reference master's.
-2. If a glyph has the right number of contours, and a rotation would fix one, I'm offered it.
+2. If a glyph has the right number of contours, and a rotation would fix one, I'm offered it. None fixes a contour that runs against its partner.
 3. I'm never offered a rotation for a contour whose point count is different.
 4. Two masters get the same verdict whichever I name first.
 5. Every glyph in every master is in the report, once.
 6. A glyph that's called compatible is in every master, with the same contours and the same sequence of points in each.
 7. A file that can't be read never passes silently, and my files are never changed.
+8. A glyph that's called compatible has no contour that runs against its partner.
 
 ## Other rules
 - A glyph is known by the name inside its file, letter for letter. Two files of one master with the same glyph name are an error.
@@ -26,8 +26,10 @@
 - If the numbers of contours differ, no contour is compared, and none is offered a rotation.
 - Contours are out of order if two would be closer to the reference's in each other's places.
 - They're also out of order if some other order is closer, as for a ring of dots that have each moved one place. But that's let pass as a slant if no two have changed places in height. Contours within 10 units of each other's height count as level.
+- Contours are paired as if each ran its partner's way, so being reversed neither causes a new order nor prevents one. Where either of two has no direction, they're measured as they're drawn.
 - A new order is only suggested if every contour then fits. Otherwise they're compared where they stand. The order pairs them row by row if that leaves no two to swap, and is otherwise the closest, which on a large slanted grid with uneven rows may not be the one that was drawn.
+- A contour with its partner's point count and the opposite direction is reported for that alone, and gets no rotation. Its start is only checked once it's been reversed.
 - An open contour is never offered a rotation.
 - A folder that has `metainfo.plist` is a UFO, and only its `glyphs` layer is read. Links are followed. Subfolders aren't searched, and files that begin with `._` are skipped.
 - Files are UTF-8, in GLIF format 1 or 2. Format 1's anchors don't count as contours. An unknown element or stray text anywhere in an outline is an error, and a point or a component can't hold either. So is a comment that isn't closed before the next one.
-- Coordinates are rounded to whole units, so a wrong start may go unnoticed on a shape that's under a unit across. One that's over a billion units from the origin is an error. So are over a billion points in a contour, or contours in a glyph.
+- Coordinates are rounded to whole units, so a wrong start may go unnoticed on a shape that's under a unit across, and its direction may be misread. One that's over a billion units from the origin is an error. So are over a billion points in a contour, or contours in a glyph.

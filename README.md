@@ -1,5 +1,5 @@
 # fontmasters
-A library for Rust build tools, which checks that the glyphs of a font's masters can be interpolated. It reads each master's `.glif` files, and compares every glyph's contours: their number, order, point counts and start points. It returns the glyphs that will interpolate and, for the others, the mismatches, with a rotation for each contour that one would fix. It doesn't compare the direction that a contour is drawn in, or look inside a component.
+A library for Rust build tools, which checks that the glyphs of a font's masters can be interpolated. It reads each master's `.glif` files, and compares every glyph's contours: their number, order, point counts, directions and start points. It returns the glyphs that will interpolate and, for the others, the mismatches, with a rotation for each contour that one would fix. It doesn't look inside a component.
 
 ## Try it
 Build the crate, and run the command in hosts/rust on the two sample masters:
@@ -42,24 +42,28 @@ Each folder is a UFO, or a folder of `.glif` files. The first is the reference. 
 | `Mismatch` | What it means |
 |-|-|
 | `StartPoint` | `points.rotate_left(rotation)` fixes the contour. If several starts give the reference's sequence of points, it's the one closest to the reference's |
-| `ContourOrder` | The contours should come in `order`. Apply any rotations first, since they name a contour by its present position |
+| `ContourOrder` | The contours should come in `order`. Apply any rotations and reversals first, since they name a contour by its present position |
+| `Direction` | The contour runs the other way. Reverse it, and check again for its start |
 | `Missing` | The master doesn't have the glyph |
 | `ContourCount`, `PointCount` | The glyph has another number of contours, or a contour has another number of points |
 | `PointSequence` | No rotation gives the contour the reference's sequence of on-curve and off-curve points |
 | `OpenOrClosed` | The contour is open in only one of the masters |
 | `Components` | The glyph is built from other glyphs than the reference's is, or from the same in another order |
 
+A closed contour's direction is the sign of the area of the polygon through all its points, on-curve and off-curve. An open contour, or one whose area is zero, has no direction, so it's never reported as reversed.
+
 A folder or a file that can't be read ends the call with a `ReadError` that names it. The work is done on the calling thread. The executor gets turns while the files are read, but not while the glyphs are compared.
 
 ## What's proved
 **The comparison,** for any outlines:
 - Rotating a contour by the suggested amount gives it the sequence of on-curve and off-curve points of the reference's contour that it's paired with, and no other such start is closer. The two have the same point count, or no rotation is offered.
-- If a glyph has the reference's number of contours, each one whose sequence differs from its partner's is offered a rotation, if any would fix it. If some order would make them all fit, none is called unfixable.
-- Contours that are out of order, as NOTES.md defines that, never pass, and no others are given a new order. A suggested order names each contour once, and they all fit in it. It's either the closest such order, or leaves no two that would be better off swapped.
+- If a glyph has the reference's number of contours, each one whose sequence differs from its partner's is offered a rotation, if any would fix it and it doesn't run the other way. If some order would make them all fit, none is called unfixable.
+- If a glyph has the reference's number of contours, just those with their partner's point count and the opposite direction are said to run the other way. A closed contour and its own reversed copy have opposite directions, from any start, unless their area is zero.
+- Contours that are out of order, as NOTES.md defines that, never pass, and no others are given a new order. A suggested order names each contour once, and they all fit in it once each runs its partner's way. It's either the closest such order, or leaves no two that would be better off swapped.
 - Each mismatch is true of the glyph, with the right numbers. None is given twice, no contour has two, and a contour that has none matches its partner, unless the numbers of contours differ. That, and a difference in components, is always reported.
 - Two masters get the same verdict on each glyph in either order.
 - Every glyph in every master is in the report once, nothing else is, and both lists are sorted.
-- A compatible glyph is in every master, with the same components, the same number of contours, and the same sequence of points in each. An outline is compatible with its own copy.
+- A compatible glyph is in every master, with the same components, the same number of contours, and the same sequence of points in each. None of its contours runs against the reference's. An outline is compatible with its own copy.
 - An incompatible glyph's reference is the first master that has it. It lists just the masters that differ from that one, once each and in order.
 - A start that gives the right sequence is wrong just when another is closer, and either matches the points' heights as well or gains more than the tolerance. Closeness is the sum of the squared distances between paired points. The tolerance is an eighth of the smaller contour's spread, which is the same sum taken to its center.
 - A closed contour never passes against its own copy from another start, unless that leaves every point where it was. An upright rectangle that starts at another corner is always offered the rotation back, if both run counterclockwise and it's at least as wide and as tall as its partner.
@@ -76,6 +80,7 @@ A folder or a file that can't be read ends the call with a `ReadError` that name
 - Which file names count as glyph files, how their paths are put together, and the wording of messages.
 - What the tolerance comes to in degrees, and that slanted masters pass.
 - That shuffled contours are noticed and put back as they were drawn, and that a glyph passes once the report has been followed. The tests use rings of dots, spokes and bars, and slanted grids.
+- That reversing contours doesn't change the order that's suggested, where they all have a direction.
 - Calls from Rust, including several at once and one that's dropped. They include two masters of 65,535 glyphs, a contour of 10,000 points and a glyph of 1,000 contours.
 
 The outlines in the tests are made up, and none came from a font editor.

@@ -235,6 +235,22 @@ pub fn align(reference: Contour, contour: Contour) -> Alignment? {
   best
 }
 
+// This is quicker than `align`, since it stops at the first start that fits.
+pub fn has_fitting_start(reference: Contour, contour: Contour) -> Bool {
+  claim never panics
+  claim terminates
+  claim result == can_fit(reference, contour)
+
+  size = contour.points.size
+  if size != reference.points.size or contour.is_open != reference.is_open { return false }
+
+  for rotation in 0..(if contour.is_open or size == 0 { 1 } else { size }) {
+    if measure_rotated(reference.points, contour.points, rotation) is not none { return true }
+  }
+
+  false
+}
+
 // Returns the distance from the reference to the rotated points, or none if their sequences differ.
 fn measure_rotated(reference: [Point], points: [Point], rotation: Size) -> i128? {
   require reference.size == points.size, rotation <= points.size

@@ -3,6 +3,7 @@
 import ./contour {
   Contour, can_fit, fits, is_closest_start, max_count, needed_rotation, starts_right,
 }
+import ./direction { directed }
 import ./order { is_as_good_as, is_fitting_order, is_in_order, is_unmoved, pair_up }
 
 // `components` are the names of the other glyphs that are drawn as part of this one.
@@ -29,6 +30,9 @@ pub type Mismatch =
   // front to its end, as Rust's `rotate_left` does. `reference_contour` is the one that it then
   // matches, which is in the same position unless the contours are also out of order.
   | start_point(contour: Size, reference_contour: Size, rotation: Size)
+  // The contour is clockwise in one master and counterclockwise in the other. It has to be reversed
+  // before its points can be compared.
+  | direction(contour: Size)
 
 pub Mismatch is Shown {
   fn text(self) -> Text {
@@ -45,20 +49,29 @@ pub Mismatch is Shown {
       :open_or_closed(at, false) => "contour {at} is closed, not open"
       :point_sequence(at) => "contour {at} has another sequence of on-curve and off-curve points"
       :start_point(at, _, rotation) => "contour {at} should start at its point {rotation}"
+      :direction(at) => "contour {at} runs the other way"
     }
   }
 }
 
 // True if the two have the same components, and the same contours in the same order, each with the
-// same sequence of points from the same start.
+// same direction, and the same sequence of points from the same start.
 pub spec fn interpolates(reference: Outline, outline: Outline) -> Bool {
   reference.components == outline.components
     and contours_match(reference.contours, outline.contours)
 }
 
 pub spec fn contours_match(reference: [Contour], contours: [Contour]) -> Bool {
-  is_in_order(reference, contours)
-    and every i in 0..contours.size { starts_right(reference[i], contours[i]) }
+  is_in_order(reference.map(directed), contours.map(directed))
+    and every i in 0..contours.size { matches(reference[i], contours[i]) }
+}
+
+pub spec fn matches(reference: Contour, contour: Contour) -> Bool {
+  starts_right(reference, contour) and not is_reversed(reference, contour)
+}
+
+pub fn is_reversed(reference: Contour, contour: Contour) -> Bool {
+  directed(contour).runs_against(directed(reference))
 }
 
 // True unless the mismatch suggests a rotation that doesn't give the contour its partner's
@@ -89,19 +102,24 @@ spec fn is_true_of_contours(reference: [Contour], contours: [Contour], mismatch:
 
   match mismatch {
     :missing | :components(_, _) | :contour_count(_, _) => false
-    :contour_order(order) =>
-      not is_in_order(reference, contours) and is_fitting_order(reference, contours, order)
+    :contour_order(order) => not is_in_order(reference.map(directed), contours.map(directed))
+      and is_fitting_order(reference.map(directed), contours.map(directed), order)
     :point_count(at, _, _) | :open_or_closed(at, _) | :point_sequence(at) =>
       at < contours.size and is_true_of_pair(reference[at], contours[at], mismatch)
     :start_point(at, partner, _) => at < contours.size
       and partner < reference.size
       and is_true_of_pair(reference[partner], contours[at], mismatch)
+    // It doesn't name its partner. `reports_directions` says which that is.
+    :direction(at) => at < contours.size
+      and any partner in reference { is_reversed(partner, contours[at]) }
   }
 }
 
 spec fn is_true_of_pair(reference: Contour, contour: Contour, mismatch: Mismatch) -> Bool {
+  if is_reversed(reference, contour) { return mismatch is :direction(_) }
+
   match mismatch {
-    :missing | :components(_, _) | :contour_count(_, _) | :contour_order(_) => false
+    :missing | :components(_, _) | :contour_count(_, _) | :contour_order(_) | :direction(_) => false
     :point_count(_, expected, found) =>
       expected == reference.points.size and found == contour.points.size and found != expected
     :open_or_closed(_, is_open) => is_open == contour.is_open and is_open != reference.is_open
@@ -118,7 +136,7 @@ pub spec fn contour_of(mismatch: Mismatch) -> Size? {
   match mismatch {
     :missing | :components(_, _) | :contour_count(_, _) | :contour_order(_) => none
     :point_count(at, _, _) | :open_or_closed(at, _) | :point_sequence(at) => at
-    :start_point(at, _, _) => at
+    :start_point(at, _, _) | :direction(at) => at
   }
 }
 
@@ -140,8 +158,22 @@ pub spec fn covers_each_contour(
 ) -> Bool {
   every partner in 0..reference.size {
     contours.get(paired_with(mismatches, partner)) is some(contour)
-      and (starts_right(reference[partner], contour)
+      and (matches(reference[partner], contour)
         or has_mismatch(mismatches, paired_with(mismatches, partner)))
+  }
+}
+
+// True if just those contours that run against their partners are said to.
+pub spec fn reports_directions(
+  reference: [Contour],
+  contours: [Contour],
+  mismatches: [Mismatch],
+) -> Bool {
+  every partner in 0..reference.size {
+    contours.get(paired_with(mismatches, partner)) is some(contour)
+      and is_reversed(reference[partner], contour) == any mismatch in mismatches {
+        mismatch is :direction(at) and at == paired_with(mismatches, partner)
+      }
   }
 }
 
@@ -156,6 +188,7 @@ pub spec fn agrees_with_order(mismatches: [Mismatch]) -> Bool {
     match mismatch {
       :start_point(at, partner, _) => paired_with(mismatches, partner) == at
       :contour_order(_) => mismatches[0] == mismatch
+      :direction(_) => true
       else => contour_of(mismatch) is none or mismatches[0] is not :contour_order(_)
     }
   }
@@ -170,8 +203,9 @@ spec fn does_as_well_as(
 ) -> Bool {
   every mismatch in mismatches {
     match mismatch {
-      :contour_order(order) => is_as_good_as(reference, contours, order, other)
-      :start_point(_, _, _) | :components(_, _) => true
+      :contour_order(order) =>
+        is_as_good_as(reference.map(directed), contours.map(directed), order, other)
+      :start_point(_, _, _) | :direction(_) | :components(_, _) => true
       else => false
     }
   }
@@ -208,13 +242,14 @@ pub fn compare(reference: Outline, outline: Outline) -> List<Mismatch> {
 
   claim if outline.contours.size == reference.contours.size {
     covers_each_contour(reference.contours, outline.contours, result)
+      and reports_directions(reference.contours, outline.contours, result)
   } else {
     result.has(:contour_count(expected: reference.contours.size, found: outline.contours.size))
   }
 
   // If some order would make every contour fit, the mismatches say how to fix them all.
   claim every other: List<Size> {
-    if is_fitting_order(reference.contours, outline.contours, other) {
+    if is_fitting_order(reference.contours.map(directed), outline.contours.map(directed), other) {
       does_as_well_as(reference.contours, outline.contours, result, other)
     }
   }
@@ -239,9 +274,10 @@ fn compare_contours(reference: [Contour], contours: [Contour]) -> List<Mismatch>
   claim has_no_repeats(result)
   claim agrees_with_order(result)
   claim if contours.size == reference.size { covers_each_contour(reference, contours, result) }
+  claim if contours.size == reference.size { reports_directions(reference, contours, result) }
 
   claim every other: List<Size> {
-    if is_fitting_order(reference, contours, other) {
+    if is_fitting_order(reference.map(directed), contours.map(directed), other) {
       does_as_well_as(reference, contours, result, other)
     }
   }
@@ -255,8 +291,10 @@ fn compare_contours(reference: [Contour], contours: [Contour]) -> List<Mismatch>
 
   // Each contour that a rotation would fix is offered one.
   claim if contours.size == reference.size {
-    every partner, at in pair_up(reference, contours) {
-      if needed_rotation(reference[partner], contours[at]) is some(rotation) and rotation > 0 {
+    every partner, at in pair_up(reference.map(directed), contours.map(directed)) {
+      if not is_reversed(reference[partner], contours[at])
+          and needed_rotation(reference[partner], contours[at]) is some(rotation)
+          and rotation > 0 {
         result.has(:start_point(contour: at, reference_contour: partner, rotation))
       }
     }
@@ -266,20 +304,23 @@ fn compare_contours(reference: [Contour], contours: [Contour]) -> List<Mismatch>
     return [:contour_count(expected: reference.size, found: contours.size)]
   }
 
-  order = pair_up(reference, contours)
+  order = pair_up(reference.map(directed), contours.map(directed))
   var mismatches = List<Mismatch>()
   if not is_unmoved(order) { mismatches.push(:contour_order(order)) }
 
   for reference_at, at in order {
     invariant mismatches.is_empty()
-      == (is_unmoved(order)
-        and every i in 0..reference_at { starts_right(reference[i], contours[i]) })
+      == (is_unmoved(order) and every i in 0..reference_at { matches(reference[i], contours[i]) })
     invariant every mismatch in mismatches {
       every later in reference_at..order.size { contour_of(mismatch) != order[later] }
     }
 
     invariant every i in 0..reference_at {
-      starts_right(reference[i], contours[order[i]]) or has_mismatch(mismatches, order[i])
+      matches(reference[i], contours[order[i]]) or has_mismatch(mismatches, order[i])
+    }
+
+    invariant every i in 0..reference_at {
+      is_reversed(reference[i], contours[order[i]]) == mismatches.has(:direction(order[i]))
     }
 
     mismatch =
@@ -296,12 +337,14 @@ fn compare_contour(
   reference_at: Size,
   at: Size,
 ) -> Mismatch? {
-  claim (result is none) == starts_right(reference, contour)
+  claim (result is none) == matches(reference, contour)
   claim if result is some(mismatch) {
     contour_of(mismatch) == at and is_true_of_pair(reference, contour, mismatch)
   }
 
-  claim if needed_rotation(reference, contour) is some(rotation) and rotation > 0 {
+  claim if not is_reversed(reference, contour)
+      and needed_rotation(reference, contour) is some(rotation)
+      and rotation > 0 {
     result == :start_point(contour: at, reference_contour: reference_at, rotation)
   }
 
@@ -314,6 +357,8 @@ fn compare_contour(
   if contour.is_open != reference.is_open {
     return :open_or_closed(contour: at, is_open: contour.is_open)
   }
+
+  if is_reversed(reference, contour) { return :direction(contour: at) }
 
   rotation = needed_rotation(reference, contour) else return :point_sequence(contour: at)
   if rotation == 0 { return none }

@@ -141,6 +141,7 @@ test words {
   :open_or_closed(1, false)          => "contour 1 is closed, not open"
   :point_sequence(1)                 => "contour 1 has another sequence of on-curve and off-curve points"
   :start_point(1, 0, 3)              => "contour 1 should start at its point 3"
+  :direction(1)                      => "contour 1 runs the other way"
 }
 
 // Small coordinates and short contours make ties and look-alike contours common.
@@ -161,22 +162,42 @@ fn in_bold(both: ContourInBoth) -> Contour {
   started_at(Contour { points }, Int(both.bold_start) % (points.size + 1))
 }
 
-test "following the suggestions fixes any outline that was only shuffled" (
-  drawn: List<ContourInBoth>,
-) {
-  light = drawn.map(in_light)
-  var bold = drawn.sorted_by(both => both.bold_place).map(in_bold)
-  var order = List.filled_by(bold.size, at => at)
+// Mirroring a contour changes its direction, and keeps its sequence.
+fn running_as_in_light(both: ContourInBoth) -> Contour {
+  bold = in_bold(both)
+  if area_sign(bold) * area_sign(in_light(both)) >= 0 { return bold }
+  Contour { points: bold.points.map(p => Point { ..p, x: 3 - p.x }) }
+}
+
+// Does all that's suggested. Returns true if that reversed a contour, whose start is then
+// unchecked.
+fn follow_suggestions(light: [Contour], edit bold: List<Contour>) -> Bool {
+  var order = List.filled_by(bold.size, at => at), has_reversed = false
   for mismatch in mismatches(light, copy bold) {
     match mismatch {
       :contour_order(suggested) => order = suggested.map(at => Int(at))
       :start_point(at, _, rotation) => bold[at] = started_at(bold[at], rotation)
+      :direction(at) => {
+        bold[at] = backward(bold[at])
+        has_reversed = true
+      }
       else => panic("a shuffle can't cause this mismatch")
     }
   }
 
-  fixed = order.map(at => bold[at])
-  expect mismatches(light, fixed).is_empty() and mismatches(fixed, light).is_empty()
+  bold = order.map(at => bold[at])
+  has_reversed
+}
+
+test "following the suggestions fixes any outline that was only shuffled" (
+  drawn: List<ContourInBoth>,
+) {
+  light = drawn.map(in_light)
+  var bold = drawn.sorted_by(both => both.bold_place).map(running_as_in_light)
+
+  // A contour may be closest to a look-alike that runs the other way.
+  while follow_suggestions(light, edit bold) {}
+  expect mismatches(light, bold).is_empty() and mismatches(bold, light).is_empty()
 }
 
 test "four dots that have each moved to the next corner are out of order" {
@@ -345,4 +366,51 @@ test "reversing some contours changes neither the order nor what's said of the o
     expect after.map(words).filter(said => said.starts_with("contour {at} "))
       == before.map(words).filter(said => said.starts_with("contour {at} "))
   }
+}
+
+// A counterclockwise hexagon with this sequence of points. With no height, it has no direction.
+fn hexagon(letters: Str, left: Coordinate, height: Coordinate = 100) -> Contour {
+  corners = through([(0, 0), (50, 0), (100, 0), (100, height), (50, height), (0, height)]).points
+  points = sequence(letters).points
+  Contour {
+    points: List.filled_by(6, at => Point {
+      ..points[at],
+      x: corners[at].x + left,
+      y: corners[at].y,
+    }),
+  }
+}
+
+// No rotation gives this sequence backward, so it only fits one way.
+const lopsided = "xxoxoo"
+
+test "a reversed contour gets no other mismatch, whatever its sequence" {
+  bold = backward(hexagon(each(lopsided, "ooxoxx", "xxxxxx"), 0))
+  expect mismatches([hexagon(lopsided, 0)], [bold]) == [:direction(contour: 0)]
+}
+
+test "a contour that only fits once it's reversed is still put in order" {
+  light = [hexagon(lopsided, 0), rectangle(0, 0, 20, 700)]
+  bold = [started_at(rectangle(0, 0, 140, 700), 1), started_at(backward(light[0]), each(0..6))]
+  expect mismatches(light, bold)
+    == [:contour_order([1, 0]), :direction(contour: 1), :start_point(0, 1, 3)]
+}
+
+test "a contour with no direction is paired as it's drawn, even with a clockwise one" {
+  (flat, stem) = (hexagon(lopsided, 0, height: 0), rectangle(0, 0, 20, 700))
+  clockwise = hexagon(lopsided, 0, height: -100)
+  expect mismatches([flat, stem], [stem, clockwise]) == [:contour_order([1, 0])]
+  expect mismatches([clockwise, stem], [stem, flat]) == [:contour_order([1, 0])]
+}
+
+test "an order that only fits by way of a contour with no direction is found" {
+  light = [hexagon(lopsided, 0), hexagon(lopsided, 1000, height: 0), hexagon("ooxoxx", 2000)]
+  bold = [hexagon("ooxoxx", 0), hexagon(lopsided, 1000), hexagon(lopsided, 2000, height: -100)]
+  expect mismatches(light, bold) == [:contour_order([1, 2, 0])]
+}
+
+test "the direction of the largest contour can be found" {
+  far = rectangle(-1_000_000_000, -1_000_000_000, 1_000_000_000, 1_000_000_000)
+  twice_around = Contour { points: far.points + far.points }
+  expect mismatches([twice_around], [backward(twice_around)]) == [:direction(contour: 0)]
 }

@@ -1,22 +1,50 @@
-// Works out which of a glyph's contours stands for each of the reference's.
+// Works out which of a glyph's contours stands for each of the reference's. Each is measured as if
+// it ran its partner's way.
 
 part proofs/order
 
 import ./assignment { Cost, Costs }
-import ./contour { Contour, align, can_fit, fits, flattened, max_count, rotated }
+import ./contour { align, can_fit, flattened, has_fitting_start, max_count }
+import ./direction { Directed, reversed }
 
 // This is more than any two distances add up to, so fitting always counts before being close.
 pub const cost_of_no_fit: i128 = 1 << 124
 
+pub spec fn can_pair(reference: Directed, contour: Directed) -> Bool {
+  can_fit(reference.contour, contour.following(reference))
+}
+
+fn has_pairing(reference: Directed, contour: Directed) -> Bool {
+  claim never panics
+  claim terminates
+  claim result == can_pair(reference, contour)
+
+  if contour.runs_against(reference) {
+    has_fitting_start(reference.contour, reversed(contour.contour))
+  } else {
+    has_fitting_start(reference.contour, contour.contour)
+  }
+}
+
+pub fn heights(drawn: Directed) -> Directed {
+  Directed { ..drawn, contour: flattened(drawn.contour) }
+}
+
 // How far apart two contours are, from the best start point.
-pub fn pair_cost(reference: Contour, contour: Contour) -> i128 {
+pub fn pair_cost(reference: Directed, contour: Directed) -> i128 {
+  spec aligned = align(reference.contour, contour.following(reference))
+
   claim never panics
   claim result == cost_of_no_fit or 0 <= result < cost_of_no_fit / 2
-  claim (result == cost_of_no_fit) == (align(reference, contour) is none)
-  claim (result < cost_of_no_fit) == can_fit(reference, contour)
-  claim if align(reference, contour) is some(best) { result == best.distance }
+  claim (result == cost_of_no_fit) == (aligned is none)
+  claim (result < cost_of_no_fit) == can_pair(reference, contour)
+  claim if aligned is some(best) { result == best.distance }
 
-  align(reference, contour)?.distance else cost_of_no_fit
+  if contour.runs_against(reference) {
+    align(reference.contour, reversed(contour.contour))?.distance else cost_of_no_fit
+  } else {
+    align(reference.contour, contour.contour)?.distance else cost_of_no_fit
+  }
 }
 
 // A row that was drawn by hand is a little uneven. This is what each point gains by a swap, if one
@@ -28,18 +56,20 @@ pub type Margin = Int where 0 <= it <= uneven_row
 
 // True if `a` and `b`, which are paired with `first` and `second`, would be better off swapped.
 pub spec fn is_crossed(
-  first: Contour,
-  second: Contour,
-  a: Contour,
-  b: Contour,
+  first: Directed,
+  second: Directed,
+  a: Directed,
+  b: Directed,
   margin: Margin,
 ) -> Bool {
-  pair_cost(first, b) + pair_cost(second, a) + margin * min(first.points.size, a.points.size)
+  pair_cost(first, b)
+      + pair_cost(second, a)
+      + margin * min(first.contour.points.size, a.contour.points.size)
     < pair_cost(first, a) + pair_cost(second, b)
 }
 
 // True if no two contours would be better off in each other's places.
-pub spec fn is_uncrossed(reference: [Contour], contours: [Contour], margin: Margin) -> Bool {
+pub spec fn is_uncrossed(reference: [Directed], contours: [Directed], margin: Margin) -> Bool {
   reference.size == contours.size and every j in 0..contours.size {
     every i in 0..j {
       not is_crossed(reference[i], reference[j], contours[i], contours[j], margin)
@@ -49,19 +79,27 @@ pub spec fn is_uncrossed(reference: [Contour], contours: [Contour], margin: Marg
 
 // True if the contours are uncrossed, and so are their heights. A slant only moves points sideways,
 // so it leaves them so.
-pub spec fn keeps_rows(reference: [Contour], contours: [Contour]) -> Bool {
+pub spec fn keeps_rows(reference: [Directed], contours: [Directed]) -> Bool {
   is_uncrossed(reference, contours, 0)
-    and is_uncrossed(reference.map(flattened), contours.map(flattened), uneven_row)
+    and is_uncrossed(reference.map(heights), contours.map(heights), uneven_row)
 }
 
 // Being uncrossed isn't enough, since a ring of dots that have each moved one place is. Being in
 // the closest order of all is too much to ask, since a slanted grid of dots isn't.
-pub spec fn is_in_order(reference: [Contour], contours: [Contour]) -> Bool {
-  keeps_rows(reference, contours)
-    or (is_uncrossed(reference, contours, 0) and no_order_is_closer(reference, contours))
+pub spec fn is_in_order(reference: [Directed], contours: [Directed]) -> Bool {
+  fits_in_place(reference, contours)
+    and (keeps_rows(reference, contours)
+      or (is_uncrossed(reference, contours, 0) and no_order_is_closer(reference, contours)))
 }
 
-pub spec fn no_order_is_closer(reference: [Contour], contours: [Contour]) -> Bool {
+// Contours that don't fit can be uncrossed, though they would fit in another order. That's because
+// one with no direction can fit two that don't fit each other.
+pub spec fn fits_in_place(reference: [Directed], contours: [Directed]) -> Bool {
+  reference.size == contours.size
+    and every i in 0..contours.size { can_pair(reference[i], contours[i]) }
+}
+
+pub spec fn no_order_is_closer(reference: [Directed], contours: [Directed]) -> Bool {
   every other: List<Size> {
     not is_fitting_order(reference, contours, other)
       or order_cost(reference, contours, positions(other.size))
@@ -70,17 +108,17 @@ pub spec fn no_order_is_closer(reference: [Contour], contours: [Contour]) -> Boo
 }
 
 // True if the order names each contour once, and each then has a start that fits its partner.
-pub spec fn is_fitting_order(reference: [Contour], contours: [Contour], order: [Size]) -> Bool {
+pub spec fn is_fitting_order(reference: [Directed], contours: [Directed], order: [Size]) -> Bool {
   order.size == reference.size
     and order.size == contours.size
     and order.all_distinct(at => at)
-    and every i, at in order { at < contours.size and can_fit(reference[i], contours[at]) }
+    and every i, at in order { at < contours.size and can_pair(reference[i], contours[at]) }
 }
 
 // True if the order either keeps the rows, or is at least as close as `other`.
 pub spec fn is_as_good_as(
-  reference: [Contour],
-  contours: [Contour],
+  reference: [Directed],
+  contours: [Directed],
   order: [Size],
   other: [Size],
 ) -> Bool {
@@ -89,11 +127,11 @@ pub spec fn is_as_good_as(
       and keeps_rows(reference, order.map(at => contours[at])))
 }
 
-pub spec fn order_cost(reference: [Contour], contours: [Contour], order: [Size]) -> Int {
+pub spec fn order_cost(reference: [Directed], contours: [Directed], order: [Size]) -> Int {
   range_list(0, order.size).sum(i => cost_at(reference, contours, order, i))
 }
 
-pub spec fn cost_at(reference: [Contour], contours: [Contour], order: [Size], i: Int) -> Int {
+pub spec fn cost_at(reference: [Directed], contours: [Directed], order: [Size], i: Int) -> Int {
   partner = reference.get(i) else return 0
   at = order.get(i) else return 0
   contour = contours.get(at) else return 0
@@ -103,7 +141,7 @@ pub spec fn cost_at(reference: [Contour], contours: [Contour], order: [Size], i:
 // Returns the position of the contour to pair with each of the reference's. Contours only move if
 // that lets all of them fit. Otherwise one that has gained a point could be mistaken for a
 // neighbor with that many, and be offered a rotation.
-pub fn pair_up(reference: [Contour], contours: [Contour]) -> List<Size> {
+pub fn pair_up(reference: [Directed], contours: [Directed]) -> List<Size> {
   require reference.size == contours.size, contours.size <= max_count
 
   claim never panics
@@ -126,18 +164,22 @@ pub fn pair_up(reference: [Contour], contours: [Contour]) -> List<Size> {
   }
 
   unmoved = positions(contours.size)
-  is_any_crossed = has_crossed_pair(reference, contours, 0)
-  prove every other: List<Size> {
-    if not is_any_crossed and is_fitting_order(reference, contours, other) {
-      is_fitting_order(reference, contours, unmoved)
+  misfit = unmoved.first_where(at => not has_pairing(reference[at], contours[at]))
+
+  // This saves the search in the usual case, where a contour has gained or lost a point.
+  if misfit is some(at) and not reference.any(partner => has_pairing(partner, contours[at])) {
+    prove every other: List<Size> { not is_fitting_order(reference, contours, other) } by {
+      if is_fitting_order(reference, contours, other) {
+        assignment.assignments_are_permutations(other, unmoved)
+        prove other.has(at)
+      }
     }
-  } by {
-    prove every i in 0..contours.size { can_fit(reference[i], contours[i]) } by {
-      uncrossed_contour_fits(reference, contours, other, i)
-    }
+
+    return unmoved
   }
 
-  if not is_any_crossed and not has_crossed_heights(reference, contours) { return unmoved }
+  could_stay = misfit is none and not has_crossed_pair(reference, contours, 0)
+  if could_stay and not has_crossed_heights(reference, contours) { return unmoved }
 
   // Swapping crossed pairs isn't enough, since on a grid that can come to rest in a wrong order.
   costs = cost_table(reference, contours)
@@ -148,7 +190,7 @@ pub fn pair_up(reference: [Contour], contours: [Contour]) -> List<Size> {
   }
 
   order = assignment.cheapest(costs) else return unmoved
-  if not is_any_crossed and assignment.add_up(costs, order) == assignment.add_up(costs, unmoved) {
+  if could_stay and assignment.add_up(costs, order) == assignment.add_up(costs, unmoved) {
     return unmoved
   }
 
@@ -160,7 +202,7 @@ pub fn pair_up(reference: [Contour], contours: [Contour]) -> List<Size> {
 }
 
 // Pairs the contours row by row. Returns none unless they then fit, and keep their rows.
-fn order_by_rows(reference: [Contour], contours: [Contour]) -> List<Size>? {
+fn order_by_rows(reference: [Directed], contours: [Directed]) -> List<Size>? {
   proved require reference.size == contours.size and contours.size <= max_count
 
   claim never panics
@@ -179,7 +221,7 @@ fn order_by_rows(reference: [Contour], contours: [Contour]) -> List<Size>? {
   proof permutation_distinct(order, positions(contours.size), at => at)
 
   for i, at in order {
-    if align(reference[i], contours[at]) is none { return none }
+    if not has_pairing(reference[i], contours[at]) { return none }
   }
 
   moved = order.map(at => contours[at])
@@ -189,13 +231,13 @@ fn order_by_rows(reference: [Contour], contours: [Contour]) -> List<Size>? {
 
 // Returns the contours' positions, sorted by point count, then by top edge, then from left to
 // right.
-fn sort_by_rows(contours: [Contour]) -> List<Size> {
+fn sort_by_rows(contours: [Directed]) -> List<Size> {
   claim never panics
   claim terminates
   claim is_permutation(result, positions(contours.size))
 
   keys = positions(contours.size).map(at => {
-    points = contours[at].points
+    points = contours[at].contour.points
     (points.size, points.map(p => p.y).max() else 0, points.sum(p => Int(p.x)), at)
   })
 
@@ -204,7 +246,7 @@ fn sort_by_rows(contours: [Contour]) -> List<Size> {
   keys.sorted().map(((_, _, _, at)) => at)
 }
 
-fn cost_table(reference: [Contour], contours: [Contour]) -> Costs {
+fn cost_table(reference: [Directed], contours: [Directed]) -> Costs {
   proved require reference.size == contours.size and contours.size <= max_count
 
   claim never panics
@@ -214,16 +256,17 @@ fn cost_table(reference: [Contour], contours: [Contour]) -> Costs {
   reference.map(partner => contours.map(contour => cost_if_fits(partner, contour)))
 }
 
-fn cost_if_fits(reference: Contour, contour: Contour) -> Cost? {
+fn cost_if_fits(reference: Directed, contour: Directed) -> Cost? {
   claim never panics
   claim terminates
-  claim (result is not none) == can_fit(reference, contour)
+  claim (result is not none) == can_pair(reference, contour)
   claim if result is some(cost) { cost == pair_cost(reference, contour) }
 
-  Cost((try align(reference, contour)).distance)
+  cost = pair_cost(reference, contour)
+  if cost == cost_of_no_fit { none } else { Cost(cost) }
 }
 
-fn has_crossed_pair(reference: [Contour], contours: [Contour], margin: Margin) -> Bool {
+fn has_crossed_pair(reference: [Directed], contours: [Directed], margin: Margin) -> Bool {
   require reference.size == contours.size
 
   claim result == not is_uncrossed(reference, contours, margin)
@@ -237,27 +280,33 @@ fn has_crossed_pair(reference: [Contour], contours: [Contour], margin: Margin) -
   false
 }
 
-fn has_crossed_heights(reference: [Contour], contours: [Contour]) -> Bool {
+fn has_crossed_heights(reference: [Directed], contours: [Directed]) -> Bool {
   require reference.size == contours.size
 
-  claim result == not is_uncrossed(reference.map(flattened), contours.map(flattened), uneven_row)
+  claim result == not is_uncrossed(reference.map(heights), contours.map(heights), uneven_row)
 
-  has_crossed_pair(reference.map(flattened), contours.map(flattened), uneven_row)
+  has_crossed_pair(reference.map(heights), contours.map(heights), uneven_row)
 }
 
-fn should_swap(first: Contour, second: Contour, a: Contour, b: Contour, margin: Margin) -> Bool {
+fn should_swap(
+  first: Directed,
+  second: Directed,
+  a: Directed,
+  b: Directed,
+  margin: Margin,
+) -> Bool {
   claim result == is_crossed(first, second, a, b, margin)
 
   swapped = pair_cost(first, b) + pair_cost(second, a)
 
   // This saves measuring a long contour again for each short one beside it.
   if swapped == 2 * cost_of_no_fit { return false }
-  swapped + i128(margin * min(first.points.size, a.points.size))
+  swapped + i128(margin * min(first.contour.points.size, a.contour.points.size))
     < pair_cost(first, a) + pair_cost(second, b)
 }
 
 // True if each contour, in this order, has the sequence of its partner once it's rotated.
-pub spec fn all_fit(reference: [Contour], contours: [Contour], order: [Size]) -> Bool {
+pub spec fn all_fit(reference: [Directed], contours: [Directed], order: [Size]) -> Bool {
   order.size == reference.size and every i, at in order {
     at < contours.size and pair_cost(reference[i], contours[at]) < cost_of_no_fit
   }

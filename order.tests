@@ -1,32 +1,37 @@
 import random
-import ./contour { Coordinate, Point }
+import ./contour { Contour, Coordinate, Point }
+import ./direction { directed }
 import ./shapes { circle, rectangle, sequence, started_at }
+
+fn paired(reference: [Contour], contours: [Contour]) -> List<Size> {
+  pair_up(reference.map(directed), contours.map(directed))
+}
 
 test "contours with different sequences are paired by them" {
   reference = [sequence("xxx"), sequence("xxoo"), sequence("xoxo")]
-  expect pair_up(reference, [sequence("oxxo"), sequence("oxox"), sequence("xxx")]) == [2, 0, 1]
+  expect paired(reference, [sequence("oxxo"), sequence("oxox"), sequence("xxx")]) == [2, 0, 1]
 }
 
 test "the inside and outside of an O are told apart by their size" {
   light = [circle(300), circle(280)]
-  expect pair_up(light, [circle(340), circle(180)]) == [0, 1]
-  expect pair_up(light, [started_at(circle(180), 6), circle(340)]) == [1, 0]
+  expect paired(light, [circle(340), circle(180)]) == [0, 1]
+  expect paired(light, [started_at(circle(180), 6), circle(340)]) == [1, 0]
 }
 
 test "the dots of an ellipsis are told apart by their place, however wide the master" {
   dot = [rectangle(0, 0, 20, 20), rectangle(100, 0, 120, 20), rectangle(200, 0, 220, 20)]
   wide = [rectangle(300, 0, 400, 99), rectangle(600, 0, 700, 99), rectangle(900, 0, 1000, 99)]
-  expect pair_up(dot, wide) == [0, 1, 2]
-  expect pair_up(dot, [wide[1], wide[2], wide[0]]) == [2, 0, 1]
-  expect pair_up(dot, wide.reversed()) == [2, 1, 0]
+  expect paired(dot, wide) == [0, 1, 2]
+  expect paired(dot, [wide[1], wide[2], wide[0]]) == [2, 0, 1]
+  expect paired(dot, wide.reversed()) == [2, 1, 0]
 }
 
 test "contours that are the same stay where they are" {
-  expect pair_up([circle(9), circle(9)], [circle(5), circle(5)]) == [0, 1]
+  expect paired([circle(9), circle(9)], [circle(5), circle(5)]) == [0, 1]
 }
 
 test "nothing moves unless every contour then fits" {
-  expect pair_up([circle(9), sequence("xxx")], [sequence("xx"), circle(9)]) == [0, 1]
+  expect paired([circle(9), sequence("xxx")], [sequence("xx"), circle(9)]) == [0, 1]
 }
 
 // The square pixels of a glyph that's 5 wide and 7 high, row by row.
@@ -40,20 +45,20 @@ fn pixels(width: Coordinate) -> List<Contour> {
 test "shuffled pixels are each put back" (seed: u64) {
   var bold = pixels(90), rng = random.new(seed)
   rng.shuffle(edit bold)
-  expect pair_up(pixels(30), bold).map(at => bold[at]) == pixels(90)
+  expect paired(pixels(30), bold).map(at => bold[at]) == pixels(90)
 }
 
 test "slanted pixels are in order" {
   slanted = pixels(30)
     .map(pixel => Contour { points: pixel.points.map(p => Point { ..p, x: p.x + p.y / 2 }) })
-  expect is_unmoved(pair_up(pixels(30), slanted))
+  expect is_unmoved(paired(pixels(30), slanted))
 }
 
 test "two slanted pixels that have changed places are the only ones moved" {
   var slanted = pixels(30)
     .map(pixel => Contour { points: pixel.points.map(p => Point { ..p, x: p.x + p.y / 2 }) })
   slanted.swap(0, 1)
-  expect pair_up(pixels(30), slanted) == [1, 0] + positions(35)[2..]
+  expect paired(pixels(30), slanted) == [1, 0] + positions(35)[2..]
 }
 
 type Side = Int where 1 <= it <= 12
@@ -90,7 +95,7 @@ test "shuffled dots are put back as they were drawn, whatever the slant" (
   var bold = copy drawn
   for (a, b) in swaps { bold.swap(Int(a) % bold.size, Int(b) % bold.size) }
 
-  moves = pair_up(dot_matrix(width, height, 20, is_ring, 0), bold)
+  moves = paired(dot_matrix(width, height, 20, is_ring, 0), bold)
   expect moves.map(at => bold[at]) == drawn
 }
 
@@ -101,7 +106,7 @@ test "slanted dots are in order, even if their rows are a little uneven in both 
   var rng = random.new(seed)
   light = dot_matrix(12, 12, 20, false, 0).map(dot => raised(dot, rng.below(11)))
   bold = dot_matrix(12, 12, 44, false, slant).map(dot => raised(dot, rng.below(11)))
-  expect is_unmoved(pair_up(light, bold))
+  expect is_unmoved(paired(light, bold))
 }
 
 fn raised(contour: Contour, units: Int) -> Contour {

@@ -6,11 +6,11 @@ import ./contour {
   flattening_keeps_fit, gain, is_closer_without_slant, max_count, needed_rotation, rotated,
   same_sequence, starts_right,
 }
-import ./direction { exact_area }
-import ./glyph { Outline, compare, contours_match, is_true_of, paired_with }
+import ./direction { Directed, cross, directed, exact_area, reversed, swept_area }
+import ./glyph { Outline, compare, contours_match, is_reversed, is_true_of, matches, paired_with }
 import ./order {
-  Margin, cost_at, is_crossed, is_fitting_order, is_uncrossed, no_order_is_closer, order_cost,
-  pair_cost, positions, uneven_row,
+  Margin, cost_at, heights, is_crossed, is_fitting_order, is_uncrossed, no_order_is_closer,
+  order_cost, pair_cost, positions, uneven_row,
 }
 import ./report { Master, compare_masters }
 
@@ -43,6 +43,7 @@ pub proof fn contours_that_a_rotation_would_fix_are_offered_one(
       and (reference.contours[partner].is_open
         or same_sequence(reference.contours[partner].points, contour.points)
         or not is_fixed_by(reference.contours[partner], contour, rotation)
+        or turns_inside_out(reference.contours[partner], contour)
         or any mismatch in mismatches {
           mismatch is :start_point(at, _, _) and at == paired_with(mismatches, partner)
         })
@@ -143,6 +144,17 @@ pub proof fn a_copy_from_another_start_is_reported(drawn: Contour, moved: Contou
   prove fits(drawn, moved, start)
 }
 
+// Nor against its own copy that's drawn backward, from any start, unless it has no direction.
+pub proof fn a_reversed_copy_is_reported(drawn: Contour, other: Contour, start: Size) {
+  require not drawn.is_open, not other.is_open
+  require rotated(other.points, start) == drawn.points.reversed()
+
+  claim is_reversed(drawn, other) == (exact_area(drawn.points) != 0)
+
+  start_keeps_area(other.points, start)
+  reversing_negates_area(drawn.points)
+}
+
 // And a stem may never twist: one that starts at another corner is reported, wherever
 // it is, if it's at least as wide and as tall as the reference's.
 pub proof fn a_stem_from_another_corner_is_reported(light: Contour, bold: Contour, start: Size) {
@@ -152,10 +164,13 @@ pub proof fn a_stem_from_another_corner_is_reported(light: Contour, bold: Contou
 
   spec (a, b) = (light.points, rotated(bold.points, start))
   claim if b[2].x - b[0].x >= a[2].x - a[0].x and b[2].y - b[0].y >= a[2].y - a[0].y {
-    needed_rotation(light, bold) == start
+    needed_rotation(light, bold) == start and not is_reversed(light, bold)
   }
 
   if b[2].x - b[0].x < a[2].x - a[0].x or b[2].y - b[0].y < a[2].y - a[0].y { return }
+  rectangle_has_an_area(a)
+  rectangle_has_an_area(b)
+  start_keeps_area(bold.points, start)
   prove every other in 0..4 {
     other == start
       or distance_at(light, bold, other) > distance(a, b) + exact_tolerance(light, bold)
@@ -199,15 +214,16 @@ proof fn contours_match_in_reverse(a: [Contour], b: [Contour]) {
   if not contours_match(a, b) { return }
 
   // A closer start for one contour would be a closer one for the other, by the opposite rotation.
-  prove every i in 0..a.size { starts_right(b[i], a[i]) } by { starts_right_in_reverse(a[i], b[i]) }
-  uncrossed_in_reverse(a, b, 0)
+  prove every i in 0..a.size { matches(b[i], a[i]) } by { starts_right_in_reverse(a[i], b[i]) }
+  (first, second) = (a.map(directed), b.map(directed))
+  uncrossed_in_reverse(first, second, 0)
 
   // Each of the two ways of being in order also holds in reverse.
-  uncrossed_in_reverse(a.map(flattened), b.map(flattened), uneven_row)
-  if no_order_is_closer(a, b) { no_order_is_closer_in_reverse(a, b) }
+  uncrossed_in_reverse(first.map(heights), second.map(heights), uneven_row)
+  if no_order_is_closer(first, second) { no_order_is_closer_in_reverse(first, second) }
 }
 
-proof fn uncrossed_in_reverse(a: [Contour], b: [Contour], margin: Margin) {
+proof fn uncrossed_in_reverse(a: [Directed], b: [Directed], margin: Margin) {
   claim if is_uncrossed(a, b, margin) { is_uncrossed(b, a, margin) }
 
   if not is_uncrossed(a, b, margin) { return }
@@ -218,7 +234,7 @@ proof fn uncrossed_in_reverse(a: [Contour], b: [Contour], margin: Margin) {
   }
 }
 
-proof fn no_order_is_closer_in_reverse(a: [Contour], b: [Contour]) {
+proof fn no_order_is_closer_in_reverse(a: [Directed], b: [Directed]) {
   require no_order_is_closer(a, b), a.size <= max_count
   claim no_order_is_closer(b, a)
 
@@ -236,7 +252,7 @@ proof fn no_order_is_closer_in_reverse(a: [Contour], b: [Contour]) {
 }
 
 // Putting one glyph's contours in an order pairs the same ones as putting the other's in `back`.
-proof fn opposite_order_fits(a: [Contour], b: [Contour], order: [Size], back: [Size]) {
+proof fn opposite_order_fits(a: [Directed], b: [Directed], order: [Size], back: [Size]) {
   require a.size <= max_count, a.size == b.size, order.size == a.size, back.size == a.size
   require order.all_distinct(at => at), every at in order { at < a.size }
   require every at in 0..back.size { back[at] < order.size and order[back[at]] == at }
@@ -282,11 +298,48 @@ proof fn starts_right_in_reverse(a: Contour, b: Contour) {
   }
 }
 
-proof fn cost_is_symmetric(a: Contour, b: Contour) {
+proof fn cost_is_symmetric(a: Directed, b: Directed) {
   claim pair_cost(a, b) == pair_cost(b, a)
 
-  if align(a, b) is some(best) { opposite_rotation_fits(a, b, best.rotation) }
-  if align(b, a) is some(best) { opposite_rotation_fits(b, a, best.rotation) }
+  (p, q) = (a.contour, b.contour)
+  if b.runs_against(a) {
+    if align(p, reversed(q)) is some(best) { either_can_be_reversed(p, q, best.rotation) }
+    if align(q, reversed(p)) is some(best) { either_can_be_reversed(q, p, best.rotation) }
+  } else {
+    if align(p, q) is some(best) { opposite_rotation_fits(p, q, best.rotation) }
+    if align(q, p) is some(best) { opposite_rotation_fits(q, p, best.rotation) }
+  }
+}
+
+// Reversing and then rotating one contour pairs the same points as doing that to the other.
+proof fn either_can_be_reversed(a: Contour, b: Contour, rotation: Int) {
+  require fits(a, reversed(b), rotation)
+
+  claim fits(b, reversed(a), rotation)
+  claim distance_at(b, reversed(a), rotation) == distance_at(a, reversed(b), rotation)
+
+  cut = a.points.size - rotation
+  (a1, a2, b1, b2) = (a.points[..cut], a.points[cut..], b.points[..cut], b.points[cut..])
+  prove rotated(reversed(a).points, rotation) == a1.reversed() + a2.reversed()
+  prove rotated(reversed(b).points, rotation) == b1.reversed() + b2.reversed()
+  prove same_sequence(a1, b1.reversed()) and same_sequence(a2, b2.reversed())
+  prove same_sequence(b1, a1.reversed()) and same_sequence(b2, a2.reversed())
+  distance_adds_up(a1, a2, b1.reversed(), b2.reversed())
+  distance_adds_up(b1, b2, a1.reversed(), a2.reversed())
+  distance_to_reversed_is_symmetric(a1, b1)
+  distance_to_reversed_is_symmetric(a2, b2)
+}
+
+proof fn distance_to_reversed_is_symmetric(a: [Point], b: [Point]) {
+  require a.size == b.size
+  claim distance(a, b.reversed()) == distance(b, a.reversed())
+
+  if a.is_empty() { return }
+  last = a.size - 1
+  distance_to_reversed_is_symmetric(a[..last], b[1..])
+  prove b.reversed()[..last] == b[1..].reversed()
+  prove a.reversed() == a[last..] + a[..last].reversed()
+  distance_adds_up(b[..1], b[1..], a[last..], a[..last].reversed())
 }
 
 // Rotating one contour forward pairs the same points as rotating the other one back.
@@ -348,7 +401,7 @@ proof fn contours_match_themselves(contours: [Contour]) {
   claim contours_match(contours, contours)
 
   prove every contour in contours {
-    starts_right(contour, contour) and pair_cost(contour, contour) == 0
+    matches(contour, contour) and pair_cost(directed(contour), directed(contour)) == 0
   } by {
     distance_to_itself_is_zero(contour.points)
   }
@@ -394,4 +447,39 @@ proof fn spread_of_rectangle(a: [Point]) {
   (off_x, off_y) = (a[0].x + a[2].x - 2 * x, a[0].y + a[2].y - 2 * y)
   prove -1 <= off_x <= 1 and -1 <= off_y <= 1
   prove exact_spread(a) == width * width + height * height + off_x * off_x + off_y * off_y
+}
+
+proof fn rectangle_has_an_area(a: [Point]) {
+  require is_rectangle(a)
+  claim exact_area(a) > 0
+
+  prove exact_area(a)
+    == cross(a[0], a[1]) + cross(a[1], a[2]) + cross(a[2], a[3]) + cross(a[3], a[0])
+  prove exact_area(a) == 2 * (a[2].x - a[0].x) * (a[2].y - a[0].y)
+}
+
+proof fn start_keeps_area(points: [Point], start: Int) {
+  claim exact_area(rotated(points, start)) == exact_area(points)
+
+  if not (0 < start < points.size) { return }
+  swept_area_adds_up(points[..start], points[start..])
+  swept_area_adds_up(points[start..], points[..start])
+}
+
+proof fn reversing_negates_area(points: [Point]) {
+  claim swept_area(points.reversed()) == -swept_area(points)
+  claim exact_area(points.reversed()) == -exact_area(points)
+
+  if points.size < 2 { return }
+  last = points.size - 1
+  reversing_negates_area(points[..last])
+  prove points.reversed() == points[last..] + points[..last].reversed()
+  swept_area_adds_up(points[last..], points[..last].reversed())
+}
+
+proof fn swept_area_adds_up(a: [Point], b: [Point]) {
+  require a.size > 0, b.size > 0
+  claim swept_area(a + b) == swept_area(a) + cross(a[a.size - 1], b[0]) + swept_area(b)
+
+  if b.size > 1 { swept_area_adds_up(a, b[..b.size - 1]) }
 }
