@@ -271,9 +271,28 @@ fn has_crossed_pair(reference: [Directed], contours: [Directed], margin: Margin)
 
   claim result == not is_uncrossed(reference, contours, margin)
 
+  // A contour is only measured in its own place if it could be swapped, and then just once.
+  var in_place = List<i128?>.filled(contours.size, none)
   for j in 0..contours.size {
+    invariant holds_own_costs(reference, contours, in_place)
+    invariant is_uncrossed(reference[..j], contours[..j], margin)
+
     for i in 0..j {
-      if should_swap(reference[i], reference[j], contours[i], contours[j], margin) { return true }
+      invariant holds_own_costs(reference, contours, in_place)
+      invariant every k in 0..i {
+        not is_crossed(reference[k], reference[j], contours[k], contours[j], margin)
+      }
+
+      swapped = pair_cost(reference[i], contours[j]) + pair_cost(reference[j], contours[i])
+      if swapped == 2 * cost_of_no_fit { continue }
+
+      first = in_place[i] else pair_cost(reference[i], contours[i])
+      second = in_place[j] else pair_cost(reference[j], contours[j])
+      in_place[i] = first
+      in_place[j] = second
+
+      count = min(reference[i].contour.points.size, contours[i].contour.points.size)
+      if swapped + i128(margin * count) < first + second { return true }
     }
   }
 
@@ -286,23 +305,6 @@ fn has_crossed_heights(reference: [Directed], contours: [Directed]) -> Bool {
   claim result == not is_uncrossed(reference.map(heights), contours.map(heights), uneven_row)
 
   has_crossed_pair(reference.map(heights), contours.map(heights), uneven_row)
-}
-
-fn should_swap(
-  first: Directed,
-  second: Directed,
-  a: Directed,
-  b: Directed,
-  margin: Margin,
-) -> Bool {
-  claim result == is_crossed(first, second, a, b, margin)
-
-  swapped = pair_cost(first, b) + pair_cost(second, a)
-
-  // This saves measuring a long contour again for each short one beside it.
-  if swapped == 2 * cost_of_no_fit { return false }
-  swapped + i128(margin * min(first.contour.points.size, a.contour.points.size))
-    < pair_cost(first, a) + pair_cost(second, b)
 }
 
 // True if each contour, in this order, has the sequence of its partner once it's rotated.

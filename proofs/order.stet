@@ -15,6 +15,12 @@ spec fn is_cost_table(reference: [Directed], contours: [Directed], costs: Costs)
     }
 }
 
+spec fn holds_own_costs(reference: [Directed], contours: [Directed], costs: [i128?]) -> Bool {
+  costs.size == reference.size and costs.size == contours.size and every i in 0..costs.size {
+    if costs[i] is some(cost) { cost == pair_cost(reference[i], contours[i]) } else { true }
+  }
+}
+
 proof fn cheapest_order_moves_something(
   reference: [Directed],
   contours: [Directed],
