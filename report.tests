@@ -55,3 +55,36 @@ test "a glyph that the first master lacks is still compared among the others" {
 test "one master has nothing to differ from" {
   expect compare_masters([master([("a", "xoo")])]) == Report { compatible: ["a"], incompatible: [] }
 }
+
+fn built_from(components: [Text]) -> Outline { Outline { contours: [], components } }
+
+fn accented(e: Str) -> Master {
+  var glyphs = master([("acute", "xxx"), ("e", e)])
+  glyphs["eacute"] = built_from(["e", "acute", "e"])
+  glyphs["eacute.alt"] = built_from(["eacute"])
+  glyphs
+}
+
+test "a glyph is incompatible if one that it's built from is, at any depth" {
+  report = compare_masters([accented("xxxx"), accented("xxxxx")])
+  expect report.compatible == ["acute"]
+}
+
+test "a glyph that's built from no glyph, or leads back to itself, is incompatible in one master" {
+  bases: List<(Text, Text)> = [("x", "nope"), ("a", "b"), ("b", "a"), ("c", "a"), ("me", "me")]
+  report = compare_masters([Map.of(bases, ((name, base)) => (name, built_from([base])))])
+  expect report.compatible.is_empty()
+}
+
+// Each glyph is built from the next, and the last from `end`.
+fn chain(length: Size, end: [Text]) -> Master {
+  var glyphs = Master()
+  for at in 1..length { glyphs["{at}"] = built_from(["{at + 1}"]) }
+  glyphs["{length}"] = built_from(end)
+  glyphs
+}
+
+test "a chain of 65,535 glyphs is compatible just if its end is" {
+  expect compare_masters([chain(65_535, [])]).compatible.size == 65_535
+  expect compare_masters([chain(65_535, ["nope"])]).compatible.size == 0
+}
