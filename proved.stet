@@ -120,6 +120,17 @@ spec fn turns_inside_out(a: Contour, b: Contour) -> Bool {
   not (a.is_open and b.is_open) and (first < 0 < second or second < 0 < first)
 }
 
+pub proof fn compatible_glyphs_are_built_from_compatible_ones(masters: [Master]) {
+  claim if compare_masters(masters) returns report {
+    every name in report.compatible {
+      every master in masters {
+        master.get(name) is some(outline)
+          and every component in outline.components { report.compatible.has(component) }
+      }
+    }
+  }
+}
+
 // The tolerance is never so strict that a glyph differs from its own copy.
 pub proof fn a_copy_is_compatible(outline: Outline) {
   claim if compare(outline, outline) returns mismatches { mismatches.is_empty() }

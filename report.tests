@@ -88,3 +88,39 @@ test "a chain of 65,535 glyphs is compatible just if its end is" {
   expect compare_masters([chain(65_535, [])]).compatible.size == 65_535
   expect compare_masters([chain(65_535, ["nope"])]).compatible.size == 0
 }
+
+// With so few names, glyphs often share a component or lead back to themselves.
+type Letter = a | b | c | d | e | f
+
+data Composite { name: Letter, components: List<Letter>, is_broken: Bool }
+  where components.size <= 3
+
+fn composed(glyphs: [Composite], is_bold: Bool) -> Master {
+  Map.of(
+    glyphs,
+    glyph => (
+      Text(glyph.name.name),
+      Outline {
+        contours: [sequence(if is_bold and glyph.is_broken { "xxxx" } else { "xxx" })],
+        components: glyph.components.map(letter => Text(letter.name)),
+      },
+    ),
+  )
+}
+
+// The slow way, which follows every path. `path` is the glyphs that led here.
+fn will_interpolate(light: Master, bold: Master, name: Text, path: List<Text>) -> Bool {
+  outline = light.get(name) else return false
+  bold.get(name) == outline
+    and not path.has(name)
+    and outline.components.all(component => will_interpolate(light, bold, component, path + [name]))
+}
+
+test "just those glyphs pass whose every path of components ends, and meets no mismatch" (
+  glyphs: List<Composite>,
+) {
+  (light, bold) = (composed(glyphs, false), composed(glyphs, each(false, true)))
+  report = compare_masters([light, bold])
+  expect report.compatible
+    == light.keys().sorted().filter(name => will_interpolate(light, bold, name, []))
+}
