@@ -1,7 +1,6 @@
 # Notes
 
 ## Open questions
-- **Should a glyph be incompatible if one of its components is?** Components are compared by name alone. So é is listed as compatible when e isn't, or when no master has e at all. The build still stops in the first case, but not in the second.
 - **Which file format?** SPEC.md names none. The library reads UFO's `.glif` files.
 - **Is a start point wrong if the sequence of on-curve and off-curve points already matches?** A rectangle or an O has the same sequence from every corner, and twists if two masters start at different ones. So the answer here is yes, when another start brings the points closer to the reference's. A slant is let pass, and is known by leaving the points' heights best matched as they stand. On a contour with very many points it may be up to 35 degrees, and less the more the two sizes differ (26 if one is twice as large). Two look-alike contours that have changed places are found in the same way. A shape that's meant to turn between masters, or two that are meant to cross, is reported too, and there's no way to waive that.
 - **Should more be compared?** SPEC.md lists contours, point counts and start points. The library adds components, and open against closed, since a glyph that differs in those can't be interpolated at all. It doesn't compare anchors, or cubic against quadratic curves, so a curve that's cubic in one master and quadratic in the other passes.
@@ -18,11 +17,13 @@
 6. A glyph that's called compatible is in every master, with the same contours and the same sequence of points in each.
 7. A file that can't be read never passes silently, and my files are never changed.
 8. A glyph that's called compatible has no contour that runs against its partner.
+9. Every glyph that a compatible glyph is built from is in the list of compatible glyphs too.
 
 ## Other rules
 - A glyph is known by the name inside its file, letter for letter. Two files of one master with the same glyph name are an error.
 - A glyph that any master lacks is incompatible, so a sparse master is reported. If the first master lacks it, the first that has it is its reference.
-- Each master is compared only with the reference. One master alone passes, but no masters, or a folder with no `.glif` files, is an error.
+- Each master is compared only with the reference. One master alone is only checked for its components. No masters, or a folder with no `.glif` files, is an error.
+- A glyph's faulty components are those of its reference master. One that only another master uses shows as that master's `Components` mismatch.
 - If the numbers of contours differ, no contour is compared, and none is offered a rotation.
 - Contours are out of order if two would be closer to the reference's in each other's places.
 - They're also out of order if some other order is closer, as for a ring of dots that have each moved one place. But that's let pass as a slant if no two have changed places in height. Contours within 10 units of each other's height count as level.

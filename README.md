@@ -1,5 +1,5 @@
 # fontmasters
-A library for Rust build tools, which checks that the glyphs of a font's masters can be interpolated. It reads each master's `.glif` files, and compares every glyph's contours: their number, order, point counts, directions and start points. It returns the glyphs that will interpolate and, for the others, the mismatches, with a rotation for each contour that one would fix. It doesn't look inside a component.
+A library for Rust build tools, which checks that the glyphs of a font's masters can be interpolated. It reads each master's `.glif` files, and compares every glyph's contours: their number, order, point counts, directions and start points. It returns the glyphs that will interpolate and, for the others, the mismatches, with a rotation for each contour that one would fix. A glyph that's built from others only passes if they do.
 
 ## Try it
 Build the crate, and run the command in hosts/rust on the two sample masters:
@@ -32,6 +32,9 @@ fn main() -> Result<(), Box<dyn std::error::Error>> {
                 println!("{} in {}: {mismatch}", glyph.name, folders[differing.master]);
             }
         }
+        for component in &glyph.faulty_components {
+            println!("{} is built from {component}, which is at fault", glyph.name);
+        }
     }
     Ok(())
 }
@@ -52,6 +55,8 @@ Each folder is a UFO, or a folder of `.glif` files. The first is the reference. 
 
 A closed contour's direction is the sign of the area of the polygon through all its points, on-curve and off-curve. An open contour, or one whose area is zero, has no direction, so it's never reported as reversed.
 
+A glyph is only compatible if all its components are, at any depth, even in one master alone. A component that no master has isn't compatible, and nor is a glyph that leads back to itself. An entry's `faulty_components` names each of the glyph's own components that's at fault, once, in the order of first use in its reference master. If that's all that's wrong, its `masters` is empty.
+
 A folder or a file that can't be read ends the call with a `ReadError` that names it. The work is done on the calling thread. The executor gets turns while the files are read, but not while the glyphs are compared.
 
 ## What's proved
@@ -64,7 +69,8 @@ A folder or a file that can't be read ends the call with a `ReadError` that name
 - Two masters get the same verdict on each glyph in either order.
 - Every glyph in every master is in the report once, nothing else is, and both lists are sorted.
 - A compatible glyph is in every master, with the same components, the same number of contours, and the same sequence of points in each. None of its contours runs against the reference's. An outline is compatible with its own copy.
-- An incompatible glyph's reference is the first master that has it. It lists just the masters that differ from that one, once each and in order.
+- An incompatible glyph's reference is the first master that has it. It lists just the masters that differ from that one, once each and in order. It names just those of the reference's components that aren't compatible, once each and in the order of first use. It always has a master or a component to show.
+- A glyph is compatible just when its outlines match, and so do those of all that it's built from, down to glyphs that have no components. So every component of a compatible glyph is in the compatible list, and no compatible glyph leads back to itself.
 - A start that gives the right sequence is wrong just when another is closer, and either matches the points' heights as well or gains more than the tolerance. Closeness is the sum of the squared distances between paired points. The tolerance is an eighth of the smaller contour's spread, which is the same sum taken to its center.
 - A closed contour never passes against its own copy from another start, unless that leaves every point where it was. An upright rectangle that starts at another corner is always offered the rotation back, if both run counterclockwise and it's at least as wide and as tall as its partner.
 
@@ -81,6 +87,6 @@ A folder or a file that can't be read ends the call with a `ReadError` that name
 - What the tolerance comes to in degrees, and that slanted masters pass.
 - That shuffled contours are noticed and put back as they were drawn, and that a glyph passes once the report has been followed. The tests use rings of dots, spokes and bars, and slanted grids.
 - That reversing contours doesn't change the order that's suggested, where they all have a direction.
-- Calls from Rust, including several at once and one that's dropped. They include two masters of 65,535 glyphs, a contour of 10,000 points and a glyph of 1,000 contours.
+- Calls from Rust, including several at once and one that's dropped. They include two masters of 65,535 glyphs, a chain of that many components, a contour of 10,000 points and a glyph of 1,000 contours.
 
 The outlines in the tests are made up, and none came from a font editor.

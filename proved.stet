@@ -12,7 +12,9 @@ import ./order {
   Margin, cost_at, heights, is_crossed, is_fitting_order, is_uncrossed, no_order_is_closer,
   order_cost, pair_cost, positions, uneven_row,
 }
-import ./report { Master, compare_masters }
+import ./report {
+  Master, compare_masters, components_of, is_compatible, matches_down_to, outlines_match,
+}
 
 pub proof fn reported_rotations_give_the_reference_sequence(masters: [Master]) {
   claim if compare_masters(masters) returns report {
@@ -131,6 +133,28 @@ pub proof fn compatible_glyphs_are_built_from_compatible_ones(masters: [Master])
   }
 }
 
+// `ring` is some glyphs that are each built from the next, and the last from the first.
+pub proof fn no_compatible_glyph_leads_back_to_itself(masters: [Master], ring: [Text]) {
+  require is_ring(masters, ring)
+
+  claim if compare_masters(masters) returns report {
+    every name in ring { not report.compatible.has(name) }
+  }
+
+  prove every at in 0..ring.size {
+    every depth: Size { not matches_down_to(masters, ring[at], depth) }
+  } by {
+    ring_has_no_end(masters, ring, at, depth)
+  }
+}
+
+spec fn is_ring(masters: [Master], ring: [Text]) -> Bool {
+  every at, name in ring {
+    masters.first()?.get(name) is some(outline)
+      and outline.components.has(ring[if at + 1 < ring.size { at + 1 } else { 0 }])
+  }
+}
+
 // The tolerance is never so strict that a glyph differs from its own copy.
 pub proof fn a_copy_is_compatible(outline: Outline) {
   claim if compare(outline, outline) returns mismatches { mismatches.is_empty() }
@@ -206,16 +230,64 @@ spec fn is_rectangle(points: [Point]) -> Bool {
 pub proof fn masters_agree_in_either_order(a: Master, b: Master, name: Text) {
   claim compare_masters([a, b]).compatible.has(name) == compare_masters([b, a]).compatible.has(name)
 
-  if a.get(name) is some(first) and b.get(name) is some(second) {
-    contours_match_in_reverse(first.contours, second.contours)
-    contours_match_in_reverse(second.contours, first.contours)
+  prove every depth: Size {
+    matches_down_to([a, b], name, depth) == matches_down_to([b, a], name, depth)
+  } by {
+    glyph_matches_in_reverse([a, b], [b, a], name, depth)
+    glyph_matches_in_reverse([b, a], [a, b], name, depth)
   }
+
+  prove is_compatible([a, b], name) == is_compatible([b, a], name)
 }
 
 pub proof fn verdict_is_the_same_in_either_order(a: Outline, b: Outline) {
   claim compare(a, b).is_empty() == compare(b, a).is_empty()
 
   contours_match_in_reverse(a.contours, b.contours)
+}
+
+proof fn ring_has_no_end(masters: [Master], ring: [Text], at: Int, depth: Int) {
+  require is_ring(masters, ring), 0 <= at < ring.size
+  decreases max(depth, 0)
+
+  claim not matches_down_to(masters, ring[at], depth)
+
+  next = if at + 1 < ring.size { at + 1 } else { 0 }
+  prove components_of(masters, 0, ring[at]).has(ring[next])
+  if depth > 0 { ring_has_no_end(masters, ring, next, depth - 1) }
+}
+
+proof fn glyph_matches_in_reverse(forward: [Master], back: [Master], name: Text, depth: Int) {
+  require is_swapped(forward, back)
+  decreases max(depth, 0)
+
+  claim if matches_down_to(forward, name, depth) { matches_down_to(back, name, depth) }
+
+  if not matches_down_to(forward, name, depth) { return }
+  outlines_match_in_reverse(forward, back, name)
+  prove every component in components_of(forward, 0, name) {
+    depth > 0 and matches_down_to(back, component, depth - 1)
+  } by {
+    glyph_matches_in_reverse(forward, back, component, depth - 1)
+  }
+}
+
+proof fn outlines_match_in_reverse(forward: [Master], back: [Master], name: Text) {
+  require is_swapped(forward, back), outlines_match(forward, name)
+
+  claim outlines_match(back, name)
+  claim components_of(back, 0, name) == components_of(forward, 0, name)
+
+  first = forward[0].get(name) else return
+  second = forward[1].get(name) else return
+  contours_match_in_reverse(first.contours, second.contours)
+}
+
+spec fn is_swapped(forward: [Master], back: [Master]) -> Bool {
+  forward.size == 2
+    and back.size == 2
+    and identical(forward[0], back[1])
+    and identical(forward[1], back[0])
 }
 
 proof fn contours_match_in_reverse(a: [Contour], b: [Contour]) {

@@ -1,5 +1,10 @@
 // Compares every glyph across a font's masters.
 
+part proofs/report
+
+import ./components {
+  Parts, Ranks, is_by_first_use, is_complete, is_sound, rank_buildable, unranked,
+}
 import ./glyph { Mismatch, Outline, compare, interpolates }
 
 // A master's outlines, by the name of the glyph.
@@ -15,6 +20,9 @@ pub data IncompatibleGlyph {
   reference: Size,
   // The masters that differ from it, in the order that they were given.
   masters: List<MasterMismatches>,
+  // Its own components that are incompatible or that no master has, once each, in the order that
+  // the reference first uses them. If these are its only fault, `masters` is empty.
+  faulty_components: List<Text> = [],
 }
 
 pub data MasterMismatches { master: Size, mismatches: List<Mismatch> }
@@ -24,9 +32,38 @@ pub spec fn is_in_any(masters: [Master], name: Text) -> Bool {
 }
 
 // True if every master has the glyph, and it interpolates with the first master's.
-pub spec fn is_compatible(masters: [Master], name: Text) -> Bool {
+pub spec fn outlines_match(masters: [Master], name: Text) -> Bool {
   masters.size > 0 and masters[0].get(name) is some(reference) and every at in 1..masters.size {
     masters[at].get(name) is some(outline) and interpolates(reference, outline)
+  }
+}
+
+// True if the glyph's outlines match, and so do those of all that it's built from. Its components
+// have to come to an end, so it can't lead back to itself.
+pub spec fn is_compatible(masters: [Master], name: Text) -> Bool {
+  any depth: Size { matches_down_to(masters, name, depth) }
+}
+
+pub spec fn matches_down_to(masters: [Master], name: Text, depth: Int) -> Bool {
+  decreases max(depth, 0)
+
+  claim if result { outlines_match(masters, name) }
+
+  outlines_match(masters, name) and every component in components_of(masters, 0, name) {
+    depth > 0 and matches_down_to(masters, component, depth - 1)
+  }
+}
+
+pub spec fn components_of(masters: [Master], at: Int, name: Text) -> [Text] {
+  outline = masters.get(at)?.get(name) else return []
+  outline.components
+}
+
+// True if the glyph names just those of its reference's components that aren't compatible.
+spec fn blames_the_right_components(masters: [Master], glyph: IncompatibleGlyph) -> Bool {
+  components = components_of(masters, glyph.reference, glyph.name)
+  is_by_first_use(glyph.faulty_components, components) and every name: Text {
+    glyph.faulty_components.has(name) == (components.has(name) and not is_compatible(masters, name))
   }
 }
 
@@ -36,7 +73,6 @@ pub spec fn is_compatible(masters: [Master], name: Text) -> Bool {
 spec fn is_accurate(masters: [Master], glyph: IncompatibleGlyph) -> Bool {
   reference = masters.get(glyph.reference)?.get(glyph.name) else return false
   (every at in 0..glyph.reference { not masters[at].has(glyph.name) })
-    and not glyph.masters.is_empty()
     and (every j in 0..glyph.masters.size {
       every i in 0..j { glyph.masters[i].master < glyph.masters[j].master }
     })
@@ -64,12 +100,21 @@ pub fn compare_masters(masters: [Master]) -> Report {
   claim every name in result.compatible { is_compatible(masters, name) }
   claim every glyph in result.incompatible { not is_compatible(masters, glyph.name) }
   claim every glyph in result.incompatible { is_accurate(masters, glyph) }
+  claim every glyph in result.incompatible { blames_the_right_components(masters, glyph) }
+  claim every glyph in result.incompatible {
+    not glyph.masters.is_empty() or not glyph.faulty_components.is_empty()
+  }
+
   claim result.compatible.is_sorted()
   claim every i in 1..result.incompatible.size {
     result.incompatible[i - 1].name <= result.incompatible[i].name
   }
 
   names = glyph_names(masters)
+  (entries, parts) = check_glyphs(masters, names)
+  ranks = rank_buildable(parts)
+  proof just_compatible_glyphs_are_ranked(masters, parts, ranks)
+
   var compatible = List<Text>(), incompatible = List<IncompatibleGlyph>()
   for at, name in names {
     invariant every other: Text {
@@ -80,10 +125,19 @@ pub fn compare_masters(masters: [Master]) -> Report {
     invariant if compatible.last() is some(last) { at > 0 and last <= names[at - 1] }
     invariant if incompatible.last() is some(last) { at > 0 and last.name <= names[at - 1] }
 
-    if check_glyph(masters, name) is some(glyph) {
-      incompatible.push(glyph)
-    } else {
+    if ranks.has(name) {
       compatible.push(name)
+    } else {
+      components = masters[entries[at].reference][name].components
+      glyph = IncompatibleGlyph { ..entries[at], faulty_components: unranked(components, ranks) }
+      prove is_accurate(masters, glyph)
+      prove blames_the_right_components(masters, glyph)
+      prove if glyph.masters.is_empty() { glyph.reference == 0 }
+      prove if glyph.masters.is_empty() {
+        any component in components_of(masters, 0, name) { glyph.faulty_components.has(component) }
+      }
+
+      incompatible.push(glyph)
     }
   }
 
@@ -105,24 +159,74 @@ fn glyph_names(masters: [Master]) -> List<Text> {
   names.keys().sorted()
 }
 
-// Returns none if the glyph is compatible.
-fn check_glyph(masters: [Master], name: Text) -> IncompatibleGlyph? {
+// Returns an entry for each glyph, and the components of those whose outlines match.
+fn check_glyphs(masters: [Master], names: [Text]) -> (List<IncompatibleGlyph>, Parts) {
+  proved require every name: Text { names.has(name) == is_in_any(masters, name) }
+
+  claim result.0.size == names.size and holds_the_matching(masters, result.1)
+  claim every at, entry in result.0 {
+    entry.name == names[at]
+      and entry.reference < masters.size
+      and masters[entry.reference].has(entry.name)
+      and entry.masters.is_empty() == outlines_match(masters, entry.name)
+      and is_accurate(masters, entry)
+  }
+
+  var entries = List<IncompatibleGlyph>(), parts = Parts()
+  for at, name in names {
+    invariant every other, components in parts {
+      outlines_match(masters, other) and components == components_of(masters, 0, other)
+    }
+
+    invariant every i in 0..at { parts.has(names[i]) or not outlines_match(masters, names[i]) }
+
+    entry = check_glyph(masters, name)
+    if entry.masters.is_empty() { parts[name] = masters[entry.reference][name].components }
+    entries.push(entry)
+  }
+
+  (entries, parts)
+}
+
+// Returns the entry that the glyph would have, without looking into its components.
+fn check_glyph(masters: [Master], name: Text) -> IncompatibleGlyph {
   proved require is_in_any(masters, name)
 
-  claim (result is none) == is_compatible(masters, name)
-  claim if result is some(glyph) { glyph.name == name and is_accurate(masters, glyph) }
+  claim result.masters.is_empty() == outlines_match(masters, name)
+  claim result.name == name and is_accurate(masters, result)
 
   reference = masters.find_where(master => master.has(name)) else panic("some master has the glyph")
   outline = masters[reference][name]
 
   var differing = List<MasterMismatches>()
   for at, master in masters {
+    invariant every listed in differing {
+      listed.master < at
+        and listed.master != reference
+        and not listed.mismatches.is_empty()
+        and listed.mismatches == mismatches_in(masters[listed.master], name, outline)
+    }
+
+    invariant every j in 0..differing.size {
+      every i in 0..j { differing[i].master < differing[j].master }
+    }
+
+    invariant every other in 0..at {
+      other == reference
+        or mismatches_in(masters[other], name, outline).is_empty()
+        or differing.any(listed => listed.master == other)
+    }
+
+    invariant differing.is_empty() == every other in 0..at {
+      other == reference
+        or (masters[other].get(name) is some(drawn) and interpolates(outline, drawn))
+    }
+
     if at == reference { continue }
     mismatches = mismatches_in(master, name, outline)
     if not mismatches.is_empty() { differing.push(MasterMismatches { master: at, mismatches }) }
   }
 
-  if differing.is_empty() { return none }
   IncompatibleGlyph { name, reference, masters: differing }
 }
 

@@ -58,6 +58,10 @@ test "one master has nothing to differ from" {
 
 fn built_from(components: [Text]) -> Outline { Outline { contours: [], components } }
 
+fn faults(report: Report) -> List<Text> {
+  report.incompatible.map(glyph => "{glyph.name}: {glyph.faulty_components.join(" ")}")
+}
+
 fn accented(e: Str) -> Master {
   var glyphs = master([("acute", "xxx"), ("e", e)])
   glyphs["eacute"] = built_from(["e", "acute", "e"])
@@ -68,12 +72,25 @@ fn accented(e: Str) -> Master {
 test "a glyph is incompatible if one that it's built from is, at any depth" {
   report = compare_masters([accented("xxxx"), accented("xxxxx")])
   expect report.compatible == ["acute"]
+  expect faults(report) == ["e: ", "eacute: e", "eacute.alt: eacute"]
+  expect report.incompatible.map(glyph => glyph.masters.size) == [1, 0, 0]
 }
 
 test "a glyph that's built from no glyph, or leads back to itself, is incompatible in one master" {
   bases: List<(Text, Text)> = [("x", "nope"), ("a", "b"), ("b", "a"), ("c", "a"), ("me", "me")]
   report = compare_masters([Map.of(bases, ((name, base)) => (name, built_from([base])))])
   expect report.compatible.is_empty()
+  expect faults(report) == ["a: b", "b: a", "c: a", "me: me", "x: nope"]
+}
+
+test "the reference's faulty components are named by first use, beside the masters' mismatches" {
+  var regular = master([("ok", "xxx")]), bold = master([("ok", "xxx")])
+  regular["x"] = built_from(["z", "ok", "a", "z", "m", "a"])
+  bold["x"] = built_from(["a", "only.bold", "z"])
+
+  report = compare_masters([master([("ok", "xxx")]), regular, bold])
+  expect faults(report) == ["x: z a m"]
+  expect report.incompatible[0].masters.map(listed => listed.master) == [0, 2]
 }
 
 // Each glyph is built from the next, and the last from `end`.

@@ -41,6 +41,9 @@ fn print_report(report: &Report, folders: &[String]) {
                 println!("  {}: {mismatch}", folders[differing.master]);
             }
         }
+        for component in &glyph.faulty_components {
+            println!("  its component {component} is missing or won't interpolate");
+        }
     }
 
     let total = report.compatible.len() + report.incompatible.len();

@@ -1,6 +1,7 @@
 //! Runs the built command on the sample masters.
 
 use std::ffi::OsStr;
+use std::fs;
 use std::os::unix::ffi::OsStrExt;
 use std::process::Command;
 
@@ -43,6 +44,27 @@ fn matching_masters_pass() {
         run(&["samples/Bold", "samples/Bold"]),
         (0, report.into(), "".into())
     );
+}
+
+#[test]
+fn a_faulty_component_is_named_once_and_stops_the_build() {
+    let root = env!("CARGO_TARGET_TMPDIR");
+    let folder = format!("{root}/components-{}", std::process::id());
+    fs::create_dir(&folder).unwrap();
+    let outline = "<outline><component base='e'/><component base='e'/></outline>";
+    let glif = format!("<glyph name='ee'>{outline}</glyph>");
+    fs::write(format!("{folder}/ee.glif"), glif).unwrap();
+    let output = run(&[&folder, &folder]);
+    fs::remove_dir_all(&folder).unwrap();
+
+    let report = format!(
+        "\
+ee, compared with {folder}
+  its component e is missing or won't interpolate
+0 of 1 glyphs will interpolate
+"
+    );
+    assert_eq!(output, (1, report, "".into()));
 }
 
 #[test]

@@ -197,6 +197,27 @@ fn a_font_with_as_many_glyphs_as_opentype_allows() {
 }
 
 #[test]
+fn a_chain_of_components_as_long_as_opentype_allows() {
+    let font = Font::new("chain");
+    let save = |number: usize, outline: &str| {
+        let glif = format!("<glyph name='{number}'><outline>{outline}</outline></glyph>");
+        fs::write(font.path(0, &number.to_string()), glif).unwrap();
+    };
+    let check = || stet::block_on(check_masters(&font.0[..1])).unwrap();
+    for number in 1..65_535 {
+        save(number, &format!("<component base='{}'/>", number + 1));
+    }
+
+    save(65_535, "");
+    assert_eq!(check().compatible.len(), 65_535);
+
+    save(65_535, "<component base='nope'/>");
+    let report = check();
+    assert_eq!(report.incompatible.len(), 65_535);
+    assert_eq!(report.incompatible[0].faulty_components, ["2"]);
+}
+
+#[test]
 fn a_traced_contour_where_any_point_could_be_the_start() {
     let font = Font::new("many-points");
     font.save(0, "logo", &[ring(0.0, 20_000.0, 10_000, 1)]);
