@@ -147,3 +147,37 @@ test "a canceled check gives no report" {
   save("light/a.glif", "a")
   expect tasks.cancel_when(() => refusal(["light"]), () => {}) == "the check was canceled"
 }
+
+// Returns what's said of Bold, if each master has one glyph with a contour of these points.
+fn advice(light: Str, bold: Str) -> List<Text> {
+  for (folder, points) in [("light", light), ("bold", bold)] {
+    outline = "<outline><contour>{points}</contour></outline>"
+    Fs.write_file("{folder}/a.glif", "<glyph name='a'>{outline}</glyph>")
+  }
+
+  report = check_masters(["light", "bold"])
+  glyph = report.incompatible.first() else return []
+  glyph.masters[0].mismatches.map(mismatch => "{mismatch}")
+}
+
+fn point(x: Int, y: Int, kind: Str) -> Text { "<point x='{x}' y='{y}' type='{kind}'/>" }
+
+fn arch(kind: Str) -> Text {
+  point(0, 0, "line")
+    + point(0, 300, "offcurve")
+    + point(400, 300, "offcurve")
+    + point(400, 0, kind)
+}
+
+test "a cubic curve doesn't pass against a quadratic one" {
+  expect advice(arch("curve"), arch("qcurve")) == ["contour 0 has curves of different kinds"]
+  expect advice(arch("qcurve"), arch("curve")) == ["contour 0 has curves of different kinds"]
+}
+
+fn stem(kind: Str) -> Text {
+  point(0, 0, kind) + point(80, 0, kind) + point(80, 700, kind) + point(0, 700, kind)
+}
+
+test "a contour with no off-curve points has no kind of curve" {
+  expect advice(stem("line"), stem(each("qcurve", "curve"))).is_empty()
+}
