@@ -1,6 +1,6 @@
 import system { FakeDisk }
 import tasks
-import ./written { Name, Part, glif_of, outline_of }
+import ./written { Kind, Name, Part, glif_of, is_cubic, outline_of }
 
 with Fs, Disk, FileInfo, FileControl = FakeDisk.new()
 
@@ -180,4 +180,35 @@ fn stem(kind: Str) -> Text {
 
 test "a contour with no off-curve points has no kind of curve" {
   expect advice(stem("line"), stem(each("qcurve", "curve"))).is_empty()
+}
+
+type OnCurve = line | curve | qcurve
+
+// A point is either off the curve in both masters, or has these two types.
+type TypesInBoth = List<(OnCurve, OnCurve)?> where it.size <= 8
+
+fn kind_of(written: OnCurve?) -> Kind {
+  match written {
+    none => :offcurve
+    some(:line) => :line
+    some(:curve) => :curve
+    some(:qcurve) => :qcurve
+  }
+}
+
+fn parabola(kinds: [Kind], is_open: Bool) -> Text {
+  points = List.filled_by(kinds.size, at => point(at, at * at, kinds[at].name)).join("")
+  if is_open { point(-1, 1, "move") + points } else { points }
+}
+
+test "the same points pass just if each that's off the curve is of the same kind in both" (
+  types: TypesInBoth,
+  is_open: Bool,
+) {
+  (light, bold) = (types.map(both => kind_of(both?.0)), types.map(both => kind_of(both?.1)))
+  differences =
+    List.filled_by(types.size, at => is_cubic(light, at, is_open) != is_cubic(bold, at, is_open))
+
+  expect advice(parabola(light, is_open), parabola(bold, is_open)).is_empty()
+    == not differences.has(true)
 }

@@ -44,6 +44,13 @@ fn point_of(point: WrittenPoint) -> Point {
   Point { x: point.x, y: point.y, is_on_curve: point.kind is :line | :curve | :qcurve }
 }
 
+// True if the point is off the curve, and the next one that's on it has the type curve.
+pub fn is_cubic(kinds: [Kind], at: Size, is_open: Bool) -> Bool {
+  onward = if is_open { copy kinds[at..] } else { kinds[at..] + kinds[..at] }
+  kinds[at] is :untyped | :offcurve
+    and onward.first_where(kind => kind is :line | :curve | :qcurve) == :curve
+}
+
 // The outline is between decoys, which aren't part of it.
 pub fn glif_of(name: Name, parts: [Part], format: Int = 2) -> Text {
   decoy = "<contour><point x='1' y='1'/></contour><component base='decoy'/>"
