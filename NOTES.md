@@ -3,20 +3,20 @@
 ## Open questions
 - **Which file format?** SPEC.md names none. The library reads UFO's `.glif` files.
 - **Is a start point wrong if the sequence of on-curve and off-curve points already matches?** A rectangle or an O has the same sequence from every corner, and twists if two masters start at different ones. So the answer here is yes, when another start brings the points closer to the reference's. A slant is let pass, and is known by leaving the points' heights best matched as they stand. On a contour with very many points it may be up to 35 degrees, and less the more the two sizes differ (26 if one is twice as large). Two look-alike contours that have changed places are found in the same way. A shape that's meant to turn between masters, or two that are meant to cross, is reported too, and there's no way to waive that.
-- **Should more be compared?** SPEC.md lists contours, point counts and start points. The library adds components, and open against closed, since a glyph that differs in those can't be interpolated at all. It doesn't compare anchors, or cubic against quadratic curves, so a curve that's cubic in one master and quadratic in the other passes.
+- **Should more be compared?** SPEC.md lists contours, point counts and start points. The library adds components, and open against closed, since a glyph that differs in those can't be interpolated at all. It doesn't compare anchors.
 - **Should rotations be held back while a glyph has a contour that can't be fixed?** No new order is suggested then, so two other contours that have changed places aren't noticed, and may each be offered a rotation to match the wrong partner. The glyph is still reported, and the advice is right again once the broken contour is mended.
 - **Should `contents.plist` decide which files count?** SPEC.md says that all the files are read, so it doesn't. A stale `.glif` file counts as a glyph.
 - **Should an unknown attribute, or an unknown element outside the outline, be an error?** Both are passed over, so that an editor's own data does no harm. But a point whose `type` is misspelled as `tpye` is then off-curve, a contour outside `<outline>` isn't compared, and a glyph with `<Outline>` in every master passes as empty.
 
 ## Rules that must always hold
-1. If I rotate a contour by the amount suggested, its on-curve and off-curve points come in the same sequence as the reference master's.
+1. If I rotate a contour by the amount suggested, its on-curve and off-curve points come in the same sequence as the reference master's, with cubic against cubic and quadratic against quadratic.
 2. If a glyph has the right number of contours, and a rotation would fix one, I'm offered it. None fixes a contour that runs against its partner.
 3. I'm never offered a rotation for a contour whose point count is different.
 4. Two masters get the same verdict whichever I name first.
 5. Every glyph in every master is in the report, once.
 6. A glyph that's called compatible is in every master, with the same contours and the same sequence of points in each.
 7. A file that can't be read never passes silently, and my files are never changed.
-8. A glyph that's called compatible has no contour that runs against its partner.
+8. A glyph that's called compatible has no contour that runs against its partner, and no cubic curve paired with a quadratic one.
 9. Every glyph that a compatible glyph is built from is in the list of compatible glyphs too.
 
 ## Other rules
@@ -30,6 +30,7 @@
 - Contours are paired as if each ran its partner's way, so being reversed neither causes a new order nor prevents one. Where either of two has no direction, they're measured as they're drawn.
 - A new order is only suggested if every contour then fits. Otherwise they're compared where they stand. The order pairs them row by row if that leaves no two to swap, and is otherwise the closest, which on a large slanted grid with uneven rows may not be the one that was drawn.
 - A contour with its partner's point count and the opposite direction is reported for that alone, and gets no rotation. Its start is only checked once it's been reversed.
+- Off-curve points at the end of a closed contour belong to the curve that ends at its first on-curve point. Those at the end of an open one are quadratic, as are those of a contour with no on-curve point.
 - An open contour is never offered a rotation.
 - A folder that has `metainfo.plist` is a UFO, and only its `glyphs` layer is read. Links are followed. Subfolders aren't searched, and files that begin with `._` are skipped.
 - Files are UTF-8, in GLIF format 1 or 2. Format 1's anchors don't count as contours. An unknown element or stray text anywhere in an outline is an error, and a point or a component can't hold either. So is a comment that isn't closed before the next one.

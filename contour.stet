@@ -8,7 +8,10 @@ pub const max_count = 1_000_000_000
 // A position in whole font units. The range lets the square of any distance fit in an Int.
 pub type Coordinate = i32 where -max_coordinate <= it <= max_coordinate
 
-pub data Point { x: Coordinate, y: Coordinate, is_on_curve: Bool }
+// A point that's off the curve is a control point of either a cubic or a quadratic one.
+pub type PointKind = on_curve | cubic | quadratic
+
+pub data Point { x: Coordinate, y: Coordinate, kind: PointKind }
 
 // An open contour has two ends, so its start point can't be moved.
 pub data Contour { points: List<Point>, is_open: Bool = false } where points.size <= max_count
@@ -26,13 +29,27 @@ pub fn flattened(contour: Contour) -> Contour {
   Contour { ..contour, points: contour.points.map(point => Point { ..point, x: 0 }) }
 }
 
+// The contour with just one kind of off-curve point.
+pub fn all_quadratic(contour: Contour) -> Contour {
+  claim never panics
+  claim terminates
+  claim result.is_open == contour.is_open and result.points.size == contour.points.size
+  claim every i, point in contour.points {
+    result.points[i].kind == if point.kind is :on_curve { :on_curve } else { :quadratic }
+  }
+
+  points =
+    contour.points.map(p => if p.kind is :cubic { Point { ..p, kind: :quadratic } } else { p })
+  Contour { ..contour, points }
+}
+
 // The points after the first `rotation` of them have been moved to the end.
 pub spec fn rotated(points: [Point], rotation: Int) -> [Point] {
   if 0 <= rotation <= points.size { points[rotation..] + points[..rotation] } else { points }
 }
 
 pub spec fn same_sequence(a: [Point], b: [Point]) -> Bool {
-  a.size == b.size and every i in 0..a.size { a[i].is_on_curve == b[i].is_on_curve }
+  a.size == b.size and every i in 0..a.size { a[i].kind == b[i].kind }
 }
 
 // True if the contour can be given this rotation, and then has the reference's sequence.
@@ -205,9 +222,9 @@ fn mean(total: Int, count: Size) -> Coordinate {
   Coordinate(total / count)
 }
 
-// Returns the rotation that gives the contour the reference's sequence of on-curve and off-curve
-// points, or none if there isn't one. If several do, as for a rectangle, it's the one that brings
-// the points closest to the reference's, and the smallest of those that tie.
+// Returns the rotation that gives the contour the reference's sequence of on-curve, cubic and
+// quadratic points, or none if there isn't one. If several do, as for a rectangle, it's the one
+// that brings the points closest to the reference's, and the smallest of those that tie.
 pub fn align(reference: Contour, contour: Contour) -> Alignment? {
   claim if result is some(best) {
     fits(reference, contour, best.rotation)
@@ -265,7 +282,7 @@ fn measure_rotated(reference: [Point], points: [Point], rotation: Size) -> i128?
 
     at = i + rotation
     q = points[if at < points.size { at } else { at - points.size }]
-    if p.is_on_curve != q.is_on_curve { return none }
+    if p.kind != q.kind { return none }
 
     dx = Int(p.x) - Int(q.x)
     dy = Int(p.y) - Int(q.y)

@@ -1,6 +1,6 @@
 // Reads a glyph's name and outline from GLIF, the XML that a UFO keeps each glyph in.
 
-import ./contour { Contour, Coordinate, Point, max_coordinate, max_count }
+import ./contour { Contour, Coordinate, Point, PointKind, max_coordinate, max_count }
 import ./elements { Invalid, Reader }
 import ./glyph { Outline }
 
@@ -70,14 +70,20 @@ fn read_contour(edit reader: Reader, may_be_anchor: Bool) -> Contour? {
   claim if succeeds { reader.remaining() <= old reader.remaining() }
 
   var contour = Contour { points: [] }, starts_with_named_move = false
+  var first_on_curve_type: Text? = none
   while reader.next_child(3) {
     decreases reader.remaining()
 
     if reader.name != "point" { fail unexpected(reader) }
 
-    is_on_curve = match reader.attribute("type") else "offcurve" {
-      "offcurve" => false
-      "line" | "curve" | "qcurve" => true
+    point_type = reader.attribute("type") else "offcurve"
+    kind: PointKind = match point_type {
+      "offcurve" => :quadratic
+      "line" | "qcurve" => :on_curve
+      "curve" => {
+        make_last_curve_cubic(edit contour.points)
+        :on_curve
+      }
       "move" => {
         if not contour.points.is_empty() {
           fail reader.error("a move isn't its contour's first point")
@@ -85,25 +91,33 @@ fn read_contour(edit reader: Reader, may_be_anchor: Bool) -> Contour? {
 
         contour.is_open = true
         starts_with_named_move = reader.attribute("name") is not none
-        true
+        :on_curve
       }
       else => fail reader.error("a point's type isn't move, line, offcurve, curve or qcurve")
     }
 
+    if kind is :on_curve and first_on_curve_type is none { first_on_curve_type = point_type }
     if contour.points.size == max_count { fail reader.error("the contour has too many points") }
-    contour.points.push(Point {
-      x: coordinate(reader, "x"),
-      y: coordinate(reader, "y"),
-      is_on_curve,
-    })
+    contour.points.push(Point { x: coordinate(reader, "x"), y: coordinate(reader, "y"), kind })
 
     require_empty(edit reader, depth: 4)
   }
 
+  // A closed contour's last curve ends at its first on-curve point.
+  if first_on_curve_type == "curve" { make_last_curve_cubic(edit contour.points) }
+
   if may_be_anchor and starts_with_named_move and contour.points.size == 1 { none } else { contour }
 }
 
-// Coordinates only choose among start points and orders, so whole units are exact enough.
+// An off-curve point is read as quadratic, until the end of its curve says otherwise.
+fn make_last_curve_cubic(edit points: [Point]) {
+  for at in reverse 0..points.size {
+    if points[at].kind is :on_curve { return }
+    points[at].kind = :cubic
+  }
+}
+
+// Coordinates only decide start points, orders and directions, so whole units are exact enough.
 fn coordinate(reader: Reader, axis: Str) -> Coordinate {
   number = reader.attribute(axis)?.trim().to_float()
     else fail reader.error("a point has no number for {axis}")

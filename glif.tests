@@ -1,4 +1,4 @@
-import ./shapes { off, on }
+import ./shapes { cubic, off, on, sequence }
 import ./written { Name, Part, glif_of, outline_of }
 
 fn with_outline(elements: Str, format: Int = 2) -> Text {
@@ -34,7 +34,7 @@ test "a glyph with every part of the format is read" {
     """
 
   contours = [
-    Contour { points: [on(10, -20), off(30, 41), off(50, 60), on(70, 80)] },
+    Contour { points: [on(10, -20), cubic(30, 41), cubic(50, 60), on(70, 80)] },
     Contour { points: [on(0, 0), off(1, 2), on(3, 4)], is_open: true },
   ]
 
@@ -82,11 +82,25 @@ test read_x {
   ""            => none
 }
 
-test "any points that are written are read back" (points: List<Point>) {
+test "any points that are written are read back" (drawn: List<(Coordinate, Coordinate, Bool)>) {
+  points = drawn.map(((x, y, is_on_curve)) => if is_on_curve { on(x, y) } else { off(x, y) })
   written = points.map(
-    p => "<point x='{p.x}' y='{p.y}' {if p.is_on_curve { "type='qcurve'" } else { "" }}/>"
+    p => "<point x='{p.x}' y='{p.y}' {if p.kind is :on_curve { "type='qcurve'" } else { "" }}/>"
   )
   expect parse(with_points(written.join("\n"))).outline.contours == [Contour { points }]
+}
+
+fn is_read_as(types: Str, letters: Str) -> Bool {
+  points = types.words().map(word => "<point x='0' y='0' type='{word}'/>")
+  parse(with_points(points.join(""))).outline.contours[0].points == sequence(letters).points
+}
+
+test "an off-curve point is cubic just if the next on-curve point along its contour is a curve" {
+  expect is_read_as("line offcurve offcurve curve offcurve qcurve offcurve line", "xccxoxox")
+  expect is_read_as("offcurve curve offcurve qcurve offcurve", "cxoxc")
+  expect is_read_as("offcurve qcurve offcurve curve offcurve", "oxcxo")
+  expect is_read_as("move offcurve curve offcurve", "xcxo")
+  expect is_read_as("offcurve offcurve offcurve", "ooo")
 }
 
 test "any glyph that's written is read back, with each part in its place" (

@@ -1,7 +1,8 @@
 // Compares one glyph's outline in two masters.
 
 import ./contour {
-  Contour, can_fit, fits, is_closest_start, max_count, needed_rotation, starts_right,
+  Contour, all_quadratic, has_fitting_start, can_fit, fits, is_closest_start, max_count,
+  needed_rotation, starts_right,
 }
 import ./direction { directed }
 import ./order { is_as_good_as, is_fitting_order, is_in_order, is_unmoved, pair_up }
@@ -33,6 +34,9 @@ pub type Mismatch =
   // The contour is clockwise in one master and counterclockwise in the other. It has to be reversed
   // before its points can be compared.
   | direction(contour: Size)
+  // Some start lines up the on-curve and off-curve points, but each that does pairs a cubic curve
+  // with a quadratic one.
+  | curve_kind(contour: Size)
 
 pub Mismatch is Shown {
   fn text(self) -> Text {
@@ -50,6 +54,7 @@ pub Mismatch is Shown {
       :point_sequence(at) => "contour {at} has another sequence of on-curve and off-curve points"
       :start_point(at, _, rotation) => "contour {at} should start at its point {rotation}"
       :direction(at) => "contour {at} runs the other way"
+      :curve_kind(at) => "contour {at} has curves of different kinds"
     }
   }
 }
@@ -104,7 +109,7 @@ spec fn is_true_of_contours(reference: [Contour], contours: [Contour], mismatch:
     :missing | :components(_, _) | :contour_count(_, _) => false
     :contour_order(order) => not is_in_order(reference.map(directed), contours.map(directed))
       and is_fitting_order(reference.map(directed), contours.map(directed), order)
-    :point_count(at, _, _) | :open_or_closed(at, _) | :point_sequence(at) =>
+    :point_count(at, _, _) | :open_or_closed(at, _) | :point_sequence(at) | :curve_kind(at) =>
       at < contours.size and is_true_of_pair(reference[at], contours[at], mismatch)
     :start_point(at, partner, _) => at < contours.size
       and partner < reference.size
@@ -126,6 +131,9 @@ spec fn is_true_of_pair(reference: Contour, contour: Contour, mismatch: Mismatch
     :point_sequence(_) => contour.points.size == reference.points.size
       and contour.is_open == reference.is_open
       and not can_fit(reference, contour)
+      and not can_fit(all_quadratic(reference), all_quadratic(contour))
+    :curve_kind(_) =>
+      not can_fit(reference, contour) and can_fit(all_quadratic(reference), all_quadratic(contour))
     :start_point(_, _, rotation) =>
       not starts_right(reference, contour) and is_closest_start(reference, contour, rotation)
   }
@@ -135,7 +143,7 @@ spec fn is_true_of_pair(reference: Contour, contour: Contour, mismatch: Mismatch
 pub spec fn contour_of(mismatch: Mismatch) -> Size? {
   match mismatch {
     :missing | :components(_, _) | :contour_count(_, _) | :contour_order(_) => none
-    :point_count(at, _, _) | :open_or_closed(at, _) | :point_sequence(at) => at
+    :point_count(at, _, _) | :open_or_closed(at, _) | :point_sequence(at) | :curve_kind(at) => at
     :start_point(at, _, _) | :direction(at) => at
   }
 }
@@ -360,7 +368,11 @@ fn compare_contour(
 
   if is_reversed(reference, contour) { return :direction(contour: at) }
 
-  rotation = needed_rotation(reference, contour) else return :point_sequence(contour: at)
+  rotation = needed_rotation(reference, contour) else {
+    is_kind_alone = has_fitting_start(all_quadratic(reference), all_quadratic(contour))
+    return if is_kind_alone { :curve_kind(contour: at) } else { :point_sequence(contour: at) }
+  }
+
   if rotation == 0 { return none }
   :start_point(contour: at, reference_contour: reference_at, rotation)
 }

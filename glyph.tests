@@ -1,5 +1,5 @@
 import math { tau }
-import ./contour { Coordinate, Point }
+import ./contour { Coordinate, Point, PointKind }
 import ./shapes { circle, on, opened, rectangle, sequence, started_at }
 
 fn mismatches(reference: [Contour], contours: [Contour]) -> List<Mismatch> {
@@ -31,6 +31,19 @@ test "each contour's mismatch is reported" {
     :open_or_closed(contour: 2, is_open: true),
     :start_point(contour: 3, reference_contour: 3, rotation: 1),
   ]
+}
+
+test "a rotation lines up the kinds of curve too" {
+  expect mismatches([sequence("xccxoo")], [sequence("xooxcc")]) == [:start_point(0, 0, 3)]
+}
+
+test "the kinds of curve are only blamed if nothing else keeps a start from fitting" {
+  expect mismatches([sequence("xccxx")], [sequence(each("xooxx", "oxxxo"))]) == [:curve_kind(0)]
+  expect mismatches([sequence("xccxx")], [sequence("xoxox")]) == [:point_sequence(0)]
+
+  arch = opened(sequence("xccxoox"))
+  expect mismatches([arch], [opened(sequence("xooxccx"))]) == [:curve_kind(0)]
+  expect mismatches([arch], [opened(sequence("xxccxoo"))]) == [:point_sequence(0)]
 }
 
 test "a contour that repeats the reference's sequence twice gets no rotation" {
@@ -142,23 +155,22 @@ test words {
   :point_sequence(1)                 => "contour 1 has another sequence of on-curve and off-curve points"
   :start_point(1, 0, 3)              => "contour 1 should start at its point 3"
   :direction(1)                      => "contour 1 runs the other way"
+  :curve_kind(1)                     => "contour 1 has curves of different kinds"
 }
 
 // Small coordinates and short contours make ties and look-alike contours common.
 type Small = i32 where 0 <= it <= 3
-data PointInBoth { is_on_curve: Bool, light: (Small, Small), bold: (Small, Small) }
+data PointInBoth { kind: PointKind, light: (Small, Small), bold: (Small, Small) }
 
 data ContourInBoth { points: List<PointInBoth>, bold_start: u8, bold_place: u8 }
   where points.size <= 6
 
 fn in_light(both: ContourInBoth) -> Contour {
-  Contour {
-    points: both.points.map(p => Point { x: p.light.0, y: p.light.1, is_on_curve: p.is_on_curve }),
-  }
+  Contour { points: both.points.map(p => Point { x: p.light.0, y: p.light.1, kind: p.kind }) }
 }
 
 fn in_bold(both: ContourInBoth) -> Contour {
-  points = both.points.map(p => Point { x: p.bold.0, y: p.bold.1, is_on_curve: p.is_on_curve })
+  points = both.points.map(p => Point { x: p.bold.0, y: p.bold.1, kind: p.kind })
   started_at(Contour { points }, Int(both.bold_start) % (points.size + 1))
 }
 
@@ -385,7 +397,7 @@ fn hexagon(letters: Str, left: Coordinate, height: Coordinate = 100) -> Contour 
 const lopsided = "xxoxoo"
 
 test "a reversed contour gets no other mismatch, whatever its sequence" {
-  bold = backward(hexagon(each(lopsided, "ooxoxx", "xxxxxx"), 0))
+  bold = backward(hexagon(each(lopsided, "ooxoxx", "xxxxxx", "xxcxcc"), 0))
   expect mismatches([hexagon(lopsided, 0)], [bold]) == [:direction(contour: 0)]
 }
 

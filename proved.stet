@@ -65,7 +65,7 @@ spec fn is_fixed_by(reference: Contour, contour: Contour, rotation: Int) -> Bool
     and not contour.is_open
     and 0 < rotation < size
     and every i in 0..size {
-      contour.points[(i + rotation) % size].is_on_curve == reference.points[i].is_on_curve
+      contour.points[(i + rotation) % size].kind == reference.points[i].kind
     }
 }
 
@@ -218,7 +218,7 @@ pub proof fn a_stem_from_another_corner_is_reported(light: Contour, bold: Contou
 // True if the points go counterclockwise around a rectangle, from its bottom left corner.
 spec fn is_rectangle(points: [Point]) -> Bool {
   points.size == 4
-    and (every point in points { point.is_on_curve })
+    and (every point in points { point.kind is :on_curve })
     and points[0].x == points[3].x
     and points[1].x == points[2].x
     and points[0].x < points[1].x

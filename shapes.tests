@@ -2,8 +2,9 @@
 
 import ./contour { Contour, Coordinate, Point }
 
-pub fn on(x: Coordinate, y: Coordinate) -> Point { Point { x, y, is_on_curve: true } }
-pub fn off(x: Coordinate, y: Coordinate) -> Point { Point { x, y, is_on_curve: false } }
+pub fn on(x: Coordinate, y: Coordinate) -> Point { Point { x, y, kind: :on_curve } }
+pub fn off(x: Coordinate, y: Coordinate) -> Point { Point { x, y, kind: :quadratic } }
+pub fn cubic(x: Coordinate, y: Coordinate) -> Point { Point { x, y, kind: :cubic } }
 
 pub fn rectangle(
   left: Coordinate,
@@ -35,9 +36,16 @@ pub fn circle(radius: Coordinate) -> Contour {
   }
 }
 
-// A contour with an on-curve point for each x and an off-curve one for each o, all at the origin.
+// A contour with an on-curve point for each x and a cubic one for each c and a quadratic one for
+// each o, all at the origin.
 pub fn sequence(letters: Str) -> Contour {
-  Contour { points: letters.bytes.map(letter => Point { x: 0, y: 0, is_on_curve: letter == 'x' }) }
+  Contour {
+    points: letters.bytes.map(letter => match letter {
+      'x' => on(0, 0)
+      'c' => cubic(0, 0)
+      else => off(0, 0)
+    }),
+  }
 }
 
 pub fn opened(contour: Contour) -> Contour { Contour { ..contour, is_open: true } }

@@ -1,6 +1,6 @@
 // Generated glyphs for the other tests, as both the text of a file and the outline that it holds.
 
-import ./contour { Contour, Coordinate, Point }
+import ./contour { Contour, Coordinate, Point, PointKind }
 import ./glyph { Outline }
 
 pub type Kind = untyped | offcurve | line | curve | qcurve
@@ -28,10 +28,10 @@ pub fn outline_of(parts: [Part]) -> Outline {
   var contours = List<Contour>(), components = List<Text>()
   for part in parts {
     match part {
-      :closed(points) => contours.push(Contour { points: points.map(point_of) })
+      :closed(points) => contours.push(Contour { points: points_of(points, is_open: false) })
       :open(x, y, rest) => {
-        start: List<Point> = [Point { x, y, is_on_curve: true }]
-        contours.push(Contour { points: start + rest.map(point_of), is_open: true })
+        start: List<Point> = [Point { x, y, kind: :on_curve }]
+        contours.push(Contour { points: start + points_of(rest, is_open: true), is_open: true })
       }
       :component(base, _) => components.push(base.text)
     }
@@ -40,8 +40,13 @@ pub fn outline_of(parts: [Part]) -> Outline {
   Outline { contours, components }
 }
 
-fn point_of(point: WrittenPoint) -> Point {
-  Point { x: point.x, y: point.y, is_on_curve: point.kind is :line | :curve | :qcurve }
+fn points_of(points: [WrittenPoint], is_open: Bool) -> List<Point> {
+  kinds = points.map(point => point.kind)
+  List.filled_by(points.size, at => {
+    off_curve: PointKind = if is_cubic(kinds, at, is_open) { :cubic } else { :quadratic }
+    kind = if kinds[at] is :line | :curve | :qcurve { PointKind.on_curve } else { off_curve }
+    Point { x: points[at].x, y: points[at].y, kind }
+  })
 }
 
 // True if the point is off the curve, and the next one that's on it has the type curve.
