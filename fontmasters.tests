@@ -212,3 +212,36 @@ test "the same points pass just if each that's off the curve is of the same kind
   expect advice(parabola(light, is_open), parabola(bold, is_open)).is_empty()
     == not differences.has(true)
 }
+
+test "a slip that every master shares is an error in the first one's file" {
+  (content, reason) = each(
+    ("<Outline><contour/></Outline>", "<Outline> doesn't belong here"),
+    ("<contour><point x='0' y='0'/></contour>", "<contour> doesn't belong here"),
+    (
+      `<outline><contour><point x="0" y="0" tpye="line"/></contour></outline>`,
+      "the attribute tpye doesn't belong on a point",
+    ),
+  )
+
+  for folder in ["light", "bold"] {
+    Fs.write_file("{folder}/a.glif", "<glyph name='a'>\n<advance/>\n{content}\n</glyph>")
+  }
+
+  expect refusal(["light", "bold"]) == "light/a.glif:3: {reason}"
+}
+
+test "a glyph with every element, and a point with every attribute, passes against its copy" {
+  glif = """
+    <glyph name='a' format='2'>
+      <advance width='500'/><unicode hex='0061'/><note>A note</note><image fileName='a.png'/>
+      <guideline y='500'/><anchor x='0' y='0' name='top'/>
+      <outline>
+        <contour><point x='0' y='0' type='line' smooth='yes' name='n' identifier='i'/></contour>
+      </outline>
+      <lib><contour><point tpye='own'/></contour></lib>
+    </glyph>
+    """
+
+  for folder in ["light", "bold"] { Fs.write_file("{folder}/a.glif", glif) }
+  expect check_masters(["light", "bold"]).compatible == ["a"]
+}
