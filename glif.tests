@@ -193,3 +193,43 @@ test "a point, a contour or a component can't hide inside a point or a component
   expect refusal(with_inside(element, "<component base='c'/>"))
     == "4: <component> doesn't belong here"
 }
+
+test "a slip of any one letter in a name that the outline depends on is refused" {
+  whole = with_outline(
+    "<contour><point x='1' y='2' type='curve'/><point x='3' y='4'/></contour><component base='B'/>"
+  )
+
+  // An editor's own mistake would be in an element's end tag too.
+  name = each("glyph", "outline", "contour", "component", "point", "type", "base", "x", "y")
+  at = each(0..name.size)
+  slip = name[..at] + each("", "q", name[at..at + 1].upper_ascii()) + name[at + 1..]
+  damaged = whole
+    .replace("<{name}", "<{slip}")
+    .replace("</{name}", "</{slip}")
+    .replace(" {name}=", " {slip}=")
+  expect parse(damaged) fails Invalid { .. }
+}
+
+const glyph_children = "advance unicode note image guideline anchor outline lib"
+const point_attributes = "x y type smooth name identifier"
+
+test "just the format's own names are taken inside a glyph, and on a point" {
+  words =
+    "{glyph_children} {point_attributes} glyph contour component point base a:b".words().list()
+  word = words[each(0..words.size)]
+  name = each<Text>(word, word.upper_ascii(), "{word}s")
+  format = each(1, 2)
+
+  (before, after) = each(("", ""), ("<advance/>", "<lib/>"))
+  expect refusal("<glyph name='a' format='{format}'>{before}\n<{name}/>{after}</glyph>")
+    == if glyph_children.words().has(name) { "accepted" } else { "2: <{name}> doesn't belong here" }
+
+  if name == "x" or name == "y" or name == "type" { return }
+  point = "<point x='0' {name}='1' y='0' type='{each("move", "line", "offcurve")}'/>"
+  expect refusal(with_outline("<contour>{point}</contour>", format))
+    == if point_attributes.words().has(name) {
+      "accepted"
+    } else {
+      "3: the attribute {name} doesn't belong on a point"
+    }
+}
