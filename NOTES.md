@@ -6,7 +6,6 @@
 - **Should more be compared?** SPEC.md lists contours, point counts and start points. The library adds components, and open against closed, since a glyph that differs in those can't be interpolated at all. It doesn't compare anchors.
 - **Should rotations be held back while a glyph has a contour that can't be fixed?** No new order is suggested then, so two other contours that have changed places aren't noticed, and may each be offered a rotation to match the wrong partner. The glyph is still reported, and the advice is right again once the broken contour is mended.
 - **Should `contents.plist` decide which files count?** SPEC.md says that all the files are read, so it doesn't. A stale `.glif` file counts as a glyph.
-- **Should an unknown attribute, or an unknown element outside the outline, be an error?** Both are passed over, so that an editor's own data does no harm. But a point whose `type` is misspelled as `tpye` is then off-curve, a contour outside `<outline>` isn't compared, and a glyph with `<Outline>` in every master passes as empty.
 
 ## Rules that must always hold
 1. If I rotate a contour by the amount suggested, its on-curve and off-curve points come in the same sequence as the reference master's, with cubic against cubic and quadratic against quadratic.
@@ -34,4 +33,5 @@
 - An open contour is never offered a rotation.
 - A folder that has `metainfo.plist` is a UFO, and only its `glyphs` layer is read. Links are followed. Subfolders aren't searched, and files that begin with `._` are skipped.
 - Files are UTF-8, in GLIF format 1 or 2. Format 1's anchors don't count as contours. An unknown element or stray text anywhere in an outline is an error, and a point or a component can't hold either. So is a comment that isn't closed before the next one.
+- An element directly inside `<glyph>` is an error unless it's advance, unicode, note, image, guideline, anchor, outline or lib. So is an attribute of a point other than x, y, type, smooth, name and identifier. An editor's own data inside `<lib>` is passed over.
 - Coordinates are rounded to whole units, so a wrong start may go unnoticed on a shape that's under a unit across, and its direction may be misread. One that's over a billion units from the origin is an error. So are over a billion points in a contour, or contours in a glyph.

@@ -87,6 +87,15 @@ pub fn Reader.attribute(self, name: Str) -> Text? fails Invalid {
   value
 }
 
+// Returns the first of the latest start tag's attributes that isn't one of `known`.
+pub fn Reader.unknown_attribute(self, known: [Text]) -> Str? {
+  for name, _ in @attributes {
+    if not known.has(name) { return name }
+  }
+
+  none
+}
+
 // Returns a failure that's about the latest start tag.
 pub fn Reader.error(self, reason: Str) -> Invalid {
   Invalid { line: scan.position(@scanner.text, @tag_offset).line, reason }

@@ -26,10 +26,14 @@ pub fn parse(source: Str) -> Glyph fails Invalid {
   while reader.next_child(1) {
     decreases reader.remaining()
 
-    if reader.name != "outline" { continue }
-    if outline is not none { fail reader.error("the glyph has a second <outline>") }
-
-    outline = read_outline(edit reader, has_anchor_contours)
+    match reader.name {
+      "outline" => {
+        if outline is not none { fail reader.error("the glyph has a second <outline>") }
+        outline = read_outline(edit reader, has_anchor_contours)
+      }
+      "advance" | "unicode" | "note" | "image" | "guideline" | "anchor" | "lib" => {}
+      else => fail unexpected(reader)
+    }
   }
 
   // This fails if anything follows the glyph, such as a second one.
@@ -65,6 +69,8 @@ fn read_outline(edit reader: Reader, has_anchor_contours: Bool) -> Outline {
   outline
 }
 
+const point_attributes: List<Text> = ["x", "y", "type", "smooth", "name", "identifier"]
+
 // Returns none if the contour is really an anchor.
 fn read_contour(edit reader: Reader, may_be_anchor: Bool) -> Contour? {
   claim if succeeds { reader.remaining() <= old reader.remaining() }
@@ -75,6 +81,11 @@ fn read_contour(edit reader: Reader, may_be_anchor: Bool) -> Contour? {
     decreases reader.remaining()
 
     if reader.name != "point" { fail unexpected(reader) }
+
+    // A point whose type was misspelled would be read as off-curve.
+    if reader.unknown_attribute(point_attributes) is some(name) {
+      fail reader.error("the attribute {name} doesn't belong on a point")
+    }
 
     point_type = reader.attribute("type") else "offcurve"
     kind: PointKind = match point_type {
@@ -137,5 +148,5 @@ fn require_empty(edit reader: Reader, depth: Size) {
   if reader.next_child(depth) { fail unexpected(reader) }
 }
 
-// Skipping an unknown element of an outline could lose a point or a contour without a word.
+// Skipping an unknown element could lose a point, a contour or the whole outline without a word.
 fn unexpected(reader: Reader) -> Invalid { reader.error("<{reader.name}> doesn't belong here") }

@@ -210,24 +210,23 @@ test "a slip of any one letter in a name that the outline depends on is refused"
   expect parse(damaged) fails Invalid { .. }
 }
 
-const glyph_children = "advance unicode note image guideline anchor outline lib"
-const point_attributes = "x y type smooth name identifier"
+const in_a_glyph = "advance unicode note image guideline anchor outline lib"
+const on_a_point = "x y type smooth name identifier"
 
 test "just the format's own names are taken inside a glyph, and on a point" {
-  words =
-    "{glyph_children} {point_attributes} glyph contour component point base a:b".words().list()
+  words = "{in_a_glyph} {on_a_point} glyph contour component point base a:b".words().list()
   word = words[each(0..words.size)]
   name = each<Text>(word, word.upper_ascii(), "{word}s")
   format = each(1, 2)
 
   (before, after) = each(("", ""), ("<advance/>", "<lib/>"))
   expect refusal("<glyph name='a' format='{format}'>{before}\n<{name}/>{after}</glyph>")
-    == if glyph_children.words().has(name) { "accepted" } else { "2: <{name}> doesn't belong here" }
+    == if in_a_glyph.words().has(name) { "accepted" } else { "2: <{name}> doesn't belong here" }
 
   if name == "x" or name == "y" or name == "type" { return }
   point = "<point x='0' {name}='1' y='0' type='{each("move", "line", "offcurve")}'/>"
   expect refusal(with_outline("<contour>{point}</contour>", format))
-    == if point_attributes.words().has(name) {
+    == if on_a_point.words().has(name) {
       "accepted"
     } else {
       "3: the attribute {name} doesn't belong on a point"
