@@ -1,11 +1,7 @@
 # Notes
 
 ## Open questions
-- **Which file format?** SPEC.md names none. The library reads UFO's `.glif` files.
-- **Is a start point wrong if the sequence of on-curve and off-curve points already matches?** A rectangle or an O has the same sequence from every corner, and twists if two masters start at different ones. So the answer here is yes, when another start brings the points closer to the reference's. A slant is let pass, and is known by leaving the points' heights best matched as they stand. On a contour with very many points it may be up to 35 degrees, and less the more the two sizes differ (26 if one is twice as large). Two look-alike contours that have changed places are found in the same way. A shape that's meant to turn between masters, or two that are meant to cross, is reported too, and there's no way to waive that.
-- **Should more be compared?** SPEC.md lists contours, point counts and start points. The library adds components, and open against closed, since a glyph that differs in those can't be interpolated at all. It doesn't compare anchors.
-- **Should rotations be held back while a glyph has a contour that can't be fixed?** No new order is suggested then, so two other contours that have changed places aren't noticed, and may each be offered a rotation to match the wrong partner. The glyph is still reported, and the advice is right again once the broken contour is mended.
-- **Should `contents.plist` decide which files count?** SPEC.md says that all the files are read, so it doesn't. A stale `.glif` file counts as a glyph.
+- **Should an outline inside another of a glyph's elements be an error?** Whatever is inside advance, unicode, note, image, guideline and anchor is passed over, as it is inside lib. So a glyph whose `<outline>` is inside its `<advance>` in every master passes as empty.
 
 ## Rules that must always hold
 1. If I rotate a contour by the amount suggested, its on-curve and off-curve points come in the same sequence as the reference master's, with cubic against cubic and quadratic against quadratic.
@@ -19,19 +15,23 @@
 9. Every glyph that a compatible glyph is built from is in the list of compatible glyphs too.
 
 ## Other rules
+- Components, and open against closed, are compared. Anchors aren't.
 - A glyph is known by the name inside its file, letter for letter. Two files of one master with the same glyph name are an error.
 - A glyph that any master lacks is incompatible, so a sparse master is reported. If the first master lacks it, the first that has it is its reference.
 - Each master is compared only with the reference. One master alone is only checked for its components. No masters, or a folder with no `.glif` files, is an error.
 - A glyph's faulty components are those of its reference master. One that only another master uses shows as that master's `Components` mismatch.
 - If the numbers of contours differ, no contour is compared, and none is offered a rotation.
+- A start point is wrong if another brings the points closer to the reference's, even where the sequence already matches. A slant is let pass, and is known by leaving the points' heights best matched as they stand. On a contour with very many points it may be up to 35 degrees, and less the more the two sizes differ (26 if one is twice as large).
+- A shape that's meant to turn between masters, or two that are meant to cross, is reported too, and there's no way to waive that.
 - Contours are out of order if two would be closer to the reference's in each other's places.
 - They're also out of order if some other order is closer, as for a ring of dots that have each moved one place. But that's let pass as a slant if no two have changed places in height. Contours within 10 units of each other's height count as level.
 - Contours are paired as if each ran its partner's way, so being reversed neither causes a new order nor prevents one. Where either of two has no direction, they're measured as they're drawn.
 - A new order is only suggested if every contour then fits. Otherwise they're compared where they stand. The order pairs them row by row if that leaves no two to swap, and is otherwise the closest, which on a large slanted grid with uneven rows may not be the one that was drawn.
+- Rotations aren't held back because another contour can't be fixed. No new order is suggested then, so two that have changed places may each be reported against the wrong partner, until the broken one is mended.
 - A contour with its partner's point count and the opposite direction is reported for that alone, and gets no rotation. Its start is only checked once it's been reversed.
 - Off-curve points at the end of a closed contour belong to the curve that ends at its first on-curve point. Those at the end of an open one are quadratic, as are those of a contour with no on-curve point.
 - An open contour is never offered a rotation.
-- A folder that has `metainfo.plist` is a UFO, and only its `glyphs` layer is read. Links are followed. Subfolders aren't searched, and files that begin with `._` are skipped.
+- A folder that has `metainfo.plist` is a UFO, and only its `glyphs` layer is read. Links are followed. Subfolders aren't searched, and files that begin with `._` are skipped. `contents.plist` isn't read, so a stale `.glif` file counts as a glyph.
 - Files are UTF-8, in GLIF format 1 or 2. Format 1's anchors don't count as contours. An unknown element or stray text anywhere in an outline is an error, and a point or a component can't hold either. So is a comment that isn't closed before the next one.
 - An element directly inside `<glyph>` is an error unless it's advance, unicode, note, image, guideline, anchor, outline or lib. So is an attribute of a point other than x, y, type, smooth, name and identifier. An editor's own data inside `<lib>` is passed over.
 - Coordinates are rounded to whole units, so a wrong start may go unnoticed on a shape that's under a unit across, and its direction may be misread. One that's over a billion units from the origin is an error. So are over a billion points in a contour, or contours in a glyph.
