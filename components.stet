@@ -126,12 +126,6 @@ pub fn unranked(components: [Text], ranks: Ranks) -> List<Text> {
   var found = List<Text>(), seen = Set<Text>()
   for at, name in components {
     invariant every other: Text { seen.has(other) == components[..at].has(other) }
-    invariant every other: Text {
-      found.has(other) == (seen.has(other) and not ranks.has(other))
-    }
-
-    invariant every other in found { components.find(other) is some(first) and first < at }
-    invariant is_by_first_use(found, components)
 
     if seen.add(name) and not ranks.has(name) { found.push(name) }
   }

@@ -33,12 +33,7 @@ pub fn direction_of(contour: Contour) -> Direction {
   if contour.is_open or points.is_empty() { return 0 }
 
   var total = edge_area(points[points.size - 1], points[0])
-  for at in 1..points.size {
-    invariant total == swept_area(points[..at]) + cross(points[points.size - 1], points[0])
-    invariant -at * max_edge_area <= total <= at * max_edge_area
-
-    total += edge_area(points[at - 1], points[at])
-  }
+  for at in 1..points.size { total += edge_area(points[at - 1], points[at]) }
 
   if total > 0 { 1 } else if total < 0 { -1 } else { 0 }
 }

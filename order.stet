@@ -171,7 +171,6 @@ pub fn pair_up(reference: [Directed], contours: [Directed]) -> List<Size> {
     prove every other: List<Size> { not is_fitting_order(reference, contours, other) } by {
       if is_fitting_order(reference, contours, other) {
         assignment.assignments_are_permutations(other, unmoved)
-        prove other.has(at)
       }
     }
 
@@ -193,9 +192,6 @@ pub fn pair_up(reference: [Directed], contours: [Directed]) -> List<Size> {
   if could_stay and assignment.add_up(costs, order) == assignment.add_up(costs, unmoved) {
     return unmoved
   }
-
-  proof assignment.assignments_are_permutations(order, unmoved)
-  proof cheapest_order_moves_something(reference, contours, costs, order)
 
   // On a slanted grid, the closest order would move dots that are where they were drawn.
   order_by_rows(reference, contours) else order
@@ -275,10 +271,8 @@ fn has_crossed_pair(reference: [Directed], contours: [Directed], margin: Margin)
   var in_place = List<i128?>.filled(contours.size, none)
   for j in 0..contours.size {
     invariant holds_own_costs(reference, contours, in_place)
-    invariant is_uncrossed(reference[..j], contours[..j], margin)
 
     for i in 0..j {
-      invariant holds_own_costs(reference, contours, in_place)
       invariant every k in 0..i {
         not is_crossed(reference[k], reference[j], contours[k], contours[j], margin)
       }

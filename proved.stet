@@ -233,6 +233,7 @@ pub proof fn masters_agree_in_either_order(a: Master, b: Master, name: Text) {
   prove every depth: Size {
     matches_down_to([a, b], name, depth) == matches_down_to([b, a], name, depth)
   } by {
+    // Each direction of the equality is the same argument.
     glyph_matches_in_reverse([a, b], [b, a], name, depth)
     glyph_matches_in_reverse([b, a], [a, b], name, depth)
   }
@@ -253,7 +254,6 @@ proof fn ring_has_no_end(masters: [Master], ring: [Text], at: Int, depth: Int) {
   claim not matches_down_to(masters, ring[at], depth)
 
   next = if at + 1 < ring.size { at + 1 } else { 0 }
-  prove components_of(masters, 0, ring[at]).has(ring[next])
   if depth > 0 { ring_has_no_end(masters, ring, next, depth - 1) }
 }
 
@@ -405,10 +405,10 @@ proof fn either_can_be_reversed(a: Contour, b: Contour, rotation: Int) {
   (a1, a2, b1, b2) = (a.points[..cut], a.points[cut..], b.points[..cut], b.points[cut..])
   prove rotated(reversed(a).points, rotation) == a1.reversed() + a2.reversed()
   prove rotated(reversed(b).points, rotation) == b1.reversed() + b2.reversed()
-  prove same_sequence(a1, b1.reversed()) and same_sequence(a2, b2.reversed())
-  prove same_sequence(b1, a1.reversed()) and same_sequence(b2, a2.reversed())
   distance_adds_up(a1, a2, b1.reversed(), b2.reversed())
   distance_adds_up(b1, b2, a1.reversed(), a2.reversed())
+
+  // Each of the two pieces is paired with the other contour's same piece, backward.
   distance_to_reversed_is_symmetric(a1, b1)
   distance_to_reversed_is_symmetric(a2, b2)
 }
@@ -421,7 +421,6 @@ proof fn distance_to_reversed_is_symmetric(a: [Point], b: [Point]) {
   last = a.size - 1
   distance_to_reversed_is_symmetric(a[..last], b[1..])
   prove b.reversed()[..last] == b[1..].reversed()
-  prove a.reversed() == a[last..] + a[..last].reversed()
   distance_adds_up(b[..1], b[1..], a[last..], a[..last].reversed())
 }
 
@@ -504,9 +503,7 @@ proof fn turned_rectangle_is_further(a: [Point], b: [Point], turn: Int) {
   distance_of_four(a, rotated(b, turn))
   prove width * bold_width >= width * width >= 1 and height * bold_height >= height * height >= 1
   prove distance(a, rotated(b, turn)) - distance(a, b)
-      >= 2 * (width * bold_width + height * bold_height) by {
-    cases turn
-  }
+    >= 2 * (width * bold_width + height * bold_height)
 
   spread_of_rectangle(a)
 }
@@ -535,10 +532,6 @@ proof fn spread_of_rectangle(a: [Point]) {
 proof fn rectangle_has_an_area(a: [Point]) {
   require is_rectangle(a)
   claim exact_area(a) > 0
-
-  prove exact_area(a)
-    == cross(a[0], a[1]) + cross(a[1], a[2]) + cross(a[2], a[3]) + cross(a[3], a[0])
-  prove exact_area(a) == 2 * (a[2].x - a[0].x) * (a[2].y - a[0].y)
 }
 
 proof fn start_keeps_area(points: [Point], start: Int) {
@@ -556,7 +549,6 @@ proof fn reversing_negates_area(points: [Point]) {
   if points.size < 2 { return }
   last = points.size - 1
   reversing_negates_area(points[..last])
-  prove points.reversed() == points[last..] + points[..last].reversed()
   swept_area_adds_up(points[last..], points[..last].reversed())
 }
 

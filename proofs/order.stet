@@ -20,15 +20,3 @@ spec fn holds_own_costs(reference: [Directed], contours: [Directed], costs: [i12
     if costs[i] is some(cost) { cost == pair_cost(reference[i], contours[i]) } else { true }
   }
 }
-
-proof fn cheapest_order_moves_something(
-  reference: [Directed],
-  contours: [Directed],
-  costs: Costs,
-  order: [Size],
-) {
-  require is_cost_table(reference, contours, costs)
-  require assignment.is_assignment(costs, order), not assignment.has_better_swap(costs, order)
-
-  claim is_uncrossed(reference, contours, 0) or any i in 0..order.size { order[i] != i }
-}
