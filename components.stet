@@ -1,5 +1,7 @@
 // Works out which glyphs can be built, given the components that each is built from.
 
+part proofs/components
+
 // The names of each glyph's components.
 pub type Parts = Map<Text, List<Text>>
 
@@ -30,15 +32,14 @@ pub fn rank_buildable(parts: Parts) -> Ranks {
 
   users = users_of(parts)
 
-  // `fresh` are the ranked glyphs that their users may still be waiting for.
+  // `awaited` has the components that each unranked glyph is still waiting for, and `fresh` has the
+  // ranked glyphs that haven't been crossed off there yet.
   var ranks = Ranks(), fresh = List<Text>(), awaited = Map<Text, Set<Text>>()
   for name, components in parts {
-    invariant is_sound(parts, ranks) and is_numbered(ranks)
+    invariant is_consistent(parts, ranks, fresh, awaited)
     invariant every other, _ in ranks { not _rest.has(other) and fresh.has(other) }
-    invariant every other in fresh { ranks.has(other) }
     invariant every other, _ in awaited { not _rest.has(other) }
     invariant every other, _ in parts { _rest.has(other) or ranks.has(other) or awaited.has(other) }
-    invariant is_waiting(parts, ranks, awaited)
 
     if components.is_empty() {
       ranks[name] = ranks.size
@@ -50,8 +51,7 @@ pub fn rank_buildable(parts: Parts) -> Ranks {
 
   while fresh.pop() is some(component) {
     decreases fresh.size + awaited.size
-    invariant is_sound(parts, ranks) and is_numbered(ranks) and is_waiting(parts, ranks, awaited)
-    invariant every other in fresh { ranks.has(other) }
+    invariant is_consistent(parts, ranks, fresh, awaited)
     invariant every other, _ in parts { ranks.has(other) or awaited.has(other) }
     invariant every _, lacking in awaited {
       every other in lacking { not ranks.has(other) or fresh.has(other) }
@@ -61,8 +61,7 @@ pub fn rank_buildable(parts: Parts) -> Ranks {
     names = users.get(component) else continue
     for at, name in names {
       invariant fresh.size + awaited.size == left and ranks.has(component)
-      invariant is_sound(parts, ranks) and is_numbered(ranks) and is_waiting(parts, ranks, awaited)
-      invariant every other in fresh { ranks.has(other) }
+      invariant is_consistent(parts, ranks, fresh, awaited)
       invariant every other, _ in parts { ranks.has(other) or awaited.has(other) }
       invariant every user, lacking in awaited {
         every other in lacking {
@@ -81,22 +80,6 @@ pub fn rank_buildable(parts: Parts) -> Ranks {
   }
 
   ranks
-}
-
-spec fn is_numbered(ranks: Ranks) -> Bool {
-  every _, rank in ranks { rank < ranks.size }
-}
-
-// True if each glyph in `awaited` has no rank, and waits for some of its own components, among
-// which are all that have none.
-spec fn is_waiting(parts: Parts, ranks: Ranks, awaited: Map<Text, Set<Text>>) -> Bool {
-  every name, lacking in awaited {
-    parts.get(name) is some(components)
-      and not ranks.has(name)
-      and not lacking.is_empty()
-      and (every component in lacking { components.has(component) })
-      and every component in components { lacking.has(component) or ranks.has(component) }
-  }
 }
 
 // Returns the glyphs that each component is used in.
