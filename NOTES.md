@@ -25,6 +25,7 @@
 - A shape that's meant to turn between masters, or two that are meant to cross, is reported too, and there's no way to waive that.
 - Contours are out of order if two would be closer to the reference's in each other's places.
 - They're also out of order if some other order is closer, as for a ring of dots that have each moved one place. But that's let pass as a slant if no two have changed places in height. Contours within 10 units of each other's height count as level.
+- So are contours that don't all fit where they stand, but would in another order.
 - Contours are paired as if each ran its partner's way, so being reversed neither causes a new order nor prevents one. Where either of two has no direction, they're measured as they're drawn.
 - A new order is only suggested if every contour then fits. Otherwise they're compared where they stand. The order pairs them row by row if that leaves no two to swap, and is otherwise the closest, which on a large slanted grid with uneven rows may not be the one that was drawn.
 - Rotations aren't held back because another contour can't be fixed. No new order is suggested then, so two that have changed places may each be reported against the wrong partner, until the broken one is mended.

@@ -54,7 +54,7 @@ Each folder is a UFO, or a folder of `.glif` files. The first is the reference. 
 | `OpenOrClosed` | The contour is open in only one of the masters |
 | `Components` | The glyph is built from other glyphs than the reference's is, or from the same in another order |
 
-A closed contour's direction is the sign of the area of the polygon through all its points, on-curve and off-curve. An open contour, or one whose area is zero, has no direction, so it's never reported as reversed.
+A closed contour's direction is the sign of the area of the polygon through all its points, on-curve and off-curve, once they're rounded to whole units. An open contour, or one whose area is zero, has no direction, so it's never reported as reversed.
 
 An off-curve point is cubic if the next on-curve point along its contour has the type `curve`, and otherwise it's quadratic. The two count as different in a contour's sequence of points.
 
@@ -71,7 +71,7 @@ A folder or a file that can't be read ends the call with a `ReadError` that name
 - Each mismatch is true of the glyph, with the right numbers. None is given twice, no contour has two, and a contour that has none matches its partner, unless the numbers of contours differ. That, and a difference in components, is always reported.
 - Two masters get the same verdict on each glyph in either order.
 - Every glyph in every master is in the report once, nothing else is, and both lists are sorted.
-- A compatible glyph is in every master, with the same components, the same number of contours, and the same sequence of points in each. None of its contours runs against the reference's, or has a cubic point where that has a quadratic one, or the reverse. An outline is compatible with its own copy.
+- A compatible glyph is in every master, with the same components, the same number of contours, and the same sequence of points in each. None of its contours runs against the reference's, or has a cubic point where that has a quadratic one, or the reverse. An outline has no mismatch against its own copy.
 - An incompatible glyph's reference is the first master that has it. It lists just the masters that differ from that one, once each and in order. It names just those of the reference's components that aren't compatible, once each and in the order of first use. It always has a master or a component to show.
 - A glyph is compatible just when its outlines match, and so do those of all that it's built from, down to glyphs that have no components. So every component of a compatible glyph is in the compatible list, and no compatible glyph leads back to itself.
 - A start that gives the right sequence is wrong just when another is closer, and either matches the points' heights as well or gains more than the tolerance. Closeness is the sum of the squared distances between paired points. The tolerance is an eighth of the smaller contour's spread, which is the same sum taken to its center.
@@ -82,7 +82,7 @@ A folder or a file that can't be read ends the call with a `ReadError` that name
 - There's no report if one of those files can't be read or parsed, or if two in one master have the same glyph name.
 - No file is ever changed.
 
-**The whole library** never panics, whatever the files hold, and parsing a file and comparing the masters both come to an end. That doesn't cover running out of memory, a disk that never answers, or the generated Rust crate. Nor does it limit the time: a glyph whose contours are out of order, or have changed places in height, takes memory that grows with the square of their number, and time with up to the cube.
+**The whole library** never panics, whatever the files hold, and parsing a file and comparing the masters both come to an end. That doesn't cover running out of memory, a disk that never answers, or the generated Rust crate. Nor does it limit the time: a glyph whose contours are out of order, don't fit where they stand, or have changed places in height, can take memory that grows with the square of their number, and time with up to the cube.
 
 ## What's only tested
 - That the parser's outline is the one that the file describes, including which points are cubic, and that it accepts a good file and refuses a damaged one. Generated glyphs and families are written out in several spellings, and have to be read back with each point, contour and component in its place.

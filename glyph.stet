@@ -4,7 +4,7 @@ import ./contour {
   Contour, all_quadratic, has_fitting_start, can_fit, fits, is_closest_start, max_count,
   needed_rotation, starts_right,
 }
-import ./direction { directed }
+import ./direction { directed, exact_area }
 import ./order { is_as_good_as, is_fitting_order, is_in_order, is_unmoved, pair_up }
 
 // `components` are the names of the other glyphs that are drawn as part of this one.
@@ -76,6 +76,15 @@ pub spec fn matches(reference: Contour, contour: Contour) -> Bool {
 }
 
 pub fn is_reversed(reference: Contour, contour: Contour) -> Bool {
+  spec expected = exact_area(reference.points)
+  spec found = exact_area(contour.points)
+
+  claim result
+    == (contour.points.size == reference.points.size
+      and not contour.is_open
+      and not reference.is_open
+      and (expected < 0 < found or found < 0 < expected))
+
   directed(contour).runs_against(directed(reference))
 }
 
