@@ -265,11 +265,23 @@ proof fn glyph_matches_in_reverse(forward: [Master], back: [Master], name: Text,
 
   if not matches_down_to(forward, name, depth) { return }
   outlines_match_in_reverse(forward, back, name)
-  prove every component in components_of(forward, 0, name) {
+  prove every component in components_of(back, 0, name) {
     depth > 0 and matches_down_to(back, component, depth - 1)
   } by {
     glyph_matches_in_reverse(forward, back, component, depth - 1)
   }
+
+  matches_if_components_do(back, name, depth)
+}
+
+// This is just the definition, but unfolding it in a proof of its own keeps the search short.
+proof fn matches_if_components_do(masters: [Master], name: Text, depth: Int) {
+  require outlines_match(masters, name)
+  require every component in components_of(masters, 0, name) {
+    depth > 0 and matches_down_to(masters, component, depth - 1)
+  }
+
+  claim matches_down_to(masters, name, depth)
 }
 
 proof fn outlines_match_in_reverse(forward: [Master], back: [Master], name: Text) {
