@@ -245,3 +245,53 @@ test "a glyph with every element, and a point with every attribute, passes again
   for folder in ["light", "bold"] { Fs.write_file("{folder}/a.glif", glif) }
   expect check_masters(["light", "bold"]).compatible == ["a"]
 }
+
+test "a damaged component, or an element where only text belongs, is an error in the first file" {
+  (content, reason) = each(
+    (
+      `<outline><component base="b" xOfset="4"/></outline>`,
+      "the attribute xOfset doesn't belong on a component",
+    ),
+    (
+      `<outline><component base="b" yOffset="abc"/></outline>`,
+      "a component has no number for yOffset",
+    ),
+    (
+      `<outline><component base="b" xScale="nan"/></outline>`,
+      "a component has no number for xScale",
+    ),
+    (
+      `<outline><component base="b" xOffset="1000000001"/></outline>`,
+      "a component's xOffset isn't within 1000000000 units of the origin",
+    ),
+    ("<advance><outline/></advance>", "<outline> doesn't belong here"),
+    ("<note>A <b/> note</note>", "<b> doesn't belong here"),
+  )
+
+  for folder in ["light", "bold"] {
+    Fs.write_file("{folder}/a.glif", "<glyph name='a'>\n<unicode/>\n{content}\n</glyph>")
+    save("{folder}/b.glif", "b")
+  }
+
+  expect refusal(["light", "bold"]) == "light/a.glif:3: {reason}"
+}
+
+test "a note's text, a lib's outline and a component with every attribute pass against a copy" {
+  glif = """
+    <glyph name='a'>
+      <note>A note</note>
+      <outline>
+        <component base='b' xScale='1' xyScale='0' yxScale='0.2' yScale='0.75'
+          xOffset='12.5' yOffset='-3' identifier='i'/>
+      </outline>
+      <lib><outline><contour/></outline></lib>
+    </glyph>
+    """
+
+  for folder in ["light", "bold"] {
+    Fs.write_file("{folder}/a.glif", glif)
+    save("{folder}/b.glif", "b")
+  }
+
+  expect check_masters(["light", "bold"]).compatible == ["a", "b"]
+}
