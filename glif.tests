@@ -232,3 +232,53 @@ test "just the format's own names are taken inside a glyph, and on a point" {
       "3: the attribute {name} doesn't belong on a point"
     }
 }
+
+const component_offsets = "xOffset yOffset"
+const component_scales = "xScale xyScale yxScale yScale"
+
+test "just the format's own attributes are taken on a component" {
+  known = "{component_offsets} {component_scales} identifier"
+  words = "{known} {on_a_point} Base a:b".words().list()
+  word = words[each(0..words.size)]
+  name = each<Text>(word, word.lower_ascii(), word.upper_ascii(), "{word}s")
+  if name == "base" { return }
+
+  expect refusal(with_outline("<component {name}='1' base='b'/>", format: each(1, 2)))
+    == if known.words().has(name) {
+      "accepted"
+    } else {
+      "3: the attribute {name} doesn't belong on a component"
+    }
+}
+
+test "an offset takes just what a coordinate does, and a scale takes any finite number" {
+  finite = each("0", " -7 ", "+.5", "6e1", "1000000000.4", "-1000000000.5", "1e300", "1e-300")
+  damaged = each("", " ", "abc", "1,5", "1 2", "4px", "nan", "NaN", "inf", "-Infinity", "1e999")
+  for name in "{component_offsets} {component_scales}".words() {
+    is_too_far = component_offsets.words().has(name) and read_x(finite) is none
+    expect refusal(with_outline("<component base='b' {name}='{finite}'/>"))
+      == if is_too_far {
+        "3: a component's {name} isn't within 1000000000 units of the origin"
+      } else {
+        "accepted"
+      }
+
+    expect refusal(with_outline("<component base='b' {name}='{damaged}'/>"))
+      == "3: a component has no number for {name}"
+  }
+}
+
+test "only a lib can hide an element, though text is passed over in all but the outline" {
+  parents = in_a_glyph.words().filter(name => name != "outline")
+  parent = parents[each(0..parents.size)]
+  text = each("", "a > b &amp; c", "<![CDATA[<outline/>]]>", "a<!-- <b/> --><?c <d/> ?>e")
+  (start, end) = ("<glyph name='a' format='{each(1, 2)}'><{parent}>{text}\n", "</{parent}></glyph>")
+  expect refusal("{start}{text}{end}") == "accepted"
+
+  children = "{in_a_glyph} contour component point b".words().list()
+  child = children[each(0..children.size)]
+  for element in ["<{child}/>", "<{child}>\n</{child}>"] {
+    expect refusal("{start}{element}{text}{end}")
+      == if parent == "lib" { "accepted" } else { "2: <{child}> doesn't belong here" }
+  }
+}
