@@ -1,7 +1,7 @@
 # Notes
 
 ## Open questions
-- **Should an outline inside another of a glyph's elements be an error?** Whatever is inside advance, unicode, note, image, guideline and anchor is passed over, as it is inside lib. So a glyph whose `<outline>` is inside its `<advance>` in every master passes as empty.
+None.
 
 ## Rules that must always hold
 1. If I rotate a contour by the amount suggested, its on-curve and off-curve points come in the same sequence as the reference master's, with cubic against cubic and quadratic against quadratic.
@@ -34,5 +34,6 @@
 - An open contour is never offered a rotation.
 - A folder that has `metainfo.plist` is a UFO, and only its `glyphs` layer is read. Links are followed. Subfolders aren't searched, and files that begin with `._` are skipped. `contents.plist` isn't read, so a stale `.glif` file counts as a glyph.
 - Files are UTF-8, in GLIF format 1 or 2. Format 1's anchors don't count as contours. An unknown element or stray text anywhere in an outline is an error, and a point or a component can't hold either. So is a comment that isn't closed before the next one.
-- An element directly inside `<glyph>` is an error unless it's advance, unicode, note, image, guideline, anchor, outline or lib. So is an attribute of a point other than x, y, type, smooth, name and identifier. An editor's own data inside `<lib>` is passed over.
+- An element directly inside `<glyph>` is an error unless it's advance, unicode, note, image, guideline, anchor, outline or lib. So is any element inside the first six, though text there is passed over, as is all that's inside `<lib>`.
+- An attribute of a point is an error unless it's x, y, type, smooth, name or identifier. One of a component is an error unless it's base, xScale, xyScale, yxScale, yScale, xOffset, yOffset or identifier. So is an offset or a scale that isn't a finite number, and an offset beyond the limit for coordinates.
 - Coordinates are rounded to whole units, so a wrong start may go unnoticed on a shape that's under a unit across, and its direction may be misread. One that's over a billion units from the origin is an error. So are over a billion points in a contour, or contours in a glyph.

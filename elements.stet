@@ -29,7 +29,8 @@ pub spec fn Reader.remaining(self) -> Int { @scanner.rest.size }
 
 // Moves to the next child of the open element at `depth`, past whatever is left of the child
 // before. Returns false once that element has ended. The root is at depth 1, and is the child of 0.
-pub fn Reader.next_child(edit self, depth: Size) -> Bool fails Invalid {
+// Text among the children is refused, unless the element `holds_text`.
+pub fn Reader.next_child(edit self, depth: Size, holds_text: Bool = false) -> Bool fails Invalid {
   claim terminates
   claim if succeeds {
     @remaining() <= old @remaining() - if result { 1 } else { 0 }
@@ -41,7 +42,8 @@ pub fn Reader.next_child(edit self, depth: Size) -> Bool fails Invalid {
     invariant @remaining() <= old @remaining()
     decreases @remaining()
 
-    @skip_text(is_allowed: @open.size > depth)
+    may_have_text = holds_text or @open.size > depth
+    @skip_text(is_allowed: may_have_text)
     if @scanner.is_at_end() {
       if @has_root and @open.is_empty() { return false }
       fail @syntax_error("the document ends too soon")
@@ -54,7 +56,7 @@ pub fn Reader.next_child(edit self, depth: Size) -> Bool fails Invalid {
       }
     } else if @scanner.eat("<?") {
       _ = @read_until("?>")
-    } else if @open.size > depth and @scanner.eat("<![CDATA[") {
+    } else if may_have_text and @scanner.eat("<![CDATA[") {
       _ = @read_until("]]>")
     } else if not @has_root and @scanner.eat("<!DOCTYPE") {
       // Its own declarations could add attributes or elements, which would be missed here.

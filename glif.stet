@@ -31,7 +31,10 @@ pub fn parse(source: Str) -> Glyph fails Invalid {
         if outline is not none { fail reader.error("the glyph has a second <outline>") }
         outline = read_outline(edit reader, has_anchor_contours)
       }
-      "advance" | "unicode" | "note" | "image" | "guideline" | "anchor" | "lib" => {}
+      "advance" | "unicode" | "note" | "image" | "guideline" | "anchor" => {
+        if reader.next_child(2, holds_text: true) { fail unexpected(reader) }
+      }
+      "lib" => {}
       else => fail unexpected(reader)
     }
   }
@@ -59,7 +62,7 @@ fn read_outline(edit reader: Reader, has_anchor_contours: Bool) -> Outline {
         outline.contours.push(contour)
       }
       "component" => {
-        outline.components.push(required(reader, "base"))
+        outline.components.push(read_component(reader))
         require_empty(edit reader, depth: 3)
       }
       else => fail unexpected(reader)
@@ -67,6 +70,21 @@ fn read_outline(edit reader: Reader, has_anchor_contours: Bool) -> Outline {
   }
 
   outline
+}
+
+const component_attributes: List<Text> = [
+  "base", "xScale", "xyScale", "yxScale", "yScale", "xOffset", "yOffset", "identifier",
+]
+
+fn read_component(reader: Reader) -> Text {
+  require_known_attributes(reader, component_attributes)
+  base = required(reader, "base")
+  for name in ["xOffset", "yOffset"] { _ = coordinate(reader, name, if_absent: 0.0) }
+  for name in ["xScale", "xyScale", "yxScale", "yScale"] {
+    _ = number(reader, name, if_absent: 0.0)
+  }
+
+  base
 }
 
 const point_attributes: List<Text> = ["x", "y", "type", "smooth", "name", "identifier"]
@@ -81,11 +99,7 @@ fn read_contour(edit reader: Reader, may_be_anchor: Bool) -> Contour? {
     decreases reader.remaining()
 
     if reader.name != "point" { fail unexpected(reader) }
-
-    // A point whose type was misspelled would be read as off-curve.
-    if reader.unknown_attribute(point_attributes) is some(name) {
-      fail reader.error("the attribute {name} doesn't belong on a point")
-    }
+    require_known_attributes(reader, point_attributes)
 
     point_type = reader.attribute("type") else "offcurve"
     kind: PointKind = match point_type {
@@ -129,13 +143,26 @@ fn make_last_curve_cubic(edit points: [Point]) {
 }
 
 // Coordinates only decide start points, orders and directions, so whole units are exact enough.
-fn coordinate(reader: Reader, axis: Str) -> Coordinate {
-  number = reader.attribute(axis)?.trim().to_float()
-    else fail reader.error("a point has no number for {axis}")
-  whole = number.round().to_int(-max_coordinate, max_coordinate)
-    else fail reader.error("a point's {axis} isn't within {max_coordinate} units of the origin")
+fn coordinate(reader: Reader, attribute: Str, if_absent: F64? = none) -> Coordinate {
+  whole = number(reader, attribute, if_absent).round().to_int(-max_coordinate, max_coordinate)
+    else fail reader.error(
+      "a {reader.name}'s {attribute} isn't within {max_coordinate} units of the origin"
+    )
 
   Coordinate(whole)
+}
+
+// The result is always finite.
+fn number(reader: Reader, attribute: Str, if_absent: F64?) -> F64 {
+  found = if reader.attribute(attribute) is some(text) { text.trim().to_float() } else { if_absent }
+  found else fail reader.error("a {reader.name} has no number for {attribute}")
+}
+
+// A misspelled attribute would get its default, so a point might be read as off-curve.
+fn require_known_attributes(reader: Reader, known: [Text]) {
+  if reader.unknown_attribute(known) is some(name) {
+    fail reader.error("the attribute {name} doesn't belong on a {reader.name}")
+  }
 }
 
 fn required(reader: Reader, attribute: Str) -> Text {

@@ -90,6 +90,10 @@ fn element(name: Str, attributes: Str, spelling: Spelling) -> Text {
     :double_quotes => "<{name}\n\t{attributes.replace("'", "\"").replace("=", " = ")} />"
     :end_tag => "<{name} {attributes}> <!-- --> </{name}>"
     :after_comment => "<!-- <{name} {attributes}/> --><{name} {attributes}/>"
-    :extra_attributes => "<{name} name='x=\"9\"/>' {attributes} identifier='type'/>"
+    :extra_attributes => if name == "point" {
+      "<point name='x=\"9\"/>' {attributes} identifier='type'/>"
+    } else {
+      "<{name} identifier='base=\"9\"/>' {attributes}/>"
+    }
   }
 }
