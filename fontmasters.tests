@@ -295,3 +295,73 @@ test "a note's text, a lib's outline and a component with every attribute pass a
 
   expect check_masters(["light", "bold"]).compatible == ["a", "b"]
 }
+
+fn use(base: Str, x: Int, y: Int, scales: Str = "") -> Text {
+  "<component base='{base}' xOffset='{x}' yOffset='{y}' {scales}/>"
+}
+
+// Saves a master whose glyph x has this outline, beside the glyphs that it may be built from.
+fn save_composite(folder: Str, outline: [Text]) {
+  for name in "i I V dot e acute parenleft".words() { save("{folder}/{name}.glif", name) }
+  Fs.write_file("{folder}/x.glif", "<glyph name='x'><outline>{outline.join("")}</outline></glyph>")
+}
+
+// Returns what's said of the second outline.
+fn composite_advice(first: [Text], second: [Text]) -> List<Text> {
+  save_composite("first", first)
+  save_composite("second", second)
+  report = check_masters(["first", "second"])
+  glyph = report.incompatible.first() else return []
+  glyph.masters[0].mismatches.map(mismatch => "{mismatch}")
+}
+
+const new_order = "the components should come in the order"
+
+test "two uses of a component that have changed places are put in order" {
+  (light, bold) = ([use("i", 0, 0), use("i", 368, 0)], [use("i", 542, 0), use("i", 0, 0)])
+  expect composite_advice(light, bold) == ["{new_order} [1, 0]"]
+  expect composite_advice(bold, light) == ["{new_order} [1, 0]"]
+  expect composite_advice(light, bold.reversed()).is_empty()
+}
+
+test "a glyph that's built from one whose components have changed places is at fault too" {
+  for folder in ["first", "second"] {
+    Fs.write_file("{folder}/y.glif", "<glyph name='y'><outline>{use("x", 0, 0)}</outline></glyph>")
+  }
+
+  (light, bold) = ([use("i", 0, 0), use("i", 368, 0)], [use("i", 542, 0), use("i", 0, 0)])
+  save_composite("first", light)
+  save_composite("second", bold)
+  expect check_masters(["first", "second"]).incompatible.map(g => (g.name, g.faulty_components))
+    == [("x", []), ("y", ["x"])]
+
+  save_composite("second", bold.reversed())
+  expect check_masters(["first", "second"]).incompatible.is_empty()
+}
+
+test "one order covers all the components, unless their names or numbers differ" {
+  light = [use("V", 0, 0), use("I", 700, 0), use("I", 1000, 0)]
+  (v, near, far) = (use("V", 0, 0), use("I", 780, 0), use("I", 1150, 0))
+  expect composite_advice(light, [far, near, v]) == ["{new_order} [2, 1, 0]"]
+  expect composite_advice(light, [near, far, v]) == ["{new_order} [2, 0, 1]"]
+  expect composite_advice(light, [v, use("V", 780, 0), far])
+    == ["the components are [V, V, I], not [V, I, I]"]
+}
+
+test "four uses of a dot that have each moved to the next corner are out of order" {
+  light = [use("dot", 0, 0), use("dot", 400, 0), use("dot", 400, 400), use("dot", 0, 400)]
+  bold = light[1..] + light[..1]
+  expect composite_advice(light, bold) == ["{new_order} [3, 0, 1, 2]"]
+  expect composite_advice(bold, light) == ["{new_order} [1, 2, 3, 0]"]
+}
+
+test "components may slant, start from one place, or cross those of another glyph" {
+  (dot, unplaced) = (use("dot", 0, 0), Text("<component base='dot'/>"))
+  (light, bold) = each(
+    ([dot, use("dot", 0, 400)], [dot, use("dot", 85, 400)]),
+    ([unplaced, unplaced], [use("dot", 300, 0), dot]),
+    ([use("e", 0, 0), use("acute", 200, 0)], [use("e", 900, 0), use("acute", 0, 0)]),
+  )
+
+  expect composite_advice(light, bold).is_empty() and composite_advice(bold, light).is_empty()
+}
