@@ -3,6 +3,7 @@
 import ./contour { Contour, Coordinate, Point, PointKind, max_coordinate, max_count }
 import ./elements { Invalid, Reader }
 import ./glyph { Outline }
+import ./placement { Component }
 
 pub data Glyph { name: Text, outline: Outline }
 
@@ -76,15 +77,16 @@ const component_attributes: List<Text> = [
   "base", "xScale", "xyScale", "yxScale", "yScale", "xOffset", "yOffset", "identifier",
 ]
 
-fn read_component(reader: Reader) -> Text {
+fn read_component(reader: Reader) -> Component {
   require_known_attributes(reader, component_attributes)
   base = required(reader, "base")
-  for name in ["xOffset", "yOffset"] { _ = coordinate(reader, name, if_absent: 0.0) }
+  x = coordinate(reader, "xOffset", if_absent: 0.0)
+  y = coordinate(reader, "yOffset", if_absent: 0.0)
   for name in ["xScale", "xyScale", "yxScale", "yScale"] {
     _ = number(reader, name, if_absent: 0.0)
   }
 
-  base
+  Component { base, x, y }
 }
 
 const point_attributes: List<Text> = ["x", "y", "type", "smooth", "name", "identifier"]

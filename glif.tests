@@ -38,8 +38,8 @@ test "a glyph with every part of the format is read" {
     Contour { points: [on(0, 0), off(1, 2), on(3, 4)], is_open: true },
   ]
 
-  expect parse(source)
-    == Glyph { name: "a&é", outline: Outline { contours, components: ["acute"] } }
+  components = [Component { base: "acute", x: 120 }]
+  expect parse(source) == Glyph { name: "a&é", outline: Outline { contours, components } }
 }
 
 test "a space has no contours" {
@@ -62,7 +62,7 @@ test "a glyph that doesn't give its format is read as format 2" {
 
 test "names are kept letter for letter" {
   glyph = parse("<glyph name=' A '><outline><component base=' B '/></outline></glyph>")
-  expect glyph.name == " A " and glyph.outline.components == [" B "]
+  expect glyph.name == " A " and glyph.outline.components == [Component { base: " B " }]
 }
 
 fn read_x(written: Str) -> Int? {
@@ -80,6 +80,13 @@ test read_x {
   "1000000001"  => none
   "-1000000001" => none
   ""            => none
+}
+
+test "an offset is rounded as a coordinate is" {
+  written = each(" 7 ", "2.5", "-2.5", "-2.4", "1000000000.4")
+  glyph = parse(with_outline("<component base='b' xOffset='{written}' yOffset='{written}'/>"))
+  component = glyph.outline.components[0]
+  expect read_x(written) == Int(component.x) and component.y == component.x
 }
 
 test "any points that are written are read back" (drawn: List<(Coordinate, Coordinate, Bool)>) {

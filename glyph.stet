@@ -6,9 +6,10 @@ import ./contour {
 }
 import ./direction { directed, exact_area }
 import ./order { is_as_good_as, is_fitting_order, is_in_order, is_unmoved, pair_up }
+import ./placement { Component, bases }
 
-// `components` are the names of the other glyphs that are drawn as part of this one.
-pub data Outline { contours: List<Contour>, components: List<Text> = [] }
+// `components` are the other glyphs that are drawn as part of this one.
+pub data Outline { contours: List<Contour>, components: List<Component> = [] }
   where contours.size <= max_count
 
 // One way in which a master's glyph differs from the reference master's. `expected` is what the
@@ -62,7 +63,7 @@ pub Mismatch is Shown {
 // True if the two have the same components, and the same contours in the same order, each with the
 // same direction, and the same sequence of points from the same start.
 pub spec fn interpolates(reference: Outline, outline: Outline) -> Bool {
-  reference.components == outline.components
+  bases(reference.components) == bases(outline.components)
     and contours_match(reference.contours, outline.contours)
 }
 
@@ -101,7 +102,9 @@ pub spec fn is_good_advice(reference: [Contour], contours: [Contour], mismatch: 
 // True if the mismatch is really there, and its numbers and names are those of the two outlines.
 pub spec fn is_true_of(reference: Outline, outline: Outline, mismatch: Mismatch) -> Bool {
   if mismatch is :components(expected, found) {
-    expected == reference.components and found == outline.components and found != expected
+    expected == bases(reference.components)
+      and found == bases(outline.components)
+      and found != expected
   } else {
     is_true_of_contours(reference.contours, outline.contours, mismatch)
   }
@@ -253,8 +256,8 @@ pub fn compare(reference: Outline, outline: Outline) -> List<Mismatch> {
   claim every mismatch in result { is_true_of(reference, outline, mismatch) }
   claim has_no_repeats(result)
   claim agrees_with_order(result)
-  claim if outline.components != reference.components {
-    result.has(:components(expected: reference.components, found: outline.components))
+  claim if bases(outline.components) != bases(reference.components) {
+    result.has(:components(expected: bases(reference.components), found: bases(outline.components)))
   }
 
   claim if outline.contours.size == reference.contours.size {
@@ -275,9 +278,8 @@ pub fn compare(reference: Outline, outline: Outline) -> List<Mismatch> {
   claim compare_contours(reference.contours, outline.contours).is_prefix_of(result)
 
   var mismatches = compare_contours(reference.contours, outline.contours)
-  if outline.components != reference.components {
-    mismatches.push(:components(expected: reference.components, found: outline.components))
-  }
+  (expected, found) = (bases(reference.components), bases(outline.components))
+  if found != expected { mismatches.push(:components(expected, found)) }
 
   mismatches
 }

@@ -1,6 +1,6 @@
 import math { tau }
 import ./contour { Coordinate, Point, PointKind }
-import ./shapes { circle, on, opened, rectangle, sequence, started_at }
+import ./shapes { built_from, circle, on, opened, rectangle, sequence, started_at }
 
 fn mismatches(reference: [Contour], contours: [Contour]) -> List<Mismatch> {
   compare(Outline { contours: reference }, Outline { contours })
@@ -119,12 +119,11 @@ test "a much larger master doesn't hide a turn" {
 }
 
 test "components have to be the same, in the same order" {
-  reference = Outline { contours: [], components: ["a", "acute"] }
+  reference = built_from(["a", "acute"])
   expect compare(reference, reference).is_empty()
 
   found = each<List<Text>>(["acute", "a"], ["a"], ["a", "grave"])
-  expect compare(reference, Outline { contours: [], components: found })
-    == [:components(expected: ["a", "acute"], found)]
+  expect compare(reference, built_from(found)) == [:components(expected: ["a", "acute"], found)]
 }
 
 test "contours that are out of order still get their rotations" {

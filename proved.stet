@@ -12,6 +12,7 @@ import ./order {
   Margin, cost_at, heights, is_crossed, is_fitting_order, is_uncrossed, no_order_is_closer,
   order_cost, pair_cost, positions, uneven_row,
 }
+import ./placement { bases }
 import ./report {
   Master, compare_masters, components_of, is_compatible, matches_down_to, outlines_match,
 }
@@ -90,7 +91,7 @@ pub proof fn compatible_glyphs_have_the_same_points(masters: [Master]) {
       every master in masters {
         master.get(name) is some(outline)
           and masters[0].get(name) is some(reference)
-          and outline.components == reference.components
+          and bases(outline.components) == bases(reference.components)
           and outline.contours.size == reference.contours.size
           and every i, contour in outline.contours {
             contour.is_open == reference.contours[i].is_open
@@ -127,7 +128,7 @@ pub proof fn compatible_glyphs_are_built_from_compatible_ones(masters: [Master])
     every name in report.compatible {
       every master in masters {
         master.get(name) is some(outline)
-          and every component in outline.components { report.compatible.has(component) }
+          and every component in outline.components { report.compatible.has(component.base) }
       }
     }
   }
@@ -151,7 +152,7 @@ pub proof fn no_compatible_glyph_leads_back_to_itself(masters: [Master], ring: [
 spec fn is_ring(masters: [Master], ring: [Text]) -> Bool {
   every at, name in ring {
     masters.first()?.get(name) is some(outline)
-      and outline.components.has(ring[if at + 1 < ring.size { at + 1 } else { 0 }])
+      and bases(outline.components).has(ring[if at + 1 < ring.size { at + 1 } else { 0 }])
   }
 }
 

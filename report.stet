@@ -6,6 +6,7 @@ import ./components {
   Parts, Ranks, is_by_first_use, is_complete, is_sound, rank_buildable, unranked,
 }
 import ./glyph { Mismatch, Outline, compare, interpolates }
+import ./placement { bases }
 
 // A master's outlines, by the name of the glyph.
 pub type Master = Map<Text, Outline>
@@ -56,7 +57,7 @@ pub spec fn matches_down_to(masters: [Master], name: Text, depth: Int) -> Bool {
 
 pub spec fn components_of(masters: [Master], at: Int, name: Text) -> [Text] {
   outline = masters.get(at)?.get(name) else return []
-  outline.components
+  bases(outline.components)
 }
 
 // True if the glyph names just those of its reference's components that aren't compatible.
@@ -128,7 +129,7 @@ pub fn compare_masters(masters: [Master]) -> Report {
     if ranks.has(name) {
       compatible.push(name)
     } else {
-      components = masters[entries[at].reference][name].components
+      components = bases(masters[entries[at].reference][name].components)
       glyph = IncompatibleGlyph { ..entries[at], faulty_components: unranked(components, ranks) }
       prove is_accurate(masters, glyph)
       prove blames_the_right_components(masters, glyph)
@@ -181,7 +182,10 @@ fn check_glyphs(masters: [Master], names: [Text]) -> (List<IncompatibleGlyph>, P
     invariant every i in 0..at { parts.has(names[i]) or not outlines_match(masters, names[i]) }
 
     entry = check_glyph(masters, name)
-    if entry.masters.is_empty() { parts[name] = masters[entry.reference][name].components }
+    if entry.masters.is_empty() {
+      parts[name] = bases(masters[entry.reference][name].components)
+    }
+
     entries.push(entry)
   }
 

@@ -1,4 +1,5 @@
-import ./shapes { sequence }
+import ./placement { Component }
+import ./shapes { built_from, sequence }
 
 // A master whose glyphs each have one contour, with the given sequence of points.
 fn master(glyphs: [(Str, Str)]) -> Master {
@@ -55,8 +56,6 @@ test "a glyph that the first master lacks is still compared among the others" {
 test "one master has nothing to differ from" {
   expect compare_masters([master([("a", "xoo")])]) == Report { compatible: ["a"], incompatible: [] }
 }
-
-fn built_from(components: [Text]) -> Outline { Outline { contours: [], components } }
 
 fn faults(report: Report) -> List<Text> {
   report.incompatible.map(glyph => "{glyph.name}: {glyph.faulty_components.join(" ")}")
@@ -119,7 +118,7 @@ fn composed(glyphs: [Composite], is_bold: Bool) -> Master {
       Text(glyph.name.name),
       Outline {
         contours: [sequence(if is_bold and glyph.is_broken { "xxxx" } else { "xxx" })],
-        components: glyph.components.map(letter => Text(letter.name)),
+        components: glyph.components.map(letter => Component { base: letter.name }),
       },
     ),
   )
@@ -130,7 +129,8 @@ fn will_interpolate(light: Master, bold: Master, name: Text, path: List<Text>) -
   outline = light.get(name) else return false
   bold.get(name) == outline
     and not path.has(name)
-    and outline.components.all(component => will_interpolate(light, bold, component, path + [name]))
+    and bases(outline.components)
+      .all(component => will_interpolate(light, bold, component, path + [name]))
 }
 
 test "just those glyphs pass whose every path of components ends, and meets no mismatch" (

@@ -1,6 +1,8 @@
-// Contours for the other tests to use.
+// Contours and components for the other tests to use.
 
 import ./contour { Contour, Coordinate, Point }
+import ./glyph { Outline }
+import ./placement { Component }
 
 pub fn on(x: Coordinate, y: Coordinate) -> Point { Point { x, y, kind: :on_curve } }
 pub fn off(x: Coordinate, y: Coordinate) -> Point { Point { x, y, kind: :quadratic } }
@@ -53,4 +55,9 @@ pub fn opened(contour: Contour) -> Contour { Contour { ..contour, is_open: true 
 // The same contour, starting at its point `start`.
 pub fn started_at(contour: Contour, start: Size) -> Contour {
   Contour { ..contour, points: contour.points[start..] + contour.points[..start] }
+}
+
+// An outline of just these components, all at the origin.
+pub fn built_from(names: [Text]) -> Outline {
+  Outline { contours: [], components: names.map(base => Component { base }) }
 }

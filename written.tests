@@ -2,6 +2,7 @@
 
 import ./contour { Contour, Coordinate, Point, PointKind }
 import ./glyph { Outline }
+import ./placement { Component }
 
 pub type Kind = untyped | offcurve | line | curve | qcurve
 
@@ -13,7 +14,7 @@ pub data WrittenPoint { x: Coordinate, y: Coordinate, kind: Kind, spelling: Spel
 pub type Part =
   | closed(List<WrittenPoint>)
   | open(x: Coordinate, y: Coordinate, rest: List<WrittenPoint>)
-  | component(base: Name, spelling: Spelling)
+  | component(base: Name, x: Coordinate?, y: Coordinate?, spelling: Spelling)
 
 // With so few names, masters often share a glyph. Some differ only by case or by how é is encoded.
 pub table Name | text: Str  | escaped: Str {
@@ -25,7 +26,7 @@ pub table Name | text: Str  | escaped: Str {
 }
 
 pub fn outline_of(parts: [Part]) -> Outline {
-  var contours = List<Contour>(), components = List<Text>()
+  var contours = List<Contour>(), components = List<Component>()
   for part in parts {
     match part {
       :closed(points) => contours.push(Contour { points: points_of(points, is_open: false) })
@@ -33,7 +34,8 @@ pub fn outline_of(parts: [Part]) -> Outline {
         start: List<Point> = [Point { x, y, kind: :on_curve }]
         contours.push(Contour { points: start + points_of(rest, is_open: true), is_open: true })
       }
-      :component(base, _) => components.push(base.text)
+      :component(base, x, y, _) =>
+        components.push(Component { base: base.text, x: x else 0, y: y else 0 })
     }
   }
 
@@ -75,8 +77,16 @@ fn part_text(part: Part) -> Text {
     :closed(points) => "<contour>{points.map(point_text).join("")}</contour>"
     :open(x, y, rest) =>
       "<contour><point x='{x}' y='{y}' type='move'/>{rest.map(point_text).join("\n")}</contour>"
-    :component(base, spelling) => element("component", "base='{base.escaped}'", spelling)
+    :component(base, x, y, spelling) => element(
+      "component",
+      "{optional("yOffset", y)}base='{base.escaped}' {optional("xOffset", x)}",
+      spelling,
+    )
   }
+}
+
+fn optional(attribute: Str, value: Coordinate?) -> Text {
+  if value is some(given) { "{attribute}='{given}' " } else { "" }
 }
 
 fn point_text(point: WrittenPoint) -> Text {
