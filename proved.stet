@@ -12,7 +12,7 @@ import ./order {
   Margin, cost_at, heights, is_crossed, is_fitting_order, is_uncrossed, no_order_is_closer,
   order_cost, pair_cost, positions, uneven_row,
 }
-import ./placement { bases }
+import ./placement { Component, bases }
 import ./report {
   Master, compare_masters, components_of, is_compatible, matches_down_to, outlines_match,
 }
@@ -121,6 +121,33 @@ pub proof fn compatible_glyphs_never_turn_inside_out(masters: [Master]) {
 spec fn turns_inside_out(a: Contour, b: Contour) -> Bool {
   (first, second) = (exact_area(a.points), exact_area(b.points))
   not (a.is_open and b.is_open) and (first < 0 < second or second < 0 < first)
+}
+
+// Two uses of one component that have changed places slide through each other on the way.
+pub proof fn compatible_glyphs_have_no_crossed_components(masters: [Master]) {
+  claim if compare_masters(masters) returns report {
+    every name in report.compatible {
+      every master in masters {
+        master.get(name) is some(outline)
+          and masters[0].get(name) is some(reference)
+          and has_no_crossed_uses(reference.components, outline.components)
+      }
+    }
+  }
+}
+
+spec fn has_no_crossed_uses(reference: [Component], components: [Component]) -> Bool {
+  components.size == reference.size and every j in 0..components.size {
+    every i in 0..j {
+      components[i].base != components[j].base
+        or apart(reference[i], components[i]) + apart(reference[j], components[j])
+          <= apart(reference[i], components[j]) + apart(reference[j], components[i])
+    }
+  }
+}
+
+spec fn apart(a: Component, b: Component) -> Int {
+  (a.x - b.x) * (a.x - b.x) + (a.y - b.y) * (a.y - b.y)
 }
 
 pub proof fn compatible_glyphs_are_built_from_compatible_ones(masters: [Master]) {
