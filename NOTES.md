@@ -13,6 +13,8 @@ None.
 7. A file that can't be read never passes silently, and my files are never changed.
 8. A glyph that's called compatible has no contour that runs against its partner, and no cubic curve paired with a quadratic one.
 9. Every glyph that a compatible glyph is built from is in the list of compatible glyphs too.
+10. A glyph that's called compatible has no two uses of one component that would be closer to the reference's in each other's places.
+11. If I put the components in the order suggested, their names come as the reference's do, and no new order is suggested for them.
 
 ## Other rules
 - Components, and open against closed, are compared. Anchors aren't.
@@ -28,6 +30,7 @@ None.
 - So are contours that don't all fit where they stand, but would in another order.
 - Contours are paired as if each ran its partner's way, so being reversed neither causes a new order nor prevents one. Where either of two has no direction, they're measured as they're drawn.
 - A new order is only suggested if every contour then fits. Otherwise they're compared where they stand. The order pairs them row by row if that leaves no two to swap, and is otherwise the closest, which on a large slanted grid with uneven rows may not be the one that was drawn.
+- Components are paired if a master has just the reference's, each as many times. Each glyph's own uses are paired by the rules above, as if each were a contour of one point at its place. Uses of different glyphs may cross.
 - Rotations aren't held back because another contour can't be fixed. No new order is suggested then, so two that have changed places may each be reported against the wrong partner, until the broken one is mended.
 - A contour with its partner's point count and the opposite direction is reported for that alone, and gets no rotation. Its start is only checked once it's been reversed.
 - Off-curve points at the end of a closed contour belong to the curve that ends at its first on-curve point. Those at the end of an open one are quadratic, as are those of a contour with no on-curve point.
@@ -36,4 +39,4 @@ None.
 - Files are UTF-8, in GLIF format 1 or 2. Format 1's anchors don't count as contours. An unknown element or stray text anywhere in an outline is an error, and a point or a component can't hold either. So is a comment that isn't closed before the next one.
 - An element directly inside `<glyph>` is an error unless it's advance, unicode, note, image, guideline, anchor, outline or lib. So is any element inside the first six, though text there is passed over, as is all that's inside `<lib>`.
 - An attribute of a point is an error unless it's x, y, type, smooth, name or identifier. One of a component is an error unless it's base, xScale, xyScale, yxScale, yScale, xOffset, yOffset or identifier. So is an offset or a scale that isn't a finite number, and an offset beyond the limit for coordinates.
-- Coordinates are rounded to whole units, so a wrong start may go unnoticed on a shape that's under a unit across, and its direction may be misread. One that's over a billion units from the origin is an error. So are over a billion points in a contour, or contours in a glyph.
+- Coordinates are rounded to whole units, so a wrong start may go unnoticed on a shape that's under a unit across, and its direction may be misread. One that's over a billion units from the origin is an error. So are over a billion points in a contour, or contours or components in a glyph.

@@ -2,7 +2,8 @@
 
 pub const max_coordinate = 1_000_000_000
 
-// The most points in a contour, and contours in a glyph. It lets any sum of distances fit an i128.
+// The most points in a contour, and contours or components in a glyph. It lets any sum of distances
+// fit an i128.
 pub const max_count = 1_000_000_000
 
 // A position in whole font units. The range lets the square of any distance fit in an Int.

@@ -63,6 +63,10 @@ fn read_outline(edit reader: Reader, has_anchor_contours: Bool) -> Outline {
         outline.contours.push(contour)
       }
       "component" => {
+        if outline.components.size == max_count {
+          fail reader.error("the glyph has too many components")
+        }
+
         outline.components.push(read_component(reader))
         require_empty(edit reader, depth: 3)
       }

@@ -6,18 +6,19 @@ import ./contour {
 }
 import ./direction { directed, exact_area }
 import ./order { is_as_good_as, is_fitting_order, is_in_order, is_unmoved, pair_up }
-import ./placement { Component, bases }
+import ./placement { Component, arranges, bases, is_arranged, pair_components }
 
 // `components` are the other glyphs that are drawn as part of this one.
 pub data Outline { contours: List<Contour>, components: List<Component> = [] }
-  where contours.size <= max_count
+  where contours.size <= max_count and components.size <= max_count
 
 // One way in which a master's glyph differs from the reference master's. `expected` is what the
-// reference has, and `contour` is a position in the master's own glyph, counting from 0.
+// reference has, and a `contour` or a `component` is a position in the master's own glyph, counting
+// from 0.
 pub type Mismatch =
   // The master doesn't have the glyph.
   | missing
-  // The components differ, or are in another order.
+  // The components' names, or the numbers of them, differ. So none of them has been paired.
   | components(expected: List<Text>, found: List<Text>)
   // The contours can't be paired, so none of them has been compared.
   | contour_count(expected: Size, found: Size)
@@ -38,6 +39,8 @@ pub type Mismatch =
   // Some start lines up the on-curve and off-curve points, but each that does pairs a cubic curve
   // with a quadratic one.
   | curve_kind(contour: Size)
+  // The components match in another order. `order` lists their positions now, as they should come.
+  | component_order(order: List<Size>)
 
 pub Mismatch is Shown {
   fn text(self) -> Text {
@@ -56,14 +59,15 @@ pub Mismatch is Shown {
       :start_point(at, _, rotation) => "contour {at} should start at its point {rotation}"
       :direction(at) => "contour {at} runs the other way"
       :curve_kind(at) => "contour {at} has curves of different kinds"
+      :component_order(order) => "the components should come in the order {order}"
     }
   }
 }
 
-// True if the two have the same components, and the same contours in the same order, each with the
+// True if the two have the same components and contours in the same order, each contour with the
 // same direction, and the same sequence of points from the same start.
 pub spec fn interpolates(reference: Outline, outline: Outline) -> Bool {
-  bases(reference.components) == bases(outline.components)
+  is_arranged(reference.components, outline.components)
     and contours_match(reference.contours, outline.contours)
 }
 
@@ -101,12 +105,22 @@ pub spec fn is_good_advice(reference: [Contour], contours: [Contour], mismatch: 
 
 // True if the mismatch is really there, and its numbers and names are those of the two outlines.
 pub spec fn is_true_of(reference: Outline, outline: Outline, mismatch: Mismatch) -> Bool {
-  if mismatch is :components(expected, found) {
-    expected == bases(reference.components)
-      and found == bases(outline.components)
-      and found != expected
-  } else {
-    is_true_of_contours(reference.contours, outline.contours, mismatch)
+  is_true_of_contours(reference.contours, outline.contours, mismatch)
+    or is_true_of_components(reference.components, outline.components, mismatch)
+}
+
+spec fn is_true_of_components(
+  reference: [Component],
+  components: [Component],
+  mismatch: Mismatch,
+) -> Bool {
+  match mismatch {
+    :components(expected, found) => expected == bases(reference)
+      and found == bases(components)
+      and not is_permutation(expected, found)
+    :component_order(order) =>
+      not is_arranged(reference, components) and arranges(reference, components, order)
+    else => false
   }
 }
 
@@ -118,7 +132,7 @@ spec fn is_true_of_contours(reference: [Contour], contours: [Contour], mismatch:
   }
 
   match mismatch {
-    :missing | :components(_, _) | :contour_count(_, _) => false
+    :missing | :components(_, _) | :contour_count(_, _) | :component_order(_) => false
     :contour_order(order) => not is_in_order(reference.map(directed), contours.map(directed))
       and is_fitting_order(reference.map(directed), contours.map(directed), order)
     :point_count(at, _, _) | :open_or_closed(at, _) | :point_sequence(at) | :curve_kind(at) =>
@@ -137,6 +151,7 @@ spec fn is_true_of_pair(reference: Contour, contour: Contour, mismatch: Mismatch
 
   match mismatch {
     :missing | :components(_, _) | :contour_count(_, _) | :contour_order(_) | :direction(_) => false
+    :component_order(_) => false
     :point_count(_, expected, found) =>
       expected == reference.points.size and found == contour.points.size and found != expected
     :open_or_closed(_, is_open) => is_open == contour.is_open and is_open != reference.is_open
@@ -155,6 +170,7 @@ spec fn is_true_of_pair(reference: Contour, contour: Contour, mismatch: Mismatch
 pub spec fn contour_of(mismatch: Mismatch) -> Size? {
   match mismatch {
     :missing | :components(_, _) | :contour_count(_, _) | :contour_order(_) => none
+    :component_order(_) => none
     :point_count(at, _, _) | :open_or_closed(at, _) | :point_sequence(at) | :curve_kind(at) => at
     :start_point(at, _, _) | :direction(at) => at
   }
@@ -225,7 +241,7 @@ spec fn does_as_well_as(
     match mismatch {
       :contour_order(order) =>
         is_as_good_as(reference.map(directed), contours.map(directed), order, other)
-      :start_point(_, _, _) | :direction(_) | :components(_, _) => true
+      :start_point(_, _, _) | :direction(_) | :components(_, _) | :component_order(_) => true
       else => false
     }
   }
@@ -256,7 +272,7 @@ pub fn compare(reference: Outline, outline: Outline) -> List<Mismatch> {
   claim every mismatch in result { is_true_of(reference, outline, mismatch) }
   claim has_no_repeats(result)
   claim agrees_with_order(result)
-  claim if bases(outline.components) != bases(reference.components) {
+  claim if not is_permutation(bases(reference.components), bases(outline.components)) {
     result.has(:components(expected: bases(reference.components), found: bases(outline.components)))
   }
 
@@ -274,14 +290,25 @@ pub fn compare(reference: Outline, outline: Outline) -> List<Mismatch> {
     }
   }
 
-  // No mismatch of the contours is left out.
-  claim compare_contours(reference.contours, outline.contours).is_prefix_of(result)
+  // No mismatch of the contours or the components is left out.
+  claim result
+    == compare_contours(reference.contours, outline.contours)
+      + compare_components(reference.components, outline.components)
 
-  var mismatches = compare_contours(reference.contours, outline.contours)
-  (expected, found) = (bases(reference.components), bases(outline.components))
-  if found != expected { mismatches.push(:components(expected, found)) }
+  compare_contours(reference.contours, outline.contours)
+    + compare_components(reference.components, outline.components)
+}
 
-  mismatches
+fn compare_components(reference: [Component], components: [Component]) -> List<Mismatch> {
+  require components.size <= max_count
+
+  claim result.is_empty() == is_arranged(reference, components)
+  claim every mismatch in result { is_true_of_components(reference, components, mismatch) }
+  claim has_no_repeats(result)
+
+  order = pair_components(reference, components)
+    else return [:components(expected: bases(reference), found: bases(components))]
+  if is_unmoved(order) { [] } else { [:component_order(order)] }
 }
 
 fn compare_contours(reference: [Contour], contours: [Contour]) -> List<Mismatch> {

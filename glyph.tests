@@ -121,8 +121,9 @@ test "a much larger master doesn't hide a turn" {
 test "components have to be the same, in the same order" {
   reference = built_from(["a", "acute"])
   expect compare(reference, reference).is_empty()
+  expect compare(reference, built_from(["acute", "a"])) == [:component_order([1, 0])]
 
-  found = each<List<Text>>(["acute", "a"], ["a"], ["a", "grave"])
+  found = each<List<Text>>([], ["a"], ["a", "grave"], ["a", "a"], ["acute", "a", "a"])
   expect compare(reference, built_from(found)) == [:components(expected: ["a", "acute"], found)]
 }
 
@@ -155,6 +156,7 @@ test words {
   :start_point(1, 0, 3)              => "contour 1 should start at its point 3"
   :direction(1)                      => "contour 1 runs the other way"
   :curve_kind(1)                     => "contour 1 has curves of different kinds"
+  :component_order([1, 0])           => "the components should come in the order [1, 0]"
 }
 
 // Small coordinates and short contours make ties and look-alike contours common.
