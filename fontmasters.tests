@@ -365,3 +365,27 @@ test "components may slant, start from one place, or cross those of another glyp
 
   expect composite_advice(light, bold).is_empty() and composite_advice(bold, light).is_empty()
 }
+
+const is_mirrored = "is mirrored in only one of the masters"
+
+fn parenleft(scales: Str) -> List<Text> { [use("parenleft", 0, 0, scales)] }
+
+test "a component that's mirrored in only one master is a mismatch" {
+  (light, bold) = (parenleft("xScale='-1'"), parenleft("xScale='-1' yScale='-1'"))
+  expect composite_advice(light, bold) == ["component 0 {is_mirrored}"]
+  expect composite_advice(bold, light) == ["component 0 {is_mirrored}"]
+}
+
+test "a mirrored component passes against any that's mirrored too, or flat" {
+  light = parenleft("xScale='-1'")
+  bold =
+    parenleft(each("xScale='-0.25'", "xScale='0'", "xScale='0' yScale='0' xyScale='1' yxScale='1'"))
+
+  expect composite_advice(light, bold).is_empty() and composite_advice(bold, light).is_empty()
+}
+
+test "the contours' mismatches come first, then the components' order, then the mirrored ones" {
+  light = [Text("<contour>{stem("line")}</contour>"), use("e", 0, 0), use("acute", 200, 0)]
+  expect composite_advice(light, [use("acute", 240, 0, "yScale='-1'"), use("e", 0, 0)])
+    == ["the glyph has 0 contours, not 1", "{new_order} [1, 0]", "component 0 {is_mirrored}"]
+}
