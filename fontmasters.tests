@@ -389,3 +389,36 @@ test "the contours' mismatches come first, then the components' order, then the 
   expect composite_advice(light, [use("acute", 240, 0, "yScale='-1'"), use("e", 0, 0)])
     == ["the glyph has 0 contours, not 1", "{new_order} [1, 0]", "component 0 {is_mirrored}"]
 }
+
+// A scale in tenths, if it's given. So few values often make a flat component, as 0.1 × 0.9 and
+// 0.3 × 0.3 do, though floats would tell those apart.
+type Tenths = Int where -10 <= it <= 10
+data Scales { xx: Tenths?, xy: Tenths?, yx: Tenths?, yy: Tenths? }
+
+fn scales_text(scales: Scales) -> Text {
+  [("xScale", scales.xx), ("xyScale", scales.xy), ("yxScale", scales.yx), ("yScale", scales.yy)]
+    .filter_map(((name, scale)) => scale.map(tenths => "{name}='{F64(tenths) / 10.0}'"))
+    .join(" ")
+}
+
+// The area of a square once it's been scaled, which is negative if it has turned inside out.
+fn scaled_area(scales: Scales) -> Int {
+  (scales.xx else 10) * (scales.yy else 10) - (scales.xy else 0) * (scales.yx else 0)
+}
+
+test "just those components are reported that turn inside out, in the order of their partners" (
+  drawn: List<(Scales, Scales)>,
+) {
+  light = List.filled_by(drawn.size, at => use("dot", 100 * at, 0, scales_text(drawn[at].0)))
+  bold = List.filled_by(drawn.size, at => use("dot", 120 * at, 0, scales_text(drawn[at].1)))
+  flipped = List
+    .filled_by(drawn.size, at => at)
+    .filter(at => scaled_area(drawn[at].0) * scaled_area(drawn[at].1) < 0)
+  expect composite_advice(light, bold) == flipped.map(at => "component {at} {is_mirrored}")
+
+  if drawn.size < 2 { return }
+  backward = List.filled_by(drawn.size, at => drawn.size - 1 - at)
+  expect composite_advice(light, bold.reversed())
+    == [Text("{new_order} {backward}")]
+      + flipped.map(at => "component {backward[at]} {is_mirrored}")
+}
