@@ -13,7 +13,7 @@ None.
 7. A file that can't be read never passes silently, and my files are never changed.
 8. A glyph that's called compatible has no contour that runs against its partner, and no cubic curve paired with a quadratic one.
 9. Every glyph that a compatible glyph is built from is in the list of compatible glyphs too.
-10. A glyph that's called compatible has no two uses of one component that would be closer to the reference's in each other's places.
+10. A glyph that's called compatible has no two uses of one component that would be closer to the reference's in each other's places, and no mirrored component paired with an unmirrored one.
 11. If I put the components in the order suggested, their names come as the reference's do, and no new order is suggested for them.
 
 ## Other rules
@@ -30,7 +30,8 @@ None.
 - So are contours that don't all fit where they stand, but would in another order.
 - Contours are paired as if each ran its partner's way, so being reversed neither causes a new order nor prevents one. Where either of two has no direction, they're measured as they're drawn.
 - A new order is only suggested if every contour then fits. Otherwise they're compared where they stand. The order pairs them row by row if that leaves no two to swap, and is otherwise the closest, which on a large slanted grid with uneven rows may not be the one that was drawn.
-- Components are paired if a master has just the reference's, each as many times. Each glyph's own uses are paired by the rules above, as if each were a contour of one point at its place. Uses of different glyphs may cross.
+- Components are paired if a master has just the reference's, each as many times. Each glyph's own uses are paired by the rules above, as if each were a contour of one point at its place. Uses of different glyphs may cross, and mirroring has no say.
+- Scales are multiplied exactly, as decimals, so 0.1 × 0.9 equals 0.3 × 0.3. Each is read as the shortest decimal that gives the same 64-bit float. That's just as it's written, unless it has over 15 significant digits or is nearer zero than 1e-307. One that's too large for such a float isn't finite.
 - Rotations aren't held back because another contour can't be fixed. No new order is suggested then, so two that have changed places may each be reported against the wrong partner, until the broken one is mended.
 - A contour with its partner's point count and the opposite direction is reported for that alone, and gets no rotation. Its start is only checked once it's been reversed.
 - Off-curve points at the end of a closed contour belong to the curve that ends at its first on-curve point. Those at the end of an open one are quadratic, as are those of a contour with no on-curve point.

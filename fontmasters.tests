@@ -384,6 +384,17 @@ test "a mirrored component passes against any that's mirrored too, or flat" {
   expect composite_advice(light, bold).is_empty() and composite_advice(bold, light).is_empty()
 }
 
+test "mirroring has no say in which components are paired" {
+  light = [use("i", 0, 0, "xScale='-1'"), use("i", each(0, 368), 0)]
+  expect composite_advice(light, [use("i", 0, 0), use("i", 542, 0, "xScale='-1'")])
+    == ["component 0 {is_mirrored}", "component 1 {is_mirrored}"]
+}
+
+test "no component is called mirrored if the names differ" {
+  expect composite_advice(parenleft("xScale='-1'"), parenleft("") + [use("dot", 0, 0)])
+    == ["the components are [parenleft, dot], not [parenleft]"]
+}
+
 test "the contours' mismatches come first, then the components' order, then the mirrored ones" {
   light = [Text("<contour>{stem("line")}</contour>"), use("e", 0, 0), use("acute", 200, 0)]
   expect composite_advice(light, [use("acute", 240, 0, "yScale='-1'"), use("e", 0, 0)])

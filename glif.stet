@@ -3,6 +3,7 @@
 import ./contour { Contour, Coordinate, Point, PointKind, max_coordinate, max_count }
 import ./elements { Invalid, Reader }
 import ./glyph { Outline }
+import ./mirroring { Scale, mirroring_of }
 import ./placement { Component }
 
 pub data Glyph { name: Text, outline: Outline }
@@ -86,11 +87,18 @@ fn read_component(reader: Reader) -> Component {
   base = required(reader, "base")
   x = coordinate(reader, "xOffset", if_absent: 0.0)
   y = coordinate(reader, "yOffset", if_absent: 0.0)
-  for name in ["xScale", "xyScale", "yxScale", "yScale"] {
-    _ = number(reader, name, if_absent: 0.0)
-  }
+  mirroring = mirroring_of(
+    x: scale(reader, "xScale", if_absent: 1.0),
+    xy: scale(reader, "xyScale", if_absent: 0.0),
+    yx: scale(reader, "yxScale", if_absent: 0.0),
+    y: scale(reader, "yScale", if_absent: 1.0),
+  )
 
-  Component { base, x, y }
+  Component { base, x, y, mirroring }
+}
+
+fn scale(reader: Reader, attribute: Str, if_absent: F64) -> Scale {
+  Scale.of(number(reader, attribute, if_absent)) else fail no_number(reader, attribute)
 }
 
 const point_attributes: List<Text> = ["x", "y", "type", "smooth", "name", "identifier"]
@@ -158,10 +166,13 @@ fn coordinate(reader: Reader, attribute: Str, if_absent: F64? = none) -> Coordin
   Coordinate(whole)
 }
 
-// The result is always finite.
 fn number(reader: Reader, attribute: Str, if_absent: F64?) -> F64 {
   found = if reader.attribute(attribute) is some(text) { text.trim().to_float() } else { if_absent }
-  found else fail reader.error("a {reader.name} has no number for {attribute}")
+  found else fail no_number(reader, attribute)
+}
+
+fn no_number(reader: Reader, attribute: Str) -> Invalid {
+  reader.error("a {reader.name} has no number for {attribute}")
 }
 
 // A misspelled attribute would get its default, so a point might be read as off-curve.

@@ -6,7 +6,7 @@ import ./contour {
 }
 import ./direction { directed, exact_area }
 import ./order { is_as_good_as, is_fitting_order, is_in_order, is_unmoved, pair_up }
-import ./placement { Component, arranges, bases, is_arranged, pair_components }
+import ./placement { Component, arranges, bases, is_arranged, is_flipped, pair_components }
 
 // `components` are the other glyphs that are drawn as part of this one.
 pub data Outline { contours: List<Contour>, components: List<Component> = [] }
@@ -41,6 +41,8 @@ pub type Mismatch =
   | curve_kind(contour: Size)
   // The components match in another order. `order` lists their positions now, as they should come.
   | component_order(order: List<Size>)
+  // The component is mirrored in one master and unmirrored in the other.
+  | mirrored(component: Size)
 
 pub Mismatch is Shown {
   fn text(self) -> Text {
@@ -60,15 +62,21 @@ pub Mismatch is Shown {
       :direction(at) => "contour {at} runs the other way"
       :curve_kind(at) => "contour {at} has curves of different kinds"
       :component_order(order) => "the components should come in the order {order}"
+      :mirrored(at) => "component {at} is mirrored in only one of the masters"
     }
   }
 }
 
-// True if the two have the same components and contours in the same order, each contour with the
-// same direction, and the same sequence of points from the same start.
+// True if the two have the same components and contours in the same order. No component is flipped,
+// and each contour has the same direction, and the same sequence of points from the same start.
 pub spec fn interpolates(reference: Outline, outline: Outline) -> Bool {
-  is_arranged(reference.components, outline.components)
+  components_match(reference.components, outline.components)
     and contours_match(reference.contours, outline.contours)
+}
+
+pub spec fn components_match(reference: [Component], components: [Component]) -> Bool {
+  is_arranged(reference, components)
+    and every i in 0..components.size { not is_flipped(reference[i], components[i]) }
 }
 
 pub spec fn contours_match(reference: [Contour], contours: [Contour]) -> Bool {
@@ -120,6 +128,10 @@ spec fn is_true_of_components(
       and not is_permutation(expected, found)
     :component_order(order) =>
       not is_arranged(reference, components) and arranges(reference, components, order)
+    :mirrored(at) => pair_components(reference, components) is some(order)
+      and any partner in 0..order.size {
+        order[partner] == at and is_flipped(reference[partner], components[at])
+      }
     else => false
   }
 }
@@ -132,7 +144,8 @@ spec fn is_true_of_contours(reference: [Contour], contours: [Contour], mismatch:
   }
 
   match mismatch {
-    :missing | :components(_, _) | :contour_count(_, _) | :component_order(_) => false
+    :missing | :components(_, _) | :contour_count(_, _) => false
+    :component_order(_) | :mirrored(_) => false
     :contour_order(order) => not is_in_order(reference.map(directed), contours.map(directed))
       and is_fitting_order(reference.map(directed), contours.map(directed), order)
     :point_count(at, _, _) | :open_or_closed(at, _) | :point_sequence(at) | :curve_kind(at) =>
@@ -151,7 +164,7 @@ spec fn is_true_of_pair(reference: Contour, contour: Contour, mismatch: Mismatch
 
   match mismatch {
     :missing | :components(_, _) | :contour_count(_, _) | :contour_order(_) | :direction(_) => false
-    :component_order(_) => false
+    :component_order(_) | :mirrored(_) => false
     :point_count(_, expected, found) =>
       expected == reference.points.size and found == contour.points.size and found != expected
     :open_or_closed(_, is_open) => is_open == contour.is_open and is_open != reference.is_open
@@ -170,7 +183,7 @@ spec fn is_true_of_pair(reference: Contour, contour: Contour, mismatch: Mismatch
 pub spec fn contour_of(mismatch: Mismatch) -> Size? {
   match mismatch {
     :missing | :components(_, _) | :contour_count(_, _) | :contour_order(_) => none
-    :component_order(_) => none
+    :component_order(_) | :mirrored(_) => none
     :point_count(at, _, _) | :open_or_closed(at, _) | :point_sequence(at) | :curve_kind(at) => at
     :start_point(at, _, _) | :direction(at) => at
   }
@@ -241,7 +254,8 @@ spec fn does_as_well_as(
     match mismatch {
       :contour_order(order) =>
         is_as_good_as(reference.map(directed), contours.map(directed), order, other)
-      :start_point(_, _, _) | :direction(_) | :components(_, _) | :component_order(_) => true
+      :start_point(_, _, _) | :direction(_) => true
+      :components(_, _) | :component_order(_) | :mirrored(_) => true
       else => false
     }
   }
@@ -302,13 +316,21 @@ pub fn compare(reference: Outline, outline: Outline) -> List<Mismatch> {
 fn compare_components(reference: [Component], components: [Component]) -> List<Mismatch> {
   require components.size <= max_count
 
-  claim result.is_empty() == is_arranged(reference, components)
+  claim result.is_empty() == components_match(reference, components)
   claim every mismatch in result { is_true_of_components(reference, components, mismatch) }
   claim has_no_repeats(result)
 
   order = pair_components(reference, components)
     else return [:components(expected: bases(reference), found: bases(components))]
-  if is_unmoved(order) { [] } else { [:component_order(order)] }
+
+  var mismatches = List<Mismatch>()
+  if not is_unmoved(order) { mismatches.push(:component_order(order)) }
+
+  for partner, at in order {
+    if is_flipped(reference[partner], components[at]) { mismatches.push(:mirrored(at)) }
+  }
+
+  mismatches
 }
 
 fn compare_contours(reference: [Contour], contours: [Contour]) -> List<Mismatch> {

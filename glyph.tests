@@ -157,6 +157,7 @@ test words {
   :direction(1)                      => "contour 1 runs the other way"
   :curve_kind(1)                     => "contour 1 has curves of different kinds"
   :component_order([1, 0])           => "the components should come in the order [1, 0]"
+  :mirrored(1)                       => "component 1 is mirrored in only one of the masters"
 }
 
 // Small coordinates and short contours make ties and look-alike contours common.

@@ -2,10 +2,21 @@
 
 import ./contour { Contour, Coordinate, Point, max_count }
 import ./direction { Directed }
+import ./mirroring { Mirroring }
 import ./order { is_in_order, is_unmoved, pair_up, positions }
 
 // One use of the glyph `base` as part of another. Its place is just its offset.
-pub data Component { base: Text, x: Coordinate = 0, y: Coordinate = 0 }
+pub data Component {
+  base: Text,
+  x: Coordinate = 0,
+  y: Coordinate = 0,
+  mirroring: Mirroring = :unmirrored,
+}
+
+// True if one is mirrored and the other unmirrored.
+pub fn is_flipped(reference: Component, component: Component) -> Bool {
+  (reference.mirroring, component.mirroring) is (:mirrored, :unmirrored) | (:unmirrored, :mirrored)
+}
 
 pub fn bases(components: [Component]) -> List<Text> {
   claim never panics
