@@ -70,11 +70,15 @@ pub Mismatch is Shown {
 // True if the two have the same components and contours in the same order. No component is flipped,
 // and each contour has the same direction, and the same sequence of points from the same start.
 pub spec fn interpolates(reference: Outline, outline: Outline) -> Bool {
+  opaque
+
   components_match(reference.components, outline.components)
     and contours_match(reference.contours, outline.contours)
 }
 
 pub spec fn components_match(reference: [Component], components: [Component]) -> Bool {
+  opaque
+
   is_arranged(reference, components)
     and every i in 0..components.size { not is_flipped(reference[i], components[i]) }
 }
@@ -230,6 +234,20 @@ spec fn has_mismatch(mismatches: [Mismatch], contour: Int) -> Bool {
   any mismatch in mismatches { contour_of(mismatch) is some(at) and at == contour }
 }
 
+// True if components that can't be paired are reported. If they can be, so is any new order, and
+// just those that are flipped against their partners.
+spec fn covers_components(
+  reference: [Component],
+  components: [Component],
+  mismatches: [Mismatch],
+) -> Bool {
+  order = pair_components(reference, components)
+    else return mismatches.has(:components(expected: bases(reference), found: bases(components)))
+  (is_unmoved(order) or mismatches.has(:component_order(order))) and every partner, at in order {
+    is_flipped(reference[partner], components[at]) == mismatches.has(:mirrored(at))
+  }
+}
+
 // True if each rotation is for the contour's partner in the order that's reported, and no order is
 // reported beside a contour that can't be fixed.
 pub spec fn agrees_with_order(mismatches: [Mismatch]) -> Bool {
@@ -286,9 +304,7 @@ pub fn compare(reference: Outline, outline: Outline) -> List<Mismatch> {
   claim every mismatch in result { is_true_of(reference, outline, mismatch) }
   claim has_no_repeats(result)
   claim agrees_with_order(result)
-  claim if not is_permutation(bases(reference.components), bases(outline.components)) {
-    result.has(:components(expected: bases(reference.components), found: bases(outline.components)))
-  }
+  claim covers_components(reference.components, outline.components, result)
 
   claim if outline.contours.size == reference.contours.size {
     covers_each_contour(reference.contours, outline.contours, result)
@@ -304,10 +320,8 @@ pub fn compare(reference: Outline, outline: Outline) -> List<Mismatch> {
     }
   }
 
-  // No mismatch of the contours or the components is left out.
-  claim result
-    == compare_contours(reference.contours, outline.contours)
-      + compare_components(reference.components, outline.components)
+  // No mismatch of the contours is left out.
+  claim compare_contours(reference.contours, outline.contours).is_prefix_of(result)
 
   compare_contours(reference.contours, outline.contours)
     + compare_components(reference.components, outline.components)
@@ -320,6 +334,8 @@ fn compare_components(reference: [Component], components: [Component]) -> List<M
   claim every mismatch in result { is_true_of_components(reference, components, mismatch) }
   claim has_no_repeats(result)
 
+  claim covers_components(reference, components, result)
+
   order = pair_components(reference, components)
     else return [:components(expected: bases(reference), found: bases(components))]
 
@@ -327,6 +343,15 @@ fn compare_components(reference: [Component], components: [Component]) -> List<M
   if not is_unmoved(order) { mismatches.push(:component_order(order)) }
 
   for partner, at in order {
+    invariant every i in 0..partner {
+      is_flipped(reference[i], components[order[i]]) == mismatches.has(:mirrored(order[i]))
+    }
+
+    invariant mismatches.is_empty()
+      == (is_unmoved(order)
+        and every i in 0..partner { not is_flipped(reference[i], components[i]) })
+    invariant every later in partner..order.size { not mismatches.has(:mirrored(order[later])) }
+
     if is_flipped(reference[partner], components[at]) { mismatches.push(:mirrored(at)) }
   }
 

@@ -155,6 +155,11 @@ pub fn pair_up(reference: [Directed], contours: [Directed]) -> List<Size> {
     is_in_order(reference, contours)
   }
 
+  // Contours that have been put in the order are left there.
+  claim if all_fit(reference, contours, result) {
+    is_in_order(reference, result.map(at => contours[at]))
+  }
+
   // An order that fits is found whenever there is one.
   claim every other: List<Size> {
     if is_fitting_order(reference, contours, other) {
@@ -192,6 +197,8 @@ pub fn pair_up(reference: [Directed], contours: [Directed]) -> List<Size> {
   if could_stay and assignment.add_up(costs, order) == assignment.add_up(costs, unmoved) {
     return unmoved
   }
+
+  proof closest_order_is_in_order(reference, contours, costs, order)
 
   // On a slanted grid, the closest order would move dots that are where they were drawn.
   order_by_rows(reference, contours) else order

@@ -1,9 +1,11 @@
 // Works out which of a glyph's components stands for each of the reference's.
 
-import ./contour { Contour, Coordinate, Point, max_count }
+part proofs/placement
+
+import ./contour { Contour, Coordinate, Point, fits, max_count }
 import ./direction { Directed }
 import ./mirroring { Mirroring }
-import ./order { is_in_order, is_unmoved, pair_up, positions }
+import ./order { can_pair, is_crossed, is_in_order, is_uncrossed, is_unmoved, pair_up, positions }
 
 // One use of the glyph `base` as part of another. Its place is just its offset.
 pub data Component {
@@ -41,6 +43,10 @@ pub spec fn places_of(components: [Component], base: Text) -> [Directed] {
 
 // True if the names come as the reference's do, and each glyph's uses are in order as contours.
 pub spec fn is_arranged(reference: [Component], components: [Component]) -> Bool {
+  opaque
+
+  claim if result { bases(components) == bases(reference) }
+
   bases(components) == bases(reference) and every base: Text {
     is_in_order(places_of(reference, base), places_of(components, base))
   }
@@ -65,23 +71,105 @@ pub fn pair_components(reference: [Component], components: [Component]) -> List<
   claim if result is some(order) { arranges(reference, components, order) }
   claim is_arranged(reference, components) == (result is some(order) and is_unmoved(order))
 
-  if bases(reference).sorted() != bases(components).sorted() { return none }
+  if not has_same_bases(reference, components) { return none }
 
-  found = positions_by_base(components)
+  (expected, found) = (positions_by_base(reference), positions_by_base(components))
   var order = positions(components.size)
-  for base, partners in positions_by_base(reference) {
-    candidates = found[base]
-    moves = pair_up(places_at(reference, partners), places_at(components, candidates))
-    for rank, partner in partners { order[partner] = candidates[moves[rank]] }
+  for base, partners in expected {
+    invariant order.size == reference.size
+    invariant every other, _ in expected {
+      _rest.has(other) or is_settled(reference, components, order, other)
+    }
+
+    spec before = order
+    proof permutation_count_of(bases(reference), bases(components), base)
+    chosen = pair_uses(reference, components, proof_only(base), partners, found[base])
+    place_at(edit order, partners, chosen)
+    proof settling_keeps_others(reference, components, base, chosen, before, order)
   }
 
+  proof settled_order_arranges(reference, components, order)
   order
 }
 
-fn positions_by_base(components: [Component]) -> Map<Text, List<Size>> {
-  positions(components.size).group_by(at => components[at].base)
+fn has_same_bases(reference: [Component], components: [Component]) -> Bool {
+  claim never panics
+  claim terminates
+  claim result == is_permutation(bases(reference), bases(components))
+
+  (expected, found) = (bases(reference).sorted(), bases(components).sorted())
+  proof permutation_transitive(expected, bases(reference), bases(components))
+  proof permutation_transitive(expected, bases(components), found)
+  prove if is_permutation(expected, found) { expected == found } by {
+    permutation_sorted(expected, found, (a, b) => a < b)
+  }
+
+  expected == found
 }
 
-fn places_at(components: [Component], chosen: [Size]) -> List<Directed> {
-  chosen.map(at => as_contour(components[at]))
+fn positions_by_base(components: [Component]) -> Map<Text, List<Size>> {
+  require components.size <= max_count
+
+  claim never panics
+  claim terminates
+  claim is_index_of(components, result)
+
+  var index = Map<Text, List<Size>>()
+  for at, component in components {
+    invariant index.size <= at and is_index_of(components[..at], index)
+
+    index.get_or_insert(component.base, []).push(at)
+  }
+
+  index
+}
+
+// Returns the candidates, which are the positions of one glyph's uses, in their partners' order.
+fn pair_uses(
+  reference: [Component],
+  components: [Component],
+  base: ProofOnly<Text>,
+  partners: [Size],
+  candidates: [Size],
+) -> List<Size> {
+  proved require partners == positions_of(reference, base)
+    and candidates == positions_of(components, base)
+  proved require partners.size == candidates.size and components.size <= max_count
+
+  claim never panics
+  claim terminates
+  claim result.size == partners.size and is_good_choice(reference, components, base, result)
+
+  expected = partners.map(at => as_contour(reference[at]))
+  found = candidates.map(at => as_contour(components[at]))
+  moves = pair_up(expected, found)
+  proof places_are_at_positions(reference, base)
+  proof places_are_at_positions(components, base)
+  proof permutation_distinct(moves, positions(found.size), at => at)
+  prove every i, rank in moves { can_pair(expected[i], found[rank]) } by {
+    any_two_places_fit(reference[partners[i]], components[candidates[rank]])
+  }
+
+  chosen = moves.map(rank => candidates[rank])
+  proof equal_places_agree(reference, base, places_of(components, base), expected, found)
+  proof equal_places_agree(
+    reference,
+    base,
+    chosen.map(at => as_contour(components[at])),
+    expected,
+    moves.map(rank => found[rank]),
+  )
+  chosen
+}
+
+fn place_at(edit order: [Size], partners: [Size], chosen: [Size]) {
+  proved require chosen.size == partners.size and partners.all_distinct(at => at)
+  proved require every partner in partners { partner < order.size }
+
+  claim never panics
+  claim terminates
+  claim every rank, partner in partners { order[partner] == chosen[rank] }
+  claim every i in 0..order.size { partners.has(i) or order[i] == (old order)[i] }
+
+  for rank, partner in partners { order[partner] = chosen[rank] }
 }

@@ -7,12 +7,17 @@ import ./contour {
   same_sequence, starts_right,
 }
 import ./direction { Directed, cross, directed, exact_area, reversed, swept_area }
-import ./glyph { Outline, compare, contours_match, is_reversed, is_true_of, matches, paired_with }
-import ./order {
-  Margin, cost_at, heights, is_crossed, is_fitting_order, is_uncrossed, no_order_is_closer,
-  order_cost, pair_cost, positions, uneven_row,
+import ./glyph {
+  Outline, compare, components_match, contours_match, interpolates, is_reversed, is_true_of,
+  matches, paired_with,
 }
-import ./placement { Component, bases }
+import ./order {
+  Margin, cost_at, heights, is_crossed, is_fitting_order, is_in_order, is_uncrossed,
+  no_order_is_closer, order_cost, pair_cost, positions, uneven_row,
+}
+import ./placement {
+  Component, arranges, as_contour, bases, is_arranged, places_of, uses_keep_their_order,
+}
 import ./report {
   Master, compare_masters, components_of, is_compatible, matches_down_to, outlines_match,
 }
@@ -134,6 +139,16 @@ pub proof fn compatible_glyphs_have_no_crossed_components(masters: [Master]) {
       }
     }
   }
+
+  prove every reference: Outline {
+    every outline: Outline {
+      if interpolates(reference, outline) or outline == reference {
+        has_no_crossed_uses(reference.components, outline.components)
+      }
+    }
+  } by {
+    matching_uses_are_uncrossed(reference, outline)
+  }
 }
 
 spec fn has_no_crossed_uses(reference: [Component], components: [Component]) -> Bool {
@@ -148,6 +163,42 @@ spec fn has_no_crossed_uses(reference: [Component], components: [Component]) -> 
 
 spec fn apart(a: Component, b: Component) -> Int {
   (a.x - b.x) * (a.x - b.x) + (a.y - b.y) * (a.y - b.y)
+}
+
+// A component that's mirrored in only one master flattens to a line on the way.
+pub proof fn compatible_glyphs_are_mirrored_alike(masters: [Master]) {
+  claim if compare_masters(masters) returns report {
+    every name in report.compatible {
+      every master in masters {
+        master.get(name) is some(outline)
+          and masters[0].get(name) is some(reference)
+          and outline.components.size == reference.components.size
+          and every i, component in outline.components {
+            component.mirroring == reference.components[i].mirroring
+              or component.mirroring is :neither
+              or reference.components[i].mirroring is :neither
+          }
+      }
+    }
+  }
+}
+
+// `mended` is any outline that has the components in the order that was suggested.
+pub proof fn a_suggested_order_of_components_is_final(
+  reference: Outline,
+  outline: Outline,
+  order: List<Size>,
+  mended: Outline,
+) {
+  require mended.components.size == order.size
+  require every i, at in order { outline.components.get(at) == mended.components[i] }
+
+  claim if compare(reference, outline) returns first and first.has(:component_order(order)) {
+    bases(mended.components) == bases(reference.components)
+      and every mismatch in compare(reference, mended) { mismatch is not :component_order(_) }
+  }
+
+  prove mended.components == order.map(at => outline.components[at])
 }
 
 pub proof fn compatible_glyphs_are_built_from_compatible_ones(masters: [Master]) {
@@ -188,6 +239,7 @@ pub proof fn a_copy_is_compatible(outline: Outline) {
   claim if compare(outline, outline) returns mismatches { mismatches.is_empty() }
 
   contours_match_themselves(outline.contours)
+  components_match_themselves(outline.components)
 }
 
 // Nor is it so loose that a contour passes against its own copy from another start, however many
@@ -272,7 +324,8 @@ pub proof fn masters_agree_in_either_order(a: Master, b: Master, name: Text) {
 pub proof fn verdict_is_the_same_in_either_order(a: Outline, b: Outline) {
   claim compare(a, b).is_empty() == compare(b, a).is_empty()
 
-  contours_match_in_reverse(a.contours, b.contours)
+  interpolates_in_reverse(a, b)
+  interpolates_in_reverse(b, a)
 }
 
 proof fn ring_has_no_end(masters: [Master], ring: [Text], at: Int, depth: Int) {
@@ -320,7 +373,16 @@ proof fn outlines_match_in_reverse(forward: [Master], back: [Master], name: Text
 
   first = forward[0].get(name) else return
   second = forward[1].get(name) else return
-  contours_match_in_reverse(first.contours, second.contours)
+  interpolates_in_reverse(first, second)
+}
+
+proof fn interpolates_in_reverse(a: Outline, b: Outline) {
+  claim if interpolates(a, b) {
+    interpolates(b, a) and bases(a.components) == bases(b.components)
+  }
+
+  contours_match_in_reverse(a.contours, b.contours)
+  components_match_in_reverse(a.components, b.components)
 }
 
 spec fn is_swapped(forward: [Master], back: [Master]) -> Bool {
@@ -338,12 +400,58 @@ proof fn contours_match_in_reverse(a: [Contour], b: [Contour]) {
 
   // A closer start for one contour would be a closer one for the other, by the opposite rotation.
   prove every i in 0..a.size { matches(b[i], a[i]) } by { starts_right_in_reverse(a[i], b[i]) }
-  (first, second) = (a.map(directed), b.map(directed))
-  uncrossed_in_reverse(first, second, 0)
+  in_order_in_reverse(a.map(directed), b.map(directed))
+}
+
+proof fn components_match_in_reverse(a: [Component], b: [Component]) {
+  require a.size <= max_count, b.size <= max_count
+  claim if components_match(a, b) { components_match(b, a) }
+
+  if not components_match(a, b) { return }
+  prove every base: Text { is_in_order(places_of(b, base), places_of(a, base)) } by {
+    in_order_in_reverse(places_of(a, base), places_of(b, base))
+  }
+}
+
+proof fn in_order_in_reverse(a: [Directed], b: [Directed]) {
+  require is_in_order(a, b), a.size <= max_count
+  claim is_in_order(b, a)
+
+  prove every i in 0..a.size { pair_cost(a[i], b[i]) == pair_cost(b[i], a[i]) } by {
+    cost_is_symmetric(a[i], b[i])
+  }
+
+  uncrossed_in_reverse(a, b, 0)
 
   // Each of the two ways of being in order also holds in reverse.
-  uncrossed_in_reverse(first.map(heights), second.map(heights), uneven_row)
-  if no_order_is_closer(first, second) { no_order_is_closer_in_reverse(first, second) }
+  uncrossed_in_reverse(a.map(heights), b.map(heights), uneven_row)
+  if no_order_is_closer(a, b) { no_order_is_closer_in_reverse(a, b) }
+}
+
+proof fn matching_uses_are_uncrossed(reference: Outline, outline: Outline) {
+  spec (a, b) = (reference.components, outline.components)
+  claim if interpolates(reference, outline) or outline == reference { has_no_crossed_uses(a, b) }
+
+  components_match_themselves(a)
+  if not is_arranged(a, b) { return }
+  prove every j in 0..b.size {
+    every i in 0..j {
+      b[i].base != b[j].base
+        or apart(a[i], b[i]) + apart(a[j], b[j]) <= apart(a[i], b[j]) + apart(a[j], b[i])
+    }
+  } by {
+    if b[i].base == b[j].base { uses_keep_their_order(a, b, i, j) }
+    cost_is_how_far_apart(a[i], b[i])
+    cost_is_how_far_apart(a[j], b[j])
+    cost_is_how_far_apart(a[i], b[j])
+    cost_is_how_far_apart(a[j], b[i])
+  }
+}
+
+proof fn cost_is_how_far_apart(a: Component, b: Component) {
+  claim pair_cost(as_contour(a), as_contour(b)) == apart(a, b)
+
+  prove fits(as_contour(a).contour, as_contour(b).contour, 0)
 }
 
 proof fn uncrossed_in_reverse(a: [Directed], b: [Directed], margin: Margin) {
@@ -526,6 +634,30 @@ proof fn contours_match_themselves(contours: [Contour]) {
     matches(contour, contour) and pair_cost(directed(contour), directed(contour)) == 0
   } by {
     distance_to_itself_is_zero(contour.points)
+  }
+}
+
+proof fn components_match_themselves(components: [Component]) {
+  require components.size <= max_count
+  claim components_match(components, components)
+
+  prove every base: Text {
+    is_in_order(places_of(components, base), places_of(components, base))
+  } by {
+    in_order_with_themselves(places_of(components, base))
+  }
+}
+
+proof fn in_order_with_themselves(contours: [Directed]) {
+  claim is_in_order(contours, contours)
+
+  prove every drawn in contours {
+    pair_cost(drawn, drawn) == 0 and pair_cost(heights(drawn), heights(drawn)) == 0
+  } by {
+    distance_to_itself_is_zero(drawn.contour.points)
+    distance_to_itself_is_zero(heights(drawn).contour.points)
+    prove fits(drawn.contour, drawn.contour, 0)
+      and fits(heights(drawn).contour, heights(drawn).contour, 0)
   }
 }
 

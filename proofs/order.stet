@@ -20,3 +20,55 @@ spec fn holds_own_costs(reference: [Directed], contours: [Directed], costs: [i12
     if costs[i] is some(cost) { cost == pair_cost(reference[i], contours[i]) } else { true }
   }
 }
+
+proof fn closest_order_is_in_order(
+  reference: [Directed],
+  contours: [Directed],
+  costs: Costs,
+  order: [Size],
+) {
+  require is_cost_table(reference, contours, costs), is_fitting_order(reference, contours, order)
+  require not assignment.has_better_swap(costs, order)
+  require every other: List<Size> {
+    not is_fitting_order(reference, contours, other)
+      or order_cost(reference, contours, order) <= order_cost(reference, contours, other)
+  }
+
+  spec moved = order.map(at => contours[at])
+  claim is_in_order(reference, moved)
+
+  prove is_uncrossed(reference, moved, 0)
+  prove every other: List<Size> {
+    if is_fitting_order(reference, moved, other) {
+      order_cost(reference, moved, positions(other.size)) <= order_cost(reference, moved, other)
+    }
+  } by {
+    orders_combine(reference, contours, order, other, other.map(at => order[at]))
+    orders_combine(reference, contours, order, positions(other.size), order)
+  }
+}
+
+// Putting contours in the order `first`, and then in the order `second`, puts them in `both`.
+proof fn orders_combine(
+  reference: [Directed],
+  contours: [Directed],
+  first: [Size],
+  second: [Size],
+  both: [Size],
+) {
+  require is_fitting_order(reference, contours, first)
+  require second.size == first.size, both.size == first.size
+  require every i, at in second { at < first.size and both[i] == first[at] }
+
+  spec moved = first.map(at => contours[at])
+  claim order_cost(reference, moved, second) == order_cost(reference, contours, both)
+  claim if is_fitting_order(reference, moved, second) {
+    is_fitting_order(reference, contours, both)
+  }
+
+  sum_same(
+    range_list(0, first.size),
+    i => cost_at(reference, moved, second, i),
+    i => cost_at(reference, contours, both, i),
+  )
+}
