@@ -347,9 +347,6 @@ fn compare_components(reference: [Component], components: [Component]) -> List<M
       is_flipped(reference[i], components[order[i]]) == mismatches.has(:mirrored(order[i]))
     }
 
-    invariant mismatches.is_empty()
-      == (is_unmoved(order)
-        and every i in 0..partner { not is_flipped(reference[i], components[i]) })
     invariant every later in partner..order.size { not mismatches.has(:mirrored(order[later])) }
 
     if is_flipped(reference[partner], components[at]) { mismatches.push(:mirrored(at)) }

@@ -98,11 +98,7 @@ fn has_same_bases(reference: [Component], components: [Component]) -> Bool {
   claim result == is_permutation(bases(reference), bases(components))
 
   (expected, found) = (bases(reference).sorted(), bases(components).sorted())
-  proof permutation_transitive(expected, bases(reference), bases(components))
-  proof permutation_transitive(expected, bases(components), found)
-  prove if is_permutation(expected, found) { expected == found } by {
-    permutation_sorted(expected, found, (a, b) => a < b)
-  }
+  prove if is_permutation(expected, found) { expected == found }
 
   expected == found
 }

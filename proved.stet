@@ -325,7 +325,6 @@ pub proof fn verdict_is_the_same_in_either_order(a: Outline, b: Outline) {
   claim compare(a, b).is_empty() == compare(b, a).is_empty()
 
   interpolates_in_reverse(a, b)
-  interpolates_in_reverse(b, a)
 }
 
 proof fn ring_has_no_end(masters: [Master], ring: [Text], at: Int, depth: Int) {
@@ -351,18 +350,6 @@ proof fn glyph_matches_in_reverse(forward: [Master], back: [Master], name: Text,
   } by {
     glyph_matches_in_reverse(forward, back, component, depth - 1)
   }
-
-  matches_if_components_do(back, name, depth)
-}
-
-// This is just the definition, but unfolding it in a proof of its own keeps the search short.
-proof fn matches_if_components_do(masters: [Master], name: Text, depth: Int) {
-  require outlines_match(masters, name)
-  require every component in components_of(masters, 0, name) {
-    depth > 0 and matches_down_to(masters, component, depth - 1)
-  }
-
-  claim matches_down_to(masters, name, depth)
 }
 
 proof fn outlines_match_in_reverse(forward: [Master], back: [Master], name: Text) {
@@ -421,8 +408,6 @@ proof fn in_order_in_reverse(a: [Directed], b: [Directed]) {
     cost_is_symmetric(a[i], b[i])
   }
 
-  uncrossed_in_reverse(a, b, 0)
-
   // Each of the two ways of being in order also holds in reverse.
   uncrossed_in_reverse(a.map(heights), b.map(heights), uneven_row)
   if no_order_is_closer(a, b) { no_order_is_closer_in_reverse(a, b) }
@@ -432,7 +417,6 @@ proof fn matching_uses_are_uncrossed(reference: Outline, outline: Outline) {
   spec (a, b) = (reference.components, outline.components)
   claim if interpolates(reference, outline) or outline == reference { has_no_crossed_uses(a, b) }
 
-  components_match_themselves(a)
   if not is_arranged(a, b) { return }
   prove every j in 0..b.size {
     every i in 0..j {
@@ -442,16 +426,11 @@ proof fn matching_uses_are_uncrossed(reference: Outline, outline: Outline) {
   } by {
     if b[i].base == b[j].base { uses_keep_their_order(a, b, i, j) }
     cost_is_how_far_apart(a[i], b[i])
-    cost_is_how_far_apart(a[j], b[j])
-    cost_is_how_far_apart(a[i], b[j])
-    cost_is_how_far_apart(a[j], b[i])
   }
 }
 
 proof fn cost_is_how_far_apart(a: Component, b: Component) {
   claim pair_cost(as_contour(a), as_contour(b)) == apart(a, b)
-
-  prove fits(as_contour(a).contour, as_contour(b).contour, 0)
 }
 
 proof fn uncrossed_in_reverse(a: [Directed], b: [Directed], margin: Margin) {

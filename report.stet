@@ -211,16 +211,6 @@ fn check_glyph(masters: [Master], name: Text) -> IncompatibleGlyph {
         and listed.mismatches == mismatches_in(masters[listed.master], name, outline)
     }
 
-    invariant every j in 0..differing.size {
-      every i in 0..j { differing[i].master < differing[j].master }
-    }
-
-    invariant every other in 0..at {
-      other == reference
-        or mismatches_in(masters[other], name, outline).is_empty()
-        or differing.any(listed => listed.master == other)
-    }
-
     invariant differing.is_empty() == every other in 0..at {
       other == reference
         or (masters[other].get(name) is some(drawn) and interpolates(outline, drawn))

@@ -65,10 +65,4 @@ proof fn orders_combine(
   claim if is_fitting_order(reference, moved, second) {
     is_fitting_order(reference, contours, both)
   }
-
-  sum_same(
-    range_list(0, first.size),
-    i => cost_at(reference, moved, second, i),
-    i => cost_at(reference, contours, both, i),
-  )
 }

@@ -96,8 +96,6 @@ proof fn equal_places_agree(
 
 proof fn any_two_places_fit(a: Component, b: Component) {
   claim can_pair(as_contour(a), as_contour(b))
-
-  prove fits(as_contour(a).contour, as_contour(b).contour, 0)
 }
 
 proof fn settling_keeps_others(
@@ -122,7 +120,6 @@ proof fn settling_keeps_others(
     }
   }
 
-  prove partners.map(at => after[at]) == chosen
   prove every other: Text {
     other == base
       or positions_of(reference, other).map(at => after[at])
@@ -152,13 +149,10 @@ proof fn settled_order_arranges(reference: [Component], components: [Component],
   }
 
   moved = order.map(at => components[at])
-  prove bases(moved) == bases(reference)
   prove every base: Text { is_in_place(reference, base, places_of(moved, base)) } by {
     settled_uses_are_in_order(reference, components, order, moved, base)
   }
 
-  prove is_arranged(reference, moved)
-  prove if is_unmoved(order) { moved == components }
   prove if is_arranged(reference, components) {
     every i in 0..order.size { order[i] == i }
   } by {
@@ -184,7 +178,6 @@ proof fn settled_use(
   partners = positions_of(reference, reference[i].base)
   chosen = partners.map(at => order[at])
   prove chosen[partners.find(i) else 0] == order[i]
-  if partners.find(j) is some(rank) { prove chosen[rank] == order[j] }
 }
 
 proof fn settled_uses_are_in_order(
@@ -228,10 +221,7 @@ proof fn arranged_use_stays(
 
   claim order[i] == i
 
-  partners = positions_of(reference, reference[i].base)
   positions_follow_bases(reference, components, reference[i].base)
-  prove partners.map(at => order[at]) == partners
-  prove partners.map(at => order[at])[partners.find(i) else 0] == order[i]
 }
 
 pub proof fn uses_keep_their_order(a: [Component], b: [Component], i: Int, j: Int) {
