@@ -41,15 +41,23 @@ pub spec fn places_of(components: [Component], base: Text) -> [Directed] {
   components.filter(component => component.base == base).map(as_contour)
 }
 
-// True if the names come as the reference's do, and each glyph's uses are in order as contours.
+// True if these places for the uses of `base` are in order, by the rules for contours.
+pub spec fn is_in_place(reference: [Component], base: Text, places: [Directed]) -> Bool {
+  opaque
+
+  claim if result { is_uncrossed(places_of(reference, base), places, 0) }
+
+  is_in_order(places_of(reference, base), places)
+}
+
+// True if the names come as the reference's do, and each glyph's uses are in order.
 pub spec fn is_arranged(reference: [Component], components: [Component]) -> Bool {
   opaque
 
   claim if result { bases(components) == bases(reference) }
 
-  bases(components) == bases(reference) and every base: Text {
-    is_in_order(places_of(reference, base), places_of(components, base))
-  }
+  bases(components) == bases(reference)
+    and every base: Text { is_in_place(reference, base, places_of(components, base)) }
 }
 
 // True if the order names each component once, and they're arranged once they're put in it.

@@ -16,7 +16,8 @@ import ./order {
   no_order_is_closer, order_cost, pair_cost, positions, uneven_row,
 }
 import ./placement {
-  Component, arranges, as_contour, bases, is_arranged, places_of, uses_keep_their_order,
+  Component, arranges, as_contour, bases, is_arranged, is_in_place, places_of,
+  uses_keep_their_order,
 }
 import ./report {
   Master, compare_masters, components_of, is_compatible, matches_down_to, outlines_match,
@@ -395,9 +396,16 @@ proof fn components_match_in_reverse(a: [Component], b: [Component]) {
   claim if components_match(a, b) { components_match(b, a) }
 
   if not components_match(a, b) { return }
-  prove every base: Text { is_in_order(places_of(b, base), places_of(a, base)) } by {
-    in_order_in_reverse(places_of(a, base), places_of(b, base))
+  prove every base: Text { is_in_place(b, base, places_of(a, base)) } by {
+    in_place_in_reverse(a, b, base)
   }
+}
+
+proof fn in_place_in_reverse(a: [Component], b: [Component], base: Text) {
+  require a.size <= max_count, is_in_place(a, base, places_of(b, base))
+  claim is_in_place(b, base, places_of(a, base))
+
+  in_order_in_reverse(places_of(a, base), places_of(b, base))
 }
 
 proof fn in_order_in_reverse(a: [Directed], b: [Directed]) {

@@ -27,13 +27,6 @@ spec fn is_index_of(components: [Component], index: Map<Text, List<Size>>) -> Bo
   }
 }
 
-// Being opaque lets the prover carry this over to an equal list without looking inside it.
-spec fn is_in_place(reference: [Component], base: Text, places: [Directed]) -> Bool {
-  opaque
-
-  is_in_order(places_of(reference, base), places)
-}
-
 // True if `chosen` puts the uses of `base` in order, and leaves them alone if they already are.
 spec fn is_good_choice(
   reference: [Component],
@@ -236,7 +229,7 @@ pub proof fn uses_keep_their_order(a: [Component], b: [Component], i: Int, j: In
   places_are_at_positions(b, base)
   (first, second) = (positions_of(b, base).find(i) else 0, positions_of(b, base).find(j) else 0)
   (expected, found) = (places_of(a, base), places_of(b, base))
-  prove is_uncrossed(expected, found, 0)
+  prove is_in_place(a, base, found)
   prove first < second
   prove not is_crossed(expected[first], expected[second], found[first], found[second], 0)
 }
