@@ -60,3 +60,8 @@ test "shuffled pixels are put back as they were drawn, whatever the slant" (seed
   rng.shuffle(edit bold)
   expect pair_components(pixels(0), bold).map(order => order.map(at => bold[at])) == slanted
 }
+
+test "a use of each of 65,535 glyphs is put in order" {
+  light = List.filled_by(65_535, at => Component { base: "{at}" })
+  expect pair_components(light, light.reversed()) == positions(65_535).reversed()
+}

@@ -259,3 +259,35 @@ fn a_shuffled_row_of_dots_that_all_look_alike() {
         [Mismatch::ContourOrder { order: places }]
     );
 }
+
+#[test]
+fn a_shuffled_row_of_one_component_with_one_use_mirrored() {
+    let font = Font::new("many-components");
+    let save = |master: usize, places: &[usize], mirrored: Option<usize>| {
+        let mut outline = String::new();
+        for &place in places {
+            let x = place * (100 + 20 * master);
+            let scale = if Some(place) == mirrored { -1 } else { 1 };
+            outline += &format!("<component base='dot' xOffset='{x}' xScale='{scale}'/>");
+        }
+        let glif = format!("<glyph name='dots'><outline>{outline}</outline></glyph>");
+        fs::write(font.path(master, "dots"), glif).unwrap();
+        font.save(master, "dot", &[ring(0.0, 20.0, 12, 3)]);
+    };
+
+    let places: Vec<usize> = (0..1000).map(|at| at * 387 % 1000).collect();
+    save(0, &places, None);
+    save(1, &(0..1000).collect::<Vec<_>>(), Some(7));
+    assert_eq!(
+        font.check().unwrap().incompatible[0].masters[0].mismatches,
+        [
+            Mismatch::ComponentOrder {
+                order: places.clone()
+            },
+            Mismatch::Mirrored { component: 7 }
+        ]
+    );
+
+    save(1, &places, None);
+    assert_eq!(font.check().unwrap().compatible, ["dot", "dots"]);
+}
