@@ -1,5 +1,5 @@
 # fontmasters
-A library for Rust build tools, which checks that the glyphs of a font's masters can be interpolated. It reads each master's `.glif` files, and compares every glyph's contours: their number, order, point counts, directions, kinds of curve and start points. It returns the glyphs that will interpolate and, for the others, the mismatches, with a rotation for each contour that one would fix. A glyph that's built from others only passes if they do.
+A library for Rust build tools, which checks that the glyphs of a font's masters can be interpolated. It reads each master's `.glif` files, and compares every glyph's contours: their number, order, point counts, directions, kinds of curve and start points. It also compares the order and mirroring of its components. It returns the glyphs that will interpolate and, for the others, the mismatches, with a rotation for each contour that one would fix. A glyph that's built from others only passes if they do.
 
 ## Try it
 Build the crate, and run the command in hosts/rust on the two sample masters:
@@ -40,7 +40,7 @@ fn main() -> Result<(), Box<dyn std::error::Error>> {
 }
 ```
 
-Each folder is a UFO, or a folder of `.glif` files. The first is the reference. Masters, contours and points count from 0. Both of the report's lists are sorted by the bytes of the glyphs' names.
+Each folder is a UFO, or a folder of `.glif` files. The first is the reference. Masters, contours, components and points count from 0. Both of the report's lists are sorted by the bytes of the glyphs' names.
 
 | `Mismatch` | What it means |
 |-|-|
@@ -52,11 +52,19 @@ Each folder is a UFO, or a folder of `.glif` files. The first is the reference. 
 | `PointSequence` | No rotation gives the contour the reference's sequence of on-curve and off-curve points |
 | `CurveKind` | Some start would give it that sequence, but each pairs a cubic curve with a quadratic one |
 | `OpenOrClosed` | The contour is open in only one of the masters |
-| `Components` | The glyph is built from other glyphs than the reference's is, or from the same in another order |
+| `Components` | The glyph is built from other glyphs than the reference's is, or uses one another number of times. None of its components is then paired |
+| `ComponentOrder` | The components should come in `order`, which lists their present positions |
+| `Mirrored` | The component, named by its present position, is mirrored in one master and unmirrored in the other |
+
+A master's mismatches begin with those of its contours. Then comes the order of its components, and then the mirrored ones, in the order of their partners. Components are compared whatever is wrong with the contours.
 
 A closed contour's direction is the sign of the area of the polygon through all its points, on-curve and off-curve, once they're rounded to whole units. An open contour, or one whose area is zero, has no direction, so it's never reported as reversed.
 
 An off-curve point is cubic if the next on-curve point along its contour has the type `curve`, and otherwise it's quadratic. The two count as different in a contour's sequence of points.
+
+Several uses of one component are paired by the rules for the order of contours, as if each were a contour of one point at its place. A place is only the offset, `xOffset` and `yOffset`, wherever the component is drawn. So a use that's turned or mirrored may be far from its place.
+
+A component is mirrored if `xScale` × `yScale` is less than `xyScale` × `yxScale`, unmirrored if it's greater, and neither if they're equal. Nothing else about size or turning is compared. So one that's turned half a circle in only one master passes, though it shrinks to a point on the way.
 
 A glyph is only compatible if all its components are, at any depth, even in one master alone. A component that no master has isn't compatible, and nor is a glyph that leads back to itself. An entry's `faulty_components` names each of the glyph's own components that's at fault, once, in the order of first use in its reference master. If that's all that's wrong, its `masters` is empty.
 
@@ -68,10 +76,11 @@ A folder or a file that can't be read ends the call with a `ReadError` that name
 - If a glyph has the reference's number of contours, each one whose sequence differs from its partner's is offered a rotation, if any would fix it and it doesn't run the other way. If some order would make them all fit, none is called unfixable.
 - If a glyph has the reference's number of contours, just those with their partner's point count and the opposite direction are said to run the other way. A closed contour and its own reversed copy have opposite directions, from any start, unless their area is zero.
 - Contours that are out of order, as NOTES.md defines that, never pass, and no others are given a new order. A suggested order names each contour once, and they all fit in it once each runs its partner's way. It's either the closest such order, or leaves no two that would be better off swapped.
-- Each mismatch is true of the glyph, with the right numbers. None is given twice, no contour has two, and a contour that has none matches its partner, unless the numbers of contours differ. That, and a difference in components, is always reported.
+- Each mismatch is true of the glyph, with the right numbers. None is given twice, no contour has two, and a contour that has none matches its partner, unless the numbers of contours differ. That is always reported, and so is a difference in the components' names or the numbers of them.
+- If the components have the reference's names, each as many times, they get a new order just when the names come in another order, or some glyph's uses are out of order as contours of one point. The order names each component once. Once they're put in it, their names come as the reference's do, and no new order is suggested. Just those are reported as mirrored that are mirrored where their partner is unmirrored, or the reverse.
 - Two masters get the same verdict on each glyph in either order.
 - Every glyph in every master is in the report once, nothing else is, and both lists are sorted.
-- A compatible glyph is in every master, with the same components, the same number of contours, and the same sequence of points in each. None of its contours runs against the reference's, or has a cubic point where that has a quadratic one, or the reverse. An outline has no mismatch against its own copy.
+- A compatible glyph is in every master, with the same components' names in the same order, the same number of contours, and the same sequence of points in each. None of its contours runs against the reference's, or has a cubic point where that has a quadratic one, or the reverse. No two uses of one component would be closer to the reference's in each other's places, and no mirrored component is paired with an unmirrored one. An outline has no mismatch against its own copy.
 - An incompatible glyph's reference is the first master that has it. It lists just the masters that differ from that one, once each and in order. It names just those of the reference's components that aren't compatible, once each and in the order of first use. It always has a master or a component to show.
 - A glyph is compatible just when its outlines match, and so do those of all that it's built from, down to glyphs that have no components. So every component of a compatible glyph is in the compatible list, and no compatible glyph leads back to itself.
 - A start that gives the right sequence is wrong just when another is closer, and either matches the points' heights as well or gains more than the tolerance. Closeness is the sum of the squared distances between paired points. The tolerance is an eighth of the smaller contour's spread, which is the same sum taken to its center.
@@ -82,14 +91,15 @@ A folder or a file that can't be read ends the call with a `ReadError` that name
 - There's no report if one of those files can't be read or parsed, or if two in one master have the same glyph name.
 - No file is ever changed.
 
-**The whole library** never panics, whatever the files hold, and parsing a file and comparing the masters both come to an end. That doesn't cover running out of memory, a disk that never answers, or the generated Rust crate. Nor does it limit the time: a glyph whose contours are out of order, don't fit where they stand, or have changed places in height, can take memory that grows with the square of their number, and time with up to the cube.
+**The whole library** never panics, whatever the files hold, and parsing a file and comparing the masters both come to an end. That doesn't cover running out of memory, a disk that never answers, or the generated Rust crate. Nor does it limit the time: a glyph whose contours are out of order, don't fit where they stand, or have changed places in height, can take memory that grows with the square of their number, and time with up to the cube. The same goes for the uses of one component, which take time with the square of their number even when they pass.
 
 ## What's only tested
-- That the parser's outline is the one that the file describes, including which points are cubic, and that it accepts a good file and refuses a damaged one. Generated glyphs and families are written out in several spellings, and have to be read back with each point, contour and component in its place.
+- That the parser's outline is the one that the file describes, including which points are cubic, each component's place and whether it's mirrored, and that it accepts a good file and refuses a damaged one. Generated glyphs and families are written out in several spellings, and have to be read back with each point, contour and component in its place.
 - Which file names count as glyph files, how their paths are put together, and the wording of messages.
 - What the tolerance comes to in degrees, and that slanted masters pass.
 - That shuffled contours are noticed and put back as they were drawn, and that a glyph passes once the report has been followed. The tests use rings of dots, spokes and bars, and slanted grids.
+- That mirroring has no say in how components are paired, that a tie is settled as it is for contours, and the order in which the components' mismatches come.
 - That reversing contours doesn't change the order that's suggested, where they all have a direction.
-- Calls from Rust, including several at once and one that's dropped. They include two masters of 65,535 glyphs, a chain of that many components, a contour of 10,000 points and a glyph of 1,000 contours.
+- Calls from Rust, including several at once and one that's dropped. They include two masters of 65,535 glyphs, a chain of that many components, a contour of 10,000 points, a glyph of 1,000 contours and one of 1,000 components.
 
 The outlines in the tests are made up, and none came from a font editor.

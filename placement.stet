@@ -17,6 +17,10 @@ pub data Component {
 
 // True if one is mirrored and the other unmirrored.
 pub fn is_flipped(reference: Component, component: Component) -> Bool {
+  spec both = [reference.mirroring, component.mirroring]
+
+  claim result == (both.has(:mirrored) and both.has(:unmirrored))
+
   (reference.mirroring, component.mirroring) is (:mirrored, :unmirrored) | (:unmirrored, :mirrored)
 }
 
