@@ -100,6 +100,8 @@ pub fn pair_components(reference: [Component], components: [Component]) -> List<
     proof settling_keeps_others(reference, components, base, chosen, before, order)
   }
 
+  // Each of the reference's components is in one of the groups that have just been settled.
+  prove every component in reference { expected.has(component.base) }
   proof settled_order_arranges(reference, components, order)
   order
 }
@@ -110,8 +112,6 @@ fn has_same_bases(reference: [Component], components: [Component]) -> Bool {
   claim result == is_permutation(bases(reference), bases(components))
 
   (expected, found) = (bases(reference).sorted(), bases(components).sorted())
-  prove if is_permutation(expected, found) { expected == found }
-
   expected == found
 }
 

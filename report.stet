@@ -204,13 +204,6 @@ fn check_glyph(masters: [Master], name: Text) -> IncompatibleGlyph {
 
   var differing = List<MasterMismatches>()
   for at, master in masters {
-    invariant every listed in differing {
-      listed.master < at
-        and listed.master != reference
-        and not listed.mismatches.is_empty()
-        and listed.mismatches == mismatches_in(masters[listed.master], name, outline)
-    }
-
     invariant differing.is_empty() == every other in 0..at {
       other == reference
         or (masters[other].get(name) is some(drawn) and interpolates(outline, drawn))

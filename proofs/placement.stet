@@ -229,7 +229,6 @@ pub proof fn uses_keep_their_order(a: [Component], b: [Component], i: Int, j: In
   places_are_at_positions(b, base)
   (first, second) = (positions_of(b, base).find(i) else 0, positions_of(b, base).find(j) else 0)
   (expected, found) = (places_of(a, base), places_of(b, base))
-  prove is_in_place(a, base, found)
   prove first < second
   prove not is_crossed(expected[first], expected[second], found[first], found[second], 0)
 }
