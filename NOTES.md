@@ -15,6 +15,9 @@ None.
 9. Every glyph that a compatible glyph is built from is in the list of compatible glyphs too.
 10. A glyph that's called compatible has no two uses of one component that would be closer to the reference's in each other's places, and no mirrored component paired with an unmirrored one.
 11. If I put the components in the order suggested, their names come as the reference's do, and no new order is suggested for them.
+12. A repair never changes my outlines. Each contour keeps just the same lines and curves, forward or backward, and no contour or component is lost, gained or altered otherwise.
+13. A repaired glyph has no mismatch in its copy, a compatible glyph stays compatible, and repairing the copies repairs nothing.
+14. A repair never changes my masters, or any other file that was there before. Its destination appears whole or not at all, even if the call is dropped, and an error leaves nothing behind.
 
 ## Other rules
 - Components, and open against closed, are compared. Anchors aren't.
@@ -41,3 +44,12 @@ None.
 - An element directly inside `<glyph>` is an error unless it's advance, unicode, note, image, guideline, anchor, outline or lib. So is any element inside the first six, though text there is passed over, as is all that's inside `<lib>`.
 - An attribute of a point is an error unless it's x, y, type, smooth, name or identifier. One of a component is an error unless it's base, xScale, xyScale, yxScale, yScale, xOffset, yOffset or identifier. So is an offset or a scale that isn't a finite number, and an offset beyond the limit for coordinates.
 - Coordinates are rounded to whole units, so a wrong start may go unnoticed on a shape that's under a unit across, and its direction may be misread. One that's over a billion units from the origin is an error. So are over a billion points in a contour, or contours or components in a glyph.
+- A repair follows the check's suggestions once. A reversed contour's start is checked against the partner that the check gave it. If any mismatch is then left, even a new one that could be mended, the glyph is copied as it is.
+- A repair reads the masters before it looks at anything else, so the check's error comes first if there are several.
+- A destination is also inside a master if it's in a folder that one of the master's links leads to. It may end in slashes.
+- A link leads round in a circle if it never reaches anything, or if it reaches a folder that the link can be found from again. Several links may lead to one file or folder, and each gets a copy of its own.
+- Only the glyph files that the check reads are repaired. If a link gives one a second path in its master, as in another layer, the copy at that path isn't repaired.
+- A reversed point whose type stays the same keeps it as it's written. A new type is written plainly, between the old quotes.
+- A copied file or folder has its source's permissions, less the umask, and its owner can always change it. Times, owners and extended attributes aren't copied.
+- If a master gains or loses a glyph file, or an outline is edited, between being compared and being copied, that's an error, since the report wouldn't be true of the copies.
+- The copies are put together in a hidden folder beside the destination. That's left behind if the process is killed, the power fails, or the disk won't let it be removed. It's never in a later repair's way.
