@@ -145,7 +145,7 @@ pub fn compare_masters(masters: [Master]) -> Report {
   Report { compatible, incompatible }
 }
 
-fn glyph_names(masters: [Master]) -> List<Text> {
+pub fn glyph_names(masters: [Master]) -> List<Text> {
   claim every name: Text { result.has(name) == is_in_any(masters, name) }
   claim every name: Text { result.count_of(name) <= 1 }
   claim result.is_sorted()
