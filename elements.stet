@@ -5,6 +5,11 @@ import scan
 
 pub data Invalid { line: Int, reason: Text }
 
+// A part of the document, as offsets in bytes.
+pub data Span { start: Int, end: Int }
+
+data Attribute { value: Str, offset: Size }
+
 pub type Reader {
   scanner: scan.Scanner,
   // The names of the elements that have begun and not ended, from the root down.
@@ -12,8 +17,8 @@ pub type Reader {
   has_root: Bool = false,
   // These four are about the latest start tag. The attributes' values are as they're written.
   pub readonly name: Str = "",
-  attributes: Map<Str, Str> = Map(),
-  tag_offset: Size = 0,
+  attributes: Map<Str, Attribute> = Map(),
+  pub readonly tag_offset: Size = 0,
   is_self_closing: Bool = false,
 }
 
@@ -21,11 +26,16 @@ const spaces = ascii_set(" \t\r\n")
 const name_ends = ascii_set(" \t\r\n<>/=\"'&")
 
 pub fn Reader.new(source: Str) -> Reader {
-  Reader { scanner: scan.new(source.trim_prefix("\u{feff}")) }
+  var scanner = scan.new(source)
+  _ = scanner.eat("\u{feff}")
+  Reader { scanner }
 }
 
 // The number of bytes that haven't been read.
 pub spec fn Reader.remaining(self) -> Int { @scanner.rest.size }
+
+// Once `next_child` has returned false, this is where that element ends.
+pub fn Reader.offset(self) -> Size { @scanner.offset() }
 
 // Moves to the next child of the open element at `depth`, past whatever is left of the child
 // before. Returns false once that element has ended. The root is at depth 1, and is the child of 0.
@@ -75,7 +85,7 @@ pub fn Reader.next_child(edit self, depth: Size, holds_text: Bool = false) -> Bo
 
 // Returns the value of one of the latest start tag's attributes.
 pub fn Reader.attribute(self, name: Str) -> Text? fails Invalid {
-  (start, references) = (try @attributes.get(name)).cut('&')
+  (start, references) = (try @attributes.get(name)).value.cut('&')
   var value: Text = start
   for piece in (references else return value).split('&') {
     (reference, rest) = piece.cut(';')
@@ -87,6 +97,12 @@ pub fn Reader.attribute(self, name: Str) -> Text? fails Invalid {
   }
 
   value
+}
+
+// Returns where that value is written, between its quotes.
+pub fn Reader.attribute_span(self, name: Str) -> Span? {
+  attribute = try @attributes.get(name)
+  Span { start: attribute.offset, end: attribute.offset + attribute.value.size }
 }
 
 // Returns the first of the latest start tag's attributes that isn't one of `known`.
@@ -145,12 +161,13 @@ fn Reader.read_start_tag(edit self) {
       "\""
     }
 
+    offset = @offset()
     value = @read_until(quote)
 
     // A value that has lost its closing quote would otherwise swallow the next tag.
     if value.has('<') { fail @error("the attribute {name} has a < in it") }
     if @attributes.has(name) { fail @error("the attribute {name} is repeated") }
-    @attributes[name] = value
+    @attributes[name] = Attribute { value, offset }
   }
 
   @require_next(">")
