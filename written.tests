@@ -94,7 +94,7 @@ fn point_text(point: WrittenPoint) -> Text {
   element("point", "{kind}y='{point.y}' x='{point.x}'", point.spelling)
 }
 
-fn element(name: Str, attributes: Str, spelling: Spelling) -> Text {
+pub fn element(name: Str, attributes: Str, spelling: Spelling) -> Text {
   match spelling {
     :plain => "<{name} {attributes}/>"
     :double_quotes => "<{name}\n\t{attributes.replace("'", "\"").replace("=", " = ")} />"
