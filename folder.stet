@@ -45,10 +45,13 @@ pub fn read_master(folder: Str) -> Master fails ReadError {
   }
 
   file_names = list(folder)
-  if not file_names.has("metainfo.plist") { return read_glyphs(folder, file_names) }
-
-  layer = inside(folder, "glyphs")
+  layer = inside(folder, layer_name(file_names) else return read_glyphs(folder, file_names))
   read_glyphs(layer, list(layer))
+}
+
+// Returns the subfolder that has the glyph files, if a folder with these names is a UFO.
+pub fn layer_name(file_names: [Text]) -> Text? {
+  if file_names.has("metainfo.plist") { "glyphs" } else { none }
 }
 
 fn read_glyphs(folder: Str, file_names: [Text]) -> Master {
@@ -107,7 +110,7 @@ spec fn is_kept(master: Master, folder: Str, file_name: Text) -> Bool {
 }
 
 // On some disks and in archives, macOS keeps a.glif's attributes in a file named ._a.glif.
-fn is_glyph_file(file_name: Str) -> Bool {
+pub fn is_glyph_file(file_name: Str) -> Bool {
   file_name.lower_ascii().ends_with(".glif") and not file_name.starts_with("._")
 }
 
@@ -130,7 +133,7 @@ fn read_file(path: Path) -> Text {
   io.read_text(path)
 }
 
-fn list(folder: Str) -> List<Text> {
+pub fn list(folder: Str) -> List<Text> {
   claim if succeeds {
     any io.list_names(from) returned names { from == system.any_path(folder) and names == result }
   }
@@ -138,8 +141,8 @@ fn list(folder: Str) -> List<Text> {
   io.list_names(system.any_path(folder)) catch e { fail unreadable(folder, e) }
 }
 
-fn inside(folder: Str, name: Str) -> Text { "{folder.trim_suffix("/")}/{name}" }
+pub fn inside(folder: Str, name: Str) -> Text { "{folder.trim_suffix("/")}/{name}" }
 
-fn unreadable(path: Str, error: io.Error) -> ReadError {
+pub fn unreadable(path: Str, error: io.Error) -> ReadError {
   if error.reason is :canceled { :canceled } else { :unreadable(path, reason: "{error.reason}") }
 }
