@@ -2,4 +2,4 @@ stet 55
 
 limits
   may read anything
-  only folder, contents may use files, system.any_path
+  only folder, contents, destination may use files, system.any_path
