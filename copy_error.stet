@@ -13,6 +13,8 @@ pub type CopyError =
   | circular_link(path: Text)
   // It's a pipe, a socket or a device.
   | not_file_or_folder(path: Text)
+  // The master's glyph files were edited after they'd been compared.
+  | changed(path: Text)
   | unwritable(path: Text, reason: Text)
 
 pub CopyError is Shown {
@@ -26,6 +28,7 @@ pub CopyError is Shown {
       :broken_link(path) => "{path}: the link is broken"
       :circular_link(path) => "{path}: the link leads round in a circle"
       :not_file_or_folder(path) => "{path}: it's neither a file nor a folder"
+      :changed(path) => "{path}: it changed during the repair"
       :unwritable(path, reason) => "{path}: {reason}"
     }
   }

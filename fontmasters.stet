@@ -1,10 +1,14 @@
-// Checks that the glyphs of a font's masters can be interpolated.
+// Checks that the glyphs of a font's masters can be interpolated, and writes repaired copies.
 
 must be proved
 must not panic
 
+import ./copy_error { CopyError }
+import ./destination { survey }
 import ./folder { ReadError, read_master }
+import ./repairs { Repair, plan_repairs }
 import ./report { Master, Report, compare_masters }
+import ./writing { write_copies }
 
 // Reads each master's .glif files, and compares every glyph across the masters. A folder is either
 // a UFO or a folder of .glif files. The first one is the reference that the others should match.
@@ -23,6 +27,27 @@ export fn check_masters(folders: [Text]) waits -> Report fails ReadError {
       and every at in 0..folders.size { was_read(folders[at], compared[at]) }
   }
 
+  compare_masters(read_masters(folders))
+}
+
+// `repairs` is sorted by the glyph's name, and then by master. `report` is the one that checking
+// the copies would give.
+pub data Repaired { repairs: List<Repair>, report: Report }
+
+// Makes the folder `destination`, with a copy of each master's folder in it. A glyph is repaired
+// there if following the check's suggestions leaves it with no mismatch. The masters aren't
+// changed, and the destination appears whole or not at all.
+export fn repair_masters(folders: [Text], destination: Str) waits -> Repaired
+    fails ReadError | CopyError {
+  masters = read_masters(folders)
+  place = survey(folders, destination)
+  plan = plan_repairs(masters)
+  report = compare_masters(plan.copies)
+  write_copies(place, plan)
+  Repaired { repairs: plan.repairs, report }
+}
+
+fn read_masters(folders: [Text]) -> List<Master> fails ReadError {
   if folders.is_empty() { fail :no_masters }
 
   var masters = List<Master>()
@@ -32,7 +57,7 @@ export fn check_masters(folders: [Text]) waits -> Report fails ReadError {
     masters.push(read_master(folder))
   }
 
-  compare_masters(masters)
+  masters
 }
 
 spec fn was_read(folder: Text, master: Master) -> Bool {

@@ -1,8 +1,10 @@
 import system { FakeDisk }
 import tasks
+import unix { FakeProcess }
+import ./glyph { Mismatch }
 import ./written { Kind, Name, Part, glif_of, is_cubic, outline_of }
 
-with Fs, Disk, FileInfo, FileControl = FakeDisk.new()
+with Fs, Disk, FileInfo, FileControl = FakeDisk.new(), Process = FakeProcess.new()
 
 // Saves a glyph with one contour, which has an on-curve point for each x and an off-curve one for
 // each o.
@@ -432,4 +434,30 @@ test "just those components are reported that turn inside out, in the order of t
   expect composite_advice(light, bold.reversed())
     == [Text("{new_order} {backward}")]
       + flipped.map(at => "component {backward[at]} {is_mirrored}")
+}
+
+test "a repair returns what it mended, and the report on the copies, which need no more" {
+  for (name, sequence) in [("a", "xoo"), ("b", "oxo"), ("c", "xxoo")] {
+    save("fonts/light/{name}.glif", name)
+    save("fonts/bold/{name}.glif", name, sequence)
+  }
+
+  repaired = repair_masters(["fonts/light", "fonts/bold/"], "out")
+  rotation = Mismatch.start_point(contour: 0, reference_contour: 0, rotation: 1)
+  expect repaired.repairs == [Repair { name: "b", master: 1, mended: [rotation] }]
+  expect repaired.report.compatible == ["a", "b"]
+  expect repaired.report == check_masters(["out/light", "out/bold"])
+  expect repair_masters(["out/light", "out/bold"], "again") == Repaired { ..repaired, repairs: [] }
+}
+
+test "a repair gives the check's error, whatever else is wrong" {
+  save("light/a.glif", "a")
+  Fs.write_file("bold/a.glif", "<glyph name='a'>")
+  folders = each<List<Text>>([], ["light", "bold"], ["light", "black"], ["light", "."], [""])
+  _ = repair_masters(folders, each("out", "light", "nowhere/out")) catch ReadError(e) {
+    expect "{e}" == refusal(folders)
+    return
+  }
+
+  expect false
 }

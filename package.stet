@@ -2,4 +2,6 @@ stet 55
 
 limits
   may read anything
-  only folder, contents, destination may use files, system.any_path
+  may edit anything
+  only folder, contents, destination, writing may use files.read, system.any_path
+  only writing may use files except files.read

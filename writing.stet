@@ -1,0 +1,96 @@
+// Writes the masters' copies. Nothing else in the library changes a file.
+
+import file_changes
+import file_details
+import io
+import system
+import tasks
+import ./contents { Entry, path_in }
+import ./copy_error { CopyError }
+import ./destination { Destination, Source }
+import ./folder { ReadError, inside, unreadable }
+import ./repairs { Plan }
+import ./report { Master }
+import ./rewrite { Mends, copied_text }
+
+// The copies are made in a new hidden folder beside the destination, which is removed however the
+// call ends. Once they're whole, one rename gives them the destination's name.
+pub fn write_copies(destination: Destination, plan: Plan) fails ReadError | CopyError {
+  require plan.copies.size == destination.sources.size
+
+  file_changes.with_temp_folder_in(system.any_path(destination.parent), (hidden, temporary) => {
+    temporary.make_folders("draft", durable: false)
+    draft = Draft { folder: temporary.subfolder("draft"), destination: destination.path }
+    for at, source in destination.sources {
+      mends = Map.of(plan.repairs.filter(r => r.master == at), r => (r.name, r.mended))
+      draft.copy_master(source, plan.copies[at], mends)
+    }
+
+    // Nothing is synced after the rename, since a failure then would leave the destination behind.
+    draft.folder.sync_tree()
+    whole = system.any_path(inside(destination.parent, "{hidden}/draft"))
+    io.rename_new(whole, system.any_path(destination.path), durable: false)
+  }) catch io.Error(e) {
+    if e.reason is :exists { fail CopyError.destination_exists(destination.path) }
+    fail_to_write(destination.path, e)
+  }
+}
+
+// The folder that will become the destination. Errors name what's in it by the paths it will have.
+type Draft { folder: io.Folder, destination: Text }
+
+fn Draft.copy_master(self, source: Source, planned: Master, mends: Mends) {
+  if source.entries.count(entry => entry.holds_glyph) != planned.size {
+    fail CopyError.changed(source.folder)
+  }
+
+  for entry in source.entries {
+    fail_if_canceled()
+
+    (from, to) = (path_in(source.folder, entry.below), path_in(source.name, entry.below))
+    @copy_entry(entry, from, to, planned, mends) catch io.Error(e) {
+      fail_to_write(inside(@destination, to), e)
+    }
+  }
+}
+
+// A failure to write is an `io.Error`, and a failure to read never is.
+fn Draft.copy_entry(self, entry: Entry, from: Str, to: Str, planned: Master, mends: Mends) {
+  // What's private stays so, but the copy of what's read-only can be edited and removed.
+  permissions = entry.details.mode & 0o777
+  if entry.details.kind is :folder {
+    // A disk that ignores case would otherwise merge two folders.
+    if @folder.exists(to) { fail @folder.error(to, :exists) }
+    return @folder.make_folders(to, mode: permissions | 0o700, durable: false)
+  }
+
+  original = file_details.open_regular_file(system.any_path(from)) catch e {
+    fail unreadable(from, e)
+  }
+
+  file = @folder.create_new(to, replacing: none, mode: permissions | 0o600)
+  if entry.holds_glyph {
+    bytes = original.read_all() catch e { fail unreadable(from, e) }
+    source = bytes.utf8() else fail CopyError.changed(from)
+    file.add(copied_text(source, planned, mends) catch _ { fail CopyError.changed(from) })
+  } else {
+    original.read_with(f: piece => {
+      fail_if_canceled()
+      file.add(piece) catch e { fail_to_write(inside(@destination, to), e) }
+    }) catch io.Error(e) {
+      fail unreadable(from, e)
+    }
+  }
+
+  file.close()
+}
+
+// Reads and writes block the caller's thread, so its executor gets a turn between them.
+fn fail_if_canceled() {
+  if not tasks.yield_now() { fail ReadError.canceled }
+}
+
+fn fail_to_write(path: Str, error: io.Error) -> never {
+  if error.reason is :canceled { fail ReadError.canceled }
+  fail CopyError.unwritable(path, reason: "{error.reason}")
+}
