@@ -13,12 +13,12 @@ import ./repairs { Plan }
 import ./report { Master }
 import ./rewrite { Mends, copied_text }
 
-// The copies are made in a new hidden folder beside the destination, which is removed however the
-// call ends. Once they're whole, one rename gives them the destination's name.
+// The copies are made in a new temporary folder beside the destination, which is removed however
+// the call ends. Once they're whole, one rename gives them the destination's name.
 pub fn write_copies(destination: Destination, plan: Plan) fails ReadError | CopyError {
   require plan.copies.size == destination.sources.size
 
-  file_changes.with_temp_folder_in(system.any_path(destination.parent), (hidden, temporary) => {
+  file_changes.with_temp_folder_in(system.any_path(destination.parent), (name, temporary) => {
     temporary.make_folders("draft", durable: false)
     draft = Draft { folder: temporary.subfolder("draft"), destination: destination.path }
     for at, source in destination.sources {
@@ -28,7 +28,7 @@ pub fn write_copies(destination: Destination, plan: Plan) fails ReadError | Copy
 
     // Nothing is synced after the rename, since a failure then would leave the destination behind.
     draft.folder.sync_tree()
-    whole = system.any_path(inside(destination.parent, "{hidden}/draft"))
+    whole = system.any_path(inside(destination.parent, "{name}/draft"))
     io.rename_new(whole, system.any_path(destination.path), durable: false)
   }) catch io.Error(e) {
     if e.reason is :exists { fail CopyError.destination_exists(destination.path) }

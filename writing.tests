@@ -1,4 +1,4 @@
-import system { FakeDisk }
+import system { FakeDisk, FakeLog }
 import unix { FakeProcess }
 import ./destination { survey }
 import ./folder { read_master }
@@ -101,4 +101,82 @@ test "an error names the file that can't be read, or the copy that can't be writ
   Fs.free_bytes = room * square(0).size + 10
   expect repair(() => {}) fails CopyError.unwritable(named, _) and named == path
   expect held_by(".") == before
+}
+
+// These are more than writing the two masters takes, as the tests that use them check.
+const most_calls = 150
+const most_changes = 40
+
+test "whichever call of the disk fails, the destination is whole or nothing is left" {
+  save_masters()
+  (before, at) = (held_by("."), each(0..=most_calls))
+  repair(() => { Fs.failing_calls = [at] }) catch _ {
+    expect Fs.failing_calls.is_empty() and held_by(".") == before
+    return
+  }
+
+  if at == most_calls { expect not Fs.failing_calls.is_empty() }
+  Fs.failing_calls = []
+  expect is_whole()
+}
+
+test "whenever the power fails, the destination is whole or absent, and a later repair works" {
+  save_masters()
+  io.sync_tree(".")
+  masters = held_by("Light") + held_by("Bold")
+  changes = each(0..=most_changes)
+  repair(() => { Disk.power_loss_after = changes }) catch _ {}
+  if changes == most_changes { expect is_whole() and Disk.power_loss_after > 0 }
+  Disk.restart(each(0..6))
+
+  expect held_by("Light") + held_by("Bold") == masters
+  if not io.exists("out") {
+    repair(() => {})
+  }
+
+  expect is_whole()
+}
+
+test "a repair that's canceled leaves the whole destination or nothing" {
+  save_masters()
+  (before, delay) = (held_by("."), Duration.from_ms(each(0..100)))
+  tasks.cancel_when(
+    () => repair(() => {}),
+    () => { _ = tasks.sleep(delay) },
+  ) catch ReadError.canceled {
+    expect held_by(".") == before
+    return
+  }
+
+  expect is_whole() and io.list_names(".") == ["Bold", "Light", "out"]
+}
+
+// Returns how many of two repairs into one destination succeed, if they run at the same time.
+fn race() -> Int {
+  outcomes = tasks.map_index(2, _ => {
+    repair(() => { _ = tasks.sleep(1ms) }) catch _ { return false }
+    true
+  })
+
+  outcomes.count(has_succeeded => has_succeeded)
+}
+
+test "of two repairs into one destination, just one succeeds" {
+  save_masters()
+  expect race() == 1
+  expect is_whole() and io.list_names(".") == ["Bold", "Light", "out"]
+}
+
+test "on a failing disk, two repairs only leave behind what it wouldn't let them remove"
+    with Log = FakeLog.new() {
+  save_masters()
+  var successes = 0
+  simulate(() => { successes = race() })
+
+  expect successes == if io.exists("out") { 1 } else { 0 }
+  expect not io.exists("out") or is_whole()
+  for name in io.list_names(".") {
+    expect name is "Bold" | "Light" | "out"
+      or Log.lines.any(line => line.starts_with("couldn't remove") and line.contains(name))
+  }
 }
