@@ -52,4 +52,4 @@ None.
 - A reversed point whose type stays the same keeps it as it's written. A new type is written plainly, between the old quotes.
 - A copied file or folder has its source's permissions, less the umask, and its owner can always change it. Times, owners and extended attributes aren't copied.
 - If a master gains or loses a glyph file, or an outline is edited, between being compared and being copied, that's an error, since the report wouldn't be true of the copies.
-- The copies are put together in a private folder beside the destination, whose name begins with `tmp-`. That's left behind if the process is killed or the power fails, or with a line on standard error if the disk won't let it be removed. It's never in a later repair's way.
+- The copies are put together in a folder beside the destination, whose name begins with `.unfinished-repair-`. That's left behind if the process is killed or the power fails, or with a line on standard error if the disk won't let it be removed. It's never in a later repair's way.

@@ -1,10 +1,9 @@
 import system { FakeDisk }
 import tasks
-import unix { FakeProcess }
 import ./glyph { Mismatch }
 import ./written { Kind, Name, Part, glif_of, is_cubic, outline_of }
 
-with Fs, Disk, FileInfo, FileControl = FakeDisk.new(), Process = FakeProcess.new()
+with Fs, Disk, FileInfo, FileControl = FakeDisk.new()
 
 // Saves a glyph with one contour, which has an on-curve point for each x and an off-curve one for
 // each o.

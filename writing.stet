@@ -1,6 +1,5 @@
 // Writes the masters' copies. Nothing else in the library changes a file.
 
-import file_changes
 import file_details
 import io
 import system
@@ -13,14 +12,14 @@ import ./repairs { Plan }
 import ./report { Master }
 import ./rewrite { Mends, copied_text }
 
-// The copies are made in a new temporary folder beside the destination, which is removed however
-// the call ends. Once they're whole, one rename gives them the destination's name.
+// The copies are made in a new hidden folder beside the destination. Once they're whole, one rename
+// gives it the destination's name.
 pub fn write_copies(destination: Destination, plan: Plan) fails ReadError | CopyError {
   require plan.copies.size == destination.sources.size
 
-  file_changes.with_temp_folder_in(system.any_path(destination.parent), (name, temporary) => {
-    temporary.make_folders("draft", durable: false)
-    draft = Draft { folder: temporary.subfolder("draft"), destination: destination.path }
+  {
+    hidden = HiddenFolder.make(destination.parent)
+    draft = Draft { folder: io.Folder.open_to_edit(hidden.path), destination: destination.path }
     for at, source in destination.sources {
       mends = Map.of(plan.repairs.filter(r => r.master == at), r => (r.name, r.mended))
       draft.copy_master(source, plan.copies[at], mends)
@@ -28,11 +27,31 @@ pub fn write_copies(destination: Destination, plan: Plan) fails ReadError | Copy
 
     // Nothing is synced after the rename, since a failure then would leave the destination behind.
     draft.folder.sync_tree()
-    whole = system.any_path(inside(destination.parent, "{name}/draft"))
-    io.rename_new(whole, system.any_path(destination.path), durable: false)
-  }) catch io.Error(e) {
+    io.rename_new(hidden.path, system.any_path(destination.path), durable: false)
+    hidden.cancel_cleanup()
+  } catch io.Error(e) {
     if e.reason is :exists { fail CopyError.destination_exists(destination.path) }
     fail_to_write(destination.path, e)
+  }
+}
+
+// A folder that this call has made, and that's removed however the call ends.
+unique type HiddenFolder { path: Path } cleanup discard(path)
+
+fn HiddenFolder.make(parent: Str) -> HiddenFolder {
+  path = system.any_path(inside(parent, ".unfinished-repair-{Random.below(1 << 60)}"))
+  file_details.make_folder(path, mode: 0o777, durable: false)
+  HiddenFolder { path }
+}
+
+// This mustn't wait, as `io.remove_tree` and `with_temp_folder_in` do. A dropped call only gets a
+// few more turns, and 5 s for its waits, which isn't enough to remove a large family's copies.
+fn discard(path: Path) {
+  file_details.with_parent(
+    path,
+    (parent, name) => parent.remove_tree(name, durable: false),
+  ) catch _ {
+    Log.line("couldn't remove {path.display()}")
   }
 }
 

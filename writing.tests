@@ -1,10 +1,9 @@
 import system { FakeDisk, FakeLog }
-import unix { FakeProcess }
 import ./destination { survey }
 import ./folder { read_master }
 import ./repairs { plan_repairs }
 
-with Fs, Disk, FileInfo, FileControl = FakeDisk.new(), Process = FakeProcess.new()
+with Fs, Disk, FileInfo, FileControl = FakeDisk.new()
 
 fn square(start: Size) -> Text {
   corners = ["x='0' y='0'", "x='90' y='0'", "x='90' y='90'", "x='0' y='90'"]

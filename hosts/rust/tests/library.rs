@@ -3,10 +3,12 @@
 use std::fs;
 use std::future::Future;
 use std::os::unix::fs::symlink;
+use std::path::Path;
 use std::process::Command;
 use std::sync::Arc;
-use std::task::{Context, Wake, Waker};
-use stet_fontmasters::{check_masters, stet, Mismatch, ReadError, Report};
+use std::task::{Context, Poll, Wake, Waker};
+use stet_fontmasters::{check_masters, repair_masters, stet};
+use stet_fontmasters::{CopyError, Mismatch, ReadError, RepairMastersFailure, Report};
 
 /// x, y, and whether the point is on the curve.
 type Point = (f64, f64, bool);
@@ -43,6 +45,14 @@ impl Font {
 
     fn check(&self) -> Result<Report, stet::Error<ReadError>> {
         stet::block_on(check_masters(&self.0))
+    }
+
+    /// Returns a repair's report, which has to be the one that checking its copies gives.
+    fn repair(&self) -> Report {
+        let shelf = Shelf::beside(self);
+        let repaired = stet::block_on(repair_masters(&self.0, &shelf.destination())).unwrap();
+        assert_eq!(repaired.report, shelf.check(self));
+        repaired.report
     }
 }
 
@@ -165,13 +175,13 @@ fn checks_can_run_at_the_same_time() {
     });
 }
 
+struct Ignore;
+impl Wake for Ignore {
+    fn wake(self: Arc<Self>) {}
+}
+
 #[test]
 fn a_check_lets_the_executor_run_and_can_be_dropped() {
-    struct Ignore;
-    impl Wake for Ignore {
-        fn wake(self: Arc<Self>) {}
-    }
-
     let font = Font::new("drop");
     save_many_glyphs(&font, 2000);
     let waker = Waker::from(Arc::new(Ignore));
@@ -234,6 +244,7 @@ fn a_traced_contour_where_any_point_could_be_the_start() {
             rotation: 7_500
         }]
     );
+    assert_eq!(font.repair().compatible, ["logo"]);
 }
 
 #[test]
@@ -258,6 +269,7 @@ fn a_shuffled_row_of_dots_that_all_look_alike() {
         font.check().unwrap().incompatible[0].masters[0].mismatches,
         [Mismatch::ContourOrder { order: places }]
     );
+    assert_eq!(font.repair().compatible, ["dots"]);
 }
 
 #[test]
@@ -288,6 +300,168 @@ fn a_shuffled_row_of_one_component_with_one_use_mirrored() {
         ]
     );
 
+    save(1, &(0..1000).collect::<Vec<_>>(), None);
+    assert_eq!(font.repair().compatible, ["dot", "dots"]);
+
     save(1, &places, None);
     assert_eq!(font.check().unwrap().compatible, ["dot", "dots"]);
+}
+
+/// An empty folder to hold a repair's destination, which is removed when this is dropped.
+struct Shelf(String);
+
+impl Shelf {
+    fn beside(font: &Font) -> Shelf {
+        let shelf = Shelf(format!("{}-shelf", font.0[0]));
+        fs::create_dir(&shelf.0).unwrap();
+        shelf
+    }
+
+    fn destination(&self) -> String {
+        format!("{}/out", self.0)
+    }
+
+    fn names(&self) -> Vec<String> {
+        let name = |entry: fs::DirEntry| entry.file_name().into_string().unwrap();
+        let entries = fs::read_dir(&self.0).unwrap();
+        entries.map(|entry| name(entry.unwrap())).collect()
+    }
+
+    fn copies(&self, font: &Font) -> [String; 2] {
+        let name = |master: usize| font.0[master].rsplit('/').next().unwrap();
+        [0, 1].map(|master| format!("{}/out/{}", self.0, name(master)))
+    }
+
+    fn check(&self, font: &Font) -> Report {
+        stet::block_on(check_masters(&self.copies(font))).unwrap()
+    }
+}
+
+impl Drop for Shelf {
+    fn drop(&mut self) {
+        fs::remove_dir_all(&self.0).unwrap();
+    }
+}
+
+#[test]
+fn a_repair_that_is_dropped_at_any_stage_leaves_all_or_nothing() {
+    let font = Font::new("drop-repair");
+    save_many_glyphs(&font, 500);
+    let shelf = Shelf::beside(&font);
+    let destination = shelf.destination();
+    let waker = Waker::from(Arc::new(Ignore));
+
+    // Each repair gets a few more turns than the last, until one is given enough.
+    let (mut turns, mut drops_while_writing) = (1, 0);
+    while shelf.names().is_empty() {
+        let mut repair = Box::pin(repair_masters(&font.0, &destination));
+        let mut context = Context::from_waker(&waker);
+        if let Some(result) = (0..turns).find_map(|_| match repair.as_mut().poll(&mut context) {
+            Poll::Ready(result) => Some(result),
+            Poll::Pending => None,
+        }) {
+            result.unwrap();
+        }
+
+        drops_while_writing += shelf.names().iter().filter(|name| *name != "out").count();
+        turns += 1 + turns / 8;
+    }
+
+    assert!(drops_while_writing > 0);
+    assert_eq!(shelf.names(), ["out"]);
+    assert_eq!(shelf.check(&font).compatible.len(), 500);
+}
+
+#[test]
+fn of_several_repairs_into_one_destination_just_one_succeeds() {
+    let font = Font::new("race");
+    save_many_glyphs(&font, 300);
+    let shelf = Shelf::beside(&font);
+    let path = shelf.destination();
+    let errors: Vec<_> = std::thread::scope(|scope| {
+        let repair = || stet::block_on(repair_masters(&font.0, &path)).err();
+        let threads = [(); 4].map(|()| scope.spawn(repair));
+        threads
+            .into_iter()
+            .flat_map(|thread| thread.join().unwrap())
+            .collect()
+    });
+
+    assert_eq!(errors.len(), 3);
+    for error in errors {
+        assert!(matches!(
+            error,
+            stet::Error::Failed(RepairMastersFailure::CopyError(
+                CopyError::DestinationExists { .. }
+            ))
+        ));
+    }
+    assert_eq!(shelf.names(), ["out"]);
+    assert_eq!(shelf.check(&font).compatible.len(), 300);
+}
+
+#[test]
+fn a_file_that_is_a_thousand_folders_deep_is_copied() {
+    let font = Font::new("deep");
+    save_many_glyphs(&font, 1);
+    let below = "d/".repeat(1000);
+    fs::create_dir_all(format!("{}/{below}", font.0[1])).unwrap();
+    fs::write(format!("{}/{below}a.txt", font.0[1]), "a").unwrap();
+
+    let shelf = Shelf::beside(&font);
+    stet::block_on(repair_masters(&font.0, &shelf.destination())).unwrap();
+    let copy = format!("{}/{below}a.txt", shelf.copies(&font)[1]);
+    assert_eq!(fs::read_to_string(copy).unwrap(), "a");
+}
+
+#[test]
+#[ignore = "slow/largest.sh runs it"]
+fn a_repair_of_as_many_glyphs_as_opentype_allows() {
+    let font = Font::new("many-repairs");
+    save_many_glyphs(&font, 65_535);
+    assert_eq!(font.repair().compatible.len(), 65_535);
+}
+
+/// Drops a repair of eight masters while it's copying the last.
+fn drop_late(glyphs: usize) {
+    let font = Font::new(&format!("late-drop-{glyphs}"));
+    save_many_glyphs(&font, glyphs);
+    let mut folders = font.0.to_vec();
+    for number in 2..9 {
+        folders.push(format!("{}/master{number}", font.0[0]));
+        symlink(&font.0[1], &folders[number]).unwrap();
+    }
+
+    let shelf = Shelf::beside(&font);
+    let destination = shelf.destination();
+    let waker = Waker::from(Arc::new(Ignore));
+    let mut repair = Box::pin(repair_masters(&folders[1..], &destination));
+    let has_last = |draft: &String| {
+        Path::new(&shelf.0)
+            .join(draft)
+            .join("master8/glyph0.glif")
+            .exists()
+    };
+    while !shelf.names().iter().any(has_last) {
+        assert!(repair
+            .as_mut()
+            .poll(&mut Context::from_waker(&waker))
+            .is_pending());
+    }
+
+    drop(repair);
+    assert_eq!(shelf.names(), [""; 0]);
+}
+
+/// Removing this many files would take more turns than a dropped call gets.
+#[test]
+fn a_repair_that_is_dropped_after_thousands_of_files_leaves_nothing() {
+    drop_late(4_000);
+}
+
+/// Removing this many files takes longer than the 5 s that a cleanup may wait.
+#[test]
+#[ignore = "slow/largest.sh runs it"]
+fn a_repair_that_is_dropped_after_half_a_million_files_leaves_nothing() {
+    drop_late(65_535);
 }
