@@ -1,6 +1,6 @@
 // Mends every glyph across a font's masters.
 
-import ./glyph { Mismatch }
+import ./glyph { Mismatch, Outline }
 import ./mending { Mended, mend }
 import ./report { Master, glyph_names }
 
@@ -13,10 +13,59 @@ pub data Repair { name: Text, master: Size, mended: List<Mismatch> }
 // master.
 pub data Plan { copies: List<Master>, repairs: List<Repair> }
 
+// The outline that a master's copy should have for the glyph.
+pub spec fn copied_outline(masters: [Master], at: Size, name: Text) -> Outline? {
+  master = masters.get(at) else return none
+  if mend_in(masters, at, name) is some(mended) { mended.outline } else { master.get(name) }
+}
+
+pub spec fn is_made(masters: [Master], repair: Repair) -> Bool {
+  repair.master < masters.size
+    and mend_in(masters, repair.master, repair.name) is some(mended)
+    and mended.mismatches == repair.mended
+}
+
 pub fn plan_repairs(masters: [Master]) -> Plan {
+  claim never panics
+  claim terminates
+  claim result.copies.size == masters.size and every at in 0..masters.size {
+    every name: Text {
+      result.copies[at].get(name) == copied_outline(masters, at, name)
+    }
+  }
+
+  claim every repair in result.repairs { is_made(masters, repair) }
+
+  // Each glyph that's changed is among the repairs.
+  claim every at in 0..masters.size {
+    every name: Text {
+      result.copies[at].get(name) == masters[at].get(name) or is_listed(result.repairs, at, name)
+    }
+  }
+
   var copies = copy masters, repairs = List<Repair>()
-  for name in glyph_names(masters) {
+  names = glyph_names(masters)
+  for done, name in names {
+    invariant copies.size == masters.size and every i in 0..masters.size {
+      every other: Text {
+        is_done(masters, copies, repairs, i, other, names[..done].has(other))
+      }
+    }
+
     for at in 0..masters.size {
+      invariant copies.size == masters.size and every i in 0..masters.size {
+        every other: Text {
+          is_done(
+            masters,
+            copies,
+            repairs,
+            i,
+            other,
+            names[..done].has(other) or (other == name and i < at),
+          )
+        }
+      }
+
       mended = mend_in(masters, at, name) else continue
       copies[at][name] = mended.outline
       repairs.push(Repair { name, master: at, mended: mended.mismatches })
@@ -26,9 +75,31 @@ pub fn plan_repairs(masters: [Master]) -> Plan {
   Plan { copies, repairs }
 }
 
+pub spec fn is_listed(repairs: [Repair], master: Int, name: Text) -> Bool {
+  any repair in repairs { repair.master == master and repair.name == name }
+}
+
+spec fn is_done(
+  masters: [Master],
+  copies: [Master],
+  repairs: [Repair],
+  at: Size,
+  name: Text,
+  is_reached: Bool,
+) -> Bool {
+  at < masters.size
+    and at < copies.size
+    and copies[at].get(name)
+      == (if is_reached { copied_outline(masters, at, name) } else { masters[at].get(name) })
+    and (copies[at].get(name) == masters[at].get(name) or is_listed(repairs, at, name))
+}
+
 // The glyph's reference is the first master that has it, so that one is never mended.
-fn mend_in(masters: [Master], at: Size, name: Text) -> Mended? {
+pub fn mend_in(masters: [Master], at: Size, name: Text) -> Mended? {
   require at < masters.size
+
+  claim never panics
+  claim terminates
 
   reference = try masters[..at].find_where(master => master.has(name))
   mend(masters[reference][name], try masters[at].get(name))
