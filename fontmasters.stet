@@ -39,6 +39,21 @@ pub data Repaired { repairs: List<Repair>, report: Report }
 // changed, and the destination appears whole or not at all.
 export fn repair_masters(folders: [Text], destination: Str) waits -> Repaired
     fails ReadError | CopyError {
+  claim never uses files except [files.read, write_copies]
+  claim write_copies.calls.size <= 1
+
+  // What's planned is for just these folders' masters, and it's what is written and returned.
+  claim if succeeds {
+    last plan_repairs(given) returned planned
+      and given.size == folders.size
+      and (every at in 0..folders.size { was_read(folders[at], given[at]) })
+      and result.repairs == planned.repairs
+      and (last write_copies(_, written) returned _ and identical(written, planned))
+      and (last compare_masters(compared) returned made
+        and identical(compared, planned.copies)
+        and made == result.report)
+  }
+
   masters = read_masters(folders)
   place = survey(folders, destination)
   plan = plan_repairs(masters)

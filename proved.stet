@@ -11,6 +11,7 @@ import ./glyph {
   Outline, compare, components_match, contours_match, interpolates, is_reversed, is_true_of,
   matches, paired_with,
 }
+import ./mending { keeps_drawing }
 import ./order {
   Margin, cost_at, heights, is_crossed, is_fitting_order, is_in_order, is_uncrossed,
   no_order_is_closer, order_cost, pair_cost, positions, uneven_row,
@@ -19,6 +20,7 @@ import ./placement {
   Component, arranges, as_contour, bases, is_arranged, is_in_place, places_of,
   uses_keep_their_order,
 }
+import ./repairs { copied_outline, mend_in, plan_repairs }
 import ./report {
   Master, compare_masters, components_of, is_compatible, matches_down_to, outlines_match,
 }
@@ -326,6 +328,106 @@ pub proof fn verdict_is_the_same_in_either_order(a: Outline, b: Outline) {
   claim compare(a, b).is_empty() == compare(b, a).is_empty()
 
   interpolates_in_reverse(a, b)
+}
+
+pub proof fn repairs_never_change_a_drawing(masters: [Master]) {
+  claim if plan_repairs(masters) returns plan {
+    plan.copies.size == masters.size and every at, master in masters {
+      every name: Text {
+        plan.copies[at].get(name) == master.get(name)
+          or (master.get(name) is some(before)
+            and plan.copies[at].get(name) is some(after)
+            and keeps_drawing(before, after))
+      }
+    }
+  }
+}
+
+pub proof fn a_repaired_glyph_has_no_mismatch_in_its_copy(masters: [Master]) {
+  claim if plan_repairs(masters) returns plan and compare_masters(plan.copies) returns report {
+    every repair in plan.repairs {
+      every glyph in report.incompatible {
+        glyph.name != repair.name
+          or every listed in glyph.masters { listed.master != repair.master }
+      }
+    }
+  }
+
+  plan = plan_repairs(masters)
+  prove every repair in plan.repairs {
+    matches_its_reference(plan.copies, repair.master, repair.name)
+  } by {
+    copies_keep_the_reference(masters, plan.copies, repair.master, repair.name)
+  }
+}
+
+pub proof fn a_compatible_glyph_stays_compatible(masters: [Master], name: Text) {
+  claim if plan_repairs(masters) returns plan and compare_masters(masters).compatible.has(name) {
+    compare_masters(plan.copies).compatible.has(name)
+  }
+
+  copies = plan_repairs(masters).copies
+  prove every depth: Size {
+    if matches_down_to(masters, name, depth) { matches_down_to(copies, name, depth) }
+  } by {
+    copy_matches_as_deep(masters, copies, name, depth)
+  }
+}
+
+pub proof fn repairing_the_copies_repairs_nothing(masters: [Master]) {
+  claim if plan_repairs(masters) returns plan and plan_repairs(plan.copies) returns again {
+    again.repairs.is_empty()
+  }
+
+  copies = plan_repairs(masters).copies
+  repair = plan_repairs(copies).repairs.first() else return
+  copies_keep_the_reference(masters, copies, repair.master, repair.name)
+}
+
+spec fn are_copies(masters: [Master], copies: [Master]) -> Bool {
+  copies.size == masters.size and every at in 0..masters.size {
+    every name: Text { copies[at].get(name) == copied_outline(masters, at, name) }
+  }
+}
+
+spec fn is_reference(masters: [Master], at: Int, name: Text) -> Bool {
+  0 <= at < masters.size and masters[at].has(name) and every i in 0..at { not masters[i].has(name) }
+}
+
+spec fn matches_its_reference(masters: [Master], at: Size, name: Text) -> Bool {
+  masters.get(at)?.get(name) is some(outline) and every first in 0..masters.size {
+    if is_reference(masters, first, name) { interpolates(masters[first][name], outline) }
+  }
+}
+
+// A glyph's reference is never mended, so each copy is compared with what its master was.
+proof fn copies_keep_the_reference(masters: [Master], copies: [Master], at: Size, name: Text) {
+  require are_copies(masters, copies), at < masters.size
+
+  claim mend_in(copies, at, name) is none
+  claim if mend_in(masters, at, name) is not none { matches_its_reference(copies, at, name) }
+
+  prove every i in 0..masters.size { copies[i].has(name) == masters[i].has(name) }
+
+  first = masters[..at].find_where(master => master.has(name)) else return
+  prove copies[..at].find_where(master => master.has(name)) == first
+  prove mend_in(masters, first, name) is none
+  prove copies[first].get(name) == masters[first].get(name)
+}
+
+proof fn copy_matches_as_deep(masters: [Master], copies: [Master], name: Text, depth: Int) {
+  require are_copies(masters, copies)
+  decreases max(depth, 0)
+
+  claim if matches_down_to(masters, name, depth) { matches_down_to(copies, name, depth) }
+
+  if not matches_down_to(masters, name, depth) { return }
+  prove every at in 0..masters.size { copies[at].get(name) == masters[at].get(name) }
+  prove every component in components_of(copies, 0, name) {
+    depth > 0 and matches_down_to(copies, component, depth - 1)
+  } by {
+    copy_matches_as_deep(masters, copies, component, depth - 1)
+  }
 }
 
 proof fn ring_has_no_end(masters: [Master], ring: [Text], at: Int, depth: Int) {

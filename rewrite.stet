@@ -16,6 +16,14 @@ pub type Mends = Map<Text, List<Mismatch>>
 // Returns what the copy of a glyph file holds. `planned` is its master's outlines, once they're
 // mended. The text is parsed again, so nothing is written that the plan doesn't describe.
 pub fn copied_text(source: Str, planned: Master, mends: Mends) -> Text fails Stale {
+  claim if succeeds {
+    glif.parse(source) returns before
+      and glif.parse(result) returns after
+      and after.name == before.name
+      and planned.get(after.name) == after.outline
+      and (mends.has(before.name) or result == source)
+  }
+
   {
     glyph = glif.parse(source)
     outline = planned.get(glyph.name) else fail Stale {}

@@ -17,6 +17,29 @@ import ./rewrite { Mends, copied_text }
 pub fn write_copies(destination: Destination, plan: Plan) fails ReadError | CopyError {
   require plan.copies.size == destination.sources.size
 
+  // It only makes what's new, and `discard` is only the cleanup of a folder that it made.
+  claim never uses files except [
+    files.read,
+    file_details.make_folder,
+    io.Folder.open_to_edit,
+    io.Folder.make_folders,
+    io.Folder.create_new,
+    io.File.add,
+    io.File.close,
+    io.Folder.sync_tree,
+    io.rename_new,
+    discard,
+  ]
+
+  // The destination is the last thing that's made, once all the copies are on the disk.
+  claim before io.rename_new(_, _, _) {
+    Draft.copy_master never failed
+      and Draft.copy_master.calls.size == destination.sources.size
+      and io.Folder.sync_tree returned _
+  }
+
+  claim succeeds == (io.rename_new returned _)
+
   {
     hidden = HiddenFolder.make(destination.parent)
     draft = Draft { folder: io.Folder.open_to_edit(hidden.path), destination: destination.path }
@@ -39,6 +62,10 @@ pub fn write_copies(destination: Destination, plan: Plan) fails ReadError | Copy
 unique type HiddenFolder { path: Path } cleanup discard(path)
 
 fn HiddenFolder.make(parent: Str) -> HiddenFolder {
+  claim if succeeds {
+    any file_details.make_folder(made, _, _) returned _ { made == result.path }
+  }
+
   path = system.any_path(inside(parent, ".unfinished-repair-{Random.below(1 << 60)}"))
   file_details.make_folder(path, mode: 0o777, durable: false)
   HiddenFolder { path }
