@@ -68,7 +68,6 @@ fn follow(reference: Outline, outline: Outline, mismatches: [Mismatch]) -> Mende
   for mismatch in mismatches {
     invariant is_order(contour_order, outline.contours.size)
     invariant is_order(component_order, outline.components.size)
-    invariant contours.size == outline.contours.size
     invariant every at, contour in contours { is_same_shape(outline.contours[at], contour) }
 
     followed.push(mismatch)
@@ -98,7 +97,6 @@ fn follow(reference: Outline, outline: Outline, mismatches: [Mismatch]) -> Mende
     components: component_order.map(at => outline.components[at]),
   }
 
-  prove has_contours_in(outline.contours, ordered.contours, contour_order)
   Mended { outline: ordered, mismatches: followed }
 }
 

@@ -422,7 +422,6 @@ proof fn copy_matches_as_deep(masters: [Master], copies: [Master], name: Text, d
   claim if matches_down_to(masters, name, depth) { matches_down_to(copies, name, depth) }
 
   if not matches_down_to(masters, name, depth) { return }
-  prove every at in 0..masters.size { copies[at].get(name) == masters[at].get(name) }
   prove every component in components_of(copies, 0, name) {
     depth > 0 and matches_down_to(copies, component, depth - 1)
   } by {

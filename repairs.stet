@@ -46,12 +46,6 @@ pub fn plan_repairs(masters: [Master]) -> Plan {
   var copies = copy masters, repairs = List<Repair>()
   names = glyph_names(masters)
   for done, name in names {
-    invariant copies.size == masters.size and every i in 0..masters.size {
-      every other: Text {
-        is_done(masters, copies, repairs, i, other, names[..done].has(other))
-      }
-    }
-
     for at in 0..masters.size {
       invariant copies.size == masters.size and every i in 0..masters.size {
         every other: Text {
