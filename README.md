@@ -1,5 +1,5 @@
 # fontmasters
-A library for Rust build tools, which checks that the glyphs of a font's masters can be interpolated. It reads each master's `.glif` files, and compares every glyph's contours: their number, order, point counts, directions, kinds of curve and start points. It also compares the order and mirroring of its components. It returns the glyphs that will interpolate and, for the others, the mismatches, with a rotation for each contour that one would fix. A glyph that's built from others only passes if they do.
+A library for Rust build tools, which checks that the glyphs of a font's masters can be interpolated. It reads each master's `.glif` files, and compares every glyph's contours: their number, order, point counts, directions, kinds of curve and start points. It also compares the order and mirroring of its components. It returns the glyphs that will interpolate and, for the others, the mismatches, with a rotation for each contour that one would fix. A glyph that's built from others only passes if they do. A second call writes a repaired copy of the masters.
 
 ## Try it
 Build the crate, and run the command in hosts/rust on the two sample masters:
@@ -16,6 +16,14 @@ It exits with 1, and prints:
     v, compared with samples/Light
       samples/Bold: contour 0 has 8 points, not 7
     1 of 4 glyphs will interpolate
+
+With `--repair fixed` before the masters, it writes their repaired copies to the new folder `fixed`. It exits as checking the copies would, or with 2 on an error. Here it prints:
+
+    repaired i in samples/Bold: the contours should come in the order [1, 0]
+    repaired o in samples/Bold: contour 1 should start at its point 9
+    v, compared with fixed/Light
+      fixed/Bold: contour 0 has 8 points, not 7
+    3 of 4 glyphs will interpolate
 
 ## Call it
 Add `stet_fontmasters = { path = "dist/rust" }` to your dependencies. `check_masters` runs on any executor, or on the crate's `stet::block_on`.
@@ -70,6 +78,39 @@ A glyph is only compatible if all its components are, at any depth, even in one 
 
 A folder or a file that can't be read ends the call with a `ReadError` that names it. The work is done on the calling thread. The executor gets turns while the files are read, but not while the glyphs are compared.
 
+## Repair the masters
+```rust
+let repaired = stet::block_on(stet_fontmasters::repair_masters(&folders, "fixed"))?;
+for repair in &repaired.repairs {
+    for mismatch in &repair.mended {
+        println!("{} in {}: {mismatch}", repair.name, folders[repair.master]);
+    }
+}
+println!("{} glyphs are left to fix by hand", repaired.report.incompatible.len());
+```
+
+**What's repaired.** `Direction`, `StartPoint`, `ContourOrder` and `ComponentOrder` are mended as the check suggests. Each master's glyph is repaired on its own, against the glyph's reference, and only if it then has no mismatch. Otherwise it's copied as it is. Neither another master nor a faulty component holds a repair back. A reversed contour keeps its first point, and the rest come backward. Each on-curve point takes the type of the one that used to follow it. Its start is then checked, and it's rotated if that's wrong.
+
+**What's written.** Each copy is a folder in the destination, named by the last part of its master's path. It holds all that the master's folder does, at any depth, and a link is copied as the file or folder that it leads to. In a repaired file, points, contours and components move whole, each into the place of another of its kind, and only a reversed point's type changes. Every other byte stays, as do all the other files.
+
+**What's returned.** `repairs` is sorted by the bytes of the glyph's name, and then by master. Each one's `mended` has the mismatches, numbered and ordered as the check gave them. A reversed contour's rotation comes just after its direction, and counts from the reversed contour. `report` is the one that checking the copies would give.
+
+**Errors.** The destination appears whole or not at all, even if the call is dropped, and an error leaves nothing behind. Dropping the call holds up its thread until what it had written is removed. A `RepairMastersFailure` is either a `ReadError`, for a master that the check refuses or anything else that can't be read, or one of these:
+
+| `CopyError` | What it means |
+|-|-|
+| `DestinationExists`, `NoParent` | The destination exists, even as an empty folder or a broken link, or its parent doesn't |
+| `InsideMaster` | The destination would be inside a master, even by way of a link |
+| `SameName`, `NoName` | Two copies would have one name, or a master's path has no last part, or that's `.` or `..` |
+| `BrokenLink`, `CircularLink`, `NotFileOrFolder` | A master holds something that can't be copied |
+| `Changed` | A master's glyphs were edited during the call |
+| `Unwritable` | The destination, or something in it, can't be written |
+
+**Limits.** Review the repairs before you use them:
+- The reference is trusted, so a reversal may change how overlaps are filled.
+- A shape that's meant to turn between the masters is repaired too.
+- Hints that count points aren't updated.
+
 ## What's proved
 **The comparison,** for any outlines:
 - Rotating a contour by the suggested amount gives it the sequence of on-curve, cubic and quadratic points of the reference's contour that it's paired with, and no other such start is closer. The two have the same point count, or no rotation is offered.
@@ -89,7 +130,14 @@ A folder or a file that can't be read ends the call with a `ReadError` that name
 **The reading,** up to the parser:
 - The report is the comparison of the given folders' masters, in the order given. Each master holds what the parser made of each glyph file in its folder's listing, and nothing else.
 - There's no report if one of those files can't be read or parsed, or if two in one master have the same glyph name.
-- No file is ever changed.
+- The check never changes a file.
+
+**The repair,** for any outlines, as the parser reads them:
+- Each copy has just its master's glyphs, and each glyph has just its own components and contours, once each. A contour has the same on-curve, cubic and quadratic points, between the same neighbors. Only a closed one may start elsewhere or run backward.
+- A compatible glyph stays compatible, and repairing the copies repairs nothing. Every glyph whose outline differs in its copy is among the repairs.
+- The report is the comparison of the outlines that were planned for the copies.
+- Two rules hold because they're checked on every call. A glyph is only repaired if it then has no mismatch. And the text for a glyph file's copy is only accepted if it parses to the planned outline. That text is the source's own unless the glyph has a repair.
+- Files are only changed by the calls that make a folder, make and fill a new file, sync, rename without replacing, and clean up. The destination is only given its name once every master has been copied and synced, and the call can't fail after that.
 
 **The whole library** never panics, whatever the files hold, and parsing a file and comparing the masters both come to an end. That doesn't cover running out of memory, a disk that never answers, or the generated Rust crate. Nor does it limit the time: a glyph whose contours are out of order, don't fit where they stand, or have changed places in height, can take memory that grows with the square of their number, and time with up to the cube. The same goes for the uses of one component, which take time with the square of their number even when they pass.
 
@@ -101,5 +149,9 @@ A folder or a file that can't be read ends the call with a `ReadError` that name
 - That mirroring has no say in how components are paired, that a tie is settled as it is for contours, and the order in which the components' mismatches come.
 - That reversing contours doesn't change the order that's suggested, where they all have a direction.
 - Calls from Rust, including several at once and one that's dropped. They include two masters of 65,535 glyphs, a chain of that many components, a contour of 10,000 points, a glyph of 1,000 contours and one of 1,000 components.
+- That every glyph that can be repaired is, and the order and numbers of what's returned. Generated glyphs whose contours were reversed, rotated and shuffled have to get back the very bytes that they had.
+- That a repair keeps what the parser passes over: fractions of a unit, a point's other attributes, a component's scales, comments, anchors and line ends.
+- That each copy holds all of its master, byte for byte, and that a wrong destination, name or link is refused.
+- That the masters stay as they were, and that the destination is whole or nothing is left. The tests fail each call of the disk in turn, cut the power, drop the call at each stage, and run several at once. slow/largest.sh, which takes over a minute, repairs two masters of 65,535 glyphs, and drops a call that has written half a million files.
 
 The outlines in the tests are made up, and none came from a font editor.
