@@ -18,6 +18,9 @@ None.
 12. A repair never changes my outlines. Each contour keeps just the same lines and curves, forward or backward, and no contour or component is lost, gained or altered otherwise.
 13. A repaired glyph has no mismatch in its copy, a compatible glyph stays compatible, and repairing the copies repairs nothing.
 14. A repair never changes my masters, or any other file that was there before. Its destination appears whole or not at all, even if the call is dropped, and an error leaves nothing behind.
+15. A glyph that I haven't listed to be taken as drawn has the same mismatches, and gets the same repairs, as without the list.
+16. Listing a glyph never makes a compatible glyph incompatible.
+17. A listed glyph's files are the same byte for byte in the copies.
 
 ## Other rules
 - Components, and open against closed, are compared. Anchors aren't.
@@ -27,12 +30,15 @@ None.
 - A glyph's faulty components are those of its reference master. One that only another master uses shows as that master's `Components` mismatch.
 - If the numbers of contours differ, no contour is compared, and none is offered a rotation.
 - A start point is wrong if another brings the points closer to the reference's, even where the sequence already matches. A slant is let pass, and is known by leaving the points' heights best matched as they stand. On a contour with very many points it may be up to 35 degrees, and less the more the two sizes differ (26 if one is twice as large).
-- A shape that's meant to turn between masters, or two that are meant to cross, is reported too, and there's no way to waive that.
+- A shape that's meant to turn between masters, or two that are meant to cross, is reported too, unless its glyph is listed to be taken as drawn.
 - Contours are out of order if two would be closer to the reference's in each other's places.
 - They're also out of order if some other order is closer, as for a ring of dots that have each moved one place. But that's let pass as a slant if no two have changed places in height. Contours within 10 units of each other's height count as level.
 - So are contours that don't all fit where they stand, but would in another order.
 - Contours are paired as if each ran its partner's way, so being reversed neither causes a new order nor prevents one. Where either of two has no direction, they're measured as they're drawn.
 - A new order is only suggested if every contour then fits. Otherwise they're compared where they stand. The order pairs them row by row if that leaves no two to swap, and is otherwise the closest, which on a large slanted grid with uneven rows may not be the one that was drawn.
+- The rules above that go by closeness don't apply to a listed glyph's contours, but rules 2 and 6 do. So its start point is still wrong if the sequence of points differs as it stands, and it's then offered the closest start that fits.
+- A listed glyph's contours are compared where they stand if they all fit there, from some start and run their partners' way. So an outside and a counter that have changed places, and look alike, are each said to run the other way.
+- If they only fit in another order, that's still reported. The order is one that moves them least in the file, so those that could take each other's places stay in the order they were drawn in, wherever they lie.
 - Components are paired if a master has just the reference's, each as many times. Each glyph's own uses are paired by the rules above, as if each were a contour of one point at its place. Uses of different glyphs may cross, and mirroring has no say.
 - Scales are multiplied exactly, as decimals, so 0.1 × 0.9 equals 0.3 × 0.3. Each is read as the shortest decimal that gives the same 64-bit float. That's just as it's written, unless it has over 15 significant digits or is nearer zero than 1e-307. One that's too large for such a float isn't finite.
 - Rotations aren't held back because another contour can't be fixed. No new order is suggested then, so two that have changed places may each be reported against the wrong partner, until the broken one is mended.
@@ -46,6 +52,7 @@ None.
 - Coordinates are rounded to whole units, so a wrong start may go unnoticed on a shape that's under a unit across, and its direction may be misread. One that's over a billion units from the origin is an error. So are over a billion points in a contour, or contours or components in a glyph.
 - A repair follows the check's suggestions once. A reversed contour's start is checked against the partner that the check gave it. If any mismatch is then left, even a new one that could be mended, the glyph is copied as it is.
 - A repair reads the masters before it looks at anything else, so the check's error comes first if there are several.
+- The command's options end at its first master. An `--as-drawn` after that is taken for a folder, as is a second `--repair`.
 - A destination is also inside a master if it's in a folder that one of the master's links leads to. It may end in slashes.
 - A link leads round in a circle if it never reaches anything, or if it reaches a folder that the link can be found from again. Several links may lead to one file or folder, and each gets a copy of its own.
 - Only the glyph files that the check reads are repaired. If a link gives one a second path in its master, as in another layer, the copy at that path isn't repaired.
