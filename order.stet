@@ -170,17 +170,7 @@ pub fn pair_up(reference: [Directed], contours: [Directed]) -> List<Size> {
 
   unmoved = positions(contours.size)
   misfit = unmoved.first_where(at => not has_pairing(reference[at], contours[at]))
-
-  // This saves the search in the usual case, where a contour has gained or lost a point.
-  if misfit is some(at) and not reference.any(partner => has_pairing(partner, contours[at])) {
-    prove every other: List<Size> { not is_fitting_order(reference, contours, other) } by {
-      if is_fitting_order(reference, contours, other) {
-        assignment.assignments_are_permutations(other, unmoved)
-      }
-    }
-
-    return unmoved
-  }
+  if misfit is some(at) and fits_nowhere(reference, contours, at) { return unmoved }
 
   could_stay = misfit is none and not has_crossed_pair(reference, contours, 0)
   if could_stay and not has_crossed_heights(reference, contours) { return unmoved }
@@ -202,6 +192,76 @@ pub fn pair_up(reference: [Directed], contours: [Directed]) -> List<Size> {
 
   // On a slanted grid, the closest order would move dots that are where they were drawn.
   order_by_rows(reference, contours) else order
+}
+
+// The same for a glyph that's taken as drawn, whose contours may be meant to cross. So where they
+// lie has no say, and they move no further in the file than they must to fit.
+pub fn pair_as_drawn(reference: [Directed], contours: [Directed]) -> List<Size> {
+  require reference.size == contours.size, contours.size <= max_count
+
+  claim never panics
+  claim terminates
+  claim result.size == contours.size and every at in result { at < contours.size }
+  claim is_unmoved(result) or is_fitting_order(reference, contours, result)
+  claim if fits_in_place(reference, contours) { is_unmoved(result) }
+  claim keeps_crossings(reference, contours, result)
+
+  // An order that fits is found whenever there is one.
+  claim every other: List<Size> {
+    if is_fitting_order(reference, contours, other) {
+      is_fitting_order(reference, contours, result)
+    }
+  }
+
+  unmoved = positions(contours.size)
+  misfit =
+    unmoved.first_where(at => not has_pairing(reference[at], contours[at])) else return unmoved
+  if fits_nowhere(reference, contours, misfit) { return unmoved }
+
+  assignment.cheapest(move_table(reference, contours)) else unmoved
+}
+
+// True if any two contours that would fit each other's partners stay in the order they were drawn.
+pub spec fn keeps_crossings(reference: [Directed], contours: [Directed], order: [Size]) -> Bool {
+  order.size == reference.size
+    and (every at in order { at < contours.size })
+    and every j in 0..order.size {
+      every i in 0..j {
+        order[i] < order[j]
+          or not can_pair(reference[i], contours[order[j]])
+          or not can_pair(reference[j], contours[order[i]])
+      }
+    }
+}
+
+// A move costs the square of its length, so two contours never pass each other if they needn't.
+fn move_table(reference: [Directed], contours: [Directed]) -> Costs {
+  proved require reference.size == contours.size and contours.size <= max_count
+
+  List.filled_by(reference.size, i => List.filled_by(contours.size, at => {
+    if has_pairing(reference[i], contours[at]) { Cost((i - at) * (i - at)) } else { none }
+  }))
+}
+
+// This saves the search for an order in the usual case, where a contour has gained or lost a point.
+fn fits_nowhere(reference: [Directed], contours: [Directed], at: Size) -> Bool {
+  proved require at < contours.size
+
+  claim never panics
+  claim terminates
+  claim every other: List<Size> {
+    not (result and is_fitting_order(reference, contours, other))
+  }
+
+  if reference.any(partner => has_pairing(partner, contours[at])) { return false }
+
+  prove every other: List<Size> { not is_fitting_order(reference, contours, other) } by {
+    if is_fitting_order(reference, contours, other) {
+      assignment.assignments_are_permutations(other, positions(contours.size))
+    }
+  }
+
+  true
 }
 
 // Pairs the contours row by row. Returns none unless they then fit, and keep their rows.

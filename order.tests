@@ -112,3 +112,45 @@ test "slanted dots are in order, even if their rows are a little uneven in both 
 fn raised(contour: Contour, units: Int) -> Contour {
   Contour { points: contour.points.map(p => Point { ..p, y: Coordinate(p.y + units) }) }
 }
+
+fn paired_as_drawn(reference: [Contour], contours: [Contour]) -> List<Size> {
+  pair_as_drawn(reference.map(directed), contours.map(directed))
+}
+
+test "contours that are taken as drawn stay where they fit, wherever they lie" (seed: u64) {
+  var bold = pixels(90), rng = random.new(seed)
+  rng.shuffle(edit bold)
+  expect is_unmoved(paired_as_drawn(pixels(30), bold))
+}
+
+test "an order that's needed for the contours to fit leaves two dots crossing" {
+  (left, right) = (rectangle(0, 0, 100, 100), rectangle(300, 0, 400, 100))
+  (ring, triangle) = (circle(9), sequence("xxx"))
+  light = [left, right, ring, triangle]
+  expect paired(light, [right, left, triangle, ring]) == [1, 0, 3, 2]
+  expect paired_as_drawn(light, [right, left, triangle, ring]) == [0, 1, 3, 2]
+  expect paired_as_drawn(light, [triangle, right, left, ring]) == [1, 2, 3, 0]
+}
+
+test "nothing that's taken as drawn moves unless every contour then fits" {
+  light = [circle(9), sequence("xxx"), sequence("xxx")]
+  expect is_unmoved(paired_as_drawn(light, [sequence("xxx"), circle(9), circle(5)]))
+  expect is_unmoved(paired_as_drawn(light, [sequence("xx"), circle(9), sequence("xxx")]))
+}
+
+type PointCount = Int where 1 <= it <= 3
+
+test "the first contour of each kind is paired with the reference's first, and so on" (
+  counts: List<PointCount>,
+  seed: u64,
+) {
+  light = counts.map(count => sequence("x".repeat(count)))
+  var bold = copy light, rng = random.new(seed)
+  rng.shuffle(edit bold)
+
+  expected = positions(light.size).map(i => {
+    positions(bold.size).filter(at => bold[at] == light[i])[light[..i].count(c => c == light[i])]
+  })
+
+  expect paired_as_drawn(light, bold) == expected
+}
