@@ -253,6 +253,16 @@ pub fn align(reference: Contour, contour: Contour) -> Alignment? {
   best
 }
 
+pub fn fits_as_it_stands(reference: Contour, contour: Contour) -> Bool {
+  claim never panics
+  claim terminates
+  claim result == fits(reference, contour, 0)
+
+  contour.points.size == reference.points.size
+    and contour.is_open == reference.is_open
+    and measure_rotated(reference.points, contour.points, 0) is not none
+}
+
 // This is quicker than `align`, since it stops at the first start that fits.
 pub fn has_fitting_start(reference: Contour, contour: Contour) -> Bool {
   claim never panics

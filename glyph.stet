@@ -1,11 +1,14 @@
 // Compares one glyph's outline in two masters.
 
 import ./contour {
-  Contour, all_quadratic, has_fitting_start, can_fit, fits, is_closest_start, max_count,
-  needed_rotation, starts_right,
+  Contour, all_quadratic, has_fitting_start, can_fit, fits, fits_as_it_stands, is_closest_start,
+  max_count, needed_rotation, starts_right,
 }
 import ./direction { directed, exact_area }
-import ./order { is_as_good_as, is_fitting_order, is_in_order, is_unmoved, pair_up }
+import ./order {
+  fits_in_place, is_as_good_as, is_fitting_order, is_in_order, is_unmoved, keeps_crossings,
+  pair_as_drawn, pair_up,
+}
 import ./placement { Component, arranges, bases, is_arranged, is_flipped, pair_components }
 
 // `components` are the other glyphs that are drawn as part of this one.
@@ -69,11 +72,12 @@ pub Mismatch is Shown {
 
 // True if the two have the same components and contours in the same order. No component is flipped,
 // and each contour has the same direction, and the same sequence of points from the same start.
-pub spec fn interpolates(reference: Outline, outline: Outline) -> Bool {
+// Unless the glyph is taken as drawn, no other start or order is better either.
+pub spec fn interpolates(reference: Outline, outline: Outline, is_as_drawn: Bool) -> Bool {
   opaque
 
   components_match(reference.components, outline.components)
-    and contours_match(reference.contours, outline.contours)
+    and contours_match(reference.contours, outline.contours, is_as_drawn)
 }
 
 pub spec fn components_match(reference: [Component], components: [Component]) -> Bool {
@@ -83,13 +87,25 @@ pub spec fn components_match(reference: [Component], components: [Component]) ->
     and every i in 0..components.size { not is_flipped(reference[i], components[i]) }
 }
 
-pub spec fn contours_match(reference: [Contour], contours: [Contour]) -> Bool {
-  is_in_order(reference.map(directed), contours.map(directed))
-    and every i in 0..contours.size { matches(reference[i], contours[i]) }
+pub spec fn contours_match(reference: [Contour], contours: [Contour], is_as_drawn: Bool) -> Bool {
+  stands_in_order(reference, contours, is_as_drawn)
+    and every i in 0..contours.size { matches(reference[i], contours[i], is_as_drawn) }
 }
 
-pub spec fn matches(reference: Contour, contour: Contour) -> Bool {
-  starts_right(reference, contour) and not is_reversed(reference, contour)
+pub spec fn matches(reference: Contour, contour: Contour, is_as_drawn: Bool) -> Bool {
+  keeps_its_start(reference, contour, is_as_drawn) and not is_reversed(reference, contour)
+}
+
+spec fn stands_in_order(reference: [Contour], contours: [Contour], is_as_drawn: Bool) -> Bool {
+  if is_as_drawn {
+    fits_in_place(reference.map(directed), contours.map(directed))
+  } else {
+    is_in_order(reference.map(directed), contours.map(directed))
+  }
+}
+
+spec fn keeps_its_start(reference: Contour, contour: Contour, is_as_drawn: Bool) -> Bool {
+  if is_as_drawn { fits(reference, contour, 0) } else { starts_right(reference, contour) }
 }
 
 pub fn is_reversed(reference: Contour, contour: Contour) -> Bool {
@@ -116,8 +132,13 @@ pub spec fn is_good_advice(reference: [Contour], contours: [Contour], mismatch: 
 }
 
 // True if the mismatch is really there, and its numbers and names are those of the two outlines.
-pub spec fn is_true_of(reference: Outline, outline: Outline, mismatch: Mismatch) -> Bool {
-  is_true_of_contours(reference.contours, outline.contours, mismatch)
+pub spec fn is_true_of(
+  reference: Outline,
+  outline: Outline,
+  mismatch: Mismatch,
+  is_as_drawn: Bool,
+) -> Bool {
+  is_true_of_contours(reference.contours, outline.contours, mismatch, is_as_drawn)
     or is_true_of_components(reference.components, outline.components, mismatch)
 }
 
@@ -140,7 +161,12 @@ spec fn is_true_of_components(
   }
 }
 
-spec fn is_true_of_contours(reference: [Contour], contours: [Contour], mismatch: Mismatch) -> Bool {
+spec fn is_true_of_contours(
+  reference: [Contour],
+  contours: [Contour],
+  mismatch: Mismatch,
+  is_as_drawn: Bool,
+) -> Bool {
   if contours.size != reference.size {
     return mismatch is :contour_count(expected, found)
       and expected == reference.size
@@ -150,20 +176,25 @@ spec fn is_true_of_contours(reference: [Contour], contours: [Contour], mismatch:
   match mismatch {
     :missing | :components(_, _) | :contour_count(_, _) => false
     :component_order(_) | :mirrored(_) => false
-    :contour_order(order) => not is_in_order(reference.map(directed), contours.map(directed))
+    :contour_order(order) => not stands_in_order(reference, contours, is_as_drawn)
       and is_fitting_order(reference.map(directed), contours.map(directed), order)
     :point_count(at, _, _) | :open_or_closed(at, _) | :point_sequence(at) | :curve_kind(at) =>
-      at < contours.size and is_true_of_pair(reference[at], contours[at], mismatch)
+      at < contours.size and is_true_of_pair(reference[at], contours[at], mismatch, is_as_drawn)
     :start_point(at, partner, _) => at < contours.size
       and partner < reference.size
-      and is_true_of_pair(reference[partner], contours[at], mismatch)
+      and is_true_of_pair(reference[partner], contours[at], mismatch, is_as_drawn)
     // It doesn't name its partner. `reports_directions` says which that is.
     :direction(at) => at < contours.size
       and any partner in reference { is_reversed(partner, contours[at]) }
   }
 }
 
-spec fn is_true_of_pair(reference: Contour, contour: Contour, mismatch: Mismatch) -> Bool {
+spec fn is_true_of_pair(
+  reference: Contour,
+  contour: Contour,
+  mismatch: Mismatch,
+  is_as_drawn: Bool,
+) -> Bool {
   if is_reversed(reference, contour) { return mismatch is :direction(_) }
 
   match mismatch {
@@ -178,8 +209,8 @@ spec fn is_true_of_pair(reference: Contour, contour: Contour, mismatch: Mismatch
       and not can_fit(all_quadratic(reference), all_quadratic(contour))
     :curve_kind(_) =>
       not can_fit(reference, contour) and can_fit(all_quadratic(reference), all_quadratic(contour))
-    :start_point(_, _, rotation) =>
-      not starts_right(reference, contour) and is_closest_start(reference, contour, rotation)
+    :start_point(_, _, rotation) => not keeps_its_start(reference, contour, is_as_drawn)
+      and is_closest_start(reference, contour, rotation)
   }
 }
 
@@ -208,10 +239,11 @@ pub spec fn covers_each_contour(
   reference: [Contour],
   contours: [Contour],
   mismatches: [Mismatch],
+  is_as_drawn: Bool,
 ) -> Bool {
   every partner in 0..reference.size {
     contours.get(paired_with(mismatches, partner)) is some(contour)
-      and (matches(reference[partner], contour)
+      and (matches(reference[partner], contour, is_as_drawn)
         or has_mismatch(mismatches, paired_with(mismatches, partner)))
   }
 }
@@ -261,17 +293,22 @@ pub spec fn agrees_with_order(mismatches: [Mismatch]) -> Bool {
   }
 }
 
-// True if no contour is called unfixable, and any order that's suggested is as good as `other`.
+// True if no contour is called unfixable, and any order that's suggested is as good as `other`. In
+// a glyph that's taken as drawn, the order has to leave the crossings alone instead.
 spec fn does_as_well_as(
   reference: [Contour],
   contours: [Contour],
   mismatches: [Mismatch],
   other: [Size],
+  is_as_drawn: Bool,
 ) -> Bool {
   every mismatch in mismatches {
     match mismatch {
-      :contour_order(order) =>
+      :contour_order(order) => if is_as_drawn {
+        keeps_crossings(reference.map(directed), contours.map(directed), order)
+      } else {
         is_as_good_as(reference.map(directed), contours.map(directed), order, other)
+      }
       :start_point(_, _, _) | :direction(_) => true
       :components(_, _) | :component_order(_) | :mirrored(_) => true
       else => false
@@ -292,22 +329,22 @@ pub spec fn has_no_repeats(mismatches: [Mismatch]) -> Bool {
 }
 
 // Returns every way in which the outline differs from the reference. If there are none, the two can
-// be interpolated.
-pub fn compare(reference: Outline, outline: Outline) -> List<Mismatch> {
+// be interpolated. If the glyph is taken as drawn, its contours may turn and cross each other.
+pub fn compare(reference: Outline, outline: Outline, is_as_drawn: Bool = false) -> List<Mismatch> {
   claim never panics
   claim terminates
-  claim result.is_empty() == interpolates(reference, outline)
+  claim result.is_empty() == interpolates(reference, outline, is_as_drawn)
   claim every mismatch in result {
     is_good_advice(reference.contours, outline.contours, mismatch)
   }
 
-  claim every mismatch in result { is_true_of(reference, outline, mismatch) }
+  claim every mismatch in result { is_true_of(reference, outline, mismatch, is_as_drawn) }
   claim has_no_repeats(result)
   claim agrees_with_order(result)
   claim covers_components(reference.components, outline.components, result)
 
   claim if outline.contours.size == reference.contours.size {
-    covers_each_contour(reference.contours, outline.contours, result)
+    covers_each_contour(reference.contours, outline.contours, result, is_as_drawn)
       and reports_directions(reference.contours, outline.contours, result)
   } else {
     result.has(:contour_count(expected: reference.contours.size, found: outline.contours.size))
@@ -316,14 +353,14 @@ pub fn compare(reference: Outline, outline: Outline) -> List<Mismatch> {
   // If some order would make every contour fit, the mismatches say how to fix them all.
   claim every other: List<Size> {
     if is_fitting_order(reference.contours.map(directed), outline.contours.map(directed), other) {
-      does_as_well_as(reference.contours, outline.contours, result, other)
+      does_as_well_as(reference.contours, outline.contours, result, other, is_as_drawn)
     }
   }
 
   // No mismatch of the contours is left out.
-  claim compare_contours(reference.contours, outline.contours).is_prefix_of(result)
+  claim compare_contours(reference.contours, outline.contours, is_as_drawn).is_prefix_of(result)
 
-  compare_contours(reference.contours, outline.contours)
+  compare_contours(reference.contours, outline.contours, is_as_drawn)
     + compare_components(reference.components, outline.components)
 }
 
@@ -355,20 +392,30 @@ fn compare_components(reference: [Component], components: [Component]) -> List<M
   mismatches
 }
 
-fn compare_contours(reference: [Contour], contours: [Contour]) -> List<Mismatch> {
+fn compare_contours(
+  reference: [Contour],
+  contours: [Contour],
+  is_as_drawn: Bool,
+) -> List<Mismatch> {
   require contours.size <= max_count
 
-  claim result.is_empty() == contours_match(reference, contours)
+  claim result.is_empty() == contours_match(reference, contours, is_as_drawn)
   claim every mismatch in result { is_good_advice(reference, contours, mismatch) }
-  claim every mismatch in result { is_true_of_contours(reference, contours, mismatch) }
+  claim every mismatch in result {
+    is_true_of_contours(reference, contours, mismatch, is_as_drawn)
+  }
+
   claim has_no_repeats(result)
   claim agrees_with_order(result)
-  claim if contours.size == reference.size { covers_each_contour(reference, contours, result) }
+  claim if contours.size == reference.size {
+    covers_each_contour(reference, contours, result, is_as_drawn)
+  }
+
   claim if contours.size == reference.size { reports_directions(reference, contours, result) }
 
   claim every other: List<Size> {
     if is_fitting_order(reference.map(directed), contours.map(directed), other) {
-      does_as_well_as(reference, contours, result, other)
+      does_as_well_as(reference, contours, result, other, is_as_drawn)
     }
   }
 
@@ -381,8 +428,9 @@ fn compare_contours(reference: [Contour], contours: [Contour]) -> List<Mismatch>
 
   // Each contour that a rotation would fix is offered one.
   claim if contours.size == reference.size {
-    every partner, at in pair_up(reference.map(directed), contours.map(directed)) {
+    every partner, at in pair_contours(reference, contours, is_as_drawn) {
       if not is_reversed(reference[partner], contours[at])
+          and not (is_as_drawn and fits(reference[partner], contours[at], 0))
           and needed_rotation(reference[partner], contours[at]) is some(rotation)
           and rotation > 0 {
         result.has(:start_point(contour: at, reference_contour: partner, rotation))
@@ -394,31 +442,39 @@ fn compare_contours(reference: [Contour], contours: [Contour]) -> List<Mismatch>
     return [:contour_count(expected: reference.size, found: contours.size)]
   }
 
-  order = pair_up(reference.map(directed), contours.map(directed))
+  order = pair_contours(reference, contours, is_as_drawn)
   var mismatches = List<Mismatch>()
   if not is_unmoved(order) { mismatches.push(:contour_order(order)) }
 
   for reference_at, at in order {
     invariant mismatches.is_empty()
-      == (is_unmoved(order) and every i in 0..reference_at { matches(reference[i], contours[i]) })
+      == (is_unmoved(order)
+        and every i in 0..reference_at { matches(reference[i], contours[i], is_as_drawn) })
     invariant every mismatch in mismatches {
       every later in reference_at..order.size { contour_of(mismatch) != order[later] }
     }
 
     invariant every i in 0..reference_at {
-      matches(reference[i], contours[order[i]]) or has_mismatch(mismatches, order[i])
+      matches(reference[i], contours[order[i]], is_as_drawn) or has_mismatch(mismatches, order[i])
     }
 
     invariant every i in 0..reference_at {
       is_reversed(reference[i], contours[order[i]]) == mismatches.has(:direction(order[i]))
     }
 
-    mismatch =
-      compare_contour(reference[reference_at], contours[at], reference_at, at) else continue
+    mismatch = compare_contour(reference[reference_at], contours[at], reference_at, at, is_as_drawn)
+      else continue
     mismatches.push(mismatch)
   }
 
   mismatches
+}
+
+fn pair_contours(reference: [Contour], contours: [Contour], is_as_drawn: Bool) -> List<Size> {
+  require reference.size == contours.size, contours.size <= max_count
+
+  (expected, found) = (reference.map(directed), contours.map(directed))
+  if is_as_drawn { pair_as_drawn(expected, found) } else { pair_up(expected, found) }
 }
 
 fn compare_contour(
@@ -426,13 +482,15 @@ fn compare_contour(
   contour: Contour,
   reference_at: Size,
   at: Size,
+  is_as_drawn: Bool,
 ) -> Mismatch? {
-  claim (result is none) == matches(reference, contour)
+  claim (result is none) == matches(reference, contour, is_as_drawn)
   claim if result is some(mismatch) {
-    contour_of(mismatch) == at and is_true_of_pair(reference, contour, mismatch)
+    contour_of(mismatch) == at and is_true_of_pair(reference, contour, mismatch, is_as_drawn)
   }
 
   claim if not is_reversed(reference, contour)
+      and not (is_as_drawn and fits(reference, contour, 0))
       and needed_rotation(reference, contour) is some(rotation)
       and rotation > 0 {
     result == :start_point(contour: at, reference_contour: reference_at, rotation)
@@ -449,6 +507,9 @@ fn compare_contour(
   }
 
   if is_reversed(reference, contour) { return :direction(contour: at) }
+
+  // No turn explains another sequence of points, which couldn't be interpolated.
+  if is_as_drawn and fits_as_it_stands(reference, contour) { return none }
 
   rotation = needed_rotation(reference, contour) else {
     is_kind_alone = has_fitting_start(all_quadratic(reference), all_quadratic(contour))

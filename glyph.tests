@@ -428,3 +428,67 @@ test "the direction of the largest contour can be found" {
   twice_around = Contour { points: far.points + far.points }
   expect mismatches([twice_around], [backward(twice_around)]) == [:direction(contour: 0)]
 }
+
+fn as_drawn(reference: [Contour], contours: [Contour]) -> List<Mismatch> {
+  compare(Outline { contours: reference }, Outline { contours }, is_as_drawn: true)
+}
+
+test "a contour that's taken as drawn may turn, however far" {
+  expect as_drawn([dial(300.0, 0)], [started_at(dial(400.0, 0), each(1, 20, 180, 359))]).is_empty()
+  expect as_drawn([circle(300)], [started_at(circle(340), each(3, 6, 9))]).is_empty()
+}
+
+test "a start that gives another sequence of points isn't a turn, and gets the closest rotation" {
+  expect as_drawn([circle(300)], [started_at(circle(340), 4)]) == [:start_point(0, 0, 8)]
+  expect as_drawn([sequence("xccxoo")], [sequence("xooxcc")]) == [:start_point(0, 0, 3)]
+}
+
+test "an order in which the contours don't fit isn't a crossing, though they may turn as well" {
+  light = [circle(100), rectangle(0, 0, 20, 700)]
+  stem = started_at(rectangle(0, 0, 140, 700), 1)
+  expect as_drawn(light, [stem, started_at(circle(150), 3)]) == [:contour_order([1, 0])]
+  expect as_drawn(light, [stem, started_at(circle(150), 4)])
+    == [:contour_order([1, 0]), :start_point(contour: 1, reference_contour: 0, rotation: 8)]
+}
+
+test "contours that are taken to cross have to run the way of the partners that they then have" {
+  expect as_drawn(light_o(), light_o().reversed()) == [:direction(0), :direction(1)]
+}
+
+test "a turn hides no other contour's mismatch" {
+  light = [circle(9), sequence("xxx"), sequence("xxooxx"), sequence("xx"), sequence("xccxx")]
+  bold = [
+    started_at(circle(5), 3),
+    sequence("xxxx"),
+    sequence("xoxoxx"),
+    opened(sequence("xx")),
+    sequence("xooxx"),
+  ]
+
+  expect as_drawn(light, bold) == [
+    :point_count(contour: 1, expected: 3, found: 4),
+    :point_sequence(contour: 2),
+    :open_or_closed(contour: 3, is_open: true),
+    :curve_kind(contour: 4),
+  ]
+
+  expect as_drawn(light, bold[1..]) == [:contour_count(expected: 5, found: 4)]
+}
+
+// The slow way, which only asks whether the two can be interpolated point by point.
+fn lines_up(light: Contour, bold: Contour) -> Bool {
+  light.points.map(p => p.kind) == bold.points.map(p => p.kind)
+    and area_sign(light) * area_sign(bold) >= 0
+}
+
+test "contours that are taken as drawn pass just if they line up as they stand" (
+  drawn: List<ContourInBoth>,
+  is_shuffled: Bool,
+) {
+  light = drawn.map(in_light)
+  bold = drawn.sorted_by(both => if is_shuffled { both.bold_place } else { 0 }).map(in_bold)
+  expected = List.filled_by(light.size, at => lines_up(light[at], bold[at])).all(is_ok => is_ok)
+  expect as_drawn(light, bold).is_empty() == expected
+  expect as_drawn(bold, light).is_empty() == expected
+  expect expected or not mismatches(light, bold).is_empty()
+}

@@ -44,9 +44,10 @@ spec fn is_same_shape(a: Contour, b: Contour) -> Bool {
 pub fn mend(reference: Outline, outline: Outline) -> Mended? {
   claim never panics
   claim terminates
-  claim if interpolates(reference, outline) { result is none }
+  claim if interpolates(reference, outline, is_as_drawn: false) { result is none }
   claim if result is some(mended) {
-    interpolates(reference, mended.outline) and keeps_drawing(outline, mended.outline)
+    interpolates(reference, mended.outline, is_as_drawn: false)
+      and keeps_drawing(outline, mended.outline)
   }
 
   mismatches = compare(reference, outline)

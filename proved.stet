@@ -84,7 +84,9 @@ pub proof fn reported_mismatches_are_true(masters: [Master]) {
       masters[glyph.reference].get(glyph.name) is some(reference)
         and every listed in glyph.masters {
           if masters[listed.master].get(glyph.name) is some(outline) {
-            every mismatch in listed.mismatches { is_true_of(reference, outline, mismatch) }
+            every mismatch in listed.mismatches {
+              is_true_of(reference, outline, mismatch, is_as_drawn: false)
+            }
           } else {
             listed.mismatches == [:missing]
           }
@@ -145,7 +147,7 @@ pub proof fn compatible_glyphs_have_no_crossed_components(masters: [Master]) {
 
   prove every reference: Outline {
     every outline: Outline {
-      if interpolates(reference, outline) or outline == reference {
+      if interpolates(reference, outline, is_as_drawn: false) or outline == reference {
         has_no_crossed_uses(reference.components, outline.components)
       }
     }
@@ -396,7 +398,9 @@ spec fn is_reference(masters: [Master], at: Int, name: Text) -> Bool {
 
 spec fn matches_its_reference(masters: [Master], at: Size, name: Text) -> Bool {
   masters.get(at)?.get(name) is some(outline) and every first in 0..masters.size {
-    if is_reference(masters, first, name) { interpolates(masters[first][name], outline) }
+    if is_reference(masters, first, name) {
+      interpolates(masters[first][name], outline, is_as_drawn: false)
+    }
   }
 }
 
@@ -466,8 +470,8 @@ proof fn outlines_match_in_reverse(forward: [Master], back: [Master], name: Text
 }
 
 proof fn interpolates_in_reverse(a: Outline, b: Outline) {
-  claim if interpolates(a, b) {
-    interpolates(b, a) and bases(a.components) == bases(b.components)
+  claim if interpolates(a, b, is_as_drawn: false) {
+    interpolates(b, a, is_as_drawn: false) and bases(a.components) == bases(b.components)
   }
 
   contours_match_in_reverse(a.contours, b.contours)
@@ -483,12 +487,15 @@ spec fn is_swapped(forward: [Master], back: [Master]) -> Bool {
 
 proof fn contours_match_in_reverse(a: [Contour], b: [Contour]) {
   require a.size <= max_count
-  claim if contours_match(a, b) { contours_match(b, a) }
+  claim if contours_match(a, b, is_as_drawn: false) { contours_match(b, a, is_as_drawn: false) }
 
-  if not contours_match(a, b) { return }
+  if not contours_match(a, b, is_as_drawn: false) { return }
 
   // A closer start for one contour would be a closer one for the other, by the opposite rotation.
-  prove every i in 0..a.size { matches(b[i], a[i]) } by { starts_right_in_reverse(a[i], b[i]) }
+  prove every i in 0..a.size { matches(b[i], a[i], is_as_drawn: false) } by {
+    starts_right_in_reverse(a[i], b[i])
+  }
+
   in_order_in_reverse(a.map(directed), b.map(directed))
 }
 
@@ -524,7 +531,9 @@ proof fn in_order_in_reverse(a: [Directed], b: [Directed]) {
 
 proof fn matching_uses_are_uncrossed(reference: Outline, outline: Outline) {
   spec (a, b) = (reference.components, outline.components)
-  claim if interpolates(reference, outline) or outline == reference { has_no_crossed_uses(a, b) }
+  claim if interpolates(reference, outline, is_as_drawn: false) or outline == reference {
+    has_no_crossed_uses(a, b)
+  }
 
   if not is_arranged(a, b) { return }
   prove every j in 0..b.size {
@@ -716,10 +725,11 @@ proof fn only_a_copy_has_no_distance(a: [Point], b: [Point]) {
 }
 
 proof fn contours_match_themselves(contours: [Contour]) {
-  claim contours_match(contours, contours)
+  claim contours_match(contours, contours, is_as_drawn: false)
 
   prove every contour in contours {
-    matches(contour, contour) and pair_cost(directed(contour), directed(contour)) == 0
+    matches(contour, contour, is_as_drawn: false)
+      and pair_cost(directed(contour), directed(contour)) == 0
   } by {
     distance_to_itself_is_zero(contour.points)
   }

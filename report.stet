@@ -35,7 +35,7 @@ pub spec fn is_in_any(masters: [Master], name: Text) -> Bool {
 // True if every master has the glyph, and it interpolates with the first master's.
 pub spec fn outlines_match(masters: [Master], name: Text) -> Bool {
   masters.size > 0 and masters[0].get(name) is some(reference) and every at in 1..masters.size {
-    masters[at].get(name) is some(outline) and interpolates(reference, outline)
+    masters[at].get(name) is some(outline) and interpolates(reference, outline, is_as_drawn: false)
   }
 }
 
@@ -206,7 +206,8 @@ fn check_glyph(masters: [Master], name: Text) -> IncompatibleGlyph {
   for at, master in masters {
     invariant differing.is_empty() == every other in 0..at {
       other == reference
-        or (masters[other].get(name) is some(drawn) and interpolates(outline, drawn))
+        or (masters[other].get(name) is some(drawn)
+          and interpolates(outline, drawn, is_as_drawn: false))
     }
 
     if at == reference { continue }
@@ -219,7 +220,7 @@ fn check_glyph(masters: [Master], name: Text) -> IncompatibleGlyph {
 
 fn mismatches_in(master: Master, name: Text, reference: Outline) -> List<Mismatch> {
   claim result.is_empty()
-    == (master.get(name) is some(outline) and interpolates(reference, outline))
+    == (master.get(name) is some(outline) and interpolates(reference, outline, is_as_drawn: false))
 
   claim if master.get(name) is some(outline) {
     result == compare(reference, outline)
