@@ -22,11 +22,11 @@ import ./placement {
 }
 import ./repairs { copied_outline, mend_in, plan_repairs }
 import ./report {
-  Master, compare_masters, components_of, is_compatible, matches_down_to, outlines_match,
+  AsDrawn, Master, compare_masters, components_of, is_compatible, matches_down_to, outlines_match,
 }
 
-pub proof fn reported_rotations_give_the_reference_sequence(masters: [Master]) {
-  claim if compare_masters(masters) returns report {
+pub proof fn reported_rotations_give_the_reference_sequence(masters: [Master], as_drawn: AsDrawn) {
+  claim if compare_masters(masters, as_drawn) returns report {
     every glyph in report.incompatible {
       every listed in glyph.masters {
         every mismatch in listed.mismatches {
@@ -46,10 +46,11 @@ pub proof fn contours_that_a_rotation_would_fix_are_offered_one(
   outline: Outline,
   partner: Size,
   rotation: Int,
+  is_as_drawn: Bool,
 ) {
   require partner < reference.contours.size, outline.contours.size == reference.contours.size
 
-  claim if compare(reference, outline) returns mismatches {
+  claim if compare(reference, outline, is_as_drawn) returns mismatches {
     outline.contours.get(paired_with(mismatches, partner)) is some(contour)
       and (reference.contours[partner].is_open
         or same_sequence(reference.contours[partner].points, contour.points)
@@ -60,7 +61,7 @@ pub proof fn contours_that_a_rotation_would_fix_are_offered_one(
         })
   }
 
-  mismatches = compare(reference, outline)
+  mismatches = compare(reference, outline, is_as_drawn)
   contour = outline.contours.get(paired_with(mismatches, partner)) else return
   if reference.contours[partner].is_open { return }
   if not is_fixed_by(reference.contours[partner], contour, rotation) { return }
@@ -78,14 +79,14 @@ spec fn is_fixed_by(reference: Contour, contour: Contour, rotation: Int) -> Bool
     }
 }
 
-pub proof fn reported_mismatches_are_true(masters: [Master]) {
-  claim if compare_masters(masters) returns report {
+pub proof fn reported_mismatches_are_true(masters: [Master], as_drawn: AsDrawn) {
+  claim if compare_masters(masters, as_drawn) returns report {
     every glyph in report.incompatible {
       masters[glyph.reference].get(glyph.name) is some(reference)
         and every listed in glyph.masters {
           if masters[listed.master].get(glyph.name) is some(outline) {
             every mismatch in listed.mismatches {
-              is_true_of(reference, outline, mismatch, is_as_drawn: false)
+              is_true_of(reference, outline, mismatch, as_drawn.has(glyph.name))
             }
           } else {
             listed.mismatches == [:missing]
@@ -95,8 +96,8 @@ pub proof fn reported_mismatches_are_true(masters: [Master]) {
   }
 }
 
-pub proof fn compatible_glyphs_have_the_same_points(masters: [Master]) {
-  claim if compare_masters(masters) returns report {
+pub proof fn compatible_glyphs_have_the_same_points(masters: [Master], as_drawn: AsDrawn) {
+  claim if compare_masters(masters, as_drawn) returns report {
     every name in report.compatible {
       every master in masters {
         master.get(name) is some(outline)
@@ -113,8 +114,8 @@ pub proof fn compatible_glyphs_have_the_same_points(masters: [Master]) {
 }
 
 // A contour whose area changes its sign collapses somewhere between the masters.
-pub proof fn compatible_glyphs_never_turn_inside_out(masters: [Master]) {
-  claim if compare_masters(masters) returns report {
+pub proof fn compatible_glyphs_never_turn_inside_out(masters: [Master], as_drawn: AsDrawn) {
+  claim if compare_masters(masters, as_drawn) returns report {
     every name in report.compatible {
       every master in masters {
         master.get(name) is some(outline)
@@ -134,8 +135,8 @@ spec fn turns_inside_out(a: Contour, b: Contour) -> Bool {
 }
 
 // Two uses of one component that have changed places slide through each other on the way.
-pub proof fn compatible_glyphs_have_no_crossed_components(masters: [Master]) {
-  claim if compare_masters(masters) returns report {
+pub proof fn compatible_glyphs_have_no_crossed_components(masters: [Master], as_drawn: AsDrawn) {
+  claim if compare_masters(masters, as_drawn) returns report {
     every name in report.compatible {
       every master in masters {
         master.get(name) is some(outline)
@@ -147,12 +148,15 @@ pub proof fn compatible_glyphs_have_no_crossed_components(masters: [Master]) {
 
   prove every reference: Outline {
     every outline: Outline {
-      if interpolates(reference, outline, is_as_drawn: false) or outline == reference {
+      if interpolates(reference, outline, true)
+          or interpolates(reference, outline, false)
+          or outline == reference {
         has_no_crossed_uses(reference.components, outline.components)
       }
     }
   } by {
-    matching_uses_are_uncrossed(reference, outline)
+    matching_uses_are_uncrossed(reference, outline, true)
+    matching_uses_are_uncrossed(reference, outline, false)
   }
 }
 
@@ -171,8 +175,8 @@ spec fn apart(a: Component, b: Component) -> Int {
 }
 
 // A component that's mirrored in only one master flattens to a line on the way.
-pub proof fn compatible_glyphs_are_mirrored_alike(masters: [Master]) {
-  claim if compare_masters(masters) returns report {
+pub proof fn compatible_glyphs_are_mirrored_alike(masters: [Master], as_drawn: AsDrawn) {
+  claim if compare_masters(masters, as_drawn) returns report {
     every name in report.compatible {
       every master in masters {
         master.get(name) is some(outline)
@@ -194,20 +198,27 @@ pub proof fn a_suggested_order_of_components_is_final(
   outline: Outline,
   order: List<Size>,
   mended: Outline,
+  is_as_drawn: Bool,
 ) {
   require mended.components.size == order.size
   require every i, at in order { outline.components.get(at) == mended.components[i] }
 
-  claim if compare(reference, outline) returns first and first.has(:component_order(order)) {
+  claim if compare(reference, outline, is_as_drawn) returns first
+      and first.has(:component_order(order)) {
     bases(mended.components) == bases(reference.components)
-      and every mismatch in compare(reference, mended) { mismatch is not :component_order(_) }
+      and every mismatch in compare(reference, mended, is_as_drawn) {
+        mismatch is not :component_order(_)
+      }
   }
 
   prove mended.components == order.map(at => outline.components[at])
 }
 
-pub proof fn compatible_glyphs_are_built_from_compatible_ones(masters: [Master]) {
-  claim if compare_masters(masters) returns report {
+pub proof fn compatible_glyphs_are_built_from_compatible_ones(
+  masters: [Master],
+  as_drawn: AsDrawn,
+) {
+  claim if compare_masters(masters, as_drawn) returns report {
     every name in report.compatible {
       every master in masters {
         master.get(name) is some(outline)
@@ -218,17 +229,21 @@ pub proof fn compatible_glyphs_are_built_from_compatible_ones(masters: [Master])
 }
 
 // `ring` is some glyphs that are each built from the next, and the last from the first.
-pub proof fn no_compatible_glyph_leads_back_to_itself(masters: [Master], ring: [Text]) {
+pub proof fn no_compatible_glyph_leads_back_to_itself(
+  masters: [Master],
+  ring: [Text],
+  as_drawn: AsDrawn,
+) {
   require is_ring(masters, ring)
 
-  claim if compare_masters(masters) returns report {
+  claim if compare_masters(masters, as_drawn) returns report {
     every name in ring { not report.compatible.has(name) }
   }
 
   prove every at in 0..ring.size {
-    every depth: Size { not matches_down_to(masters, ring[at], depth) }
+    every depth: Size { not matches_down_to(masters, ring[at], depth, as_drawn) }
   } by {
-    ring_has_no_end(masters, ring, at, depth)
+    ring_has_no_end(masters, ring, at, depth, as_drawn)
   }
 }
 
@@ -240,10 +255,10 @@ spec fn is_ring(masters: [Master], ring: [Text]) -> Bool {
 }
 
 // The tolerance is never so strict that a glyph differs from its own copy.
-pub proof fn a_copy_is_compatible(outline: Outline) {
-  claim if compare(outline, outline) returns mismatches { mismatches.is_empty() }
+pub proof fn a_copy_is_compatible(outline: Outline, is_as_drawn: Bool) {
+  claim if compare(outline, outline, is_as_drawn) returns mismatches { mismatches.is_empty() }
 
-  contours_match_themselves(outline.contours)
+  contours_match_themselves(outline.contours, is_as_drawn)
   components_match_themselves(outline.components)
 }
 
@@ -312,24 +327,25 @@ spec fn is_rectangle(points: [Point]) -> Bool {
     and points[0].y < points[3].y
 }
 
-pub proof fn masters_agree_in_either_order(a: Master, b: Master, name: Text) {
-  claim compare_masters([a, b]).compatible.has(name) == compare_masters([b, a]).compatible.has(name)
+pub proof fn masters_agree_in_either_order(a: Master, b: Master, name: Text, as_drawn: AsDrawn) {
+  claim compare_masters([a, b], as_drawn).compatible.has(name)
+    == compare_masters([b, a], as_drawn).compatible.has(name)
 
   prove every depth: Size {
-    matches_down_to([a, b], name, depth) == matches_down_to([b, a], name, depth)
+    matches_down_to([a, b], name, depth, as_drawn) == matches_down_to([b, a], name, depth, as_drawn)
   } by {
     // Each direction of the equality is the same argument.
-    glyph_matches_in_reverse([a, b], [b, a], name, depth)
-    glyph_matches_in_reverse([b, a], [a, b], name, depth)
+    glyph_matches_in_reverse([a, b], [b, a], name, depth, as_drawn)
+    glyph_matches_in_reverse([b, a], [a, b], name, depth, as_drawn)
   }
 
-  prove is_compatible([a, b], name) == is_compatible([b, a], name)
+  prove is_compatible([a, b], name, as_drawn) == is_compatible([b, a], name, as_drawn)
 }
 
-pub proof fn verdict_is_the_same_in_either_order(a: Outline, b: Outline) {
-  claim compare(a, b).is_empty() == compare(b, a).is_empty()
+pub proof fn verdict_is_the_same_in_either_order(a: Outline, b: Outline, is_as_drawn: Bool) {
+  claim compare(a, b, is_as_drawn).is_empty() == compare(b, a, is_as_drawn).is_empty()
 
-  interpolates_in_reverse(a, b)
+  interpolates_in_reverse(a, b, is_as_drawn)
 }
 
 pub proof fn repairs_never_change_a_drawing(masters: [Master]) {
@@ -370,7 +386,9 @@ pub proof fn a_compatible_glyph_stays_compatible(masters: [Master], name: Text) 
 
   copies = plan_repairs(masters).copies
   prove every depth: Size {
-    if matches_down_to(masters, name, depth) { matches_down_to(copies, name, depth) }
+    if matches_down_to(masters, name, depth, AsDrawn()) {
+      matches_down_to(copies, name, depth, AsDrawn())
+    }
   } by {
     copy_matches_as_deep(masters, copies, name, depth)
   }
@@ -423,58 +441,73 @@ proof fn copy_matches_as_deep(masters: [Master], copies: [Master], name: Text, d
   require are_copies(masters, copies)
   decreases max(depth, 0)
 
-  claim if matches_down_to(masters, name, depth) { matches_down_to(copies, name, depth) }
+  claim if matches_down_to(masters, name, depth, AsDrawn()) {
+    matches_down_to(copies, name, depth, AsDrawn())
+  }
 
-  if not matches_down_to(masters, name, depth) { return }
+  if not matches_down_to(masters, name, depth, AsDrawn()) { return }
   prove every component in components_of(copies, 0, name) {
-    depth > 0 and matches_down_to(copies, component, depth - 1)
+    depth > 0 and matches_down_to(copies, component, depth - 1, AsDrawn())
   } by {
     copy_matches_as_deep(masters, copies, component, depth - 1)
   }
 }
 
-proof fn ring_has_no_end(masters: [Master], ring: [Text], at: Int, depth: Int) {
+proof fn ring_has_no_end(masters: [Master], ring: [Text], at: Int, depth: Int, as_drawn: AsDrawn) {
   require is_ring(masters, ring), 0 <= at < ring.size
   decreases max(depth, 0)
 
-  claim not matches_down_to(masters, ring[at], depth)
+  claim not matches_down_to(masters, ring[at], depth, as_drawn)
 
   next = if at + 1 < ring.size { at + 1 } else { 0 }
-  if depth > 0 { ring_has_no_end(masters, ring, next, depth - 1) }
+  if depth > 0 { ring_has_no_end(masters, ring, next, depth - 1, as_drawn) }
 }
 
-proof fn glyph_matches_in_reverse(forward: [Master], back: [Master], name: Text, depth: Int) {
+proof fn glyph_matches_in_reverse(
+  forward: [Master],
+  back: [Master],
+  name: Text,
+  depth: Int,
+  as_drawn: AsDrawn,
+) {
   require is_swapped(forward, back)
   decreases max(depth, 0)
 
-  claim if matches_down_to(forward, name, depth) { matches_down_to(back, name, depth) }
+  claim if matches_down_to(forward, name, depth, as_drawn) {
+    matches_down_to(back, name, depth, as_drawn)
+  }
 
-  if not matches_down_to(forward, name, depth) { return }
-  outlines_match_in_reverse(forward, back, name)
+  if not matches_down_to(forward, name, depth, as_drawn) { return }
+  outlines_match_in_reverse(forward, back, name, as_drawn)
   prove every component in components_of(back, 0, name) {
-    depth > 0 and matches_down_to(back, component, depth - 1)
+    depth > 0 and matches_down_to(back, component, depth - 1, as_drawn)
   } by {
-    glyph_matches_in_reverse(forward, back, component, depth - 1)
+    glyph_matches_in_reverse(forward, back, component, depth - 1, as_drawn)
   }
 }
 
-proof fn outlines_match_in_reverse(forward: [Master], back: [Master], name: Text) {
-  require is_swapped(forward, back), outlines_match(forward, name)
+proof fn outlines_match_in_reverse(
+  forward: [Master],
+  back: [Master],
+  name: Text,
+  as_drawn: AsDrawn,
+) {
+  require is_swapped(forward, back), outlines_match(forward, name, as_drawn)
 
-  claim outlines_match(back, name)
+  claim outlines_match(back, name, as_drawn)
   claim components_of(back, 0, name) == components_of(forward, 0, name)
 
   first = forward[0].get(name) else return
   second = forward[1].get(name) else return
-  interpolates_in_reverse(first, second)
+  interpolates_in_reverse(first, second, as_drawn.has(name))
 }
 
-proof fn interpolates_in_reverse(a: Outline, b: Outline) {
-  claim if interpolates(a, b, is_as_drawn: false) {
-    interpolates(b, a, is_as_drawn: false) and bases(a.components) == bases(b.components)
+proof fn interpolates_in_reverse(a: Outline, b: Outline, is_as_drawn: Bool) {
+  claim if interpolates(a, b, is_as_drawn) {
+    interpolates(b, a, is_as_drawn) and bases(a.components) == bases(b.components)
   }
 
-  contours_match_in_reverse(a.contours, b.contours)
+  contours_match_in_reverse(a.contours, b.contours, is_as_drawn)
   components_match_in_reverse(a.components, b.components)
 }
 
@@ -485,14 +518,14 @@ spec fn is_swapped(forward: [Master], back: [Master]) -> Bool {
     and identical(forward[1], back[0])
 }
 
-proof fn contours_match_in_reverse(a: [Contour], b: [Contour]) {
+proof fn contours_match_in_reverse(a: [Contour], b: [Contour], is_as_drawn: Bool) {
   require a.size <= max_count
-  claim if contours_match(a, b, is_as_drawn: false) { contours_match(b, a, is_as_drawn: false) }
+  claim if contours_match(a, b, is_as_drawn) { contours_match(b, a, is_as_drawn) }
 
-  if not contours_match(a, b, is_as_drawn: false) { return }
+  if not contours_match(a, b, is_as_drawn) { return }
 
   // A closer start for one contour would be a closer one for the other, by the opposite rotation.
-  prove every i in 0..a.size { matches(b[i], a[i], is_as_drawn: false) } by {
+  prove every i in 0..a.size { matches(b[i], a[i], is_as_drawn) } by {
     starts_right_in_reverse(a[i], b[i])
   }
 
@@ -529,9 +562,9 @@ proof fn in_order_in_reverse(a: [Directed], b: [Directed]) {
   if no_order_is_closer(a, b) { no_order_is_closer_in_reverse(a, b) }
 }
 
-proof fn matching_uses_are_uncrossed(reference: Outline, outline: Outline) {
+proof fn matching_uses_are_uncrossed(reference: Outline, outline: Outline, is_as_drawn: Bool) {
   spec (a, b) = (reference.components, outline.components)
-  claim if interpolates(reference, outline, is_as_drawn: false) or outline == reference {
+  claim if interpolates(reference, outline, is_as_drawn) or outline == reference {
     has_no_crossed_uses(a, b)
   }
 
@@ -724,12 +757,11 @@ proof fn only_a_copy_has_no_distance(a: [Point], b: [Point]) {
   }
 }
 
-proof fn contours_match_themselves(contours: [Contour]) {
-  claim contours_match(contours, contours, is_as_drawn: false)
+proof fn contours_match_themselves(contours: [Contour], is_as_drawn: Bool) {
+  claim contours_match(contours, contours, is_as_drawn)
 
   prove every contour in contours {
-    matches(contour, contour, is_as_drawn: false)
-      and pair_cost(directed(contour), directed(contour)) == 0
+    matches(contour, contour, is_as_drawn) and pair_cost(directed(contour), directed(contour)) == 0
   } by {
     distance_to_itself_is_zero(contour.points)
   }

@@ -11,6 +11,9 @@ import ./placement { bases }
 // A master's outlines, by the name of the glyph.
 pub type Master = Map<Text, Outline>
 
+// The names of the glyphs whose contours are meant to turn, and to cross each other.
+pub type AsDrawn = Set<Text>
+
 // Each glyph of any master is in one of the two lists, and both are sorted by name.
 pub data Report { compatible: List<Text>, incompatible: List<IncompatibleGlyph> }
 
@@ -33,25 +36,25 @@ pub spec fn is_in_any(masters: [Master], name: Text) -> Bool {
 }
 
 // True if every master has the glyph, and it interpolates with the first master's.
-pub spec fn outlines_match(masters: [Master], name: Text) -> Bool {
+pub spec fn outlines_match(masters: [Master], name: Text, as_drawn: AsDrawn) -> Bool {
   masters.size > 0 and masters[0].get(name) is some(reference) and every at in 1..masters.size {
-    masters[at].get(name) is some(outline) and interpolates(reference, outline, is_as_drawn: false)
+    masters[at].get(name) is some(outline) and interpolates(reference, outline, as_drawn.has(name))
   }
 }
 
 // True if the glyph's outlines match, and so do those of all that it's built from. Its components
 // have to come to an end, so it can't lead back to itself.
-pub spec fn is_compatible(masters: [Master], name: Text) -> Bool {
-  any depth: Size { matches_down_to(masters, name, depth) }
+pub spec fn is_compatible(masters: [Master], name: Text, as_drawn: AsDrawn) -> Bool {
+  any depth: Size { matches_down_to(masters, name, depth, as_drawn) }
 }
 
-pub spec fn matches_down_to(masters: [Master], name: Text, depth: Int) -> Bool {
+pub spec fn matches_down_to(masters: [Master], name: Text, depth: Int, as_drawn: AsDrawn) -> Bool {
   decreases max(depth, 0)
 
-  claim if result { outlines_match(masters, name) }
+  claim if result { outlines_match(masters, name, as_drawn) }
 
-  outlines_match(masters, name) and every component in components_of(masters, 0, name) {
-    depth > 0 and matches_down_to(masters, component, depth - 1)
+  outlines_match(masters, name, as_drawn) and every component in components_of(masters, 0, name) {
+    depth > 0 and matches_down_to(masters, component, depth - 1, as_drawn)
   }
 }
 
@@ -61,17 +64,22 @@ pub spec fn components_of(masters: [Master], at: Int, name: Text) -> [Text] {
 }
 
 // True if the glyph names just those of its reference's components that aren't compatible.
-spec fn blames_the_right_components(masters: [Master], glyph: IncompatibleGlyph) -> Bool {
+spec fn blames_the_right_components(
+  masters: [Master],
+  glyph: IncompatibleGlyph,
+  as_drawn: AsDrawn,
+) -> Bool {
   components = components_of(masters, glyph.reference, glyph.name)
   is_by_first_use(glyph.faulty_components, components) and every name: Text {
-    glyph.faulty_components.has(name) == (components.has(name) and not is_compatible(masters, name))
+    glyph.faulty_components.has(name)
+      == (components.has(name) and not is_compatible(masters, name, as_drawn))
   }
 }
 
 // True if the glyph's reference is the first master that has it, and it lists each master that
 // differs from that one once, in order, with just that master's mismatches. It carries the claims
 // of `compare` over to the report.
-spec fn is_accurate(masters: [Master], glyph: IncompatibleGlyph) -> Bool {
+spec fn is_accurate(masters: [Master], glyph: IncompatibleGlyph, as_drawn: AsDrawn) -> Bool {
   reference = masters.get(glyph.reference)?.get(glyph.name) else return false
   (every at in 0..glyph.reference { not masters[at].has(glyph.name) })
     and (every j in 0..glyph.masters.size {
@@ -81,16 +89,17 @@ spec fn is_accurate(masters: [Master], glyph: IncompatibleGlyph) -> Bool {
       listed.master < masters.size
         and listed.master != glyph.reference
         and not listed.mismatches.is_empty()
-        and listed.mismatches == mismatches_in(masters[listed.master], glyph.name, reference)
+        and listed.mismatches
+          == mismatches_in(masters[listed.master], glyph.name, reference, as_drawn)
     })
     and every at in 0..masters.size {
       at == glyph.reference
-        or mismatches_in(masters[at], glyph.name, reference).is_empty()
+        or mismatches_in(masters[at], glyph.name, reference, as_drawn).is_empty()
         or glyph.masters.any(listed => listed.master == at)
     }
 }
 
-pub fn compare_masters(masters: [Master]) -> Report {
+pub fn compare_masters(masters: [Master], as_drawn: AsDrawn = AsDrawn()) -> Report {
   claim never panics
   claim terminates
   claim every name: Text {
@@ -98,10 +107,10 @@ pub fn compare_masters(masters: [Master]) -> Report {
       == if is_in_any(masters, name) { 1 } else { 0 }
   }
 
-  claim every name in result.compatible { is_compatible(masters, name) }
-  claim every glyph in result.incompatible { not is_compatible(masters, glyph.name) }
-  claim every glyph in result.incompatible { is_accurate(masters, glyph) }
-  claim every glyph in result.incompatible { blames_the_right_components(masters, glyph) }
+  claim every name in result.compatible { is_compatible(masters, name, as_drawn) }
+  claim every glyph in result.incompatible { not is_compatible(masters, glyph.name, as_drawn) }
+  claim every glyph in result.incompatible { is_accurate(masters, glyph, as_drawn) }
+  claim every glyph in result.incompatible { blames_the_right_components(masters, glyph, as_drawn) }
   claim every glyph in result.incompatible {
     not glyph.masters.is_empty() or not glyph.faulty_components.is_empty()
   }
@@ -112,9 +121,9 @@ pub fn compare_masters(masters: [Master]) -> Report {
   }
 
   names = glyph_names(masters)
-  (entries, parts) = check_glyphs(masters, names)
+  (entries, parts) = check_glyphs(masters, names, as_drawn)
   ranks = rank_buildable(parts)
-  proof just_compatible_glyphs_are_ranked(masters, parts, ranks)
+  proof just_compatible_glyphs_are_ranked(masters, parts, ranks, as_drawn)
 
   var compatible = List<Text>(), incompatible = List<IncompatibleGlyph>()
   for at, name in names {
@@ -131,8 +140,8 @@ pub fn compare_masters(masters: [Master]) -> Report {
     } else {
       components = bases(masters[entries[at].reference][name].components)
       glyph = IncompatibleGlyph { ..entries[at], faulty_components: unranked(components, ranks) }
-      prove is_accurate(masters, glyph)
-      prove blames_the_right_components(masters, glyph)
+      prove is_accurate(masters, glyph, as_drawn)
+      prove blames_the_right_components(masters, glyph, as_drawn)
       prove if glyph.masters.is_empty() { glyph.reference == 0 }
       prove if glyph.masters.is_empty() {
         any component in components_of(masters, 0, name) { glyph.faulty_components.has(component) }
@@ -161,27 +170,33 @@ pub fn glyph_names(masters: [Master]) -> List<Text> {
 }
 
 // Returns an entry for each glyph, and the components of those whose outlines match.
-fn check_glyphs(masters: [Master], names: [Text]) -> (List<IncompatibleGlyph>, Parts) {
+fn check_glyphs(
+  masters: [Master],
+  names: [Text],
+  as_drawn: AsDrawn,
+) -> (List<IncompatibleGlyph>, Parts) {
   proved require every name: Text { names.has(name) == is_in_any(masters, name) }
 
-  claim result.0.size == names.size and holds_the_matching(masters, result.1)
+  claim result.0.size == names.size and holds_the_matching(masters, result.1, as_drawn)
   claim every at, entry in result.0 {
     entry.name == names[at]
       and entry.reference < masters.size
       and masters[entry.reference].has(entry.name)
-      and entry.masters.is_empty() == outlines_match(masters, entry.name)
-      and is_accurate(masters, entry)
+      and entry.masters.is_empty() == outlines_match(masters, entry.name, as_drawn)
+      and is_accurate(masters, entry, as_drawn)
   }
 
   var entries = List<IncompatibleGlyph>(), parts = Parts()
   for at, name in names {
     invariant every other, components in parts {
-      outlines_match(masters, other) and components == components_of(masters, 0, other)
+      outlines_match(masters, other, as_drawn) and components == components_of(masters, 0, other)
     }
 
-    invariant every i in 0..at { parts.has(names[i]) or not outlines_match(masters, names[i]) }
+    invariant every i in 0..at {
+      parts.has(names[i]) or not outlines_match(masters, names[i], as_drawn)
+    }
 
-    entry = check_glyph(masters, name)
+    entry = check_glyph(masters, name, as_drawn)
     if entry.masters.is_empty() {
       parts[name] = bases(masters[entry.reference][name].components)
     }
@@ -193,11 +208,11 @@ fn check_glyphs(masters: [Master], names: [Text]) -> (List<IncompatibleGlyph>, P
 }
 
 // Returns the entry that the glyph would have, without looking into its components.
-fn check_glyph(masters: [Master], name: Text) -> IncompatibleGlyph {
+fn check_glyph(masters: [Master], name: Text, as_drawn: AsDrawn) -> IncompatibleGlyph {
   proved require is_in_any(masters, name)
 
-  claim result.masters.is_empty() == outlines_match(masters, name)
-  claim result.name == name and is_accurate(masters, result)
+  claim result.masters.is_empty() == outlines_match(masters, name, as_drawn)
+  claim result.name == name and is_accurate(masters, result, as_drawn)
 
   reference = masters.find_where(master => master.has(name)) else panic("some master has the glyph")
   outline = masters[reference][name]
@@ -207,27 +222,32 @@ fn check_glyph(masters: [Master], name: Text) -> IncompatibleGlyph {
     invariant differing.is_empty() == every other in 0..at {
       other == reference
         or (masters[other].get(name) is some(drawn)
-          and interpolates(outline, drawn, is_as_drawn: false))
+          and interpolates(outline, drawn, as_drawn.has(name)))
     }
 
     if at == reference { continue }
-    mismatches = mismatches_in(master, name, outline)
+    mismatches = mismatches_in(master, name, outline, as_drawn)
     if not mismatches.is_empty() { differing.push(MasterMismatches { master: at, mismatches }) }
   }
 
   IncompatibleGlyph { name, reference, masters: differing }
 }
 
-fn mismatches_in(master: Master, name: Text, reference: Outline) -> List<Mismatch> {
+fn mismatches_in(
+  master: Master,
+  name: Text,
+  reference: Outline,
+  as_drawn: AsDrawn,
+) -> List<Mismatch> {
   claim result.is_empty()
-    == (master.get(name) is some(outline) and interpolates(reference, outline, is_as_drawn: false))
+    == (master.get(name) is some(outline) and interpolates(reference, outline, as_drawn.has(name)))
 
   claim if master.get(name) is some(outline) {
-    result == compare(reference, outline)
+    result == compare(reference, outline, as_drawn.has(name))
   } else {
     result == [:missing]
   }
 
   outline = master.get(name) else return [:missing]
-  compare(reference, outline)
+  compare(reference, outline, as_drawn.has(name))
 }

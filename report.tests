@@ -1,5 +1,5 @@
 import ./placement { Component }
-import ./shapes { built_from, sequence }
+import ./shapes { built_from, sequence, spinner }
 
 // A master whose glyphs each have one contour, with the given sequence of points.
 fn master(glyphs: [(Str, Str)]) -> Master {
@@ -140,4 +140,30 @@ test "just those glyphs pass whose every path of components ends, and meets no m
   report = compare_masters([light, bold])
   expect report.compatible
     == light.keys().sorted().filter(name => will_interpolate(light, bold, name, []))
+}
+
+fn waiting(start: Size) -> Master {
+  Map.of_pairs([("spinner", spinner(start)), ("wait", built_from(["spinner"]))])
+}
+
+test "a listed glyph may turn in any master, and counts as compatible for those built from it" {
+  masters = [0, 1, 2, 3].map(waiting)
+  expect compare_masters(masters, Set.of<Text>(["spinner"]))
+    == Report { compatible: ["spinner", "wait"], incompatible: [] }
+}
+
+test "listing a glyph doesn't list its components" {
+  masters = [0, 1].map(waiting)
+  report = compare_masters(masters, Set.of<Text>(["wait"]))
+  expect report == compare_masters(masters)
+  expect faults(report) == ["spinner: ", "wait: spinner"]
+}
+
+test "a listed glyph is reported for a master that lacks it, and not for one in which it turns" {
+  report = compare_masters([Master(), waiting(0), waiting(1)], Set.of<Text>(["spinner"]))
+  expect report.incompatible[0] == IncompatibleGlyph {
+    name: "spinner",
+    reference: 1,
+    masters: [MasterMismatches { master: 0, mismatches: [:missing] }],
+  }
 }

@@ -61,3 +61,8 @@ pub fn started_at(contour: Contour, start: Size) -> Contour {
 pub fn built_from(names: [Text]) -> Outline {
   Outline { contours: [], components: names.map(base => Component { base }) }
 }
+
+// A square that has turned by a quarter for each step that its start has moved.
+pub fn spinner(start: Size) -> Outline {
+  Outline { contours: [started_at(rectangle(0, 0, 100, 100), start)] }
+}
