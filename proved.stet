@@ -348,8 +348,8 @@ pub proof fn verdict_is_the_same_in_either_order(a: Outline, b: Outline, is_as_d
   interpolates_in_reverse(a, b, is_as_drawn)
 }
 
-pub proof fn repairs_never_change_a_drawing(masters: [Master]) {
-  claim if plan_repairs(masters) returns plan {
+pub proof fn repairs_never_change_a_drawing(masters: [Master], as_drawn: AsDrawn) {
+  claim if plan_repairs(masters, as_drawn) returns plan {
     plan.copies.size == masters.size and every at, master in masters {
       every name: Text {
         plan.copies[at].get(name) == master.get(name)
@@ -361,8 +361,9 @@ pub proof fn repairs_never_change_a_drawing(masters: [Master]) {
   }
 }
 
-pub proof fn a_repaired_glyph_has_no_mismatch_in_its_copy(masters: [Master]) {
-  claim if plan_repairs(masters) returns plan and compare_masters(plan.copies) returns report {
+pub proof fn a_repaired_glyph_has_no_mismatch_in_its_copy(masters: [Master], as_drawn: AsDrawn) {
+  claim if plan_repairs(masters, as_drawn) returns plan
+      and compare_masters(plan.copies, as_drawn) returns report {
     every repair in plan.repairs {
       every glyph in report.incompatible {
         glyph.name != repair.name
@@ -371,42 +372,46 @@ pub proof fn a_repaired_glyph_has_no_mismatch_in_its_copy(masters: [Master]) {
     }
   }
 
-  plan = plan_repairs(masters)
+  plan = plan_repairs(masters, as_drawn)
   prove every repair in plan.repairs {
     matches_its_reference(plan.copies, repair.master, repair.name)
   } by {
-    copies_keep_the_reference(masters, plan.copies, repair.master, repair.name)
+    copies_keep_the_reference(masters, plan.copies, repair.master, repair.name, as_drawn)
   }
 }
 
-pub proof fn a_compatible_glyph_stays_compatible(masters: [Master], name: Text) {
-  claim if plan_repairs(masters) returns plan and compare_masters(masters).compatible.has(name) {
-    compare_masters(plan.copies).compatible.has(name)
+pub proof fn a_compatible_glyph_stays_compatible(masters: [Master], name: Text, as_drawn: AsDrawn) {
+  claim if plan_repairs(masters, as_drawn) returns plan
+      and compare_masters(masters, as_drawn).compatible.has(name) {
+    compare_masters(plan.copies, as_drawn).compatible.has(name)
   }
 
-  copies = plan_repairs(masters).copies
+  copies = plan_repairs(masters, as_drawn).copies
   prove every depth: Size {
-    if matches_down_to(masters, name, depth, AsDrawn()) {
-      matches_down_to(copies, name, depth, AsDrawn())
+    if matches_down_to(masters, name, depth, as_drawn) {
+      matches_down_to(copies, name, depth, as_drawn)
     }
   } by {
-    copy_matches_as_deep(masters, copies, name, depth)
+    copy_matches_as_deep(masters, copies, name, depth, as_drawn)
   }
 }
 
-pub proof fn repairing_the_copies_repairs_nothing(masters: [Master]) {
-  claim if plan_repairs(masters) returns plan and plan_repairs(plan.copies) returns again {
+pub proof fn repairing_the_copies_repairs_nothing(masters: [Master], as_drawn: AsDrawn) {
+  claim if plan_repairs(masters, as_drawn) returns plan
+      and plan_repairs(plan.copies, as_drawn) returns again {
     again.repairs.is_empty()
   }
 
-  copies = plan_repairs(masters).copies
-  repair = plan_repairs(copies).repairs.first() else return
-  copies_keep_the_reference(masters, copies, repair.master, repair.name)
+  copies = plan_repairs(masters, as_drawn).copies
+  repair = plan_repairs(copies, as_drawn).repairs.first() else return
+  copies_keep_the_reference(masters, copies, repair.master, repair.name, as_drawn)
 }
 
-spec fn are_copies(masters: [Master], copies: [Master]) -> Bool {
+spec fn are_copies(masters: [Master], copies: [Master], as_drawn: AsDrawn) -> Bool {
   copies.size == masters.size and every at in 0..masters.size {
-    every name: Text { copies[at].get(name) == copied_outline(masters, at, name) }
+    every name: Text {
+      copies[at].get(name) == copied_outline(masters, at, name, as_drawn)
+    }
   }
 }
 
@@ -423,33 +428,47 @@ spec fn matches_its_reference(masters: [Master], at: Size, name: Text) -> Bool {
 }
 
 // A glyph's reference is never mended, so each copy is compared with what its master was.
-proof fn copies_keep_the_reference(masters: [Master], copies: [Master], at: Size, name: Text) {
-  require are_copies(masters, copies), at < masters.size
+proof fn copies_keep_the_reference(
+  masters: [Master],
+  copies: [Master],
+  at: Size,
+  name: Text,
+  as_drawn: AsDrawn,
+) {
+  require are_copies(masters, copies, as_drawn), at < masters.size
 
-  claim mend_in(copies, at, name) is none
-  claim if mend_in(masters, at, name) is not none { matches_its_reference(copies, at, name) }
+  claim mend_in(copies, at, name, as_drawn) is none
+  claim if mend_in(masters, at, name, as_drawn) is not none {
+    matches_its_reference(copies, at, name)
+  }
 
   prove every i in 0..masters.size { copies[i].has(name) == masters[i].has(name) }
 
   first = masters[..at].find_where(master => master.has(name)) else return
   prove copies[..at].find_where(master => master.has(name)) == first
-  prove mend_in(masters, first, name) is none
+  prove mend_in(masters, first, name, as_drawn) is none
   prove copies[first].get(name) == masters[first].get(name)
 }
 
-proof fn copy_matches_as_deep(masters: [Master], copies: [Master], name: Text, depth: Int) {
-  require are_copies(masters, copies)
+proof fn copy_matches_as_deep(
+  masters: [Master],
+  copies: [Master],
+  name: Text,
+  depth: Int,
+  as_drawn: AsDrawn,
+) {
+  require are_copies(masters, copies, as_drawn)
   decreases max(depth, 0)
 
-  claim if matches_down_to(masters, name, depth, AsDrawn()) {
-    matches_down_to(copies, name, depth, AsDrawn())
+  claim if matches_down_to(masters, name, depth, as_drawn) {
+    matches_down_to(copies, name, depth, as_drawn)
   }
 
-  if not matches_down_to(masters, name, depth, AsDrawn()) { return }
+  if not matches_down_to(masters, name, depth, as_drawn) { return }
   prove every component in components_of(copies, 0, name) {
-    depth > 0 and matches_down_to(copies, component, depth - 1, AsDrawn())
+    depth > 0 and matches_down_to(copies, component, depth - 1, as_drawn)
   } by {
-    copy_matches_as_deep(masters, copies, component, depth - 1)
+    copy_matches_as_deep(masters, copies, component, depth - 1, as_drawn)
   }
 }
 

@@ -2,7 +2,7 @@
 
 import ./glyph { Mismatch, Outline }
 import ./mending { Mended, mend }
-import ./report { Master, glyph_names }
+import ./report { AsDrawn, Master, glyph_names }
 
 // One master's glyph that was repaired. `mended` are its mismatches, numbered and ordered as the
 // check gave them. A reversed contour's rotation comes just after its direction, and counts from
@@ -14,32 +14,36 @@ pub data Repair { name: Text, master: Size, mended: List<Mismatch> }
 pub data Plan { copies: List<Master>, repairs: List<Repair> }
 
 // The outline that a master's copy should have for the glyph.
-pub spec fn copied_outline(masters: [Master], at: Size, name: Text) -> Outline? {
+pub spec fn copied_outline(masters: [Master], at: Size, name: Text, as_drawn: AsDrawn) -> Outline? {
   master = masters.get(at) else return none
-  if mend_in(masters, at, name) is some(mended) { mended.outline } else { master.get(name) }
+  if mend_in(masters, at, name, as_drawn) is some(mended) {
+    mended.outline
+  } else {
+    master.get(name)
+  }
 }
 
-pub spec fn is_made(masters: [Master], repair: Repair) -> Bool {
+pub spec fn is_made(masters: [Master], repair: Repair, as_drawn: AsDrawn) -> Bool {
   repair.master < masters.size
-    and mend_in(masters, repair.master, repair.name) is some(mended)
+    and mend_in(masters, repair.master, repair.name, as_drawn) is some(mended)
     and mended.mismatches == repair.mended
 }
 
-pub fn plan_repairs(masters: [Master]) -> Plan {
+pub fn plan_repairs(masters: [Master], as_drawn: AsDrawn = AsDrawn()) -> Plan {
   claim never panics
   claim terminates
   claim result.copies.size == masters.size and every at in 0..masters.size {
     every name: Text {
-      result.copies[at].get(name) == copied_outline(masters, at, name)
+      result.copies[at].get(name) == copied_outline(masters, at, name, as_drawn)
     }
   }
 
-  claim every repair in result.repairs { is_made(masters, repair) }
+  claim every repair in result.repairs { is_made(masters, repair, as_drawn) }
 
   // Each glyph that's changed is among the repairs.
   claim every at in 0..masters.size {
     every name: Text {
-      result.copies[at].get(name) == masters[at].get(name) or is_listed(result.repairs, at, name)
+      result.copies[at].get(name) == masters[at].get(name) or has_repair(result.repairs, at, name)
     }
   }
 
@@ -56,11 +60,12 @@ pub fn plan_repairs(masters: [Master]) -> Plan {
             i,
             other,
             names[..done].has(other) or (other == name and i < at),
+            as_drawn,
           )
         }
       }
 
-      mended = mend_in(masters, at, name) else continue
+      mended = mend_in(masters, at, name, as_drawn) else continue
       copies[at][name] = mended.outline
       repairs.push(Repair { name, master: at, mended: mended.mismatches })
     }
@@ -69,7 +74,7 @@ pub fn plan_repairs(masters: [Master]) -> Plan {
   Plan { copies, repairs }
 }
 
-pub spec fn is_listed(repairs: [Repair], master: Int, name: Text) -> Bool {
+pub spec fn has_repair(repairs: [Repair], master: Int, name: Text) -> Bool {
   any repair in repairs { repair.master == master and repair.name == name }
 }
 
@@ -80,20 +85,28 @@ spec fn is_done(
   at: Size,
   name: Text,
   is_reached: Bool,
+  as_drawn: AsDrawn,
 ) -> Bool {
   at < masters.size
     and at < copies.size
     and copies[at].get(name)
-      == (if is_reached { copied_outline(masters, at, name) } else { masters[at].get(name) })
-    and (copies[at].get(name) == masters[at].get(name) or is_listed(repairs, at, name))
+      == (if is_reached {
+        copied_outline(masters, at, name, as_drawn)
+      } else {
+        masters[at].get(name)
+      })
+    and (copies[at].get(name) == masters[at].get(name) or has_repair(repairs, at, name))
 }
 
-// The glyph's reference is the first master that has it, so that one is never mended.
-pub fn mend_in(masters: [Master], at: Size, name: Text) -> Mended? {
+// The glyph's reference is the first master that has it, so that one is never mended. Nor is a
+// glyph that's taken as drawn.
+pub fn mend_in(masters: [Master], at: Size, name: Text, as_drawn: AsDrawn) -> Mended? {
   require at < masters.size
 
   claim never panics
   claim terminates
+
+  if as_drawn.has(name) { return none }
 
   reference = try masters[..at].find_where(master => master.has(name))
   mend(masters[reference][name], try masters[at].get(name))

@@ -1,4 +1,5 @@
 import ./contour { Contour }
+import ./direction { reversed }
 import ./glyph { Outline }
 import ./placement { Component }
 import ./report { IncompatibleGlyph, MasterMismatches, Report, compare_masters }
@@ -81,4 +82,16 @@ test "repairs are sorted by the bytes of the name, and then by master" {
   masters = [0, 3, 6].map(start => Map.of(["é", "a", "Z"], name => (Text(name), ring(start))))
   expect plan_repairs(masters).repairs.map(repair => "{repair.name}{repair.master}")
     == ["Z1", "Z2", "a1", "a2", "é1", "é2"]
+}
+
+test "a listed glyph is never repaired, and the others still are" {
+  light = master_of([("o", ring(0)), ("x", ring(0))])
+  slipped = Outline { contours: [each(started_at(circle(100), each(1, 3)), reversed(circle(100)))] }
+  bold = master_of([("o", slipped), ("x", ring(3))])
+  expect plan_repairs([light, bold]).repairs.map(repair => repair.name) == ["o", "x"]
+
+  expect plan_repairs([light, bold], Set.of<Text>(["o"])) == Plan {
+    copies: [light, master_of([("o", slipped), ("x", ring(0))])],
+    repairs: plan_repairs([light, bold]).repairs[1..],
+  }
 }
