@@ -3,6 +3,7 @@
 must be proved
 must not panic
 
+import ./as_drawn { UnknownGlyph, holds_just, known_names }
 import ./copy_error { CopyError }
 import ./destination { survey }
 import ./folder { ReadError, read_master }
@@ -19,15 +20,31 @@ export fn check_masters(folders: [Text]) waits -> Report fails ReadError {
   // It only fails if there's nothing to check, or if a master can't be read.
   claim succeeds == (not folders.is_empty() and read_master never failed)
 
-  // The report is the comparison of just these folders' masters, in this order.
-  claim if succeeds {
-    last compare_masters(compared) returned report
-      and report == result
-      and compared.size == folders.size
-      and every at in 0..folders.size { was_read(folders[at], compared[at]) }
-  }
+  claim if succeeds { is_report_on(folders, [], result) }
 
   compare_masters(read_masters(folders))
+}
+
+// The same check, except that the contours of the glyphs named in `as_drawn` may turn and cross
+// each other. They still need the reference's directions and sequences of points.
+export fn check_masters_as_drawn(folders: [Text], as_drawn: [Text]) waits -> Report
+    fails ReadError | UnknownGlyph {
+  claim never uses files except [files.read]
+  claim if folders.is_empty() { fails ReadError.no_masters }
+  claim succeeds
+    == (not folders.is_empty() and read_master never failed and known_names never failed)
+  claim if succeeds { is_report_on(folders, as_drawn, result) }
+
+  masters = read_masters(folders)
+  compare_masters(masters, known_names(masters, as_drawn))
+}
+
+// True if the report is the comparison of just these folders' masters, with just this list.
+spec fn is_report_on(folders: [Text], names: [Text], report: Report) -> Bool {
+  last compare_masters(compared, listed) returned made
+    and made == report
+    and were_read(folders, compared)
+    and holds_just(listed, names)
 }
 
 // `repairs` is sorted by the glyph's name, and then by master. `report` is the one that checking
@@ -44,12 +61,12 @@ export fn repair_masters(folders: [Text], destination: Str) waits -> Repaired
 
   // What's planned is for just these folders' masters, and it's what is written and returned.
   claim if succeeds {
-    last plan_repairs(given) returned planned
+    last plan_repairs(given, _) returned planned
       and given.size == folders.size
       and (every at in 0..folders.size { was_read(folders[at], given[at]) })
       and result.repairs == planned.repairs
       and (last write_copies(_, written) returned _ and identical(written, planned))
-      and (last compare_masters(compared) returned made
+      and (last compare_masters(compared, _) returned made
         and identical(compared, planned.copies)
         and made == result.report)
   }
@@ -73,6 +90,11 @@ fn read_masters(folders: [Text]) -> List<Master> fails ReadError {
   }
 
   masters
+}
+
+spec fn were_read(folders: [Text], masters: [Master]) -> Bool {
+  masters.size == folders.size
+    and every at in 0..folders.size { was_read(folders[at], masters[at]) }
 }
 
 spec fn was_read(folder: Text, master: Master) -> Bool {

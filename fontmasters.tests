@@ -460,3 +460,113 @@ test "a repair gives the check's error, whatever else is wrong" {
 
   expect false
 }
+
+// The square (0,0) (100,0) (100,100) (0,100), moved to the right, from its corner `start`.
+fn square(start: Size = 0, left: Int = 0) -> List<(Int, Int)> {
+  corners: List<(Int, Int)> = [(left, 0), (left + 100, 0), (left + 100, 100), (left, 100)]
+  corners[start..] + corners[..start]
+}
+
+fn lines(corners: [(Int, Int)]) -> Text {
+  "<contour>{corners.map(((x, y)) => point(x, y, "line")).join("")}</contour>"
+}
+
+fn draw(folder: Str, name: Str, outline: Str) {
+  Fs.write_file("{folder}/{name}.glif", "<glyph name='{name}'><outline>{outline}</outline></glyph>")
+}
+
+fn draw_both(name: Str, light: Str, bold: Str) {
+  draw("Light", name, light)
+  draw("Bold", name, bold)
+}
+
+fn draw_spinner() { draw_both("spinner", lines(square()), lines(square(1))) }
+
+const two_masters: List<Text> = ["Light", "Bold"]
+
+// Returns each mismatch and faulty component of Light and Bold, if these glyphs are listed.
+fn faults_with(as_drawn: [Text]) -> List<Text> {
+  check_masters_as_drawn(two_masters, as_drawn).incompatible.flat_map(glyph => {
+    glyph.masters.flat_map(differing => differing.mismatches.map(m => "{glyph.name}: {m}"))
+      + glyph.faulty_components.map(component => "{glyph.name}: built from {component}")
+  })
+}
+
+const turned_spinner = "spinner: contour 0 should start at its point 3"
+
+test "a spinner passes if it's listed, once or twice, whichever master is named first" {
+  draw_spinner()
+  expect faults_with([]) == [turned_spinner]
+  expect check_masters_as_drawn(two_masters, []) == check_masters(two_masters)
+
+  as_drawn = each<List<Text>>(["spinner"], ["spinner", "spinner"])
+  expect check_masters_as_drawn(each(two_masters, two_masters.reversed()), as_drawn)
+    == Report { compatible: ["spinner"], incompatible: [] }
+}
+
+test "two dots may trade places and turn if they're listed" {
+  draw_both(
+    "dots",
+    lines(square()) + lines(square(0, 300)),
+    lines(square(2, 300)) + lines(square()),
+  )
+  expect faults_with([]) == [
+    "dots: the contours should come in the order [1, 0]",
+    "dots: contour 0 should start at its point 2",
+  ]
+
+  expect check_masters_as_drawn(two_masters, ["dots"])
+    == Report { compatible: ["dots"], incompatible: [] }
+}
+
+test "a listed glyph is still reported if it's missing, has another point or runs the other way" {
+  draw("Light", "spinner", lines(square()))
+  draw_both("other", "", "")
+  expect faults_with(["spinner"]) == ["spinner: the glyph is missing"]
+
+  draw("Bold", "spinner", lines(square(1) + [(50, -20)]))
+  expect faults_with(["spinner"]) == ["spinner: contour 0 has 5 points, not 4"]
+
+  draw("Bold", "spinner", lines([(0, 0), (0, 100), (100, 100), (100, 0)]))
+  expect faults_with(["spinner"]) == ["spinner: contour 0 runs the other way"]
+}
+
+test "a glyph that's built from a spinner passes if the spinner is listed, and not if only it is" {
+  draw_spinner()
+  draw_both("wait", use("spinner", 0, 0), use("spinner", 0, 0))
+  expect check_masters_as_drawn(two_masters, ["spinner"]).compatible == ["spinner", "wait"]
+  expect faults_with(["wait"]) == [turned_spinner, "wait: built from spinner"]
+}
+
+fn draw_pair() {
+  (left, right) = (use("spinner", 0, 0), use("spinner", 300, 0))
+  draw_both("pair", left + right, right + left)
+}
+
+test "a listed glyph's components may not cross" {
+  draw_spinner()
+  draw_pair()
+  expect check_masters_as_drawn(two_masters, ["spinner", "pair"]).compatible == ["spinner"]
+  expect faults_with(["spinner", "pair"]) == ["pair: {new_order} [1, 0]"]
+}
+
+test "the first listed name that no master has, letter for letter, is an error" {
+  draw_both("o", "", "")
+  draw("Bold", "é", "")
+  expect faults_with(["é", "o"]) == ["é: the glyph is missing"]
+
+  name = each<Text>("O", "o ", "o.glif", "e\u{301}", "")
+  expect check_masters_as_drawn(two_masters, ["o", name, "zero", "A"]) fails UnknownGlyph(e)
+    and e.name == name
+}
+
+test "an error in reading the masters comes before an unknown name" {
+  draw_both("o", "", "")
+  Fs.write_file("Bold/v.glif", "<glyph name='v'>")
+  expect check_masters_as_drawn(two_masters, ["O"]) fails ReadError.invalid_glyph(
+    "Bold/v.glif",
+    _,
+    _,
+  )
+  expect check_masters_as_drawn([], ["O"]) fails ReadError.no_masters
+}
