@@ -8,7 +8,7 @@ import ./copy_error { CopyError }
 import ./destination { survey }
 import ./folder { ReadError, read_master }
 import ./repairs { Repair, plan_repairs }
-import ./report { Master, Report, compare_masters }
+import ./report { AsDrawn, Master, Report, compare_masters }
 import ./writing { write_copies }
 
 // Reads each master's .glif files, and compares every glyph across the masters. A folder is either
@@ -58,23 +58,53 @@ export fn repair_masters(folders: [Text], destination: Str) waits -> Repaired
     fails ReadError | CopyError {
   claim never uses files except [files.read, write_copies]
   claim write_copies.calls.size <= 1
+  claim if succeeds { is_repair_of(folders, [], result) }
 
-  // What's planned is for just these folders' masters, and it's what is written and returned.
-  claim if succeeds {
-    last plan_repairs(given, _) returned planned
-      and given.size == folders.size
-      and (every at in 0..folders.size { was_read(folders[at], given[at]) })
-      and result.repairs == planned.repairs
-      and (last write_copies(_, written) returned _ and identical(written, planned))
-      and (last compare_masters(compared, _) returned made
-        and identical(compared, planned.copies)
-        and made == result.report)
-  }
+  write_repaired(folders, read_masters(folders), destination, AsDrawn())
+}
+
+// The same repair, except that the glyphs named in `as_drawn` are copied as they are, whatever is
+// wrong with them. The report is the one that checking the copies with that list would give.
+export fn repair_masters_as_drawn(
+  folders: [Text],
+  destination: Str,
+  as_drawn: [Text],
+) waits -> Repaired fails ReadError | UnknownGlyph | CopyError {
+  claim never uses files except [files.read, write_copies]
+  claim write_copies.calls.size <= 1
+  claim if succeeds { is_repair_of(folders, as_drawn, result) }
+
+  // An unknown name comes after any error in reading the masters, and before any about the copies.
+  claim before known_names(masters, names) { were_read(folders, masters) and names == as_drawn }
+  claim before survey(_, _) { known_names returned _ }
 
   masters = read_masters(folders)
+  write_repaired(folders, masters, destination, known_names(masters, as_drawn))
+}
+
+// True if what's planned is for just these folders' masters, with just this list, and it's what is
+// written and returned.
+spec fn is_repair_of(folders: [Text], names: [Text], repaired: Repaired) -> Bool {
+  last plan_repairs(given, spared) returned planned
+    and were_read(folders, given)
+    and holds_just(spared, names)
+    and repaired.repairs == planned.repairs
+    and (last write_copies(_, written) returned _ and identical(written, planned))
+    and (last compare_masters(compared, listed) returned made
+      and identical(compared, planned.copies)
+      and holds_just(listed, names)
+      and made == repaired.report)
+}
+
+fn write_repaired(
+  folders: [Text],
+  masters: [Master],
+  destination: Str,
+  as_drawn: AsDrawn,
+) -> Repaired {
   place = survey(folders, destination)
-  plan = plan_repairs(masters)
-  report = compare_masters(plan.copies)
+  plan = plan_repairs(masters, as_drawn)
+  report = compare_masters(plan.copies, as_drawn)
   write_copies(place, plan)
   Repaired { repairs: plan.repairs, report }
 }

@@ -1,6 +1,8 @@
+import io
 import system { FakeDisk }
 import tasks
 import ./glyph { Mismatch }
+import ./report { MasterMismatches }
 import ./written { Kind, Name, Part, glif_of, is_cubic, outline_of }
 
 with Fs, Disk, FileInfo, FileControl = FakeDisk.new()
@@ -569,4 +571,101 @@ test "an error in reading the masters comes before an unknown name" {
     _,
   )
   expect check_masters_as_drawn([], ["O"]) fails ReadError.no_masters
+}
+
+// True if each master's copy of the glyph's file is the same byte for byte.
+fn is_copied_as_it_is(name: Str) -> Bool {
+  two_masters.all(folder => {
+    Fs.files.get("out/{folder}/{name}.glif") == Fs.files.get("{folder}/{name}.glif")
+  })
+}
+
+test "a listed glyph that runs the other way isn't repaired, and is still reported" {
+  draw_both("spinner", lines(square()), lines([(0, 0), (0, 100), (100, 100), (100, 0)]))
+  expect repair_masters_as_drawn(two_masters, "out", ["spinner"])
+    == Repaired { repairs: [], report: check_masters_as_drawn(two_masters, ["spinner"]) }
+  expect is_copied_as_it_is("spinner")
+}
+
+test "a listed glyph's turn isn't repaired, and nor is the order of its components" {
+  draw_spinner()
+  draw_pair()
+  as_drawn: List<Text> = ["spinner", "pair"]
+  expect repair_masters_as_drawn(two_masters, "out", as_drawn)
+    == Repaired { repairs: [], report: check_masters_as_drawn(two_masters, as_drawn) }
+  expect as_drawn.all(name => is_copied_as_it_is(name))
+}
+
+test "a repair names an unknown glyph after reading the masters, and before the destination" {
+  draw_both("o", "", "")
+  destination = each("out", "Light", "Bold/out", "nowhere/out")
+  as_drawn: List<Text> = ["o", "O", "zero"]
+  expect repair_masters_as_drawn(
+    each(two_masters, ["Light", "Light"]),
+    destination,
+    as_drawn,
+  ) fails UnknownGlyph { name: "O" }
+
+  Fs.write_file("Bold/v.glif", "<glyph name='v'>")
+  expect repair_masters_as_drawn(two_masters, destination, as_drawn) fails ReadError.invalid_glyph(
+    "Bold/v.glif",
+    _,
+    _,
+  )
+  expect io.list_names(".") == ["Bold", "Light"]
+}
+
+// How Bold's glyph differs from Light's, which is two squares and a triangle.
+type Change = same | turned | crossed | reordered | reversed | gains_a_point
+
+// The glyph may be built from one of the others, or from itself.
+data Icon { change: Change, base: u8?, is_listed: Bool }
+type Icons = List<Icon> where 1 <= it.size <= 5
+
+fn icon_outline(change: Change) -> Text {
+  (left, right) = (lines(square()), lines(square(0, 300)))
+  triangle = lines([(600, 0), (700, 0), (650, 100)])
+  match change {
+    :same => left + right + triangle
+    :turned => lines(square(1)) + right + triangle
+    :crossed => right + left + triangle
+    :reordered => triangle + left + right
+    :reversed => lines(square().reversed()) + right + triangle
+    :gains_a_point => lines(square(1) + [(50, -20)]) + right + triangle
+  }
+}
+
+// The mismatches of each glyph that has some and isn't named.
+fn mismatches_but_for(names: [Text], report: Report) -> List<(Text, List<MasterMismatches>)> {
+  report.incompatible
+    .filter(glyph => not names.has(glyph.name) and not glyph.masters.is_empty())
+    .map(glyph => (glyph.name, glyph.masters))
+}
+
+test "a list only changes what's said of its own glyphs, whose files are copied as they are" (
+  icons: Icons,
+) {
+  var as_drawn = List<Text>()
+  for at, icon in icons {
+    component = if icon.base is some(base) { use("{Int(base) % icons.size}", 0, 0) } else { "" }
+    draw_both("{at}", icon_outline(:same) + component, icon_outline(icon.change) + component)
+    if icon.is_listed { as_drawn.push("{at}") }
+  }
+
+  (before, after) = (check_masters(two_masters), check_masters_as_drawn(two_masters, as_drawn))
+  expect mismatches_but_for(as_drawn, after) == mismatches_but_for(as_drawn, before)
+  expect before.compatible.all(name => after.compatible.has(name))
+
+  all_repairs = repair_masters(two_masters, "plain").repairs
+  repaired = repair_masters_as_drawn(two_masters, "out", as_drawn)
+  expect repaired.repairs == all_repairs.filter(repair => not as_drawn.has(repair.name))
+  expect repaired.report == check_masters_as_drawn(["out/Light", "out/Bold"], as_drawn)
+
+  for at, icon in icons {
+    source = if icon.is_listed { "Bold" } else { "plain/Bold" }
+    expect Fs.files["out/Bold/{at}.glif"] == Fs.files["{source}/{at}.glif"]
+    if not icon.is_listed { continue }
+    expect after.incompatible.any(glyph => glyph.name == "{at}" and not glyph.masters.is_empty())
+      == (icon.change is :reordered | :reversed | :gains_a_point)
+  }
 }
