@@ -52,7 +52,7 @@ None.
 - Coordinates are rounded to whole units, so a wrong start may go unnoticed on a shape that's under a unit across, and its direction may be misread. One that's over a billion units from the origin is an error. So are over a billion points in a contour, or contours or components in a glyph.
 - A repair follows the check's suggestions once. A reversed contour's start is checked against the partner that the check gave it. If any mismatch is then left, even a new one that could be mended, the glyph is copied as it is.
 - A repair reads the masters before it looks at anything else, so the check's error comes first if there are several.
-- The command's options end at its first master. An `--as-drawn` after that is taken for a folder, as is a second `--repair`.
+- The command's options end at its first master. An `--as-drawn` after that is taken for a folder, as is a second `--repair`. But one with nothing after it always gets the usage.
 - A destination is also inside a master if it's in a folder that one of the master's links leads to. It may end in slashes.
 - A link leads round in a circle if it never reaches anything, or if it reaches a folder that the link can be found from again. Several links may lead to one file or folder, and each gets a copy of its own.
 - Only the glyph files that the check reads are repaired. If a link gives one a second path in its master, as in another layer, the copy at that path isn't repaired.

@@ -1,14 +1,16 @@
 //! A build step that stops the build unless a font's masters can be interpolated.
 //! It exits with 0 if every glyph can be, 1 if some can't, and 2 on an error.
 //! With `--repair DESTINATION`, it writes repaired copies there, and reports on those.
+//! Each `--as-drawn NAME` lists a glyph whose contours are meant to turn or to cross.
 
 use std::error::Error;
 use std::ffi::OsString;
 use std::path::Path;
 use std::process::ExitCode;
-use stet_fontmasters::{check_masters, repair_masters, stet, Report};
+use stet_fontmasters::{check_masters_as_drawn, repair_masters_as_drawn, stet, Report};
 
-const USAGE: &str = "usage: check-masters [--repair DESTINATION] REFERENCE_FOLDER OTHER_FOLDER...";
+const USAGE: &str = "usage: check-masters [--repair DESTINATION] [--as-drawn NAME]... \
+                     REFERENCE_FOLDER OTHER_FOLDER...";
 
 fn main() -> ExitCode {
     let arguments = std::env::args_os().skip(1).map(OsString::into_string);
@@ -20,16 +22,7 @@ fn main() -> ExitCode {
         }
     };
 
-    let outcome = match arguments.as_slice() {
-        [] => Err(USAGE.into()),
-        [option, rest @ ..] if option == "--repair" => match rest {
-            [] | [_] => Err(USAGE.into()),
-            [destination, folders @ ..] => repair(folders, destination),
-        },
-        folders => check(folders),
-    };
-
-    match outcome {
+    match run(&arguments) {
         Ok(report) => ExitCode::from(if report.incompatible.is_empty() { 0 } else { 1 }),
         Err(error) => {
             eprintln!("{error}");
@@ -38,15 +31,39 @@ fn main() -> ExitCode {
     }
 }
 
-fn check(folders: &[String]) -> Result<Report, Box<dyn Error>> {
-    // A tool that has an executor would write `check_masters(folders).await`.
-    let report = stet::block_on(check_masters(folders))?;
+fn run(mut arguments: &[String]) -> Result<Report, Box<dyn Error>> {
+    let (mut destination, mut as_drawn) = (None, Vec::new());
+    while let [option, value, rest @ ..] = arguments {
+        match option.as_str() {
+            "--as-drawn" => as_drawn.push(value.clone()),
+            "--repair" if destination.is_none() => destination = Some(value),
+            _ => break,
+        }
+        arguments = rest;
+    }
+
+    match (arguments, destination) {
+        ([], _) => Err(USAGE.into()),
+        ([.., option], _) if option == "--as-drawn" => Err(USAGE.into()),
+        ([option], None) if option == "--repair" => Err(USAGE.into()),
+        (folders, None) => check(folders, &as_drawn),
+        (folders, Some(destination)) => repair(folders, destination, &as_drawn),
+    }
+}
+
+fn check(folders: &[String], as_drawn: &[String]) -> Result<Report, Box<dyn Error>> {
+    // A tool that has an executor would write `.await` in place of `block_on`.
+    let report = stet::block_on(check_masters_as_drawn(folders, as_drawn))?;
     print_report(&report, folders);
     Ok(report)
 }
 
-fn repair(folders: &[String], destination: &str) -> Result<Report, Box<dyn Error>> {
-    let repaired = stet::block_on(repair_masters(folders, destination))?;
+fn repair(
+    folders: &[String],
+    destination: &str,
+    as_drawn: &[String],
+) -> Result<Report, Box<dyn Error>> {
+    let repaired = stet::block_on(repair_masters_as_drawn(folders, destination, as_drawn))?;
     for repair in &repaired.repairs {
         let (glyph, master) = (&repair.name, &folders[repair.master]);
         for mismatch in &repair.mended {

@@ -8,6 +8,8 @@ use std::process::Command;
 use std::sync::Arc;
 use std::task::{Context, Poll, Wake, Waker};
 use stet_fontmasters::{check_masters, repair_masters, stet};
+use stet_fontmasters::{check_masters_as_drawn, repair_masters_as_drawn};
+use stet_fontmasters::{CheckMastersAsDrawnFailure, RepairMastersAsDrawnFailure, UnknownGlyph};
 use stet_fontmasters::{CopyError, Mismatch, ReadError, RepairMastersFailure, Report};
 
 /// x, y, and whether the point is on the curve.
@@ -45,6 +47,10 @@ impl Font {
 
     fn check(&self) -> Result<Report, stet::Error<ReadError>> {
         stet::block_on(check_masters(&self.0))
+    }
+
+    fn check_as_drawn(&self, names: &[String]) -> Report {
+        stet::block_on(check_masters_as_drawn(&self.0, names)).unwrap()
     }
 
     /// Returns a repair's report, which has to be the one that checking its copies gives.
@@ -204,6 +210,9 @@ fn a_font_with_as_many_glyphs_as_opentype_allows() {
         (report.compatible.len(), report.incompatible.len()),
         (58_981, 6_554)
     );
+
+    let names: Vec<String> = (0..65_535).map(|at| format!("glyph{at}")).collect();
+    assert_eq!(font.check_as_drawn(&names).compatible.len(), 65_535);
 }
 
 #[test]
@@ -270,6 +279,29 @@ fn a_shuffled_row_of_dots_that_all_look_alike() {
         [Mismatch::ContourOrder { order: places }]
     );
     assert_eq!(font.repair().compatible, ["dots"]);
+}
+
+#[test]
+fn a_listed_row_of_dots_still_crosses_once_a_stray_contour_is_put_back() {
+    let font = Font::new("many-crossings");
+    let dot = |place: usize| ring(100.0 * place as f64, 20.0, 12, 3);
+    let mut light: Vec<_> = (0..999).map(dot).collect();
+    light.push(ring(0.0, 90.0, 3, 1));
+    let mut bold: Vec<_> = (0..999).map(|at| dot(at * 388 % 999)).collect();
+    bold.insert(0, light[999].clone());
+    font.save(0, "dots", &light);
+    font.save(1, "dots", &bold);
+
+    let names = ["dots".to_string()];
+    let order = (1..1000).chain([0]).collect();
+    assert_eq!(
+        font.check_as_drawn(&names).incompatible[0].masters[0].mismatches,
+        [Mismatch::ContourOrder { order }]
+    );
+
+    bold.rotate_left(1);
+    font.save(1, "dots", &bold);
+    assert_eq!(font.check_as_drawn(&names).compatible, names);
 }
 
 #[test]
@@ -341,6 +373,24 @@ impl Drop for Shelf {
     fn drop(&mut self) {
         fs::remove_dir_all(&self.0).unwrap();
     }
+}
+
+#[test]
+fn an_unknown_name_is_an_error_of_its_own() {
+    let font = Font::new("unknown");
+    save_many_glyphs(&font, 1);
+    let shelf = Shelf::beside(&font);
+    let names = ["glyph0", "O", "zero"].map(String::from);
+    let unknown = UnknownGlyph { name: "O".into() };
+    assert!(matches!(
+        stet::block_on(check_masters_as_drawn(&font.0, &names)),
+        Err(stet::Error::Failed(CheckMastersAsDrawnFailure::UnknownGlyph(e))) if e == unknown
+    ));
+    assert!(matches!(
+        stet::block_on(repair_masters_as_drawn(&font.0, &shelf.destination(), &names)),
+        Err(stet::Error::Failed(RepairMastersAsDrawnFailure::UnknownGlyph(e))) if e == unknown
+    ));
+    assert_eq!(shelf.names(), [""; 0]);
 }
 
 #[test]

@@ -1,10 +1,13 @@
-//! Runs the built command with `--repair`, on real folders.
+//! Runs the built command with `--repair` and `--as-drawn`, on real folders.
 
 use std::collections::BTreeMap;
 use std::fs;
 use std::os::unix::fs::symlink;
 use std::path::{Path, PathBuf};
 use std::process::Command;
+
+const USAGE: &str = "usage: check-masters [--repair DESTINATION] [--as-drawn NAME]... \
+                     REFERENCE_FOLDER OTHER_FOLDER...";
 
 /// A working folder with the two sample masters in it, which is removed when this is dropped.
 struct Desk(PathBuf);
@@ -229,8 +232,7 @@ fn a_wrong_destination_changes_nothing() {
         desk.refuses(&format!("{path} Light Bold"), &error);
     }
 
-    let usage = "usage: check-masters [--repair DESTINATION] REFERENCE_FOLDER OTHER_FOLDER...";
-    desk.refuses("new", usage);
+    desk.refuses("new", USAGE);
 }
 
 #[test]
@@ -256,5 +258,100 @@ fn a_wrong_master_changes_nothing() {
         desk.link(&format!("{master}/sub/link"), target);
         let error = format!("{master}/sub/link: the link {reason}");
         desk.refuses(&format!("out Light {master}"), &error);
+    }
+}
+
+#[test]
+fn a_listed_spinner_lets_the_build_go_on() {
+    let desk = Desk::new("spinner");
+    let mut corners = [(0, 0), (100, 0), (100, 100), (0, 100)];
+    for master in ["icons/Light", "icons/Bold"] {
+        let points = corners.map(|(x, y)| format!("<point x='{x}' y='{y}' type='line'/>"));
+        let outline = format!("<outline><contour>{}</contour></outline>", points.concat());
+        let glif = format!("<glyph name='spinner'>{outline}</glyph>");
+        desk.save(format!("{master}/spinner.glif"), glif);
+        corners.rotate_left(1);
+    }
+
+    assert_eq!(desk.run("icons/Light icons/Bold").0, 1);
+    for arguments in [
+        "--as-drawn spinner icons/Light icons/Bold",
+        "--as-drawn spinner --as-drawn spinner icons/Bold icons/Light",
+    ] {
+        let report = "1 of 1 glyphs will interpolate\n";
+        assert_eq!(desk.run(arguments), (0, report.into(), "".into()));
+    }
+}
+
+#[test]
+fn the_listed_samples_are_checked_as_drawn() {
+    let report = "\
+i, compared with Light
+  Bold: the contours should come in the order [1, 0]
+v, compared with Light
+  Bold: contour 0 has 8 points, not 7
+2 of 4 glyphs will interpolate
+";
+    assert_eq!(
+        Desk::new("listed").run("--as-drawn o --as-drawn v Light Bold"),
+        (1, report.into(), "".into())
+    );
+}
+
+#[test]
+fn the_listed_samples_are_copied_as_drawn_wherever_the_names_come() {
+    let printed = "\
+repaired i in Bold: the contours should come in the order [1, 0]
+v, compared with out/Light
+  out/Bold: contour 0 has 8 points, not 7
+3 of 4 glyphs will interpolate
+";
+    for options in [
+        "--repair out --as-drawn o --as-drawn v",
+        "--as-drawn o --repair out --as-drawn v",
+        "--as-drawn o --as-drawn v --repair out",
+    ] {
+        let desk = Desk::new("listed-repair");
+        assert_eq!(
+            desk.run(&format!("{options} Light Bold")),
+            (1, printed.into(), "".into())
+        );
+        for path in ["Bold/o.glif", "Bold/v.glif"] {
+            assert_eq!(desk.text(&format!("out/{path}")), desk.text(path));
+        }
+    }
+}
+
+#[test]
+fn an_unknown_name_comes_after_a_damaged_file_and_before_the_destination() {
+    let desk = Desk::new("unknown");
+    let arguments = "--as-drawn o --as-drawn O --as-drawn zero Light Bold";
+    let all_end_with = |error: &str| {
+        assert_eq!(desk.run(arguments), (2, "".into(), format!("{error}\n")));
+        desk.refuses(&format!("out {arguments}"), error);
+        desk.refuses(&format!("Light {arguments}"), error);
+    };
+    all_end_with("O: no master has this glyph, which is listed to be taken as drawn");
+
+    desk.save("Bold/v.glif", &desk.text("Bold/v.glif")[..200]);
+    let (_, _, error) = desk.run("Light Bold");
+    assert!(error.starts_with("Bold/v.glif:"));
+    all_end_with(error.trim_end());
+}
+
+#[test]
+fn an_option_that_lacks_its_value_or_the_masters_gets_the_usage() {
+    let desk = Desk::new("usage");
+    for arguments in [
+        "--as-drawn",
+        "--as-drawn o",
+        "--as-drawn o --as-drawn",
+        "--repair",
+        "--as-drawn o --repair",
+        "--as-drawn o --repair out",
+        "--repair out --as-drawn",
+        "Light Bold --as-drawn",
+    ] {
+        assert_eq!(desk.run(arguments), (2, "".into(), format!("{USAGE}\n")));
     }
 }
