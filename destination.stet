@@ -16,6 +16,7 @@ pub data Source { folder: Text, name: Text, entries: List<Entry> }
 
 pub fn survey(folders: [Text], destination: Str) -> Destination fails ReadError | CopyError {
   claim never uses files except [files.read]
+  claim if succeeds { result.sources.size == folders.size }
 
   names = copy_names(folders)
 

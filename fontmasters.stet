@@ -102,6 +102,8 @@ fn write_repaired(
   destination: Str,
   as_drawn: AsDrawn,
 ) -> Repaired {
+  proved require masters.size == folders.size
+
   place = survey(folders, destination)
   plan = plan_repairs(masters, as_drawn)
   report = compare_masters(plan.copies, as_drawn)

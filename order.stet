@@ -188,6 +188,7 @@ pub fn pair_up(reference: [Directed], contours: [Directed]) -> List<Size> {
     return unmoved
   }
 
+  proof assignment.assignments_are_permutations(order, unmoved)
   proof closest_order_is_in_order(reference, contours, costs, order)
 
   // On a slanted grid, the closest order would move dots that are where they were drawn.
@@ -218,7 +219,14 @@ pub fn pair_as_drawn(reference: [Directed], contours: [Directed]) -> List<Size> 
     unmoved.first_where(at => not has_pairing(reference[at], contours[at])) else return unmoved
   if fits_nowhere(reference, contours, misfit) { return unmoved }
 
-  assignment.cheapest(move_table(reference, contours)) else unmoved
+  costs = move_table(reference, contours)
+  prove every other: List<Size> {
+    is_fitting_order(reference, contours, other) == assignment.is_assignment(costs, other)
+  }
+
+  order = assignment.cheapest(costs) else return unmoved
+  proof least_moves_keep_crossings(reference, contours, costs, order)
+  order
 }
 
 // True if any two contours that would fit each other's partners stay in the order they were drawn.
@@ -238,6 +246,10 @@ pub spec fn keeps_crossings(reference: [Directed], contours: [Directed], order: 
 fn move_table(reference: [Directed], contours: [Directed]) -> Costs {
   proved require reference.size == contours.size and contours.size <= max_count
 
+  claim never panics
+  claim terminates
+  claim is_move_table(reference, contours, result)
+
   List.filled_by(reference.size, i => List.filled_by(contours.size, at => {
     if has_pairing(reference[i], contours[at]) { Cost((i - at) * (i - at)) } else { none }
   }))
@@ -245,7 +257,7 @@ fn move_table(reference: [Directed], contours: [Directed]) -> Costs {
 
 // This saves the search for an order in the usual case, where a contour has gained or lost a point.
 fn fits_nowhere(reference: [Directed], contours: [Directed], at: Size) -> Bool {
-  proved require at < contours.size
+  proved require at < contours.size and contours.size <= max_count
 
   claim never panics
   claim terminates
@@ -257,7 +269,7 @@ fn fits_nowhere(reference: [Directed], contours: [Directed], at: Size) -> Bool {
 
   prove every other: List<Size> { not is_fitting_order(reference, contours, other) } by {
     if is_fitting_order(reference, contours, other) {
-      assignment.assignments_are_permutations(other, positions(contours.size))
+      pigeonhole_in_range(other, position => position, 0, other.size)
     }
   }
 

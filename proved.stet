@@ -545,10 +545,10 @@ proof fn contours_match_in_reverse(a: [Contour], b: [Contour], is_as_drawn: Bool
 
   // A closer start for one contour would be a closer one for the other, by the opposite rotation.
   prove every i in 0..a.size { matches(b[i], a[i], is_as_drawn) } by {
-    starts_right_in_reverse(a[i], b[i])
+    if not is_as_drawn { starts_right_in_reverse(a[i], b[i]) }
   }
 
-  in_order_in_reverse(a.map(directed), b.map(directed))
+  if not is_as_drawn { in_order_in_reverse(a.map(directed), b.map(directed)) }
 }
 
 proof fn components_match_in_reverse(a: [Component], b: [Component]) {

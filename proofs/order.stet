@@ -1,4 +1,4 @@
-// Why pair_up is right, given that the solver is.
+// Why pair_up and pair_as_drawn are right, given that the solver is.
 
 part of order
 
@@ -11,6 +11,19 @@ spec fn is_cost_table(reference: [Directed], contours: [Directed], costs: Costs)
         assignment.is_allowed(costs, i, at) == can_pair(reference[i], contours[at])
           and (not assignment.is_allowed(costs, i, at)
             or assignment.cost_of(costs, i, at) == pair_cost(reference[i], contours[at]))
+      }
+    }
+}
+
+spec fn is_move_table(reference: [Directed], contours: [Directed], costs: Costs) -> Bool {
+  assignment.is_square(costs)
+    and costs.size == reference.size
+    and costs.size == contours.size
+    and every i in 0..costs.size {
+      every at in 0..costs.size {
+        assignment.is_allowed(costs, i, at) == can_pair(reference[i], contours[at])
+          and (not assignment.is_allowed(costs, i, at)
+            or assignment.cost_of(costs, i, at) == (i - at) * (i - at))
       }
     }
 }
@@ -64,5 +77,33 @@ proof fn orders_combine(
   claim order_cost(reference, moved, second) == order_cost(reference, contours, both)
   claim if is_fitting_order(reference, moved, second) {
     is_fitting_order(reference, contours, both)
+  }
+}
+
+proof fn least_moves_keep_crossings(
+  reference: [Directed],
+  contours: [Directed],
+  costs: Costs,
+  order: [Size],
+) {
+  require is_move_table(reference, contours, costs), is_fitting_order(reference, contours, order)
+  require not assignment.has_better_swap(costs, order)
+
+  claim keeps_crossings(reference, contours, order)
+
+  prove every j in 0..order.size {
+    every i in 0..j {
+      order[i] < order[j]
+        or not can_pair(reference[i], contours[order[j]])
+        or not can_pair(reference[j], contours[order[i]])
+    }
+  } by {
+    passing_costs_more(i, j, order[i], order[j])
+  }
+}
+
+proof fn passing_costs_more(i: Int, j: Int, a: Int, b: Int) {
+  claim if i < j and b < a {
+    (i - b) * (i - b) + (j - a) * (j - a) < (i - a) * (i - a) + (j - b) * (j - b)
   }
 }
