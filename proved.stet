@@ -407,6 +407,118 @@ pub proof fn repairing_the_copies_repairs_nothing(masters: [Master], as_drawn: A
   copies_keep_the_reference(masters, copies, repair.master, repair.name, as_drawn)
 }
 
+// A glyph that's taken as drawn passes just if it can be interpolated as it stands. Where its
+// points lie only counts for their direction, so its contours may turn and cross in any way.
+pub proof fn a_listed_glyph_only_has_to_line_up(reference: Outline, outline: Outline) {
+  claim if compare(reference, outline, true) returns mismatches {
+    mismatches.is_empty()
+      == (components_match(reference.components, outline.components)
+        and outline.contours.size == reference.contours.size
+        and every i, contour in outline.contours { lines_up(reference.contours[i], contour) })
+  }
+}
+
+spec fn lines_up(a: Contour, b: Contour) -> Bool {
+  a.is_open == b.is_open and same_sequence(a.points, b.points) and not turns_inside_out(a, b)
+}
+
+// Either list may be the empty one, so the glyph neither gains a mismatch nor loses one.
+pub proof fn an_unlisted_glyph_has_the_same_mismatches(
+  masters: [Master],
+  name: Text,
+  one: AsDrawn,
+  other: AsDrawn,
+) {
+  require not one.has(name), not other.has(name)
+
+  claim if compare_masters(masters, one) returns first
+      and compare_masters(masters, other) returns second {
+    every glyph in first.incompatible {
+      glyph.name != name or every listed in glyph.masters {
+        any same in second.incompatible {
+          same.name == name and same.reference == glyph.reference and same.masters.has(listed)
+        }
+      }
+    }
+  }
+
+  (first, second) = (compare_masters(masters, one), compare_masters(masters, other))
+  prove first.incompatible.count(glyph => glyph.name == name) <= 1
+  glyph = first.incompatible.first_where(glyph => glyph.name == name) else return
+  if glyph.masters.is_empty() { return }
+  prove not outlines_match(masters, name, other)
+  prove not second.compatible.has(name)
+  prove second.incompatible.count(same => same.name == name) == 1
+  same = second.incompatible.first_where(same => same.name == name) else return
+  prove same.reference == glyph.reference
+  prove every listed in glyph.masters { same.masters.has(listed) }
+}
+
+pub proof fn an_unlisted_glyph_gets_the_same_repairs(
+  masters: [Master],
+  name: Text,
+  one: AsDrawn,
+  other: AsDrawn,
+) {
+  require not one.has(name), not other.has(name)
+
+  claim if plan_repairs(masters, one) returns first
+      and plan_repairs(masters, other) returns second {
+    (every at in 0..masters.size { first.copies[at].get(name) == second.copies[at].get(name) })
+      and every repair in first.repairs { repair.name != name or second.repairs.has(repair) }
+  }
+}
+
+pub proof fn listing_never_makes_a_glyph_incompatible(
+  masters: [Master],
+  name: Text,
+  fewer: AsDrawn,
+  more: AsDrawn,
+) {
+  require every listed in fewer { more.has(listed) }
+
+  claim if compare_masters(masters, fewer).compatible.has(name) {
+    compare_masters(masters, more).compatible.has(name)
+  }
+
+  prove every depth: Size {
+    if matches_down_to(masters, name, depth, fewer) { matches_down_to(masters, name, depth, more) }
+  } by {
+    listed_glyph_matches_as_deep(masters, name, depth, fewer, more)
+  }
+}
+
+pub proof fn a_listed_glyph_is_never_repaired(masters: [Master], name: Text, as_drawn: AsDrawn) {
+  require as_drawn.has(name)
+
+  claim if plan_repairs(masters, as_drawn) returns plan {
+    (every repair in plan.repairs { repair.name != name })
+      and every at, master in masters { plan.copies[at].get(name) == master.get(name) }
+  }
+}
+
+proof fn listed_glyph_matches_as_deep(
+  masters: [Master],
+  name: Text,
+  depth: Int,
+  fewer: AsDrawn,
+  more: AsDrawn,
+) {
+  require every listed in fewer { more.has(listed) }
+  decreases max(depth, 0)
+
+  claim if matches_down_to(masters, name, depth, fewer) {
+    matches_down_to(masters, name, depth, more)
+  }
+
+  if not matches_down_to(masters, name, depth, fewer) { return }
+  prove every component in components_of(masters, 0, name) {
+    depth > 0 and matches_down_to(masters, component, depth - 1, more)
+  } by {
+    listed_glyph_matches_as_deep(masters, component, depth - 1, fewer, more)
+  }
+}
+
 spec fn are_copies(masters: [Master], copies: [Master], as_drawn: AsDrawn) -> Bool {
   copies.size == masters.size and every at in 0..masters.size {
     every name: Text {
