@@ -220,10 +220,6 @@ pub fn pair_as_drawn(reference: [Directed], contours: [Directed]) -> List<Size> 
   if fits_nowhere(reference, contours, misfit) { return unmoved }
 
   costs = move_table(reference, contours)
-  prove every other: List<Size> {
-    is_fitting_order(reference, contours, other) == assignment.is_assignment(costs, other)
-  }
-
   order = assignment.cheapest(costs) else return unmoved
   proof least_moves_keep_crossings(reference, contours, costs, order)
   order

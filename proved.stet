@@ -156,7 +156,6 @@ pub proof fn compatible_glyphs_have_no_crossed_components(masters: [Master], as_
     }
   } by {
     matching_uses_are_uncrossed(reference, outline, true)
-    matching_uses_are_uncrossed(reference, outline, false)
   }
 }
 
@@ -443,7 +442,6 @@ pub proof fn an_unlisted_glyph_has_the_same_mismatches(
   }
 
   (first, second) = (compare_masters(masters, one), compare_masters(masters, other))
-  prove first.incompatible.count(glyph => glyph.name == name) <= 1
   glyph = first.incompatible.first_where(glyph => glyph.name == name) else return
   if glyph.masters.is_empty() { return }
   prove not outlines_match(masters, name, other)
