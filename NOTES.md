@@ -16,7 +16,7 @@ None.
 10. A glyph that's called compatible has no two uses of one component that would be closer to the reference's in each other's places, and no mirrored component paired with an unmirrored one.
 11. If I put the components in the order suggested, their names come as the reference's do, and no new order is suggested for them.
 12. A repair never changes my outlines. Each contour keeps just the same lines and curves, forward or backward, and no contour or component is lost, gained or altered otherwise.
-13. A repaired glyph has no mismatch in its copy, a compatible glyph stays compatible, and repairing the copies repairs nothing.
+13. A repaired glyph has no mismatch in its copy, a compatible glyph stays compatible, and repairing the copies with the same list repairs nothing.
 14. A repair never changes my masters, or any other file that was there before. Its destination appears whole or not at all, even if the call is dropped, and an error leaves nothing behind.
 15. A glyph that I haven't listed to be taken as drawn has the same mismatches, and gets the same repairs, as without the list.
 16. Listing a glyph never makes a compatible glyph incompatible.
@@ -36,7 +36,7 @@ None.
 - So are contours that don't all fit where they stand, but would in another order.
 - Contours are paired as if each ran its partner's way, so being reversed neither causes a new order nor prevents one. Where either of two has no direction, they're measured as they're drawn.
 - A new order is only suggested if every contour then fits. Otherwise they're compared where they stand. The order pairs them row by row if that leaves no two to swap, and is otherwise the closest, which on a large slanted grid with uneven rows may not be the one that was drawn.
-- The rules above that go by closeness don't apply to a listed glyph's contours, but rules 2 and 6 do. So its start point is still wrong if the sequence of points differs as it stands, and it's then offered the closest start that fits.
+- Closeness never makes a listed glyph's start or order of contours wrong, but rules 2 and 6 still hold. So its start point is still wrong if the sequence of points differs as it stands, and it's then offered the closest start that fits.
 - A listed glyph's contours are compared where they stand if they all fit there, from some start and run their partners' way. So an outside and a counter that have changed places, and look alike, are each said to run the other way.
 - If they only fit in another order, that's still reported. The order is one that moves them least in the file, so those that could take each other's places stay in the order they were drawn in, wherever they lie.
 - Components are paired if a master has just the reference's, each as many times. Each glyph's own uses are paired by the rules above, as if each were a contour of one point at its place. Uses of different glyphs may cross, and mirroring has no say.

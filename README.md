@@ -1,5 +1,5 @@
 # fontmasters
-A library for Rust build tools, which checks that the glyphs of a font's masters can be interpolated. It reads each master's `.glif` files, and compares every glyph's contours: their number, order, point counts, directions, kinds of curve and start points. It also compares the order and mirroring of its components. It returns the glyphs that will interpolate and, for the others, the mismatches, with a rotation for each contour that one would fix. A glyph that's built from others only passes if they do. A second call writes a repaired copy of the masters.
+A library for Rust build tools, which checks that the glyphs of a font's masters can be interpolated. It reads each master's `.glif` files, and compares every glyph's contours: their number, order, point counts, directions, kinds of curve and start points. It also compares the order and mirroring of its components. It returns the glyphs that will interpolate and, for the others, the mismatches, with a rotation for each contour that one would fix. A glyph that's built from others only passes if they do. A second call writes a repaired copy of the masters. Both can be given a list of the glyphs that are meant to turn.
 
 ## Try it
 Build the crate, and run the command in hosts/rust on the two sample masters:
@@ -24,6 +24,14 @@ With `--repair fixed` before the masters, it writes their repaired copies to the
     v, compared with fixed/Light
       fixed/Bold: contour 0 has 8 points, not 7
     3 of 4 glyphs will interpolate
+
+`--as-drawn NAME` lists a glyph that's meant to turn. Give it any number of times before the masters, on either side of `--repair`. With `--as-drawn o --as-drawn v`, the check prints:
+
+    i, compared with samples/Light
+      samples/Bold: the contours should come in the order [1, 0]
+    v, compared with samples/Light
+      samples/Bold: contour 0 has 8 points, not 7
+    2 of 4 glyphs will interpolate
 
 ## Call it
 Add `stet_fontmasters = { path = "dist/rust" }` to your dependencies. `check_masters` runs on any executor, or on the crate's `stet::block_on`.
@@ -108,15 +116,34 @@ println!("{} glyphs are left to fix by hand", repaired.report.incompatible.len()
 
 **Limits.** Review the repairs before you use them:
 - The reference is trusted, so a reversal may change how overlaps are filled.
-- A shape that's meant to turn between the masters is repaired too.
+- A shape that's meant to turn between the masters is repaired too, unless its glyph is listed as below.
 - Hints that count points aren't updated.
 
+## List the glyphs that are meant to turn
+```rust
+use stet_fontmasters::{check_masters_as_drawn, repair_masters_as_drawn};
+
+let as_drawn = ["spinner".to_string(), "dots".to_string()];
+let report = stet::block_on(check_masters_as_drawn(&folders, &as_drawn))?;
+let repaired = stet::block_on(repair_masters_as_drawn(&folders, "fixed", &as_drawn))?;
+```
+
+The check takes your word that a listed glyph's contours are meant to turn, however far, and to cross each other. **A real slip in a listed glyph can look like a turn, and pass,** so look at its interpolation yourself.
+
+- All else is checked as usual, including its contours' directions and its components. With nothing left to report, it's compatible, and counts as that for the glyphs that are built from it.
+- A start or an order that gives another sequence of points isn't a turn or a crossing, since it can't be interpolated. So it's still reported as `StartPoint` or `ContourOrder`. Contours that could take each other's places then keep their order.
+- Listing a glyph doesn't list its components.
+- A listed glyph is never repaired, whatever is wrong with it, and its files are copied byte for byte. The repair's `report` is the one that checking the copies with the same list would give.
+- Names match letter for letter, and may be repeated. An empty list changes nothing.
+
+A listed name that no master has ends the call with an `UnknownGlyph`, which names the first such in the list. That comes after any error in reading the masters, and before any about the destination or the copies. It's a case of `CheckMastersAsDrawnFailure` and of `RepairMastersAsDrawnFailure`, beside the errors above.
+
 ## What's proved
-**The comparison,** for any outlines:
+**The comparison,** for any outlines and any list:
 - Rotating a contour by the suggested amount gives it the sequence of on-curve, cubic and quadratic points of the reference's contour that it's paired with, and no other such start is closer. The two have the same point count, or no rotation is offered.
 - If a glyph has the reference's number of contours, each one whose sequence differs from its partner's is offered a rotation, if any would fix it and it doesn't run the other way. If some order would make them all fit, none is called unfixable.
 - If a glyph has the reference's number of contours, just those with their partner's point count and the opposite direction are said to run the other way. A closed contour and its own reversed copy have opposite directions, from any start, unless their area is zero.
-- Contours that are out of order, as NOTES.md defines that, never pass, and no others are given a new order. A suggested order names each contour once, and they all fit in it once each runs its partner's way. It's either the closest such order, or leaves no two that would be better off swapped.
+- In a glyph that isn't listed, contours that are out of order, as NOTES.md defines that, never pass, and no others are given a new order. A suggested order names each contour once, and they all fit in it once each runs its partner's way. It's either the closest such order, or leaves no two that would be better off swapped.
 - Each mismatch is true of the glyph, with the right numbers. None is given twice, no contour has two, and a contour that has none matches its partner, unless the numbers of contours differ. That is always reported, and so is a difference in the components' names or the numbers of them.
 - If the components have the reference's names, each as many times, they get a new order just when the names come in another order, or some glyph's uses are out of order as contours of one point. The order names each component once. Once they're put in it, their names come as the reference's do, and no new order is suggested. Just those are reported as mirrored that are mirrored where their partner is unmirrored, or the reverse.
 - Two masters get the same verdict on each glyph in either order.
@@ -124,17 +151,24 @@ println!("{} glyphs are left to fix by hand", repaired.report.incompatible.len()
 - A compatible glyph is in every master, with the same components' names in the same order, the same number of contours, and the same sequence of points in each. None of its contours runs against the reference's, or has a cubic point where that has a quadratic one, or the reverse. No two uses of one component would be closer to the reference's in each other's places, and no mirrored component is paired with an unmirrored one. An outline has no mismatch against its own copy.
 - An incompatible glyph's reference is the first master that has it. It lists just the masters that differ from that one, once each and in order. It names just those of the reference's components that aren't compatible, once each and in the order of first use. It always has a master or a component to show.
 - A glyph is compatible just when its outlines match, and so do those of all that it's built from, down to glyphs that have no components. So every component of a compatible glyph is in the compatible list, and no compatible glyph leads back to itself.
-- A start that gives the right sequence is wrong just when another is closer, and either matches the points' heights as well or gains more than the tolerance. Closeness is the sum of the squared distances between paired points. The tolerance is an eighth of the smaller contour's spread, which is the same sum taken to its center.
-- A closed contour never passes against its own copy from another start, unless that leaves every point where it was. An upright rectangle that starts at another corner is always offered the rotation back, if both run counterclockwise and it's at least as wide and as tall as its partner.
+- In a glyph that isn't listed, a start that gives the right sequence is wrong just when another is closer, and either matches the points' heights as well or gains more than the tolerance. Closeness is the sum of the squared distances between paired points. The tolerance is an eighth of the smaller contour's spread, which is the same sum taken to its center.
+- In such a glyph, a closed contour never passes against its own copy from another start, unless that leaves every point where it was. An upright rectangle that starts at another corner is always offered the rotation back, if both run counterclockwise and it's at least as wide and as tall as its partner.
+
+**The list,** for any outlines:
+- A listed glyph has no mismatch in a master just when its components match, it has the reference's number of contours, and each has the reference's sequence of points as it stands, is open or closed alike, and doesn't run the other way.
+- It's only offered a rotation for a contour whose sequence differs from its partner's, and a new order if its contours don't all fit where they stand. They all fit in that order, and any two that would fit each other's partners stay in the order they were drawn in.
+- A glyph that isn't listed has the same mismatches, and gets the same repairs, whatever else is listed. Listing more glyphs never makes a compatible glyph incompatible.
+- A listed glyph is never among the repairs, and its copies have its own outlines.
+- Just the given names are listed, for both the repairs and the report. The list is refused just if no master has one of its names, and the first such is named. That's after the masters are read, and before the destination is looked at.
 
 **The reading,** up to the parser:
 - The report is the comparison of the given folders' masters, in the order given. Each master holds what the parser made of each glyph file in its folder's listing, and nothing else.
 - There's no report if one of those files can't be read or parsed, or if two in one master have the same glyph name.
 - The check never changes a file.
 
-**The repair,** for any outlines, as the parser reads them:
+**The repair,** for any list and any outlines, as the parser reads them:
 - Each copy has just its master's glyphs, and each glyph has just its own components and contours, once each. A contour has the same on-curve, cubic and quadratic points, between the same neighbors. Only a closed one may start elsewhere or run backward.
-- A compatible glyph stays compatible, and repairing the copies repairs nothing. Every glyph whose outline differs in its copy is among the repairs.
+- A compatible glyph stays compatible, and repairing the copies with the same list repairs nothing. Every glyph whose outline differs in its copy is among the repairs.
 - The report is the comparison of the outlines that were planned for the copies.
 - Two rules hold because they're checked on every call. A glyph is only repaired if it then has no mismatch. And the text for a glyph file's copy is only accepted if it parses to the planned outline. That text is the source's own unless the glyph has a repair.
 - Files are only changed by the calls that make a folder, make and fill a new file, sync, rename without replacing, and clean up. The destination is only given its name once every master has been copied and synced, and the call can't fail after that.
@@ -151,6 +185,7 @@ println!("{} glyphs are left to fix by hand", repaired.report.incompatible.len()
 - Calls from Rust, including several at once and one that's dropped. They include two masters of 65,535 glyphs, a chain of that many components, a contour of 10,000 points, a glyph of 1,000 contours and one of 1,000 components.
 - That every glyph that can be repaired is, and the order and numbers of what's returned. Generated glyphs whose contours were reversed, rotated and shuffled have to get back the very bytes that they had.
 - That a repair keeps what the parser passes over: fractions of a unit, a point's other attributes, a component's scales, comments, anchors and line ends.
+- That a listed glyph's files are the same byte for byte in the copies, and how the command reads its options.
 - That each copy holds all of its master, byte for byte, and that a wrong destination, name or link is refused.
 - That the masters stay as they were, and that the destination is whole or nothing is left. The tests fail each call of the disk in turn, cut the power, drop the call at each stage, and run several at once. slow/largest.sh, which takes over a minute, repairs two masters of 65,535 glyphs, and drops a call that has written half a million files.
 
