@@ -34,6 +34,7 @@ export fn check_masters_as_drawn(folders: [Text], as_drawn: [Text]) waits -> Rep
   claim succeeds
     == (not folders.is_empty() and read_master never failed and known_names never failed)
   claim if succeeds { is_report_on(folders, as_drawn, result) }
+  claim before known_names(masters, names) { were_read(folders, masters) and names == as_drawn }
 
   masters = read_masters(folders)
   compare_masters(masters, known_names(masters, as_drawn))
