@@ -139,41 +139,50 @@ The check takes your word that a listed glyph's contours are meant to turn, howe
 A listed name that no master has ends the call with an `UnknownGlyph`, which names the first such in the list. That comes after any error in reading the masters, and before any about the destination or the copies. It's a case of `CheckMastersAsDrawnFailure` and of `RepairMastersAsDrawnFailure`, beside the errors above.
 
 ## What's proved
+These rules are about the outlines as the parser reads them, in whole units. A contour's *partner* is the reference's contour that it's paired with. Its *sequence* is the order of its on-curve, cubic and quadratic points, and it *fits* if it has its partner's sequence from some start, once it runs its partner's way. *Closeness* is the sum of the squared distances between paired points.
+
+A *direction* is always that of the polygon through all of a contour's points. On a thin crescent, that can be the opposite of the curve's own. So such a contour can pass though it's reversed, or be reported and reversed by a repair though it's right.
+
 **The comparison,** for any outlines and any list:
-- Rotating a contour by the suggested amount gives it the sequence of on-curve, cubic and quadratic points of the reference's contour that it's paired with, and no other such start is closer. The two have the same point count, or no rotation is offered.
+- Rotating a contour by the suggested amount gives it its partner's sequence, and no other such start is closer. The two have the same point count, or no rotation is offered.
 - If a glyph has the reference's number of contours, each one whose sequence differs from its partner's is offered a rotation, if any would fix it and it doesn't run the other way. If some order would make them all fit, none is called unfixable.
 - If a glyph has the reference's number of contours, just those with their partner's point count and the opposite direction are said to run the other way. A closed contour and its own reversed copy have opposite directions, from any start, unless their area is zero.
-- In a glyph that isn't listed, contours that are out of order, as NOTES.md defines that, never pass, and no others are given a new order. A suggested order names each contour once, and they all fit in it once each runs its partner's way. It's either the closest such order, or leaves no two that would be better off swapped.
-- Each mismatch is true of the glyph, with the right numbers. None is given twice, no contour has two, and a contour that has none matches its partner, unless the numbers of contours differ. That is always reported, and so is a difference in the components' names or the numbers of them.
-- If the components have the reference's names, each as many times, they get a new order just when the names come in another order, or some glyph's uses are out of order as contours of one point. The order names each component once. Once they're put in it, their names come as the reference's do, and no new order is suggested. Just those are reported as mirrored that are mirrored where their partner is unmirrored, or the reverse.
+- In a glyph that isn't listed, contours that are out of order, as NOTES.md defines that, never pass, and no others are given a new order. A suggested order names each contour once, and they all fit in it. It's either the closest such order, or leaves no two that would be better off swapped.
+- Each mismatch is true of the glyph, with the right numbers. None is given twice, and no contour has two.
+- Another number of contours is always reported. If the number is the same, a contour with no mismatch matches its partner. A difference in the components' names, or in how often each is used, is always reported too.
+- If the components have the reference's names, each as many times, they get a new order just when the names come in another order, or some glyph's uses are out of order as contours of one point. The order names each component once. Once they're put in it, their names come as the reference's do, and no new order is suggested. A component is reported as `Mirrored` just when one of it and its partner is mirrored, and the other unmirrored.
 - Two masters get the same verdict on each glyph in either order.
 - Every glyph in every master is in the report once, nothing else is, and both lists are sorted.
-- A compatible glyph is in every master, with the same components' names in the same order, the same number of contours, and the same sequence of points in each. None of its contours runs against the reference's, or has a cubic point where that has a quadratic one, or the reverse. No two uses of one component would be closer to the reference's in each other's places, and no mirrored component is paired with an unmirrored one. An outline has no mismatch against its own copy.
+- A compatible glyph is in every master, with the same components' names in the same order, the same number of contours, and the same sequence of points in each. None of its contours runs against its partner, and no cubic point is paired with a quadratic one. No two uses of one component would be closer to the reference's in each other's places, and no mirrored component is paired with an unmirrored one. An outline has no mismatch against its own copy.
 - An incompatible glyph's reference is the first master that has it. It lists just the masters that differ from that one, once each and in order. It names just those of the reference's components that aren't compatible, once each and in the order of first use. It always has a master or a component to show.
 - A glyph is compatible just when its outlines match, and so do those of all that it's built from, down to glyphs that have no components. So every component of a compatible glyph is in the compatible list, and no compatible glyph leads back to itself.
-- In a glyph that isn't listed, a start that gives the right sequence is wrong just when another is closer, and either matches the points' heights as well or gains more than the tolerance. Closeness is the sum of the squared distances between paired points. The tolerance is an eighth of the smaller contour's spread, which is the same sum taken to its center.
-- In such a glyph, a closed contour never passes against its own copy from another start, unless that leaves every point where it was. An upright rectangle that starts at another corner is always offered the rotation back, if both run counterclockwise and it's at least as wide and as tall as its partner.
+- In a glyph that isn't listed, a start that gives the right sequence is wrong just when another is closer, and either matches the points' heights as well or gains more than the tolerance. The tolerance is an eighth of the smaller contour's spread, which is the sum of the squared distances from its points to its center.
+- In such a glyph, a closed contour never passes against its own copy from another start, unless that leaves every point where it was. An upright rectangle that starts at another corner is always offered the rotation back, if both run counterclockwise, its partner starts at the bottom left, and it's at least as wide and as tall as its partner.
 
 **The list,** for any outlines:
 - A listed glyph has no mismatch in a master just when its components match, it has the reference's number of contours, and each has the reference's sequence of points as it stands, is open or closed alike, and doesn't run the other way.
-- It's only offered a rotation for a contour whose sequence differs from its partner's, and a new order if its contours don't all fit where they stand. They all fit in that order, and any two that would fit each other's partners stay in the order they were drawn in.
+- It's only offered a rotation for a contour whose sequence differs from its partner's. It's only offered a new order if its contours don't all fit where they stand. They all fit in that order, and any two that would fit each other's partners stay in the order they were drawn in.
 - A glyph that isn't listed has the same mismatches, and gets the same repairs, whatever else is listed. Listing more glyphs never makes a compatible glyph incompatible.
-- A listed glyph is never among the repairs, and its copies have its own outlines.
-- Just the given names are listed, for both the repairs and the report. The list is refused just if no master has one of its names, and the first such is named. That's after the masters are read, and before the destination is looked at.
+- A listed glyph is never among the repairs, and the outlines planned for its copies are its own.
+- The repairs and the report both use the list that you gave. It's refused just when it has a name that's in no master, and the first such is named. That's after the masters are read, and before the destination is looked at.
 
 **The reading,** up to the parser:
 - The report is the comparison of the given folders' masters, in the order given. Each master holds what the parser made of each glyph file in its folder's listing, and nothing else.
 - There's no report if one of those files can't be read or parsed, or if two in one master have the same glyph name.
 - The check never changes a file.
 
-**The repair,** for any list and any outlines, as the parser reads them:
+**The repair** first plans each copy's outlines, and then writes the files. For any outlines and any list, this is proved of the plan:
 - Each copy has just its master's glyphs, and each glyph has just its own components and contours, once each. A contour has the same on-curve, cubic and quadratic points, between the same neighbors. Only a closed one may start elsewhere or run backward.
 - A compatible glyph stays compatible, and repairing the copies with the same list repairs nothing. Every glyph whose outline differs in its copy is among the repairs.
-- The report is the comparison of the outlines that were planned for the copies.
-- Two rules hold because they're checked on every call. A glyph is only repaired if it then has no mismatch. And the text for a glyph file's copy is only accepted if it parses to the planned outline. That text is the source's own unless the glyph has a repair.
-- Files are only changed by the calls that make a folder, make and fill a new file, sync, rename without replacing, and clean up. The destination is only given its name once every master has been copied and synced, and the call can't fail after that.
+- A repaired glyph has no mismatch in its copy. That's checked on every call, and a glyph that would have one is left as it is.
+- The report that's returned is the comparison of the planned outlines.
 
-**The whole library** never panics, whatever the files hold, and parsing a file and comparing the masters both come to an end. That doesn't cover running out of memory, a disk that never answers, or the generated Rust crate. Nor does it limit the time: a glyph whose contours are out of order, don't fit where they stand, or have changed places in height, can take memory that grows with the square of their number, and time with up to the cube. The same goes for the uses of one component, which take time with the square of their number even when they pass.
+**That the files on the disk match the plan isn't proved.** Each glyph file's new text is checked against the plan on every call, and the rest is only tested. If you add or replace a glyph file during a repair, the copy can lack a glyph with no error (see REVIEWS.md). Of the writing, just this is proved:
+- That check only accepts a text that parses to the planned outline. The text is the source's own unless the glyph has a repair.
+- Files are only changed by the calls that make a folder, make and fill a new file, sync, rename without replacing, and clean up.
+- The destination is only given its name once the copying and the sync have ended without an error, and the call can't fail after that.
+
+**The whole library** never panics, whatever the files hold, and parsing a file and comparing the masters both come to an end. That doesn't cover running out of memory, a disk that never answers, or the generated Rust crate. Nor does it limit the time. Even a glyph that passes can take time with the square of its number of points, or of its uses of one component. If its contours or those uses are out of order, don't fit where they stand, or have changed places in height, memory can grow with the square of their number, and time with the cube.
 
 ## What's only tested
 - That the parser's outline is the one that the file describes, including which points are cubic, each component's place and whether it's mirrored, and that it accepts a good file and refuses a damaged one. Generated glyphs and families are written out in several spellings, and have to be read back with each point, contour and component in its place.
@@ -186,6 +195,7 @@ A listed name that no master has ends the call with an `UnknownGlyph`, which nam
 - That every glyph that can be repaired is, and the order and numbers of what's returned. Generated glyphs whose contours were reversed, rotated and shuffled have to get back the very bytes that they had.
 - That a repair keeps what the parser passes over: fractions of a unit, a point's other attributes, a component's scales, comments, anchors and line ends.
 - That a listed glyph's files are the same byte for byte in the copies, and how the command reads its options.
+- That the files which are written hold the planned outlines, so that checking the copies gives the repair's report.
 - That each copy holds all of its master, byte for byte, and that a wrong destination, name or link is refused.
 - That the masters stay as they were, and that the destination is whole or nothing is left. The tests fail each call of the disk in turn, cut the power, drop the call at each stage, and run several at once. slow/largest.sh, which takes over a minute, repairs two masters of 65,535 glyphs, and drops a call that has written half a million files.
 
