@@ -1,5 +1,46 @@
 # Reviews
 
+## 2027-01-07, of 09b7d6a
+A second look at the same code. Two more bugs, both when the destination's path comes to mean another place during a repair. None was found in the check, the parser or the rewriting of files. The two bugs of the review below weren't tried again, and the code hasn't changed since.
+
+### What was tried
+All of it ran on a release build, through the sample command or a small Rust caller.
+- **Masters that differ in more than slant or width.** Six pairs of DejaVu's own styles, such as Sans with Bold and Serif with Italic. Where a glyph's sequences already matched, no repair of its contours left it further from its reference. Three styles were also thickened, slanted both ways and narrowed, with no false start or order, apart from glyphs in which the thickening turned a contour inside out.
+- **Repairs, read back by another XML parser.** 6,000 random glyphs in three masters, with mixed kinds of curve, fractions, both formats and odd spellings. Every point, type, name and component came back to its place, and a second repair repaired nothing.
+- **Damage.** 8,000 random edits of one file, against that parser. No well-formed edit that changed the name or a contour's points' types passed.
+- **Calls from Rust.** A strict waker, a new thread for each poll, 3,000 calls at once, a 64 KB stack, a panic in the caller, limits on memory, and 20,000 rounds of finished, failed and dropped calls, with no leak.
+- **Writing.** Limits on open files and on a file's size, odd destinations, another file system, permissions, and a working folder or a parent that changes during the call.
+- **Size.** A slanted pixel font of 7,000 glyphs with 120 components each is checked in 5 s, and put back in 40 s once it's shuffled.
+
+### Bugs
+Both start from two folders, L and B, that each have the same 5,000 square glyphs. Both need something else to happen while the repair is under way, as it can in a build tool that awaits several steps.
+
+**1. A repair can write its destination inside a master, and report success.**
+- Input: from an empty working folder, call `repair_masters` with the absolute paths of L and B, and the destination `fixed`. Between two polls, the caller does `std::env::set_current_dir` to B. It has to come while the masters' contents are being listed, shortly before the `.unfinished-repair-` folder appears. That was 7 of 67 evenly spaced moments.
+- Right answer: either `fixed` in the first working folder, or `InsideMaster`, which an earlier change does get. Rule 14 in NOTES.md says that a repair never changes the masters.
+- What it did: it returned `Ok`, and B had a new folder B/fixed, with the copies of both masters.
+
+**2. A failed repair can leave all of its copies behind, without a word.**
+- Input: run `--repair build/out L B`. Once build/.unfinished-repair-… appears, run `mv build build.old; mkdir build`. Or, from Rust, use a relative destination and change the working folder at that point, to any other.
+- Right answer: the destination is made, or else there's an error and nothing is left. Rule 14 and README.md say that an error leaves nothing behind. NOTES.md only excepts a kill, a power cut, and a disk that won't let the folder be removed, which gets a line on standard error.
+- What it did: it ended with `build/out: no such file or folder`, and exit 2. build.old/.unfinished-repair-… stayed, with all 10,000 files, and nothing was printed about it. The Rust call likewise returned `Unwritable`, and left the folder in the first working folder.
+
+### For the owner to decide
+Each of these follows a rule in README.md or NOTES.md, and each was seen. Light is named first, and all points are line points. In the first four, the repair does harm and exits with 0.
+
+1. **A repair can make a slanted grid much worse.** Light is 12 by 12 square dots, 40 wide and 60 apart, drawn row by row. Italic is the same, slanted by x += 0.21 y.
+   - Raise Italic's first dot by one unit, and it still passes. Swap its first two contours as well, and the repair leaves 43 dots paired with the wrong partners, where two were before. With even rows, or at 10 by 10, it's put right.
+   - A correct glyph can be hit too. Add two dots, which before the slant are at (0,1000) and (300,1015) in Light, and at (0,1015) and (300,1000) in Italic. They never come near each other, but the repair moves 42 contours.
+   - Should a repair hold back when its order moves that many?
+2. **A repair can turn a correct bar that's wide in one master, and tall and slanted in another,** as a crossbar may be from a wide hairline to a narrow black italic. Light is (0,0) (500,0) (500,20) (0,20), and the other is (0,0) (20,0) (54,160) (34,160). Both start at the bottom left, but the second is made to start at its point 1.
+3. **Rounding can get a correct contour reversed.** Light has the sliver (0.4,0.6) (500.4,300.6) (500.6,301.4) (0.6,1.4), and Bold has (0,0) (500,300) (470,350) (-30,50). Both run counterclockwise, but the repair reverses and rotates Bold's.
+4. **A repair can put a master's layers out of step.** If B.ufo's `glyphs` and `glyphs.mid` both have the sample Bold's o, only the first is rotated. The two matched before and don't in the copy, which matters if that layer is an intermediate master.
+5. **With three masters, the verdict can depend on which is first.** One master has a contour shrunk to a point, with all four at (50,50), as a counter may be in a filled icon. The second has a square, and the third has that square reversed. It passes with the point first, and is reported with the square first. With the point first, it also passes if the third starts at the opposite corner. Should the other masters be compared with each other?
+6. **These pass, though they may fail later in a build:**
+   - a glyph that's gone from Bold's contents.plist, but whose file is still there
+   - an anchor that only one master has
+   - a file that isn't well-formed XML, with `x="80"y="0"` or `<note>R&D</note>`, which Python's parser refuses
+
 ## 2027-01-07, of ba86cff
 Two bugs, both when a master changes during a repair. None was found in the check, or in the list of glyphs to take as drawn.
 
