@@ -669,3 +669,67 @@ test "a list only changes what's said of its own glyphs, whose files are copied 
       == (icon.change is :reordered | :reversed | :gains_a_point)
   }
 }
+
+// A hairline parenthesis that runs counterclockwise, and gets thinner as `inner` grows.
+fn cubic_crescent(inner: Int) -> List<Text> {
+  [
+    point(0, 0, "curve"),
+    point(110, 60, "offcurve"),
+    point(200, 220, "offcurve"),
+    point(200, 400, "curve"),
+    point(200, 580, "offcurve"),
+    point(110, 740, "offcurve"),
+    point(0, 800, "curve"),
+    point(inner, 640, "offcurve"),
+    point(inner, 160, "offcurve"),
+  ]
+}
+
+fn quadratic_crescent(inner: Int) -> List<Text> {
+  [
+    point(0, 0, "qcurve"),
+    point(200, 200, "offcurve"),
+    point(200, 600, "offcurve"),
+    point(0, 800, "qcurve"),
+    point(inner, 400, "offcurve"),
+  ]
+}
+
+// Light's and Bold's. The polygon through Light's points runs clockwise, though its curves don't.
+fn each_pair_of_crescents() -> (List<Text>, List<Text>) {
+  each(
+    (cubic_crescent(220), cubic_crescent(100)),
+    (quadratic_crescent(350), quadratic_crescent(200)),
+  )
+}
+
+fn closed(points: [Text]) -> Text { "<contour>{points.join("")}</contour>" }
+
+fn backward(points: [Text]) -> List<Text> { points[..1] + points[1..].reversed() }
+
+test "a hairline crescent passes against a bold one, listed or not, and isn't repaired" {
+  (light, bold) = each_pair_of_crescents()
+  draw_both("paren", closed(light), closed(bold))
+
+  folders = each(two_masters, two_masters.reversed())
+  as_drawn = each<List<Text>>([], ["paren"])
+  report = Report { compatible: ["paren"], incompatible: [] }
+  expect check_masters_as_drawn(folders, as_drawn) == report
+  expect repair_masters_as_drawn(folders, "out", as_drawn) == Repaired { repairs: [], report }
+}
+
+test "a crescent that really is reversed is reported, and a repair gives it back" {
+  (light, bold) = each_pair_of_crescents()
+  draw_both("paren", closed(light), closed(backward(bold)))
+  expect faults_with([]) == ["paren: contour 0 runs the other way"]
+
+  _ = repair_masters(two_masters, "out")
+  draw("drawn", "paren", closed(bold))
+  expect Fs.files["out/Bold/paren.glif"] == Fs.files["drawn/paren.glif"]
+}
+
+test "a crescent whose curves enclose no area has no direction" {
+  bold = quadratic_crescent(200)
+  draw_both("paren", closed(quadratic_crescent(400)), closed(each(bold, backward(bold))))
+  expect not faults_with([]).has("paren: contour 0 runs the other way")
+}
