@@ -11,7 +11,7 @@ None.
 5. Every glyph in every master is in the report, once.
 6. A glyph that's called compatible is in every master, with the same contours and the same sequence of points in each.
 7. A file that can't be read never passes silently, and my files are never changed.
-8. A glyph that's called compatible has no contour that runs against its partner, and no cubic curve paired with a quadratic one.
+8. A glyph that's called compatible has no contour that runs against its partner, going by the curves, and no cubic curve paired with a quadratic one.
 9. Every glyph that a compatible glyph is built from is in the list of compatible glyphs too.
 10. A glyph that's called compatible has no two uses of one component that would be closer to the reference's in each other's places, and no mirrored component paired with an unmirrored one.
 11. If I put the components in the order suggested, their names come as the reference's do, and no new order is suggested for them.

@@ -74,7 +74,7 @@ Each folder is a UFO, or a folder of `.glif` files. The first is the reference. 
 
 A master's mismatches begin with those of its contours. Then comes the order of its components, and then the mirrored ones, in the order of their partners. Components are compared whatever is wrong with the contours.
 
-A closed contour's direction is the sign of the area of the polygon through all its points, on-curve and off-curve, once they're rounded to whole units. An open contour, or one whose area is zero, has no direction, so it's never reported as reversed.
+A closed contour's direction is the sign of the exact area that its lines and curves enclose, once its points are rounded to whole units. An open contour, or one whose area is zero, has no direction, so it's never reported as reversed. Two quadratic off-curve points in a row imply an on-curve point midway between them, also in a contour with no on-curve point. A cubic curve with one off-curve point is measured as a quadratic. One with three or more is measured as straight lines through them, so a thin shape that's drawn with those may have its direction misread.
 
 An off-curve point is cubic if the next on-curve point along its contour has the type `curve`, and otherwise it's quadratic. The two count as different in a contour's sequence of points.
 
@@ -141,7 +141,7 @@ A listed name that no master has ends the call with an `UnknownGlyph`, which nam
 ## What's proved
 These rules are about the outlines as the parser reads them, in whole units. A contour's *partner* is the reference's contour that it's paired with. Its *sequence* is the order of its on-curve, cubic and quadratic points, and it *fits* if it has its partner's sequence from some start, once it runs its partner's way. *Closeness* is the sum of the squared distances between paired points.
 
-A *direction* is always that of the polygon through all of a contour's points. On a thin crescent, that can be the opposite of the curve's own. So such a contour can pass though it's reversed, or be reported and reversed by a repair though it's right.
+A *direction* is the sign of the library's formula for a contour's area. That the formula gives the area of the curves is only tested.
 
 **The comparison,** for any outlines and any list:
 - Rotating a contour by the suggested amount gives it its partner's sequence, and no other such start is closer. The two have the same point count, or no rotation is offered.
@@ -186,6 +186,7 @@ A *direction* is always that of the polygon through all of a contour's points. O
 
 ## What's only tested
 - That the parser's outline is the one that the file describes, including which points are cubic, each component's place and whether it's mirrored, and that it accepts a good file and refuses a damaged one. Generated glyphs and families are written out in several spellings, and have to be read back with each point, contour and component in its place.
+- That a contour's direction is that of its lines and curves. Generated contours with every kind of curve are compared with an exact integral.
 - Which file names count as glyph files, how their paths are put together, and the wording of messages.
 - What the tolerance comes to in degrees, and that slanted masters pass.
 - That shuffled contours are noticed and put back as they were drawn, and that a glyph passes once the report has been followed. The tests use rings of dots, spokes and bars, and slanted grids.

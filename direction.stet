@@ -2,22 +2,23 @@
 
 import ./contour { Contour, Point, max_coordinate }
 
-// Twice the area of the polygon through all the points. It's positive if they go counterclockwise.
+// 120 times the area that the lines and curves enclose, which is a whole number. It's positive if
+// they go counterclockwise. It's that of the polygon through all the points, less the corners that
+// the curves cut off.
 pub spec fn exact_area(points: [Point]) -> Int {
-  if points.is_empty() {
-    0
-  } else {
-    swept_area(points) + cross(points[points.size - 1], points[0])
-  }
+  range_list(0, points.size).sum(at => edge_area_at(points, at) - corner_cut_at(points, at))
 }
 
-// The same, without the edge from the last point back to the first.
-pub spec fn swept_area(points: [Point]) -> Int {
-  if points.size < 2 { return 0 }
-  swept_area(points[..points.size - 1]) + cross(points[points.size - 2], points[points.size - 1])
+pub spec fn edge_area_at(points: [Point], at: Int) -> Int {
+  if not (0 <= at < points.size) { return 0 }
+  next = after(points, at)
+  edge_area(points[before(points, at)], points[at], points[next], points[after(points, next)])
 }
 
-pub spec fn cross(p: Point, q: Point) -> Int { Int(p.x) * Int(q.y) - Int(p.y) * Int(q.x) }
+pub spec fn corner_cut_at(points: [Point], at: Int) -> Int {
+  if not (0 <= at < points.size) { return 0 }
+  corner_cut(points[before(points, at)], points[at], points[after(points, at)])
+}
 
 // 1 is counterclockwise, -1 is clockwise, and 0 is no direction at all.
 pub type Direction = Int where -1 <= it <= 1
@@ -32,18 +33,64 @@ pub fn direction_of(contour: Contour) -> Direction {
   points = contour.points
   if contour.is_open or points.is_empty() { return 0 }
 
-  var total = edge_area(points[points.size - 1], points[0])
-  for at in 1..points.size { total += edge_area(points[at - 1], points[at]) }
+  var total: i128 = 0
+  for at, point in points {
+    (previous, next) = (points[before(points, at)], after(points, at))
+    total += edge_area(previous, point, points[next], points[after(points, next)])
+      - corner_cut(previous, point, points[next])
+  }
 
   if total > 0 { 1 } else if total < 0 { -1 } else { 0 }
 }
 
-const max_edge_area = 2 * max_coordinate * max_coordinate
+fn before(points: [Point], at: Size) -> Size {
+  proved require at < points.size
 
-fn edge_area(p: Point, q: Point) -> i128 {
-  claim result == cross(p, q) and -max_edge_area <= result <= max_edge_area
+  if at > 0 { at - 1 } else { points.size - 1 }
+}
 
-  i128(Int(p.x) * Int(q.y) - Int(p.y) * Int(q.x))
+fn after(points: [Point], at: Size) -> Size {
+  proved require at < points.size
+
+  if at + 1 < points.size { at + 1 } else { 0 }
+}
+
+// What the polygon's edge from `b` to `c` adds to the area. If they're a cubic curve's two
+// off-curve points, that's less the two corners that it cuts off.
+pub fn edge_area(a: Point, b: Point, c: Point, d: Point) -> i128 {
+  claim -300 * max_cross <= result <= 300 * max_cross
+
+  straight = 60 * i128(Int(b.x) * Int(c.y) - Int(b.y) * Int(c.x))
+  if (a.kind, b.kind, c.kind, d.kind) is not (:on_curve, :cubic, :cubic, :on_curve) {
+    return straight
+  }
+
+  straight - 24 * (cross(a, b, b, c) + cross(b, c, c, d)) - 6 * cross(a, b, c, d)
+}
+
+// What a quadratic curve cuts off the corner at `b`, which is a third of the triangle that `b`
+// makes with the curve's ends. An end that's implied is halfway to the next point, so it halves
+// that.
+pub fn corner_cut(a: Point, b: Point, c: Point) -> i128 {
+  claim -20 * max_cross <= result <= 20 * max_cross
+
+  weight: i128 = match (a.kind, b.kind, c.kind) {
+    (:quadratic, :quadratic, :quadratic) => 5
+    (:quadratic, :quadratic, _) | (_, :quadratic, :quadratic) => 10
+    (_, :quadratic, _) | (:on_curve, :cubic, :on_curve) => 20
+    else => return 0
+  }
+
+  weight * cross(a, b, b, c)
+}
+
+const max_cross: i128 = 8 * max_coordinate * max_coordinate
+
+// The cross product of the step from `a` to `b` with the one from `c` to `d`.
+fn cross(a: Point, b: Point, c: Point, d: Point) -> i128 {
+  claim -max_cross <= result <= max_cross
+
+  i128((Int(b.x) - a.x) * (Int(d.y) - c.y) - (Int(b.y) - a.y) * (Int(d.x) - c.x))
 }
 
 // A contour and the way that it was drawn, which it keeps even when it's flattened.

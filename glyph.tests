@@ -1,5 +1,6 @@
 import math { tau }
 import ./contour { Coordinate, Point, PointKind }
+import ./direction { area_sign }
 import ./shapes { built_from, circle, on, opened, rectangle, sequence, started_at }
 
 fn mismatches(reference: [Contour], contours: [Contour]) -> List<Mismatch> {
@@ -329,17 +330,6 @@ test "directions aren't compared if the point counts differ" {
 
 fn backward(contour: Contour) -> Contour {
   Contour { ..contour, points: contour.points.reversed() }
-}
-
-// This adds up the trapezoids under the edges, which isn't how the library finds an area.
-fn area_sign(contour: Contour) -> Int {
-  var total: i128 = 0
-  for at, p in contour.points {
-    q = contour.points[(at + 1) % contour.points.size]
-    total += (i128(p.x) - q.x) * (i128(p.y) + q.y)
-  }
-
-  if total > 0 { 1 } else if total < 0 { -1 } else { 0 }
 }
 
 test "any closed contour with an area is told from its reversed copy, from any start" (

@@ -6,7 +6,7 @@ import ./contour {
   flattening_keeps_fit, gain, is_closer_without_slant, max_count, needed_rotation, rotated,
   same_sequence, starts_right,
 }
-import ./direction { Directed, cross, directed, exact_area, reversed, swept_area }
+import ./direction { Directed, corner_cut_at, directed, edge_area_at, exact_area, reversed }
 import ./glyph {
   Outline, compare, components_match, contours_match, interpolates, is_reversed, is_true_of,
   matches, paired_with,
@@ -963,29 +963,83 @@ proof fn spread_of_rectangle(a: [Point]) {
 proof fn rectangle_has_an_area(a: [Point]) {
   require is_rectangle(a)
   claim exact_area(a) > 0
+
+  prove range_list(0, 4) == [0, 1, 2, 3]
+  prove every at in 0..4 { corner_cut_at(a, at) == 0 }
+  prove exact_area(a)
+    == edge_area_at(a, 0) + edge_area_at(a, 1) + edge_area_at(a, 2) + edge_area_at(a, 3)
+  prove exact_area(a) == 120 * (a[2].x - a[0].x) * (a[2].y - a[0].y)
 }
 
 proof fn start_keeps_area(points: [Point], start: Int) {
   claim exact_area(rotated(points, start)) == exact_area(points)
 
   if not (0 < start < points.size) { return }
-  swept_area_adds_up(points[..start], points[start..])
-  swept_area_adds_up(points[start..], points[..start])
+  (size, moved) = (points.size, rotated(points, start))
+  prove every at in 0..size {
+    edge_area_at(moved, at) == edge_area_at(points, wrapped(at + start, size))
+      and corner_cut_at(moved, at) == corner_cut_at(points, wrapped(at + start, size))
+  }
+
+  sum_in_another_order(
+    size,
+    at => wrapped(at + start, size),
+    at => edge_area_at(moved, at) - corner_cut_at(moved, at),
+    at => edge_area_at(points, at) - corner_cut_at(points, at),
+  )
 }
 
 proof fn reversing_negates_area(points: [Point]) {
-  claim swept_area(points.reversed()) == -swept_area(points)
   claim exact_area(points.reversed()) == -exact_area(points)
 
-  if points.size < 2 { return }
-  last = points.size - 1
-  reversing_negates_area(points[..last])
-  swept_area_adds_up(points[last..], points[..last].reversed())
+  (size, back) = (points.size, points.reversed())
+  prove every at in 0..size {
+    edge_area_at(back, at) == -edge_area_at(points, wrapped(2 * size - 2 - at, size))
+  }
+
+  prove every at in 0..size {
+    corner_cut_at(back, at) == -corner_cut_at(points, size - 1 - at)
+  }
+
+  sum_in_another_order(
+    size,
+    at => wrapped(2 * size - 2 - at, size),
+    at => edge_area_at(back, at),
+    at => -edge_area_at(points, at),
+  )
+  sum_in_another_order(
+    size,
+    at => size - 1 - at,
+    at => corner_cut_at(back, at),
+    at => -corner_cut_at(points, at),
+  )
 }
 
-proof fn swept_area_adds_up(a: [Point], b: [Point]) {
-  require a.size > 0, b.size > 0
-  claim swept_area(a + b) == swept_area(a) + cross(a[a.size - 1], b[0]) + swept_area(b)
+spec fn wrapped(at: Int, size: Int) -> Int {
+  if at < size { at } else { at - size }
+}
 
-  if b.size > 1 { swept_area_adds_up(a, b[..b.size - 1]) }
+proof fn sum_in_another_order(
+  size: Int,
+  move: fn(Int) -> Int,
+  f: fn(Int) -> Int,
+  g: fn(Int) -> Int,
+) {
+  spec all = range_list(0, size)
+
+  require size >= 0, all.all_distinct(move)
+  require every at in 0..size { 0 <= move(at) < size and f(at) == g(move(at)) }
+
+  claim all.sum(f) == all.sum(g)
+
+  moved = all.map(move)
+  pigeonhole_in_range(all, at => at, 0, size)
+  pigeonhole_in_range(moved, at => at, 0, size)
+  prove every at in all {
+    moved.has(at) and moved.count_of(at) == 1 and all.count_of(at) == 1
+  }
+
+  prove is_permutation(moved, all)
+  permutation_sum(moved, all, g)
+  sum_same(all, f, at => g(move(at)))
 }
