@@ -733,3 +733,45 @@ test "a crescent whose curves enclose no area has no direction" {
   draw_both("paren", closed(quadratic_crescent(400)), closed(each(bold, backward(bold))))
   expect not faults_with([]).has("paren: contour 0 runs the other way")
 }
+
+const turned = "xScale='-1' yScale='-1'"
+
+// An upright dot, and one with these scales that's to its left in Light and its right in Bold.
+fn two_dots(scales: Str) -> (List<Text>, List<Text>) {
+  upright = use("dot", 300, 0)
+  ([upright, use("dot", 280, 0, scales)], [upright, use("dot", 320, 0, scales)])
+}
+
+test "an upright use may cross one that's turned or mirrored, and isn't repaired" {
+  (light, bold) = two_dots(each(turned, "xScale='-1'"))
+  save_composite("Light", light)
+  save_composite("Bold", bold)
+
+  folders = each(two_masters, two_masters.reversed())
+  expect check_masters(folders).incompatible.is_empty()
+  expect repair_masters(folders, "out").repairs.is_empty()
+}
+
+test "an upright use and a turned one that really are out of order are put in order" {
+  (light, bold) = two_dots(each(turned, "xScale='-1'"))
+  (reference, drawn) = each((light, bold), (bold, light))
+  expect composite_advice(reference, drawn.reversed()) == ["{new_order} [1, 0]"]
+
+  expect repair_masters(["first", "second"], "out").report.incompatible.is_empty()
+  save_composite("drawn", drawn)
+  expect Fs.files["out/second/x.glif"] == Fs.files["drawn/x.glif"]
+}
+
+test "the uses that face alike are still paired by their places" {
+  light = [use("dot", 0, 0), use("dot", 200, 0, turned), use("dot", 400, 0)]
+  bold = [use("dot", 420, 0), use("dot", 210, 0, turned), use("dot", 0, 0)]
+  expect composite_advice(light, bold) == ["{new_order} [2, 1, 0]"]
+}
+
+test "all of a glyph's uses are paired together unless as many face each way" {
+  light = [use("dot", 0, 0), use("dot", 300, 0, "xScale='-1'")]
+  expect composite_advice(light, [use("dot", 320, 0), use("dot", 0, 0)])
+    == ["{new_order} [1, 0]", "component 0 {is_mirrored}"]
+  expect composite_advice(light, [use("dot", 0, 0, "xScale='-1'"), use("dot", 300, 0)])
+    == ["{new_order} [1, 0]"]
+}
