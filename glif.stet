@@ -3,7 +3,7 @@
 import ./contour { Contour, Coordinate, Point, PointKind, max_coordinate, max_count }
 import ./elements { Invalid, Reader }
 import ./glyph { Outline }
-import ./mirroring { Scale, mirroring_of }
+import ./mirroring { Scale, facing_of, mirroring_of }
 import ./placement { Component }
 
 pub data Glyph { name: Text, outline: Outline }
@@ -87,14 +87,17 @@ fn read_component(reader: Reader) -> Component {
   base = required(reader, "base")
   x = coordinate(reader, "xOffset", if_absent: 0.0)
   y = coordinate(reader, "yOffset", if_absent: 0.0)
-  mirroring = mirroring_of(
-    x: scale(reader, "xScale", if_absent: 1.0),
-    xy: scale(reader, "xyScale", if_absent: 0.0),
-    yx: scale(reader, "yxScale", if_absent: 0.0),
-    y: scale(reader, "yScale", if_absent: 1.0),
-  )
-
-  Component { base, x, y, mirroring }
+  xx = scale(reader, "xScale", if_absent: 1.0)
+  xy = scale(reader, "xyScale", if_absent: 0.0)
+  yx = scale(reader, "yxScale", if_absent: 0.0)
+  yy = scale(reader, "yScale", if_absent: 1.0)
+  Component {
+    base,
+    x,
+    y,
+    mirroring: mirroring_of(xx, xy, yx, yy),
+    facing: facing_of(xx, xy, yx, yy),
+  }
 }
 
 fn scale(reader: Reader, attribute: Str, if_absent: F64) -> Scale {

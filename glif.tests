@@ -240,6 +240,14 @@ test "just the format's own names are taken inside a glyph, and on a point" {
     }
 }
 
+test "a component faces by just those of its scales that are below zero" {
+  values = ["-0.001", "-0", "0", "2"]
+  (x, xy, yx, y) = (each(0..4), each(0..4), each(0..4), each(0..4))
+  scales = "xScale='{values[x]}' xyScale='{values[xy]}' yxScale='{values[yx]}' yScale='{values[y]}'"
+  expect parse(with_outline("<component base='b' {scales}/>")).outline.components[0].facing
+    == mirroring.Facing { x: x == 0, xy: xy == 0, yx: yx == 0, y: y == 0 }
+}
+
 const component_offsets = "xOffset yOffset"
 const component_scales = "xScale xyScale yxScale yScale"
 

@@ -1,7 +1,10 @@
-// Finds whether a component's scales mirror it.
+// Finds whether a component's scales mirror it, and which way they make it face.
 
 // A component that's neither has been flattened to a line or a point.
 pub type Mirroring = mirrored | unmirrored | neither
+
+// Which of a component's four scales are below zero. With none, it's upright.
+pub data Facing { x: Bool = false, xy: Bool = false, yx: Bool = false, y: Bool = false }
 
 const max_digits: i128 = 100_000_000_000_000_000
 
@@ -14,6 +17,10 @@ pub data Scale { digits: i128, exponent: Int }
 pub fn Scale.of(number: F64) -> Scale? {
   (digits, exponent) = try number.decimal_digits()
   Scale { digits, exponent }
+}
+
+pub fn facing_of(x: Scale, xy: Scale, yx: Scale, y: Scale) -> Facing {
+  Facing { x: x.digits < 0, xy: xy.digits < 0, yx: yx.digits < 0, y: y.digits < 0 }
 }
 
 pub fn mirroring_of(x: Scale, xy: Scale, yx: Scale, y: Scale) -> Mirroring {

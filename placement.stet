@@ -4,7 +4,7 @@ part proofs/placement
 
 import ./contour { Contour, Coordinate, Point, fits, max_count }
 import ./direction { Directed }
-import ./mirroring { Mirroring }
+import ./mirroring { Facing, Mirroring }
 import ./order { can_pair, is_crossed, is_in_order, is_uncrossed, is_unmoved, pair_up, positions }
 
 // One use of the glyph `base` as part of another. Its place is just its offset.
@@ -13,6 +13,7 @@ pub data Component {
   x: Coordinate = 0,
   y: Coordinate = 0,
   mirroring: Mirroring = :unmirrored,
+  facing: Facing = Facing {},
 }
 
 // True if one is mirrored and the other unmirrored.
@@ -30,6 +31,15 @@ pub fn bases(components: [Component]) -> List<Text> {
   claim result.size == components.size and every at, base in result { base == components[at].base }
 
   components.map(component => component.base)
+}
+
+// True if the two use the glyph `base` as many times as each other, facing each way.
+pub spec fn faces_evenly(a: [Component], b: [Component], base: Text) -> Bool {
+  every facing: Facing { uses_facing(a, base, facing) == uses_facing(b, base, facing) }
+}
+
+spec fn uses_facing(components: [Component], base: Text, facing: Facing) -> Int {
+  components.count(component => component.base == base and component.facing == facing)
 }
 
 // A contour of one point at the component's place.

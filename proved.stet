@@ -17,7 +17,7 @@ import ./order {
   no_order_is_closer, order_cost, pair_cost, positions, uneven_row,
 }
 import ./placement {
-  Component, arranges, as_contour, bases, is_arranged, is_in_place, places_of,
+  Component, arranges, as_contour, bases, faces_evenly, is_arranged, is_in_place, places_of,
   uses_keep_their_order,
 }
 import ./repairs { copied_outline, mend_in, plan_repairs }
@@ -188,6 +188,17 @@ pub proof fn compatible_glyphs_are_mirrored_alike(masters: [Master], as_drawn: A
           }
       }
     }
+  }
+}
+
+// An upright use that's paired with a turned one shrinks to a point on the way. A repaired glyph has
+// no mismatch, so a repair never pairs them so either.
+pub proof fn matching_uses_face_alike(reference: Outline, outline: Outline, is_as_drawn: Bool) {
+  spec (a, b) = (reference.components, outline.components)
+
+  claim if compare(reference, outline, is_as_drawn) returns mismatches and mismatches.is_empty() {
+    a.size == b.size
+      and every i in 0..b.size { a[i].facing == b[i].facing or not faces_evenly(a, b, b[i].base) }
   }
 }
 
