@@ -13,7 +13,7 @@ None.
 7. A file that can't be read never passes silently, and my files are never changed.
 8. A glyph that's called compatible has no contour that runs against its partner, going by the curves, and no cubic curve paired with a quadratic one.
 9. Every glyph that a compatible glyph is built from is in the list of compatible glyphs too.
-10. A glyph that's called compatible has no two uses of one component that would be closer to the reference's in each other's places, and no mirrored component paired with an unmirrored one.
+10. A glyph that's called compatible has no two uses of one component that are paired together and would be closer to the reference's in each other's places, and no mirrored component paired with an unmirrored one. If a master uses a component as many times as the reference does facing each way, each use faces as its partner does.
 11. If I put the components in the order suggested, their names come as the reference's do, and no new order is suggested for them.
 12. A repair never changes my outlines. Each contour keeps just the same lines and curves, forward or backward, and no contour or component is lost, gained or altered otherwise.
 13. A repaired glyph has no mismatch in its copy, a compatible glyph stays compatible, and repairing the copies with the same list repairs nothing.
@@ -39,7 +39,7 @@ None.
 - Closeness never makes a listed glyph's start or order of contours wrong, but rules 2 and 6 still hold. So its start point is still wrong if the sequence of points differs as it stands, and it's then offered the closest start that fits.
 - A listed glyph's contours are compared where they stand if they all fit there, from some start and run their partners' way. So an outside and a counter that have changed places, and look alike, are each said to run the other way.
 - If they only fit in another order, that's still reported. The order is one that moves them least in the file, so those that could take each other's places stay in the order they were drawn in, wherever they lie.
-- Components are paired if a master has just the reference's, each as many times. Each glyph's own uses are paired by the rules above, as if each were a contour of one point at its place. Uses of different glyphs may cross, and mirroring has no say.
+- Components are paired if a master has just the reference's, each as many times. Uses that aren't paired together may cross, such as those of different glyphs. Mirroring has no say beyond the way that a use faces, and a scale of -0 isn't below zero.
 - Scales are multiplied exactly, as decimals, so 0.1 × 0.9 equals 0.3 × 0.3. Each is read as the shortest decimal that gives the same 64-bit float. That's just as it's written, unless it has over 15 significant digits or is nearer zero than 1e-307. One that's too large for such a float isn't finite.
 - Rotations aren't held back because another contour can't be fixed. No new order is suggested then, so two that have changed places may each be reported against the wrong partner, until the broken one is mended.
 - A contour with its partner's point count and the opposite direction is reported for that alone, and gets no rotation. Its start is only checked once it's been reversed.

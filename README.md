@@ -80,7 +80,9 @@ An off-curve point is cubic if the next on-curve point along its contour has the
 
 Several uses of one component are paired by the rules for the order of contours, as if each were a contour of one point at its place. A place is only the offset, `xOffset` and `yOffset`, wherever the component is drawn. So a use that's turned or mirrored may be far from its place.
 
-A component is mirrored if `xScale` × `yScale` is less than `xyScale` × `yxScale`, unmirrored if it's greater, and neither if they're equal. Nothing else about size or turning is compared. So one that's turned half a circle in only one master passes, though it shrinks to a point on the way.
+Two uses *face alike* if the same ones of their four scales are below zero. If a master uses a glyph as many times as the reference does facing each way, each use is only paired among those that face alike. **Otherwise all that glyph's uses are paired together, by their places alone,** so an upright use may then be paired with a turned one, by a repair too.
+
+A component is mirrored if `xScale` × `yScale` is less than `xyScale` × `yxScale`, unmirrored if it's greater, and neither if they're equal. No other difference in size or turning is reported. So one that's turned half a circle in only one master passes, though it shrinks to a point on the way.
 
 A glyph is only compatible if all its components are, at any depth, even in one master alone. A component that no master has isn't compatible, and nor is a glyph that leads back to itself. An entry's `faulty_components` names each of the glyph's own components that's at fault, once, in the order of first use in its reference master. If that's all that's wrong, its `masters` is empty.
 
@@ -150,10 +152,10 @@ A *direction* is the sign of the library's formula for a contour's area. That th
 - In a glyph that isn't listed, contours that are out of order, as NOTES.md defines that, never pass, and no others are given a new order. A suggested order names each contour once, and they all fit in it. It's either the closest such order, or leaves no two that would be better off swapped.
 - Each mismatch is true of the glyph, with the right numbers. None is given twice, and no contour has two.
 - Another number of contours is always reported. If the number is the same, a contour with no mismatch matches its partner. A difference in the components' names, or in how often each is used, is always reported too.
-- If the components have the reference's names, each as many times, they get a new order just when the names come in another order, or some glyph's uses are out of order as contours of one point. The order names each component once. Once they're put in it, their names come as the reference's do, and no new order is suggested. A component is reported as `Mirrored` just when one of it and its partner is mirrored, and the other unmirrored.
+- If the components have the reference's names, each as many times, they get a new order just when the names come in another order, or the facings do for a glyph that both use as many times facing each way, or some uses that are paired together are out of order as contours of one point. The order names each component once. Once they're put in it, their names come as the reference's do, and no new order is suggested. A component is reported as `Mirrored` just when one of it and its partner is mirrored, and the other unmirrored.
 - Two masters get the same verdict on each glyph in either order.
 - Every glyph in every master is in the report once, nothing else is, and both lists are sorted.
-- A compatible glyph is in every master, with the same components' names in the same order, the same number of contours, and the same sequence of points in each. None of its contours runs against its partner, and no cubic point is paired with a quadratic one. No two uses of one component would be closer to the reference's in each other's places, and no mirrored component is paired with an unmirrored one. An outline has no mismatch against its own copy.
+- A compatible glyph is in every master, with the same components' names in the same order, the same number of contours, and the same sequence of points in each. None of its contours runs against its partner, and no cubic point is paired with a quadratic one. Each use of a component faces as its partner does, if both masters use that glyph as many times facing each way. No two uses that are paired together would be closer to the reference's in each other's places, and no mirrored component is paired with an unmirrored one. An outline has no mismatch against its own copy.
 - An incompatible glyph's reference is the first master that has it. It lists just the masters that differ from that one, once each and in order. It names just those of the reference's components that aren't compatible, once each and in the order of first use. It always has a master or a component to show.
 - A glyph is compatible just when its outlines match, and so do those of all that it's built from, down to glyphs that have no components. So every component of a compatible glyph is in the compatible list, and no compatible glyph leads back to itself.
 - In a glyph that isn't listed, a start that gives the right sequence is wrong just when another is closer, and either matches the points' heights as well or gains more than the tolerance. The tolerance is an eighth of the smaller contour's spread, which is the sum of the squared distances from its points to its center.
@@ -185,12 +187,12 @@ A *direction* is the sign of the library's formula for a contour's area. That th
 **The whole library** never panics, whatever the files hold, and parsing a file and comparing the masters both come to an end. That doesn't cover running out of memory, a disk that never answers, or the generated Rust crate. Nor does it limit the time. Even a glyph that passes can take time with the square of its number of points, or of its uses of one component. If its contours or those uses are out of order, don't fit where they stand, or have changed places in height, memory can grow with the square of their number, and time with the cube.
 
 ## What's only tested
-- That the parser's outline is the one that the file describes, including which points are cubic, each component's place and whether it's mirrored, and that it accepts a good file and refuses a damaged one. Generated glyphs and families are written out in several spellings, and have to be read back with each point, contour and component in its place.
+- That the parser's outline is the one that the file describes, including which points are cubic, each component's place, which way it faces and whether it's mirrored, and that it accepts a good file and refuses a damaged one. Generated glyphs and families are written out in several spellings, and have to be read back with each point, contour and component in its place.
 - That a contour's direction is that of its lines and curves. Generated contours with every kind of curve are compared with an exact integral.
 - Which file names count as glyph files, how their paths are put together, and the wording of messages.
 - What the tolerance comes to in degrees, and that slanted masters pass.
 - That shuffled contours are noticed and put back as they were drawn, and that a glyph passes once the report has been followed. The tests use rings of dots, spokes and bars, and slanted grids.
-- That mirroring has no say in how components are paired, that a tie is settled as it is for contours, and the order in which the components' mismatches come.
+- That mirroring has no say in how uses that face alike are paired, that a tie is settled as it is for contours, and the order in which the components' mismatches come.
 - That reversing contours doesn't change the order that's suggested, where they all have a direction.
 - Calls from Rust, including several at once and one that's dropped. They include two masters of 65,535 glyphs, a chain of that many components, a contour of 10,000 points, a glyph of 1,000 contours and one of 1,000 components.
 - That every glyph that can be repaired is, and the order and numbers of what's returned. Generated glyphs whose contours were reversed, rotated and shuffled have to get back the very bytes that they had.

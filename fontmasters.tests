@@ -387,9 +387,10 @@ test "a mirrored component passes against any that's mirrored too, or flat" {
   expect composite_advice(light, bold).is_empty() and composite_advice(bold, light).is_empty()
 }
 
-test "mirroring has no say in which components are paired" {
-  light = [use("i", 0, 0, "xScale='-1'"), use("i", each(0, 368), 0)]
-  expect composite_advice(light, [use("i", 0, 0), use("i", 542, 0, "xScale='-1'")])
+test "mirroring has no say in how the uses that face alike are paired" {
+  sheared = "xyScale='2' yxScale='2'"
+  light = [use("i", 0, 0, sheared), use("i", each(0, 368), 0)]
+  expect composite_advice(light, [use("i", 0, 0), use("i", 542, 0, sheared)])
     == ["component 0 {is_mirrored}", "component 1 {is_mirrored}"]
 }
 
@@ -420,21 +421,40 @@ fn scaled_area(scales: Scales) -> Int {
   (scales.xx else 10) * (scales.yy else 10) - (scales.xy else 0) * (scales.yx else 0)
 }
 
+fn signs(scales: Scales) -> List<Bool> {
+  [scales.xx, scales.xy, scales.yx, scales.yy][..].map(scale => (scale else 0) < 0)
+}
+
+// The partner of each of Light's uses, if both masters' go from left to right. If as many face each
+// way, it's the leftmost that faces alike and isn't taken.
+fn partners_in_a_row(drawn: [(Scales, Scales)]) -> List<Int> {
+  unmoved = List<Int>.filled_by(drawn.size, at => at)
+  var free = copy unmoved, partners = List<Int>()
+  for (light, _) in drawn {
+    rank = free.find_where(at => signs(drawn[at].1) == signs(light)) else return unmoved
+    partners.push(free.remove(rank))
+  }
+
+  partners
+}
+
 test "just those components are reported that turn inside out, in the order of their partners" (
   drawn: List<(Scales, Scales)>,
 ) {
   light = List.filled_by(drawn.size, at => use("dot", 100 * at, 0, scales_text(drawn[at].0)))
   bold = List.filled_by(drawn.size, at => use("dot", 120 * at, 0, scales_text(drawn[at].1)))
-  flipped = List
-    .filled_by(drawn.size, at => at)
-    .filter(at => scaled_area(drawn[at].0) * scaled_area(drawn[at].1) < 0)
-  expect composite_advice(light, bold) == flipped.map(at => "component {at} {is_mirrored}")
+  is_backward = each(false, true)
+  partners = partners_in_a_row(drawn)
+  order = partners.map(at => if is_backward { drawn.size - 1 - at } else { at })
 
-  if drawn.size < 2 { return }
-  backward = List.filled_by(drawn.size, at => drawn.size - 1 - at)
-  expect composite_advice(light, bold.reversed())
-    == [Text("{new_order} {backward}")]
-      + flipped.map(at => "component {backward[at]} {is_mirrored}")
+  var expected: List<Text> = if order.is_sorted() { [] } else { ["{new_order} {order}"] }
+  for at, partner in partners {
+    if scaled_area(drawn[at].0) * scaled_area(drawn[partner].1) < 0 {
+      expected.push("component {order[at]} {is_mirrored}")
+    }
+  }
+
+  expect composite_advice(light, if is_backward { bold.reversed() } else { bold }) == expected
 }
 
 test "a repair returns what it mended, and the report on the copies, which need no more" {

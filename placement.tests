@@ -43,6 +43,38 @@ test "each glyph's uses are put in the order that they would be as contours of o
   }
 }
 
+// `is_turned` is how the use faces in Light. A slip makes it face the other way in Bold.
+data TurnedUse { drawn: UseInBoth, is_turned: Bool, has_slipped: Bool }
+
+fn turned_if(is_turned: Bool, component: Component) -> Component {
+  Component { ..component, facing: Facing { x: is_turned, y: is_turned } }
+}
+
+// Gives the turned uses of a glyph another name, if the masters have as many of them.
+fn renamed(components: [Component], others: [Component]) -> List<Component> {
+  components.map(own => {
+    is_split = own.facing.x
+      and components.count(use => use.base == own.base and use.facing.x)
+        == others.count(use => use.base == own.base and use.facing.x)
+    Component { base: if is_split { "{own.base}.turned" } else { own.base }, x: own.x, y: own.y }
+  })
+}
+
+test "turned uses are paired as another glyph's would be, if there are as many, or else as upright" (
+  uses: List<TurnedUse>,
+) {
+  may_slip = each(false, true)
+  light = uses.map(use => turned_if(use.is_turned, placed(use.drawn.base, use.drawn.light)))
+  bold = uses.sorted_by(use => use.drawn.bold_position).map(use => {
+    is_turned = use.is_turned != (may_slip and use.has_slipped)
+    turned_if(is_turned, placed(use.drawn.base, use.drawn.bold))
+  })
+
+  order = pair_components(light, bold) else panic("the names are the same")
+  expect order == pair_components(renamed(light, bold), renamed(bold, light))
+  expect pair_components(order.map(at => bold[at]), light) == positions(bold.size)
+}
+
 // A glyph of a pixel font that's 5 wide and 7 high, whose pixels are of two kinds.
 fn pixels(slant: Int) -> List<Component> {
   List.filled_by(35, at => Component {

@@ -17,8 +17,8 @@ import ./order {
   no_order_is_closer, order_cost, pair_cost, positions, uneven_row,
 }
 import ./placement {
-  Component, arranges, as_contour, bases, faces_evenly, is_arranged, is_in_place, places_of,
-  uses_keep_their_order,
+  Component, Group, arranges, as_contour, as_paired, bases, evenness_is_mutual, faces_evenly,
+  is_arranged, is_in_place, lines_up_by_group, places_of, uses_keep_their_order,
 }
 import ./repairs { copied_outline, mend_in, plan_repairs }
 import ./report {
@@ -134,7 +134,7 @@ spec fn turns_inside_out(a: Contour, b: Contour) -> Bool {
   not (a.is_open and b.is_open) and (first < 0 < second or second < 0 < first)
 }
 
-// Two uses of one component that have changed places slide through each other on the way.
+// Two uses that are paired together, and have changed places, slide through each other on the way.
 pub proof fn compatible_glyphs_have_no_crossed_components(masters: [Master], as_drawn: AsDrawn) {
   claim if compare_masters(masters, as_drawn) returns report {
     every name in report.compatible {
@@ -162,11 +162,18 @@ pub proof fn compatible_glyphs_have_no_crossed_components(masters: [Master], as_
 spec fn has_no_crossed_uses(reference: [Component], components: [Component]) -> Bool {
   components.size == reference.size and every j in 0..components.size {
     every i in 0..j {
-      components[i].base != components[j].base
+      not are_paired_together(reference, components, i, j)
         or apart(reference[i], components[i]) + apart(reference[j], components[j])
           <= apart(reference[i], components[j]) + apart(reference[j], components[i])
     }
   }
+}
+
+spec fn are_paired_together(a: [Component], b: [Component], i: Int, j: Int) -> Bool {
+  b.get(i) is some(first)
+    and b.get(j) is some(second)
+    and first.base == second.base
+    and (first.facing == second.facing or not faces_evenly(a, b, first.base))
 }
 
 spec fn apart(a: Component, b: Component) -> Int {
@@ -191,15 +198,18 @@ pub proof fn compatible_glyphs_are_mirrored_alike(masters: [Master], as_drawn: A
   }
 }
 
-// An upright use that's paired with a turned one shrinks to a point on the way. A repaired glyph has
-// no mismatch, so a repair never pairs them so either.
+// An upright use that's paired with a turned one shrinks to a point on the way. A repaired glyph
+// has no mismatch, so a repair never pairs them so either.
 pub proof fn matching_uses_face_alike(reference: Outline, outline: Outline, is_as_drawn: Bool) {
   spec (a, b) = (reference.components, outline.components)
 
   claim if compare(reference, outline, is_as_drawn) returns mismatches and mismatches.is_empty() {
-    a.size == b.size
-      and every i in 0..b.size { a[i].facing == b[i].facing or not faces_evenly(a, b, b[i].base) }
+    a.size == b.size and every i in 0..b.size {
+      a[i].facing == b[i].facing or not faces_evenly(a, b, b[i].base)
+    }
   }
+
+  evenness_is_mutual(a, b)
 }
 
 // `mended` is any outline that has the components in the order that was suggested.
@@ -677,16 +687,23 @@ proof fn components_match_in_reverse(a: [Component], b: [Component]) {
   claim if components_match(a, b) { components_match(b, a) }
 
   if not components_match(a, b) { return }
-  prove every base: Text { is_in_place(b, base, places_of(a, base)) } by {
-    in_place_in_reverse(a, b, base)
+  lines_up_in_reverse(as_paired(a, b), as_paired(b, a))
+}
+
+proof fn lines_up_in_reverse(a: [Component], b: [Component]) {
+  require a.size <= max_count, lines_up_by_group(a, b)
+  claim lines_up_by_group(b, a)
+
+  prove every group: Group { is_in_place(b, group, places_of(a, group)) } by {
+    in_place_in_reverse(a, b, group)
   }
 }
 
-proof fn in_place_in_reverse(a: [Component], b: [Component], base: Text) {
-  require a.size <= max_count, is_in_place(a, base, places_of(b, base))
-  claim is_in_place(b, base, places_of(a, base))
+proof fn in_place_in_reverse(a: [Component], b: [Component], group: Group) {
+  require a.size <= max_count, is_in_place(a, group, places_of(b, group))
+  claim is_in_place(b, group, places_of(a, group))
 
-  in_order_in_reverse(places_of(a, base), places_of(b, base))
+  in_order_in_reverse(places_of(a, group), places_of(b, group))
 }
 
 proof fn in_order_in_reverse(a: [Directed], b: [Directed]) {
@@ -709,13 +726,17 @@ proof fn matching_uses_are_uncrossed(reference: Outline, outline: Outline, is_as
   }
 
   if not is_arranged(a, b) { return }
+  evenness_is_mutual(a, b)
   prove every j in 0..b.size {
     every i in 0..j {
-      b[i].base != b[j].base
+      not are_paired_together(a, b, i, j)
         or apart(a[i], b[i]) + apart(a[j], b[j]) <= apart(a[i], b[j]) + apart(a[j], b[i])
     }
   } by {
-    if b[i].base == b[j].base { uses_keep_their_order(a, b, i, j) }
+    if are_paired_together(a, b, i, j) {
+      uses_keep_their_order(as_paired(a, b), as_paired(b, a), i, j)
+    }
+
     cost_is_how_far_apart(a[i], b[i])
   }
 }
@@ -911,11 +932,14 @@ proof fn components_match_themselves(components: [Component]) {
   require components.size <= max_count
   claim components_match(components, components)
 
-  prove every base: Text {
-    is_in_order(places_of(components, base), places_of(components, base))
+  paired = as_paired(components, components)
+  prove every group: Group {
+    is_in_order(places_of(paired, group), places_of(paired, group))
   } by {
-    in_order_with_themselves(places_of(components, base))
+    in_order_with_themselves(places_of(paired, group))
   }
+
+  prove lines_up_by_group(paired, paired)
 }
 
 proof fn in_order_with_themselves(contours: [Directed]) {
