@@ -81,6 +81,21 @@ test "a glyph file that's removed after it was compared is an error" {
   expect write_copies(survey(["Bold"], "out"), plan) fails CopyError.changed("Bold")
 }
 
+test "a glyph that's added once the folders have been listed is an error" {
+  save_masters()
+  expect repair(() => Fs.write_file("Bold/a.glif", "<glyph name='a'/>")) fails CopyError.changed(
+    "Bold"
+  )
+  expect io.list_names(".") == ["Bold", "Light"]
+}
+
+test "a glyph that's saved over another's file is an error" {
+  save_masters()
+  Fs.write_file("Bold/a.glif", "<glyph name='a'/>")
+  expect repair(() => Fs.write_file("Bold/a.glif", square(1))) fails CopyError.changed("Bold")
+  expect io.list_names(".") == ["Bold", "Light"]
+}
+
 test "a destination that appears meanwhile isn't replaced, even if it's empty" {
   save_masters()
   expect repair(() => io.make_folders("out")) fails CopyError.destination_exists("out")
