@@ -21,6 +21,7 @@ None.
 15. A glyph that I haven't listed to be taken as drawn has the same mismatches, and gets the same repairs, as without the list.
 16. Listing a glyph never makes a compatible glyph incompatible.
 17. A listed glyph's files are the same byte for byte in the copies.
+18. When a repair succeeds, checking the copies gives its report, and no glyph that I saved before its master was copied is left out.
 
 ## Other rules
 - Components, and open against closed, are compared. Anchors aren't.
@@ -58,5 +59,5 @@ None.
 - Only the glyph files that the check reads are repaired. If a link gives one a second path in its master, as in another layer, the copy at that path isn't repaired.
 - A reversed point whose type stays the same keeps it as it's written. A new type is written plainly, between the old quotes.
 - A copied file or folder has its source's permissions, less the umask, and its owner can always change it. Times, owners and extended attributes aren't copied.
-- If a master gains or loses a glyph file, or an outline is edited, between being compared and being copied, that's an error, since the report wouldn't be true of the copies.
+- If a master gains or loses a glyph or a glyph file, or an outline is edited, between being compared and being copied, that's an error. The masters are looked at again once the last one has been copied, so a change to an earlier one up to then is an error too. Saving a glyph with the same name and outline isn't, and nor is changing another kind of file, though the copy may then have the earlier bytes.
 - The copies are put together in a folder beside the destination, whose name begins with `.unfinished-repair-`. That's left behind if the process is killed or the power fails, or with a line on standard error if the disk won't let it be removed. It's never in a later repair's way.

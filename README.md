@@ -113,7 +113,7 @@ println!("{} glyphs are left to fix by hand", repaired.report.incompatible.len()
 | `InsideMaster` | The destination would be inside a master, even by way of a link |
 | `SameName`, `NoName` | Two copies would have one name, or a master's path has no last part, or that's `.` or `..` |
 | `BrokenLink`, `CircularLink`, `NotFileOrFolder` | A master holds something that can't be copied |
-| `Changed` | A master's glyphs were edited during the call |
+| `Changed` | A master gained, lost or changed a glyph during the call. One that's saved once all the copies are made may go unnoticed |
 | `Unwritable` | The destination, or something in it, can't be written |
 
 **Limits.** Review the repairs before you use them:
@@ -179,10 +179,10 @@ A *direction* is the sign of the library's formula for a contour's area. That th
 - A repaired glyph has no mismatch in its copy. That's checked on every call, and a glyph that would have one is left as it is.
 - The report that's returned is the comparison of the planned outlines.
 
-**That the files on the disk match the plan isn't proved.** Each glyph file's new text is checked against the plan on every call, and the rest is only tested. If you add or replace a glyph file during a repair, the copy can lack a glyph with no error (see REVIEWS.md). Of the writing, just this is proved:
+**That the files on the disk match the plan isn't proved.** Each glyph file's new text is checked against the plan on every call, and the rest is only tested. Of the writing, just this is proved:
 - That check only accepts a text that parses to the planned outline. The text is the source's own unless the glyph has a repair.
 - Files are only changed by the calls that make a folder, make and fill a new file, sync, rename without replacing, and clean up.
-- The destination is only given its name once the copying and the sync have ended without an error, and the call can't fail after that.
+- The destination is only given its name once the copying, a second look at each master's glyph files and the sync have ended without an error, and the call can't fail after that.
 
 **The whole library** never panics, whatever the files hold, and parsing a file and comparing the masters both come to an end. That doesn't cover running out of memory, a disk that never answers, or the generated Rust crate. Nor does it limit the time. Even a glyph that passes can take time with the square of its number of points, or of its uses of one component. If its contours or those uses are out of order, don't fit where they stand, or have changed places in height, memory can grow with the square of their number, and time with the cube.
 
@@ -199,6 +199,7 @@ A *direction* is the sign of the library's formula for a contour's area. That th
 - That a repair keeps what the parser passes over: fractions of a unit, a point's other attributes, a component's scales, comments, anchors and line ends.
 - That a listed glyph's files are the same byte for byte in the copies, and how the command reads its options.
 - That the files which are written hold the planned outlines, so that checking the copies gives the repair's report.
+- That a glyph which is saved during a repair is never left out without an error. The tests make each kind of change between any two of the call's turns.
 - That each copy holds all of its master, byte for byte, and that a wrong destination, name or link is refused.
 - That the masters stay as they were, and that the destination is whole or nothing is left. The tests fail each call of the disk in turn, cut the power, drop the call at each stage, and run several at once. slow/largest.sh, which takes over a minute, repairs two masters of 65,535 glyphs, and drops a call that has written half a million files.
 

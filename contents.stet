@@ -52,6 +52,41 @@ pub fn list_contents(master: Str) -> List<Entry> fails ReadError | CopyError {
   entries
 }
 
+// Returns the glyph files among `entries` that have been saved since they were listed, or none if
+// the master no longer has just those glyph files.
+pub fn saved_since(master: Str, entries: [Entry]) -> List<Entry>? fails ReadError {
+  claim never uses files except [files.read]
+
+  folder = path_in(master, layer_name(names_if_any(master)) else "")
+  names = names_if_any(folder).filter(name => is_glyph_file(name))
+  listed = entries.filter(entry => entry.holds_glyph)
+  if names.size != listed.size { return none }
+
+  var saved = List<Entry>()
+  for at, entry in listed {
+    if not tasks.yield_now() { fail ReadError.canceled }
+
+    path = path_in(master, entry.below)
+    if path != inside(folder, names[at]) { return none }
+
+    found = file_details.metadata(system.any_path(path), follow: true) catch e {
+      fail unreadable(path, e)
+    }
+
+    now = Metadata { ..try found, accessed: entry.details.accessed }
+    if now != entry.details { saved.push(entry) }
+  }
+
+  saved
+}
+
+fn names_if_any(folder: Str) -> List<Text> {
+  io.list_names(system.any_path(folder)) catch e {
+    if e.reason is :missing | :not_folder { return [] }
+    fail unreadable(folder, e)
+  }
+}
+
 pub fn path_in(folder: Str, below: Str) -> Text {
   if below.is_empty() { folder } else { inside(folder, below) }
 }

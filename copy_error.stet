@@ -13,7 +13,7 @@ pub type CopyError =
   | circular_link(path: Text)
   // It's a pipe, a socket or a device.
   | not_file_or_folder(path: Text)
-  // The master's glyph files were edited after they'd been compared.
+  // The master's glyph files were added, removed or edited after they'd been compared.
   | changed(path: Text)
   | unwritable(path: Text, reason: Text)
 

@@ -62,7 +62,7 @@ fn save(kind: Save, master: Str, name: Str) {
     :moved => io.rename(system.any_path(path), system.any_path(other))
     :duplicated => Fs.write_file(path, triangle(if name == "a" { "b" } else { "a" }))
     :renamed => Fs.write_file(path, triangle("new"))
-    :redrawn => Fs.write_file(path, triangle(name, top: -90))
+    :redrawn => Fs.write_file(path, triangle(name, top: 80))
     :damaged => Fs.write_file(path, "<glyph")
     :spaced => Fs.write_file(path, triangle(name) + "\n")
   }

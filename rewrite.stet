@@ -13,15 +13,19 @@ pub data Stale {}
 // The mismatches that were mended in one master, by the name of the glyph.
 pub type Mends = Map<Text, List<Mismatch>>
 
-// Returns what the copy of a glyph file holds. `planned` is its master's outlines, once they're
-// mended. The text is parsed again, so nothing is written that the plan doesn't describe.
-pub fn copied_text(source: Str, planned: Master, mends: Mends) -> Text fails Stale {
+// What the copy of a glyph file holds, and the name of its glyph.
+pub data Copied { name: Text, text: Text }
+
+// `planned` is the outlines of the file's master, once they're mended. The text is parsed again, so
+// nothing is written that the plan doesn't describe.
+pub fn copy_glyph(source: Str, planned: Master, mends: Mends) -> Copied fails Stale {
   claim if succeeds {
     glif.parse(source) returns before
-      and glif.parse(result) returns after
+      and glif.parse(result.text) returns after
       and after.name == before.name
+      and result.name == before.name
       and planned.get(after.name) == after.outline
-      and (mends.has(before.name) or result == source)
+      and (mends.has(before.name) or result.text == source)
   }
 
   {
@@ -29,12 +33,12 @@ pub fn copied_text(source: Str, planned: Master, mends: Mends) -> Text fails Sta
     outline = planned.get(glyph.name) else fail Stale {}
     mended = mends.get(glyph.name) else {
       if glyph.outline != outline { fail Stale {} }
-      return source
+      return Copied { name: glyph.name, text: source }
     }
 
     text = rewrite(source, mended)
     if glif.parse(text) != glif.Glyph { name: glyph.name, outline } { fail Stale {} }
-    text
+    Copied { name: glyph.name, text }
   } catch Invalid(_) {
     fail Stale {}
   }

@@ -15,9 +15,9 @@ fn box(left: Int, bottom: Int, right: Int, top: Int) -> List<Text> {
 fn copy_of(source: Str, reference: Str, compared: Str) -> Text {
   glyph = glif.parse(compared)
   mended = mend(glif.parse(reference).outline, glyph.outline)
-    else return copied_text(source, Map.of_pairs([(glyph.name, glyph.outline)]), Mends())
+    else return copy_glyph(source, Map.of_pairs([(glyph.name, glyph.outline)]), Mends()).text
   planned = Map.of_pairs([(glyph.name, mended.outline)])
-  copied_text(source, planned, Map.of_pairs([(glyph.name, mended.mismatches)]))
+  copy_glyph(source, planned, Map.of_pairs([(glyph.name, mended.mismatches)])).text
 }
 
 fn repaired(reference: Str, source: Str) -> Text { copy_of(source, reference, compared: source) }

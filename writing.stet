@@ -4,13 +4,13 @@ import file_details
 import io
 import system
 import tasks
-import ./contents { Entry, path_in }
+import ./contents { Entry, path_in, saved_since }
 import ./copy_error { CopyError }
 import ./destination { Destination, Source }
 import ./folder { ReadError, inside, unreadable }
 import ./repairs { Plan }
 import ./report { Master }
-import ./rewrite { Mends, copied_text }
+import ./rewrite { Copied, Mends, copy_glyph }
 
 // The copies are made in a new hidden folder beside the destination. Once they're whole, one rename
 // gives it the destination's name.
@@ -35,6 +35,8 @@ pub fn write_copies(destination: Destination, plan: Plan) fails ReadError | Copy
   claim before io.rename_new(_, _, _) {
     Draft.copy_master never failed
       and Draft.copy_master.calls.size == destination.sources.size
+      and confirm_glyphs never failed
+      and confirm_glyphs.calls.size == destination.sources.size
       and io.Folder.sync_tree returned _
   }
 
@@ -43,9 +45,13 @@ pub fn write_copies(destination: Destination, plan: Plan) fails ReadError | Copy
   {
     hidden = HiddenFolder.make(destination.parent)
     draft = Draft { folder: io.Folder.open_to_edit(hidden.path), destination: destination.path }
+    var files = List<GlyphFiles>()
     for at, source in destination.sources {
-      mends = Map.of(plan.repairs.filter(r => r.master == at), r => (r.name, r.mended))
-      draft.copy_master(source, plan.copies[at], mends)
+      files.push(draft.copy_master(source, plan.copies[at], mends_of(plan, at)))
+    }
+
+    for at, source in destination.sources {
+      confirm_glyphs(source, files[at], plan.copies[at], mends_of(plan, at))
     }
 
     // Nothing is synced after the rename, since a failure then would leave the destination behind.
@@ -82,43 +88,64 @@ fn discard(path: Path) {
   }
 }
 
+fn mends_of(plan: Plan, master: Size) -> Mends {
+  Map.of(plan.repairs.filter(r => r.master == master), r => (r.name, r.mended))
+}
+
+// The path below a master's folder that each glyph was copied from, by the glyph's name.
+type GlyphFiles = Map<Text, Text>
+
 // The folder that will become the destination. Errors name what's in it by the paths it will have.
 type Draft { folder: io.Folder, destination: Text }
 
-fn Draft.copy_master(self, source: Source, planned: Master, mends: Mends) {
+fn Draft.copy_master(self, source: Source, planned: Master, mends: Mends) -> GlyphFiles {
   if source.entries.count(entry => entry.holds_glyph) != planned.size {
     fail CopyError.changed(source.folder)
   }
 
+  var files = GlyphFiles()
   for entry in source.entries {
     fail_if_canceled()
 
     (from, to) = (path_in(source.folder, entry.below), path_in(source.name, entry.below))
-    @copy_entry(entry, from, to, planned, mends) catch io.Error(e) {
+    glyph = @copy_entry(entry, from, to, planned, mends) catch io.Error(e) {
       fail_to_write(inside(@destination, to), e)
     }
+
+    if glyph is some(name) { files[name] = entry.below }
   }
+
+  // If two files now hold one glyph, another has been lost.
+  if files.size != planned.size { fail CopyError.changed(source.folder) }
+  files
 }
 
-// A failure to write is an `io.Error`, and a failure to read never is.
-fn Draft.copy_entry(self, entry: Entry, from: Str, to: Str, planned: Master, mends: Mends) {
+// Returns the name of the glyph that it holds, if any. A failure to write is an `io.Error`, and a
+// failure to read never is.
+fn Draft.copy_entry(
+  self,
+  entry: Entry,
+  from: Str,
+  to: Str,
+  planned: Master,
+  mends: Mends,
+) -> Text? {
   // What's private stays so, but the copy of what's read-only can be edited and removed.
   permissions = entry.details.mode & 0o777
   if entry.details.kind is :folder {
     // A disk that ignores case would otherwise merge two folders.
     if @folder.exists(to) { fail @folder.error(to, :exists) }
-    return @folder.make_folders(to, mode: permissions | 0o700, durable: false)
+    @folder.make_folders(to, mode: permissions | 0o700, durable: false)
+    return none
   }
 
-  original = file_details.open_regular_file(system.any_path(from)) catch e {
-    fail unreadable(from, e)
-  }
-
+  original = open_original(from)
   file = @folder.create_new(to, replacing: none, mode: permissions | 0o600)
+  var name: Text? = none
   if entry.holds_glyph {
-    bytes = original.read_all() catch e { fail unreadable(from, e) }
-    source = bytes.utf8() else fail CopyError.changed(from)
-    file.add(copied_text(source, planned, mends) catch _ { fail CopyError.changed(from) })
+    copied = read_as_planned(original, from, planned, mends)
+    file.add(copied.text)
+    name = copied.name
   } else {
     original.read_with(f: piece => {
       fail_if_canceled()
@@ -129,6 +156,30 @@ fn Draft.copy_entry(self, entry: Entry, from: Str, to: Str, planned: Master, men
   }
 
   file.close()
+  name
+}
+
+// A glyph that's saved once its folder has been listed, or its file copied, would be missing from
+// the copy, though the copy's list of contents may name it.
+fn confirm_glyphs(source: Source, files: GlyphFiles, planned: Master, mends: Mends) {
+  saved = saved_since(source.folder, source.entries) else fail CopyError.changed(source.folder)
+  for entry in saved {
+    fail_if_canceled()
+
+    from = path_in(source.folder, entry.below)
+    glyph = read_as_planned(open_original(from), from, planned, mends)
+    if files.get(glyph.name) != entry.below { fail CopyError.changed(from) }
+  }
+}
+
+fn open_original(path: Str) -> io.File {
+  file_details.open_regular_file(system.any_path(path)) catch e { fail unreadable(path, e) }
+}
+
+fn read_as_planned(original: io.File, path: Str, planned: Master, mends: Mends) -> Copied {
+  bytes = original.read_all() catch e { fail unreadable(path, e) }
+  source = bytes.utf8() else fail CopyError.changed(path)
+  copy_glyph(source, planned, mends) catch _ { fail CopyError.changed(path) }
 }
 
 // Reads and writes block the caller's thread, so its executor gets a turn between them.
