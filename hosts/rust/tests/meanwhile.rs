@@ -1,27 +1,26 @@
 //! Changes the masters and the folders around a repair, between two of its polls.
 
+use std::env::set_current_dir;
 use std::fs;
 use std::future::Future;
 use std::path::{Path, PathBuf};
 use std::pin::Pin;
-use std::sync::Arc;
+use std::sync::{Arc, Mutex};
 use std::task::{Context, Poll, Wake, Waker};
-use stet_fontmasters::{repair_masters, stet};
+use stet_fontmasters::{check_masters, repair_masters, stet};
 use stet_fontmasters::{CopyError, RepairMastersFailure, Repaired};
-
-const GLYPHS: usize = 5_000;
 
 /// A folder with the UFOs Light and Bold in it, which is removed when this is dropped.
 struct Desk(PathBuf);
 
 impl Desk {
-    fn new(test: &str) -> Desk {
+    fn new(test: &str, glyphs: usize) -> Desk {
         let name = format!("meanwhile-{test}-{}", std::process::id());
         let desk = Desk(Path::new(env!("CARGO_TARGET_TMPDIR")).join(name));
         for master in ["Light", "Bold"] {
             fs::create_dir_all(desk.path(&format!("{master}/glyphs"))).unwrap();
             fs::write(desk.path(&format!("{master}/metainfo.plist")), "").unwrap();
-            let names: Vec<String> = (0..GLYPHS).map(|at| format!("g{at:04}")).collect();
+            let names: Vec<String> = (0..glyphs).map(|at| format!("g{at:04}")).collect();
             desk.save(master, &names);
         }
         desk
@@ -56,6 +55,15 @@ impl Desk {
         let mut names: Vec<String> = entries.map(|entry| name(entry.unwrap())).collect();
         names.sort();
         names
+    }
+
+    /// Checks that the folder holds both masters' copies, with this many glyphs, and removes it.
+    #[track_caller]
+    fn take_copies(&self, folder: &str, glyphs: usize) {
+        let copies = ["Light", "Bold"].map(|master| self.path(&format!("{folder}/{master}")));
+        let report = stet::block_on(check_masters(&copies)).unwrap();
+        assert_eq!(report.compatible.len(), glyphs);
+        fs::remove_dir_all(self.path(folder)).unwrap();
     }
 
     /// Polls the repair until its hidden folder is in `folder`, and returns that one's name.
@@ -105,7 +113,7 @@ fn copy_error(repair: Repair) -> CopyError {
 
 #[test]
 fn a_glyph_that_is_saved_during_a_repair_is_not_lost() {
-    let desk = Desk::new("saved");
+    let desk = Desk::new("saved", 5_000);
     let glyph = |name: &str| desk.path(&format!("Bold/glyphs/{name}.glif"));
     let add = || desk.save("Bold", &["new".to_string()]);
     let overwrite = || assert!(fs::copy(glyph("g0000"), glyph("g0001")).is_ok());
@@ -118,5 +126,33 @@ fn a_glyph_that_is_saved_during_a_repair_is_not_lost() {
         let path = desk.path("Bold");
         assert_eq!(copy_error(repair), CopyError::Changed { path });
         assert_eq!(desk.names("."), ["Bold", "Light"]);
+    }
+}
+
+/// The tests share one process, so they take turns with its working folder.
+static WORKING_FOLDER: Mutex<()> = Mutex::new(());
+
+#[test]
+fn a_relative_destination_stays_where_it_was_when_the_call_began() {
+    let _turn = WORKING_FOLDER.lock();
+    let desk = Desk::new("working", 5_000);
+    for folder in ["first", "other"] {
+        fs::create_dir(desk.path(folder)).unwrap();
+    }
+
+    for (next, is_late) in [("other", false), ("Bold", false), ("Bold", true)] {
+        set_current_dir(desk.path("first")).unwrap();
+        let mut repair = start(desk.masters(), "fixed");
+        assert!(poll(&mut repair).is_pending());
+        if is_late {
+            desk.await_hidden("first", &mut repair);
+        }
+
+        set_current_dir(desk.path(next)).unwrap();
+        stet::block_on(repair).unwrap();
+        assert_eq!(desk.names("other"), [""; 0]);
+        assert_eq!(desk.names("Bold"), ["glyphs", "metainfo.plist"]);
+        assert_eq!(desk.names("first"), ["fixed"]);
+        desk.take_copies("first/fixed", 5_000);
     }
 }
