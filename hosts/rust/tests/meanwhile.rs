@@ -156,3 +156,84 @@ fn a_relative_destination_stays_where_it_was_when_the_call_began() {
         desk.take_copies("first/fixed", 5_000);
     }
 }
+
+/// Polls the repair this many times, and returns its outcome if that's enough.
+fn run_for(polls: usize, repair: &mut Repair) -> Option<Outcome> {
+    (0..polls).find_map(|_| match poll(repair) {
+        Poll::Ready(outcome) => Some(outcome),
+        Poll::Pending => None,
+    })
+}
+
+/// Calls `check` with the outcome of a repair whose working folder goes from `first` to `next`,
+/// for each number of polls that this can come after.
+fn whenever_it_moves(first: &str, next: &str, start: impl Fn() -> Repair, check: impl Fn(Outcome)) {
+    let _turn = WORKING_FOLDER.lock();
+    for polls in 1.. {
+        set_current_dir(first).unwrap();
+        let mut repair = start();
+        if let Some(outcome) = run_for(polls, &mut repair) {
+            return check(outcome);
+        }
+
+        set_current_dir(next).unwrap();
+        check(stet::block_on(repair));
+    }
+}
+
+#[test]
+fn whenever_the_working_folder_changes_the_destination_is_all_that_is_new() {
+    let desk = Desk::new("moments", 200);
+    for folder in ["first/glyphs", "other"] {
+        fs::create_dir_all(desk.path(folder)).unwrap();
+    }
+
+    for (next, destination) in [
+        ("Bold", "fixed"),
+        ("Bold", "./glyphs/fixed/"),
+        ("other", "glyphs/../fixed"),
+    ] {
+        let repair = || start(desk.masters(), destination);
+        whenever_it_moves(&desk.path("first"), &desk.path(next), repair, |outcome| {
+            outcome.unwrap();
+            assert_eq!(desk.names("Bold"), ["glyphs", "metainfo.plist"]);
+            assert_eq!(desk.names("Bold/glyphs").len(), 201);
+            desk.take_copies(&format!("first/{destination}"), 200);
+            assert_eq!(desk.names("first"), ["glyphs"]);
+            assert_eq!(desk.names("first/glyphs"), [""; 0]);
+            assert_eq!(desk.names("other"), [""; 0]);
+        });
+    }
+}
+
+#[test]
+fn whenever_the_working_folder_changes_a_wrong_destination_is_refused_as_it_was_written() {
+    let desk = Desk::new("refusals", 200);
+    fs::create_dir_all(desk.path("other/nowhere")).unwrap();
+    for (destination, reason) in [
+        ("Light/", "the destination already exists"),
+        ("nowhere/out", "the folder that would hold"),
+        ("Bold/out", "the destination would be inside the master"),
+    ] {
+        let repair = || start(desk.masters(), destination);
+        whenever_it_moves(&desk.path("."), &desk.path("other"), repair, |outcome| {
+            let message = outcome.unwrap_err().to_string();
+            assert!(
+                message.starts_with(&format!("{destination}: {reason}")),
+                "{message}"
+            );
+        });
+    }
+}
+
+/// The masters' paths then lead to the twins, which the destination isn't inside.
+#[test]
+fn a_master_is_not_written_in_if_the_new_working_folder_has_its_twin() {
+    let (desk, twin) = (Desk::new("original", 200), Desk::new("twin", 200));
+    let repair = || start(["Light", "Bold"].map(String::from), "Bold/out");
+    whenever_it_moves(&desk.path("."), &twin.path("."), repair, |outcome| {
+        assert!(outcome.is_err());
+        assert_eq!(desk.names("Bold"), ["glyphs", "metainfo.plist"]);
+        assert_eq!(twin.names("Bold"), ["glyphs", "metainfo.plist"]);
+    });
+}
