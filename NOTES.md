@@ -55,6 +55,7 @@ None.
 - A repair reads the masters before it looks at anything else, so the check's error comes first if there are several.
 - The command's options end at its first master. An `--as-drawn` after that is taken for a folder, as is a second `--repair`. But one with nothing after it always gets the usage.
 - A destination is also inside a master if it's in a folder that one of the master's links leads to. It may end in slashes.
+- If the working folder has changed by the time that a repair lists a master with a relative path, that's the error for a master that changed, unless the path can't be read. If the first working folder can't be reached from the root, a relative destination is an error once it has changed.
 - A link leads round in a circle if it never reaches anything, or if it reaches a folder that the link can be found from again. Several links may lead to one file or folder, and each gets a copy of its own.
 - Only the glyph files that the check reads are repaired. If a link gives one a second path in its master, as in another layer, the copy at that path isn't repaired.
 - A reversed point whose type stays the same keeps it as it's written. A new type is written plainly, between the old quotes.

@@ -103,6 +103,8 @@ println!("{} glyphs are left to fix by hand", repaired.report.incompatible.len()
 
 **What's written.** Each copy is a folder in the destination, named by the last part of its master's path. It holds all that the master's folder does, at any depth, and a link is copied as the file or folder that it leads to. In a repaired file, points, contours and components move whole, each into the place of another of its kind, and only a reversed point's type changes. Every other byte stays, as do all the other files.
 
+**Relative paths.** A relative destination means the place that it named when the call began to run, which is at its first poll, whatever the working folder becomes. A master's relative path doesn't survive such a change, in a check or a repair. The call may then fail, or read what the path has come to name, so give the masters' absolute paths if your tool changes its working folder.
+
 **What's returned.** `repairs` is sorted by the bytes of the glyph's name, and then by master. Each one's `mended` has the mismatches, numbered and ordered as the check gave them. A reversed contour's rotation comes just after its direction, and counts from the reversed contour. `report` is the one that checking the copies would give.
 
 **Errors.** The destination appears whole or not at all, even if the call is dropped, and an error leaves nothing behind. Dropping the call holds up its thread until what it had written is removed. A `RepairMastersFailure` is either a `ReadError`, for a master that the check refuses or anything else that can't be read, or one of these:
@@ -201,6 +203,7 @@ A *direction* is the sign of the library's formula for a contour's area. That th
 - That the files which are written hold the planned outlines, so that checking the copies gives the repair's report.
 - That a glyph which is saved during a repair is never left out without an error. The tests make each kind of change between any two of the call's turns.
 - That each copy holds all of its master, byte for byte, and that a wrong destination, name or link is refused.
+- That a relative destination stays where it was. The Rust tests change the working folder after each poll in turn.
 - That the masters stay as they were, and that the destination is whole or nothing is left. The tests fail each call of the disk in turn, cut the power, drop the call at each stage, and run several at once. slow/largest.sh, which takes over a minute, repairs two masters of 65,535 glyphs, and drops a call that has written half a million files.
 
 The outlines in the tests are made up, and none came from a font editor.

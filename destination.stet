@@ -7,25 +7,32 @@ import unix { Metadata }
 import ./contents { Entry, list_contents }
 import ./copy_error { CopyError }
 import ./folder { ReadError }
+import ./working_folder { WorkingFolder }
 
-// `path` didn't exist when it was looked at, and `parent` is the folder that will hold it.
-pub data Destination { path: Text, parent: Text, sources: List<Source> }
+// `path` didn't exist when it was looked at, and `parent` is the folder that will hold it. Neither
+// depends on the working folder. Errors give the path as it was `written`.
+pub data Destination { written: Text, path: Text, parent: Text, sources: List<Source> }
 
 // A master's folder, the name of its copy, and all that it holds.
 pub data Source { folder: Text, name: Text, entries: List<Entry> }
 
-pub fn survey(folders: [Text], destination: Str) -> Destination fails ReadError | CopyError {
+// `working` is the working folder that the call began in.
+pub fn survey(folders: [Text], destination: Str, working: WorkingFolder) -> Destination
+    fails ReadError | CopyError {
   claim never uses files except [files.read]
   claim if succeeds { result.sources.size == folders.size }
 
   names = copy_names(folders)
 
   // With a slash at its end, a broken link or a file would seem not to be there.
-  path = without_end_slashes(destination)
-  if details_of(path, follow: false) is not none { fail CopyError.destination_exists(destination) }
+  written = without_end_slashes(destination)
+  if details_of(written, working, follow: false) is not none {
+    fail CopyError.destination_exists(destination)
+  }
 
-  parent: Text = if path.cut_last('/') is (above, some(_)) { "{above}/" } else { "." }
-  holder = details_of(parent, follow: true) else fail CopyError.no_parent(destination)
+  above: Text = if written.cut_last('/') is (start, some(_)) { "{start}/" } else { "." }
+  holder = details_of(above, working, follow: true) else fail CopyError.no_parent(destination)
+  (path, parent) = (resolve(written, working), resolve(above, working))
 
   var sources = List<Source>()
   for at, folder in folders {
@@ -35,10 +42,13 @@ pub fn survey(folders: [Text], destination: Str) -> Destination fails ReadError 
       fail CopyError.inside_master(path: destination, master: folder)
     }
 
+    // Otherwise they could be another folder's, and the destination might be inside the real one.
+    if not working.still_applies_to(folder) { fail CopyError.changed(folder) }
+
     sources.push(Source { folder, name: names[at], entries })
   }
 
-  Destination { path, parent, sources }
+  Destination { written, path, parent, sources }
 }
 
 fn copy_names(folders: [Text]) -> List<Text> {
@@ -63,8 +73,12 @@ fn without_end_slashes(path: Str) -> Str {
   if trimmed.is_empty() { path } else { trimmed }
 }
 
-fn details_of(path: Str, follow: Bool) -> Metadata? {
-  file_details.metadata(system.any_path(path), follow) catch e {
+fn resolve(path: Str, working: WorkingFolder) -> Text {
+  working.resolve(path) else fail CopyError.unwritable(path, reason: "the working folder changed")
+}
+
+fn details_of(path: Str, working: WorkingFolder, follow: Bool) -> Metadata? {
+  file_details.metadata(system.any_path(resolve(path, working)), follow) catch io.Error(e) {
     fail CopyError.unwritable(path, reason: "{e.reason}")
   }
 }

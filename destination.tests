@@ -8,7 +8,7 @@ fn link(path: Str, target: Str) {
 
 fn refusal(destination: Str) -> Text {
   for folder in ["Light", "Bold"] { Fs.write_file("{folder}/sub/a.png", "") }
-  _ = survey(["Light", "Bold"], destination) catch e { return "{e}" }
+  _ = survey(["Light", "Bold"], destination, WorkingFolder.now()) catch e { return "{e}" }
   "accepted"
 }
 

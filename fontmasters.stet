@@ -9,6 +9,7 @@ import ./destination { survey }
 import ./folder { ReadError, read_master }
 import ./repairs { Repair, plan_repairs }
 import ./report { AsDrawn, Master, Report, compare_masters }
+import ./working_folder { WorkingFolder }
 import ./writing { write_copies }
 
 // Reads each master's .glif files, and compares every glyph across the masters. A folder is either
@@ -54,14 +55,16 @@ pub data Repaired { repairs: List<Repair>, report: Report }
 
 // Makes the folder `destination`, with a copy of each master's folder in it. A glyph is repaired
 // there if following the check's suggestions leaves it with no mismatch. The masters aren't
-// changed, and the destination appears whole or not at all.
+// changed, and the destination appears whole or not at all. If it's relative, that's to the working
+// folder that the call begins to run in.
 export fn repair_masters(folders: [Text], destination: Str) waits -> Repaired
     fails ReadError | CopyError {
   claim never uses files except [files.read, write_copies]
   claim write_copies.calls.size <= 1
   claim if succeeds { is_repair_of(folders, [], result) }
 
-  write_repaired(folders, read_masters(folders), destination, AsDrawn())
+  working = WorkingFolder.now()
+  write_repaired(folders, read_masters(folders), destination, working, AsDrawn())
 }
 
 // The same repair, except that the glyphs named in `as_drawn` are copied as they are, whatever is
@@ -77,10 +80,11 @@ export fn repair_masters_as_drawn(
 
   // An unknown name comes after any error in reading the masters, and before any about the copies.
   claim before known_names(masters, names) { were_read(folders, masters) and names == as_drawn }
-  claim before survey(_, _) { known_names returned _ }
+  claim before survey(_, _, _) { known_names returned _ }
 
+  working = WorkingFolder.now()
   masters = read_masters(folders)
-  write_repaired(folders, masters, destination, known_names(masters, as_drawn))
+  write_repaired(folders, masters, destination, working, known_names(masters, as_drawn))
 }
 
 // True if what's planned is for just these folders' masters, with just this list, and it's what is
@@ -101,11 +105,12 @@ fn write_repaired(
   folders: [Text],
   masters: [Master],
   destination: Str,
+  working: WorkingFolder,
   as_drawn: AsDrawn,
 ) -> Repaired {
   proved require masters.size == folders.size
 
-  place = survey(folders, destination)
+  place = survey(folders, destination, working)
   plan = plan_repairs(masters, as_drawn)
   report = compare_masters(plan.copies, as_drawn)
   write_copies(place, plan)

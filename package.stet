@@ -3,5 +3,5 @@ stet 55
 limits
   may read anything
   may edit anything
-  only folder, contents, destination, writing may use files.read, system.any_path
+  only folder, contents, working_folder, destination, writing may use files.read, system.any_path
   only writing may use files except files.read

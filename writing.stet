@@ -44,7 +44,7 @@ pub fn write_copies(destination: Destination, plan: Plan) fails ReadError | Copy
 
   {
     hidden = HiddenFolder.make(destination.parent)
-    draft = Draft { folder: io.Folder.open_to_edit(hidden.path), destination: destination.path }
+    draft = Draft { folder: io.Folder.open_to_edit(hidden.path), destination: destination.written }
     var files = List<GlyphFiles>()
     for at, source in destination.sources {
       files.push(draft.copy_master(source, plan.copies[at], mends_of(plan, at)))
@@ -59,8 +59,8 @@ pub fn write_copies(destination: Destination, plan: Plan) fails ReadError | Copy
     io.rename_new(hidden.path, system.any_path(destination.path), durable: false)
     hidden.cancel_cleanup()
   } catch io.Error(e) {
-    if e.reason is :exists { fail CopyError.destination_exists(destination.path) }
-    fail_to_write(destination.path, e)
+    if e.reason is :exists { fail CopyError.destination_exists(destination.written) }
+    fail_to_write(destination.written, e)
   }
 }
 

@@ -2,6 +2,7 @@ import system { FakeDisk, FakeLog }
 import ./destination { survey }
 import ./folder { read_master }
 import ./repairs { plan_repairs }
+import ./working_folder { WorkingFolder }
 
 with Fs, Disk, FileInfo, FileControl = FakeDisk.new()
 
@@ -22,7 +23,7 @@ fn save_masters() {
 fn repair(meanwhile: fn() fails io.Error) {
   folders: List<Text> = ["Light", "Bold"]
   plan = plan_repairs(folders.map(read_master))
-  destination = survey(folders, "out")
+  destination = survey(folders, "out", WorkingFolder.now())
   meanwhile()
   write_copies(destination, plan)
 }
@@ -54,6 +55,13 @@ test "the destination is all that's new" {
   expect held_by(".").filter(((path, _)) => not path.starts_with("out")) == before
 }
 
+test "a repair works in a folder that has no path from the root" {
+  save_masters()
+  Disk.real_path.answer_next(:failed(:denied))
+  repair(() => {})
+  expect is_whole() and io.list_names(".") == ["Bold", "Light", "out"]
+}
+
 test "what's private stays so, and what's read-only can be edited in the copy" {
   save_masters()
   file_details.chmod("Bold/o.glif", 0o444)
@@ -78,7 +86,9 @@ test "a glyph file that's removed after it was compared is an error" {
   Fs.write_file("Bold/a.glif", "<glyph name='a'/>")
   plan = plan_repairs([read_master("Bold")])
   io.remove("Bold/a.glif")
-  expect write_copies(survey(["Bold"], "out"), plan) fails CopyError.changed("Bold")
+  expect write_copies(survey(["Bold"], "out", WorkingFolder.now()), plan) fails CopyError.changed(
+    "Bold"
+  )
 }
 
 test "a glyph that's added once the folders have been listed is an error" {
