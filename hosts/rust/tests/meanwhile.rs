@@ -237,3 +237,23 @@ fn a_master_is_not_written_in_if_the_new_working_folder_has_its_twin() {
         assert_eq!(twin.names("Bold"), ["glyphs", "metainfo.plist"]);
     });
 }
+
+#[test]
+fn nothing_is_left_in_a_parent_that_is_renamed_during_a_repair() {
+    let desk = Desk::new("renamed", 5_000);
+    fs::create_dir(desk.path("build")).unwrap();
+    for is_dropped in [false, true] {
+        let mut repair = start(desk.masters(), &desk.path("build/out"));
+        desk.await_hidden("build", &mut repair);
+        fs::rename(desk.path("build"), desk.path("build.old")).unwrap();
+        fs::create_dir(desk.path("build")).unwrap();
+        if is_dropped {
+            drop(repair);
+        } else {
+            assert!(matches!(copy_error(repair), CopyError::Unwritable { .. }));
+        }
+
+        assert_eq!(desk.names("build"), [""; 0]);
+        assert_eq!(desk.names("build.old"), [""; 0]);
+    }
+}
