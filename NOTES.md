@@ -17,7 +17,7 @@ None.
 11. If I put the components in the order suggested, their names come as the reference's do, and no new order is suggested for them.
 12. A repair never changes my outlines. Each contour keeps just the same lines and curves, forward or backward, and no contour or component is lost, gained or altered otherwise.
 13. A repaired glyph has no mismatch in its copy, a compatible glyph stays compatible, and repairing the copies with the same list repairs nothing.
-14. A repair never changes my masters, or any other file that was there before. Its destination appears whole or not at all, even if the call is dropped, and an error leaves nothing behind.
+14. A repair never changes my masters, or any other file that was there before. Its destination appears whole, at the path that I gave, or not at all. An error or a dropped call leaves nothing behind, wherever the unfinished copies have got to. A relative destination means the place that it named when the call began to run.
 15. A glyph that I haven't listed to be taken as drawn has the same mismatches, and gets the same repairs, as without the list.
 16. Listing a glyph never makes a compatible glyph incompatible.
 17. A listed glyph's files are the same byte for byte in the copies.
@@ -61,4 +61,5 @@ None.
 - A reversed point whose type stays the same keeps it as it's written. A new type is written plainly, between the old quotes.
 - A copied file or folder has its source's permissions, less the umask, and its owner can always change it. Times, owners and extended attributes aren't copied.
 - If a master gains or loses a glyph or a glyph file, or an outline is edited, between being compared and being copied, that's an error. The masters are looked at again once the last one has been copied, so a change to an earlier one up to then is an error too. Saving a glyph with the same name and outline isn't, and nor is changing another kind of file, though the copy may then have the earlier bytes.
-- The copies are put together in a folder beside the destination, whose name begins with `.unfinished-repair-`. That's left behind if the process is killed or the power fails, or with a line on standard error if the disk won't let it be removed. It's never in a later repair's way.
+- If the destination's parent is replaced after the repair has looked at it, that's an error, even if no copy has been made yet.
+- The copies are put together in a folder beside the destination, whose name begins with `.unfinished-repair-`. That's left behind if the process is killed or the power fails, or with a line on standard error if the disk won't let it be removed, or it has been moved and the system can't say where to, as on a Linux without /proc. It's never in a later repair's way.

@@ -107,7 +107,7 @@ println!("{} glyphs are left to fix by hand", repaired.report.incompatible.len()
 
 **What's returned.** `repairs` is sorted by the bytes of the glyph's name, and then by master. Each one's `mended` has the mismatches, numbered and ordered as the check gave them. A reversed contour's rotation comes just after its direction, and counts from the reversed contour. `report` is the one that checking the copies would give.
 
-**Errors.** The destination appears whole or not at all, even if the call is dropped, and an error leaves nothing behind. Dropping the call holds up its thread until what it had written is removed. A `RepairMastersFailure` is either a `ReadError`, for a master that the check refuses or anything else that can't be read, or one of these:
+**Errors.** The destination appears whole or not at all, even if the call is dropped, and an error leaves nothing behind. If the unfinished copies are moved, or a folder above them is, the call ends with `Unwritable`, and they're removed from wherever they've got to. Dropping the call holds up its thread until what it had written is removed. A `RepairMastersFailure` is either a `ReadError`, for a master that the check refuses or anything else that can't be read, or one of these:
 
 | `CopyError` | What it means |
 |-|-|
@@ -204,6 +204,6 @@ A *direction* is the sign of the library's formula for a contour's area. That th
 - That a glyph which is saved during a repair is never left out without an error. The tests make each kind of change between any two of the call's turns.
 - That each copy holds all of its master, byte for byte, and that a wrong destination, name or link is refused.
 - That a relative destination stays where it was. The Rust tests change the working folder after each poll in turn.
-- That the masters stay as they were, and that the destination is whole or nothing is left. The tests fail each call of the disk in turn, cut the power, drop the call at each stage, and run several at once. slow/largest.sh, which takes over a minute, repairs two masters of 65,535 glyphs, and drops a call that has written half a million files.
+- That the masters stay as they were, and that the destination is whole or nothing is left. The tests fail each call of the disk in turn, cut the power, drop the call at each stage, move the folders around it between any two turns, and run several at once. slow/largest.sh, which takes over a minute, repairs two masters of 65,535 glyphs, and drops a call that has written half a million files.
 
 The outlines in the tests are made up, and none came from a font editor.

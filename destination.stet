@@ -10,8 +10,15 @@ import ./folder { ReadError }
 import ./working_folder { WorkingFolder }
 
 // `path` didn't exist when it was looked at, and `parent` is the folder that will hold it. Neither
-// depends on the working folder. Errors give the path as it was `written`.
-pub data Destination { written: Text, path: Text, parent: Text, sources: List<Source> }
+// depends on the working folder. `holder` is the folder that `parent` led to, which is in no
+// master. Errors give the path as it was `written`.
+pub data Destination {
+  written: Text,
+  path: Text,
+  parent: Text,
+  holder: Metadata,
+  sources: List<Source>,
+}
 
 // A master's folder, the name of its copy, and all that it holds.
 pub data Source { folder: Text, name: Text, entries: List<Entry> }
@@ -48,7 +55,7 @@ pub fn survey(folders: [Text], destination: Str, working: WorkingFolder) -> Dest
     sources.push(Source { folder, name: names[at], entries })
   }
 
-  Destination { written, path, parent, sources }
+  Destination { written, path, parent, holder, sources }
 }
 
 fn copy_names(folders: [Text]) -> List<Text> {

@@ -171,3 +171,15 @@ test "whenever a folder is moved, the destination is whole where it was asked fo
   hidden = io.walk(".", enter: _ => true).count(entry => entry.name.contains(".unfinished-repair-"))
   expect hidden <= if kind is :copies_replaced { 1 } else { 0 }
 }
+
+test "a parent that can't be listed gets the whole destination, or has nothing left in it" {
+  save_masters()
+  io.make_folders("drop")
+  file_details.chmod("drop", 0o300)
+  is_full = each(false, true)
+  if is_full { Fs.free_bytes = 200 }
+  expect (outcome_of("drop/out") is :repaired(_)) == not is_full
+
+  file_details.chmod("drop", 0o700)
+  expect io.list_names("drop") == if is_full { [] } else { ["out"] }
+}

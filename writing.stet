@@ -2,8 +2,9 @@
 
 import file_details
 import io
-import system
+import system { FileId, OpenFile }
 import tasks
+import unix { FileInfo }
 import ./contents { Entry, path_in, saved_since }
 import ./copy_error { CopyError }
 import ./destination { Destination, Source }
@@ -17,9 +18,10 @@ import ./rewrite { Copied, Mends, copy_glyph }
 pub fn write_copies(destination: Destination, plan: Plan) fails ReadError | CopyError {
   require plan.copies.size == destination.sources.size
 
-  // It only makes what's new, and `discard` is only the cleanup of a folder that it made.
+  // It only makes what's new, and `remove` is only the cleanup of a folder that it made.
   claim never uses files except [
     files.read,
+    FileInfo.open_parent,
     file_details.make_folder,
     io.Folder.open_to_edit,
     io.Folder.make_folders,
@@ -28,7 +30,7 @@ pub fn write_copies(destination: Destination, plan: Plan) fails ReadError | Copy
     io.File.close,
     io.Folder.sync_tree,
     io.rename_new,
-    discard,
+    remove,
   ]
 
   // The destination is the last thing that's made, once all the copies are on the disk.
@@ -43,8 +45,8 @@ pub fn write_copies(destination: Destination, plan: Plan) fails ReadError | Copy
   claim succeeds == (io.rename_new returned _)
 
   {
-    hidden = HiddenFolder.make(destination.parent)
-    draft = Draft { folder: io.Folder.open_to_edit(hidden.path), destination: destination.written }
+    hidden = HiddenFolder.make(destination)
+    draft = Draft { folder: hidden.folder, destination: destination.written }
     var files = List<GlyphFiles>()
     for at, source in destination.sources {
       files.push(draft.copy_master(source, plan.copies[at], mends_of(plan, at)))
@@ -56,7 +58,9 @@ pub fn write_copies(destination: Destination, plan: Plan) fails ReadError | Copy
 
     // Nothing is synced after the rename, since a failure then would leave the destination behind.
     draft.folder.sync_tree()
-    io.rename_new(hidden.path, system.any_path(destination.path), durable: false)
+    from = system.any_path(hidden.path)
+    if not is_at(hidden.folder.handle, hidden.path) { fail io.error(from, :missing) }
+    io.rename_new(from, system.any_path(destination.path), durable: false)
     hidden.cancel_cleanup()
   } catch io.Error(e) {
     if e.reason is :exists { fail CopyError.destination_exists(destination.written) }
@@ -64,28 +68,81 @@ pub fn write_copies(destination: Destination, plan: Plan) fails ReadError | Copy
   }
 }
 
-// A folder that this call has made, and that's removed however the call ends.
-unique type HiddenFolder { path: Path } cleanup discard(path)
+// A folder that this call has made at `path`, and that's removed however the call ends. It's held
+// open, so that it can be found if it's moved, or a folder above it is.
+unique type HiddenFolder { path: Text, folder: io.Folder, id: FileId } cleanup discard(id, path)
 
-fn HiddenFolder.make(parent: Str) -> HiddenFolder {
+fn HiddenFolder.make(destination: Destination) -> HiddenFolder {
   claim if succeeds {
-    any file_details.make_folder(made, _, _) returned _ { made == result.path }
+    any file_details.make_folder(made, _, _) returned _ { made == system.any_path(result.path) }
   }
 
-  path = system.any_path(inside(parent, ".unfinished-repair-{Random.below(1 << 60)}"))
+  name = ".unfinished-repair-{Random.below(1 << 60)}"
+  path = system.any_path(inside(destination.parent, name))
+  parent = match take FileInfo.open_parent(path, :read) {
+    :ok(opened) => opened
+    :failed(reason) => fail io.error(path, reason)
+  }
+
+  // Another folder in the parent's place could be inside a master.
+  if not file_details.metadata_of(parent).is_same_file(destination.holder) {
+    fail io.error(path, :missing)
+  }
+
   file_details.make_folder(path, mode: 0o777, durable: false)
-  HiddenFolder { path }
+  folder = io.Folder.open_to_edit(path) catch e {
+    if whereabouts(parent, destination.parent) is some(now) { remove(inside(now, name)) }
+    fail e
+  }
+
+  id = folder.handle.id()
+  HiddenFolder { path: inside(destination.parent, name), folder, id }
+}
+
+fn is_at(folder: OpenFile, path: Str) -> Bool {
+  file_details.metadata(system.any_path(path), follow: false) is some(found)
+    and found.is_same_file(file_details.metadata_of(folder))
+}
+
+// Returns none if the folder has been removed, and `first_path` if the system can't find it.
+fn whereabouts(folder: OpenFile, first_path: Str) -> Text? {
+  // Its path from the root may go through a folder that's closed to this user.
+  if (is_at(folder, first_path) catch _ { false }) { return first_path }
+
+  match FileInfo.real_path_of(folder) {
+    :ok(path) => path
+    :failed(:missing) => none
+    :failed(_) => first_path
+  }
+}
+
+// Removes the folder from wherever it has got to.
+fn discard(folder: FileId, first_path: Str) {
+  if whereabouts(folder, first_path) is some(path) { remove(path) }
 }
 
 // This mustn't wait, as `io.remove_tree` and `with_temp_folder_in` do. A dropped call only gets a
 // few more turns, and 5 s for its waits, which isn't enough to remove a large family's copies.
-fn discard(path: Path) {
-  file_details.with_parent(
-    path,
-    (parent, name) => parent.remove_tree(name, durable: false),
-  ) catch _ {
-    Log.line("couldn't remove {path.display()}")
+fn remove(folder: Str) {
+  path = system.any_path(folder)
+  is_removed = file_details.with_parent(path, (parent, name) => {
+    was_there = parent.exists(name)
+    parent.remove_tree(name, durable: false)
+    was_there
+  }) catch _ {
+    remove_from_inside(path) catch _ { false }
   }
+
+  if not is_removed { Log.line("couldn't remove {path.display()}") }
+}
+
+// This works even if the parent can't be listed, but not once a dropped call's 5 s are up.
+fn remove_from_inside(path: Path) -> Bool {
+  if io.stat_no_follow(path)?.kind != :folder { return false }
+
+  folder = io.Folder.open_to_edit(path)
+  for name in folder.list_names() { folder.remove_tree(name, durable: false) }
+  io.remove_folder_if_empty(path, durable: false)
 }
 
 fn mends_of(plan: Plan, master: Size) -> Mends {
@@ -96,7 +153,7 @@ fn mends_of(plan: Plan, master: Size) -> Mends {
 type GlyphFiles = Map<Text, Text>
 
 // The folder that will become the destination. Errors name what's in it by the paths it will have.
-type Draft { folder: io.Folder, destination: Text }
+type Draft { folder: read io.Folder, destination: Text }
 
 fn Draft.copy_master(self, source: Source, planned: Master, mends: Mends) -> GlyphFiles {
   if source.entries.count(entry => entry.holds_glyph) != planned.size {
