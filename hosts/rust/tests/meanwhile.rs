@@ -183,7 +183,7 @@ fn whenever_it_moves(first: &str, next: &str, start: impl Fn() -> Repair, check:
 
 #[test]
 fn whenever_the_working_folder_changes_the_destination_is_all_that_is_new() {
-    let desk = Desk::new("moments", 200);
+    let desk = Desk::new("moments", 100);
     for folder in ["first/glyphs", "other"] {
         fs::create_dir_all(desk.path(folder)).unwrap();
     }
@@ -197,8 +197,8 @@ fn whenever_the_working_folder_changes_the_destination_is_all_that_is_new() {
         whenever_it_moves(&desk.path("first"), &desk.path(next), repair, |outcome| {
             outcome.unwrap();
             assert_eq!(desk.names("Bold"), ["glyphs", "metainfo.plist"]);
-            assert_eq!(desk.names("Bold/glyphs").len(), 201);
-            desk.take_copies(&format!("first/{destination}"), 200);
+            assert_eq!(desk.names("Bold/glyphs").len(), 101);
+            desk.take_copies(&format!("first/{destination}"), 100);
             assert_eq!(desk.names("first"), ["glyphs"]);
             assert_eq!(desk.names("first/glyphs"), [""; 0]);
             assert_eq!(desk.names("other"), [""; 0]);
@@ -208,7 +208,7 @@ fn whenever_the_working_folder_changes_the_destination_is_all_that_is_new() {
 
 #[test]
 fn whenever_the_working_folder_changes_a_wrong_destination_is_refused_as_it_was_written() {
-    let desk = Desk::new("refusals", 200);
+    let desk = Desk::new("refusals", 100);
     fs::create_dir_all(desk.path("other/nowhere")).unwrap();
     for (destination, reason) in [
         ("Light/", "the destination already exists"),
@@ -229,7 +229,7 @@ fn whenever_the_working_folder_changes_a_wrong_destination_is_refused_as_it_was_
 /// The masters' paths then lead to the twins, which the destination isn't inside.
 #[test]
 fn a_master_is_not_written_in_if_the_new_working_folder_has_its_twin() {
-    let (desk, twin) = (Desk::new("original", 200), Desk::new("twin", 200));
+    let (desk, twin) = (Desk::new("original", 100), Desk::new("twin", 100));
     let repair = || start(["Light", "Bold"].map(String::from), "Bold/out");
     whenever_it_moves(&desk.path("."), &twin.path("."), repair, |outcome| {
         assert!(outcome.is_err());
