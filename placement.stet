@@ -254,7 +254,6 @@ fn pair_uses(
   found = candidates.map(at => as_contour(components[at]))
   moves = pair_up(expected, found)
   proof places_are_at_positions(reference, group)
-  proof places_are_at_positions(components, group)
   proof permutation_distinct(moves, positions(found.size), at => at)
   prove every i, rank in moves { can_pair(expected[i], found[rank]) } by {
     any_two_places_fit(reference[partners[i]], components[candidates[rank]])

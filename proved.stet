@@ -466,7 +466,6 @@ pub proof fn an_unlisted_glyph_has_the_same_mismatches(
   glyph = first.incompatible.first_where(glyph => glyph.name == name) else return
   if glyph.masters.is_empty() { return }
   prove not outlines_match(masters, name, other)
-  prove not second.compatible.has(name)
   prove second.incompatible.count(same => same.name == name) == 1
   same = second.incompatible.first_where(same => same.name == name) else return
   prove same.reference == glyph.reference
@@ -577,7 +576,6 @@ proof fn copies_keep_the_reference(
 
   first = masters[..at].find_where(master => master.has(name)) else return
   prove copies[..at].find_where(master => master.has(name)) == first
-  prove mend_in(masters, first, name, as_drawn) is none
   prove copies[first].get(name) == masters[first].get(name)
 }
 
@@ -726,7 +724,6 @@ proof fn matching_uses_are_uncrossed(reference: Outline, outline: Outline, is_as
   }
 
   if not is_arranged(a, b) { return }
-  evenness_is_mutual(a, b)
   prove every j in 0..b.size {
     every i in 0..j {
       not are_paired_together(a, b, i, j)
@@ -1011,11 +1008,8 @@ proof fn start_keeps_area(points: [Point], start: Int) {
 
   if not (0 < start < points.size) { return }
   (size, moved) = (points.size, rotated(points, start))
-  prove every at in 0..size {
-    edge_area_at(moved, at) == edge_area_at(points, wrapped(at + start, size))
-      and corner_cut_at(moved, at) == corner_cut_at(points, wrapped(at + start, size))
-  }
 
+  // Each point adds what it did before, since it has the same neighbors.
   sum_in_another_order(
     size,
     at => wrapped(at + start, size),

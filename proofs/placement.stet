@@ -199,7 +199,6 @@ proof fn settled_uses_are_in_order(
 
   partners = positions_of(reference, group)
   positions_follow_groups(reference, moved, group)
-  places_are_at_positions(reference, group)
   places_are_at_positions(moved, group)
   if partners.is_empty() { return }
   prove is_settled(reference, components, order, reference[partners[0]].group())
@@ -312,8 +311,9 @@ proof fn lined_up_groups_arrange(
   prove every base: Text { faces_evenly(a, moved, base) == faces_evenly(a, b, base) }
   evenness_is_mutual(a, b)
   evenness_is_mutual(a, moved)
-  prove as_paired(a, moved) == expected
-  prove as_paired(moved, a) == order.map(at => found[at])
+
+  // So the moved components fall into the same groups as before.
+  prove as_paired(a, moved) == expected and as_paired(moved, a) == order.map(at => found[at])
 }
 
 proof fn order_keeps_group_sizes(drawn: [Component], moved: [Component], order: [Size]) {
@@ -341,10 +341,8 @@ proof fn order_permutes(all: [Group], moved: [Group], order: [Size]) {
   }
 
   prove is_permutation(taken, unmoved)
+
+  // The positions are a permutation, and so are the groups that are found at them.
   permutation_map(taken, unmoved, at => all[at])
-  prove unmoved.map(at => all[at]) == all
   prove taken.map(at => all[at]) == moved
-  prove every group: Group { moved.count_of(group) == all.count_of(group) } by {
-    permutation_count_of(moved, all, group)
-  }
 }
