@@ -9,9 +9,9 @@ import ./copy_error { CopyError }
 import ./folder { ReadError }
 import ./working_folder { WorkingFolder }
 
-// `path` didn't exist when it was looked at, and `parent` is the folder that will hold it. Neither
-// depends on the working folder. `holder` is the folder that `parent` led to, which is in no
-// master. Errors give the path as it was `written`.
+// `path` didn't exist when it was looked at, and `parent` is the folder that will hold it. Both are
+// as the call's first working folder had them. `holder` is the folder that `parent` led to, which
+// is in no master. Errors give the path as it was `written`.
 pub data Destination {
   written: Text,
   path: Text,

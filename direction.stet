@@ -57,8 +57,9 @@ fn after(points: [Point], at: Size) -> Size {
 
 // What the polygon's edge from `b` to `c` adds to the area. If they're a cubic curve's two
 // off-curve points, that's less the two corners that it cuts off.
-pub fn edge_area(a: Point, b: Point, c: Point, d: Point) -> i128 {
+fn edge_area(a: Point, b: Point, c: Point, d: Point) -> i128 {
   claim -300 * max_cross <= result <= 300 * max_cross
+  claim if b.kind is not :cubic or c.kind is not :cubic { result == 60 * (b.x * c.y - b.y * c.x) }
 
   straight = 60 * i128(Int(b.x) * Int(c.y) - Int(b.y) * Int(c.x))
   if (a.kind, b.kind, c.kind, d.kind) is not (:on_curve, :cubic, :cubic, :on_curve) {
@@ -71,8 +72,9 @@ pub fn edge_area(a: Point, b: Point, c: Point, d: Point) -> i128 {
 // What a quadratic curve cuts off the corner at `b`, which is a third of the triangle that `b`
 // makes with the curve's ends. An end that's implied is halfway to the next point, so it halves
 // that.
-pub fn corner_cut(a: Point, b: Point, c: Point) -> i128 {
+fn corner_cut(a: Point, b: Point, c: Point) -> i128 {
   claim -20 * max_cross <= result <= 20 * max_cross
+  claim if b.kind is :on_curve { result == 0 }
 
   weight: i128 = match (a.kind, b.kind, c.kind) {
     (:quadratic, :quadratic, :quadratic) => 5
