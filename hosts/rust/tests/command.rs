@@ -1,24 +1,8 @@
-//! Runs the built command on the sample masters.
+//! Runs the built command's check on real folders, and tries how it reads its options.
 
-use std::ffi::OsStr;
-use std::fs;
-use std::os::unix::ffi::OsStrExt;
-use std::process::Command;
+mod common;
 
-/// Returns the exit code, the standard output and the standard error.
-fn run(folders: &[impl AsRef<OsStr>]) -> (i32, String, String) {
-    let output = Command::new(env!("CARGO_BIN_EXE_check-masters"))
-        .current_dir(concat!(env!("CARGO_MANIFEST_DIR"), "/../.."))
-        .args(folders)
-        .output()
-        .unwrap();
-    let text = |bytes| String::from_utf8(bytes).unwrap();
-    (
-        output.status.code().unwrap(),
-        text(output.stdout),
-        text(output.stderr),
-    )
-}
+use common::{lines, Desk, MASTERS, SQUARE, USAGE};
 
 #[test]
 fn mismatches_stop_the_build() {
@@ -31,8 +15,10 @@ v, compared with samples/Light
   samples/Bold: contour 0 has 8 points, not 7
 1 of 4 glyphs will interpolate
 ";
+    let desk = Desk::with_samples();
+    desk.link("samples", ".");
     assert_eq!(
-        run(&["samples/Light", "samples/Bold"]),
+        desk.run("samples/Light samples/Bold"),
         (1, report.into(), "".into())
     );
 }
@@ -41,46 +27,80 @@ v, compared with samples/Light
 fn matching_masters_pass() {
     let report = "4 of 4 glyphs will interpolate\n";
     assert_eq!(
-        run(&["samples/Bold", "samples/Bold"]),
+        Desk::with_samples().run("Bold Bold"),
         (0, report.into(), "".into())
     );
 }
 
 #[test]
 fn a_faulty_component_is_named_once_and_stops_the_build() {
-    let root = env!("CARGO_TARGET_TMPDIR");
-    let folder = format!("{root}/components-{}", std::process::id());
-    fs::create_dir(&folder).unwrap();
-    let outline = "<outline><component base='e'/><component base='e'/></outline>";
-    let glif = format!("<glyph name='ee'>{outline}</glyph>");
-    fs::write(format!("{folder}/ee.glif"), glif).unwrap();
-    let output = run(&[&folder, &folder]);
-    fs::remove_dir_all(&folder).unwrap();
-
-    let report = format!(
-        "\
-ee, compared with {folder}
+    let desk = Desk::new();
+    desk.draw("Light", "ee", "<component base='e'/><component base='e'/>");
+    let report = "\
+ee, compared with Light
   its component e is missing or won't interpolate
 0 of 1 glyphs will interpolate
-"
+";
+    assert_eq!(desk.run("Light Light"), (1, report.into(), "".into()));
+}
+
+#[test]
+fn a_listed_spinner_lets_the_build_go_on() {
+    let desk = Desk::new();
+    let mut corners = SQUARE;
+    for master in MASTERS {
+        desk.draw(master, "spinner", &lines(corners));
+        corners.rotate_left(1);
+    }
+
+    assert_eq!(desk.run("Light Bold").0, 1);
+    for arguments in [
+        "--as-drawn spinner Light Bold",
+        "--as-drawn spinner --as-drawn spinner Bold Light",
+    ] {
+        let report = "1 of 1 glyphs will interpolate\n";
+        assert_eq!(desk.run(arguments), (0, report.into(), "".into()));
+    }
+}
+
+#[test]
+fn the_listed_samples_are_checked_as_drawn() {
+    let report = "\
+i, compared with Light
+  Bold: the contours should come in the order [1, 0]
+v, compared with Light
+  Bold: contour 0 has 8 points, not 7
+2 of 4 glyphs will interpolate
+";
+    assert_eq!(
+        Desk::with_samples().run("--as-drawn o --as-drawn v Light Bold"),
+        (1, report.into(), "".into())
     );
-    assert_eq!(output, (1, report, "".into()));
 }
 
 #[test]
 fn a_wrong_folder_is_an_error() {
-    let error = "samples/Black: no such file or folder\n";
-    assert_eq!(
-        run(&["samples/Light", "samples/Black"]),
-        (2, "".into(), error.into())
-    );
+    Desk::with_samples().refuses("Light Black", "Black: no such file or folder");
 }
 
 #[test]
 fn a_folder_whose_name_is_not_utf8_is_an_error() {
-    let error = "Caf\u{fffd}: the name isn't UTF-8\n";
-    assert_eq!(
-        run(&[OsStr::new("samples/Light"), OsStr::from_bytes(b"Caf\xe9")]),
-        (2, "".into(), error.into())
-    );
+    Desk::with_samples().refuses(b"Light Caf\xe9", "Caf\u{fffd}: the name isn't UTF-8");
+}
+
+#[test]
+fn an_option_that_lacks_its_value_or_the_masters_gets_the_usage() {
+    let desk = Desk::with_samples();
+    for arguments in [
+        "--as-drawn",
+        "--as-drawn o",
+        "--as-drawn o --as-drawn",
+        "--repair",
+        "--as-drawn o --repair",
+        "--as-drawn o --repair out",
+        "--repair out --as-drawn",
+        "Light Bold --as-drawn",
+    ] {
+        desk.refuses(arguments, USAGE);
+    }
 }

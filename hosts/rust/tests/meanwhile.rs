@@ -1,86 +1,57 @@
 //! Changes the masters and the folders around a repair, between two of its polls.
 
+mod common;
+
+use common::{lines, run_for, Desk, MASTERS, SQUARE};
 use std::env::set_current_dir;
 use std::fs;
 use std::future::Future;
-use std::path::{Path, PathBuf};
 use std::pin::Pin;
-use std::sync::{Arc, Mutex};
-use std::task::{Context, Poll, Wake, Waker};
-use stet_fontmasters::{check_masters, repair_masters, stet};
+use std::sync::Mutex;
+use stet_fontmasters::{repair_masters, stet};
 use stet_fontmasters::{CopyError, RepairMastersFailure, Repaired};
 
-/// A folder with the UFOs Light and Bold in it, which is removed when this is dropped.
-struct Desk(PathBuf);
-
 impl Desk {
-    fn new(test: &str, glyphs: usize) -> Desk {
-        let name = format!("meanwhile-{test}-{}", std::process::id());
-        let desk = Desk(Path::new(env!("CARGO_TARGET_TMPDIR")).join(name));
-        for master in ["Light", "Bold"] {
-            fs::create_dir_all(desk.path(&format!("{master}/glyphs"))).unwrap();
-            fs::write(desk.path(&format!("{master}/metainfo.plist")), "").unwrap();
-            let names: Vec<String> = (0..glyphs).map(|at| format!("g{at:04}")).collect();
-            desk.save(master, &names);
+    /// Light and Bold are UFOs, each with this many squares.
+    fn with_ufos(glyphs: usize) -> Desk {
+        let desk = Desk::new();
+        let names: Vec<String> = (0..glyphs).map(|at| format!("g{at:04}")).collect();
+        for master in MASTERS {
+            desk.save(format!("{master}/metainfo.plist"), "");
+            desk.save(format!("{master}/glyphs/contents.plist"), "");
+            desk.add_glyphs(master, &names);
         }
         desk
     }
 
-    fn path(&self, below: &str) -> String {
-        self.0.join(below).display().to_string()
-    }
-
-    fn masters(&self) -> [String; 2] {
-        [self.path("Light"), self.path("Bold")]
-    }
-
     /// Saves a square for each name, and adds them to the list of contents, as an editor would.
-    fn save(&self, master: &str, names: &[String]) {
-        let points = [(0, 0), (90, 0), (90, 90), (0, 90)]
-            .map(|(x, y)| format!("<point x='{x}' y='{y}' type='line'/>"));
-        let outline = format!("<outline><contour>{}</contour></outline>", points.concat());
-        let list = self.path(&format!("{master}/glyphs/contents.plist"));
-        let mut contents = fs::read_to_string(&list).unwrap_or_default();
+    fn add_glyphs(&self, master: &str, names: &[String]) {
+        let (layer, square) = (format!("{master}/glyphs"), lines(SQUARE));
+        let list = format!("{layer}/contents.plist");
+        let mut contents = self.text(&list);
         for name in names {
-            let glif = format!("<glyph name='{name}'>{outline}</glyph>");
-            fs::write(self.path(&format!("{master}/glyphs/{name}.glif")), glif).unwrap();
+            self.draw(&layer, name, &square);
             contents += &format!("<key>{name}</key><string>{name}.glif</string>\n");
         }
-        fs::write(list, contents).unwrap();
-    }
-
-    fn names(&self, folder: &str) -> Vec<String> {
-        let name = |entry: fs::DirEntry| entry.file_name().into_string().unwrap();
-        let entries = fs::read_dir(self.path(folder)).unwrap();
-        let mut names: Vec<String> = entries.map(|entry| name(entry.unwrap())).collect();
-        names.sort();
-        names
+        self.save(list, contents);
     }
 
     /// Checks that the folder holds both masters' copies, with this many glyphs, and removes it.
     #[track_caller]
     fn take_copies(&self, folder: &str, glyphs: usize) {
-        let copies = ["Light", "Bold"].map(|master| self.path(&format!("{folder}/{master}")));
-        let report = stet::block_on(check_masters(&copies)).unwrap();
-        assert_eq!(report.compatible.len(), glyphs);
+        assert_eq!(self.check_copies(folder).compatible.len(), glyphs);
         fs::remove_dir_all(self.path(folder)).unwrap();
     }
 
     /// Polls the repair until its hidden folder is in `folder`, and returns that one's name.
     fn await_hidden(&self, folder: &str, repair: &mut Repair) -> String {
         loop {
-            assert!(poll(repair).is_pending());
+            assert!(run_for(1, repair).is_none());
             let mut names = self.names(folder).into_iter();
             if let Some(name) = names.find(|name| name.starts_with(".unfinished-repair-")) {
                 return name;
             }
         }
-    }
-}
-
-impl Drop for Desk {
-    fn drop(&mut self) {
-        fs::remove_dir_all(&self.0).unwrap();
     }
 }
 
@@ -90,16 +61,6 @@ type Repair = Pin<Box<dyn Future<Output = Outcome>>>;
 fn start(masters: [String; 2], destination: &str) -> Repair {
     let destination = destination.to_string();
     Box::pin(async move { repair_masters(&masters, &destination).await })
-}
-
-struct Ignore;
-impl Wake for Ignore {
-    fn wake(self: Arc<Self>) {}
-}
-
-fn poll(repair: &mut Repair) -> Poll<Outcome> {
-    let waker = Waker::from(Arc::new(Ignore));
-    repair.as_mut().poll(&mut Context::from_waker(&waker))
 }
 
 #[track_caller]
@@ -113,9 +74,9 @@ fn copy_error(repair: Repair) -> CopyError {
 
 #[test]
 fn a_glyph_that_is_saved_during_a_repair_is_not_lost() {
-    let desk = Desk::new("saved", 5_000);
+    let desk = Desk::with_ufos(5_000);
     let glyph = |name: &str| desk.path(&format!("Bold/glyphs/{name}.glif"));
-    let add = || desk.save("Bold", &["new".to_string()]);
+    let add = || desk.add_glyphs("Bold", &["new".to_string()]);
     let overwrite = || assert!(fs::copy(glyph("g0000"), glyph("g0001")).is_ok());
     for change in [&add as &dyn Fn(), &overwrite] {
         let mut repair = start(desk.masters(), &desk.path("out"));
@@ -135,15 +96,15 @@ static WORKING_FOLDER: Mutex<()> = Mutex::new(());
 #[test]
 fn a_relative_destination_stays_where_it_was_when_the_call_began() {
     let _turn = WORKING_FOLDER.lock();
-    let desk = Desk::new("working", 5_000);
+    let desk = Desk::with_ufos(5_000);
     for folder in ["first", "other"] {
-        fs::create_dir(desk.path(folder)).unwrap();
+        desk.make_folder(folder);
     }
 
     for (next, is_late) in [("other", false), ("Bold", false), ("Bold", true)] {
         set_current_dir(desk.path("first")).unwrap();
         let mut repair = start(desk.masters(), "fixed");
-        assert!(poll(&mut repair).is_pending());
+        assert!(run_for(1, &mut repair).is_none());
         if is_late {
             desk.await_hidden("first", &mut repair);
         }
@@ -155,14 +116,6 @@ fn a_relative_destination_stays_where_it_was_when_the_call_began() {
         assert_eq!(desk.names("first"), ["fixed"]);
         desk.take_copies("first/fixed", 5_000);
     }
-}
-
-/// Polls the repair this many times, and returns its outcome if that's enough.
-fn run_for(polls: usize, repair: &mut Repair) -> Option<Outcome> {
-    (0..polls).find_map(|_| match poll(repair) {
-        Poll::Ready(outcome) => Some(outcome),
-        Poll::Pending => None,
-    })
 }
 
 /// Calls `check` with the outcome of a repair whose working folder goes from `first` to `next`,
@@ -183,9 +136,9 @@ fn whenever_it_moves(first: &str, next: &str, start: impl Fn() -> Repair, check:
 
 #[test]
 fn whenever_the_working_folder_changes_the_destination_is_all_that_is_new() {
-    let desk = Desk::new("moments", 100);
+    let desk = Desk::with_ufos(100);
     for folder in ["first/glyphs", "other"] {
-        fs::create_dir_all(desk.path(folder)).unwrap();
+        desk.make_folder(folder);
     }
 
     for (next, destination) in [
@@ -208,8 +161,8 @@ fn whenever_the_working_folder_changes_the_destination_is_all_that_is_new() {
 
 #[test]
 fn whenever_the_working_folder_changes_a_wrong_destination_is_refused_as_it_was_written() {
-    let desk = Desk::new("refusals", 100);
-    fs::create_dir_all(desk.path("other/nowhere")).unwrap();
+    let desk = Desk::with_ufos(100);
+    desk.make_folder("other/nowhere");
     for (destination, reason) in [
         ("Light/", "the destination already exists"),
         ("nowhere/out", "the folder that would hold"),
@@ -229,8 +182,8 @@ fn whenever_the_working_folder_changes_a_wrong_destination_is_refused_as_it_was_
 /// The masters' paths then lead to the twins, which the destination isn't inside.
 #[test]
 fn a_master_is_not_written_in_if_the_new_working_folder_has_its_twin() {
-    let (desk, twin) = (Desk::new("original", 100), Desk::new("twin", 100));
-    let repair = || start(["Light", "Bold"].map(String::from), "Bold/out");
+    let (desk, twin) = (Desk::with_ufos(100), Desk::with_ufos(100));
+    let repair = || start(MASTERS.map(String::from), "Bold/out");
     whenever_it_moves(&desk.path("."), &twin.path("."), repair, |outcome| {
         assert!(outcome.is_err());
         assert_eq!(desk.names("Bold"), ["glyphs", "metainfo.plist"]);
@@ -240,13 +193,13 @@ fn a_master_is_not_written_in_if_the_new_working_folder_has_its_twin() {
 
 #[test]
 fn nothing_is_left_in_a_parent_that_is_renamed_during_a_repair() {
-    let desk = Desk::new("renamed", 5_000);
-    fs::create_dir(desk.path("build")).unwrap();
+    let desk = Desk::with_ufos(5_000);
+    desk.make_folder("build");
     for is_dropped in [false, true] {
         let mut repair = start(desk.masters(), &desk.path("build/out"));
         desk.await_hidden("build", &mut repair);
         fs::rename(desk.path("build"), desk.path("build.old")).unwrap();
-        fs::create_dir(desk.path("build")).unwrap();
+        desk.make_folder("build");
         if is_dropped {
             drop(repair);
         } else {
