@@ -2,7 +2,9 @@
 
 mod common;
 
-use common::{lines, Desk, MASTERS, SQUARE, USAGE};
+use common::{contour, lines, stroke, Desk, MASTERS, SQUARE, USAGE};
+
+const ONE_PASSES: &str = "1 of 1 glyphs will interpolate\n";
 
 #[test]
 fn mismatches_stop_the_build() {
@@ -45,6 +47,60 @@ ee, compared with Light
 }
 
 #[test]
+fn an_open_contour_that_is_drawn_backward_passes() {
+    let desk = Desk::new();
+    let light = stroke((0, 0), (100, 0)) + &stroke((0, 300), (100, 300));
+    let bold = stroke((140, 0), (0, 0)) + &stroke((0, 320), (140, 320));
+    desk.draw("Light", "x", &light);
+    desk.draw("Bold", "x", &bold);
+    assert_eq!(desk.run("Light Bold"), (0, ONE_PASSES.into(), "".into()));
+}
+
+#[test]
+fn each_master_is_only_compared_with_the_first() {
+    let desk = Desk::new();
+    desk.draw("Dot", "x", &lines([(50, 50); 4]));
+    desk.draw("Light", "x", &lines(SQUARE));
+    desk.draw(
+        "Bold",
+        "x",
+        &lines([(0, 0), (0, 100), (100, 100), (100, 0)]),
+    );
+    assert_eq!(
+        desk.run("Dot Light Bold"),
+        (0, ONE_PASSES.into(), "".into())
+    );
+
+    let report = "\
+x, compared with Light
+  Bold: contour 0 runs the other way
+0 of 1 glyphs will interpolate
+";
+    assert_eq!(desk.run("Light Dot Bold"), (1, report.into(), "".into()));
+}
+
+#[test]
+fn anchors_are_not_compared_in_either_format() {
+    let desk = Desk::new();
+    let top = contour(&["x='50' y='100' type='move' name='top'"]);
+    let bottom = "<anchor x='50' y='0' name='bottom'/>";
+    for (master, format, element, first_contour) in [
+        ("Light", 1, "", top.as_str()),
+        ("Regular", 2, "", ""),
+        ("Bold", 2, bottom, ""),
+    ] {
+        let outline = format!("<outline>{first_contour}{}</outline>", lines(SQUARE));
+        let glif = format!("<glyph name='x' format='{format}'>{element}{outline}</glyph>");
+        desk.save(format!("{master}/x.glif"), glif);
+    }
+
+    assert_eq!(
+        desk.run("Light Regular Bold"),
+        (0, ONE_PASSES.into(), "".into())
+    );
+}
+
+#[test]
 fn a_listed_spinner_lets_the_build_go_on() {
     let desk = Desk::new();
     let mut corners = SQUARE;
@@ -58,8 +114,7 @@ fn a_listed_spinner_lets_the_build_go_on() {
         "--as-drawn spinner Light Bold",
         "--as-drawn spinner --as-drawn spinner Bold Light",
     ] {
-        let report = "1 of 1 glyphs will interpolate\n";
-        assert_eq!(desk.run(arguments), (0, report.into(), "".into()));
+        assert_eq!(desk.run(arguments), (0, ONE_PASSES.into(), "".into()));
     }
 }
 
@@ -103,4 +158,17 @@ fn an_option_that_lacks_its_value_or_the_masters_gets_the_usage() {
     ] {
         desk.refuses(arguments, USAGE);
     }
+}
+
+#[test]
+fn a_late_option_or_a_second_repair_is_taken_for_a_folder() {
+    let desk = Desk::with_samples();
+    desk.refuses(
+        "Light --as-drawn o Bold",
+        "--as-drawn: no such file or folder",
+    );
+    desk.refuses(
+        "--repair one --repair two Light Bold",
+        "--repair: no such file or folder",
+    );
 }

@@ -2,16 +2,29 @@
 
 mod common;
 
-use common::{contour, glif, Desk, Held, USAGE};
+use common::{contour, glif, stroke, Desk, Held, SQUARE, USAGE};
+use std::collections::BTreeMap;
 use std::ffi::OsStr;
 use std::os::unix::ffi::OsStrExt;
-use std::path::Path;
+use std::path::{Path, PathBuf};
 
 /// The text with a range of its lines, counting from 0, rotated left.
 fn with_lines_rotated(text: &str, range: std::ops::Range<usize>, count: usize) -> String {
     let mut lines: Vec<&str> = text.split_inclusive('\n').collect();
     lines[range].rotate_left(count);
     lines.concat()
+}
+
+/// The sample Bold's files, once its i and its o are repaired.
+fn repaired_bold(desk: &Desk) -> BTreeMap<PathBuf, Held> {
+    let i = with_lines_rotated(&desk.text("Bold/i.glif"), 4..16, 6);
+    let o = with_lines_rotated(&desk.text("Bold/o.glif"), 19..31, 9);
+    assert!(i.lines().nth(5).unwrap().contains(r#"x="60" y="0""#));
+    assert!(o.lines().nth(19).unwrap().contains(r#"x="410" y="250""#));
+    let mut expected = desk.held_by("Bold");
+    expected.insert("i.glif".into(), Held::File(i.into()));
+    expected.insert("o.glif".into(), Held::File(o.into()));
+    expected
 }
 
 #[test]
@@ -34,15 +47,7 @@ v, compared with out/Light
     assert_eq!(desk.run("out/Light out/Bold").1, report);
     assert_eq!(desk.held_by("Light"), light);
     assert_eq!(desk.held_by("Bold"), bold);
-
-    let i = with_lines_rotated(&desk.text("Bold/i.glif"), 4..16, 6);
-    let o = with_lines_rotated(&desk.text("Bold/o.glif"), 19..31, 9);
-    assert!(i.lines().nth(5).unwrap().contains(r#"x="60" y="0""#));
-    assert!(o.lines().nth(19).unwrap().contains(r#"x="410" y="250""#));
-    let mut expected = bold;
-    expected.insert("i.glif".into(), Held::File(i.into()));
-    expected.insert("o.glif".into(), Held::File(o.into()));
-    assert_eq!(desk.held_by("out/Bold"), expected);
+    assert_eq!(desk.held_by("out/Bold"), repaired_bold(&desk));
     assert_eq!(desk.held_by("out/Light"), light);
 
     assert_eq!(
@@ -50,6 +55,14 @@ v, compared with out/Light
         (1, report.replace("out/", "again/"), "".into())
     );
     assert_eq!(desk.held_by("again"), desk.held_by("out"));
+}
+
+#[test]
+fn one_master_alone_is_copied_as_it_is() {
+    let desk = Desk::with_samples();
+    let report = "4 of 4 glyphs will interpolate\n";
+    assert_eq!(desk.run("--repair out Bold"), (0, report.into(), "".into()));
+    assert_eq!(desk.held_by("out/Bold"), desk.held_by("Bold"));
 }
 
 #[test]
@@ -82,6 +95,71 @@ repaired D in D/Bold: contour 0 should start at its point 2
     );
     let mended = contour(&[origin, &bottom("line"), low, high, &top("curve"), corner]);
     assert_eq!(desk.text("out/Bold/D.glif"), glif("D", &mended));
+}
+
+#[test]
+fn a_contour_with_no_point_on_the_curve_is_reversed_and_gains_no_types() {
+    let desk = Desk::new();
+    let untyped =
+        |corners: [(i32, i32); 4]| contour(&corners.map(|(x, y)| format!("x='{x}' y='{y}'")));
+    desk.draw("Light", "x", &untyped(SQUARE));
+    desk.draw(
+        "Bold",
+        "x",
+        &untyped([(120, 0), (0, 0), (0, 120), (120, 120)]),
+    );
+
+    let printed = "\
+repaired x in Bold: contour 0 runs the other way
+repaired x in Bold: contour 0 should start at its point 3
+1 of 1 glyphs will interpolate
+";
+    assert_eq!(
+        desk.run("--repair out Light Bold"),
+        (0, printed.into(), "".into())
+    );
+    let mended = untyped([(0, 0), (120, 0), (120, 120), (0, 120)]);
+    assert_eq!(desk.text("out/Bold/x.glif"), glif("x", &mended));
+}
+
+#[test]
+fn open_contours_are_put_in_order() {
+    let desk = Desk::new();
+    let light = stroke((0, 0), (100, 0)) + &stroke((0, 300), (100, 300));
+    let (low, high) = (stroke((0, 0), (140, 0)), stroke((0, 320), (140, 320)));
+    desk.draw("Light", "x", &light);
+    desk.draw("Bold", "x", &format!("{high}{low}"));
+
+    let printed = "\
+repaired x in Bold: the contours should come in the order [1, 0]
+1 of 1 glyphs will interpolate
+";
+    assert_eq!(
+        desk.run("--repair out Light Bold"),
+        (0, printed.into(), "".into())
+    );
+    assert_eq!(desk.text("out/Bold/x.glif"), glif("x", &(low + &high)));
+}
+
+#[test]
+fn another_layer_is_not_repaired_even_if_it_is_a_link_to_the_default_one() {
+    let desk = Desk::with_samples();
+    desk.save("B.ufo/metainfo.plist", "");
+    for name in desk.names("Bold") {
+        desk.save(
+            format!("B.ufo/glyphs/{name}"),
+            desk.text(&format!("Bold/{name}")),
+        );
+    }
+    desk.link("B.ufo/glyphs.mid", "glyphs");
+
+    assert_eq!(desk.run("--repair out Light B.ufo").0, 1);
+    assert_eq!(desk.held_by("out/B.ufo/glyphs"), repaired_bold(&desk));
+    assert_eq!(
+        desk.held_by("out/B.ufo")[Path::new("glyphs.mid")],
+        Held::Folder
+    );
+    assert_eq!(desk.held_by("out/B.ufo/glyphs.mid"), desk.held_by("Bold"));
 }
 
 #[test]

@@ -179,6 +179,14 @@ pub fn lines(corners: [(i32, i32); 4]) -> String {
     contour(&corners.map(|(x, y)| format!("x='{x}' y='{y}' type='line'")))
 }
 
+/// An open contour of one straight line.
+pub fn stroke(from: (i32, i32), to: (i32, i32)) -> String {
+    contour(
+        &[(from, "move"), (to, "line")]
+            .map(|((x, y), kind)| format!("x='{x}' y='{y}' type='{kind}'")),
+    )
+}
+
 pub const SQUARE: [(i32, i32); 4] = [(0, 0), (100, 0), (100, 100), (0, 100)];
 
 /// Polls the call up to this many times, and returns its outcome if that's enough.
