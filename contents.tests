@@ -1,10 +1,7 @@
 import system { FakeDisk }
+import ./masters { link }
 
 with Fs, Disk, FileInfo, FileControl = FakeDisk.new()
-
-fn link(path: Str, target: Str) {
-  file_details.make_symlink(system.any_path(target), system.any_path(path))
-}
 
 // Marks each folder with a slash, and each file that the check reads with a star.
 fn listed(master: Str) -> List<Text> {

@@ -1,10 +1,7 @@
 import system { FakeDisk }
+import ./masters { link }
 
 with Fs, Disk, FileInfo, FileControl = FakeDisk.new()
-
-fn link(path: Str, target: Str) {
-  file_details.make_symlink(system.any_path(target), system.any_path(path))
-}
 
 fn refusal(destination: Str) -> Text {
   for folder in ["Light", "Bold"] { Fs.write_file("{folder}/sub/a.png", "") }

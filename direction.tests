@@ -1,5 +1,5 @@
 import ./contour { Coordinate, PointKind }
-import ./shapes { cubic, off, on, started_at }
+import ./shapes { cubic, cubic_crescent, off, on, quadratic_crescent, started_at }
 
 // A slow model of a contour's area. It cuts the contour into its lines and curves, and integrates
 // x dy along each, which isn't how the library finds an area. The result is 480 times the area.
@@ -90,15 +90,6 @@ test "a closed contour's direction is the sign of the area that its lines and cu
 
   drawn = started_at(Contour { points }, Int(start) % (points.size + 1))
   expect direction_of(drawn) == area_sign(drawn)
-}
-
-fn cubic_crescent(inner: Coordinate) -> Contour {
-  outer = [cubic(110, 60), cubic(200, 220), on(200, 400), cubic(200, 580), cubic(110, 740)]
-  Contour { points: [on(0, 0)] + outer + [on(0, 800), cubic(inner, 640), cubic(inner, 160)] }
-}
-
-fn quadratic_crescent(inner: Coordinate) -> Contour {
-  Contour { points: [on(0, 0), off(200, 200), off(200, 600), on(0, 800), off(inner, 400)] }
 }
 
 test "the model gives the areas that were worked out by hand" {

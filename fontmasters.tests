@@ -2,27 +2,22 @@ import io
 import system { FakeDisk }
 import tasks
 import ./glyph { Mismatch }
+import ./markup { contour, glyph_file, point, points_of, square, turned_back, use }
+import ./masters { advice, draw, draw_both, faults_with, two_masters }
 import ./report { MasterMismatches }
+import ./shapes { cubic_crescent, quadratic_crescent, sequence }
 import ./written { Kind, Name, Part, glif_of, is_cubic, outline_of }
 
 with Fs, Disk, FileInfo, FileControl = FakeDisk.new()
 
-// Saves a glyph with one contour, which has an on-curve point for each x and an off-curve one for
-// each o.
-fn save(path: Str, name: Str, sequence: Str = "xoo") {
-  points = sequence.bytes.map(letter => {
-    "<point x='0' y='0' type='{if letter == 'x' { "curve" } else { "offcurve" }}'/>"
-  })
-
-  glif = "<glyph name='{name}'><outline><contour>{points.join("")}</contour></outline></glyph>"
-  Fs.write_file(path, glif)
-}
+// A contour with this sequence of on-curve and cubic points.
+fn loop_of(letters: Str) -> Text { contour(points_of(sequence(letters))) }
 
 test "glyphs are matched by their names, whatever their files are called" {
-  save("light/A_.glif", "A")
-  save("light/b.glif", "b")
-  save("bold/capital-a.GLIF", "A")
-  save("bold/b.glif", "b", "oxo")
+  Fs.write_file("light/A_.glif", glyph_file("A", loop_of("xcc")))
+  draw("light", "b", loop_of("xcc"))
+  Fs.write_file("bold/capital-a.GLIF", glyph_file("A", loop_of("xcc")))
+  draw("bold", "b", loop_of("cxc"))
 
   report = check_masters(["light", "bold/"])
   expect report.compatible == ["A"]
@@ -71,8 +66,8 @@ test "what's compared is what the files hold, in the order that the folders were
 }
 
 test "only the glyph files of a UFO's default layer are read" {
-  save("Light.ufo/glyphs/a.glif", "a")
-  save("Light.ufo/glyphs.background/b.glif", "b")
+  draw("Light.ufo/glyphs", "a", loop_of("xcc"))
+  draw("Light.ufo/glyphs.background", "b", loop_of("xcc"))
   for name in ["metainfo.plist", "glyphs/contents.plist", "glyphs/._a.glif", "glyphs/a.glif~"] {
     Fs.write_file("Light.ufo/{name}", "not a glyph")
   }
@@ -87,7 +82,7 @@ fn refusal(folders: [Text]) -> Text {
 }
 
 test "a wrong folder doesn't pass as a font with nothing to fix" {
-  save("fonts/light/a.glif", "a")
+  draw("fonts/light", "a", loop_of("xcc"))
   expect refusal([]) == "no masters were given"
   expect refusal(["fonts"]) == "fonts: the folder has no .glif files"
   expect refusal(["fonts/light", "fonts/blod"]) == "fonts/blod: no such file or folder"
@@ -95,7 +90,7 @@ test "a wrong folder doesn't pass as a font with nothing to fix" {
 }
 
 test "a damaged file is named" {
-  save("light/a.glif", "a")
+  draw("light", "a", loop_of("xcc"))
   Fs.write_file("light/b.glif", "<glyph name='b'>\n<outline>")
   expect refusal(["light"]) == "light/b.glif:2: the document ends too soon"
 
@@ -106,7 +101,7 @@ test "a damaged file is named" {
 test "a damaged file ends the check wherever it is, even in a glyph that no other master has" {
   folders: List<Text> = ["light", "regular", "bold"]
   for folder in folders {
-    for name in ["b", "d"] { save("{folder}/{name}.glif", name) }
+    for name in ["b", "d"] { draw(folder, name, loop_of("xcc")) }
   }
 
   path = "{folders[each(0..3)]}/{each("a", "b", "c", "d", "e")}.glif"
@@ -116,27 +111,27 @@ test "a damaged file ends the check wherever it is, even in a glyph that no othe
 }
 
 test "a glyph file that's really a folder isn't passed over" {
-  save("light/a.glif", "a")
-  save("light/b.glif/b.glif", "b")
+  draw("light", "a", loop_of("xcc"))
+  draw("light/b.glif", "b", loop_of("xcc"))
   expect check_masters(["light"]) fails :unreadable("light/b.glif", _)
 }
 
 test "a UFO without its default layer is refused, even if it has glyph files elsewhere" {
-  save("Light.ufo/a.glif", "a")
+  draw("Light.ufo", "a", loop_of("xcc"))
   Fs.write_file("Light.ufo/metainfo.plist", "")
   expect refusal(["Light.ufo"]) == "Light.ufo/glyphs: no such file or folder"
 }
 
 test "two files for one glyph are refused" {
-  save("light/a.glif", "a")
-  save("light/a copy.glif", "a")
+  draw("light", "a", loop_of("xcc"))
+  Fs.write_file("light/a copy.glif", glyph_file("a", loop_of("xcc")))
   expect refusal(["light"]) == "light/a copy.glif and light/a.glif both hold the glyph a"
 }
 
 test "a failing disk gives the whole report or none" {
   for name in ["a", "b", "c"] {
-    save("light/{name}.glif", name)
-    save("bold/{name}.glif", name, if name == "b" { "xxoo" } else { "xoo" })
+    draw("light", name, loop_of("xcc"))
+    draw("bold", name, loop_of(if name == "b" { "xxcc" } else { "xcc" }))
   }
 
   whole = check_masters(["light", "bold"])
@@ -147,29 +142,17 @@ test "a failing disk gives the whole report or none" {
 }
 
 test "a canceled check gives no report" {
-  save("light/a.glif", "a")
+  draw("light", "a", loop_of("xcc"))
   expect tasks.cancel_when(() => refusal(["light"]), () => {}) == "the check was canceled"
 }
 
-// Returns what's said of Bold, if each master has one glyph with a contour of these points.
-fn advice(light: Str, bold: Str) -> List<Text> {
-  for (folder, points) in [("light", light), ("bold", bold)] {
-    outline = "<outline><contour>{points}</contour></outline>"
-    Fs.write_file("{folder}/a.glif", "<glyph name='a'>{outline}</glyph>")
-  }
-
-  report = check_masters(["light", "bold"])
-  glyph = report.incompatible.first() else return []
-  glyph.masters[0].mismatches.map(mismatch => "{mismatch}")
-}
-
-fn point(x: Int, y: Int, kind: Str) -> Text { "<point x='{x}' y='{y}' type='{kind}'/>" }
-
 fn arch(kind: Str) -> Text {
-  point(0, 0, "line")
-    + point(0, 300, "offcurve")
-    + point(400, 300, "offcurve")
-    + point(400, 0, kind)
+  contour([
+    point(0, 0),
+    point(0, 300, "offcurve"),
+    point(400, 300, "offcurve"),
+    point(400, 0, kind),
+  ])
 }
 
 test "a cubic curve doesn't pass against a quadratic one" {
@@ -178,7 +161,7 @@ test "a cubic curve doesn't pass against a quadratic one" {
 }
 
 fn stem(kind: Str) -> Text {
-  point(0, 0, kind) + point(80, 0, kind) + point(80, 700, kind) + point(0, 700, kind)
+  contour([point(0, 0, kind), point(80, 0, kind), point(80, 700, kind), point(0, 700, kind)])
 }
 
 test "a contour with no off-curve points has no kind of curve" {
@@ -200,8 +183,8 @@ fn kind_of(written: OnCurve?) -> Kind {
 }
 
 fn parabola(kinds: [Kind], is_open: Bool) -> Text {
-  points = List.filled_by(kinds.size, at => point(at, at * at, kinds[at].name)).join("")
-  if is_open { point(-1, 1, "move") + points } else { points }
+  points = List.filled_by(kinds.size, at => point(at, at * at, kinds[at].name))
+  contour(if is_open { [point(-1, 1, "move")] + points } else { points })
 }
 
 test "the same points pass just if each that's off the curve is of the same kind in both" (
@@ -273,7 +256,7 @@ test "a damaged component, or an element where only text belongs, is an error in
 
   for folder in ["light", "bold"] {
     Fs.write_file("{folder}/a.glif", "<glyph name='a'>\n<unicode/>\n{content}\n</glyph>")
-    save("{folder}/b.glif", "b")
+    draw(folder, "b", loop_of("xcc"))
   }
 
   expect refusal(["light", "bold"]) == "light/a.glif:3: {reason}"
@@ -293,29 +276,22 @@ test "a note's text, a lib's outline and a component with every attribute pass a
 
   for folder in ["light", "bold"] {
     Fs.write_file("{folder}/a.glif", glif)
-    save("{folder}/b.glif", "b")
+    draw(folder, "b", loop_of("xcc"))
   }
 
   expect check_masters(["light", "bold"]).compatible == ["a", "b"]
 }
 
-fn use(base: Str, x: Int, y: Int, scales: Str = "") -> Text {
-  "<component base='{base}' xOffset='{x}' yOffset='{y}' {scales}/>"
+// Saves the glyphs that the tests' components name.
+fn draw_bases() {
+  dot = contour(square())
+  for name in "i I V dot e acute parenleft".words() { draw_both(name, dot, dot) }
 }
 
-// Saves a master whose glyph x has this outline, beside the glyphs that it may be built from.
-fn save_composite(folder: Str, outline: [Text]) {
-  for name in "i I V dot e acute parenleft".words() { save("{folder}/{name}.glif", name) }
-  Fs.write_file("{folder}/x.glif", "<glyph name='x'><outline>{outline.join("")}</outline></glyph>")
-}
-
-// Returns what's said of the second outline.
-fn composite_advice(first: [Text], second: [Text]) -> List<Text> {
-  save_composite("first", first)
-  save_composite("second", second)
-  report = check_masters(["first", "second"])
-  glyph = report.incompatible.first() else return []
-  glyph.masters[0].mismatches.map(mismatch => "{mismatch}")
+// Draws the glyph x from these elements, and returns what's said of Bold's.
+fn composite_advice(light: [Text], bold: [Text]) -> List<Text> {
+  draw_bases()
+  advice(light.join(""), bold.join(""))
 }
 
 const new_order = "the components should come in the order"
@@ -328,18 +304,16 @@ test "two uses of a component that have changed places are put in order" {
 }
 
 test "a glyph that's built from one whose components have changed places is at fault too" {
-  for folder in ["first", "second"] {
-    Fs.write_file("{folder}/y.glif", "<glyph name='y'><outline>{use("x", 0, 0)}</outline></glyph>")
-  }
+  draw_bases()
+  draw_both("y", use("x", 0, 0), use("x", 0, 0))
 
   (light, bold) = ([use("i", 0, 0), use("i", 368, 0)], [use("i", 542, 0), use("i", 0, 0)])
-  save_composite("first", light)
-  save_composite("second", bold)
-  expect check_masters(["first", "second"]).incompatible.map(g => (g.name, g.faulty_components))
+  draw_both("x", light.join(""), bold.join(""))
+  expect check_masters(two_masters).incompatible.map(g => (g.name, g.faulty_components))
     == [("x", []), ("y", ["x"])]
 
-  save_composite("second", bold.reversed())
-  expect check_masters(["first", "second"]).incompatible.is_empty()
+  draw("Bold", "x", bold.reversed().join(""))
+  expect check_masters(two_masters).incompatible.is_empty()
 }
 
 test "one order covers all the components, unless their names or numbers differ" {
@@ -400,7 +374,7 @@ test "no component is called mirrored if the names differ" {
 }
 
 test "the contours' mismatches come first, then the components' order, then the mirrored ones" {
-  light = [Text("<contour>{stem("line")}</contour>"), use("e", 0, 0), use("acute", 200, 0)]
+  light = [contour(square()), use("e", 0, 0), use("acute", 200, 0)]
   expect composite_advice(light, [use("acute", 240, 0, "yScale='-1'"), use("e", 0, 0)])
     == ["the glyph has 0 contours, not 1", "{new_order} [1, 0]", "component 0 {is_mirrored}"]
 }
@@ -458,9 +432,9 @@ test "just those components are reported that turn inside out, in the order of t
 }
 
 test "a repair returns what it mended, and the report on the copies, which need no more" {
-  for (name, sequence) in [("a", "xoo"), ("b", "oxo"), ("c", "xxoo")] {
-    save("fonts/light/{name}.glif", name)
-    save("fonts/bold/{name}.glif", name, sequence)
+  for (name, letters) in [("a", "xcc"), ("b", "cxc"), ("c", "xxcc")] {
+    draw("fonts/light", name, loop_of("xcc"))
+    draw("fonts/bold", name, loop_of(letters))
   }
 
   repaired = repair_masters(["fonts/light", "fonts/bold/"], "out")
@@ -472,7 +446,7 @@ test "a repair returns what it mended, and the report on the copies, which need 
 }
 
 test "a repair gives the check's error, whatever else is wrong" {
-  save("light/a.glif", "a")
+  draw("light", "a", loop_of("xcc"))
   Fs.write_file("bold/a.glif", "<glyph name='a'>")
   folders = each<List<Text>>([], ["light", "bold"], ["light", "black"], ["light", "."], [""])
   _ = repair_masters(folders, each("out", "light", "nowhere/out")) catch ReadError(e) {
@@ -483,36 +457,7 @@ test "a repair gives the check's error, whatever else is wrong" {
   expect false
 }
 
-// The square (0,0) (100,0) (100,100) (0,100), moved to the right, from its corner `start`.
-fn square(start: Size = 0, left: Int = 0) -> List<(Int, Int)> {
-  corners: List<(Int, Int)> = [(left, 0), (left + 100, 0), (left + 100, 100), (left, 100)]
-  corners[start..] + corners[..start]
-}
-
-fn lines(corners: [(Int, Int)]) -> Text {
-  "<contour>{corners.map(((x, y)) => point(x, y, "line")).join("")}</contour>"
-}
-
-fn draw(folder: Str, name: Str, outline: Str) {
-  Fs.write_file("{folder}/{name}.glif", "<glyph name='{name}'><outline>{outline}</outline></glyph>")
-}
-
-fn draw_both(name: Str, light: Str, bold: Str) {
-  draw("Light", name, light)
-  draw("Bold", name, bold)
-}
-
-fn draw_spinner() { draw_both("spinner", lines(square()), lines(square(1))) }
-
-const two_masters: List<Text> = ["Light", "Bold"]
-
-// Returns each mismatch and faulty component of Light and Bold, if these glyphs are listed.
-fn faults_with(as_drawn: [Text]) -> List<Text> {
-  check_masters_as_drawn(two_masters, as_drawn).incompatible.flat_map(glyph => {
-    glyph.masters.flat_map(differing => differing.mismatches.map(m => "{glyph.name}: {m}"))
-      + glyph.faulty_components.map(component => "{glyph.name}: built from {component}")
-  })
-}
+fn draw_spinner() { draw_both("spinner", contour(square()), contour(square(1))) }
 
 const turned_spinner = "spinner: contour 0 should start at its point 3"
 
@@ -529,8 +474,8 @@ test "a spinner passes if it's listed, once or twice, whichever master is named 
 test "two dots may trade places and turn if they're listed" {
   draw_both(
     "dots",
-    lines(square()) + lines(square(0, 300)),
-    lines(square(2, 300)) + lines(square()),
+    contour(square()) + contour(square(0, 300)),
+    contour(square(2, 300)) + contour(square()),
   )
   expect faults_with([]) == [
     "dots: the contours should come in the order [1, 0]",
@@ -542,14 +487,14 @@ test "two dots may trade places and turn if they're listed" {
 }
 
 test "a listed glyph is still reported if it's missing, has another point or runs the other way" {
-  draw("Light", "spinner", lines(square()))
+  draw("Light", "spinner", contour(square()))
   draw_both("other", "", "")
   expect faults_with(["spinner"]) == ["spinner: the glyph is missing"]
 
-  draw("Bold", "spinner", lines(square(1) + [(50, -20)]))
+  draw("Bold", "spinner", contour(square(1) + [point(50, -20)]))
   expect faults_with(["spinner"]) == ["spinner: contour 0 has 5 points, not 4"]
 
-  draw("Bold", "spinner", lines([(0, 0), (0, 100), (100, 100), (100, 0)]))
+  draw("Bold", "spinner", contour(turned_back(square())))
   expect faults_with(["spinner"]) == ["spinner: contour 0 runs the other way"]
 }
 
@@ -601,7 +546,7 @@ fn is_copied_as_it_is(name: Str) -> Bool {
 }
 
 test "a listed glyph that runs the other way isn't repaired, and is still reported" {
-  draw_both("spinner", lines(square()), lines([(0, 0), (0, 100), (100, 100), (100, 0)]))
+  draw_both("spinner", contour(square()), contour(turned_back(square())))
   expect repair_masters_as_drawn(two_masters, "out", ["spinner"])
     == Repaired { repairs: [], report: check_masters_as_drawn(two_masters, ["spinner"]) }
   expect is_copied_as_it_is("spinner")
@@ -643,15 +588,15 @@ data Icon { change: Change, base: u8?, is_listed: Bool }
 type Icons = List<Icon> where 1 <= it.size <= 5
 
 fn icon_outline(change: Change) -> Text {
-  (left, right) = (lines(square()), lines(square(0, 300)))
-  triangle = lines([(600, 0), (700, 0), (650, 100)])
+  (left, right) = (contour(square()), contour(square(0, 300)))
+  triangle = contour([point(600, 0), point(700, 0), point(650, 100)])
   match change {
     :same => left + right + triangle
-    :turned => lines(square(1)) + right + triangle
+    :turned => contour(square(1)) + right + triangle
     :crossed => right + left + triangle
     :reordered => triangle + left + right
-    :reversed => lines(square().reversed()) + right + triangle
-    :gains_a_point => lines(square(1) + [(50, -20)]) + right + triangle
+    :reversed => contour(square().reversed()) + right + triangle
+    :gains_a_point => contour(square(1) + [point(50, -20)]) + right + triangle
   }
 }
 
@@ -690,46 +635,19 @@ test "a list only changes what's said of its own glyphs, whose files are copied 
   }
 }
 
-// A hairline parenthesis that runs counterclockwise, and gets thinner as `inner` grows.
-fn cubic_crescent(inner: Int) -> List<Text> {
-  [
-    point(0, 0, "curve"),
-    point(110, 60, "offcurve"),
-    point(200, 220, "offcurve"),
-    point(200, 400, "curve"),
-    point(200, 580, "offcurve"),
-    point(110, 740, "offcurve"),
-    point(0, 800, "curve"),
-    point(inner, 640, "offcurve"),
-    point(inner, 160, "offcurve"),
-  ]
-}
-
-fn quadratic_crescent(inner: Int) -> List<Text> {
-  [
-    point(0, 0, "qcurve"),
-    point(200, 200, "offcurve"),
-    point(200, 600, "offcurve"),
-    point(0, 800, "qcurve"),
-    point(inner, 400, "offcurve"),
-  ]
-}
-
 // Light's and Bold's. The polygon through Light's points runs clockwise, though its curves don't.
 fn each_pair_of_crescents() -> (List<Text>, List<Text>) {
-  each(
+  (light, bold) = each(
     (cubic_crescent(220), cubic_crescent(100)),
     (quadratic_crescent(350), quadratic_crescent(200)),
   )
+
+  (points_of(light), points_of(bold))
 }
-
-fn closed(points: [Text]) -> Text { "<contour>{points.join("")}</contour>" }
-
-fn backward(points: [Text]) -> List<Text> { points[..1] + points[1..].reversed() }
 
 test "a hairline crescent passes against a bold one, listed or not, and isn't repaired" {
   (light, bold) = each_pair_of_crescents()
-  draw_both("paren", closed(light), closed(bold))
+  draw_both("paren", contour(light), contour(bold))
 
   folders = each(two_masters, two_masters.reversed())
   as_drawn = each<List<Text>>([], ["paren"])
@@ -740,17 +658,16 @@ test "a hairline crescent passes against a bold one, listed or not, and isn't re
 
 test "a crescent that really is reversed is reported, and a repair gives it back" {
   (light, bold) = each_pair_of_crescents()
-  draw_both("paren", closed(light), closed(backward(bold)))
+  draw_both("paren", contour(light), contour(turned_back(bold)))
   expect faults_with([]) == ["paren: contour 0 runs the other way"]
 
   _ = repair_masters(two_masters, "out")
-  draw("drawn", "paren", closed(bold))
-  expect Fs.files["out/Bold/paren.glif"] == Fs.files["drawn/paren.glif"]
+  expect Fs.files["out/Bold/paren.glif"] == glyph_file("paren", contour(bold)).bytes
 }
 
 test "a crescent whose curves enclose no area has no direction" {
-  bold = quadratic_crescent(200)
-  draw_both("paren", closed(quadratic_crescent(400)), closed(each(bold, backward(bold))))
+  (flat, bold) = (points_of(quadratic_crescent(400)), points_of(quadratic_crescent(200)))
+  draw_both("paren", contour(flat), contour(each(bold, turned_back(bold))))
   expect not faults_with([]).has("paren: contour 0 runs the other way")
 }
 
@@ -764,8 +681,8 @@ fn two_dots(scales: Str) -> (List<Text>, List<Text>) {
 
 test "an upright use may cross one that's turned or mirrored, and isn't repaired" {
   (light, bold) = two_dots(each(turned, "xScale='-1'"))
-  save_composite("Light", light)
-  save_composite("Bold", bold)
+  draw_bases()
+  draw_both("x", light.join(""), bold.join(""))
 
   folders = each(two_masters, two_masters.reversed())
   expect check_masters(folders).incompatible.is_empty()
@@ -777,9 +694,8 @@ test "an upright use and a turned one that really are out of order are put in or
   (reference, drawn) = each((light, bold), (bold, light))
   expect composite_advice(reference, drawn.reversed()) == ["{new_order} [1, 0]"]
 
-  expect repair_masters(["first", "second"], "out").report.incompatible.is_empty()
-  save_composite("drawn", drawn)
-  expect Fs.files["out/second/x.glif"] == Fs.files["drawn/x.glif"]
+  expect repair_masters(two_masters, "out").report.incompatible.is_empty()
+  expect Fs.files["out/Bold/x.glif"] == glyph_file("x", drawn.join("")).bytes
 }
 
 test "the uses that face alike are still paired by their places" {

@@ -8,18 +8,18 @@ import tasks
 import ./copy_error { CopyError }
 import ./folder { ReadError, list, read_master }
 import ./fontmasters { Repaired, check_masters, repair_masters }
+import ./markup { contour, glyph_file, point }
+import ./masters { two_masters }
 
 with Fs, Disk, FileInfo, FileControl = FakeDisk.new()
 
 fn triangle(name: Str, top: Int = 90) -> Text {
-  points =
-    ["x='0' y='0'", "x='90' y='0'", "x='0' y='{top}'"][..].map(at => "<point {at} type='line'/>")
-  "<glyph name='{name}'><outline><contour>{points.join("")}</contour></outline></glyph>"
+  glyph_file(name, contour([point(0, 0), point(90, 0), point(0, top)]))
 }
 
 // Each master's z.txt is the last of its files to be copied.
 fn save_masters() {
-  for master in ["Light", "Bold"] {
+  for master in two_masters {
     for name in ["a", "b"] { Fs.write_file("{master}/glyphs/{name}.glif", triangle(name)) }
     for name in ["metainfo.plist", "glyphs/z.txt"] { Fs.write_file("{master}/{name}", "") }
   }
@@ -59,7 +59,7 @@ fn pass(turns: Int) {
 }
 
 fn outcome_of(destination: Str) -> Outcome {
-  Outcome.repaired(repair_masters(["Light", "Bold"], destination)) catch e {
+  Outcome.repaired(repair_masters(two_masters, destination)) catch e {
     match e {
       ReadError(error) => Outcome.unread(error)
       CopyError(error) => Outcome.uncopied(error)

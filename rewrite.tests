@@ -1,15 +1,8 @@
+import ./markup { box, contour, glyph_file, point, point_with, square }
 import ./mending { mend }
 import ./written { Kind, Spelling, element }
 
-fn file(outline: Str) -> Text { "<glyph name='a'><outline>{outline}</outline></glyph>" }
-
-fn contour(points: [Text]) -> Text { "<contour>{points.join("\n")}</contour>" }
-
-fn point(x: Int, y: Int, rest: Str = "type='line'") -> Text { "<point x='{x}' y='{y}' {rest}/>" }
-
-fn box(left: Int, bottom: Int, right: Int, top: Int) -> List<Text> {
-  [point(left, bottom), point(right, bottom), point(right, top), point(left, top)]
-}
+fn file(outline: Str) -> Text { glyph_file("a", outline) }
 
 // Returns the copy of `source`, given the file that it was compared with and what it held then.
 fn copy_of(source: Str, reference: Str, compared: Str) -> Text {
@@ -27,21 +20,28 @@ test "a reversed point takes the next one's type, and keeps all else" {
   light = [
     point(0, 0),
     point(100, 0),
-    point(200, 0, ""),
-    point(200, 200, ""),
-    point(100, 200, curve),
+    point_with(200, 0, ""),
+    point_with(200, 200, ""),
+    point_with(100, 200, curve),
     point(0, 200),
   ]
 
-  (low, high) = (point(240, 0, ""), point(240, 200, "type='offcurve'"))
-  corner = point(0, 0, "type='&#108;ine'")
-  bold = [point(120, 200, `type="line" ` + top), high, low, point(120, 0, curve), corner, light[5]]
+  (low, high) = (point_with(240, 0, ""), point_with(240, 200, "type='offcurve'"))
+  corner = point_with(0, 0, "type='&#108;ine'")
+  bold = [
+    point_with(120, 200, `type="line" ` + top),
+    high,
+    low,
+    point_with(120, 0, curve),
+    corner,
+    light[5],
+  ]
   mended = [
     corner,
-    point(120, 0, `type="line"`),
+    point_with(120, 0, `type="line"`),
     low,
     high,
-    point(120, 200, "{curve} {top}"),
+    point_with(120, 200, "{curve} {top}"),
     light[5],
   ]
 
@@ -79,9 +79,8 @@ test "contours and components only take the places of their own kind" {
 }
 
 test "a file that no longer holds what was compared is refused" {
-  square = box(0, 0, 100, 100)
-  light = file(contour(square))
-  compared = each(light, file(contour(square.reversed())), file(contour(square[3..] + square[..3])))
+  light = file(contour(square()))
+  compared = each(light, file(contour(square().reversed())), file(contour(square(3))))
   expect repaired(light, compared) == light
 
   edited = each<Text>(
@@ -89,7 +88,7 @@ test "a file that no longer holds what was compared is refused" {
     compared.replace("'a'", "'b'"),
     compared[..50],
     file(""),
-    file(contour(square[..0])),
+    file(contour([])),
   )
 
   expect copy_of(edited, light, compared) fails Stale {}
@@ -106,7 +105,7 @@ data Drawing { segments: List<Segment>, is_reversed: Bool, start: u8, rank: u8 }
 type Drawings = List<Drawing> where it.size <= 4
 
 // Draws the segments along a parabola. Going backward, each ends at the point where it had begun.
-fn points_of(segments: [Segment], left: Int, is_backward: Bool) -> List<Text> {
+fn segment_points(segments: [Segment], left: Int, is_backward: Bool) -> List<Text> {
   var points = List<Text>()
   for at, segment in segments {
     ending = if is_backward { segment } else { segments[(at + segments.size - 1) % segments.size] }
@@ -134,10 +133,10 @@ test "a file whose contours were reversed, rotated and shuffled gets back the by
 ) {
   var drawn = List<Text>(), slipped = List<(u8, Text)>()
   for at, drawing in drawings {
-    points = points_of(drawing.segments, 5000 * at, is_backward: false)
+    points = segment_points(drawing.segments, 5000 * at, is_backward: false)
     drawn.push("<contour identifier='{at}'>{numbered(points)}</contour>")
 
-    run = points_of(drawing.segments, 5000 * at, drawing.is_reversed)
+    run = segment_points(drawing.segments, 5000 * at, drawing.is_reversed)
     start = drawing.start % run.size
     moved = numbered(run[start..] + run[..start])
     slipped.push((drawing.rank, "<contour identifier='{at}'>{moved}</contour>"))

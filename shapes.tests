@@ -38,6 +38,16 @@ pub fn circle(radius: Coordinate) -> Contour {
   }
 }
 
+// A hairline parenthesis that runs counterclockwise, and gets thinner as `inner` grows.
+pub fn cubic_crescent(inner: Coordinate) -> Contour {
+  outer = [cubic(110, 60), cubic(200, 220), on(200, 400), cubic(200, 580), cubic(110, 740)]
+  Contour { points: [on(0, 0)] + outer + [on(0, 800), cubic(inner, 640), cubic(inner, 160)] }
+}
+
+pub fn quadratic_crescent(inner: Coordinate) -> Contour {
+  Contour { points: [on(0, 0), off(200, 200), off(200, 600), on(0, 800), off(inner, 400)] }
+}
+
 // A contour with an on-curve point for each x and a cubic one for each c and a quadratic one for
 // each o, all at the origin.
 pub fn sequence(letters: Str) -> Contour {

@@ -1,29 +1,26 @@
 import system { FakeDisk, FakeLog }
 import ./destination { survey }
 import ./folder { read_master }
+import ./markup { contour, glyph_file, square }
+import ./masters { two_masters }
 import ./repairs { plan_repairs }
 import ./working_folder { WorkingFolder }
 
 with Fs, Disk, FileInfo, FileControl = FakeDisk.new()
 
-fn square(start: Size) -> Text {
-  corners = ["x='0' y='0'", "x='90' y='0'", "x='90' y='90'", "x='0' y='90'"]
-  points = (corners[start..] + corners[..start]).map(at => "<point {at} type='line'/>")
-  "<glyph name='o'><outline><contour>{points.join("")}</contour></outline></glyph>"
-}
+fn o_file(start: Size) -> Text { glyph_file("o", contour(square(start))) }
 
 fn save_masters() {
-  Fs.write_file("Light/o.glif", square(0))
-  Fs.write_file("Bold/o.glif", square(1))
-  Fs.write_file("Bold/sub/o.glif", square(2))
+  Fs.write_file("Light/o.glif", o_file(0))
+  Fs.write_file("Bold/o.glif", o_file(1))
+  Fs.write_file("Bold/sub/o.glif", o_file(2))
   io.make_folders("Bold/empty")
 }
 
 // Writes the copies into `out`, and calls `meanwhile` once the masters have been compared.
 fn repair(meanwhile: fn() fails io.Error) {
-  folders: List<Text> = ["Light", "Bold"]
-  plan = plan_repairs(folders.map(read_master))
-  destination = survey(folders, "out", WorkingFolder.now())
+  plan = plan_repairs(two_masters.map(read_master))
+  destination = survey(two_masters, "out", WorkingFolder.now())
   meanwhile()
   write_copies(destination, plan)
 }
@@ -39,11 +36,11 @@ fn is_whole() -> Bool {
   held_by("out") == [
     ("Bold", none),
     ("Bold/empty", none),
-    ("Bold/o.glif", square(0).bytes),
+    ("Bold/o.glif", o_file(0).bytes),
     ("Bold/sub", none),
-    ("Bold/sub/o.glif", square(2).bytes),
+    ("Bold/sub/o.glif", o_file(2).bytes),
     ("Light", none),
-    ("Light/o.glif", square(0).bytes),
+    ("Light/o.glif", o_file(0).bytes),
   ]
 }
 
@@ -76,7 +73,7 @@ test "what's private stays so, and what's read-only can be edited in the copy" {
 test "a glyph that's edited after it was compared is an error" {
   save_masters()
   path = each("Light/o.glif", "Bold/o.glif")
-  edited = each<List<u8>>(square(3).into_bytes(), [], [0xff])
+  edited = each<List<u8>>(o_file(3).into_bytes(), [], [0xff])
   expect repair(() => Fs.write_file(path, edited)) fails CopyError.changed(named) and named == path
   expect io.list_names(".") == ["Bold", "Light"]
 }
@@ -102,7 +99,7 @@ test "a glyph that's added once the folders have been listed is an error" {
 test "a glyph that's saved over another's file is an error" {
   save_masters()
   Fs.write_file("Bold/a.glif", "<glyph name='a'/>")
-  expect repair(() => Fs.write_file("Bold/a.glif", square(1))) fails CopyError.changed("Bold")
+  expect repair(() => Fs.write_file("Bold/a.glif", o_file(1))) fails CopyError.changed("Bold")
   expect io.list_names(".") == ["Bold", "Light"]
 }
 
@@ -122,7 +119,7 @@ test "an error names the file that can't be read, or the copy that can't be writ
 
   Fs.denied = []
   (room, path) = each((1, "out/Bold/o.glif"), (2, "out/Bold/sub/o.glif"))
-  Fs.free_bytes = room * square(0).size + 10
+  Fs.free_bytes = room * o_file(0).size + 10
   expect repair(() => {}) fails CopyError.unwritable(named, _) and named == path
   expect held_by(".") == before
 }
