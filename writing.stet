@@ -1,14 +1,16 @@
-// Writes the masters' copies. Nothing else in the library changes a file.
+// Writes the masters' copies. Nothing else in the library changes a file, apart from the hidden
+// folder that it writes them in.
 
 import file_details
 import io
-import system { FileId, OpenFile }
+import system
 import tasks
 import unix { FileInfo }
 import ./contents { Entry, path_in, saved_since }
 import ./copy_error { CopyError }
 import ./destination { Destination, Source }
 import ./folder { ReadError, inside, unreadable }
+import ./hidden_folder { HiddenFolder }
 import ./repairs { Plan }
 import ./report { Master }
 import ./rewrite { Copied, Mends, copy_glyph }
@@ -30,7 +32,7 @@ pub fn write_copies(destination: Destination, plan: Plan) fails ReadError | Copy
     io.File.close,
     io.Folder.sync_tree,
     io.rename_new,
-    remove,
+    hidden_folder.remove,
   ]
 
   // The destination is the last thing that's made, once all the copies are on the disk.
@@ -56,93 +58,12 @@ pub fn write_copies(destination: Destination, plan: Plan) fails ReadError | Copy
       confirm_glyphs(source, files[at], plan.copies[at], mends_of(plan, at))
     }
 
-    // Nothing is synced after the rename, since a failure then would leave the destination behind.
     draft.folder.sync_tree()
-    from = system.any_path(hidden.path)
-    if not is_at(hidden.folder.handle, hidden.path) { fail io.error(from, :missing) }
-    io.rename_new(from, system.any_path(destination.path), durable: false)
-    hidden.cancel_cleanup()
+    hidden.keep_as(destination.path)
   } catch io.Error(e) {
     if e.reason is :exists { fail CopyError.destination_exists(destination.written) }
     fail_to_write(destination.written, e)
   }
-}
-
-// A folder that this call has made at `path`, and that's removed however the call ends. It's held
-// open, so that it can be found if it's moved, or a folder above it is.
-unique type HiddenFolder { path: Text, folder: io.Folder, id: FileId } cleanup discard(id, path)
-
-fn HiddenFolder.make(destination: Destination) -> HiddenFolder {
-  claim if succeeds {
-    any file_details.make_folder(made, _, _) returned _ { made == system.any_path(result.path) }
-  }
-
-  name = ".unfinished-repair-{Random.below(1 << 60)}"
-  path = system.any_path(inside(destination.parent, name))
-  parent = match take FileInfo.open_parent(path, :read) {
-    :ok(opened) => opened
-    :failed(reason) => fail io.error(path, reason)
-  }
-
-  // Another folder in the parent's place could be inside a master.
-  if not file_details.metadata_of(parent).is_same_file(destination.holder) {
-    fail io.error(path, :missing)
-  }
-
-  file_details.make_folder(path, mode: 0o777, durable: false)
-  folder = io.Folder.open_to_edit(path) catch e {
-    if whereabouts(parent, destination.parent) is some(now) { remove(inside(now, name)) }
-    fail e
-  }
-
-  id = folder.handle.id()
-  HiddenFolder { path: inside(destination.parent, name), folder, id }
-}
-
-fn is_at(folder: OpenFile, path: Str) -> Bool {
-  file_details.metadata(system.any_path(path), follow: false) is some(found)
-    and found.is_same_file(file_details.metadata_of(folder))
-}
-
-// Returns none if the folder has been removed, and `first_path` if the system can't find it.
-fn whereabouts(folder: OpenFile, first_path: Str) -> Text? {
-  // Its path from the root may go through a folder that's closed to this user.
-  if (is_at(folder, first_path) catch _ { false }) { return first_path }
-
-  match FileInfo.real_path_of(folder) {
-    :ok(path) => path
-    :failed(:missing) => none
-    :failed(_) => first_path
-  }
-}
-
-// Removes the folder from wherever it has got to.
-fn discard(folder: FileId, first_path: Str) {
-  if whereabouts(folder, first_path) is some(path) { remove(path) }
-}
-
-// This mustn't wait, as `io.remove_tree` and `with_temp_folder_in` do. A dropped call only gets a
-// few more turns, and 5 s for its waits, which isn't enough to remove a large family's copies.
-fn remove(folder: Str) {
-  path = system.any_path(folder)
-  is_removed = file_details.with_parent(path, (parent, name) => {
-    was_there = parent.exists(name)
-    parent.remove_tree(name, durable: false)
-    was_there
-  }) catch _ {
-    remove_from_inside(path) catch _ { false }
-  }
-
-  if not is_removed { Log.line("couldn't remove {path.display()}") }
-}
-
-// This works even if the parent can't be listed, but not once a dropped call's 5 s are up.
-fn remove_from_inside(path: Path) -> Bool {
-  if io.stat_no_follow(path)?.kind != :folder { return false }
-
-  folder = io.Folder.open_to_edit(path)
-  for name in folder.list_names() { folder.remove_tree(name, durable: false) }
-  io.remove_folder_if_empty(path, durable: false)
 }
 
 fn mends_of(plan: Plan, master: Size) -> Mends {
