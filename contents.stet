@@ -3,10 +3,9 @@
 import file_details
 import io
 import system
-import tasks
 import unix { Metadata }
 import ./copy_error { CopyError }
-import ./folder { ReadError, inside, is_glyph_file, layer_name, list, unreadable }
+import ./folder { ReadError, fail_if_canceled, inside, is_glyph_file, layer_name, list, unreadable }
 
 // A file or a folder. `below` is its path from the master's folder, and is empty for that folder.
 // `holds_glyph` is true of the files that the check reads.
@@ -16,7 +15,7 @@ pub data Entry { below: Text, details: Metadata, holds_glyph: Bool = false }
 // were followed to reach it.
 data Unlisted { below: Text, link_folders: List<Text> }
 
-// Each folder comes before what it holds.
+// Each folder comes before what it holds, which is sorted by name.
 pub fn list_contents(master: Str) -> List<Entry> fails ReadError | CopyError {
   claim never uses files except [files.read]
 
@@ -26,7 +25,7 @@ pub fn list_contents(master: Str) -> List<Entry> fails ReadError | CopyError {
   while unlisted.pop() is some(folder) {
     folder_path = path_in(master, folder.below)
     for name in list(folder_path) {
-      if not tasks.yield_now() { fail ReadError.canceled }
+      fail_if_canceled()
 
       path = inside(folder_path, name)
       below = if folder.below.is_empty() { name } else { inside(folder.below, name) }
@@ -52,43 +51,13 @@ pub fn list_contents(master: Str) -> List<Entry> fails ReadError | CopyError {
   entries
 }
 
-// Returns the glyph files among `entries` that have been saved since they were listed, or none if
-// the master no longer has just those glyph files.
-pub fn saved_since(master: Str, entries: [Entry]) -> List<Entry>? fails ReadError {
-  claim never uses files except [files.read]
-
-  folder = path_in(master, layer_name(names_if_any(master)) else "")
-  names = names_if_any(folder).filter(name => is_glyph_file(name))
-  listed = entries.filter(entry => entry.holds_glyph)
-  if names.size != listed.size { return none }
-
-  var saved = List<Entry>()
-  for at, entry in listed {
-    if not tasks.yield_now() { fail ReadError.canceled }
-
-    path = path_in(master, entry.below)
-    if path != inside(folder, names[at]) { return none }
-
-    found = file_details.metadata(system.any_path(path), follow: true) catch e {
-      fail unreadable(path, e)
-    }
-
-    now = Metadata { ..try found, accessed: entry.details.accessed }
-    if now != entry.details { saved.push(entry) }
-  }
-
-  saved
-}
-
-fn names_if_any(folder: Str) -> List<Text> {
-  io.list_names(system.any_path(folder)) catch e {
-    if e.reason is :missing | :not_folder { return [] }
-    fail unreadable(folder, e)
-  }
-}
-
 pub fn path_in(folder: Str, below: Str) -> Text {
   if below.is_empty() { folder } else { inside(folder, below) }
+}
+
+// Opens one of a master's files, to read it.
+pub fn open_original(path: Str) -> io.File {
+  file_details.open_regular_file(system.any_path(path)) catch e { fail unreadable(path, e) }
 }
 
 // `details` are those of what a link leads to.

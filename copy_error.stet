@@ -13,7 +13,8 @@ pub type CopyError =
   | circular_link(path: Text)
   // It's a pipe, a socket or a device.
   | not_file_or_folder(path: Text)
-  // The master's glyph files were added, removed or edited after they'd been compared.
+  // The master's glyph files were added, removed or edited after they'd been compared. Or its path
+  // is relative, and the working folder had changed by the time that it was listed.
   | changed(path: Text)
   | unwritable(path: Text, reason: Text)
 

@@ -85,8 +85,7 @@ fn read_glyphs(folder: Str, file_names: [Text]) -> Master {
 
     if not is_glyph_file(file_name) { continue }
 
-    // Reads block the caller's thread, so its executor gets a turn between them.
-    if not tasks.yield_now() { fail ReadError.canceled }
+    fail_if_canceled()
 
     path = inside(folder, file_name)
     glyph = read_glyph(path)
@@ -142,6 +141,11 @@ pub fn list(folder: Str) -> List<Text> {
 }
 
 pub fn inside(folder: Str, name: Str) -> Text { "{folder.trim_suffix("/")}/{name}" }
+
+// Reads and writes block the caller's thread, so its executor gets a turn between them.
+pub fn fail_if_canceled() {
+  if not tasks.yield_now() { fail ReadError.canceled }
+}
 
 pub fn unreadable(path: Str, error: io.Error) -> ReadError {
   if error.reason is :canceled { :canceled } else { :unreadable(path, reason: "{error.reason}") }

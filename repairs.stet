@@ -13,6 +13,17 @@ pub data Repair { name: Text, master: Size, mended: List<Mismatch> }
 // master.
 pub data Plan { copies: List<Master>, repairs: List<Repair> }
 
+// One master's share of a plan: its outlines once they're mended, and the mismatches that were
+// mended, by the name of the glyph.
+pub data PlannedCopy { outlines: read Master, mends: Map<Text, List<Mismatch>> }
+
+pub fn Plan.copy_of(self, master: Size) -> PlannedCopy {
+  require master < @copies.size
+
+  mends = Map.of(@repairs.filter(r => r.master == master), r => (r.name, r.mended))
+  PlannedCopy { outlines: @copies[master], mends }
+}
+
 // The outline that a master's copy should have for the glyph.
 pub spec fn copied_outline(masters: [Master], at: Size, name: Text, as_drawn: AsDrawn) -> Outline? {
   master = masters.get(at) else return none

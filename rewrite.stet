@@ -5,33 +5,30 @@ import ./glif
 import ./glyph { Mismatch }
 import ./layout { PointLayout, locate }
 import ./order { positions }
-import ./report { Master }
+import ./repairs { PlannedCopy }
 
 // The file doesn't hold the outline that was compared.
 pub data Stale {}
 
-// The mismatches that were mended in one master, by the name of the glyph.
-pub type Mends = Map<Text, List<Mismatch>>
-
 // What the copy of a glyph file holds, and the name of its glyph.
 pub data Copied { name: Text, text: Text }
 
-// `planned` is the outlines of the file's master, once they're mended. The text is parsed again, so
-// nothing is written that the plan doesn't describe.
-pub fn copy_glyph(source: Str, planned: Master, mends: Mends) -> Copied fails Stale {
+// `planned` is for the file's master. The text is parsed again, so nothing is written that the plan
+// doesn't describe.
+pub fn copy_glyph(source: Str, planned: PlannedCopy) -> Copied fails Stale {
   claim if succeeds {
     glif.parse(source) returns before
       and glif.parse(result.text) returns after
       and after.name == before.name
       and result.name == before.name
-      and planned.get(after.name) == after.outline
-      and (mends.has(before.name) or result.text == source)
+      and planned.outlines.get(after.name) == after.outline
+      and (planned.mends.has(before.name) or result.text == source)
   }
 
   {
     glyph = glif.parse(source)
-    outline = planned.get(glyph.name) else fail Stale {}
-    mended = mends.get(glyph.name) else {
+    outline = planned.outlines.get(glyph.name) else fail Stale {}
+    mended = planned.mends.get(glyph.name) else {
       if glyph.outline != outline { fail Stale {} }
       return Copied { name: glyph.name, text: source }
     }

@@ -1,5 +1,5 @@
 import ./markup { box, contour, glyph_file, point, point_with, square }
-import ./mending { mend }
+import ./repairs { plan_repairs }
 import ./written { Kind, Spelling, element }
 
 fn file(outline: Str) -> Text { glyph_file("a", outline) }
@@ -7,10 +7,10 @@ fn file(outline: Str) -> Text { glyph_file("a", outline) }
 // Returns the copy of `source`, given the file that it was compared with and what it held then.
 fn copy_of(source: Str, reference: Str, compared: Str) -> Text {
   glyph = glif.parse(compared)
-  mended = mend(glif.parse(reference).outline, glyph.outline)
-    else return copy_glyph(source, Map.of_pairs([(glyph.name, glyph.outline)]), Mends()).text
-  planned = Map.of_pairs([(glyph.name, mended.outline)])
-  copy_glyph(source, planned, Map.of_pairs([(glyph.name, mended.mismatches)])).text
+  plan = plan_repairs([glif.parse(reference), glyph].map(drawn => Map.of_pairs([
+    (glyph.name, drawn.outline),
+  ])))
+  copy_glyph(source, plan.copy_of(1)).text
 }
 
 fn repaired(reference: Str, source: Str) -> Text { copy_of(source, reference, compared: source) }

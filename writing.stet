@@ -3,17 +3,14 @@
 
 import file_details
 import io
-import system
-import tasks
 import unix { FileInfo }
-import ./contents { Entry, path_in, saved_since }
+import ./contents { Entry, open_original, path_in }
 import ./copy_error { CopyError }
 import ./destination { Destination, Source }
-import ./folder { ReadError, inside, unreadable }
+import ./folder { ReadError, fail_if_canceled, inside, unreadable }
 import ./hidden_folder { HiddenFolder }
-import ./repairs { Plan }
-import ./report { Master }
-import ./rewrite { Copied, Mends, copy_glyph }
+import ./repairs { Plan, PlannedCopy }
+import ./watch { Watch }
 
 // The copies are made in a new hidden folder beside the destination. Once they're whole, one rename
 // gives it the destination's name.
@@ -39,8 +36,8 @@ pub fn write_copies(destination: Destination, plan: Plan) fails ReadError | Copy
   claim before io.rename_new(_, _, _) {
     Draft.copy_master never failed
       and Draft.copy_master.calls.size == destination.sources.size
-      and confirm_glyphs never failed
-      and confirm_glyphs.calls.size == destination.sources.size
+      and Watch.look_again never failed
+      and Watch.look_again.calls.size == destination.sources.size
       and io.Folder.sync_tree returned _
   }
 
@@ -49,14 +46,12 @@ pub fn write_copies(destination: Destination, plan: Plan) fails ReadError | Copy
   {
     hidden = HiddenFolder.make(destination)
     draft = Draft { folder: hidden.folder, destination: destination.written }
-    var files = List<GlyphFiles>()
+    var watches = List<Watch>()
     for at, source in destination.sources {
-      files.push(draft.copy_master(source, plan.copies[at], mends_of(plan, at)))
+      watches.push(draft.copy_master(source, plan.copy_of(at)))
     }
 
-    for at, source in destination.sources {
-      confirm_glyphs(source, files[at], plan.copies[at], mends_of(plan, at))
-    }
+    for watch in watches { watch.look_again() }
 
     draft.folder.sync_tree()
     hidden.keep_as(destination.path)
@@ -66,64 +61,40 @@ pub fn write_copies(destination: Destination, plan: Plan) fails ReadError | Copy
   }
 }
 
-fn mends_of(plan: Plan, master: Size) -> Mends {
-  Map.of(plan.repairs.filter(r => r.master == master), r => (r.name, r.mended))
-}
-
-// The path below a master's folder that each glyph was copied from, by the glyph's name.
-type GlyphFiles = Map<Text, Text>
-
 // The folder that will become the destination. Errors name what's in it by the paths it will have.
 type Draft { folder: read io.Folder, destination: Text }
 
-fn Draft.copy_master(self, source: Source, planned: Master, mends: Mends) -> GlyphFiles {
-  if source.entries.count(entry => entry.holds_glyph) != planned.size {
-    fail CopyError.changed(source.folder)
-  }
-
-  var files = GlyphFiles()
+// Returns the watch on the master, for a second look once the others have been copied.
+fn Draft.copy_master(self, source: Source, take planned: PlannedCopy) -> Watch {
+  var watch = Watch.start(source, planned)
   for entry in source.entries {
     fail_if_canceled()
 
     (from, to) = (path_in(source.folder, entry.below), path_in(source.name, entry.below))
-    glyph = @copy_entry(entry, from, to, planned, mends) catch io.Error(e) {
+    @copy_entry(entry, from, to, edit watch) catch io.Error(e) {
       fail_to_write(inside(@destination, to), e)
     }
-
-    if glyph is some(name) { files[name] = entry.below }
   }
 
-  // If two files now hold one glyph, another has been lost.
-  if files.size != planned.size { fail CopyError.changed(source.folder) }
-  files
+  watch.confirm_none_lost()
+  watch
 }
 
-// Returns the name of the glyph that it holds, if any. A failure to write is an `io.Error`, and a
-// failure to read never is.
-fn Draft.copy_entry(
-  self,
-  entry: Entry,
-  from: Str,
-  to: Str,
-  planned: Master,
-  mends: Mends,
-) -> Text? {
+// A failure to write is an `io.Error`, and a failure to read never is.
+fn Draft.copy_entry(self, entry: Entry, from: Str, to: Str, edit watch: Watch) {
   // What's private stays so, but the copy of what's read-only can be edited and removed.
   permissions = entry.details.mode & 0o777
   if entry.details.kind is :folder {
     // A disk that ignores case would otherwise merge two folders.
     if @folder.exists(to) { fail @folder.error(to, :exists) }
     @folder.make_folders(to, mode: permissions | 0o700, durable: false)
-    return none
+    return
   }
 
   original = open_original(from)
   file = @folder.create_new(to, replacing: none, mode: permissions | 0o600)
-  var name: Text? = none
   if entry.holds_glyph {
-    copied = read_as_planned(original, from, planned, mends)
-    file.add(copied.text)
-    name = copied.name
+    file.add(watch.copy_text(entry, original))
   } else {
     original.read_with(f: piece => {
       fail_if_canceled()
@@ -134,35 +105,6 @@ fn Draft.copy_entry(
   }
 
   file.close()
-  name
-}
-
-// A glyph that's saved once its folder has been listed, or its file copied, would be missing from
-// the copy, though the copy's list of contents may name it.
-fn confirm_glyphs(source: Source, files: GlyphFiles, planned: Master, mends: Mends) {
-  saved = saved_since(source.folder, source.entries) else fail CopyError.changed(source.folder)
-  for entry in saved {
-    fail_if_canceled()
-
-    from = path_in(source.folder, entry.below)
-    glyph = read_as_planned(open_original(from), from, planned, mends)
-    if files.get(glyph.name) != entry.below { fail CopyError.changed(from) }
-  }
-}
-
-fn open_original(path: Str) -> io.File {
-  file_details.open_regular_file(system.any_path(path)) catch e { fail unreadable(path, e) }
-}
-
-fn read_as_planned(original: io.File, path: Str, planned: Master, mends: Mends) -> Copied {
-  bytes = original.read_all() catch e { fail unreadable(path, e) }
-  source = bytes.utf8() else fail CopyError.changed(path)
-  copy_glyph(source, planned, mends) catch _ { fail CopyError.changed(path) }
-}
-
-// Reads and writes block the caller's thread, so its executor gets a turn between them.
-fn fail_if_canceled() {
-  if not tasks.yield_now() { fail ReadError.canceled }
 }
 
 fn fail_to_write(path: Str, error: io.Error) -> never {

@@ -1,4 +1,5 @@
 import system { FakeDisk, FakeLog }
+import tasks
 import ./destination { survey }
 import ./folder { read_master }
 import ./markup { contour, glyph_file, square }
