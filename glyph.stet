@@ -6,9 +6,10 @@ import ./contour {
 }
 import ./direction { directed, exact_area }
 import ./order {
-  fits_in_place, is_as_good_as, is_fitting_order, is_in_order, is_unmoved, keeps_crossings,
-  pair_as_drawn, pair_up,
+  fits_in_place, is_as_good_as, is_fitting_order, is_in_order, keeps_crossings, pair_as_drawn,
+  pair_up,
 }
+import ./permutation { is_unmoved }
 import ./placement { Component, arranges, bases, is_arranged, is_flipped, pair_components }
 
 // `components` are the other glyphs that are drawn as part of this one.

@@ -2,7 +2,7 @@
 
 import ./contour { Contour, needed_rotation, rotated }
 import ./glyph { Mismatch, Outline, compare, interpolates }
-import ./order { positions }
+import ./permutation { names_each_once, positions }
 
 // `mismatches` are the ones that were mended, numbered as in the outline before. A reversed
 // contour's rotation comes just after its direction, and counts from the reversed contour.
@@ -14,19 +14,15 @@ pub spec fn keeps_drawing(before: Outline, after: Outline) -> Bool {
 
   (any order: List<Size> { has_contours_in(before.contours, after.contours, order) })
     and any order: List<Size> {
-      is_order(order, before.components.size)
+      names_each_once(order, before.components.size)
         and after.components == order.map(at => before.components[at])
     }
 }
 
 spec fn has_contours_in(before: [Contour], after: [Contour], order: [Size]) -> Bool {
-  is_order(order, before.size)
+  names_each_once(order, before.size)
     and after.size == before.size
     and every i, at in order { is_same_shape(before[at], after[i]) }
-}
-
-spec fn is_order(order: [Size], count: Int) -> Bool {
-  order.size == count and order.all_distinct(at => at) and every at in order { at < count }
 }
 
 // True if the two have the same points, each of the same kind and between the same neighbors. Only
@@ -67,8 +63,8 @@ fn follow(reference: Outline, outline: Outline, mismatches: [Mismatch]) -> Mende
   var contours = outline.contours, followed = List<Mismatch>()
   var contour_order = positions(contours.size), component_order = positions(outline.components.size)
   for mismatch in mismatches {
-    invariant is_order(contour_order, outline.contours.size)
-    invariant is_order(component_order, outline.components.size)
+    invariant names_each_once(contour_order, outline.contours.size)
+    invariant names_each_once(component_order, outline.components.size)
     invariant every at, contour in contours { is_same_shape(outline.contours[at], contour) }
 
     followed.push(mismatch)
@@ -104,8 +100,8 @@ fn follow(reference: Outline, outline: Outline, mismatches: [Mismatch]) -> Mende
 // True unless the mismatch suggests a move that the outline doesn't allow.
 spec fn can_follow(reference: Outline, outline: Outline, mismatch: Mismatch) -> Bool {
   match mismatch {
-    :contour_order(order) => is_order(order, outline.contours.size)
-    :component_order(order) => is_order(order, outline.components.size)
+    :contour_order(order) => names_each_once(order, outline.contours.size)
+    :component_order(order) => names_each_once(order, outline.components.size)
     :start_point(at, _, rotation) => outline.contours.get(at) is some(contour)
       and not contour.is_open
       and rotation < contour.points.size

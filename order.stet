@@ -6,6 +6,7 @@ part proofs/order
 import ./assignment { Cost, Costs }
 import ./contour { align, can_fit, flattened, has_fitting_start, max_count }
 import ./direction { Directed, reversed }
+import ./permutation { is_unmoved, names_each_once, positions }
 
 // This is more than any two distances add up to, so fitting always counts before being close.
 pub const cost_of_no_fit: i128 = 1 << 124
@@ -109,10 +110,9 @@ pub spec fn no_order_is_closer(reference: [Directed], contours: [Directed]) -> B
 
 // True if the order names each contour once, and each then has a start that fits its partner.
 pub spec fn is_fitting_order(reference: [Directed], contours: [Directed], order: [Size]) -> Bool {
-  order.size == reference.size
-    and order.size == contours.size
-    and order.all_distinct(at => at)
-    and every i, at in order { at < contours.size and can_pair(reference[i], contours[at]) }
+  reference.size == contours.size
+    and names_each_once(order, contours.size)
+    and every i, at in order { can_pair(reference[i], contours[at]) }
 }
 
 // True if the order either keeps the rows, or is at least as close as `other`.
@@ -381,18 +381,4 @@ pub spec fn all_fit(reference: [Directed], contours: [Directed], order: [Size]) 
   order.size == reference.size and every i, at in order {
     at < contours.size and pair_cost(reference[i], contours[at]) < cost_of_no_fit
   }
-}
-
-pub fn is_unmoved(order: [Size]) -> Bool {
-  claim result == every i in 0..order.size { order[i] == i }
-
-  order == positions(order.size)
-}
-
-pub fn positions(count: Size) -> List<Size> {
-  claim never panics
-  claim terminates
-  claim result.size == count and every i, at in result { at == i }
-
-  List.filled_by(count, at => at)
 }

@@ -5,7 +5,8 @@ part proofs/placement
 import ./contour { Contour, Coordinate, Point, fits, max_count }
 import ./direction { Directed }
 import ./mirroring { Facing, Mirroring }
-import ./order { can_pair, is_crossed, is_in_order, is_uncrossed, is_unmoved, pair_up, positions }
+import ./order { can_pair, is_crossed, is_in_order, is_uncrossed, pair_up }
+import ./permutation { is_unmoved, names_each_once, positions }
 
 // One use of the glyph `base` as part of another. Its place is just its offset.
 pub data Component {
@@ -115,10 +116,6 @@ pub spec fn is_arranged(reference: [Component], components: [Component]) -> Bool
   claim if result { bases(components) == bases(reference) }
 
   lines_up_by_group(as_paired(reference, components), as_paired(components, reference))
-}
-
-spec fn names_each_once(order: [Size], count: Int) -> Bool {
-  order.size == count and order.all_distinct(at => at) and every at in order { at < count }
 }
 
 // True if the order names each component once, and they're arranged once they're put in it.

@@ -23,8 +23,9 @@ import ./glyph {
 import ./mending { keeps_drawing }
 import ./order {
   Margin, cost_at, heights, is_crossed, is_fitting_order, is_in_order, is_uncrossed,
-  no_order_is_closer, order_cost, pair_cost, positions, uneven_row,
+  no_order_is_closer, order_cost, pair_cost, uneven_row,
 }
+import ./permutation { positions }
 import ./placement {
   Component, Group, arranges, as_contour, as_paired, bases, evenness_is_mutual, faces_evenly,
   is_arranged, is_in_place, lines_up_by_group, places_of, uses_keep_their_order,

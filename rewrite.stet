@@ -4,7 +4,7 @@ import ./elements { Invalid, Span }
 import ./glif
 import ./glyph { Mismatch }
 import ./layout { PointLayout, locate }
-import ./order { positions }
+import ./permutation { positions }
 import ./repairs { PlannedCopy }
 
 // The file doesn't hold the outline that was compared.
