@@ -17,12 +17,7 @@ pub fn parse(source: Str) -> Glyph fails Invalid {
   }
 
   name = required(reader, "name")
-  has_anchor_contours = match reader.attribute("format") else "2" {
-    "1" => true
-    "2" => false
-    // A later format could draw with elements that would be passed over here.
-    else => fail reader.error("the format isn't 1 or 2")
-  }
+  format = format_of(reader)
 
   var outline: Outline? = none
   while reader.next_child(1) {
@@ -31,7 +26,7 @@ pub fn parse(source: Str) -> Glyph fails Invalid {
     match reader.name {
       "outline" => {
         if outline is not none { fail reader.error("the glyph has a second <outline>") }
-        outline = read_outline(edit reader, has_anchor_contours)
+        outline = read_outline(edit reader, format)
       }
       "advance" | "unicode" | "note" | "image" | "guideline" | "anchor" => {
         if reader.next_child(2, holds_text: true) { fail unexpected(reader) }
@@ -47,8 +42,27 @@ pub fn parse(source: Str) -> Glyph fails Invalid {
   Glyph { name, outline: outline else Outline { contours: [] } }
 }
 
-// In format 1, an anchor is written as a contour whose only point is a named move.
-fn read_outline(edit reader: Reader, has_anchor_contours: Bool) -> Outline {
+pub type Format = one | two
+
+// `glyph` has just read the root's start tag.
+pub fn format_of(glyph: Reader) -> Format fails Invalid {
+  match glyph.attribute("format") else "2" {
+    "1" => :one
+    "2" => :two
+    // A later format could draw with elements that would be passed over here.
+    else => fail glyph.error("the format isn't 1 or 2")
+  }
+}
+
+// In format 1, an anchor is written as a contour whose only point is a named move. Returns true if
+// a contour would be one, were it to end with the point that has just been read, at position `at`.
+pub fn ends_an_anchor(point: Reader, point_type: Str, at: Size, format: Format) -> Bool
+    fails Invalid {
+  // The name is read in either format, so one that's damaged is always an error.
+  at == 0 and point_type == "move" and point.attribute("name") is not none and format is :one
+}
+
+fn read_outline(edit reader: Reader, format: Format) -> Outline {
   claim if succeeds { reader.remaining() <= old reader.remaining() }
 
   var outline = Outline { contours: [] }
@@ -56,7 +70,7 @@ fn read_outline(edit reader: Reader, has_anchor_contours: Bool) -> Outline {
     decreases reader.remaining()
 
     match reader.name {
-      "contour" => if read_contour(edit reader, has_anchor_contours) is some(contour) {
+      "contour" => if read_contour(edit reader, format) is some(contour) {
         if outline.contours.size == max_count {
           fail reader.error("the glyph has too many contours")
         }
@@ -107,10 +121,10 @@ fn scale(reader: Reader, attribute: Str, if_absent: F64) -> Scale {
 const point_attributes: List<Text> = ["x", "y", "type", "smooth", "name", "identifier"]
 
 // Returns none if the contour is really an anchor.
-fn read_contour(edit reader: Reader, may_be_anchor: Bool) -> Contour? {
+fn read_contour(edit reader: Reader, format: Format) -> Contour? {
   claim if succeeds { reader.remaining() <= old reader.remaining() }
 
-  var contour = Contour { points: [] }, starts_with_named_move = false
+  var contour = Contour { points: [] }, is_anchor = false
   var first_on_curve_type: Text? = none
   while reader.next_child(3) {
     decreases reader.remaining()
@@ -132,12 +146,12 @@ fn read_contour(edit reader: Reader, may_be_anchor: Bool) -> Contour? {
         }
 
         contour.is_open = true
-        starts_with_named_move = reader.attribute("name") is not none
         :on_curve
       }
       else => fail reader.error("a point's type isn't move, line, offcurve, curve or qcurve")
     }
 
+    is_anchor = ends_an_anchor(reader, point_type, at: contour.points.size, format)
     if kind is :on_curve and first_on_curve_type is none { first_on_curve_type = point_type }
     if contour.points.size == max_count { fail reader.error("the contour has too many points") }
     contour.points.push(Point { x: coordinate(reader, "x"), y: coordinate(reader, "y"), kind })
@@ -148,7 +162,7 @@ fn read_contour(edit reader: Reader, may_be_anchor: Bool) -> Contour? {
   // A closed contour's last curve ends at its first on-curve point.
   if first_on_curve_type == "curve" { make_last_curve_cubic(edit contour.points) }
 
-  if may_be_anchor and starts_with_named_move and contour.points.size == 1 { none } else { contour }
+  if is_anchor { none } else { contour }
 }
 
 // An off-curve point is read as quadratic, until the end of its curve says otherwise.

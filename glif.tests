@@ -126,6 +126,12 @@ test "only a lone named move is an anchor of format 1" {
   expect parse(with_outline("<contour>{points}</contour>", format: 1)).outline.contours.size == 1
 }
 
+test "a move's name has to be readable, even in a format that has no such anchors" {
+  points = "<point x='1' y='2' type='move' name='&top;'/>"
+  expect refusal(with_outline("<contour>{points}</contour>", format: each(1, 2)))
+    == "3: the attribute name has an & that doesn't stand for a character"
+}
+
 test "a lost byte never loses a point, a contour or a component without a word" {
   whole = with_outline(
     "<contour><point x='1' y='2'></point><point x='3' y='4'/></contour><component base='b'/><contour/>"

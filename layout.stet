@@ -2,6 +2,7 @@
 // so that the check doesn't pay for it.
 
 import ./elements { Invalid, Reader, Span }
+import ./glif { Format, ends_an_anchor, format_of }
 
 // Each span is of a whole element, from its start tag to its end.
 pub data Layout { contours: List<ContourLayout> = [], components: List<Span> = [] }
@@ -18,24 +19,24 @@ pub fn locate(source: Str) -> Layout fails Invalid {
   var reader = Reader.new(source), layout = Layout {}
   if not reader.next_child(0) { return layout }
 
-  has_anchor_contours = reader.attribute("format") == "1"
+  format = format_of(reader)
   while reader.next_child(1) {
     decreases reader.remaining()
 
-    if reader.name == "outline" { return locate_outline(edit reader, has_anchor_contours) }
+    if reader.name == "outline" { return locate_outline(edit reader, format) }
   }
 
   layout
 }
 
-fn locate_outline(edit reader: Reader, has_anchor_contours: Bool) -> Layout {
+fn locate_outline(edit reader: Reader, format: Format) -> Layout {
   var layout = Layout {}
   while reader.next_child(2) {
     decreases reader.remaining()
 
     if reader.name == "component" {
       layout.components.push(empty_element(edit reader, depth: 3))
-    } else if locate_contour(edit reader, has_anchor_contours) is some(contour) {
+    } else if locate_contour(edit reader, format) is some(contour) {
       layout.contours.push(contour)
     }
   }
@@ -44,20 +45,21 @@ fn locate_outline(edit reader: Reader, has_anchor_contours: Bool) -> Layout {
 }
 
 // Returns none if the contour is really an anchor.
-fn locate_contour(edit reader: Reader, may_be_anchor: Bool) -> ContourLayout? {
+fn locate_contour(edit reader: Reader, format: Format) -> ContourLayout? {
   claim if succeeds { reader.remaining() <= old reader.remaining() }
 
   start = reader.tag_offset
-  var points = List<PointLayout>(), has_named_move = false
+  var points = List<PointLayout>(), is_anchor = false
   while reader.next_child(3) {
     decreases reader.remaining()
 
     on_curve = on_curve_type(reader)
-    if on_curve?.name == "move" { has_named_move = reader.attribute("name") is not none }
+    is_anchor =
+      on_curve is some(kind) and ends_an_anchor(reader, kind.name, at: points.size, format)
     points.push(PointLayout { span: empty_element(edit reader, depth: 4), on_curve })
   }
 
-  if may_be_anchor and has_named_move and points.size == 1 { return none }
+  if is_anchor { return none }
   ContourLayout { span: Span { start, end: reader.offset() }, points }
 }
 

@@ -1,4 +1,3 @@
-import ./glif
 import ./written { Name, Part, glif_of, outline_of }
 
 fn text_at(source: Str, span: Span) -> Text { source[span.start..span.end] }
