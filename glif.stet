@@ -1,10 +1,10 @@
 // Reads a glyph's name and outline from GLIF, the XML that a UFO keeps each glyph in.
 
+import ./component { Component }
 import ./contour { Contour, Coordinate, Point, PointKind, max_coordinate, max_count }
 import ./elements { Invalid, Reader }
 import ./glyph { Outline }
-import ./mirroring { Scale, facing_of, mirroring_of }
-import ./placement { Component }
+import ./scales { Scale, facing_of, mirroring_of }
 
 pub data Glyph { name: Text, outline: Outline }
 

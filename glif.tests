@@ -1,3 +1,4 @@
+import ./component { Facing }
 import ./shapes { cubic, off, on, sequence }
 import ./written { Name, Part, glif_of, outline_of }
 
@@ -251,7 +252,7 @@ test "a component faces by just those of its scales that are below zero" {
   (x, xy, yx, y) = (each(0..4), each(0..4), each(0..4), each(0..4))
   scales = "xScale='{values[x]}' xyScale='{values[xy]}' yxScale='{values[yx]}' yScale='{values[y]}'"
   expect parse(with_outline("<component base='b' {scales}/>")).outline.components[0].facing
-    == mirroring.Facing { x: x == 0, xy: xy == 0, yx: yx == 0, y: y == 0 }
+    == Facing { x: x == 0, xy: xy == 0, yx: yx == 0, y: y == 0 }
 }
 
 const component_offsets = "xOffset yOffset"

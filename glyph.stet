@@ -1,5 +1,6 @@
 // Compares one glyph's outline in two masters.
 
+import ./component { Component, bases, is_flipped }
 import ./contour {
   Contour, all_quadratic, has_fitting_start, can_fit, fits, fits_as_it_stands, is_closest_start,
   max_count, needed_rotation, starts_right,
@@ -10,7 +11,7 @@ import ./order {
   pair_up,
 }
 import ./permutation { is_unmoved }
-import ./placement { Component, arranges, bases, is_arranged, is_flipped, pair_components }
+import ./placement { arranges, is_arranged, pair_components }
 
 // `components` are the other glyphs that are drawn as part of this one.
 pub data Outline { contours: List<Contour>, components: List<Component> = [] }

@@ -1,5 +1,5 @@
+import ./component { Component }
 import ./direction { reversed }
-import ./placement { Component }
 import ./shapes { circle, cubic, on, opened, rectangle }
 
 fn drawn(contours: List<Contour>) -> Outline { Outline { contours } }

@@ -2,50 +2,24 @@
 
 part proofs/placement
 
+import ./component { Component, Facing, bases }
 import ./contour { Contour, Coordinate, Point, fits, max_count }
 import ./direction { Directed }
-import ./mirroring { Facing, Mirroring }
 import ./order { can_pair, is_crossed, is_in_order, is_uncrossed, pair_up }
 import ./permutation { is_unmoved, names_each_once, positions }
-
-// One use of the glyph `base` as part of another. Its place is just its offset.
-pub data Component {
-  base: Text,
-  x: Coordinate = 0,
-  y: Coordinate = 0,
-  mirroring: Mirroring = :unmirrored,
-  facing: Facing = Facing {},
-}
-
-// True if one is mirrored and the other unmirrored.
-pub fn is_flipped(reference: Component, component: Component) -> Bool {
-  spec both = [reference.mirroring, component.mirroring]
-
-  claim result == (both.has(:mirrored) and both.has(:unmirrored))
-
-  (reference.mirroring, component.mirroring) is (:mirrored, :unmirrored) | (:unmirrored, :mirrored)
-}
-
-pub fn bases(components: [Component]) -> List<Text> {
-  claim never panics
-  claim terminates
-  claim result.size == components.size and every at, base in result { base == components[at].base }
-
-  components.map(component => component.base)
-}
 
 // The uses of one glyph that face alike.
 pub data Group { base: Text, facing: Facing }
 
-pub fn Component.group(self) -> Group {
+pub fn group_of(component: Component) -> Group {
   claim never panics
   claim terminates
 
-  Group { base: @base, facing: @facing }
+  Group { base: component.base, facing: component.facing }
 }
 
 pub spec fn groups(components: [Component]) -> [Group] {
-  components.map(component => component.group())
+  components.map(component => group_of(component))
 }
 
 // True if the two use the glyph `base` as many times as each other, facing each way.
@@ -83,7 +57,7 @@ pub fn as_contour(component: Component) -> Directed {
 }
 
 pub spec fn places_of(components: [Component], group: Group) -> [Directed] {
-  components.filter(component => component.group() == group).map(as_contour)
+  components.filter(component => group_of(component) == group).map(as_contour)
 }
 
 // True if these places for the group's uses are in order, by the rules for contours.
@@ -209,7 +183,7 @@ fn pair_groups(reference: [Component], components: [Component]) -> List<Size> {
   }
 
   // Each of the reference's components is in one of the groups that have just been settled.
-  prove every component in reference { expected.has(component.group()) }
+  prove every component in reference { expected.has(group_of(component)) }
   proof settled_order_lines_up(reference, components, order)
   order
 }
@@ -225,7 +199,7 @@ fn positions_by_group(components: [Component]) -> Map<Group, List<Size>> {
   for at, component in components {
     invariant index.size <= at and is_index_of(components[..at], index)
 
-    index.get_or_insert(component.group(), []).push(at)
+    index.get_or_insert(group_of(component), []).push(at)
   }
 
   index

@@ -10,6 +10,7 @@ part proofs/proved/depths
 part proofs/proved/copies
 
 import ./assignment
+import ./component { Component, bases }
 import ./contour {
   Contour, Point, align, distance, distance_at, exact_spread, exact_tolerance, fits, flattened,
   flattening_keeps_fit, gain, is_closer_without_slant, max_count, needed_rotation, rotated,
@@ -27,8 +28,8 @@ import ./order {
 }
 import ./permutation { positions }
 import ./placement {
-  Component, Group, arranges, as_contour, as_paired, bases, evenness_is_mutual, faces_evenly,
-  is_arranged, is_in_place, lines_up_by_group, places_of, uses_keep_their_order,
+  Group, arranges, as_contour, as_paired, evenness_is_mutual, faces_evenly, is_arranged,
+  is_in_place, lines_up_by_group, places_of, uses_keep_their_order,
 }
 import ./repairs { copied_outline, mend_in, plan_repairs }
 import ./report {

@@ -1,7 +1,7 @@
+import ./component { Component }
 import ./contour { Contour }
 import ./direction { reversed }
 import ./glyph { Outline }
-import ./placement { Component }
 import ./report { IncompatibleGlyph, MasterMismatches, Report, compare_masters }
 import ./shapes { built_from, circle, on, rectangle, started_at }
 

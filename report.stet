@@ -2,11 +2,9 @@
 
 part proofs/report
 
-import ./components {
-  Parts, Ranks, is_by_first_use, is_complete, is_sound, rank_buildable, unranked,
-}
+import ./component { bases }
+import ./ranking { Parts, Ranks, is_by_first_use, is_complete, is_sound, rank_buildable, unranked }
 import ./glyph { Mismatch, Outline, compare, interpolates }
-import ./placement { bases }
 
 // A master's outlines, by the name of the glyph.
 pub type Master = Map<Text, Outline>

@@ -1,4 +1,4 @@
-import ./placement { Component }
+import ./component { Component }
 import ./shapes { built_from, sequence, spinner }
 
 // A master whose glyphs each have one contour, with the given sequence of points.

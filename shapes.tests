@@ -1,8 +1,8 @@
 // Contours and components for the other tests to use.
 
+import ./component { Component }
 import ./contour { Contour, Coordinate, Point }
 import ./glyph { Outline }
-import ./placement { Component }
 
 pub fn on(x: Coordinate, y: Coordinate) -> Point { Point { x, y, kind: :on_curve } }
 pub fn off(x: Coordinate, y: Coordinate) -> Point { Point { x, y, kind: :quadratic } }

@@ -1,8 +1,8 @@
 // Generated glyphs for the other tests, as both the text of a file and the outline that it holds.
 
+import ./component { Component }
 import ./contour { Contour, Coordinate, Point, PointKind }
 import ./glyph { Outline }
-import ./placement { Component }
 
 pub type Kind = untyped | offcurve | line | curve | qcurve
 

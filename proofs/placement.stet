@@ -5,10 +5,10 @@ part of placement
 // The positions of the components that are in the group.
 spec fn positions_of(components: [Component], group: Group) -> [Int] {
   claim every at in result {
-    0 <= at < components.size and components[at].group() == group
+    0 <= at < components.size and group_of(components[at]) == group
   }
 
-  claim every at in 0..components.size { components[at].group() != group or result.has(at) }
+  claim every at in 0..components.size { group_of(components[at]) != group or result.has(at) }
   claim every j in 0..result.size {
     every i in 0..j { result[i] < result[j] }
   }
@@ -17,7 +17,7 @@ spec fn positions_of(components: [Component], group: Group) -> [Int] {
 
   last = components.last() else return []
   earlier = positions_of(components[..components.size - 1], group)
-  if last.group() == group { earlier + [components.size - 1] } else { earlier }
+  if group_of(last) == group { earlier + [components.size - 1] } else { earlier }
 }
 
 spec fn is_index_of(components: [Component], index: Map<Group, List<Size>>) -> Bool {
@@ -38,7 +38,7 @@ spec fn is_good_choice(
   chosen: [Size],
 ) -> Bool {
   chosen.all_distinct(at => at)
-    and (every at in chosen { at < components.size and components[at].group() == group })
+    and (every at in chosen { at < components.size and group_of(components[at]) == group })
     and is_in_place(reference, group, chosen.map(at => as_contour(components[at])))
     and (chosen == positions_of(components, group)
       or not is_in_place(reference, group, places_of(components, group)))
@@ -71,7 +71,7 @@ proof fn places_are_at_positions(components: [Component], group: Group) {
 }
 
 proof fn positions_follow_groups(a: [Component], b: [Component], group: Group) {
-  require a.size == b.size, every i in 0..a.size { a[i].group() == b[i].group() }
+  require a.size == b.size, every i in 0..a.size { group_of(a[i]) == group_of(b[i]) }
   claim positions_of(a, group) == positions_of(b, group)
 
   if a.size > 0 {
@@ -128,7 +128,7 @@ proof fn settled_order_lines_up(reference: [Component], components: [Component],
     components.size == reference.size,
     components.size <= max_count
   require every component in reference {
-    is_settled(reference, components, order, component.group())
+    is_settled(reference, components, order, group_of(component))
   }
 
   claim names_each_once(order, components.size)
@@ -136,7 +136,7 @@ proof fn settled_order_lines_up(reference: [Component], components: [Component],
   claim lines_up_by_group(reference, components) == is_unmoved(order)
 
   prove every i, at in order {
-    at < components.size and components[at].group() == reference[i].group()
+    at < components.size and group_of(components[at]) == group_of(reference[i])
   } by {
     settled_use(reference, components, order, i, i)
   }
@@ -169,12 +169,12 @@ proof fn settled_use(
   j: Int,
 ) {
   require 0 <= i <= j < reference.size, order.size == reference.size
-  require is_settled(reference, components, order, reference[i].group())
+  require is_settled(reference, components, order, group_of(reference[i]))
 
-  claim order[i] < components.size and components[order[i]].group() == reference[i].group()
-  claim if i < j and reference[j].group() == reference[i].group() { order[i] != order[j] }
+  claim order[i] < components.size and group_of(components[order[i]]) == group_of(reference[i])
+  claim if i < j and group_of(reference[j]) == group_of(reference[i]) { order[i] != order[j] }
 
-  partners = positions_of(reference, reference[i].group())
+  partners = positions_of(reference, group_of(reference[i]))
   chosen = partners.map(at => order[at])
   prove chosen[partners.find(i) else 0] == order[i]
 }
@@ -188,11 +188,13 @@ proof fn settled_uses_are_in_order(
 ) {
   require order.size == reference.size, moved.size == reference.size
   require every i, at in order {
-    at < components.size and moved[i] == components[at] and moved[i].group() == reference[i].group()
+    at < components.size
+      and moved[i] == components[at]
+      and group_of(moved[i]) == group_of(reference[i])
   }
 
   require every component in reference {
-    is_settled(reference, components, order, component.group())
+    is_settled(reference, components, order, group_of(component))
   }
 
   claim is_in_place(reference, group, places_of(moved, group))
@@ -201,7 +203,7 @@ proof fn settled_uses_are_in_order(
   positions_follow_groups(reference, moved, group)
   places_are_at_positions(moved, group)
   if partners.is_empty() { return }
-  prove is_settled(reference, components, order, reference[partners[0]].group())
+  prove is_settled(reference, components, order, group_of(reference[partners[0]]))
   prove places_of(moved, group)
     == partners.map(at => order[at]).map(at => as_contour(components[at]))
 }
@@ -217,20 +219,20 @@ proof fn lined_up_use_stays(
     reference.size <= max_count,
     components.size == reference.size
   require lines_up_by_group(reference, components),
-    is_settled(reference, components, order, reference[i].group())
+    is_settled(reference, components, order, group_of(reference[i]))
 
   claim order[i] == i
 
-  positions_follow_groups(reference, components, reference[i].group())
+  positions_follow_groups(reference, components, group_of(reference[i]))
 }
 
 pub proof fn uses_keep_their_order(a: [Component], b: [Component], i: Int, j: Int) {
   require a.size <= max_count, b.size <= max_count, lines_up_by_group(a, b)
-  require 0 <= i < j < b.size, b[i].group() == b[j].group()
+  require 0 <= i < j < b.size, group_of(b[i]) == group_of(b[j])
 
   claim not is_crossed(as_contour(a[i]), as_contour(a[j]), as_contour(b[i]), as_contour(b[j]), 0)
 
-  group = b[i].group()
+  group = group_of(b[i])
   positions_follow_groups(a, b, group)
   places_are_at_positions(a, group)
   places_are_at_positions(b, group)

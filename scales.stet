@@ -1,10 +1,6 @@
 // Finds whether a component's scales mirror it, and which way they make it face.
 
-// A component that's neither has been flattened to a line or a point.
-pub type Mirroring = mirrored | unmirrored | neither
-
-// Which of a component's four scales are below zero. With none, it's upright.
-pub data Facing { x: Bool = false, xy: Bool = false, yx: Bool = false, y: Bool = false }
+import ./component { Facing, Mirroring }
 
 const max_digits: i128 = 100_000_000_000_000_000
 

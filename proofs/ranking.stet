@@ -1,6 +1,6 @@
 // What stays true while the glyphs are being ranked.
 
-part of components
+part of ranking
 
 spec fn is_consistent(
   parts: Parts,

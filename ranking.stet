@@ -1,6 +1,6 @@
 // Works out which glyphs can be built, given the components that each is built from.
 
-part proofs/components
+part proofs/ranking
 
 // The names of each glyph's components.
 pub type Parts = Map<Text, List<Text>>
