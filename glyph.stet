@@ -11,7 +11,7 @@ import ./order {
   pair_up,
 }
 import ./permutation { is_unmoved }
-import ./placement { arranges, is_arranged, pair_components }
+import ./placement { components_are_in_order, pair_components, puts_components_in_order }
 
 // `components` are the other glyphs that are drawn as part of this one.
 pub data Outline { contours: List<Contour>, components: List<Component> = [] }
@@ -85,7 +85,7 @@ pub spec fn interpolates(reference: Outline, outline: Outline, is_as_drawn: Bool
 pub spec fn components_match(reference: [Component], components: [Component]) -> Bool {
   opaque
 
-  is_arranged(reference, components)
+  components_are_in_order(reference, components)
     and every i in 0..components.size { not is_flipped(reference[i], components[i]) }
 }
 
@@ -153,8 +153,8 @@ spec fn is_true_of_components(
     :components(expected, found) => expected == bases(reference)
       and found == bases(components)
       and not is_permutation(expected, found)
-    :component_order(order) =>
-      not is_arranged(reference, components) and arranges(reference, components, order)
+    :component_order(order) => not components_are_in_order(reference, components)
+      and puts_components_in_order(reference, components, order)
     :mirrored(at) => pair_components(reference, components) is some(order)
       and any partner in 0..order.size {
         order[partner] == at and is_flipped(reference[partner], components[at])

@@ -61,7 +61,11 @@ pub spec fn places_of(components: [Component], group: Group) -> [Directed] {
 }
 
 // True if these places for the group's uses are in order, by the rules for contours.
-pub spec fn is_in_place(reference: [Component], group: Group, places: [Directed]) -> Bool {
+pub spec fn one_group_is_in_order(
+  reference: [Component],
+  group: Group,
+  places: [Directed],
+) -> Bool {
   opaque
 
   claim if result { is_uncrossed(places_of(reference, group), places, 0) }
@@ -70,7 +74,7 @@ pub spec fn is_in_place(reference: [Component], group: Group, places: [Directed]
 }
 
 // True if the groups come as the reference's do, and each one's uses are in order.
-pub spec fn lines_up_by_group(reference: [Component], components: [Component]) -> Bool {
+pub spec fn all_groups_are_in_order(reference: [Component], components: [Component]) -> Bool {
   opaque
 
   claim if result {
@@ -79,23 +83,28 @@ pub spec fn lines_up_by_group(reference: [Component], components: [Component]) -
     }
   }
 
-  groups(components) == groups(reference)
-    and every group: Group { is_in_place(reference, group, places_of(components, group)) }
+  groups(components) == groups(reference) and every group: Group {
+    one_group_is_in_order(reference, group, places_of(components, group))
+  }
 }
 
 // True if the names come as the reference's do, and the uses that are paired together are in order.
-pub spec fn is_arranged(reference: [Component], components: [Component]) -> Bool {
+pub spec fn components_are_in_order(reference: [Component], components: [Component]) -> Bool {
   opaque
 
   claim if result { bases(components) == bases(reference) }
 
-  lines_up_by_group(as_paired(reference, components), as_paired(components, reference))
+  all_groups_are_in_order(as_paired(reference, components), as_paired(components, reference))
 }
 
-// True if the order names each component once, and they're arranged once they're put in it.
-pub spec fn arranges(reference: [Component], components: [Component], order: [Size]) -> Bool {
+// True if the order names each component once, and they're in order once they're put in it.
+pub spec fn puts_components_in_order(
+  reference: [Component],
+  components: [Component],
+  order: [Size],
+) -> Bool {
   names_each_once(order, components.size)
-    and is_arranged(reference, order.map(at => components[at]))
+    and components_are_in_order(reference, order.map(at => components[at]))
 }
 
 // Returns the position of the component to pair with each of the reference's, or none if their
@@ -106,8 +115,9 @@ pub fn pair_components(reference: [Component], components: [Component]) -> List<
   claim never panics
   claim terminates
   claim (result is not none) == is_permutation(bases(reference), bases(components))
-  claim if result is some(order) { arranges(reference, components, order) }
-  claim is_arranged(reference, components) == (result is some(order) and is_unmoved(order))
+  claim if result is some(order) { puts_components_in_order(reference, components, order) }
+  claim components_are_in_order(reference, components)
+    == (result is some(order) and is_unmoved(order))
 
   if not has_same_bases(reference, components) { return none }
 
@@ -116,7 +126,7 @@ pub fn pair_components(reference: [Component], components: [Component]) -> List<
   found = components.map(own => if uneven.has(own.base) { upright(own) } else { own })
   proof paired_groups_agree(reference, components, expected, found)
   order = pair_groups(expected, found)
-  proof lined_up_groups_arrange(reference, components, expected, found, order)
+  proof ordered_groups_order_the_components(reference, components, expected, found, order)
   order
 }
 
@@ -164,8 +174,8 @@ fn pair_groups(reference: [Component], components: [Component]) -> List<Size> {
   claim never panics
   claim terminates
   claim names_each_once(result, components.size)
-  claim lines_up_by_group(reference, result.map(at => components[at]))
-  claim lines_up_by_group(reference, components) == is_unmoved(result)
+  claim all_groups_are_in_order(reference, result.map(at => components[at]))
+  claim all_groups_are_in_order(reference, components) == is_unmoved(result)
 
   (expected, found) = (positions_by_group(reference), positions_by_group(components))
   var order = positions(components.size)
@@ -184,7 +194,7 @@ fn pair_groups(reference: [Component], components: [Component]) -> List<Size> {
 
   // Each of the reference's components is in one of the groups that have just been settled.
   prove every component in reference { expected.has(group_of(component)) }
-  proof settled_order_lines_up(reference, components, order)
+  proof settled_groups_are_in_order(reference, components, order)
   order
 }
 

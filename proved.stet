@@ -28,8 +28,9 @@ import ./order {
 }
 import ./permutation { positions }
 import ./placement {
-  Group, arranges, as_contour, as_paired, evenness_is_mutual, faces_evenly, is_arranged,
-  is_in_place, lines_up_by_group, places_of, uses_keep_their_order,
+  Group, all_groups_are_in_order, as_contour, as_paired, components_are_in_order,
+  evenness_is_mutual, faces_evenly, one_group_is_in_order, places_of, puts_components_in_order,
+  uses_keep_their_order,
 }
 import ./repairs { copied_outline, mend_in, plan_repairs }
 import ./report {

@@ -1,4 +1,4 @@
-// Why pairing each group's uses by themselves arranges all the components.
+// Why pairing each group's uses by themselves puts all the components in order.
 
 part of placement
 
@@ -39,9 +39,9 @@ spec fn is_good_choice(
 ) -> Bool {
   chosen.all_distinct(at => at)
     and (every at in chosen { at < components.size and group_of(components[at]) == group })
-    and is_in_place(reference, group, chosen.map(at => as_contour(components[at])))
+    and one_group_is_in_order(reference, group, chosen.map(at => as_contour(components[at])))
     and (chosen == positions_of(components, group)
-      or not is_in_place(reference, group, places_of(components, group)))
+      or not one_group_is_in_order(reference, group, places_of(components, group)))
 }
 
 spec fn is_settled(
@@ -87,7 +87,7 @@ proof fn equal_places_agree(
   found: [Directed],
 ) {
   require expected == places_of(reference, group), found == places
-  claim is_in_place(reference, group, places) == is_in_order(expected, found)
+  claim one_group_is_in_order(reference, group, places) == is_in_order(expected, found)
 }
 
 proof fn any_two_places_fit(a: Component, b: Component) {
@@ -123,7 +123,11 @@ proof fn settling_keeps_others(
   }
 }
 
-proof fn settled_order_lines_up(reference: [Component], components: [Component], order: [Size]) {
+proof fn settled_groups_are_in_order(
+  reference: [Component],
+  components: [Component],
+  order: [Size],
+) {
   require order.size == reference.size,
     components.size == reference.size,
     components.size <= max_count
@@ -132,8 +136,8 @@ proof fn settled_order_lines_up(reference: [Component], components: [Component],
   }
 
   claim names_each_once(order, components.size)
-  claim lines_up_by_group(reference, order.map(at => components[at]))
-  claim lines_up_by_group(reference, components) == is_unmoved(order)
+  claim all_groups_are_in_order(reference, order.map(at => components[at]))
+  claim all_groups_are_in_order(reference, components) == is_unmoved(order)
 
   prove every i, at in order {
     at < components.size and group_of(components[at]) == group_of(reference[i])
@@ -148,15 +152,17 @@ proof fn settled_order_lines_up(reference: [Component], components: [Component],
   }
 
   moved = order.map(at => components[at])
-  prove every group: Group { is_in_place(reference, group, places_of(moved, group)) } by {
+  prove every group: Group {
+    one_group_is_in_order(reference, group, places_of(moved, group))
+  } by {
     settled_uses_are_in_order(reference, components, order, moved, group)
   }
 
-  prove if lines_up_by_group(reference, components) {
+  prove if all_groups_are_in_order(reference, components) {
     every i in 0..order.size { order[i] == i }
   } by {
     prove every i in 0..order.size { order[i] == i } by {
-      lined_up_use_stays(reference, components, order, i)
+      ordered_use_stays(reference, components, order, i)
     }
   }
 }
@@ -197,7 +203,7 @@ proof fn settled_uses_are_in_order(
     is_settled(reference, components, order, group_of(component))
   }
 
-  claim is_in_place(reference, group, places_of(moved, group))
+  claim one_group_is_in_order(reference, group, places_of(moved, group))
 
   partners = positions_of(reference, group)
   positions_follow_groups(reference, moved, group)
@@ -208,17 +214,12 @@ proof fn settled_uses_are_in_order(
     == partners.map(at => order[at]).map(at => as_contour(components[at]))
 }
 
-proof fn lined_up_use_stays(
-  reference: [Component],
-  components: [Component],
-  order: [Size],
-  i: Int,
-) {
+proof fn ordered_use_stays(reference: [Component], components: [Component], order: [Size], i: Int) {
   require 0 <= i < reference.size,
     order.size == reference.size,
     reference.size <= max_count,
     components.size == reference.size
-  require lines_up_by_group(reference, components),
+  require all_groups_are_in_order(reference, components),
     is_settled(reference, components, order, group_of(reference[i]))
 
   claim order[i] == i
@@ -227,7 +228,7 @@ proof fn lined_up_use_stays(
 }
 
 pub proof fn uses_keep_their_order(a: [Component], b: [Component], i: Int, j: Int) {
-  require a.size <= max_count, b.size <= max_count, lines_up_by_group(a, b)
+  require a.size <= max_count, b.size <= max_count, all_groups_are_in_order(a, b)
   require 0 <= i < j < b.size, group_of(b[i]) == group_of(b[j])
 
   claim not is_crossed(as_contour(a[i]), as_contour(a[j]), as_contour(b[i]), as_contour(b[j]), 0)
@@ -295,7 +296,7 @@ proof fn size_of_paired_group(
 }
 
 // Putting the components in an order doesn't change how many face each way.
-proof fn lined_up_groups_arrange(
+proof fn ordered_groups_order_the_components(
   a: [Component],
   b: [Component],
   expected: [Component],
@@ -303,10 +304,11 @@ proof fn lined_up_groups_arrange(
   order: [Size],
 ) {
   require expected == as_paired(a, b), found == as_paired(b, a), b.size <= max_count
-  require names_each_once(order, b.size), lines_up_by_group(expected, order.map(at => found[at]))
+  require names_each_once(order, b.size),
+    all_groups_are_in_order(expected, order.map(at => found[at]))
 
-  claim arranges(a, b, order)
-  claim is_arranged(a, b) == lines_up_by_group(expected, found)
+  claim puts_components_in_order(a, b, order)
+  claim components_are_in_order(a, b) == all_groups_are_in_order(expected, found)
 
   moved = order.map(at => b[at])
   order_keeps_group_sizes(b, moved, order)

@@ -23,7 +23,7 @@ proof fn components_match_themselves(components: [Component]) {
     in_order_with_themselves(places_of(paired, group))
   }
 
-  prove lines_up_by_group(paired, paired)
+  prove all_groups_are_in_order(paired, paired)
 }
 
 proof fn interpolates_in_reverse(a: Outline, b: Outline, is_as_drawn: Bool) {
@@ -54,21 +54,21 @@ proof fn components_match_in_reverse(a: [Component], b: [Component]) {
   claim if components_match(a, b) { components_match(b, a) }
 
   if not components_match(a, b) { return }
-  lines_up_in_reverse(as_paired(a, b), as_paired(b, a))
+  all_groups_in_reverse(as_paired(a, b), as_paired(b, a))
 }
 
-proof fn lines_up_in_reverse(a: [Component], b: [Component]) {
-  require a.size <= max_count, lines_up_by_group(a, b)
-  claim lines_up_by_group(b, a)
+proof fn all_groups_in_reverse(a: [Component], b: [Component]) {
+  require a.size <= max_count, all_groups_are_in_order(a, b)
+  claim all_groups_are_in_order(b, a)
 
-  prove every group: Group { is_in_place(b, group, places_of(a, group)) } by {
-    in_place_in_reverse(a, b, group)
+  prove every group: Group { one_group_is_in_order(b, group, places_of(a, group)) } by {
+    one_group_in_reverse(a, b, group)
   }
 }
 
-proof fn in_place_in_reverse(a: [Component], b: [Component], group: Group) {
-  require a.size <= max_count, is_in_place(a, group, places_of(b, group))
-  claim is_in_place(b, group, places_of(a, group))
+proof fn one_group_in_reverse(a: [Component], b: [Component], group: Group) {
+  require a.size <= max_count, one_group_is_in_order(a, group, places_of(b, group))
+  claim one_group_is_in_order(b, group, places_of(a, group))
 
   in_order_in_reverse(places_of(a, group), places_of(b, group))
 }
@@ -79,7 +79,7 @@ proof fn matching_uses_are_uncrossed(reference: Outline, outline: Outline, is_as
     has_no_crossed_uses(a, b)
   }
 
-  if not is_arranged(a, b) { return }
+  if not components_are_in_order(a, b) { return }
   prove every j in 0..b.size {
     every i in 0..j {
       not are_paired_together(a, b, i, j)
