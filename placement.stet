@@ -8,64 +8,71 @@ import ./direction { Directed }
 import ./order { can_pair, is_crossed, is_in_order, is_uncrossed, pair_up }
 import ./permutation { is_unmoved, names_each_once, positions }
 
-// The uses of one glyph that face alike.
-pub data Group { base: Text, facing: Facing }
+// The uses of one glyph that are paired among themselves. They're those that face this way, or all
+// of them if `facing` is none.
+pub data Group { base: Text, facing: Facing? }
 
-pub fn group_of(component: Component) -> Group {
+// All that counts in pairing a component.
+pub data Use { group: Group, x: Coordinate, y: Coordinate }
+
+fn facing_group(component: Component) -> Group {
   claim never panics
   claim terminates
 
   Group { base: component.base, facing: component.facing }
 }
 
-pub spec fn groups(components: [Component]) -> [Group] {
-  components.map(component => group_of(component))
-}
+pub spec fn facing_groups(components: [Component]) -> [Group] { components.map(facing_group) }
 
 // True if the two use the glyph `base` as many times as each other, facing each way.
 pub spec fn faces_evenly(a: [Component], b: [Component], base: Text) -> Bool {
   opaque
 
   every facing: Facing {
-    groups(a).count_of(Group { base, facing }) == groups(b).count_of(Group { base, facing })
+    facing_groups(a).count_of(Group { base, facing })
+      == facing_groups(b).count_of(Group { base, facing })
   }
 }
 
-// The components as they're paired with `others`. If a glyph's uses don't face evenly, they all
-// count as upright, which puts them in one group.
-pub spec fn as_paired(components: [Component], others: [Component]) -> [Component] {
+// A glyph's uses are only told apart by their facing if they face evenly.
+fn as_use(component: Component, is_even: Bool) -> Use {
+  claim never panics
+  claim terminates
+
+  group = if is_even {
+    facing_group(component)
+  } else {
+    Group { base: component.base, facing: none }
+  }
+
+  Use { group, x: component.x, y: component.y }
+}
+
+// The components as they're paired with `others`.
+pub spec fn as_paired(components: [Component], others: [Component]) -> [Use] {
   claim result.size == components.size
-    and every at, own in components { result[at].base == own.base }
+    and every at, own in components { result[at].group.base == own.base }
 
-  components.map(own => if faces_evenly(components, others, own.base) { own } else { upright(own) })
+  components.map(own => as_use(own, faces_evenly(components, others, own.base)))
 }
 
-fn upright(component: Component) -> Component {
+pub spec fn groups(uses: [Use]) -> [Group] { uses.map(use => use.group) }
+
+// A contour of one point at the use's place.
+pub fn as_contour(use: Use) -> Directed {
   claim never panics
   claim terminates
 
-  Component { ..component, facing: Facing {} }
-}
-
-// A contour of one point at the component's place.
-pub fn as_contour(component: Component) -> Directed {
-  claim never panics
-  claim terminates
-
-  point = Point { x: component.x, y: component.y, kind: :on_curve }
+  point = Point { x: use.x, y: use.y, kind: :on_curve }
   Directed { contour: Contour { points: [point] }, direction: 0 }
 }
 
-pub spec fn places_of(components: [Component], group: Group) -> [Directed] {
-  components.filter(component => group_of(component) == group).map(as_contour)
+pub spec fn places_of(uses: [Use], group: Group) -> [Directed] {
+  uses.filter(use => use.group == group).map(as_contour)
 }
 
 // True if these places for the group's uses are in order, by the rules for contours.
-pub spec fn one_group_is_in_order(
-  reference: [Component],
-  group: Group,
-  places: [Directed],
-) -> Bool {
+pub spec fn one_group_is_in_order(reference: [Use], group: Group, places: [Directed]) -> Bool {
   opaque
 
   claim if result { is_uncrossed(places_of(reference, group), places, 0) }
@@ -74,17 +81,15 @@ pub spec fn one_group_is_in_order(
 }
 
 // True if the groups come as the reference's do, and each one's uses are in order.
-pub spec fn all_groups_are_in_order(reference: [Component], components: [Component]) -> Bool {
+pub spec fn all_groups_are_in_order(reference: [Use], uses: [Use]) -> Bool {
   opaque
 
   claim if result {
-    components.size == reference.size and every at, own in components {
-      own.base == reference[at].base and own.facing == reference[at].facing
-    }
+    uses.size == reference.size and every at, use in uses { use.group == reference[at].group }
   }
 
-  groups(components) == groups(reference) and every group: Group {
-    one_group_is_in_order(reference, group, places_of(components, group))
+  groups(uses) == groups(reference) and every group: Group {
+    one_group_is_in_order(reference, group, places_of(uses, group))
   }
 }
 
@@ -122,8 +127,8 @@ pub fn pair_components(reference: [Component], components: [Component]) -> List<
   if not has_same_bases(reference, components) { return none }
 
   uneven = unevenly_faced(reference, components)
-  expected = reference.map(own => if uneven.has(own.base) { upright(own) } else { own })
-  found = components.map(own => if uneven.has(own.base) { upright(own) } else { own })
+  expected = reference.map(own => as_use(own, is_even: not uneven.has(own.base)))
+  found = components.map(own => as_use(own, is_even: not uneven.has(own.base)))
   proof paired_groups_agree(reference, components, expected, found)
   order = pair_groups(expected, found)
   proof ordered_groups_order_the_components(reference, components, expected, found, order)
@@ -147,69 +152,79 @@ fn unevenly_faced(a: [Component], b: [Component]) -> Set<Text> {
   claim terminates
   claim every base: Text { result.has(base) == not faces_evenly(a, b, base) }
 
-  (first, second) = (positions_by_group(a), positions_by_group(b))
-  differing = (first.keys() + second.keys()).filter(
-    group => first.get(group)?.size != second.get(group)?.size
-  )
-  prove every group: Group { (first.get(group)?.size else 0) == groups(a).count_of(group) }
+  (first, second) = (count_by_facing(a), count_by_facing(b))
+  differing = (first.keys() + second.keys()).filter(group => first.get(group) != second.get(group))
   prove every group: Group {
-    (second.get(group)?.size else 0) == groups(b).count_of(group)
-  }
-
-  prove every group: Group {
-    differing.has(group) == (groups(a).count_of(group) != groups(b).count_of(group))
+    differing.has(group) == (facing_groups(a).count_of(group) != facing_groups(b).count_of(group))
   }
 
   prove every group in differing { not faces_evenly(a, b, group.base) } by {
-    prove group == Group { base: group.base, facing: group.facing }
+    prove group.facing is some(facing) and group == Group { base: group.base, facing }
   }
 
   Set.of(differing.map(group => group.base))
 }
 
-fn pair_groups(reference: [Component], components: [Component]) -> List<Size> {
-  proved require is_permutation(groups(reference), groups(components))
-  proved require reference.size == components.size and components.size <= max_count
-
-  claim never panics
-  claim terminates
-  claim names_each_once(result, components.size)
-  claim all_groups_are_in_order(reference, result.map(at => components[at]))
-  claim all_groups_are_in_order(reference, components) == is_unmoved(result)
-
-  (expected, found) = (positions_by_group(reference), positions_by_group(components))
-  var order = positions(components.size)
-  for group, partners in expected {
-    invariant order.size == reference.size
-    invariant every other, _ in expected {
-      _rest.has(other) or is_settled(reference, components, order, other)
-    }
-
-    spec before = order
-    proof permutation_count_of(groups(reference), groups(components), group)
-    chosen = pair_uses(reference, components, proof_only(group), partners, found[group])
-    place_at(edit order, partners, chosen)
-    proof settling_keeps_others(reference, components, group, chosen, before, order)
-  }
-
-  // Each of the reference's components is in one of the groups that have just been settled.
-  prove every component in reference { expected.has(group_of(component)) }
-  proof settled_groups_are_in_order(reference, components, order)
-  order
-}
-
-fn positions_by_group(components: [Component]) -> Map<Group, List<Size>> {
+fn count_by_facing(components: [Component]) -> Map<Group, Int> {
   require components.size <= max_count
 
   claim never panics
   claim terminates
-  claim is_index_of(components, result)
+  claim is_tally_of(facing_groups(components), result)
+
+  var counts = Map<Group, Int>()
+  for at, component in components {
+    invariant counts.size <= at and is_tally_of(facing_groups(components[..at]), counts)
+
+    counts.increment(facing_group(component))
+  }
+
+  counts
+}
+
+fn pair_groups(reference: [Use], uses: [Use]) -> List<Size> {
+  proved require is_permutation(groups(reference), groups(uses))
+  proved require reference.size == uses.size and uses.size <= max_count
+
+  claim never panics
+  claim terminates
+  claim names_each_once(result, uses.size)
+  claim all_groups_are_in_order(reference, result.map(at => uses[at]))
+  claim all_groups_are_in_order(reference, uses) == is_unmoved(result)
+
+  (expected, found) = (positions_by_group(reference), positions_by_group(uses))
+  var order = positions(uses.size)
+  for group, partners in expected {
+    invariant order.size == reference.size
+    invariant every other, _ in expected {
+      _rest.has(other) or is_settled(reference, uses, order, other)
+    }
+
+    spec before = order
+    proof permutation_count_of(groups(reference), groups(uses), group)
+    chosen = pair_uses(reference, uses, proof_only(group), partners, found[group])
+    place_at(edit order, partners, chosen)
+    proof settling_keeps_others(reference, uses, group, chosen, before, order)
+  }
+
+  // Each of the reference's uses is in one of the groups that have just been settled.
+  prove every use in reference { expected.has(use.group) }
+  proof settled_groups_are_in_order(reference, uses, order)
+  order
+}
+
+fn positions_by_group(uses: [Use]) -> Map<Group, List<Size>> {
+  require uses.size <= max_count
+
+  claim never panics
+  claim terminates
+  claim is_index_of(uses, result)
 
   var index = Map<Group, List<Size>>()
-  for at, component in components {
-    invariant index.size <= at and is_index_of(components[..at], index)
+  for at, use in uses {
+    invariant index.size <= at and is_index_of(uses[..at], index)
 
-    index.get_or_insert(group_of(component), []).push(at)
+    index.get_or_insert(use.group, []).push(at)
   }
 
   index
@@ -217,35 +232,35 @@ fn positions_by_group(components: [Component]) -> Map<Group, List<Size>> {
 
 // Returns the candidates, which are the positions of one group's uses, in their partners' order.
 fn pair_uses(
-  reference: [Component],
-  components: [Component],
+  reference: [Use],
+  uses: [Use],
   group: ProofOnly<Group>,
   partners: [Size],
   candidates: [Size],
 ) -> List<Size> {
   proved require partners == positions_of(reference, group)
-    and candidates == positions_of(components, group)
-  proved require partners.size == candidates.size and components.size <= max_count
+    and candidates == positions_of(uses, group)
+  proved require partners.size == candidates.size and uses.size <= max_count
 
   claim never panics
   claim terminates
-  claim result.size == partners.size and is_good_choice(reference, components, group, result)
+  claim result.size == partners.size and is_good_choice(reference, uses, group, result)
 
   expected = partners.map(at => as_contour(reference[at]))
-  found = candidates.map(at => as_contour(components[at]))
+  found = candidates.map(at => as_contour(uses[at]))
   moves = pair_up(expected, found)
   proof places_are_at_positions(reference, group)
   proof permutation_distinct(moves, positions(found.size), at => at)
   prove every i, rank in moves { can_pair(expected[i], found[rank]) } by {
-    any_two_places_fit(reference[partners[i]], components[candidates[rank]])
+    any_two_places_fit(reference[partners[i]], uses[candidates[rank]])
   }
 
   chosen = moves.map(rank => candidates[rank])
-  proof equal_places_agree(reference, group, places_of(components, group), expected, found)
+  proof equal_places_agree(reference, group, places_of(uses, group), expected, found)
   proof equal_places_agree(
     reference,
     group,
-    chosen.map(at => as_contour(components[at])),
+    chosen.map(at => as_contour(uses[at])),
     expected,
     moves.map(rank => found[rank]),
   )

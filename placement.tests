@@ -60,7 +60,7 @@ fn renamed(components: [Component], others: [Component]) -> List<Component> {
   })
 }
 
-test "turned uses are paired as another glyph's would be, if there are as many, or else as upright" (
+test "turned uses are paired as another glyph's would be, if there are as many, or else with the rest" (
   uses: List<TurnedUse>,
 ) {
   may_slip = each(false, true)

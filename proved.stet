@@ -28,7 +28,7 @@ import ./order {
 }
 import ./permutation { positions }
 import ./placement {
-  Group, all_groups_are_in_order, as_contour, as_paired, components_are_in_order,
+  Group, Use, all_groups_are_in_order, as_contour, as_paired, components_are_in_order,
   evenness_is_mutual, faces_evenly, one_group_is_in_order, places_of, puts_components_in_order,
   uses_keep_their_order,
 }

@@ -2,76 +2,62 @@
 
 part of placement
 
-// The positions of the components that are in the group.
-spec fn positions_of(components: [Component], group: Group) -> [Int] {
-  claim every at in result {
-    0 <= at < components.size and group_of(components[at]) == group
+spec fn is_tally_of(all: [Group], counts: Map<Group, Int>) -> Bool {
+  every group: Group {
+    counts.get(group) == if all.has(group) { all.count_of(group) } else { none }
   }
+}
 
-  claim every at in 0..components.size { group_of(components[at]) != group or result.has(at) }
+// The positions of the uses that are in the group.
+spec fn positions_of(uses: [Use], group: Group) -> [Int] {
+  claim every at in result { 0 <= at < uses.size and uses[at].group == group }
+
+  claim every at in 0..uses.size { uses[at].group != group or result.has(at) }
   claim every j in 0..result.size {
     every i in 0..j { result[i] < result[j] }
   }
 
-  claim result.size == groups(components).count_of(group)
+  claim result.size == groups(uses).count_of(group)
 
-  last = components.last() else return []
-  earlier = positions_of(components[..components.size - 1], group)
-  if group_of(last) == group { earlier + [components.size - 1] } else { earlier }
+  last = uses.last() else return []
+  earlier = positions_of(uses[..uses.size - 1], group)
+  if last.group == group { earlier + [uses.size - 1] } else { earlier }
 }
 
-spec fn is_index_of(components: [Component], index: Map<Group, List<Size>>) -> Bool {
+spec fn is_index_of(uses: [Use], index: Map<Group, List<Size>>) -> Bool {
   every group: Group {
     if index.get(group) is some(found) {
-      found.size > 0 and found == positions_of(components, group)
+      found.size > 0 and found == positions_of(uses, group)
     } else {
-      positions_of(components, group).is_empty()
+      positions_of(uses, group).is_empty()
     }
   }
 }
 
 // True if `chosen` puts the group's uses in order, and leaves them alone if they already are.
-spec fn is_good_choice(
-  reference: [Component],
-  components: [Component],
-  group: Group,
-  chosen: [Size],
-) -> Bool {
+spec fn is_good_choice(reference: [Use], uses: [Use], group: Group, chosen: [Size]) -> Bool {
   chosen.all_distinct(at => at)
-    and (every at in chosen { at < components.size and group_of(components[at]) == group })
-    and one_group_is_in_order(reference, group, chosen.map(at => as_contour(components[at])))
-    and (chosen == positions_of(components, group)
-      or not one_group_is_in_order(reference, group, places_of(components, group)))
+    and (every at in chosen { at < uses.size and uses[at].group == group })
+    and one_group_is_in_order(reference, group, chosen.map(at => as_contour(uses[at])))
+    and (chosen == positions_of(uses, group)
+      or not one_group_is_in_order(reference, group, places_of(uses, group)))
 }
 
-spec fn is_settled(
-  reference: [Component],
-  components: [Component],
-  order: [Size],
-  group: Group,
-) -> Bool {
+spec fn is_settled(reference: [Use], uses: [Use], order: [Size], group: Group) -> Bool {
   opaque
 
   order.size == reference.size
-    and is_good_choice(
-      reference,
-      components,
-      group,
-      positions_of(reference, group).map(at => order[at]),
-    )
+    and is_good_choice(reference, uses, group, positions_of(reference, group).map(at => order[at]))
 }
 
-proof fn places_are_at_positions(components: [Component], group: Group) {
-  claim places_of(components, group)
-    == positions_of(components, group).map(at => as_contour(components[at]))
+proof fn places_are_at_positions(uses: [Use], group: Group) {
+  claim places_of(uses, group) == positions_of(uses, group).map(at => as_contour(uses[at]))
 
-  if components.size > 0 {
-    places_are_at_positions(components[..components.size - 1], group)
-  }
+  if uses.size > 0 { places_are_at_positions(uses[..uses.size - 1], group) }
 }
 
-proof fn positions_follow_groups(a: [Component], b: [Component], group: Group) {
-  require a.size == b.size, every i in 0..a.size { group_of(a[i]) == group_of(b[i]) }
+proof fn positions_follow_groups(a: [Use], b: [Use], group: Group) {
+  require a.size == b.size, every i in 0..a.size { a[i].group == b[i].group }
   claim positions_of(a, group) == positions_of(b, group)
 
   if a.size > 0 {
@@ -80,7 +66,7 @@ proof fn positions_follow_groups(a: [Component], b: [Component], group: Group) {
 }
 
 proof fn equal_places_agree(
-  reference: [Component],
+  reference: [Use],
   group: Group,
   places: [Directed],
   expected: [Directed],
@@ -90,13 +76,11 @@ proof fn equal_places_agree(
   claim one_group_is_in_order(reference, group, places) == is_in_order(expected, found)
 }
 
-proof fn any_two_places_fit(a: Component, b: Component) {
-  claim can_pair(as_contour(a), as_contour(b))
-}
+proof fn any_two_places_fit(a: Use, b: Use) { claim can_pair(as_contour(a), as_contour(b)) }
 
 proof fn settling_keeps_others(
-  reference: [Component],
-  components: [Component],
+  reference: [Use],
+  uses: [Use],
   group: Group,
   chosen: [Size],
   before: [Size],
@@ -105,15 +89,13 @@ proof fn settling_keeps_others(
   spec partners = positions_of(reference, group)
 
   require before.size == reference.size, after.size == reference.size
-  require chosen.size == partners.size, is_good_choice(reference, components, group, chosen)
+  require chosen.size == partners.size, is_good_choice(reference, uses, group, chosen)
   require every rank, partner in partners { after[partner] == chosen[rank] }
   require every i in 0..after.size { partners.has(i) or after[i] == before[i] }
 
-  claim is_settled(reference, components, after, group)
+  claim is_settled(reference, uses, after, group)
   claim every other: Group {
-    if is_settled(reference, components, before, other) {
-      is_settled(reference, components, after, other)
-    }
+    if is_settled(reference, uses, before, other) { is_settled(reference, uses, after, other) }
   }
 
   prove every other: Group {
@@ -123,85 +105,65 @@ proof fn settling_keeps_others(
   }
 }
 
-proof fn settled_groups_are_in_order(
-  reference: [Component],
-  components: [Component],
-  order: [Size],
-) {
-  require order.size == reference.size,
-    components.size == reference.size,
-    components.size <= max_count
-  require every component in reference {
-    is_settled(reference, components, order, group_of(component))
-  }
+proof fn settled_groups_are_in_order(reference: [Use], uses: [Use], order: [Size]) {
+  require order.size == reference.size, uses.size == reference.size, uses.size <= max_count
+  require every use in reference { is_settled(reference, uses, order, use.group) }
 
-  claim names_each_once(order, components.size)
-  claim all_groups_are_in_order(reference, order.map(at => components[at]))
-  claim all_groups_are_in_order(reference, components) == is_unmoved(order)
+  claim names_each_once(order, uses.size)
+  claim all_groups_are_in_order(reference, order.map(at => uses[at]))
+  claim all_groups_are_in_order(reference, uses) == is_unmoved(order)
 
-  prove every i, at in order {
-    at < components.size and group_of(components[at]) == group_of(reference[i])
-  } by {
-    settled_use(reference, components, order, i, i)
+  prove every i, at in order { at < uses.size and uses[at].group == reference[i].group } by {
+    settled_use(reference, uses, order, i, i)
   }
 
   prove every j in 0..order.size {
     every i in 0..j { order[i] != order[j] }
   } by {
-    settled_use(reference, components, order, i, j)
+    settled_use(reference, uses, order, i, j)
   }
 
-  moved = order.map(at => components[at])
+  moved = order.map(at => uses[at])
   prove every group: Group {
     one_group_is_in_order(reference, group, places_of(moved, group))
   } by {
-    settled_uses_are_in_order(reference, components, order, moved, group)
+    settled_uses_are_in_order(reference, uses, order, moved, group)
   }
 
-  prove if all_groups_are_in_order(reference, components) {
+  prove if all_groups_are_in_order(reference, uses) {
     every i in 0..order.size { order[i] == i }
   } by {
     prove every i in 0..order.size { order[i] == i } by {
-      ordered_use_stays(reference, components, order, i)
+      ordered_use_stays(reference, uses, order, i)
     }
   }
 }
 
-proof fn settled_use(
-  reference: [Component],
-  components: [Component],
-  order: [Size],
-  i: Int,
-  j: Int,
-) {
+proof fn settled_use(reference: [Use], uses: [Use], order: [Size], i: Int, j: Int) {
   require 0 <= i <= j < reference.size, order.size == reference.size
-  require is_settled(reference, components, order, group_of(reference[i]))
+  require is_settled(reference, uses, order, reference[i].group)
 
-  claim order[i] < components.size and group_of(components[order[i]]) == group_of(reference[i])
-  claim if i < j and group_of(reference[j]) == group_of(reference[i]) { order[i] != order[j] }
+  claim order[i] < uses.size and uses[order[i]].group == reference[i].group
+  claim if i < j and reference[j].group == reference[i].group { order[i] != order[j] }
 
-  partners = positions_of(reference, group_of(reference[i]))
+  partners = positions_of(reference, reference[i].group)
   chosen = partners.map(at => order[at])
   prove chosen[partners.find(i) else 0] == order[i]
 }
 
 proof fn settled_uses_are_in_order(
-  reference: [Component],
-  components: [Component],
+  reference: [Use],
+  uses: [Use],
   order: [Size],
-  moved: [Component],
+  moved: [Use],
   group: Group,
 ) {
   require order.size == reference.size, moved.size == reference.size
   require every i, at in order {
-    at < components.size
-      and moved[i] == components[at]
-      and group_of(moved[i]) == group_of(reference[i])
+    at < uses.size and moved[i] == uses[at] and moved[i].group == reference[i].group
   }
 
-  require every component in reference {
-    is_settled(reference, components, order, group_of(component))
-  }
+  require every use in reference { is_settled(reference, uses, order, use.group) }
 
   claim one_group_is_in_order(reference, group, places_of(moved, group))
 
@@ -209,31 +171,30 @@ proof fn settled_uses_are_in_order(
   positions_follow_groups(reference, moved, group)
   places_are_at_positions(moved, group)
   if partners.is_empty() { return }
-  prove is_settled(reference, components, order, group_of(reference[partners[0]]))
-  prove places_of(moved, group)
-    == partners.map(at => order[at]).map(at => as_contour(components[at]))
+  prove is_settled(reference, uses, order, reference[partners[0]].group)
+  prove places_of(moved, group) == partners.map(at => order[at]).map(at => as_contour(uses[at]))
 }
 
-proof fn ordered_use_stays(reference: [Component], components: [Component], order: [Size], i: Int) {
+proof fn ordered_use_stays(reference: [Use], uses: [Use], order: [Size], i: Int) {
   require 0 <= i < reference.size,
     order.size == reference.size,
     reference.size <= max_count,
-    components.size == reference.size
-  require all_groups_are_in_order(reference, components),
-    is_settled(reference, components, order, group_of(reference[i]))
+    uses.size == reference.size
+  require all_groups_are_in_order(reference, uses),
+    is_settled(reference, uses, order, reference[i].group)
 
   claim order[i] == i
 
-  positions_follow_groups(reference, components, group_of(reference[i]))
+  positions_follow_groups(reference, uses, reference[i].group)
 }
 
-pub proof fn uses_keep_their_order(a: [Component], b: [Component], i: Int, j: Int) {
+pub proof fn uses_keep_their_order(a: [Use], b: [Use], i: Int, j: Int) {
   require a.size <= max_count, b.size <= max_count, all_groups_are_in_order(a, b)
-  require 0 <= i < j < b.size, group_of(b[i]) == group_of(b[j])
+  require 0 <= i < j < b.size, b[i].group == b[j].group
 
   claim not is_crossed(as_contour(a[i]), as_contour(a[j]), as_contour(b[i]), as_contour(b[j]), 0)
 
-  group = group_of(b[i])
+  group = b[i].group
   positions_follow_groups(a, b, group)
   places_are_at_positions(a, group)
   places_are_at_positions(b, group)
@@ -247,12 +208,7 @@ pub proof fn evenness_is_mutual(a: [Component], b: [Component]) {
   claim every base: Text { faces_evenly(a, b, base) == faces_evenly(b, a, base) }
 }
 
-proof fn paired_groups_agree(
-  a: [Component],
-  b: [Component],
-  expected: [Component],
-  found: [Component],
-) {
+proof fn paired_groups_agree(a: [Component], b: [Component], expected: [Use], found: [Use]) {
   require is_permutation(bases(a), bases(b))
   require expected == as_paired(a, b), found == as_paired(b, a)
 
@@ -268,27 +224,23 @@ proof fn paired_groups_agree(
   }
 }
 
-proof fn size_of_paired_group(
-  drawn: [Component],
-  paired: [Component],
-  group: Group,
-  is_even: Bool,
-) {
+proof fn size_of_paired_group(drawn: [Component], paired: [Use], group: Group, is_even: Bool) {
   require paired.size == drawn.size
   require every i, own in drawn {
-    paired[i].base == own.base
-      and (own.base != group.base
-        or paired[i].facing == if is_even { own.facing } else { Facing {} })
+    paired[i].group.base == own.base
+      and (own.base != group.base or paired[i].group == as_use(own, is_even).group)
   }
 
   claim groups(paired).count_of(group)
     == if is_even {
-      groups(drawn).count_of(group)
-    } else if group.facing == Facing {} {
+      facing_groups(drawn).count_of(group)
+    } else if group.facing is none {
       drawn.map(own => own.base).count_of(group.base)
     } else {
       0
     }
+
+  claim group.facing is not none or facing_groups(drawn).count_of(group) == 0
 
   if drawn.size > 0 {
     size_of_paired_group(drawn[..drawn.size - 1], paired[..drawn.size - 1], group, is_even)
@@ -299,8 +251,8 @@ proof fn size_of_paired_group(
 proof fn ordered_groups_order_the_components(
   a: [Component],
   b: [Component],
-  expected: [Component],
-  found: [Component],
+  expected: [Use],
+  found: [Use],
   order: [Size],
 ) {
   require expected == as_paired(a, b), found == as_paired(b, a), b.size <= max_count
@@ -325,10 +277,10 @@ proof fn order_keeps_group_sizes(drawn: [Component], moved: [Component], order: 
   require every i, at in order { moved[i] == drawn[at] }
 
   claim every group: Group {
-    groups(moved).count_of(group) == groups(drawn).count_of(group)
+    facing_groups(moved).count_of(group) == facing_groups(drawn).count_of(group)
   }
 
-  order_permutes(groups(drawn), groups(moved), order)
+  order_permutes(facing_groups(drawn), facing_groups(moved), order)
 }
 
 proof fn order_permutes(all: [Group], moved: [Group], order: [Size]) {

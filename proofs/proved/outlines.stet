@@ -57,7 +57,7 @@ proof fn components_match_in_reverse(a: [Component], b: [Component]) {
   all_groups_in_reverse(as_paired(a, b), as_paired(b, a))
 }
 
-proof fn all_groups_in_reverse(a: [Component], b: [Component]) {
+proof fn all_groups_in_reverse(a: [Use], b: [Use]) {
   require a.size <= max_count, all_groups_are_in_order(a, b)
   claim all_groups_are_in_order(b, a)
 
@@ -66,7 +66,7 @@ proof fn all_groups_in_reverse(a: [Component], b: [Component]) {
   }
 }
 
-proof fn one_group_in_reverse(a: [Component], b: [Component], group: Group) {
+proof fn one_group_in_reverse(a: [Use], b: [Use], group: Group) {
   require a.size <= max_count, one_group_is_in_order(a, group, places_of(b, group))
   claim one_group_is_in_order(b, group, places_of(a, group))
 
@@ -90,10 +90,11 @@ proof fn matching_uses_are_uncrossed(reference: Outline, outline: Outline, is_as
       uses_keep_their_order(as_paired(a, b), as_paired(b, a), i, j)
     }
 
-    cost_is_how_far_apart(a[i], b[i])
+    cost_is_how_far_apart(as_paired(a, b)[i], as_paired(b, a)[i])
   }
 }
 
-proof fn cost_is_how_far_apart(a: Component, b: Component) {
-  claim pair_cost(as_contour(a), as_contour(b)) == apart(a, b)
+proof fn cost_is_how_far_apart(a: Use, b: Use) {
+  claim pair_cost(as_contour(a), as_contour(b))
+    == (a.x - b.x) * (a.x - b.x) + (a.y - b.y) * (a.y - b.y)
 }
