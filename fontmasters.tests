@@ -2,9 +2,9 @@
 
 import system { FakeDisk }
 import tasks
-import ./glyph { Mismatch }
 import ./markup { contour, glyph_file, points_of }
 import ./masters { draw }
+import ./mismatch { Mismatch }
 import ./shapes { sequence }
 import ./written { Name, Part, glif_of, outline_of }
 

@@ -1,7 +1,8 @@
 // Mends one glyph's outline, by following what the comparison suggests.
 
 import ./contour { Contour, needed_rotation, rotated }
-import ./glyph { Mismatch, Outline, compare, interpolates }
+import ./glyph { Outline, compare, interpolates }
+import ./mismatch { Mismatch }
 import ./permutation { names_each_once, positions }
 
 // `mismatches` are the ones that were mended, numbered as in the outline before. A reversed

@@ -1,7 +1,8 @@
 // Mends every glyph across a font's masters.
 
-import ./glyph { Mismatch, Outline }
+import ./glyph { Outline }
 import ./mending { Mended, mend }
+import ./mismatch { Mismatch }
 import ./report { AsDrawn, Master, glyph_names }
 
 // One master's glyph that was repaired. `mended` are its mismatches, numbered and ordered as the

@@ -3,8 +3,9 @@
 part proofs/report
 
 import ./component { bases }
+import ./mismatch { Mismatch }
 import ./ranking { Parts, Ranks, is_by_first_use, is_complete, is_sound, rank_buildable, unranked }
-import ./glyph { Mismatch, Outline, compare, interpolates }
+import ./glyph { Outline, compare, interpolates }
 
 // A master's outlines, by the name of the glyph.
 pub type Master = Map<Text, Outline>

@@ -2,8 +2,8 @@
 
 import ./elements { Invalid, Span }
 import ./glif
-import ./glyph { Mismatch }
 import ./layout { PointLayout, locate }
+import ./mismatch { Mismatch }
 import ./permutation { positions }
 import ./repairs { PlannedCopy }
 
