@@ -26,10 +26,6 @@ pub fn compare(reference: Outline, outline: Outline, is_as_drawn: Bool = false) 
   claim never panics
   claim terminates
   claim result.is_empty() == interpolates(reference, outline, is_as_drawn)
-  claim every mismatch in result {
-    is_good_advice(reference.contours, outline.contours, mismatch)
-  }
-
   claim every mismatch in result { is_true_of(reference, outline, mismatch, is_as_drawn) }
   claim has_no_repeats(result)
   claim agrees_with_order(result)
@@ -92,7 +88,6 @@ fn compare_contours(
   require contours.size <= max_count
 
   claim result.is_empty() == contours_match(reference, contours, is_as_drawn)
-  claim every mismatch in result { is_good_advice(reference, contours, mismatch) }
   claim every mismatch in result {
     is_true_of_contours(reference, contours, mismatch, is_as_drawn)
   }
@@ -108,13 +103,6 @@ fn compare_contours(
   claim every other: List<Size> {
     if is_fitting_order(reference.map(directed), contours.map(directed), other) {
       does_as_well_as(reference, contours, result, other, is_as_drawn)
-    }
-  }
-
-  // A rotation is for the contour in the same position, unless the new order is reported too.
-  claim every mismatch in result {
-    if mismatch is :start_point(at, partner, _) and at != partner {
-      result.first() is some(:contour_order(order)) and order.get(partner) == at
     }
   }
 

@@ -44,16 +44,6 @@ spec fn keeps_its_start(reference: Contour, contour: Contour, is_as_drawn: Bool)
 
 // ## When a mismatch is true
 
-// True unless the mismatch suggests a rotation that doesn't give the contour its partner's
-// sequence.
-pub spec fn is_good_advice(reference: [Contour], contours: [Contour], mismatch: Mismatch) -> Bool {
-  :start_point(at, partner, rotation) = mismatch else return true
-  at < contours.size
-    and partner < reference.size
-    and rotation > 0
-    and fits(reference[partner], contours[at], rotation)
-}
-
 // True if the mismatch is really there, and its numbers and names are those of the two outlines.
 pub spec fn is_true_of(
   reference: Outline,

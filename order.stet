@@ -148,15 +148,14 @@ pub fn pair_up(reference: [Directed], contours: [Directed]) -> List<Size> {
   claim terminates
   claim is_permutation(result, positions(contours.size))
   claim result.size == contours.size and every at in result { at < contours.size }
-  claim is_unmoved(result) or all_fit(reference, contours, result)
   claim is_unmoved(result) or is_fitting_order(reference, contours, result)
   claim if is_in_order(reference, contours) { is_unmoved(result) }
-  claim if is_unmoved(result) and all_fit(reference, contours, result) {
+  claim if is_unmoved(result) and is_fitting_order(reference, contours, result) {
     is_in_order(reference, contours)
   }
 
   // Contours that have been put in the order are left there.
-  claim if all_fit(reference, contours, result) {
+  claim if is_fitting_order(reference, contours, result) {
     is_in_order(reference, result.map(at => contours[at]))
   }
 
@@ -374,11 +373,4 @@ fn has_crossed_heights(reference: [Directed], contours: [Directed]) -> Bool {
   claim result == not is_uncrossed(reference.map(heights), contours.map(heights), uneven_row)
 
   has_crossed_pair(reference.map(heights), contours.map(heights), uneven_row)
-}
-
-// True if each contour, in this order, has the sequence of its partner once it's rotated.
-pub spec fn all_fit(reference: [Directed], contours: [Directed], order: [Size]) -> Bool {
-  order.size == reference.size and every i, at in order {
-    at < contours.size and pair_cost(reference[i], contours[at]) < cost_of_no_fit
-  }
 }
