@@ -110,9 +110,9 @@ pub spec fn no_order_is_closer(reference: [Directed], contours: [Directed]) -> B
 
 // True if the order names each contour once, and each then has a start that fits its partner.
 pub spec fn is_fitting_order(reference: [Directed], contours: [Directed], order: [Size]) -> Bool {
-  reference.size == contours.size
-    and names_each_once(order, contours.size)
-    and every i, at in order { can_pair(reference[i], contours[at]) }
+  names_each_once(order, contours.size)
+    and order.size == reference.size
+    and every i, at in order { at < contours.size and can_pair(reference[i], contours[at]) }
 }
 
 // True if the order either keeps the rows, or is at least as close as `other`.

@@ -22,6 +22,7 @@ import ./glyph {
   matches, paired_with,
 }
 import ./mending { keeps_drawing }
+import ./mismatch { Mismatch }
 import ./order {
   Margin, cost_at, heights, is_crossed, is_fitting_order, is_in_order, is_uncrossed,
   no_order_is_closer, order_cost, pair_cost, uneven_row,
@@ -126,6 +127,8 @@ pub proof fn reported_rotations_give_the_reference_sequence(masters: [Master], a
       }
     }
   }
+
+  true_rotations_fix_their_contours()
 }
 
 // This doesn't use `fits` or `rotated`, so that a slip in those would show here.

@@ -31,8 +31,12 @@ proof fn interpolates_in_reverse(a: Outline, b: Outline, is_as_drawn: Bool) {
     interpolates(b, a, is_as_drawn) and bases(a.components) == bases(b.components)
   }
 
+  if not interpolates(a, b, is_as_drawn) { return }
+  prove components_match(a.components, b.components)
+    and contours_match(a.contours, b.contours, is_as_drawn)
   contours_match_in_reverse(a.contours, b.contours, is_as_drawn)
   components_match_in_reverse(a.components, b.components)
+  prove interpolates(b, a, is_as_drawn) by { unfold interpolates(b, a, is_as_drawn) }
 }
 
 proof fn contours_match_in_reverse(a: [Contour], b: [Contour], is_as_drawn: Bool) {
@@ -86,15 +90,43 @@ proof fn matching_uses_are_uncrossed(reference: Outline, outline: Outline, is_as
         or apart(a[i], b[i]) + apart(a[j], b[j]) <= apart(a[i], b[j]) + apart(a[j], b[i])
     }
   } by {
-    if are_paired_together(a, b, i, j) {
-      uses_keep_their_order(as_paired(a, b), as_paired(b, a), i, j)
-    }
-
-    cost_is_how_far_apart(as_paired(a, b)[i], as_paired(b, a)[i])
+    if are_paired_together(a, b, i, j) { two_uses_are_uncrossed(a, b, i, j) }
   }
 }
 
-proof fn cost_is_how_far_apart(a: Use, b: Use) {
-  claim pair_cost(as_contour(a), as_contour(b))
-    == (a.x - b.x) * (a.x - b.x) + (a.y - b.y) * (a.y - b.y)
+proof fn two_uses_are_uncrossed(a: [Component], b: [Component], i: Int, j: Int) {
+  require a.size <= max_count, b.size <= max_count, components_are_in_order(a, b)
+  require 0 <= i < j < b.size, a.size == b.size, are_paired_together(a, b, i, j)
+
+  claim apart(a[i], b[i]) + apart(a[j], b[j]) <= apart(a[i], b[j]) + apart(a[j], b[i])
+
+  (expected, found) = (as_paired(a, b), as_paired(b, a))
+  evenness_is_mutual(a, b)
+  uses_keep_their_order(expected, found, i, j)
+  cost_is_how_far_apart(a[i], b[i], expected[i], found[i])
+  cost_is_how_far_apart(a[i], b[j], expected[i], found[j])
+  cost_is_how_far_apart(a[j], b[i], expected[j], found[i])
+  cost_is_how_far_apart(a[j], b[j], expected[j], found[j])
+}
+
+proof fn cost_is_how_far_apart(a: Component, b: Component, first: Use, second: Use) {
+  require first.x == a.x, first.y == a.y, second.x == b.x, second.y == b.y
+  claim pair_cost(as_contour(first), as_contour(second)) == apart(a, b)
+}
+
+proof fn true_rotations_fix_their_contours() {
+  claim every reference: Outline {
+    every outline: Outline {
+      every mismatch: Mismatch {
+        every is_as_drawn: Bool {
+          if is_true_of(reference, outline, mismatch, is_as_drawn)
+              and mismatch is :start_point(at, partner, rotation) {
+            partner < reference.contours.size
+              and at < outline.contours.size
+              and is_fixed_by(reference.contours[partner], outline.contours[at], rotation)
+          }
+        }
+      }
+    }
+  }
 }
