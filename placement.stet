@@ -158,9 +158,7 @@ fn unevenly_faced(a: [Component], b: [Component]) -> Set<Text> {
     differing.has(group) == (facing_groups(a).count_of(group) != facing_groups(b).count_of(group))
   }
 
-  prove every group in differing { not faces_evenly(a, b, group.base) } by {
-    prove group.facing is some(facing) and group == Group { base: group.base, facing }
-  }
+  prove every group in differing { not faces_evenly(a, b, group.base) }
 
   Set.of(differing.map(group => group.base))
 }

@@ -145,10 +145,6 @@ proof fn settled_use(reference: [Use], uses: [Use], order: [Size], i: Int, j: In
 
   claim order[i] < uses.size and uses[order[i]].group == reference[i].group
   claim if i < j and reference[j].group == reference[i].group { order[i] != order[j] }
-
-  partners = positions_of(reference, reference[i].group)
-  chosen = partners.map(at => order[at])
-  prove chosen[partners.find(i) else 0] == order[i]
 }
 
 proof fn settled_uses_are_in_order(
@@ -171,7 +167,6 @@ proof fn settled_uses_are_in_order(
   positions_follow_groups(reference, moved, group)
   places_are_at_positions(moved, group)
   if partners.is_empty() { return }
-  prove is_settled(reference, uses, order, reference[partners[0]].group)
   prove places_of(moved, group) == partners.map(at => order[at]).map(at => as_contour(uses[at]))
 }
 
@@ -198,10 +193,6 @@ pub proof fn uses_keep_their_order(a: [Use], b: [Use], i: Int, j: Int) {
   positions_follow_groups(a, b, group)
   places_are_at_positions(a, group)
   places_are_at_positions(b, group)
-  (first, second) = (positions_of(b, group).find(i) else 0, positions_of(b, group).find(j) else 0)
-  (expected, found) = (places_of(a, group), places_of(b, group))
-  prove first < second
-  prove not is_crossed(expected[first], expected[second], found[first], found[second], 0)
 }
 
 pub proof fn evenness_is_mutual(a: [Component], b: [Component]) {
@@ -265,8 +256,6 @@ proof fn ordered_groups_order_the_components(
   moved = order.map(at => b[at])
   order_keeps_group_sizes(b, moved, order)
   prove every base: Text { faces_evenly(a, moved, base) == faces_evenly(a, b, base) }
-  evenness_is_mutual(a, b)
-  evenness_is_mutual(a, moved)
 
   // So the moved components fall into the same groups as before.
   prove as_paired(a, moved) == expected and as_paired(moved, a) == order.map(at => found[at])

@@ -7,9 +7,6 @@ proof fn rectangle_has_an_area(a: [Point]) {
   claim exact_area(a) > 0
 
   prove range_list(0, 4) == [0, 1, 2, 3]
-  prove every at in 0..4 { corner_cut_at(a, at) == 0 }
-  prove exact_area(a)
-    == edge_area_at(a, 0) + edge_area_at(a, 1) + edge_area_at(a, 2) + edge_area_at(a, 3)
   prove exact_area(a) == 120 * (a[2].x - a[0].x) * (a[2].y - a[0].y)
 }
 

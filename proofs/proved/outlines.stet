@@ -101,7 +101,6 @@ proof fn two_uses_are_uncrossed(a: [Component], b: [Component], i: Int, j: Int) 
   claim apart(a[i], b[i]) + apart(a[j], b[j]) <= apart(a[i], b[j]) + apart(a[j], b[i])
 
   (expected, found) = (as_paired(a, b), as_paired(b, a))
-  evenness_is_mutual(a, b)
   uses_keep_their_order(expected, found, i, j)
   cost_is_how_far_apart(a[i], b[i], expected[i], found[i])
   cost_is_how_far_apart(a[i], b[j], expected[i], found[j])
