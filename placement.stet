@@ -34,26 +34,16 @@ pub spec fn faces_evenly(a: [Component], b: [Component], base: Text) -> Bool {
   }
 }
 
-// A glyph's uses are only told apart by their facing if they face evenly.
-fn as_use(component: Component, is_even: Bool) -> Use {
-  claim never panics
-  claim terminates
-
-  group = if is_even {
-    facing_group(component)
-  } else {
-    Group { base: component.base, facing: none }
-  }
-
-  Use { group, x: component.x, y: component.y }
-}
-
-// The components as they're paired with `others`.
+// The components as they're paired with `others`. A glyph's uses are only told apart by their
+// facing if they face evenly.
 pub spec fn as_paired(components: [Component], others: [Component]) -> [Use] {
   claim result.size == components.size
     and every at, own in components { result[at].group.base == own.base }
 
-  components.map(own => as_use(own, faces_evenly(components, others, own.base)))
+  components.map(own => {
+    facing: Facing? = if faces_evenly(components, others, own.base) { own.facing } else { none }
+    Use { group: Group { base: own.base, facing }, x: own.x, y: own.y }
+  })
 }
 
 pub spec fn groups(uses: [Use]) -> [Group] { uses.map(use => use.group) }
@@ -133,6 +123,19 @@ pub fn pair_components(reference: [Component], components: [Component]) -> List<
   order = pair_groups(expected, found)
   proof ordered_groups_order_the_components(reference, components, expected, found, order)
   order
+}
+
+fn as_use(component: Component, is_even: Bool) -> Use {
+  claim never panics
+  claim terminates
+
+  group = if is_even {
+    facing_group(component)
+  } else {
+    Group { base: component.base, facing: none }
+  }
+
+  Use { group, x: component.x, y: component.y }
 }
 
 fn has_same_bases(reference: [Component], components: [Component]) -> Bool {

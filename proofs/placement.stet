@@ -219,7 +219,8 @@ proof fn size_of_paired_group(drawn: [Component], paired: [Use], group: Group, i
   require paired.size == drawn.size
   require every i, own in drawn {
     paired[i].group.base == own.base
-      and (own.base != group.base or paired[i].group == as_use(own, is_even).group)
+      and (own.base != group.base
+        or paired[i].group.facing == if is_even { own.facing } else { none })
   }
 
   claim groups(paired).count_of(group)
