@@ -128,7 +128,19 @@ pub proof fn reported_rotations_give_the_reference_sequence(masters: [Master], a
     }
   }
 
-  true_rotations_fix_their_contours()
+  prove every glyph in compare_masters(masters, as_drawn).incompatible {
+    every listed in glyph.masters {
+      if masters[listed.master].get(glyph.name) is some(outline) {
+        has_good_rotations(masters[glyph.reference][glyph.name], outline, listed.mismatches)
+      }
+    }
+  } by {
+    suggested_rotations_fix_their_contours(
+      masters[glyph.reference][glyph.name],
+      masters[listed.master][glyph.name],
+      as_drawn.has(glyph.name),
+    )
+  }
 }
 
 // This doesn't use `fits` or `rotated`, so that a slip in those would show here.

@@ -113,19 +113,22 @@ proof fn cost_is_how_far_apart(a: Component, b: Component, first: Use, second: U
   claim pair_cost(as_contour(first), as_contour(second)) == apart(a, b)
 }
 
-proof fn true_rotations_fix_their_contours() {
-  claim every reference: Outline {
-    every outline: Outline {
-      every mismatch: Mismatch {
-        every is_as_drawn: Bool {
-          if is_true_of(reference, outline, mismatch, is_as_drawn)
-              and mismatch is :start_point(at, partner, rotation) {
-            partner < reference.contours.size
-              and at < outline.contours.size
-              and is_fixed_by(reference.contours[partner], outline.contours[at], rotation)
-          }
-        }
-      }
+proof fn suggested_rotations_fix_their_contours(
+  reference: Outline,
+  outline: Outline,
+  is_as_drawn: Bool,
+) {
+  claim if compare(reference, outline, is_as_drawn) returns mismatches {
+    has_good_rotations(reference, outline, mismatches)
+  }
+}
+
+spec fn has_good_rotations(reference: Outline, outline: Outline, mismatches: [Mismatch]) -> Bool {
+  every mismatch in mismatches {
+    if mismatch is :start_point(at, partner, rotation) {
+      partner < reference.contours.size
+        and at < outline.contours.size
+        and is_fixed_by(reference.contours[partner], outline.contours[at], rotation)
     }
   }
 }
